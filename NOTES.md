@@ -1,0 +1,17 @@
+# Notes
+
+## Open questions
+- **Is the builder a recorded circumstance?** The spec doesn't list the circumstances. Here they are
+  the builder, its system, the path, the locale and the date. So two volunteers whose paths differ
+  don't make the path a suspect yet: one builder has to show the difference by itself.
+- **Can a confirmed package become a mismatch?** Here it can, if a differing result comes in late.
+
+## Rules that must always hold
+1. A package is confirmed only when the required number of distinct owners report the same
+   fingerprint. An owner counts once, however many builders they run.
+2. A mismatch is never erased, by a majority or by anything else.
+3. A circumstance is named as a suspect only when two differing builds had all their other recorded
+   circumstances in common.
+4. A follow-up build varies one circumstance at a time.
+5. No result is lost, or credited to anyone but the builder that was given the work.
+6. A builder has one assignment at a time, and no work waits while a builder that could do it is idle.

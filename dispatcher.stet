@@ -1,0 +1,1 @@
+// Assigns package rebuilds to unrelated volunteers, and investigates the results that differ.
