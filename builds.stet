@@ -1,0 +1,28 @@
+// What is recorded about builders and their builds.
+
+// Identifies a package, a builder or an owner. Names are compared byte for byte.
+pub type Name = Text where not it.is_empty(), "a name can't be empty"
+
+// Stands for a build's output. Only equality matters. An empty one is refused, since builds that
+// produced nothing would otherwise confirm each other.
+pub type Fingerprint = List<u8> where not it.is_empty(), "a fingerprint can't be empty"
+
+// What a build runs in. The values are only compared and handed back, so any format will do.
+pub data Environment {
+  // All that a builder can't change on request, such as its OS, processor and toolchain.
+  system: Text,
+  // The folder that the build runs in.
+  path: Text,
+  locale: Text,
+  // The date that the build sees.
+  date: Text,
+}
+
+// A volunteer's machine, and the environment that it builds in.
+pub data Builder { id: Name, owner: Name, environment: Environment }
+
+// A finished build.
+pub data Build { builder: Builder, fingerprint: Fingerprint }
+
+// Two builds of one package whose fingerprints differ.
+pub data Pair { first: Build, second: Build }

@@ -1,0 +1,14 @@
+// Values that the tests share.
+
+import ./builds { Build, Builder, Environment }
+
+pub const usual = Environment { system: "linux", path: "/build", locale: "C", date: "2027-01-01" }
+
+// A builder's owner is its id without the number, so "ann-1" and "ann-2" are both Ann's.
+pub fn builder(id: Str, environment: Environment = usual) -> Builder {
+  Builder { id, owner: id.cut('-').0, environment }
+}
+
+pub fn built(id: Str, fingerprint: Str, environment: Environment = usual) -> Build {
+  Build { builder: builder(id, environment), fingerprint: copy fingerprint.bytes }
+}

@@ -1,0 +1,66 @@
+// Judges a package by its finished builds.
+
+import ./builds { Build, Fingerprint, Name, Pair }
+
+// How many distinct owners have to agree.
+pub type Quorum = Int where it >= 1, "at least one owner has to be required"
+
+pub type Verdict =
+  // No builds differ, but too few owners have reported. These are the ones that have.
+  | pending(owners: List<Name>)
+  // Enough distinct owners reported this fingerprint, and nobody reported another.
+  | confirmed(fingerprint: Fingerprint, owners: List<Name>)
+  // Two builds differ. No later build changes that.
+  | mismatch(Pair)
+
+pub spec fn disagree(builds: [Build]) -> Bool {
+  any a in builds {
+    any b in builds { a.fingerprint != b.fingerprint }
+  }
+}
+
+// Whether `owners` lists everyone who has a build, and nobody else, once each.
+pub spec fn are_owners_of(owners: [Name], builds: [Build]) -> Bool {
+  (every i in 0..owners.size {
+    every j in 0..i { owners[i] != owners[j] }
+  })
+    and (every owner in owners {
+      any build in builds { build.builder.owner == owner }
+    })
+    and (every build in builds { owners.has(build.builder.owner) })
+}
+
+pub fn judge(builds: [Build], required_owners: Quorum) -> Verdict {
+  claim (result is :mismatch(_)) == disagree(builds)
+  claim if result is :pending(owners) {
+    are_owners_of(owners, builds) and owners.size < required_owners
+  }
+
+  claim if result is :confirmed(fingerprint, owners) {
+    are_owners_of(owners, builds)
+      and owners.size >= required_owners
+      and every build in builds { build.fingerprint == fingerprint }
+  }
+
+  first = builds.first() else return :pending(owners: [])
+  if builds.first_where(build => build.fingerprint != first.fingerprint) is some(second) {
+    return :mismatch(Pair { first, second })
+  }
+
+  owners = owners_of(builds)
+  if owners.size < required_owners { return :pending(owners) }
+  :confirmed(fingerprint: first.fingerprint, owners)
+}
+
+fn owners_of(builds: [Build]) -> List<Name> {
+  claim are_owners_of(result, builds)
+
+  var owners = List<Name>()
+  for at, build in builds {
+    invariant are_owners_of(owners, builds[..at])
+
+    owners.push_unique(build.builder.owner)
+  }
+
+  owners
+}
