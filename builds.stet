@@ -21,8 +21,12 @@ pub data Environment {
 // A volunteer's machine, and the environment that it builds in.
 pub data Builder { id: Name, owner: Name, environment: Environment }
 
-// A finished build.
-pub data Build { builder: Builder, fingerprint: Fingerprint }
+// An order to build a package once. The builder has to use exactly `builder.environment`, since
+// that's what is recorded with the result.
+pub data Assignment { id: Size, package: Name, builder: Builder }
+
+// A finished build, with the id of its assignment and the environment that it ran in.
+pub data Build { assignment: Size, builder: Builder, fingerprint: Fingerprint }
 
 // Two builds of one package whose fingerprints differ.
 pub data Pair { first: Build, second: Build }

@@ -1,1 +1,136 @@
 // Assigns package rebuilds to unrelated volunteers, and investigates the results that differ.
+//
+// It does no input or output, and reads no clock, so the same calls always give the same answers.
+
+import sorted { SortedSet }
+import ./builds { Assignment, Builder, Fingerprint, Name }
+import ./packages { Package, Report }
+import ./roster { Roster }
+import ./verdicts { Quorum }
+
+// Why a call was refused. A refused call changes nothing.
+pub type Refusal =
+  | unknown_package(Text)
+  | package_exists(Text)
+  // The builder was first offered with another owner.
+  | owner_changed(builder: Text, owner: Text)
+  // That builder was never given that assignment.
+  | not_assigned(builder: Text, assignment: Size)
+
+Refusal is Shown {
+  fn text(self) -> Text {
+    match self {
+      :unknown_package(name) => "there's no package {name}"
+      :package_exists(name) => "package {name} was already added"
+      :owner_changed(builder, owner) => "builder {builder} belongs to {owner}"
+      :not_assigned(builder, assignment) => "builder {builder} wasn't given assignment {assignment}"
+    }
+  }
+}
+
+// Holds the packages, the builders and every result.
+pub type Dispatcher {
+  // Nothing is removed, so a package's position is its place in line.
+  packages: Map<Name, Package>,
+  roster: Roster,
+  // Every assignment that was ever made, at its id.
+  assignments: List<Assignment>,
+  // The positions of the packages that need a builder, so that `dispatch` can skip the rest.
+  waiting: SortedSet<Size>,
+}
+
+export fn Dispatcher.new() -> Dispatcher {
+  Dispatcher { packages: Map(), roster: Roster(), assignments: [], waiting: SortedSet() }
+}
+
+// Puts a package in line, to be built until `required_owners` distinct owners agree or two builds
+// differ. The name should identify the exact source, version and target.
+export fn Dispatcher.add_package(edit self, name: Name, required_owners: Quorum) fails Refusal {
+  if @packages.has(name) { fail :package_exists(name) }
+  @packages[name] = Package(required_owners)
+  @requeue(name)
+}
+
+// Says that a builder is available, or that its environment has changed. It's then given one
+// assignment at a time.
+export fn Dispatcher.offer_builder(edit self, builder: Builder) fails Refusal {
+  // Otherwise one machine could confirm a package by itself.
+  if @roster.owner_of(builder.id) is some(owner) and owner != builder.owner {
+    fail :owner_changed(builder.id, owner)
+  }
+
+  @roster.offer(builder)
+}
+
+// Gives work to every idle builder that has some to do, and returns the new assignments. Call it
+// after any other change, or after a batch of them.
+export fn Dispatcher.dispatch(edit self) -> List<Assignment> {
+  planned = @plan()
+  for assignment in planned {
+    @assignments.push(assignment)
+    @roster.occupy(assignment.builder.id, assignment.id)
+    @packages[assignment.package].start(assignment)
+    @requeue(assignment.package)
+  }
+
+  planned
+}
+
+// Records the fingerprint that a builder reported, and frees the builder. `builder` should come
+// from the connection and not from the message, so that nobody can answer for someone else.
+//
+// Repeating a report changes nothing. Another fingerprint for the same assignment is a mismatch.
+export fn Dispatcher.finish(edit self, builder: Str, assignment: Size, fingerprint: Fingerprint)
+    fails Refusal {
+  given = @assignment_of(builder, assignment)
+  @packages[given.package].finish(given, fingerprint)
+  @roster.release(builder, assignment)
+  @requeue(given.package)
+}
+
+// Returns a package's verdict so far, and its evidence.
+export fn Dispatcher.report(self, package: Str) -> Report fails Refusal {
+  (@packages.get(package) else fail :unknown_package(package)).report()
+}
+
+fn Dispatcher.assignment_of(self, builder: Str, id: Size) -> Assignment fails Refusal {
+  if @assignments.get(id) is some(given) and given.builder.id == builder { return given }
+  fail :not_assigned(builder, id)
+}
+
+// Brings `waiting` up to date after a change to a package.
+fn Dispatcher.requeue(edit self, name: Str) {
+  position = @packages.position(name) else panic("no package is ever removed")
+  if @packages.value_at(position).owners_wanted() > 0 {
+    _ = @waiting.add(position)
+  } else {
+    _ = @waiting.remove(position)
+  }
+}
+
+// Matches idle builders with waiting packages, the oldest package first.
+fn Dispatcher.plan(self) -> List<Assignment> {
+  var planned = List<Assignment>()
+  var idle = @roster.idle().group_by(builder => builder.owner)
+  for position in @waiting.iter() {
+    if idle.is_empty() { break }
+    package = @packages.value_at(position)
+    var wanted = package.owners_wanted()
+    for owner, edit builders in idle {
+      if wanted == 0 { break }
+      if package.involves(owner) { continue }
+      id = @assignments.size + planned.size
+      planned.push(Assignment {
+        id,
+        package: @packages.key_at(position),
+        builder: builders.remove(0),
+      })
+
+      wanted -= 1
+    }
+
+    idle.retain((_, builders) => not builders.is_empty())
+  }
+
+  planned
+}

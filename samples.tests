@@ -10,5 +10,5 @@ pub fn builder(id: Str, environment: Environment = usual) -> Builder {
 }
 
 pub fn built(id: Str, fingerprint: Str, environment: Environment = usual) -> Build {
-  Build { builder: builder(id, environment), fingerprint: copy fingerprint.bytes }
+  Build { assignment: 0, builder: builder(id, environment), fingerprint: copy fingerprint.bytes }
 }

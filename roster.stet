@@ -1,0 +1,28 @@
+// Who the builders are, and which of them are free.
+
+import ./builds { Builder, Name }
+
+type Member { builder: Builder, assignment: Size? = none }
+
+pub type Roster { members: Map<Name, Member> }
+
+pub fn Roster.new() -> Roster { Roster { members: Map() } }
+
+pub fn Roster.owner_of(self, id: Str) -> Str? { (try @members.get(id)).builder.owner }
+
+// Adds a builder or updates it. It keeps any assignment that it has.
+pub fn Roster.offer(edit self, builder: Builder) {
+  @members.get_or_insert(builder.id, Member { builder }).builder = builder
+}
+
+pub fn Roster.occupy(edit self, id: Str, assignment: Size) { @members[id].assignment = assignment }
+
+// Frees a builder, unless it has already gone on to another assignment.
+pub fn Roster.release(edit self, id: Str, assignment: Size) {
+  edit member = @members[id]
+  if member.assignment == assignment { member.assignment = none }
+}
+
+pub fn Roster.idle(self) -> List<Builder> {
+  @members.filter_map((_, member) => if member.assignment is none { member.builder } else { none })
+}
