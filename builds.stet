@@ -21,6 +21,11 @@ pub data Environment {
 // A volunteer's machine, and the environment that it builds in.
 pub data Builder { id: Name, owner: Name, environment: Environment }
 
+// Whether these are one builder on one system, whatever their paths, locales and dates.
+pub fn Builder.is_same_machine(self, other: Builder) -> Bool {
+  @id == other.id and @environment.system == other.environment.system
+}
+
 // An order to build a package once. The builder has to use exactly `builder.environment`, since
 // that's what is recorded with the result.
 pub data Assignment { id: Size, package: Name, builder: Builder }

@@ -3,7 +3,7 @@
 // It does no input or output, and reads no clock, so the same calls always give the same answers.
 
 import sorted { SortedSet }
-import ./builds { Assignment, Builder, Fingerprint, Name }
+import ./builds { Assignment, Build, Builder, Fingerprint, Name }
 import ./packages { Package, Report }
 import ./roster { Roster }
 import ./verdicts { Quorum }
@@ -12,6 +12,7 @@ import ./verdicts { Quorum }
 pub type Refusal =
   | unknown_package(Text)
   | package_exists(Text)
+  | unknown_builder(Text)
   // The builder was first offered with another owner.
   | owner_changed(builder: Text, owner: Text)
   // That builder was never given that assignment.
@@ -22,6 +23,7 @@ Refusal is Shown {
     match self {
       :unknown_package(name) => "there's no package {name}"
       :package_exists(name) => "package {name} was already added"
+      :unknown_builder(id) => "there's no builder {id}"
       :owner_changed(builder, owner) => "builder {builder} belongs to {owner}"
       :not_assigned(builder, assignment) => "builder {builder} wasn't given assignment {assignment}"
     }
@@ -52,7 +54,7 @@ export fn Dispatcher.add_package(edit self, name: Name, required_owners: Quorum)
 }
 
 // Says that a builder is available, or that its environment has changed. It's then given one
-// assignment at a time.
+// assignment at a time, until it's withdrawn.
 export fn Dispatcher.offer_builder(edit self, builder: Builder) fails Refusal {
   // Otherwise one machine could confirm a package by itself.
   if @roster.owner_of(builder.id) is some(owner) and owner != builder.owner {
@@ -60,6 +62,12 @@ export fn Dispatcher.offer_builder(edit self, builder: Builder) fails Refusal {
   }
 
   @roster.offer(builder)
+}
+
+// Says that a builder has gone, and cancels its assignment. Its finished builds still count.
+export fn Dispatcher.withdraw_builder(edit self, builder: Str) fails Refusal {
+  if @roster.owner_of(builder) is none { fail :unknown_builder(builder) }
+  if @roster.withdraw(builder) is some(id) { @end(@assignments[id]) }
 }
 
 // Gives work to every idle builder that has some to do, and returns the new assignments. Call it
@@ -80,12 +88,31 @@ export fn Dispatcher.dispatch(edit self) -> List<Assignment> {
 // from the connection and not from the message, so that nobody can answer for someone else.
 //
 // Repeating a report changes nothing. Another fingerprint for the same assignment is a mismatch.
+// A result counts however late it is, even if its assignment was canceled.
 export fn Dispatcher.finish(edit self, builder: Str, assignment: Size, fingerprint: Fingerprint)
     fails Refusal {
   given = @assignment_of(builder, assignment)
-  @packages[given.package].finish(given, fingerprint)
-  @roster.release(builder, assignment)
-  @requeue(given.package)
+  @packages[given.package].record(Build { assignment, builder: given.builder, fingerprint })
+  @end(given)
+}
+
+// Records that a builder couldn't do its assignment, and frees it. It isn't given that package
+// again until its system changes, or you call `retry`. A failure is no evidence of a mismatch.
+export fn Dispatcher.fail_build(edit self, builder: Str, assignment: Size) fails Refusal {
+  given = @assignment_of(builder, assignment)
+  @packages[given.package].record_failure(given)
+  @end(given)
+}
+
+// Stops waiting for an assignment, and frees its builder. The work goes back in line for anyone,
+// including that builder.
+export fn Dispatcher.cancel(edit self, builder: Str, assignment: Size) fails Refusal {
+  @end(@assignment_of(builder, assignment))
+}
+
+// Lets the builders that failed to build a package try again. Its results stay as they are.
+export fn Dispatcher.retry(edit self, package: Str) fails Refusal {
+  (@packages.get(package) else fail :unknown_package(package)).forget_failures()
 }
 
 // Returns a package's verdict so far, and its evidence.
@@ -96,6 +123,13 @@ export fn Dispatcher.report(self, package: Str) -> Report fails Refusal {
 fn Dispatcher.assignment_of(self, builder: Str, id: Size) -> Assignment fails Refusal {
   if @assignments.get(id) is some(given) and given.builder.id == builder { return given }
   fail :not_assigned(builder, id)
+}
+
+// Stops counting an assignment as running. It's harmless to do that twice.
+fn Dispatcher.end(edit self, assignment: Assignment) {
+  @packages[assignment.package].stop(assignment.id)
+  @roster.release(assignment.builder.id, assignment.id)
+  @requeue(assignment.package)
 }
 
 // Brings `waiting` up to date after a change to a package.
@@ -119,11 +153,12 @@ fn Dispatcher.plan(self) -> List<Assignment> {
     for owner, edit builders in idle {
       if wanted == 0 { break }
       if package.involves(owner) { continue }
+      chosen = builders.find_where(builder => not package.has_failed_on(builder)) else continue
       id = @assignments.size + planned.size
       planned.push(Assignment {
         id,
         package: @packages.key_at(position),
-        builder: builders.remove(0),
+        builder: builders.remove(chosen),
       })
 
       wanted -= 1

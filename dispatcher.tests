@@ -68,12 +68,73 @@ test "a second fingerprint for one assignment is a mismatch" {
   expect dispatcher.report("zlib").verdict is :mismatch(_)
 }
 
+test "a withdrawn builder's work goes to another, and it gets no more until it's back" {
+  var dispatcher = with_zlib(1, ["ann", "bo"])
+  expect dispatcher.orders() == ["0 zlib ann"]
+  dispatcher.withdraw_builder("ann")
+  dispatcher.add_package("curl", 1)
+  expect dispatcher.orders() == ["1 zlib bo"]
+  dispatcher.offer_builder(builder("ann"))
+  expect dispatcher.orders() == ["2 curl ann"]
+}
+
+test "a builder can't come back with another owner" {
+  var dispatcher = with_zlib(2, ["ann"])
+  dispatcher.withdraw_builder("ann")
+  expect dispatcher.offer_builder(Builder { ..builder("ann"), owner: "cy" }) fails :owner_changed(
+    "ann",
+    "ann",
+  )
+}
+
+test "a late result that differs overturns a confirmation" {
+  var dispatcher = with_zlib(2, ["ann", "bo", "cy"])
+  _ = dispatcher.dispatch()
+  dispatcher.withdraw_builder("ann")
+  expect dispatcher.orders() == ["2 zlib cy"]
+  dispatcher.finish("bo", 1, ['x'])
+  dispatcher.finish("cy", 2, ['x'])
+  expect dispatcher.report("zlib").verdict is :confirmed(_, _)
+  dispatcher.finish("ann", 0, ['y'])
+  expect dispatcher.report("zlib").verdict is :mismatch(_)
+}
+
+test "an owner who finishes a canceled assignment and its replacement counts once" {
+  var dispatcher = with_zlib(2, ["ann"])
+  _ = dispatcher.dispatch()
+  dispatcher.cancel("ann", 0)
+  expect dispatcher.orders() == ["1 zlib ann"]
+  for id in 0..2 { dispatcher.finish("ann", id, ['x']) }
+  expect dispatcher.report("zlib").verdict == :pending(["ann"])
+}
+
+test "a builder that fails isn't asked again until a retry or a change of system" {
+  var dispatcher = with_zlib(1, ["ann-1", "ann-2"])
+  _ = dispatcher.dispatch()
+  dispatcher.fail_build("ann-1", 0)
+  expect dispatcher.orders() == ["1 zlib ann-2"]
+  dispatcher.fail_build("ann-2", 1)
+  dispatcher.offer_builder(builder("ann-1", Environment { ..usual, date: "tomorrow" }))
+  expect dispatcher.orders() == []
+  expect dispatcher.report("zlib").failed.map(given => given.id) == [0, 1]
+
+  dispatcher.offer_builder(builder("ann-2", Environment { ..usual, system: "upgraded" }))
+  expect dispatcher.orders() == ["2 zlib ann-2"]
+  dispatcher.fail_build("ann-2", 2)
+  dispatcher.retry("zlib")
+  expect dispatcher.orders() == ["3 zlib ann-1"]
+}
+
 test "refused calls change nothing" {
   var dispatcher = with_zlib(2, ["ann", "bo"])
   _ = dispatcher.dispatch()
   before = dispatcher.report("zlib")
   expect dispatcher.add_package("zlib", 1) fails :package_exists("zlib")
   expect dispatcher.report("curl") fails :unknown_package("curl")
+  expect dispatcher.retry("curl") fails :unknown_package("curl")
+  expect dispatcher.withdraw_builder("cy") fails :unknown_builder("cy")
+  expect dispatcher.cancel("ann", 1) fails :not_assigned("ann", 1)
+  expect dispatcher.fail_build("ann", 1) fails :not_assigned("ann", 1)
   expect dispatcher.finish("ann", 1, ['x']) fails :not_assigned("ann", 1)
   expect dispatcher.finish("ann", 2, ['x']) fails :not_assigned("ann", 2)
   expect dispatcher.offer_builder(Builder { ..builder("ann"), owner: "cy" }) fails :owner_changed(

@@ -2,8 +2,9 @@
 
 import ./builds { Builder, Name }
 
-type Member { builder: Builder, assignment: Size? = none }
+type Member { builder: Builder, is_available: Bool = true, assignment: Size? = none }
 
+// A builder that withdraws stays a member, so that it can't come back with another owner.
 pub type Roster { members: Map<Name, Member> }
 
 pub fn Roster.new() -> Roster { Roster { members: Map() } }
@@ -12,7 +13,16 @@ pub fn Roster.owner_of(self, id: Str) -> Str? { (try @members.get(id)).builder.o
 
 // Adds a builder or updates it. It keeps any assignment that it has.
 pub fn Roster.offer(edit self, builder: Builder) {
-  @members.get_or_insert(builder.id, Member { builder }).builder = builder
+  edit member = @members.get_or_insert(builder.id, Member { builder })
+  member.builder = builder
+  member.is_available = true
+}
+
+// Returns the assignment that the builder has, if any.
+pub fn Roster.withdraw(edit self, id: Str) -> Size? {
+  edit member = @members[id]
+  member.is_available = false
+  member.assignment
 }
 
 pub fn Roster.occupy(edit self, id: Str, assignment: Size) { @members[id].assignment = assignment }
@@ -24,5 +34,7 @@ pub fn Roster.release(edit self, id: Str, assignment: Size) {
 }
 
 pub fn Roster.idle(self) -> List<Builder> {
-  @members.filter_map((_, member) => if member.assignment is none { member.builder } else { none })
+  @members.filter_map((_, member) => {
+    if member.is_available and member.assignment is none { member.builder } else { none }
+  })
 }
