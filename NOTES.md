@@ -2,8 +2,8 @@
 
 ## Open questions
 - **Is the builder a recorded circumstance?** The spec doesn't list the circumstances. Here they are
-  the builder, its system, the path, the locale and the date. So two volunteers whose paths differ
-  don't make the path a suspect yet: one builder has to show the difference by itself.
+  the machine (a builder with its system), the path, the locale and the date. So two volunteers
+  whose paths differ don't make the path a suspect yet: one machine has to show the difference.
 - **Can a confirmed package become a mismatch?** Here it can, if a differing result comes in late.
 
 ## Rules that must always hold

@@ -1,6 +1,7 @@
 // Judges a package by its finished builds.
 
 import ./builds { Build, Fingerprint, Name, Pair }
+import ./findings { Finding, explain, is_supported }
 
 // How many distinct owners have to agree.
 pub type Quorum = Int where it >= 1, "at least one owner has to be required"
@@ -10,8 +11,8 @@ pub type Verdict =
   | pending(owners: List<Name>)
   // Enough distinct owners reported this fingerprint, and nobody reported another.
   | confirmed(fingerprint: Fingerprint, owners: List<Name>)
-  // Two builds differ. No later build changes that.
-  | mismatch(Pair)
+  // Two builds differ. No later build changes that, though one may change the finding.
+  | mismatch(Finding)
 
 pub spec fn disagree(builds: [Build]) -> Bool {
   any a in builds {
@@ -32,6 +33,7 @@ pub spec fn are_owners_of(owners: [Name], builds: [Build]) -> Bool {
 
 pub fn judge(builds: [Build], required_owners: Quorum) -> Verdict {
   claim (result is :mismatch(_)) == disagree(builds)
+  claim if result is :mismatch(finding) { is_supported(finding, builds) }
   claim if result is :pending(owners) {
     are_owners_of(owners, builds) and owners.size < required_owners
   }
@@ -44,7 +46,7 @@ pub fn judge(builds: [Build], required_owners: Quorum) -> Verdict {
 
   first = builds.first() else return :pending(owners: [])
   if builds.first_where(build => build.fingerprint != first.fingerprint) is some(second) {
-    return :mismatch(Pair { first, second })
+    return :mismatch(explain(builds, Pair { first, second }))
   }
 
   owners = owners_of(builds)

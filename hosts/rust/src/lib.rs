@@ -1,6 +1,6 @@
 //! A small coordinator. A function stands in for the connections to the volunteers.
 use std::error::Error;
-use stet_dispatcher::{Assignment, Builder, Dispatcher, Environment, Verdict};
+use stet_dispatcher::{Assignment, Builder, Dispatcher, Environment, Finding, Pair, Verdict};
 
 pub type Result<T> = std::result::Result<T, Box<dyn Error>>;
 
@@ -34,11 +34,22 @@ pub fn describe(verdict: &Verdict) -> String {
     match verdict {
         Verdict::Pending { owners } => format!("pending, built by [{}]", owners.join(", ")),
         Verdict::Confirmed { owners, .. } => format!("confirmed by {}", owners.join(", ")),
-        Verdict::Mismatch(pair) => {
-            format!(
-                "mismatch: builds {} and {} differ",
-                pair.first.assignment, pair.second.assignment
-            )
+        Verdict::Mismatch(Finding::Unrepeatable(pair)) => {
+            format!("mismatch, unrepeatable {}", cite(pair))
+        }
+        Verdict::Mismatch(Finding::Unexplained(pair)) => {
+            format!("mismatch, unexplained {}", cite(pair))
+        }
+        Verdict::Mismatch(Finding::Suspects(suspects)) => {
+            let named: Vec<_> = suspects
+                .iter()
+                .map(|suspect| format!("{:?} {}", suspect.circumstance, cite(&suspect.evidence)))
+                .collect();
+            format!("mismatch, suspects: {}", named.join(", "))
         }
     }
+}
+
+fn cite(pair: &Pair) -> String {
+    format!("(builds {} and {})", pair.first.assignment, pair.second.assignment)
 }
