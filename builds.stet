@@ -26,12 +26,27 @@ pub fn Builder.is_same_machine(self, other: Builder) -> Bool {
   @id == other.id and @environment.system == other.environment.system
 }
 
+// Why a build was ordered. All but the first are follow-ups to a mismatch, in the order they come.
+pub type Purpose =
+  // It's in the builder's own environment, to see whether another owner agrees.
+  | independent
+  // It has the path, locale and date of the package's first build, on another machine.
+  | baseline
+  // It has every circumstance of an earlier build, to see whether the result changes by itself.
+  | repeat
+  // Only the path differs from an earlier build on the same machine.
+  | vary_path
+  // Only the locale does.
+  | vary_locale
+  // Only the date does.
+  | vary_date
+
 // An order to build a package once. The builder has to use exactly `builder.environment`, since
 // that's what is recorded with the result.
-pub data Assignment { id: Size, package: Name, builder: Builder }
+pub data Assignment { id: Size, package: Name, purpose: Purpose, builder: Builder }
 
 // A finished build, with the id of its assignment and the environment that it ran in.
-pub data Build { assignment: Size, builder: Builder, fingerprint: Fingerprint }
+pub data Build { assignment: Size, purpose: Purpose, builder: Builder, fingerprint: Fingerprint }
 
 // Two builds of one package whose fingerprints differ.
 pub data Pair { first: Build, second: Build }

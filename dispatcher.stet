@@ -92,7 +92,13 @@ export fn Dispatcher.dispatch(edit self) -> List<Assignment> {
 export fn Dispatcher.finish(edit self, builder: Str, assignment: Size, fingerprint: Fingerprint)
     fails Refusal {
   given = @assignment_of(builder, assignment)
-  @packages[given.package].record(Build { assignment, builder: given.builder, fingerprint })
+  @packages[given.package].record(Build {
+    assignment,
+    purpose: given.purpose,
+    builder: given.builder,
+    fingerprint,
+  })
+
   @end(given)
 }
 
@@ -158,6 +164,7 @@ fn Dispatcher.plan(self) -> List<Assignment> {
       planned.push(Assignment {
         id,
         package: @packages.key_at(position),
+        purpose: :independent,
         builder: builders.remove(chosen),
       })
 

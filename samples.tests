@@ -10,5 +10,10 @@ pub fn builder(id: Str, environment: Environment = usual) -> Builder {
 }
 
 pub fn built(id: Str, fingerprint: Str, environment: Environment = usual) -> Build {
-  Build { assignment: 0, builder: builder(id, environment), fingerprint: copy fingerprint.bytes }
+  Build {
+    assignment: 0,
+    purpose: :independent,
+    builder: builder(id, environment),
+    fingerprint: copy fingerprint.bytes,
+  }
 }

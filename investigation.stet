@@ -1,0 +1,85 @@
+// Chooses the follow-up builds for a mismatch.
+//
+// One machine builds with the path, locale and date of the first of two differing builds, and then
+// does so again. Then it moves to the second build's values one at a time, keeping each change.
+// That leaves a chain of builds between the two, in which neighbors differ in at most one
+// circumstance. The ends of the chain differ, so some neighbors have to, even if the cause takes
+// two changes together. Changing each value from the baseline alone would miss such a cause.
+
+import ./builds { Build, Builder, Environment, Pair, Purpose }
+import ./findings { find_evidence }
+
+// A follow-up build. `builder` has the environment to use.
+pub data Step { purpose: Purpose, builder: Builder }
+
+// Returns the earliest mismatch that no machine has finished investigating. Each fingerprint that
+// an independent build reported is set against the package's first.
+pub fn open_mismatch(builds: [Build]) -> Pair? {
+  claim if result is some(pair) { builds.has(pair.first) }
+
+  // Varying a circumstance shows nothing if the result changes by itself.
+  if find_evidence(builds, none) is not none { return none }
+
+  first = try builds.first()
+  var seen = Set.of([first.fingerprint])
+  for second in builds {
+    if second.purpose != :independent or seen.has(second.fingerprint) { continue }
+    seen.add(second.fingerprint)
+    mismatch = Pair { first, second }
+    if builds.all(build => next_step(builds, mismatch, build.builder) is not none) {
+      return mismatch
+    }
+  }
+
+  none
+}
+
+// Whether a step differs from an earlier build in just what its purpose says.
+pub spec fn follows(step: Step, earlier: Build) -> Bool {
+  (x, y) = (step.builder.environment, earlier.builder.environment)
+  step.purpose != :independent
+    and (step.purpose == :baseline
+      or step.builder.id == earlier.builder.id and x.system == y.system)
+    and (x.path != y.path) == (step.purpose == :vary_path)
+    and (x.locale != y.locale) == (step.purpose == :vary_locale)
+    and (x.date != y.date) == (step.purpose == :vary_date)
+}
+
+// Returns what this builder would build next, or none if it has finished the chain. Builds that
+// it has already made count, whatever they were for.
+pub fn next_step(builds: [Build], mismatch: Pair, builder: Builder) -> Step? {
+  claim if result is some(step) and builds.has(mismatch.first) {
+    any earlier in builds { follows(step, earlier) }
+  }
+
+  claim if result is some(step) {
+    step.builder.id == builder.id
+      and step.builder.owner == builder.owner
+      and step.builder.environment.system == builder.environment.system
+  }
+
+  start = mismatch.first.builder.environment
+  var reached = Builder {
+    ..builder,
+    environment: Environment { ..start, system: builder.environment.system },
+  }
+
+  match builds.count(build => build.builder == reached) {
+    0 => return Step { purpose: :baseline, builder: reached }
+    1 => return Step { purpose: :repeat, builder: reached }
+    else => {}
+  }
+
+  goal = mismatch.second.builder.environment
+  reached.environment.path = goal.path
+  if is_untried(builds, reached) { return Step { purpose: :vary_path, builder: reached } }
+  reached.environment.locale = goal.locale
+  if is_untried(builds, reached) { return Step { purpose: :vary_locale, builder: reached } }
+  reached.environment.date = goal.date
+  if is_untried(builds, reached) { return Step { purpose: :vary_date, builder: reached } }
+  none
+}
+
+fn is_untried(builds: [Build], builder: Builder) -> Bool {
+  builds.all(build => build.builder != builder)
+}

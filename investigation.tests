@@ -1,0 +1,61 @@
+import ./samples { builder, built, usual }
+
+const elsewhere = Environment { ..usual, path: "/srv", locale: "sv_SE", date: "2028-01-01" }
+
+// Has a builder follow the chain to its end, with "x" as every result, and returns the steps.
+fn walk(edit builds: List<Build>, walker: Builder) -> List<Step> {
+  mismatch = open_mismatch(builds) else panic("there's a mismatch")
+  var steps = List<Step>()
+  while next_step(builds, mismatch, walker) is some(step) {
+    builds.push(Build {
+      assignment: builds.size,
+      purpose: step.purpose,
+      builder: step.builder,
+      fingerprint: ['x'],
+    })
+
+    steps.push(step)
+  }
+
+  steps
+}
+
+test "the first builder repeats its build, and then takes on the other's values one at a time" {
+  var builds: List<Build> = [built("ann", "x"), built("bo", "y", elsewhere)]
+  expect walk(edit builds, builder("ann")).map(step => (step.purpose, step.builder.environment))
+    == [
+      (:repeat, usual),
+      (:vary_path, Environment { ..usual, path: "/srv" }),
+      (:vary_locale, Environment { ..usual, path: "/srv", locale: "sv_SE" }),
+      (:vary_date, elsewhere),
+    ]
+  expect open_mismatch(builds) is none
+}
+
+test "another machine starts with a baseline, and values that are already the same are skipped" {
+  var builds: List<Build> = [
+    built("ann", "x"),
+    built("bo", "y", Environment { ..usual, date: "2028" }),
+  ]
+  steps = walk(edit builds, builder("cy", Environment { ..elsewhere, system: "bsd" }))
+  expect steps.map(step => step.purpose) == [:baseline, :repeat, :vary_date]
+  expect steps[0].builder.environment == Environment { ..usual, system: "bsd" }
+}
+
+test "each fingerprint is investigated once" {
+  var builds: List<Build> = [
+    built("ann", "x"),
+    built("bo", "y", Environment { ..usual, path: "/bo" }),
+    built("cy", "y", Environment { ..usual, path: "/cy" }),
+    built("di", "z", Environment { ..usual, locale: "sv_SE" }),
+  ]
+  expect walk(edit builds, builder("ann")).map(step => step.purpose) == [:repeat, :vary_path]
+  expect walk(edit builds, builder("ann")).map(step => step.purpose) == [:vary_locale]
+  expect open_mismatch(builds) is none
+}
+
+test "there's nothing to investigate if builds agree, or don't repeat" {
+  expect open_mismatch([]) is none
+  expect open_mismatch([built("ann", "x"), built("bo", "x", elsewhere)]) is none
+  expect open_mismatch([built("ann", "x"), built("bo", "y", elsewhere), built("ann", "z")]) is none
+}
