@@ -2,9 +2,9 @@
 //
 // It does no input or output, and reads no clock, so the same calls always give the same answers.
 
-import sorted { SortedSet }
 import ./builds { Assignment, Build, Builder, Fingerprint, Name }
 import ./packages { Package, Report }
+import ./queue { Queue }
 import ./roster { Roster }
 import ./verdicts { Quorum }
 
@@ -37,12 +37,11 @@ pub type Dispatcher {
   roster: Roster,
   // Every assignment that was ever made, at its id.
   assignments: List<Assignment>,
-  // The positions of the packages that need a builder, so that `dispatch` can skip the rest.
-  waiting: SortedSet<Size>,
+  queue: Queue,
 }
 
 export fn Dispatcher.new() -> Dispatcher {
-  Dispatcher { packages: Map(), roster: Roster(), assignments: [], waiting: SortedSet() }
+  Dispatcher { packages: Map(), roster: Roster(), assignments: [], queue: Queue() }
 }
 
 // Puts a package in line, to be built until `required_owners` distinct owners agree or two builds
@@ -71,9 +70,10 @@ export fn Dispatcher.withdraw_builder(edit self, builder: Str) fails Refusal {
 }
 
 // Gives work to every idle builder that has some to do, and returns the new assignments. Call it
-// after any other change, or after a batch of them.
+// after any other change, or after a batch of them. Follow-ups go first, and then the oldest
+// package.
 export fn Dispatcher.dispatch(edit self) -> List<Assignment> {
-  planned = @plan()
+  planned = @queue.plan(@packages, @roster.idle(), first_id: @assignments.size)
   for assignment in planned {
     @assignments.push(assignment)
     @roster.occupy(assignment.builder.id, assignment.id)
@@ -138,41 +138,8 @@ fn Dispatcher.end(edit self, assignment: Assignment) {
   @requeue(assignment.package)
 }
 
-// Brings `waiting` up to date after a change to a package.
+// Brings the queue up to date after a change to a package.
 fn Dispatcher.requeue(edit self, name: Str) {
   position = @packages.position(name) else panic("no package is ever removed")
-  if @packages.value_at(position).owners_wanted() > 0 {
-    _ = @waiting.add(position)
-  } else {
-    _ = @waiting.remove(position)
-  }
-}
-
-// Matches idle builders with waiting packages, the oldest package first.
-fn Dispatcher.plan(self) -> List<Assignment> {
-  var planned = List<Assignment>()
-  var idle = @roster.idle().group_by(builder => builder.owner)
-  for position in @waiting.iter() {
-    if idle.is_empty() { break }
-    package = @packages.value_at(position)
-    var wanted = package.owners_wanted()
-    for owner, edit builders in idle {
-      if wanted == 0 { break }
-      if package.involves(owner) { continue }
-      chosen = builders.find_where(builder => not package.has_failed_on(builder)) else continue
-      id = @assignments.size + planned.size
-      planned.push(Assignment {
-        id,
-        package: @packages.key_at(position),
-        purpose: :independent,
-        builder: builders.remove(chosen),
-      })
-
-      wanted -= 1
-    }
-
-    idle.retain((_, builders) => not builders.is_empty())
-  }
-
-  planned
+  @queue.update(position, @packages.value_at(position).need())
 }

@@ -125,6 +125,102 @@ test "a builder that fails isn't asked again until a retry or a change of system
   expect dispatcher.orders() == ["3 zlib ann-1"]
 }
 
+const elsewhere = Environment { ..usual, path: "/srv", locale: "sv_SE", date: "2028-01-01" }
+
+// Returns a dispatcher in which ann and bo have built zlib differently, and cy is idle.
+fn with_mismatch() -> Dispatcher {
+  var dispatcher = with_zlib(2, ["cy", "bo", "ann"])
+  dispatcher.withdraw_builder("cy")
+  dispatcher.offer_builder(builder("bo", elsewhere))
+  expect dispatcher.orders() == ["0 zlib bo", "1 zlib ann"]
+  dispatcher.finish("ann", 1, ['x'])
+  dispatcher.finish("bo", 0, ['y'])
+  dispatcher.offer_builder(builder("cy"))
+  dispatcher
+}
+
+// Finishes every assignment with the fingerprint from `build`, and says who did what.
+fn Dispatcher.run(edit self, build: fn(Assignment) -> Str) -> List<Text> {
+  var log = List<Text>()
+  loop {
+    assignments = @dispatch()
+    if assignments.is_empty() { return log }
+    for given in assignments {
+      log.push("{given.builder.id} {given.purpose.name}")
+      @finish(given.builder.id, given.id, copy build(given).bytes)
+    }
+  }
+}
+
+fn Dispatcher.suspects(self) -> List<Text> {
+  :mismatch(:suspects(suspects)) = @report("zlib").verdict else return []
+  suspects.map(suspect => suspect.circumstance.name)
+}
+
+fn by_locale(given: Assignment) -> Str {
+  if given.builder.environment.locale == usual.locale { "x" } else { "y" }
+}
+
+test "a mismatch is followed up on the builder that needs the fewest builds" {
+  var dispatcher = with_mismatch()
+  expect dispatcher.suspects() == [] and not dispatcher.report("zlib").is_settled
+  expect dispatcher.run(by_locale)
+    == ["ann repeat", "ann vary_path", "ann vary_locale", "ann vary_date"]
+  expect dispatcher.suspects() == ["locale"] and dispatcher.report("zlib").is_settled
+}
+
+test "a cause that takes two changes together is still found" {
+  var dispatcher = with_mismatch()
+  _ = dispatcher.run(given => {
+    environment = given.builder.environment
+    if environment.path != usual.path and environment.date != usual.date { "y" } else { "x" }
+  })
+
+  expect dispatcher.suspects() == ["date"]
+}
+
+test "if no change brings the mismatch back, the machine is the suspect" {
+  var dispatcher = with_mismatch()
+  _ = dispatcher.run(_ => "x")
+  expect dispatcher.suspects() == ["machine"]
+}
+
+test "a build that doesn't repeat ends the investigation" {
+  var dispatcher = with_mismatch()
+  expect dispatcher.run(_ => "z") == ["ann repeat"]
+  report = dispatcher.report("zlib")
+  expect report.verdict is :mismatch(:unrepeatable(_)) and report.is_settled
+}
+
+test "another builder takes over an investigation from one that leaves or fails" {
+  var dispatcher = with_mismatch()
+  expect dispatcher.orders() == ["2 zlib ann"]
+  expect dispatcher.orders() == []
+  if each(true, false) {
+    dispatcher.withdraw_builder("ann")
+  } else {
+    dispatcher.fail_build("ann", 2)
+  }
+
+  expect dispatcher.run(by_locale)
+    == ["cy baseline", "cy repeat", "cy vary_path", "cy vary_locale", "cy vary_date"]
+  expect dispatcher.suspects() == ["locale"]
+}
+
+test "a follow-up goes ahead of an older package" {
+  var dispatcher = with_zlib(3, ["ann", "bo"])
+  dispatcher.add_package("curl", 2)
+  for round in 0..2 {
+    _ = dispatcher.dispatch()
+    dispatcher.finish("ann", 2 * round, ['x'])
+    dispatcher.finish("bo", 2 * round + 1, if round == 0 { ['x'] } else { ['y'] })
+  }
+
+  for id in ["ann", "bo"] { dispatcher.withdraw_builder(id) }
+  dispatcher.offer_builder(builder("cy"))
+  expect dispatcher.orders() == ["4 curl cy"]
+}
+
 test "refused calls change nothing" {
   var dispatcher = with_zlib(2, ["ann", "bo"])
   _ = dispatcher.dispatch()

@@ -1,6 +1,7 @@
 // One package's builds, and the work that it still needs.
 
-import ./builds { Assignment, Build, Builder }
+import ./builds { Assignment, Build, Builder, Pair }
+import ./investigation { open_mismatch }
 import ./verdicts { Quorum, Verdict, judge }
 
 // A package's verdict, and the evidence for it.
@@ -15,6 +16,9 @@ pub data Report {
   failed: List<Assignment>,
 }
 
+// The work that could be assigned now.
+pub type Need = nothing | owners(Int) | follow_up(Pair)
+
 pub type Package {
   pub readonly required_owners: Quorum,
   pub readonly builds: List<Build> = [],
@@ -27,20 +31,27 @@ pub fn Package.new(required_owners: Quorum) -> Package { Package { required_owne
 pub fn Package.report(self) -> Report {
   Report {
     verdict: judge(@builds, @required_owners),
-    is_settled: @running.is_empty() and @owners_wanted() == 0,
+    is_settled: @running.is_empty() and @need() is :nothing,
     builds: @builds,
     running: @running,
     failed: @failed,
   }
 }
 
-// How many more owners should build it. After a mismatch, more agreement would change nothing.
-pub fn Package.owners_wanted(self) -> Int {
-  :pending(owners) = judge(@builds, @required_owners) else return 0
-  awaited = @running.count(assignment => not owners.has(assignment.builder.owner))
-
-  // A late result can bring in an owner who was already replaced.
-  max(@required_owners - owners.size - awaited, 0)
+pub fn Package.need(self) -> Need {
+  match judge(@builds, @required_owners) {
+    :pending(owners) => {
+      awaited = @running.count(assignment => not owners.has(assignment.builder.owner))
+      missing = @required_owners - owners.size - awaited
+      if missing > 0 { :owners(missing) } else { :nothing }
+    }
+    :confirmed(_, _) => :nothing
+    :mismatch(_) => {
+      // Each follow-up depends on the one before.
+      if @running.any(assignment => assignment.purpose != :independent) { return :nothing }
+      :follow_up(open_mismatch(@builds) else return :nothing)
+    }
+  }
 }
 
 // Whether an owner has built it, or is building it.

@@ -1,0 +1,91 @@
+// Matches idle builders with the packages that need them.
+
+import sorted { SortedMap }
+import ./builds { Assignment, Builder, Name, Pair, Purpose }
+import ./investigation { next_step }
+import ./packages { Need, Package }
+
+// The packages that need a builder, by their positions, so that planning can skip the rest.
+pub type Queue { follow_ups: SortedMap<Size, Pair>, missing_owners: SortedMap<Size, Int> }
+
+pub fn Queue.new() -> Queue {
+  Queue { follow_ups: SortedMap(), missing_owners: SortedMap() }
+}
+
+pub fn Queue.update(edit self, position: Size, take need: Need) {
+  _ = @follow_ups.remove(position)
+  _ = @missing_owners.remove(position)
+  match take need {
+    :nothing => {}
+    :owners(count) => _ = @missing_owners.put(position, count)
+    :follow_up(mismatch) => _ = @follow_ups.put(position, mismatch)
+  }
+}
+
+// Returns assignments for as many of the idle builders as have work, numbered from `first_id`.
+pub fn Queue.plan(
+  self,
+  packages: Map<Name, Package>,
+  take idle: List<Builder>,
+  first_id: Size,
+) -> List<Assignment> {
+  var plan = Plan { first_id }
+
+  // Follow-ups go first, so that the builder that has just done one is still free for the next.
+  for (position, mismatch) in @follow_ups.pairs() {
+    if idle.is_empty() { break }
+    plan.add_follow_up(packages.key_at(position), packages.value_at(position), mismatch, edit idle)
+  }
+
+  // Grouping them lets a package pass over all of an owner's builders at once.
+  var owners = idle.group_by(builder => builder.owner)
+  for (position, count) in @missing_owners.pairs() {
+    if owners.is_empty() { break }
+    plan.add_independent(packages.key_at(position), packages.value_at(position), count, edit owners)
+  }
+
+  plan.assignments
+}
+
+type Plan { first_id: Size, assignments: List<Assignment> = [] }
+
+fn Plan.add(edit self, package: Name, purpose: Purpose, take builder: Builder) {
+  @assignments.push(Assignment { id: @first_id + @assignments.size, package, purpose, builder })
+}
+
+// Gives the next follow-up to the idle builder that's furthest along the chain.
+fn Plan.add_follow_up(
+  edit self,
+  name: Name,
+  package: Package,
+  mismatch: Pair,
+  edit idle: List<Builder>,
+) {
+  steps = idle.filter_map(builder => {
+    if package.has_failed_on(builder) { none } else { next_step(package.builds, mismatch, builder) }
+  })
+
+  step = steps.max_by(each_step => Int(each_step.purpose)) else return
+  idle.retain(builder => builder.id != step.builder.id)
+  @add(name, step.purpose, step.builder)
+}
+
+// Gives a package to at most `count` owners who have had nothing to do with it.
+fn Plan.add_independent(
+  edit self,
+  name: Name,
+  package: Package,
+  count: Int,
+  edit idle: Map<Name, List<Builder>>,
+) {
+  var added = 0
+  for owner, edit builders in idle {
+    if added == count { break }
+    if package.involves(owner) { continue }
+    chosen = builders.find_where(builder => not package.has_failed_on(builder)) else continue
+    @add(name, :independent, builders.remove(chosen))
+    added += 1
+  }
+
+  if added > 0 { idle.retain((_, builders) => not builders.is_empty()) }
+}
