@@ -116,9 +116,18 @@ export fn Dispatcher.cancel(edit self, builder: Str, assignment: Size) fails Ref
   @end(@assignment_of(builder, assignment))
 }
 
-// Lets the builders that failed to build a package try again. Its results stay as they are.
+// Stops assigning a package, such as one that's obsolete or fails everywhere. It keeps its verdict,
+// and results that are still to come count.
+export fn Dispatcher.shelve(edit self, package: Str) fails Refusal {
+  (@packages.get(package) else fail :unknown_package(package)).shelve()
+  @requeue(package)
+}
+
+// Puts a shelved package back in line, and lets the builders that failed to build it try again. Its
+// results stay as they are.
 export fn Dispatcher.retry(edit self, package: Str) fails Refusal {
-  (@packages.get(package) else fail :unknown_package(package)).forget_failures()
+  (@packages.get(package) else fail :unknown_package(package)).retry()
+  @requeue(package)
 }
 
 // Returns a package's verdict so far, and its evidence.

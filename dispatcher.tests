@@ -221,12 +221,23 @@ test "a follow-up goes ahead of an older package" {
   expect dispatcher.orders() == ["4 curl cy"]
 }
 
+test "a shelved package keeps its mismatch, and gets no builds until a retry" {
+  var dispatcher = with_mismatch()
+  dispatcher.shelve("zlib")
+  report = dispatcher.report("zlib")
+  expect report.verdict is :mismatch(_) and report.is_shelved and report.is_settled
+  expect dispatcher.orders() == []
+  dispatcher.retry("zlib")
+  expect dispatcher.orders() == ["2 zlib ann"]
+}
+
 test "refused calls change nothing" {
   var dispatcher = with_zlib(2, ["ann", "bo"])
   _ = dispatcher.dispatch()
   before = dispatcher.report("zlib")
   expect dispatcher.add_package("zlib", 1) fails :package_exists("zlib")
   expect dispatcher.report("curl") fails :unknown_package("curl")
+  expect dispatcher.shelve("curl") fails :unknown_package("curl")
   expect dispatcher.retry("curl") fails :unknown_package("curl")
   expect dispatcher.withdraw_builder("cy") fails :unknown_builder("cy")
   expect dispatcher.cancel("ann", 1) fails :not_assigned("ann", 1)

@@ -9,6 +9,7 @@ pub data Report {
   verdict: Verdict,
   // Whether nothing is running, and there's nothing left to assign.
   is_settled: Bool,
+  is_shelved: Bool,
   // Every result, in the order that they came in.
   builds: List<Build>,
   running: List<Assignment>,
@@ -24,6 +25,7 @@ pub type Package {
   pub readonly builds: List<Build> = [],
   running: List<Assignment> = [],
   failed: List<Assignment> = [],
+  is_shelved: Bool = false,
 }
 
 pub fn Package.new(required_owners: Quorum) -> Package { Package { required_owners } }
@@ -32,6 +34,7 @@ pub fn Package.report(self) -> Report {
   Report {
     verdict: judge(@builds, @required_owners),
     is_settled: @running.is_empty() and @need() is :nothing,
+    is_shelved: @is_shelved,
     builds: @builds,
     running: @running,
     failed: @failed,
@@ -39,6 +42,8 @@ pub fn Package.report(self) -> Report {
 }
 
 pub fn Package.need(self) -> Need {
+  if @is_shelved { return :nothing }
+
   match judge(@builds, @required_owners) {
     :pending(owners) => {
       awaited = @running.count(assignment => not owners.has(assignment.builder.owner))
@@ -75,4 +80,9 @@ pub fn Package.record_failure(edit self, take assignment: Assignment) {
   @failed.push_unique(assignment)
 }
 
-pub fn Package.forget_failures(edit self) { @failed.clear() }
+pub fn Package.shelve(edit self) { @is_shelved = true }
+
+pub fn Package.retry(edit self) {
+  @is_shelved = false
+  @failed.clear()
+}
