@@ -6,7 +6,7 @@ import ./builds { Assignment, Build, Builder, Fingerprint, Name }
 import ./packages { Package, Report }
 import ./queue { Queue }
 import ./roster { Roster }
-import ./verdicts { Quorum }
+import ./verdicts { Quorum, disagree, is_right }
 
 // Why a call was refused. A refused call changes nothing.
 pub type Refusal =
@@ -39,6 +39,32 @@ pub type Dispatcher {
   assignments: List<Assignment>,
   queue: Queue,
 }
+  // No call drops a package or a result, or changes how many owners are required.
+  claim every method { keeps_evidence(old @packages, @packages) }
+  // Results only come from `finish`.
+  claim every method except [finish] { adds_no_result(old @packages, @packages) }
+  // An assignment never changes once it's made.
+  claim every method { (old @assignments).is_prefix_of(@assignments) }
+
+spec fn keeps_evidence(before: Map<Name, Package>, after: Map<Name, Package>) -> Bool {
+  every name, was in before {
+    after.get(name) is some(now)
+      and now.required_owners == was.required_owners
+      and was.builds.is_prefix_of(now.builds)
+  }
+}
+
+spec fn adds_no_result(before: Map<Name, Package>, after: Map<Name, Package>) -> Bool {
+  every name, now in after {
+    if before.get(name) is some(was) { now.builds == was.builds } else { now.builds.is_empty() }
+  }
+}
+
+// With the first claim on Dispatcher and the one on `report`, this says that a mismatch is final.
+pub proof fn mismatch_stays(before: [Build], after: [Build]) {
+  require before.is_prefix_of(after), disagree(before)
+  claim disagree(after)
+}
 
 export fn Dispatcher.new() -> Dispatcher {
   Dispatcher { packages: Map(), roster: Roster(), assignments: [], queue: Queue() }
@@ -47,6 +73,9 @@ export fn Dispatcher.new() -> Dispatcher {
 // Puts a package in line, to be built until `required_owners` distinct owners agree or two builds
 // differ. The name should identify the exact source, version and target.
 export fn Dispatcher.add_package(edit self, name: Name, required_owners: Quorum) fails Refusal {
+  claim fails == (old @packages).has(name)
+  claim if succeeds { @packages.get(name)?.required_owners == required_owners }
+
   if @packages.has(name) { fail :package_exists(name) }
   @packages[name] = Package(required_owners)
   @requeue(name)
@@ -73,6 +102,8 @@ export fn Dispatcher.withdraw_builder(edit self, builder: Str) fails Refusal {
 // after any other change, or after a batch of them. Follow-ups go first, and then the oldest
 // package.
 export fn Dispatcher.dispatch(edit self) -> List<Assignment> {
+  claim @assignments == old @assignments + result
+
   planned = @queue.plan(@packages, @roster.idle(), first_id: @assignments.size)
   for assignment in planned {
     @assignments.push(assignment)
@@ -91,6 +122,27 @@ export fn Dispatcher.dispatch(edit self) -> List<Assignment> {
 // A result counts however late it is, even if its assignment was canceled.
 export fn Dispatcher.finish(edit self, builder: Str, assignment: Size, fingerprint: Fingerprint)
     fails Refusal {
+  claim succeeds == ((old @assignments).get(assignment)?.builder.id == builder)
+  claim if fails { identical(self, old self) }
+
+  // The result is recorded, for the builder and the environment that were assigned, and no other
+  // is.
+  claim if succeeds and (old @assignments).get(assignment) is some(order) {
+    spec reported = Build {
+      assignment,
+      purpose: order.purpose,
+      builder: order.builder,
+      fingerprint,
+    }
+
+    (@packages.get(order.package) is some(package) and package.builds.has(reported))
+      and every name, now in @packages {
+        (old @packages).get(name) is some(was)
+          and (now.builds == was.builds
+            or name == order.package and now.builds == was.builds + [reported])
+      }
+  }
+
   given = @assignment_of(builder, assignment)
   @packages[given.package].record(Build {
     assignment,
@@ -132,6 +184,11 @@ export fn Dispatcher.retry(edit self, package: Str) fails Refusal {
 
 // Returns a package's verdict so far, and its evidence.
 export fn Dispatcher.report(self, package: Str) -> Report fails Refusal {
+  claim succeeds == @packages.has(package)
+  claim if succeeds and @packages.get(package) is some(found) {
+    result.builds == found.builds and is_right(result.verdict, found.builds, found.required_owners)
+  }
+
   (@packages.get(package) else fail :unknown_package(package)).report()
 }
 

@@ -31,18 +31,20 @@ pub spec fn are_owners_of(owners: [Name], builds: [Build]) -> Bool {
     and (every build in builds { owners.has(build.builder.owner) })
 }
 
-pub fn judge(builds: [Build], required_owners: Quorum) -> Verdict {
-  claim (result is :mismatch(_)) == disagree(builds)
-  claim if result is :mismatch(finding) { is_supported(finding, builds) }
-  claim if result is :pending(owners) {
-    are_owners_of(owners, builds) and owners.size < required_owners
-  }
-
-  claim if result is :confirmed(fingerprint, owners) {
-    are_owners_of(owners, builds)
+pub spec fn is_right(verdict: Verdict, builds: [Build], required_owners: Int) -> Bool {
+  match verdict {
+    :pending(owners) =>
+      not disagree(builds) and are_owners_of(owners, builds) and owners.size < required_owners
+    :confirmed(fingerprint, owners) => are_owners_of(owners, builds)
       and owners.size >= required_owners
       and every build in builds { build.fingerprint == fingerprint }
+    :mismatch(finding) => disagree(builds) and is_supported(finding, builds)
   }
+}
+
+pub fn judge(builds: [Build], required_owners: Quorum) -> Verdict {
+  claim is_right(result, builds, required_owners)
+  claim (result is :mismatch(_)) == disagree(builds)
 
   first = builds.first() else return :pending(owners: [])
   if builds.first_where(build => build.fingerprint != first.fingerprint) is some(second) {
