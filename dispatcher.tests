@@ -108,6 +108,16 @@ test "an owner who finishes a canceled assignment and its replacement counts onc
   expect dispatcher.report("zlib").verdict == :pending(["ann"])
 }
 
+test "an owner who has reported and is still building doesn't take another owner's place" {
+  var dispatcher = with_zlib(2, ["ann"])
+  _ = dispatcher.dispatch()
+  dispatcher.cancel("ann", 0)
+  expect dispatcher.orders() == ["1 zlib ann"]
+  dispatcher.finish("ann", 0, ['x'])
+  dispatcher.offer_builder(builder("bo"))
+  expect dispatcher.orders() == ["2 zlib bo"]
+}
+
 test "a builder that fails isn't asked again until a retry or a change of system" {
   var dispatcher = with_zlib(1, ["ann-1", "ann-2"])
   _ = dispatcher.dispatch()
