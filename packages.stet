@@ -1,6 +1,6 @@
 // One package's builds, and the work that it still needs.
 
-import ./builds { Assignment, Build, Builder, Pair }
+import ./builds { Assignment, Build, Builder, Name, Pair }
 import ./investigation { open_mismatch }
 import ./verdicts { Quorum, Verdict, judge }
 
@@ -13,7 +13,7 @@ pub data Report {
   // Every result, in the order that they came in.
   builds: List<Build>,
   running: List<Assignment>,
-  // The assignments that builders couldn't do.
+  // The assignments that builders couldn't do, since the last `retry`.
   failed: List<Assignment>,
 }
 
@@ -24,7 +24,8 @@ pub type Package {
   pub readonly required_owners: Quorum,
   pub readonly builds: List<Build> = [],
   running: List<Assignment> = [],
-  failed: List<Assignment> = [],
+  // By builder, since a broken package may fail on all of them, and each dispatch asks about each.
+  failed: Map<Name, List<Assignment>> = Map(),
   is_shelved: Bool = false,
 }
 
@@ -37,7 +38,9 @@ pub fn Package.report(self) -> Report {
     is_shelved: @is_shelved,
     builds: @builds,
     running: @running,
-    failed: @failed,
+    failed: @failed.values()
+      .flat_map(assignments => assignments)
+      .sorted_by(assignment => assignment.id),
   }
 }
 
@@ -67,7 +70,8 @@ pub fn Package.involves(self, owner: Str) -> Bool {
 
 // A builder that failed would most likely fail again, until its system changes.
 pub fn Package.has_failed_on(self, builder: Builder) -> Bool {
-  @failed.any(assignment => assignment.builder.is_same_machine(builder))
+  assignments = @failed.get(builder.id) else return false
+  assignments.any(assignment => assignment.builder.is_same_machine(builder))
 }
 
 pub fn Package.start(edit self, take assignment: Assignment) { @running.push(assignment) }
@@ -77,7 +81,7 @@ pub fn Package.stop(edit self, id: Size) { @running.retain(assignment => assignm
 pub fn Package.record(edit self, take build: Build) { @builds.push_unique(build) }
 
 pub fn Package.record_failure(edit self, take assignment: Assignment) {
-  @failed.push_unique(assignment)
+  @failed.get_or_insert(assignment.builder.id, []).push_unique(assignment)
 }
 
 pub fn Package.shelve(edit self) { @is_shelved = true }

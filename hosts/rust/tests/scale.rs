@@ -1,0 +1,91 @@
+//! Runs at the size of a large distribution, and dispatches after every single result.
+use coordinator::{builder, Result};
+use std::collections::VecDeque;
+use stet_dispatcher::{Assignment, Circumstance, Dispatcher, Finding, Verdict};
+
+fn with_volunteers(builders: usize, owners: usize) -> Result<Dispatcher> {
+    let mut dispatcher = Dispatcher::new()?;
+    for number in 0..builders {
+        let (id, owner) = (format!("builder-{number}"), format!("owner-{}", number % owners));
+        dispatcher.offer_builder(&builder(&id, &owner, &format!("/home/{id}"), "C", "monday"))?;
+    }
+    Ok(dispatcher)
+}
+
+/// Returns how many builds were ordered. `build` returns none for a failure.
+fn run_one_by_one(
+    dispatcher: &mut Dispatcher,
+    build: impl Fn(&Assignment) -> Option<&str>,
+) -> Result<usize> {
+    let mut running = VecDeque::from(dispatcher.dispatch()?);
+    let mut count = 0;
+    while let Some(given) = running.pop_front() {
+        match build(&given) {
+            Some(output) => dispatcher.finish(&given.builder.id, given.id, output.as_bytes())?,
+            None => dispatcher.fail_build(&given.builder.id, given.id)?,
+        }
+        running.extend(dispatcher.dispatch()?);
+        count += 1;
+    }
+    Ok(count)
+}
+
+fn blames_the_path(verdict: &Verdict) -> bool {
+    let Verdict::Mismatch(Finding::Suspects(suspects)) = verdict else { return false };
+    suspects.len() == 1 && suspects[0].circumstance == Circumstance::Path
+}
+
+#[test]
+fn a_whole_distribution() -> Result<()> {
+    let mut dispatcher = with_volunteers(1000, 100)?;
+    for number in 0..60_000 {
+        dispatcher.add_package(&format!("p{number}"), 3)?;
+    }
+
+    run_one_by_one(&mut dispatcher, |given| {
+        Some(if given.package.ends_with('7') { &given.builder.environment.path } else { "same" })
+    })?;
+
+    for number in 0..60_000 {
+        let report = dispatcher.report(&format!("p{number}"))?;
+        assert!(report.is_settled);
+        if number % 10 == 7 {
+            assert!(blames_the_path(&report.verdict));
+        } else {
+            assert!(
+                matches!(report.verdict, Verdict::Confirmed { .. }) && report.builds.len() == 3
+            );
+        }
+    }
+    Ok(())
+}
+
+#[test]
+fn packages_that_wait_for_a_second_owner() -> Result<()> {
+    let mut dispatcher = with_volunteers(1000, 1)?;
+    for number in 0..10_000 {
+        dispatcher.add_package(&format!("p{number}"), 2)?;
+    }
+    assert_eq!(run_one_by_one(&mut dispatcher, |_| Some("same"))?, 10_000);
+    Ok(())
+}
+
+#[test]
+fn packages_that_fail_everywhere() -> Result<()> {
+    let mut dispatcher = with_volunteers(1000, 100)?;
+    for number in 0..20 {
+        dispatcher.add_package(&format!("p{number}"), 3)?;
+    }
+    assert_eq!(run_one_by_one(&mut dispatcher, |_| None)?, 20 * 1000);
+    Ok(())
+}
+
+#[test]
+fn a_hundred_owners_who_all_differ() -> Result<()> {
+    let mut dispatcher = with_volunteers(100, 100)?;
+    dispatcher.add_package("zlib", 100)?;
+    let count = run_one_by_one(&mut dispatcher, |given| Some(&given.builder.environment.path))?;
+    assert_eq!(count, 100 + 1 + 99);
+    assert!(blames_the_path(&dispatcher.report("zlib")?.verdict));
+    Ok(())
+}
