@@ -14,4 +14,19 @@
    circumstances in common.
 4. A follow-up build varies one circumstance at a time.
 5. No result is lost, or credited to anyone but the builder that was given the work.
-6. A builder has one assignment at a time, and no work waits while a builder that could do it is idle.
+6. A builder has one assignment at a time, and no work waits while a builder that could do it is
+   idle.
+
+## Other rules
+- Every builder is taken to be able to set its path, locale and date. One that can't reports a
+  failure, and another takes over the investigation from its start.
+- A builder that fails at a package isn't given that package again until its system changes or the
+  package is retried. A failure never counts as a mismatch.
+- A builder keeps its first owner for good, even after it's withdrawn.
+- A result counts even if its assignment was canceled or failed, or its package was shelved. The same
+  report twice counts once. Two fingerprints for one assignment make the package unrepeatable.
+- Follow-ups go first, and then packages in the order they were added. A package has one follow-up
+  running at a time, on the idle builder that's furthest along, whoever owns it.
+- After a mismatch, no more independent builds are ordered. Each fingerprint that those give is
+  investigated against the package's first, until a build proves unrepeatable.
+- A package's name can't be added twice. A fixed package needs a new name.

@@ -2,6 +2,11 @@
 use std::error::Error;
 use stet_dispatcher::{Assignment, Builder, Dispatcher, Environment, Finding, Pair, Verdict};
 
+// Runs the README's example as a test.
+#[cfg(doctest)]
+#[doc = include_str!("../../../README.md")]
+struct Readme;
+
 pub type Result<T> = std::result::Result<T, Box<dyn Error>>;
 
 pub fn builder(id: &str, owner: &str, path: &str, locale: &str, date: &str) -> Builder {
