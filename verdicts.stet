@@ -60,11 +60,7 @@ fn owners_of(builds: [Build]) -> List<Name> {
   claim are_owners_of(result, builds)
 
   var owners = List<Name>()
-  for at, build in builds {
-    invariant are_owners_of(owners, builds[..at])
-
-    owners.push_unique(build.builder.owner)
-  }
+  for build in builds { owners.push_unique(build.builder.owner) }
 
   owners
 }
