@@ -43,7 +43,8 @@ pub type Dispatcher {
   claim every method { keeps_evidence(old @packages, @packages) }
   // Results only come from `finish`.
   claim every method except [finish] { adds_no_result(old @packages, @packages) }
-  // An assignment never changes once it's made.
+  // An id always stands for the assignment that was given out with it.
+  claim every id, assignment in @assignments { assignment.id == id }
   claim every method { (old @assignments).is_prefix_of(@assignments) }
 
 spec fn keeps_evidence(before: Map<Name, Package>, after: Map<Name, Package>) -> Bool {
@@ -163,7 +164,7 @@ export fn Dispatcher.fail_build(edit self, builder: Str, assignment: Size) fails
 }
 
 // Stops waiting for an assignment, and frees its builder. The work goes back in line for anyone,
-// including that builder.
+// including that builder, so use `withdraw_builder` for one that has stopped answering.
 export fn Dispatcher.cancel(edit self, builder: Str, assignment: Size) fails Refusal {
   @end(@assignment_of(builder, assignment))
 }

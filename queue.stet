@@ -29,6 +29,8 @@ pub fn Queue.plan(
   take idle: List<Builder>,
   first_id: Size,
 ) -> List<Assignment> {
+  claim every at, assignment in result { assignment.id == first_id + at }
+
   var plan = Plan { first_id }
 
   // Follow-ups go first, so that the builder that has just done one is still free for the next.
@@ -48,6 +50,8 @@ pub fn Queue.plan(
 }
 
 type Plan { first_id: Size, assignments: List<Assignment> = [] }
+  claim every at, assignment in @assignments { assignment.id == @first_id + at }
+  claim every method { @first_id == old @first_id }
 
 fn Plan.add(edit self, package: Name, purpose: Purpose, take builder: Builder) {
   @assignments.push(Assignment { id: @first_id + @assignments.size, package, purpose, builder })
