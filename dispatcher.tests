@@ -217,6 +217,37 @@ test "another builder takes over an investigation from one that leaves or fails"
   expect dispatcher.suspects() == ["locale"]
 }
 
+test "a slow third owner doesn't hold up the follow-ups, but does keep the package unsettled" {
+  var dispatcher = with_zlib(3, ["ann", "bo", "cy"])
+  dispatcher.offer_builder(builder("bo", elsewhere))
+  expect dispatcher.orders() == ["0 zlib ann", "1 zlib bo", "2 zlib cy"]
+  dispatcher.finish("ann", 0, ['x'])
+  dispatcher.finish("bo", 1, ['y'])
+  expect dispatcher.run(by_locale)
+    == ["ann repeat", "ann vary_path", "ann vary_locale", "ann vary_date"]
+  expect dispatcher.suspects() == ["locale"] and not dispatcher.report("zlib").is_settled
+
+  dispatcher.finish("cy", 2, ['x'])
+  expect dispatcher.report("zlib").is_settled
+}
+
+test "a package isn't settled while its last build is running, even if it's shelved" {
+  var dispatcher = with_zlib(1, ["ann"])
+  _ = dispatcher.dispatch()
+  if each(true, false) { dispatcher.shelve("zlib") }
+  expect not dispatcher.report("zlib").is_settled
+  dispatcher.finish("ann", 0, ['x'])
+  expect dispatcher.report("zlib").is_settled
+}
+
+test "a package that has failed everywhere is neither shelved nor settled" {
+  var dispatcher = with_zlib(1, ["ann"])
+  _ = dispatcher.dispatch()
+  dispatcher.fail_build("ann", 0)
+  report = dispatcher.report("zlib")
+  expect dispatcher.orders() == [] and not report.is_shelved and not report.is_settled
+}
+
 test "a follow-up goes ahead of an older package" {
   var dispatcher = with_zlib(3, ["ann", "bo"])
   dispatcher.add_package("curl", 2)

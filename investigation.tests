@@ -54,6 +54,16 @@ test "each fingerprint is investigated once" {
   expect open_mismatch(builds) is none
 }
 
+test "a new fingerprint from a follow-up isn't investigated" {
+  var builds: List<Build> = [
+    built("ann", "x"),
+    built("bo", "y", Environment { ..usual, path: "/" }),
+  ]
+  _ = walk(edit builds, builder("ann"))
+  builds.push(Build { ..built("cy", "z", elsewhere), purpose: :vary_date })
+  expect open_mismatch(builds) is none
+}
+
 test "there's nothing to investigate if builds agree, or don't repeat" {
   expect open_mismatch([]) is none
   expect open_mismatch([built("ann", "x"), built("bo", "x", elsewhere)]) is none

@@ -2,7 +2,7 @@
 // plain records, and checks each of the dispatcher's answers against those.
 
 import random
-import ./builds { Assignment, Build, Builder, Environment }
+import ./builds { Assignment, Build, Builder, Environment, Purpose }
 import ./dispatcher { Dispatcher }
 import ./samples { builder }
 
@@ -14,7 +14,7 @@ type Model {
   required: Int,
   flaws: List<Flaw>,
   builds: List<Build> = [],
-  failed: List<Builder> = [],
+  failed: List<Assignment> = [],
   is_shelved: Bool = false,
 }
 
@@ -82,7 +82,7 @@ fn World.finish(edit self, given: Assignment) {
 fn World.give_up(edit self, given: Assignment, has_failed: Bool) {
   @running.retain(other => other.id != given.id)
   if has_failed {
-    @packages[given.package].failed.push(given.builder)
+    @packages[given.package].failed.push_unique(given)
     @dispatcher.fail_build(given.builder.id, given.id)
   } else {
     @dispatcher.cancel(given.builder.id, given.id)
@@ -127,18 +127,74 @@ fn machine(who: Builder) -> (Text, Text) { (who.id, who.environment.system) }
 
 fn Model.has_mismatch(self) -> Bool { Set.of(@builds.map(build => build.fingerprint)).size > 1 }
 
+fn Model.is_unrepeatable(self) -> Bool {
+  @builds.any(a => @builds.any(b => a.builder == b.builder and a.fingerprint != b.fingerprint))
+}
+
+// The builds that a builder has yet to make, in order, to get from the first build to `goal`.
+fn Model.steps_left(self, who: Builder, goal: Environment) -> List<(Purpose, Builder)> {
+  start = @builds[0].builder.environment
+  chain: List<(Purpose, Text, Text, Text)> = [
+    (:baseline, start.path, start.locale, start.date),
+    (:repeat, start.path, start.locale, start.date),
+    (:vary_path, goal.path, start.locale, start.date),
+    (:vary_locale, goal.path, goal.locale, start.date),
+    (:vary_date, goal.path, goal.locale, goal.date),
+  ]
+
+  var left = List<(Purpose, Builder)>()
+  for (purpose, path, locale, date) in chain {
+    step = Builder { ..who, environment: Environment { ..who.environment, path, locale, date } }
+    wanted = if purpose == :repeat { 2 } else { 1 }
+    if @builds.count(build => build.builder == step) < wanted { left.push((purpose, step)) }
+  }
+
+  left
+}
+
+// Where the investigation is heading, or none if it's over. Each fingerprint that an independent
+// build gave is a goal, until some machine has made every step to it.
+fn Model.goal(self) -> Environment? {
+  if not @has_mismatch() or @is_unrepeatable() { return none }
+
+  independent = @builds.filter(build => build.purpose == :independent)
+  for fingerprint, builds in independent.group_by(build => build.fingerprint) {
+    goal = builds[0].builder.environment
+    is_reached = @builds.any(build => @steps_left(build.builder, goal).is_empty())
+    if fingerprint != @builds[0].fingerprint and not is_reached { return goal }
+  }
+
+  none
+}
+
+fn World.running_for(self, package: Model) -> List<Assignment> {
+  @running.filter(given => given.package == package.name)
+}
+
+// The owners who have built a package, or are building it.
+fn World.owners_of(self, package: Model) -> Set<Text> {
+  Set.of(
+    package.builds.map(build => build.builder.owner)
+      + @running_for(package).map(given => given.builder.owner)
+  )
+}
+
+fn World.has_work(self, package: Model) -> Bool {
+  if package.is_shelved { return false }
+  if not package.has_mismatch() { return @owners_of(package).size < package.required }
+  package.goal() is not none and @running_for(package).all(given => given.purpose == :independent)
+}
+
+// Whether the package has work that this builder could do, if it were idle.
+fn World.wants(self, package: Model, who: Builder) -> Bool {
+  @has_work(package)
+    and package.failed.all(given => machine(given.builder) != machine(who))
+    and (package.has_mismatch() or not @owners_of(package).has(who.owner))
+}
+
 // Whether the builder should be given the package, if `running` is all that's under way.
 fn World.may_take(self, package: Model, who: Builder) -> Bool {
-  if package.is_shelved or @running.any(given => given.builder.id == who.id) { return false }
-  if package.failed.any(other => machine(other) == machine(who)) { return false }
-
-  running = @running.filter(given => given.package == package.name)
-  if package.has_mismatch() { return running.all(given => given.purpose == :independent) }
-
-  owners = Set.of(
-    package.builds.map(build => build.builder.owner) + running.map(given => given.builder.owner)
-  )
-  owners.size < package.required and not owners.has(who.owner)
+  @running.all(given => given.builder.id != who.id) and @wants(package, who)
 }
 
 fn changes(a: Builder, b: Builder) -> List<Text> {
@@ -170,21 +226,36 @@ fn World.check_assignment(self, given: Assignment) {
   }
 
   expect package.builds.any(build => changes(build.builder, given.builder) == changed)
+
+  // It's that builder's next step, and no idle builder is further along.
+  goal = package.goal() else panic("{package.name} has nothing to follow up")
+  expect (given.purpose, given.builder) == package.steps_left(offered, goal)[0]
+  for _, who in @available {
+    if @may_take(package, who) {
+      expect Int(package.steps_left(who, goal)[0].0) <= Int(given.purpose)
+    }
+  }
+}
+
+// Follow-ups go first, and then packages in the order that they were added.
+fn World.rank(self, name: Str) -> (Bool, Int) {
+  (not @packages[name].has_mismatch(), @packages.position(name) else panic("it was added"))
 }
 
 fn World.dispatch(edit self) {
-  for given in @dispatcher.dispatch() {
+  assignments = @dispatcher.dispatch()
+  for given in assignments {
     @check_assignment(given)
     @given.push(given)
     @running.push(given)
   }
 
-  // No work is left that an idle builder could do. A mismatch has none once its investigation is
-  // over, though it isn't settled while earlier builds are still running.
+  // No work is left that an idle builder could do, or that a builder passed over for later work.
   for name, package in @packages {
-    report = @dispatcher.report(name)
-    if package.has_mismatch() and (report.is_settled or not report.running.is_empty()) { continue }
     expect @available.all((_, who) => not @may_take(package, who))
+    for given in assignments {
+      if @rank(name) < @rank(given.package) { expect not @wants(package, given.builder) }
+    }
   }
 }
 
@@ -192,7 +263,10 @@ fn World.check_reports(self) {
   for name, package in @packages {
     report = @dispatcher.report(name)
     expect report.builds == package.builds
-    expect report.running == @running.filter(given => given.package == name)
+    expect report.running == @running_for(package)
+    expect report.failed == package.failed.sorted_by(given => given.id)
+    expect report.is_shelved == package.is_shelved
+    expect report.is_settled == (@running_for(package).is_empty() and not @has_work(package))
 
     owners = Set.of(package.builds.map(build => build.builder.owner))
     expect (report.verdict is :mismatch(_)) == package.has_mismatch()
