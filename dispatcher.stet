@@ -3,6 +3,7 @@
 // It does no input or output, and reads no clock, so the same calls always give the same answers.
 
 import ./builds { Assignment, Build, Builder, Fingerprint, Name }
+import ./investigation { open_mismatch }
 import ./packages { Package, Report }
 import ./queue { Queue }
 import ./roster { Roster }
@@ -46,6 +47,12 @@ pub type Dispatcher {
   // An id always stands for the assignment that was given out with it.
   claim every id, assignment in @assignments { assignment.id == id }
   claim every method { (old @assignments).is_prefix_of(@assignments) }
+  // Only the coordinator shelves a package, or puts it back.
+  claim every method except [shelve, retry] {
+    every name: Name {
+      is_shelved(@packages, name) == is_shelved(old @packages, name)
+    }
+  }
 
 spec fn keeps_evidence(before: Map<Name, Package>, after: Map<Name, Package>) -> Bool {
   every name, was in before {
@@ -59,6 +66,10 @@ spec fn adds_no_result(before: Map<Name, Package>, after: Map<Name, Package>) ->
   every name, now in after {
     if before.get(name) is some(was) { now.builds == was.builds } else { now.builds.is_empty() }
   }
+}
+
+spec fn is_shelved(packages: Map<Name, Package>, name: Str) -> Bool {
+  packages.get(name) is some(package) and package.is_shelved
 }
 
 // With the first claim on Dispatcher and the one on `report`, this says that a mismatch is final.
@@ -172,6 +183,11 @@ export fn Dispatcher.cancel(edit self, builder: Str, assignment: Size) fails Ref
 // Stops assigning a package, such as one that's obsolete or fails everywhere. It keeps its verdict,
 // and results that are still to come count.
 export fn Dispatcher.shelve(edit self, package: Str) fails Refusal {
+  claim succeeds == (old @packages).has(package)
+  claim every name: Name {
+    is_shelved(@packages, name) == (is_shelved(old @packages, name) or succeeds and name == package)
+  }
+
   (@packages.get(package) else fail :unknown_package(package)).shelve()
   @requeue(package)
 }
@@ -179,8 +195,21 @@ export fn Dispatcher.shelve(edit self, package: Str) fails Refusal {
 // Puts a shelved package back in line, and lets the builders that failed to build it try again. Its
 // results stay as they are.
 export fn Dispatcher.retry(edit self, package: Str) fails Refusal {
+  claim succeeds == (old @packages).has(package)
+  claim every name: Name {
+    is_shelved(@packages, name) == (is_shelved(old @packages, name) and name != package)
+  }
+
   (@packages.get(package) else fail :unknown_package(package)).retry()
   @requeue(package)
+}
+
+spec fn is_concluded(report: Report) -> Bool {
+  match report.verdict {
+    :pending(_) => false
+    :confirmed(_, _) => true
+    :mismatch(_) => open_mismatch(report.builds) is none
+  }
 }
 
 // Returns a package's verdict so far, and its evidence.
@@ -188,6 +217,14 @@ export fn Dispatcher.report(self, package: Str) -> Report fails Refusal {
   claim succeeds == @packages.has(package)
   claim if succeeds and @packages.get(package) is some(found) {
     result.builds == found.builds and is_right(result.verdict, found.builds, found.required_owners)
+  }
+
+  claim if succeeds and @packages.get(package) is some(found) {
+    result.running == found.running and result.is_shelved == found.is_shelved
+  }
+
+  claim if succeeds {
+    result.is_settled == (result.running.is_empty() and (result.is_shelved or is_concluded(result)))
   }
 
   (@packages.get(package) else fail :unknown_package(package)).report()

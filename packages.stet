@@ -2,7 +2,7 @@
 
 import ./builds { Assignment, Build, Builder, Name, Pair }
 import ./investigation { open_mismatch }
-import ./verdicts { Quorum, Verdict, judge }
+import ./verdicts { Quorum, Verdict, disagree, judge }
 
 // A package's verdict, and the evidence for it.
 pub data Report {
@@ -23,10 +23,10 @@ pub type Need = nothing | owners(Int) | follow_up(Pair)
 pub type Package {
   pub readonly required_owners: Quorum,
   pub readonly builds: List<Build> = [],
-  running: List<Assignment> = [],
+  pub readonly running: List<Assignment> = [],
   // By builder, since a broken package may fail on all of them, and each dispatch asks about each.
   failed: Map<Name, List<Assignment>> = Map(),
-  is_shelved: Bool = false,
+  pub readonly is_shelved: Bool = false,
 }
 
 pub fn Package.new(required_owners: Quorum) -> Package { Package { required_owners } }
@@ -45,6 +45,15 @@ pub fn Package.report(self) -> Report {
 }
 
 pub fn Package.need(self) -> Need {
+  // Only another follow-up holds one back. A slow independent build doesn't.
+  claim (result is :follow_up(_))
+    == (not @is_shelved
+      and disagree(@builds)
+      and open_mismatch(@builds) is not none
+      and every assignment in @running { assignment.purpose == :independent })
+  claim if result is :follow_up(mismatch) { open_mismatch(@builds) == mismatch }
+  claim if result is :owners(count) { count > 0 and not @is_shelved and not disagree(@builds) }
+
   if @is_shelved { return :nothing }
 
   match judge(@builds, @required_owners) {
