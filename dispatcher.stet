@@ -47,6 +47,20 @@ pub type Dispatcher {
   // An id always stands for the assignment that was given out with it.
   claim every id, assignment in @assignments { assignment.id == id }
   claim every method { (old @assignments).is_prefix_of(@assignments) }
+  // A builder keeps the owner that it was first offered with, and its assignments carry that owner.
+  claim every method {
+    every id: Name {
+      if (old @roster).owner_of(id) is some(owner) { @roster.owner_of(id) == owner }
+    }
+  }
+  claim every method except [offer_builder] {
+    every id: Name { @roster.owner_of(id) == (old @roster).owner_of(id) }
+  }
+  claim every assignment in @assignments { @roster.knows(assignment.builder) }
+  // Each result is for one of its package's assignments.
+  claim every name, package in @packages {
+    every build in package.builds { was_ordered(build, name, @assignments) }
+  }
   // Only the coordinator shelves a package, or puts it back.
   claim every method except [shelve, retry] {
     every name: Name {
@@ -66,6 +80,13 @@ spec fn adds_no_result(before: Map<Name, Package>, after: Map<Name, Package>) ->
   every name, now in after {
     if before.get(name) is some(was) { now.builds == was.builds } else { now.builds.is_empty() }
   }
+}
+
+spec fn was_ordered(build: Build, package: Str, assignments: [Assignment]) -> Bool {
+  assignments.get(build.assignment) is some(order)
+    and order.package == package
+    and order.purpose == build.purpose
+    and order.builder == build.builder
 }
 
 spec fn is_shelved(packages: Map<Name, Package>, name: Str) -> Bool {
@@ -96,6 +117,12 @@ export fn Dispatcher.add_package(edit self, name: Name, required_owners: Quorum)
 // Says that a builder is available, or that its environment has changed. It's then given one
 // assignment at a time, until it's withdrawn.
 export fn Dispatcher.offer_builder(edit self, builder: Builder) fails Refusal {
+  claim fails == ((old @roster).owner_of(builder.id) is some(owner) and owner != builder.owner)
+  claim if succeeds { @roster.knows(builder) }
+  claim every id: Name {
+    id == builder.id or @roster.owner_of(id) == (old @roster).owner_of(id)
+  }
+
   // Otherwise one machine could confirm a package by itself.
   if @roster.owner_of(builder.id) is some(owner) and owner != builder.owner {
     fail :owner_changed(builder.id, owner)
@@ -221,6 +248,19 @@ export fn Dispatcher.report(self, package: Str) -> Report fails Refusal {
 
   claim if succeeds and @packages.get(package) is some(found) {
     result.running == found.running and result.is_shelved == found.is_shelved
+  }
+
+  // One machine never counts as two owners.
+  claim if succeeds {
+    every build in result.builds { @roster.knows(build.builder) }
+  }
+
+  claim if succeeds {
+    every a in result.builds {
+      every b in result.builds {
+        if a.builder.id == b.builder.id { a.builder.owner == b.builder.owner }
+      }
+    }
   }
 
   claim if succeeds {

@@ -22,6 +22,15 @@ pub fn Queue.update(edit self, position: Size, take need: Need) {
   }
 }
 
+// Whether it's one of these builders, with the same owner and system.
+pub spec fn is_one_of(builder: Builder, builders: [Builder]) -> Bool {
+  any other in builders {
+    other.id == builder.id
+      and other.owner == builder.owner
+      and other.environment.system == builder.environment.system
+  }
+}
+
 // Returns assignments for as many of the idle builders as have work, numbered from `first_id`.
 pub fn Queue.plan(
   self,
@@ -30,11 +39,16 @@ pub fn Queue.plan(
   first_id: Size,
 ) -> List<Assignment> {
   claim every at, assignment in result { assignment.id == first_id + at }
+  claim every assignment in result { is_one_of(assignment.builder, old idle) }
 
+  spec offered = idle
   var plan = Plan { first_id }
 
   // Follow-ups go first, so that the builder that has just done one is still free for the next.
   for (position, mismatch) in @follow_ups.pairs() {
+    invariant every builder in idle { offered.has(builder) }
+    invariant every assignment in plan.assignments { is_one_of(assignment.builder, offered) }
+
     if idle.is_empty() { break }
     plan.add_follow_up(packages.key_at(position), packages.value_at(position), mismatch, edit idle)
   }
@@ -42,6 +56,12 @@ pub fn Queue.plan(
   // Grouping them lets a package pass over all of an owner's builders at once.
   var owners = idle.group_by(builder => builder.owner)
   for (position, count) in @missing_owners.pairs() {
+    invariant every _, builders in owners {
+      every builder in builders { offered.has(builder) }
+    }
+
+    invariant every assignment in plan.assignments { is_one_of(assignment.builder, offered) }
+
     if owners.is_empty() { break }
     plan.add_independent(packages.key_at(position), packages.value_at(position), count, edit owners)
   }

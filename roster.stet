@@ -6,10 +6,14 @@ type Member { builder: Builder, is_available: Bool = true, assignment: Size? = n
 
 // A builder that withdraws stays a member, so that it can't come back with another owner.
 pub type Roster { members: Map<Name, Member> }
+  claim every id, member in @members { member.builder.id == id }
 
 pub fn Roster.new() -> Roster { Roster { members: Map() } }
 
 pub fn Roster.owner_of(self, id: Str) -> Str? { (try @members.get(id)).builder.owner }
+
+// Whether this builder is a member, and has the owner that it's registered with.
+pub spec fn Roster.knows(self, builder: Builder) -> Bool { @owner_of(builder.id) == builder.owner }
 
 // Adds a builder or updates it. It keeps any assignment that it has.
 pub fn Roster.offer(edit self, builder: Builder) {
@@ -34,6 +38,8 @@ pub fn Roster.release(edit self, id: Str, assignment: Size) {
 }
 
 pub fn Roster.idle(self) -> List<Builder> {
+  claim every builder in result { @knows(builder) }
+
   @members.filter_map((_, member) => {
     if member.is_available and member.assignment is none { member.builder } else { none }
   })
