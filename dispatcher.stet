@@ -61,6 +61,7 @@ pub type Dispatcher {
   claim every name, package in @packages {
     every build in package.builds { was_ordered(build, name, @assignments) }
   }
+  claim @queue.is_up_to_date(@packages)
   // Only the coordinator shelves a package, or puts it back.
   claim every method except [shelve, retry] {
     every name: Name {
@@ -111,7 +112,7 @@ export fn Dispatcher.add_package(edit self, name: Name, required_owners: Quorum)
 
   if @packages.has(name) { fail :package_exists(name) }
   @packages[name] = Package(required_owners)
-  @requeue(name)
+  @queue.update(@packages, name)
 }
 
 // Says that a builder is available, or that its environment has changed. It's then given one
@@ -134,7 +135,9 @@ export fn Dispatcher.offer_builder(edit self, builder: Builder) fails Refusal {
 // Says that a builder has gone, and cancels its assignment. Its finished builds still count.
 export fn Dispatcher.withdraw_builder(edit self, builder: Str) fails Refusal {
   if @roster.owner_of(builder) is none { fail :unknown_builder(builder) }
-  if @roster.withdraw(builder) is some(id) { @end(@assignments[id]) }
+  if @roster.withdraw(builder) is some(id) {
+    end(@assignments[id], edit @packages, edit @roster, edit @queue)
+  }
 }
 
 // Gives work to every idle builder that has some to do, and returns the new assignments. Call it
@@ -144,13 +147,7 @@ export fn Dispatcher.dispatch(edit self) -> List<Assignment> {
   claim @assignments == old @assignments + result
 
   planned = @queue.plan(@packages, @roster.idle(), first_id: @assignments.size)
-  for assignment in planned {
-    @assignments.push(assignment)
-    @roster.occupy(assignment.builder.id, assignment.id)
-    @packages[assignment.package].start(assignment)
-    @requeue(assignment.package)
-  }
-
+  for assignment in planned { @start(assignment) }
   planned
 }
 
@@ -190,7 +187,7 @@ export fn Dispatcher.finish(edit self, builder: Str, assignment: Size, fingerpri
     fingerprint,
   })
 
-  @end(given)
+  end(given, edit @packages, edit @roster, edit @queue)
 }
 
 // Records that a builder couldn't do its assignment, and frees it. It isn't given that package
@@ -198,13 +195,14 @@ export fn Dispatcher.finish(edit self, builder: Str, assignment: Size, fingerpri
 export fn Dispatcher.fail_build(edit self, builder: Str, assignment: Size) fails Refusal {
   given = @assignment_of(builder, assignment)
   @packages[given.package].record_failure(given)
-  @end(given)
+  end(given, edit @packages, edit @roster, edit @queue)
 }
 
 // Stops waiting for an assignment, and frees its builder. The work goes back in line for anyone,
 // including that builder, so use `withdraw_builder` for one that has stopped answering.
 export fn Dispatcher.cancel(edit self, builder: Str, assignment: Size) fails Refusal {
-  @end(@assignment_of(builder, assignment))
+  given = @assignment_of(builder, assignment)
+  end(given, edit @packages, edit @roster, edit @queue)
 }
 
 // Stops assigning a package, such as one that's obsolete or fails everywhere. It keeps its verdict,
@@ -216,7 +214,7 @@ export fn Dispatcher.shelve(edit self, package: Str) fails Refusal {
   }
 
   (@packages.get(package) else fail :unknown_package(package)).shelve()
-  @requeue(package)
+  @queue.update(@packages, package)
 }
 
 // Puts a shelved package back in line, and lets the builders that failed to build it try again. Its
@@ -228,7 +226,7 @@ export fn Dispatcher.retry(edit self, package: Str) fails Refusal {
   }
 
   (@packages.get(package) else fail :unknown_package(package)).retry()
-  @requeue(package)
+  @queue.update(@packages, package)
 }
 
 spec fn is_concluded(report: Report) -> Bool {
@@ -275,15 +273,25 @@ fn Dispatcher.assignment_of(self, builder: Str, id: Size) -> Assignment fails Re
   fail :not_assigned(builder, id)
 }
 
-// Stops counting an assignment as running. It's harmless to do that twice.
-fn Dispatcher.end(edit self, assignment: Assignment) {
-  @packages[assignment.package].stop(assignment.id)
-  @roster.release(assignment.builder.id, assignment.id)
-  @requeue(assignment.package)
+fn Dispatcher.start(edit self, assignment: Assignment) {
+  proved require assignment.id == @assignments.size and @roster.knows(assignment.builder)
+  claim @assignments == old @assignments + [assignment]
+
+  @assignments.push(assignment)
+  @roster.occupy(assignment.builder.id, assignment.id)
+  @packages[assignment.package].start(assignment)
+  @queue.update(@packages, assignment.package)
 }
 
-// Brings the queue up to date after a change to a package.
-fn Dispatcher.requeue(edit self, name: Str) {
-  position = @packages.position(name) else panic("no package is ever removed")
-  @queue.update(position, @packages.value_at(position).need())
+// Stops counting an assignment as running. It's harmless to do that twice. This isn't a method,
+// since it finishes a change, and the Dispatcher's claims don't hold until it has.
+fn end(
+  assignment: Assignment,
+  edit packages: Map<Name, Package>,
+  edit roster: Roster,
+  edit queue: Queue,
+) {
+  packages[assignment.package].stop(assignment.id)
+  roster.release(assignment.builder.id, assignment.id)
+  queue.update(packages, assignment.package)
 }

@@ -7,15 +7,34 @@ import ./packages { Need, Package }
 
 // The packages that need a builder, by their positions, so that planning can skip the rest.
 pub type Queue { follow_ups: SortedMap<Size, Pair>, missing_owners: SortedMap<Size, Int> }
+  claim @follow_ups.is_valid() and @missing_owners.is_valid()
 
 pub fn Queue.new() -> Queue {
   Queue { follow_ups: SortedMap(), missing_owners: SortedMap() }
 }
 
-pub fn Queue.update(edit self, position: Size, take need: Need) {
+// Whether it lists just what the package at this position needs.
+pub spec fn Queue.lists(self, position: Size, need: Need) -> Bool {
+  match need {
+    :nothing => not @follow_ups.has(position) and not @missing_owners.has(position)
+    :owners(count) => @missing_owners.get(position) == count and not @follow_ups.has(position)
+    :follow_up(mismatch) =>
+      @follow_ups.get(position) == mismatch and not @missing_owners.has(position)
+  }
+}
+
+pub spec fn Queue.is_up_to_date(self, packages: Map<Name, Package>) -> Bool {
+  (every position in 0..packages.size { @lists(position, packages.value_at(position).need()) })
+    and (every entry in @follow_ups.entries() { entry.key < packages.size })
+    and (every entry in @missing_owners.entries() { entry.key < packages.size })
+}
+
+// Brings the queue up to date after a change to a package.
+pub fn Queue.update(edit self, packages: Map<Name, Package>, name: Str) {
+  position = packages.position(name) else panic("no package is ever removed")
   _ = @follow_ups.remove(position)
   _ = @missing_owners.remove(position)
-  match take need {
+  match packages.value_at(position).need() {
     :nothing => {}
     :owners(count) => _ = @missing_owners.put(position, count)
     :follow_up(mismatch) => _ = @follow_ups.put(position, mismatch)
