@@ -5,7 +5,7 @@
 import ./builds { Assignment, Build, Builder, Fingerprint, Name }
 import ./investigation { open_mismatch }
 import ./packages { Package, Report }
-import ./queue { Queue }
+import ./queue { Queue, are_allowed }
 import ./roster { Roster }
 import ./verdicts { Quorum, disagree, is_right }
 
@@ -145,6 +145,7 @@ export fn Dispatcher.withdraw_builder(edit self, builder: Str) fails Refusal {
 // package.
 export fn Dispatcher.dispatch(edit self) -> List<Assignment> {
   claim @assignments == old @assignments + result
+  claim are_allowed(result, old @packages)
 
   planned = @queue.plan(@packages, @roster.idle(), first_id: @assignments.size)
   for assignment in planned { @start(assignment) }

@@ -34,22 +34,21 @@ pub fn open_mismatch(builds: [Build]) -> Pair? {
   none
 }
 
-// Whether a step differs from an earlier build in just what its purpose says.
-pub spec fn follows(step: Step, earlier: Build) -> Bool {
-  (x, y) = (step.builder.environment, earlier.builder.environment)
-  step.purpose != :independent
-    and (step.purpose == :baseline
-      or step.builder.id == earlier.builder.id and x.system == y.system)
-    and (x.path != y.path) == (step.purpose == :vary_path)
-    and (x.locale != y.locale) == (step.purpose == :vary_locale)
-    and (x.date != y.date) == (step.purpose == :vary_date)
+// Whether a follow-up differs from an earlier build in just what its purpose says.
+pub spec fn follows(purpose: Purpose, builder: Builder, earlier: Build) -> Bool {
+  (x, y) = (builder.environment, earlier.builder.environment)
+  purpose != :independent
+    and (purpose == :baseline or builder.id == earlier.builder.id and x.system == y.system)
+    and (x.path != y.path) == (purpose == :vary_path)
+    and (x.locale != y.locale) == (purpose == :vary_locale)
+    and (x.date != y.date) == (purpose == :vary_date)
 }
 
 // Returns what this builder would build next, or none if it has finished the chain. Builds that
 // it has already made count, whatever they were for.
 pub fn next_step(builds: [Build], mismatch: Pair, builder: Builder) -> Step? {
   claim if result is some(step) and builds.has(mismatch.first) {
-    any earlier in builds { follows(step, earlier) }
+    any earlier in builds { follows(step.purpose, step.builder, earlier) }
   }
 
   claim if result is some(step) {

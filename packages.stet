@@ -1,7 +1,7 @@
 // One package's builds, and the work that it still needs.
 
 import ./builds { Assignment, Build, Builder, Name, Pair }
-import ./investigation { open_mismatch }
+import ./investigation { follows, open_mismatch }
 import ./verdicts { Quorum, Verdict, disagree, judge }
 
 // A package's verdict, and the evidence for it.
@@ -69,6 +69,19 @@ pub fn Package.need(self) -> Need {
       :follow_up(open_mismatch(@builds) else return :nothing)
     }
   }
+}
+
+// Whether it's the right kind of build: an independent one by a new owner until two differ, and
+// after that a follow-up that varies one circumstance of a finished build.
+pub spec fn Package.allows(self, assignment: Assignment) -> Bool {
+  Assignment { purpose, builder, .. } = assignment
+  not @is_shelved
+    and not @has_failed_on(builder)
+    and if disagree(@builds) {
+      any earlier in @builds { follows(purpose, builder, earlier) }
+    } else {
+      purpose == :independent and not @involves(builder.owner)
+    }
 }
 
 // Whether an owner has built it, or is building it.

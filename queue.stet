@@ -29,6 +29,12 @@ pub spec fn Queue.is_up_to_date(self, packages: Map<Name, Package>) -> Bool {
     and (every entry in @missing_owners.entries() { entry.key < packages.size })
 }
 
+proof fn listed(queue: Queue, packages: Map<Name, Package>, position: Size) {
+  require queue.is_up_to_date(packages),
+    queue.follow_ups.has(position) or queue.missing_owners.has(position)
+  claim position < packages.size and queue.lists(position, packages.value_at(position).need())
+}
+
 // Brings the queue up to date after a change to a package.
 pub fn Queue.update(edit self, packages: Map<Name, Package>, name: Str) {
   position = packages.position(name) else panic("no package is ever removed")
@@ -50,6 +56,12 @@ pub spec fn is_one_of(builder: Builder, builders: [Builder]) -> Bool {
   }
 }
 
+pub spec fn are_allowed(assignments: [Assignment], packages: Map<Name, Package>) -> Bool {
+  every assignment in assignments {
+    packages.get(assignment.package) is some(package) and package.allows(assignment)
+  }
+}
+
 // Returns assignments for as many of the idle builders as have work, numbered from `first_id`.
 pub fn Queue.plan(
   self,
@@ -57,7 +69,9 @@ pub fn Queue.plan(
   take idle: List<Builder>,
   first_id: Size,
 ) -> List<Assignment> {
+  proved require @is_up_to_date(packages)
   claim every at, assignment in result { assignment.id == first_id + at }
+  claim are_allowed(result, packages)
   claim every assignment in result { is_one_of(assignment.builder, old idle) }
 
   spec offered = idle
@@ -68,20 +82,29 @@ pub fn Queue.plan(
     invariant every builder in idle { offered.has(builder) }
     invariant every assignment in plan.assignments { is_one_of(assignment.builder, offered) }
 
+    invariant are_allowed(plan.assignments, packages)
+
     if idle.is_empty() { break }
+    proof listed(self, packages, position)
+    prove @follow_ups.get(position) == mismatch
     plan.add_follow_up(packages.key_at(position), packages.value_at(position), mismatch, edit idle)
   }
 
   // Grouping them lets a package pass over all of an owner's builders at once.
   var owners = idle.group_by(builder => builder.owner)
   for (position, count) in @missing_owners.pairs() {
-    invariant every _, builders in owners {
-      every builder in builders { offered.has(builder) }
+    invariant is_by_owner(owners)
+    invariant every builder: Builder {
+      if holds(owners, builder) { offered.has(builder) }
     }
 
     invariant every assignment in plan.assignments { is_one_of(assignment.builder, offered) }
 
+    invariant are_allowed(plan.assignments, packages)
+
     if owners.is_empty() { break }
+    proof listed(self, packages, position)
+    prove @missing_owners.get(position) == count
     plan.add_independent(packages.key_at(position), packages.value_at(position), count, edit owners)
   }
 
@@ -104,6 +127,16 @@ fn Plan.add_follow_up(
   mismatch: Pair,
   edit idle: List<Builder>,
 ) {
+  proved require package.need() == :follow_up(mismatch)
+  claim (old @assignments).is_prefix_of(@assignments)
+  claim every assignment in @assignments[old @assignments.size..] {
+    assignment.package == name
+      and package.allows(assignment)
+      and is_one_of(assignment.builder, old idle)
+  }
+
+  claim every builder in idle { (old idle).has(builder) }
+
   steps = idle.filter_map(builder => {
     if package.has_failed_on(builder) { none } else { next_step(package.builds, mismatch, builder) }
   })
@@ -111,6 +144,16 @@ fn Plan.add_follow_up(
   step = steps.max_by(each_step => Int(each_step.purpose)) else return
   idle.retain(builder => builder.id != step.builder.id)
   @add(name, step.purpose, step.builder)
+}
+
+spec fn is_by_owner(idle: Map<Name, List<Builder>>) -> Bool {
+  every owner, builders in idle {
+    every builder in builders { builder.owner == owner }
+  }
+}
+
+spec fn holds(idle: Map<Name, List<Builder>>, builder: Builder) -> Bool {
+  idle.get(builder.owner) is some(builders) and builders.has(builder)
 }
 
 // Gives a package to at most `count` owners who have had nothing to do with it.
@@ -121,6 +164,19 @@ fn Plan.add_independent(
   count: Int,
   edit idle: Map<Name, List<Builder>>,
 ) {
+  proved require package.need() == :owners(count) and is_by_owner(idle)
+  claim (old @assignments).is_prefix_of(@assignments)
+  claim every assignment in @assignments[old @assignments.size..] {
+    assignment.package == name
+      and package.allows(assignment)
+      and holds(old idle, assignment.builder)
+  }
+
+  claim is_by_owner(idle)
+  claim every builder: Builder {
+    if holds(idle, builder) { holds(old idle, builder) }
+  }
+
   var added = 0
   for owner, edit builders in idle {
     if added == count { break }
