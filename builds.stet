@@ -26,6 +26,12 @@ pub fn Builder.is_same_machine(self, other: Builder) -> Bool {
   @id == other.id and @environment.system == other.environment.system
 }
 
+pub spec fn are_distinct(builders: [Builder]) -> Bool {
+  every i in 0..builders.size {
+    every j in 0..i { builders[i].id != builders[j].id }
+  }
+}
+
 // Why a build was ordered. All but the first are follow-ups to a mismatch, in the order they come.
 pub type Purpose =
   // It's in the builder's own environment, to see whether another owner agrees.
@@ -44,6 +50,12 @@ pub type Purpose =
 // An order to build a package once. The builder has to use exactly `builder.environment`, since
 // that's what is recorded with the result.
 pub data Assignment { id: Size, package: Name, purpose: Purpose, builder: Builder }
+
+pub spec fn have_distinct_builders(assignments: [Assignment]) -> Bool {
+  every i in 0..assignments.size {
+    every j in 0..i { assignments[i].builder.id != assignments[j].builder.id }
+  }
+}
 
 // A finished build, with the id of its assignment and the environment that it ran in.
 pub data Build { assignment: Size, purpose: Purpose, builder: Builder, fingerprint: Fingerprint }

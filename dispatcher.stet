@@ -61,6 +61,21 @@ pub type Dispatcher {
   claim every name, package in @packages {
     every build in package.builds { was_ordered(build, name, @assignments) }
   }
+  // The roster and the packages agree on what's running, and the roster holds one job per builder.
+  claim every name, package in @packages {
+    every assignment in package.running {
+      assignment.package == name
+        and @assignments.get(assignment.id) == assignment
+        and @roster.job_of(assignment.builder.id) == assignment.id
+    }
+  }
+  claim every id: Name {
+    if @roster.job_of(id) is some(job) {
+      @assignments.get(job) is some(assignment)
+        and assignment.builder.id == id
+        and is_running(@packages, assignment)
+    }
+  }
   claim @queue.is_up_to_date(@packages)
   // Only the coordinator shelves a package, or puts it back.
   claim every method except [shelve, retry] {
@@ -90,6 +105,10 @@ spec fn was_ordered(build: Build, package: Str, assignments: [Assignment]) -> Bo
     and order.builder == build.builder
 }
 
+spec fn is_running(packages: Map<Name, Package>, assignment: Assignment) -> Bool {
+  packages.get(assignment.package) is some(package) and package.running.has(assignment)
+}
+
 spec fn is_shelved(packages: Map<Name, Package>, name: Str) -> Bool {
   packages.get(name) is some(package) and package.is_shelved
 }
@@ -98,6 +117,12 @@ spec fn is_shelved(packages: Map<Name, Package>, name: Str) -> Bool {
 pub proof fn mismatch_stays(before: [Build], after: [Build]) {
   require before.is_prefix_of(after), disagree(before)
   claim disagree(after)
+}
+
+// A builder has one assignment at a time, whichever packages they're for.
+pub proof fn one_at_a_time(dispatcher: Dispatcher, a: Assignment, b: Assignment) {
+  require is_running(dispatcher.packages, a), is_running(dispatcher.packages, b)
+  claim if a.builder.id == b.builder.id { a == b }
 }
 
 export fn Dispatcher.new() -> Dispatcher {
@@ -146,9 +171,21 @@ export fn Dispatcher.withdraw_builder(edit self, builder: Str) fails Refusal {
 export fn Dispatcher.dispatch(edit self) -> List<Assignment> {
   claim @assignments == old @assignments + result
   claim are_allowed(result, old @packages)
+  claim every assignment: Assignment {
+    is_running(@packages, assignment)
+      == (is_running(old @packages, assignment) or result.has(assignment))
+  }
 
   planned = @queue.plan(@packages, @roster.idle(), first_id: @assignments.size)
-  for assignment in planned { @start(assignment) }
+  for at, assignment in planned {
+    invariant @assignments == old @assignments + planned[..at]
+    invariant every later in planned[at..] {
+      @roster.knows(later.builder) and @roster.job_of(later.builder.id) is none
+    }
+
+    @start(assignment)
+  }
+
   planned
 }
 
@@ -276,7 +313,16 @@ fn Dispatcher.assignment_of(self, builder: Str, id: Size) -> Assignment fails Re
 
 fn Dispatcher.start(edit self, assignment: Assignment) {
   proved require assignment.id == @assignments.size and @roster.knows(assignment.builder)
+  proved require @roster.job_of(assignment.builder.id) is none
   claim @assignments == old @assignments + [assignment]
+  claim every id: Name {
+    @roster.job_of(id)
+      == if id == assignment.builder.id { some(assignment.id) } else { (old @roster).job_of(id) }
+  }
+
+  claim every other: Assignment {
+    is_running(@packages, other) == (is_running(old @packages, other) or other == assignment)
+  }
 
   @assignments.push(assignment)
   @roster.occupy(assignment.builder.id, assignment.id)

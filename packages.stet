@@ -1,6 +1,6 @@
 // One package's builds, and the work that it still needs.
 
-import ./builds { Assignment, Build, Builder, Name, Pair }
+import ./builds { Assignment, Build, Builder, Name, Pair, have_distinct_builders }
 import ./investigation { follows, open_mismatch }
 import ./verdicts { Quorum, Verdict, disagree, judge }
 
@@ -28,6 +28,7 @@ pub type Package {
   failed: Map<Name, List<Assignment>> = Map(),
   pub readonly is_shelved: Bool = false,
 }
+  claim have_distinct_builders(@running)
 
 pub fn Package.new(required_owners: Quorum) -> Package { Package { required_owners } }
 
@@ -96,7 +97,11 @@ pub fn Package.has_failed_on(self, builder: Builder) -> Bool {
   assignments.any(assignment => assignment.builder.is_same_machine(builder))
 }
 
-pub fn Package.start(edit self, take assignment: Assignment) { @running.push(assignment) }
+pub fn Package.start(edit self, take assignment: Assignment) {
+  proved require every other in @running { other.builder.id != assignment.builder.id }
+
+  @running.push(assignment)
+}
 
 pub fn Package.stop(edit self, id: Size) { @running.retain(assignment => assignment.id != id) }
 

@@ -1,7 +1,7 @@
 // Matches idle builders with the packages that need them.
 
 import sorted { SortedMap }
-import ./builds { Assignment, Builder, Name, Pair, Purpose }
+import ./builds { Assignment, Builder, Name, Pair, Purpose, are_distinct, have_distinct_builders }
 import ./investigation { next_step }
 import ./packages { Need, Package }
 
@@ -62,6 +62,10 @@ pub spec fn are_allowed(assignments: [Assignment], packages: Map<Name, Package>)
   }
 }
 
+spec fn uses_builder(assignments: [Assignment], id: Str) -> Bool {
+  any assignment in assignments { assignment.builder.id == id }
+}
+
 // Returns assignments for as many of the idle builders as have work, numbered from `first_id`.
 pub fn Queue.plan(
   self,
@@ -69,17 +73,22 @@ pub fn Queue.plan(
   take idle: List<Builder>,
   first_id: Size,
 ) -> List<Assignment> {
-  proved require @is_up_to_date(packages)
+  proved require @is_up_to_date(packages) and are_distinct(idle)
   claim every at, assignment in result { assignment.id == first_id + at }
   claim are_allowed(result, packages)
   claim every assignment in result { is_one_of(assignment.builder, old idle) }
+  claim have_distinct_builders(result)
 
   spec offered = idle
   var plan = Plan { first_id }
 
   // Follow-ups go first, so that the builder that has just done one is still free for the next.
   for (position, mismatch) in @follow_ups.pairs() {
-    invariant every builder in idle { offered.has(builder) }
+    invariant every builder in idle {
+      offered.has(builder) and not uses_builder(plan.assignments, builder.id)
+    }
+
+    invariant are_distinct(idle) and have_distinct_builders(plan.assignments)
     invariant every assignment in plan.assignments { is_one_of(assignment.builder, offered) }
 
     invariant are_allowed(plan.assignments, packages)
@@ -95,8 +104,12 @@ pub fn Queue.plan(
   for (position, count) in @missing_owners.pairs() {
     invariant is_by_owner(owners)
     invariant every builder: Builder {
-      if holds(owners, builder) { offered.has(builder) }
+      if holds(owners, builder) {
+        offered.has(builder) and not uses_builder(plan.assignments, builder.id)
+      }
     }
+
+    invariant have_distinct_builders(plan.assignments)
 
     invariant every assignment in plan.assignments { is_one_of(assignment.builder, offered) }
 
@@ -135,7 +148,13 @@ fn Plan.add_follow_up(
       and is_one_of(assignment.builder, old idle)
   }
 
-  claim every builder in idle { (old idle).has(builder) }
+  claim @assignments.size <= old @assignments.size + 1
+  claim identical(
+    idle,
+    (old idle).filter(
+      builder => not uses_builder(@assignments[old @assignments.size..], builder.id)
+    ),
+  )
 
   steps = idle.filter_map(builder => {
     if package.has_failed_on(builder) { none } else { next_step(package.builds, mismatch, builder) }
@@ -148,12 +167,18 @@ fn Plan.add_follow_up(
 
 spec fn is_by_owner(idle: Map<Name, List<Builder>>) -> Bool {
   every owner, builders in idle {
-    every builder in builders { builder.owner == owner }
+    are_distinct(builders) and every builder in builders { builder.owner == owner }
   }
 }
 
 spec fn holds(idle: Map<Name, List<Builder>>, builder: Builder) -> Bool {
   idle.get(builder.owner) is some(builders) and builders.has(builder)
+}
+
+spec fn have_distinct_owners(assignments: [Assignment]) -> Bool {
+  every i in 0..assignments.size {
+    every j in 0..i { assignments[i].builder.owner != assignments[j].builder.owner }
+  }
 }
 
 // Gives a package to at most `count` owners who have had nothing to do with it.
@@ -174,8 +199,13 @@ fn Plan.add_independent(
 
   claim is_by_owner(idle)
   claim every builder: Builder {
-    if holds(idle, builder) { holds(old idle, builder) }
+    holds(idle, builder)
+      == (holds(old idle, builder) and every assignment in @assignments[old @assignments.size..] {
+        assignment.builder != builder
+      })
   }
+
+  claim have_distinct_owners(@assignments[old @assignments.size..])
 
   var added = 0
   for owner, edit builders in idle {

@@ -1,6 +1,6 @@
 // Who the builders are, and which of them are free.
 
-import ./builds { Builder, Name }
+import ./builds { Builder, Name, are_distinct }
 
 type Member { builder: Builder, is_available: Bool = true, assignment: Size? = none }
 
@@ -14,6 +14,18 @@ pub fn Roster.owner_of(self, id: Str) -> Str? { (try @members.get(id)).builder.o
 
 // Whether this builder is a member, and has the owner that it's registered with.
 pub spec fn Roster.knows(self, builder: Builder) -> Bool { @owner_of(builder.id) == builder.owner }
+
+// The builder as it was last offered, unless it has been withdrawn since.
+pub spec fn Roster.offered(self, id: Str) -> Builder? {
+  if @members.get(id) is some(member) and member.is_available { member.builder } else { none }
+}
+
+// The id of the assignment that the builder is busy with.
+pub spec fn Roster.job_of(self, id: Str) -> Size? { (try @members.get(id)).assignment }
+
+pub spec fn Roster.is_idle(self, builder: Builder) -> Bool {
+  @offered(builder.id) == builder and @job_of(builder.id) is none
+}
 
 // Adds a builder or updates it. It keeps any assignment that it has.
 pub fn Roster.offer(edit self, builder: Builder) {
@@ -38,7 +50,12 @@ pub fn Roster.release(edit self, id: Str, assignment: Size) {
 }
 
 pub fn Roster.idle(self) -> List<Builder> {
-  claim every builder in result { @knows(builder) }
+  claim every builder in result { @knows(builder) and @is_idle(builder) }
+  claim every builder: Builder {
+    if @is_idle(builder) { result.has(builder) }
+  }
+
+  claim are_distinct(result)
 
   @members.filter_map((_, member) => {
     if member.is_available and member.assignment is none { member.builder } else { none }
