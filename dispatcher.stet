@@ -76,6 +76,14 @@ pub type Dispatcher {
         and is_running(@packages, assignment)
     }
   }
+  // Each of the calls that are left out here says just what it starts or ends.
+  claim every method except [dispatch, start, finish, fail_build, cancel, withdraw_builder] {
+    ends_only(old @roster, @roster, none)
+  }
+  // A builder is on offer from `offer_builder` until `withdraw_builder`.
+  claim every method except [offer_builder, withdraw_builder] {
+    every id: Name { @roster.offered(id) == (old @roster).offered(id) }
+  }
   claim @queue.is_up_to_date(@packages)
   // Only the coordinator shelves a package, or puts it back.
   claim every method except [shelve, retry] {
@@ -107,6 +115,13 @@ spec fn was_ordered(build: Build, package: Str, assignments: [Assignment]) -> Bo
 
 spec fn is_running(packages: Map<Name, Package>, assignment: Assignment) -> Bool {
   packages.get(assignment.package) is some(package) and package.running.has(assignment)
+}
+
+// Whether the builder that was busy with this assignment is free, and all others are as they were.
+spec fn ends_only(before: Roster, after: Roster, assignment: Size?) -> Bool {
+  every id: Name {
+    after.job_of(id) == if before.job_of(id) == assignment { none } else { before.job_of(id) }
+  }
 }
 
 spec fn is_shelved(packages: Map<Name, Package>, name: Str) -> Bool {
@@ -149,6 +164,11 @@ export fn Dispatcher.offer_builder(edit self, builder: Builder) fails Refusal {
     id == builder.id or @roster.owner_of(id) == (old @roster).owner_of(id)
   }
 
+  claim every id: Name {
+    @roster.offered(id)
+      == if succeeds and id == builder.id { some(builder) } else { (old @roster).offered(id) }
+  }
+
   // Otherwise one machine could confirm a package by itself.
   if @roster.owner_of(builder.id) is some(owner) and owner != builder.owner {
     fail :owner_changed(builder.id, owner)
@@ -159,6 +179,12 @@ export fn Dispatcher.offer_builder(edit self, builder: Builder) fails Refusal {
 
 // Says that a builder has gone, and cancels its assignment. Its finished builds still count.
 export fn Dispatcher.withdraw_builder(edit self, builder: Str) fails Refusal {
+  claim fails == ((old @roster).owner_of(builder) is none)
+  claim ends_only(old @roster, @roster, (old @roster).job_of(builder))
+  claim every id: Name {
+    @roster.offered(id) == if id == builder { none } else { (old @roster).offered(id) }
+  }
+
   if @roster.owner_of(builder) is none { fail :unknown_builder(builder) }
   if @roster.withdraw(builder) is some(id) {
     end(@assignments[id], edit @packages, edit @roster, edit @queue)
@@ -171,6 +197,12 @@ export fn Dispatcher.withdraw_builder(edit self, builder: Str) fails Refusal {
 export fn Dispatcher.dispatch(edit self) -> List<Assignment> {
   claim @assignments == old @assignments + result
   claim are_allowed(result, old @packages)
+  claim every assignment in result {
+    (old @roster).offered(assignment.builder.id) is some(offered)
+      and offered.is_same_machine(assignment.builder)
+      and (assignment.purpose != :independent or assignment.builder == offered)
+  }
+
   claim every assignment: Assignment {
     is_running(@packages, assignment)
       == (is_running(old @packages, assignment) or result.has(assignment))
@@ -197,7 +229,7 @@ export fn Dispatcher.dispatch(edit self) -> List<Assignment> {
 export fn Dispatcher.finish(edit self, builder: Str, assignment: Size, fingerprint: Fingerprint)
     fails Refusal {
   claim succeeds == ((old @assignments).get(assignment)?.builder.id == builder)
-  claim if fails { identical(self, old self) }
+  claim if fails { identical(self, old self) } else { ends_only(old @roster, @roster, assignment) }
 
   // The result is recorded, for the builder and the environment that were assigned, and no other
   // is.
@@ -231,6 +263,9 @@ export fn Dispatcher.finish(edit self, builder: Str, assignment: Size, fingerpri
 // Records that a builder couldn't do its assignment, and frees it. It isn't given that package
 // again until its system changes, or you call `retry`. A failure is no evidence of a mismatch.
 export fn Dispatcher.fail_build(edit self, builder: Str, assignment: Size) fails Refusal {
+  claim succeeds == ((old @assignments).get(assignment)?.builder.id == builder)
+  claim if fails { identical(self, old self) } else { ends_only(old @roster, @roster, assignment) }
+
   given = @assignment_of(builder, assignment)
   @packages[given.package].record_failure(given)
   end(given, edit @packages, edit @roster, edit @queue)
@@ -239,6 +274,9 @@ export fn Dispatcher.fail_build(edit self, builder: Str, assignment: Size) fails
 // Stops waiting for an assignment, and frees its builder. The work goes back in line for anyone,
 // including that builder, so use `withdraw_builder` for one that has stopped answering.
 export fn Dispatcher.cancel(edit self, builder: Str, assignment: Size) fails Refusal {
+  claim succeeds == ((old @assignments).get(assignment)?.builder.id == builder)
+  claim if fails { identical(self, old self) } else { ends_only(old @roster, @roster, assignment) }
+
   given = @assignment_of(builder, assignment)
   end(given, edit @packages, edit @roster, edit @queue)
 }

@@ -47,12 +47,12 @@ pub fn Queue.update(edit self, packages: Map<Name, Package>, name: Str) {
   }
 }
 
-// Whether it's one of these builders, with the same owner and system.
-pub spec fn is_one_of(builder: Builder, builders: [Builder]) -> Bool {
-  any other in builders {
-    other.id == builder.id
-      and other.owner == builder.owner
-      and other.environment.system == builder.environment.system
+// Whether it's for one of these builders. Only a follow-up changes the path, locale or date.
+pub spec fn is_for_one_of(assignment: Assignment, builders: [Builder]) -> Bool {
+  any builder in builders {
+    builder.is_same_machine(assignment.builder)
+      and builder.owner == assignment.builder.owner
+      and (assignment.purpose != :independent or assignment.builder == builder)
   }
 }
 
@@ -76,7 +76,7 @@ pub fn Queue.plan(
   proved require @is_up_to_date(packages) and are_distinct(idle)
   claim every at, assignment in result { assignment.id == first_id + at }
   claim are_allowed(result, packages)
-  claim every assignment in result { is_one_of(assignment.builder, old idle) }
+  claim every assignment in result { is_for_one_of(assignment, old idle) }
   claim have_distinct_builders(result)
 
   spec offered = idle
@@ -89,7 +89,7 @@ pub fn Queue.plan(
     }
 
     invariant are_distinct(idle) and have_distinct_builders(plan.assignments)
-    invariant every assignment in plan.assignments { is_one_of(assignment.builder, offered) }
+    invariant every assignment in plan.assignments { is_for_one_of(assignment, offered) }
 
     invariant are_allowed(plan.assignments, packages)
 
@@ -111,7 +111,7 @@ pub fn Queue.plan(
 
     invariant have_distinct_builders(plan.assignments)
 
-    invariant every assignment in plan.assignments { is_one_of(assignment.builder, offered) }
+    invariant every assignment in plan.assignments { is_for_one_of(assignment, offered) }
 
     invariant are_allowed(plan.assignments, packages)
 
@@ -145,7 +145,7 @@ fn Plan.add_follow_up(
   claim every assignment in @assignments[old @assignments.size..] {
     assignment.package == name
       and package.allows(assignment)
-      and is_one_of(assignment.builder, old idle)
+      and is_for_one_of(assignment, old idle)
   }
 
   claim @assignments.size <= old @assignments.size + 1
