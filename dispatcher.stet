@@ -5,7 +5,7 @@
 import ./builds { Assignment, Build, Builder, Fingerprint, Name }
 import ./investigation { open_mismatch }
 import ./packages { Package, Report }
-import ./queue { Queue, are_allowed }
+import ./queue { Queue, are_allowed, have_started, leave_nothing, nothing_waits, uses_builder }
 import ./roster { Roster }
 import ./verdicts { Quorum, disagree, is_right }
 
@@ -208,6 +208,13 @@ export fn Dispatcher.dispatch(edit self) -> List<Assignment> {
       == (is_running(old @packages, assignment) or result.has(assignment))
   }
 
+  // No work waits while a builder that could do it is idle.
+  claim every builder: Builder {
+    if @roster.is_idle(builder) {
+      every _, package in @packages { not package.wants(builder) }
+    }
+  }
+
   planned = @queue.plan(@packages, @roster.idle(), first_id: @assignments.size)
   for at, assignment in planned {
     invariant @assignments == old @assignments + planned[..at]
@@ -215,7 +222,22 @@ export fn Dispatcher.dispatch(edit self) -> List<Assignment> {
       @roster.knows(later.builder) and @roster.job_of(later.builder.id) is none
     }
 
+    invariant have_started(old @packages, @packages, planned[..at])
+    invariant every builder: Builder {
+      if @roster.is_idle(builder) {
+        (old @roster).is_idle(builder) and not uses_builder(planned[..at], builder.id)
+      }
+    }
+
     @start(assignment)
+  }
+
+  prove every builder: Builder {
+    if @roster.is_idle(builder) {
+      every _, package in @packages { not package.wants(builder) }
+    }
+  } by {
+    nothing_waits(old @packages, @packages, planned, builder)
   }
 
   planned
@@ -353,6 +375,7 @@ fn Dispatcher.start(edit self, assignment: Assignment) {
   proved require assignment.id == @assignments.size and @roster.knows(assignment.builder)
   proved require @roster.job_of(assignment.builder.id) is none
   claim @assignments == old @assignments + [assignment]
+  claim have_started(old @packages, @packages, [assignment])
   claim every id: Name {
     @roster.job_of(id)
       == if id == assignment.builder.id { some(assignment.id) } else { (old @roster).job_of(id) }

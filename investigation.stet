@@ -17,6 +17,11 @@ pub data Step { purpose: Purpose, builder: Builder }
 pub fn open_mismatch(builds: [Build]) -> Pair? {
   claim if result is some(pair) { builds.has(pair.first) }
 
+  // Any builder can take it on.
+  claim if result is some(pair) {
+    every builder: Builder { not has_walked(builds, pair, builder) }
+  }
+
   // Varying a circumstance shows nothing if the result changes by itself.
   if find_evidence(builds, none) is not none { return none }
 
@@ -44,9 +49,34 @@ pub spec fn follows(purpose: Purpose, builder: Builder, earlier: Build) -> Bool 
     and (x.date != y.date) == (purpose == :vary_date)
 }
 
+// Whether the builder has built at the start of the chain twice, and at each later point once.
+pub spec fn has_walked(builds: [Build], mismatch: Pair, builder: Builder) -> Bool {
+  (from, to) = (mismatch.first.builder.environment, mismatch.second.builder.environment)
+  times_built(builds, builder, from.path, from.locale, from.date) >= 2
+    and times_built(builds, builder, to.path, from.locale, from.date) >= 1
+    and times_built(builds, builder, to.path, to.locale, from.date) >= 1
+    and times_built(builds, builder, to.path, to.locale, to.date) >= 1
+}
+
+spec fn times_built(
+  builds: [Build],
+  builder: Builder,
+  path: Text,
+  locale: Text,
+  date: Text,
+) -> Int {
+  there = Builder {
+    ..builder,
+    environment: Environment { ..builder.environment, path, locale, date },
+  }
+
+  builds.count(build => build.builder == there)
+}
+
 // Returns what this builder would build next, or none if it has finished the chain. Builds that
 // it has already made count, whatever they were for.
 pub fn next_step(builds: [Build], mismatch: Pair, builder: Builder) -> Step? {
+  claim (result is none) == has_walked(builds, mismatch, builder)
   claim if result is some(step) and builds.has(mismatch.first) {
     any earlier in builds { follows(step.purpose, step.builder, earlier) }
   }

@@ -2,7 +2,7 @@
 
 import ./builds { Assignment, Build, Builder, Name, Pair, have_distinct_builders }
 import ./investigation { follows, open_mismatch }
-import ./verdicts { Quorum, Verdict, disagree, judge }
+import ./verdicts { Quorum, Verdict, disagree, judge, owners_of }
 
 // A package's verdict, and the evidence for it.
 pub data Report {
@@ -45,6 +45,26 @@ pub fn Package.report(self) -> Report {
   }
 }
 
+// How many more owners are required than have built it or are building it.
+pub spec fn Package.missing_owners(self) -> Int {
+  owners = owners_of(@builds)
+  @required_owners
+    - owners.size
+    - @running.count(assignment => not owners.has(assignment.builder.owner))
+}
+
+// Whether it has work that this builder could do.
+pub spec fn Package.wants(self, builder: Builder) -> Bool {
+  not @is_shelved
+    and not @has_failed_on(builder)
+    and if disagree(@builds) {
+      open_mismatch(@builds) is not none
+        and every assignment in @running { assignment.purpose == :independent }
+    } else {
+      @missing_owners() > 0 and not @involves(builder.owner)
+    }
+}
+
 pub fn Package.need(self) -> Need {
   // Only another follow-up holds one back. A slow independent build doesn't.
   claim (result is :follow_up(_))
@@ -53,7 +73,9 @@ pub fn Package.need(self) -> Need {
       and open_mismatch(@builds) is not none
       and every assignment in @running { assignment.purpose == :independent })
   claim if result is :follow_up(mismatch) { open_mismatch(@builds) == mismatch }
-  claim if result is :owners(count) { count > 0 and not @is_shelved and not disagree(@builds) }
+  claim (result is :owners(_))
+    == (not @is_shelved and not disagree(@builds) and @missing_owners() > 0)
+  claim if result is :owners(count) { count == @missing_owners() }
 
   if @is_shelved { return :nothing }
 
@@ -95,6 +117,11 @@ pub fn Package.involves(self, owner: Str) -> Bool {
 pub fn Package.has_failed_on(self, builder: Builder) -> Bool {
   assignments = @failed.get(builder.id) else return false
   assignments.any(assignment => assignment.builder.is_same_machine(builder))
+}
+
+// Whether it's as it was, except that these assignments are running too.
+pub spec fn Package.is_running_too(self, was: Package, assignments: [Assignment]) -> Bool {
+  @running == was.running + assignments and identical(self, Package { ..was, running: @running })
 }
 
 pub fn Package.start(edit self, take assignment: Assignment) {

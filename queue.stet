@@ -2,8 +2,10 @@
 
 import sorted { SortedMap }
 import ./builds { Assignment, Builder, Name, Pair, Purpose, are_distinct, have_distinct_builders }
-import ./investigation { next_step }
+import ./investigation { has_walked, next_step }
 import ./packages { Need, Package }
+
+part proofs/queue
 
 // The packages that need a builder, by their positions, so that planning can skip the rest.
 pub type Queue { follow_ups: SortedMap<Size, Pair>, missing_owners: SortedMap<Size, Int> }
@@ -27,12 +29,6 @@ pub spec fn Queue.is_up_to_date(self, packages: Map<Name, Package>) -> Bool {
   (every position in 0..packages.size { @lists(position, packages.value_at(position).need()) })
     and (every entry in @follow_ups.entries() { entry.key < packages.size })
     and (every entry in @missing_owners.entries() { entry.key < packages.size })
-}
-
-proof fn listed(queue: Queue, packages: Map<Name, Package>, position: Size) {
-  require queue.is_up_to_date(packages),
-    queue.follow_ups.has(position) or queue.missing_owners.has(position)
-  claim position < packages.size and queue.lists(position, packages.value_at(position).need())
 }
 
 // Brings the queue up to date after a change to a package.
@@ -62,8 +58,30 @@ pub spec fn are_allowed(assignments: [Assignment], packages: Map<Name, Package>)
   }
 }
 
-spec fn uses_builder(assignments: [Assignment], id: Str) -> Bool {
+pub spec fn uses_builder(assignments: [Assignment], id: Str) -> Bool {
   any assignment in assignments { assignment.builder.id == id }
+}
+
+// Whether these assignments leave a package with nothing that the builder could do.
+pub spec fn leave_nothing(
+  assignments: [Assignment],
+  name: Str,
+  package: Package,
+  builder: Builder,
+) -> Bool {
+  package.has_failed_on(builder) or match package.need() {
+    :nothing => true
+    :follow_up(_) => any assignment in assignments { assignment.package == name }
+    :owners(count) => assignments.count(assignment => assignment.package == name) >= count
+      or package.involves(builder.owner)
+      or has_owner(assignments, name, builder.owner)
+  }
+}
+
+spec fn has_owner(assignments: [Assignment], name: Str, owner: Str) -> Bool {
+  any assignment in assignments {
+    assignment.package == name and assignment.builder.owner == owner
+  }
 }
 
 // Returns assignments for as many of the idle builders as have work, numbered from `first_id`.
@@ -78,47 +96,83 @@ pub fn Queue.plan(
   claim are_allowed(result, packages)
   claim every assignment in result { is_for_one_of(assignment, old idle) }
   claim have_distinct_builders(result)
+  claim every builder in old idle {
+    uses_builder(result, builder.id)
+      or every name, package in packages { leave_nothing(result, name, package, builder) }
+  }
 
   spec offered = idle
   var plan = Plan { first_id }
 
   // Follow-ups go first, so that the builder that has just done one is still free for the next.
-  for (position, mismatch) in @follow_ups.pairs() {
-    invariant every builder in idle {
-      offered.has(builder) and not uses_builder(plan.assignments, builder.id)
+  for entry in @follow_ups.iter() {
+    invariant is_sound(plan.assignments, packages, offered) and are_distinct(idle)
+    invariant every builder: Builder {
+      idle.has(builder) == is_left(builder, offered, plan.assignments)
     }
 
-    invariant are_distinct(idle) and have_distinct_builders(plan.assignments)
-    invariant every assignment in plan.assignments { is_for_one_of(assignment, offered) }
-
-    invariant are_allowed(plan.assignments, packages)
+    invariant every other in @follow_ups.entries() {
+      _rest.entries().has(other) or is_served(plan.assignments, packages, other.key, offered)
+    }
 
     if idle.is_empty() { break }
+    position = entry.key
     proof listed(self, packages, position)
-    prove @follow_ups.get(position) == mismatch
-    plan.add_follow_up(packages.key_at(position), packages.value_at(position), mismatch, edit idle)
+    prove @follow_ups.get(position) == entry.value
+    spec before = plan.assignments
+    plan.add_follow_up(
+      packages.key_at(position),
+      packages.value_at(position),
+      entry.value,
+      edit idle,
+    )
+    proof stays_sound(before, plan.assignments, packages, offered)
+    proof stays_served(before, plan.assignments, packages, offered)
+    prove is_served(plan.assignments, packages, position, offered)
+  }
+
+  prove every other in @follow_ups.entries() {
+    is_served(plan.assignments, packages, other.key, offered)
   }
 
   // Grouping them lets a package pass over all of an owner's builders at once.
   var owners = idle.group_by(builder => builder.owner)
-  for (position, count) in @missing_owners.pairs() {
-    invariant is_by_owner(owners)
+  for entry in @missing_owners.iter() {
+    invariant is_sound(plan.assignments, packages, offered) and is_by_owner(owners)
     invariant every builder: Builder {
-      if holds(owners, builder) {
-        offered.has(builder) and not uses_builder(plan.assignments, builder.id)
-      }
+      holds(owners, builder) == is_left(builder, offered, plan.assignments)
     }
 
-    invariant have_distinct_builders(plan.assignments)
+    invariant every other in @follow_ups.entries() {
+      is_served(plan.assignments, packages, other.key, offered)
+    }
 
-    invariant every assignment in plan.assignments { is_for_one_of(assignment, offered) }
-
-    invariant are_allowed(plan.assignments, packages)
+    invariant every other in @missing_owners.entries() {
+      _rest.entries().has(other) or is_served(plan.assignments, packages, other.key, offered)
+    }
 
     if owners.is_empty() { break }
+    position = entry.key
     proof listed(self, packages, position)
-    prove @missing_owners.get(position) == count
-    plan.add_independent(packages.key_at(position), packages.value_at(position), count, edit owners)
+    prove @missing_owners.get(position) == entry.value
+    spec before = plan.assignments
+    plan.add_independent(
+      packages.key_at(position),
+      packages.value_at(position),
+      entry.value,
+      edit owners,
+    )
+    proof stays_sound(before, plan.assignments, packages, offered)
+    proof stays_served(before, plan.assignments, packages, offered)
+    prove is_served(plan.assignments, packages, position, offered)
+  }
+
+  prove every other in @missing_owners.entries() {
+    is_served(plan.assignments, packages, other.key, offered)
+  }
+
+  prove every position in 0..packages.size {
+    is_served(plan.assignments, packages, position, offered)
   }
 
   plan.assignments
@@ -155,7 +209,9 @@ fn Plan.add_follow_up(
       builder => not uses_builder(@assignments[old @assignments.size..], builder.id)
     ),
   )
+  claim every builder in idle { leave_nothing(@assignments, name, package, builder) }
 
+  prove every builder in idle { not has_walked(package.builds, mismatch, builder) }
   steps = idle.filter_map(builder => {
     if package.has_failed_on(builder) { none } else { next_step(package.builds, mismatch, builder) }
   })
@@ -163,22 +219,6 @@ fn Plan.add_follow_up(
   step = steps.max_by(each_step => Int(each_step.purpose)) else return
   idle.retain(builder => builder.id != step.builder.id)
   @add(name, step.purpose, step.builder)
-}
-
-spec fn is_by_owner(idle: Map<Name, List<Builder>>) -> Bool {
-  every owner, builders in idle {
-    are_distinct(builders) and every builder in builders { builder.owner == owner }
-  }
-}
-
-spec fn holds(idle: Map<Name, List<Builder>>, builder: Builder) -> Bool {
-  idle.get(builder.owner) is some(builders) and builders.has(builder)
-}
-
-spec fn have_distinct_owners(assignments: [Assignment]) -> Bool {
-  every i in 0..assignments.size {
-    every j in 0..i { assignments[i].builder.owner != assignments[j].builder.owner }
-  }
 }
 
 // Gives a package to at most `count` owners who have had nothing to do with it.
@@ -206,9 +246,31 @@ fn Plan.add_independent(
   }
 
   claim have_distinct_owners(@assignments[old @assignments.size..])
+  claim every builder: Builder {
+    if holds(idle, builder) { leave_nothing(@assignments, name, package, builder) }
+  }
 
+  spec first = @assignments.size
   var added = 0
   for owner, edit builders in idle {
+    invariant (old @assignments).is_prefix_of(@assignments) and is_by_owner(idle)
+    invariant have_distinct_owners(@assignments[first..])
+    invariant every assignment in @assignments[first..] { not _rest.has(assignment.builder.owner) }
+    invariant every builder: Builder {
+      holds(idle, builder)
+        == (holds(old idle, builder)
+          and every assignment in @assignments[first..] { assignment.builder != builder })
+    }
+
+    invariant @assignments.count(assignment => assignment.package == name) >= added
+    invariant every builder: Builder {
+      if holds(idle, builder) and not _rest.has(builder.owner) {
+        package.has_failed_on(builder)
+          or package.involves(builder.owner)
+          or has_owner(@assignments, name, builder.owner)
+      }
+    }
+
     if added == count { break }
     if package.involves(owner) { continue }
     chosen = builders.find_where(builder => not package.has_failed_on(builder)) else continue

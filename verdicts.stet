@@ -56,7 +56,7 @@ pub fn judge(builds: [Build], required_owners: Quorum) -> Verdict {
   :confirmed(fingerprint: first.fingerprint, owners)
 }
 
-fn owners_of(builds: [Build]) -> List<Name> {
+pub fn owners_of(builds: [Build]) -> List<Name> {
   claim are_owners_of(result, builds)
 
   var owners = List<Name>()

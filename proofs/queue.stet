@@ -1,0 +1,118 @@
+// The terms and lemmas that the proofs about planning use.
+
+part of queue
+
+// An entry in the queue is what its package needs.
+proof fn listed(queue: Queue, packages: Map<Name, Package>, position: Size) {
+  require queue.is_up_to_date(packages),
+    queue.follow_ups.has(position) or queue.missing_owners.has(position)
+  claim position < packages.size and queue.lists(position, packages.value_at(position).need())
+}
+
+// Whether each is work that its package allows, for a different one of the idle builders.
+spec fn is_sound(assignments: [Assignment], packages: Map<Name, Package>, idle: [Builder]) -> Bool {
+  are_allowed(assignments, packages)
+    and have_distinct_builders(assignments)
+    and every assignment in assignments { is_for_one_of(assignment, idle) }
+}
+
+proof fn stays_sound(
+  before: [Assignment],
+  after: [Assignment],
+  packages: Map<Name, Package>,
+  idle: [Builder],
+) {
+  require before.is_prefix_of(after), is_sound(before, packages, idle)
+  require is_sound(after[before.size..], packages, idle)
+  require every added in after[before.size..] { not uses_builder(before, added.builder.id) }
+  claim is_sound(after, packages, idle)
+}
+
+spec fn is_left(builder: Builder, idle: [Builder], assignments: [Assignment]) -> Bool {
+  idle.has(builder) and not uses_builder(assignments, builder.id)
+}
+
+// Whether the package at this position has nothing for any builder that's left idle.
+spec fn is_served(
+  assignments: [Assignment],
+  packages: Map<Name, Package>,
+  position: Int,
+  idle: [Builder],
+) -> Bool {
+  0 <= position < packages.size and every builder in idle {
+    uses_builder(assignments, builder.id)
+      or leave_nothing(assignments, packages.key_at(position), packages.value_at(position), builder)
+  }
+}
+
+proof fn stays_served(
+  before: [Assignment],
+  after: [Assignment],
+  packages: Map<Name, Package>,
+  idle: [Builder],
+) {
+  require before.is_prefix_of(after)
+  claim every position in 0..packages.size {
+    if is_served(before, packages, position, idle) { is_served(after, packages, position, idle) }
+  }
+}
+
+spec fn is_by_owner(idle: Map<Name, List<Builder>>) -> Bool {
+  every owner, builders in idle {
+    are_distinct(builders) and every builder in builders { builder.owner == owner }
+  }
+}
+
+spec fn holds(idle: Map<Name, List<Builder>>, builder: Builder) -> Bool {
+  idle.get(builder.owner) is some(builders) and builders.has(builder)
+}
+
+spec fn have_distinct_owners(assignments: [Assignment]) -> Bool {
+  every i in 0..assignments.size {
+    every j in 0..i { assignments[i].builder.owner != assignments[j].builder.owner }
+  }
+}
+
+// Whether the packages are as they were, except that these assignments are running too.
+pub spec fn have_started(
+  before: Map<Name, Package>,
+  after: Map<Name, Package>,
+  assignments: [Assignment],
+) -> Bool {
+  every name, now in after {
+    before.get(name) is some(was)
+      and now.is_running_too(was, assignments.filter(assignment => assignment.package == name))
+  }
+}
+
+// Once a plan has started, no package wants a builder that it left idle.
+pub proof fn nothing_waits(
+  before: Map<Name, Package>,
+  after: Map<Name, Package>,
+  assignments: [Assignment],
+  builder: Builder,
+) {
+  require have_started(before, after, assignments), are_allowed(assignments, before)
+  require every name, package in before { leave_nothing(assignments, name, package, builder) }
+  claim every _, package in after { not package.wants(builder) }
+
+  prove every name, now in after { not now.wants(builder) } by {
+    is_not_wanted(name, before[name], now, assignments, builder)
+  }
+}
+
+proof fn is_not_wanted(
+  name: Str,
+  was: Package,
+  now: Package,
+  assignments: [Assignment],
+  builder: Builder,
+) {
+  require now.is_running_too(was, assignments.filter(assignment => assignment.package == name))
+  require every assignment in assignments {
+    if assignment.package == name { was.allows(assignment) }
+  }
+
+  require leave_nothing(assignments, name, was, builder)
+  claim not now.wants(builder)
+}
