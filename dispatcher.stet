@@ -3,7 +3,7 @@
 // It does no input or output, and reads no clock, so the same calls always give the same answers.
 
 import ./builds { Assignment, Build, Builder, Fingerprint, Name }
-import ./investigation { open_mismatch }
+import ./investigation { ends_with_evidence, has_goal, open_mismatch }
 import ./packages { Package, Report }
 import ./queue { Queue, are_allowed, have_started, leave_nothing, nothing_waits, uses_builder }
 import ./roster { Roster }
@@ -61,6 +61,11 @@ pub type Dispatcher {
   claim every name, package in @packages {
     every build in package.builds { was_ordered(build, name, @assignments) }
   }
+  // Follow-ups only come after a mismatch, so every mismatch begins with an independent build.
+  claim every assignment in @assignments { is_due(assignment, @packages) }
+  claim every _, package in @packages {
+    if disagree(package.builds) { has_goal(package.builds) }
+  }
   // The roster and the packages agree on what's running, and the roster holds one job per builder.
   claim every name, package in @packages {
     every assignment in package.running {
@@ -111,6 +116,11 @@ spec fn was_ordered(build: Build, package: Str, assignments: [Assignment]) -> Bo
     and order.package == package
     and order.purpose == build.purpose
     and order.builder == build.builder
+}
+
+spec fn is_due(assignment: Assignment, packages: Map<Name, Package>) -> Bool {
+  packages.get(assignment.package) is some(package)
+    and (assignment.purpose == :independent or disagree(package.builds))
 }
 
 spec fn is_running(packages: Map<Name, Package>, assignment: Assignment) -> Bool {
@@ -219,7 +229,9 @@ export fn Dispatcher.dispatch(edit self) -> List<Assignment> {
   for at, assignment in planned {
     invariant @assignments == old @assignments + planned[..at]
     invariant every later in planned[at..] {
-      @roster.knows(later.builder) and @roster.job_of(later.builder.id) is none
+      @roster.knows(later.builder)
+        and @roster.job_of(later.builder.id) is none
+        and is_due(later, @packages)
     }
 
     invariant have_started(old @packages, @packages, planned[..at])
@@ -363,7 +375,14 @@ export fn Dispatcher.report(self, package: Str) -> Report fails Refusal {
     result.is_settled == (result.running.is_empty() and (result.is_shelved or is_concluded(result)))
   }
 
-  (@packages.get(package) else fail :unknown_package(package)).report()
+  // An investigation that runs to its end always finds something.
+  claim if succeeds and result.is_settled and not result.is_shelved {
+    result.verdict is :confirmed(_, _) | :mismatch(:suspects(_)) | :mismatch(:unrepeatable(_))
+  }
+
+  found = @packages.get(package) else fail :unknown_package(package)
+  proof ends_with_evidence(found.builds)
+  found.report()
 }
 
 fn Dispatcher.assignment_of(self, builder: Str, id: Size) -> Assignment fails Refusal {
@@ -373,7 +392,7 @@ fn Dispatcher.assignment_of(self, builder: Str, id: Size) -> Assignment fails Re
 
 fn Dispatcher.start(edit self, assignment: Assignment) {
   proved require assignment.id == @assignments.size and @roster.knows(assignment.builder)
-  proved require @roster.job_of(assignment.builder.id) is none
+  proved require @roster.job_of(assignment.builder.id) is none and is_due(assignment, @packages)
   claim @assignments == old @assignments + [assignment]
   claim have_started(old @packages, @packages, [assignment])
   claim every id: Name {

@@ -6,8 +6,10 @@
 // circumstance. The ends of the chain differ, so some neighbors have to, even if the cause takes
 // two changes together. Changing each value from the baseline alone would miss such a cause.
 
-import ./builds { Build, Builder, Environment, Pair, Purpose }
-import ./findings { find_evidence }
+import ./builds { Build, Builder, Environment, Fingerprint, Pair, Purpose }
+import ./findings { Circumstance, find_evidence, is_isolated, isolates }
+
+part proofs/investigation
 
 // A follow-up build. `builder` has the environment to use.
 pub data Step { purpose: Purpose, builder: Builder }
@@ -16,6 +18,9 @@ pub data Step { purpose: Purpose, builder: Builder }
 // an independent build reported is set against the package's first.
 pub fn open_mismatch(builds: [Build]) -> Pair? {
   claim if result is some(pair) { builds.has(pair.first) }
+
+  claim (result is none)
+    == (is_isolated(builds, none) or every at in 0..builds.size { not is_open(builds, at) })
 
   // Any builder can take it on.
   claim if result is some(pair) {
@@ -27,7 +32,13 @@ pub fn open_mismatch(builds: [Build]) -> Pair? {
 
   first = try builds.first()
   var seen = Set.of([first.fingerprint])
-  for second in builds {
+  for at, second in builds {
+    invariant every before in 0..at { not is_open(builds, before) }
+    invariant every fingerprint: Fingerprint {
+      seen.has(fingerprint)
+        == (fingerprint == first.fingerprint or is_reported(builds[..at], fingerprint))
+    }
+
     if second.purpose != :independent or seen.has(second.fingerprint) { continue }
     seen.add(second.fingerprint)
     mismatch = Pair { first, second }
@@ -37,6 +48,33 @@ pub fn open_mismatch(builds: [Build]) -> Pair? {
   }
 
   none
+}
+
+// Whether this is the first independent build with its fingerprint, that isn't the package's first
+// fingerprint, and no machine has walked the chain between the two.
+pub spec fn is_open(builds: [Build], at: Int) -> Bool {
+  0 <= at < builds.size
+    and builds[at].purpose == :independent
+    and builds[at].fingerprint != builds[0].fingerprint
+    and not is_reported(builds[..at], builds[at].fingerprint)
+    and every build in builds {
+      not has_walked(builds, Pair { first: builds[0], second: builds[at] }, build.builder)
+    }
+}
+
+spec fn is_reported(builds: [Build], fingerprint: Fingerprint) -> Bool {
+  any build in builds {
+    build.purpose == :independent and build.fingerprint == fingerprint
+  }
+}
+
+// Whether an independent build differs from the first, which gives an investigation its goal.
+pub spec fn has_goal(builds: [Build]) -> Bool {
+  any build in builds { is_goal(build, builds[0]) }
+}
+
+spec fn is_goal(build: Build, first: Build) -> Bool {
+  build.purpose == :independent and build.fingerprint != first.fingerprint
 }
 
 // Whether a follow-up differs from an earlier build in just what its purpose says.
