@@ -2,6 +2,9 @@
 //
 // It does no input or output, and reads no clock, so the same calls always give the same answers.
 
+// A panic would cost the coordinator its handle, and every result with it.
+must only panic explicitly
+
 import ./builds { Assignment, Build, Builder, Fingerprint, Name }
 import ./investigation { ends_with_evidence, has_goal, open_mismatch }
 import ./packages { Package, Report }
@@ -418,6 +421,8 @@ fn end(
   edit roster: Roster,
   edit queue: Queue,
 ) {
+  proved require packages.has(assignment.package) and roster.knows(assignment.builder)
+
   packages[assignment.package].stop(assignment.id)
   roster.release(assignment.builder.id, assignment.id)
   queue.update(packages, assignment.package)

@@ -33,6 +33,8 @@ pub spec fn Queue.is_up_to_date(self, packages: Map<Name, Package>) -> Bool {
 
 // Brings the queue up to date after a change to a package.
 pub fn Queue.update(edit self, packages: Map<Name, Package>, name: Str) {
+  proved require packages.has(name)
+
   position = packages.position(name) else panic("no package is ever removed")
   _ = @follow_ups.remove(position)
   _ = @missing_owners.remove(position)
@@ -183,7 +185,8 @@ type Plan { first_id: Size, assignments: List<Assignment> = [] }
   claim every method { @first_id == old @first_id }
 
 fn Plan.add(edit self, package: Name, purpose: Purpose, take builder: Builder) {
-  @assignments.push(Assignment { id: @first_id + @assignments.size, package, purpose, builder })
+  id = Size.of(@first_id + @assignments.size) else panic("memory runs out long before the ids do")
+  @assignments.push(Assignment { id, package, purpose, builder })
 }
 
 // Gives the next follow-up to the idle builder that's furthest along the chain.

@@ -36,15 +36,23 @@ pub fn Roster.offer(edit self, builder: Builder) {
 
 // Returns the assignment that the builder has, if any.
 pub fn Roster.withdraw(edit self, id: Str) -> Size? {
+  proved require @owner_of(id) is not none
+
   edit member = @members[id]
   member.is_available = false
   member.assignment
 }
 
-pub fn Roster.occupy(edit self, id: Str, assignment: Size) { @members[id].assignment = assignment }
+pub fn Roster.occupy(edit self, id: Str, assignment: Size) {
+  proved require @owner_of(id) is not none
+
+  @members[id].assignment = assignment
+}
 
 // Frees a builder, unless it has already gone on to another assignment.
 pub fn Roster.release(edit self, id: Str, assignment: Size) {
+  proved require @owner_of(id) is not none
+
   edit member = @members[id]
   if member.assignment == assignment { member.assignment = none }
 }
