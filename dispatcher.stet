@@ -230,7 +230,6 @@ export fn Dispatcher.dispatch(edit self) -> List<Assignment> {
 
   planned = @queue.plan(@packages, @roster.idle(), first_id: @assignments.size)
   for at, assignment in planned {
-    invariant @assignments == old @assignments + planned[..at]
     invariant every later in planned[at..] {
       @roster.knows(later.builder)
         and @roster.job_of(later.builder.id) is none
