@@ -128,7 +128,7 @@ pub fn Queue.plan(
       entry.value,
       edit idle,
     )
-    proof stays_sound(before, plan.assignments, packages, offered)
+    proof stays_sound(before, plan.assignments, packages, position, offered)
     proof stays_served(before, plan.assignments, packages, offered)
     prove is_served(plan.assignments, packages, position, offered)
   }
@@ -164,7 +164,7 @@ pub fn Queue.plan(
       entry.value,
       edit owners,
     )
-    proof stays_sound(before, plan.assignments, packages, offered)
+    proof stays_sound(before, plan.assignments, packages, position, offered)
     proof stays_served(before, plan.assignments, packages, offered)
     prove is_served(plan.assignments, packages, position, offered)
   }

@@ -20,11 +20,19 @@ proof fn stays_sound(
   before: [Assignment],
   after: [Assignment],
   packages: Map<Name, Package>,
+  position: Size,
   idle: [Builder],
 ) {
-  require before.is_prefix_of(after), is_sound(before, packages, idle)
-  require is_sound(after[before.size..], packages, idle)
-  require every added in after[before.size..] { not uses_builder(before, added.builder.id) }
+  require position < packages.size, before.is_prefix_of(after), is_sound(before, packages, idle)
+  require have_distinct_builders(after[before.size..])
+  require every added in after[before.size..] {
+    added.package == packages.key_at(position) and packages.value_at(position).allows(added)
+  }
+
+  require every added in after[before.size..] {
+    is_for_one_of(added, idle) and not uses_builder(before, added.builder.id)
+  }
+
   claim is_sound(after, packages, idle)
 }
 
