@@ -29,4 +29,6 @@
   running at a time, on the idle builder that's furthest along, whoever owns it.
 - After a mismatch, no more independent builds are ordered. Each fingerprint that those give is
   investigated against the package's first, until a build proves unrepeatable.
+- A package is settled when nothing is running and nothing is left to assign. One that's waiting for
+  a builder isn't, even if every builder has failed at it. A late result can unsettle it.
 - A package's name can't be added twice. A fixed package needs a new name.

@@ -98,16 +98,44 @@ These hold for every call that returns.
 - Each suspect comes with two of the package's builds that differ, and had all their other
   circumstances in common. Every circumstance with such a pair is named, unless the package is
   unrepeatable.
-- The next step of an investigation differs from a finished build on the same machine in just the
-  path, locale or date that it names, or in nothing if it's a repeat. A baseline keeps a finished
-  build's path, locale and date. Turning those steps into assignments is only tested.
+- A builder keeps the owner that it was first offered with, and all its assignments and results
+  carry that owner. So one builder never counts as two owners.
+- After a mismatch, each assignment that `dispatch` returns is a follow-up. It differs from one of
+  the package's finished builds on the same machine in just the path, locale or date that it names,
+  or in nothing if it's a repeat. A baseline keeps a finished build's path, locale and date.
+- Before a mismatch, each assignment is in the environment that its builder was last offered with,
+  for an owner who hadn't built the package and wasn't building it.
+- A builder has one assignment at a time, and gets none while it's withdrawn. It's freed exactly
+  when that assignment is finished, failed or canceled, or the builder is withdrawn.
+- After `dispatch`, no package has work that an idle builder could do. A follow-up is held back by
+  another follow-up, and never by a slow independent build. A builder can't do a package that it's
+  on record as having failed, and keeping that record is only tested.
+- A report `is_settled` exactly when nothing is running, and the package is shelved, confirmed or
+  has no mismatch left to investigate. Unless it's shelved, it's then never pending or unexplained.
+  A late result can unsettle it again.
+- A package is shelved from `shelve` until `retry`, and at no other time. It gets no assignments
+  then.
+- No lookup or sum can panic, which would lose the dispatcher and its results. Two checks remain at
+  run time, both in queue.stet: that a package still exists, and that an id fits. Running out of
+  memory isn't covered.
+
+The claims are in dispatcher.stet. Read `is_same_machine`, `owner_of`, `involves` and
+`has_failed_on` as part of them, since the code uses those short functions too. The proofs suppose
+that the code which a claim calls returns, and that the coordinator does its part, as listed above.
 
 ## What's only tested
 
-Who gets which work is only tested: that a builder has one assignment at a time and keeps its owner,
-that nothing waits for a builder that's idle, and that an investigation ends with a true finding.
-random_runs.tests checks those with volunteers who leave, fail and answer late. Empty names, empty
-fingerprints and a requirement of no owners are rejected on every call.
+random_runs.tests plays a coordinator whose volunteers leave, fail and answer late, and checks each
+answer against its own records. Only tests check:
+- the order of the work: follow-ups first, on the builder that's furthest along, and then the oldest
+  package,
+- that no more is ordered than is needed: one follow-up of a package at a time, only as many
+  independent builds as it lacks owners, and no two for one owner in the same `dispatch`,
+- the record of failures, and that `retry` clears it,
+- that an investigation does come to an end, and blames what really caused the mismatch.
+
+Empty names, empty fingerprints and a requirement of no owners are rejected at run time, on every
+call.
 
 test/hosts.sh runs the Rust tests. The largest has 60,000 packages and 1,000 builders, and
 dispatches after each result, in about 2 s and 200 MB. A `dispatch` takes longer the more packages

@@ -209,6 +209,8 @@ export fn Dispatcher.withdraw_builder(edit self, builder: Str) fails Refusal {
 // package.
 export fn Dispatcher.dispatch(edit self) -> List<Assignment> {
   claim @assignments == old @assignments + result
+
+  // After a mismatch, each is a follow-up that varies one circumstance of a finished build.
   claim are_allowed(result, old @packages)
   claim every assignment in result {
     (old @roster).offered(assignment.builder.id) is some(offered)
