@@ -217,6 +217,27 @@ test "another builder takes over an investigation from one that leaves or fails"
   expect dispatcher.suspects() == ["locale"]
 }
 
+test "a new mismatch doesn't take away the builder that's investigating another" {
+  var dispatcher = with_zlib(2, ["ann", "bo"])
+  dispatcher.offer_builder(builder("bo", elsewhere))
+  dispatcher.add_package("curl", 2)
+  expect dispatcher.orders() == ["0 zlib ann", "1 zlib bo"]
+  dispatcher.finish("ann", 0, ['x'])
+  dispatcher.offer_builder(builder("cy", elsewhere))
+  expect dispatcher.orders() == ["2 curl ann", "3 curl cy"]
+  dispatcher.finish("ann", 2, ['x'])
+  dispatcher.finish("cy", 3, ['y'])
+  expect dispatcher.orders() == ["4 curl ann"]
+
+  // Both of these come in before the next dispatch.
+  dispatcher.finish("ann", 4, ['x'])
+  dispatcher.finish("bo", 1, ['y'])
+  _ = dispatcher.dispatch()
+  expect dispatcher.report("curl").running.map(given => (given.builder.id, given.purpose))
+    == [("ann", :vary_path)]
+  expect dispatcher.report("zlib").running.size == 1
+}
+
 test "a slow third owner doesn't hold up the follow-ups, but does keep the package unsettled" {
   var dispatcher = with_zlib(3, ["ann", "bo", "cy"])
   dispatcher.offer_builder(builder("bo", elsewhere))
