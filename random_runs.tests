@@ -323,3 +323,26 @@ test "every answer is right, and every package comes to a true conclusion" (seed
   world.check_reports()
   for _, package in world.packages { world.check_conclusion(package) }
 }
+
+test "reliable volunteers make at most five follow-ups for each differing fingerprint" (seed: u64) {
+  var world = World { dispatcher: Dispatcher(), rng: random.new(seed) }
+  for id in ids { world.offer(id) }
+  for _ in 0..20 { world.add_package() }
+
+  // The results come in any order, and any number of them come between two dispatches.
+  loop {
+    world.dispatch()
+    if world.running.is_empty() { break }
+    for _ in 0..=world.rng.below(world.running.size) {
+      at = world.rng.below(world.running.size)
+      world.finish(world.running[at])
+    }
+  }
+
+  for _, package in world.packages {
+    world.check_conclusion(package)
+    independent = package.builds.filter(build => build.purpose == :independent)
+    differing = Set.of(independent.map(build => build.fingerprint)).size - 1
+    expect package.builds.size - independent.size <= 5 * differing
+  }
+}
