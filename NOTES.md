@@ -25,8 +25,10 @@
 - A builder keeps its first owner for good, even after it's withdrawn.
 - A result counts even if its assignment was canceled or failed, or its package was shelved. The same
   report twice counts once. Two fingerprints for one assignment make the package unrepeatable.
-- Follow-ups go first, and then packages in the order they were added. A package has one follow-up
-  running at a time, on the idle builder that's furthest along, whoever owns it.
+- A builder that finishes a follow-up is given that package's next one, ahead of any other work.
+  Other follow-ups come next, and then packages in the order they were added.
+- A package has one follow-up running at a time. If no builder is going on with it, it goes to the
+  idle builder that's furthest along, whoever owns it.
 - After a mismatch, no more independent builds are ordered. Each fingerprint that those give is
   investigated against the package's first, until a build proves unrepeatable.
 - A package is settled when nothing is running and nothing is left to assign. One that's waiting for

@@ -76,9 +76,9 @@ report `is_settled`, and may stay so if the package was shelved.
 
 To investigate, one machine repeats the first of two differing builds. It then takes on the other's
 path, locale and date one at a time, keeping each change, so a cause that needs two changes is found
-too. That takes at most five builds for each differing fingerprint, unless another machine has to
-take over. A suspect is a lead and not a proof: a flaky build may repeat by luck, and a volunteer
-may lie.
+too. That takes at most five builds for each differing fingerprint. Another machine may have to
+start again if that one leaves, fails or changes its system, or if you cancel or shelve the work. A
+suspect is a lead and not a proof: a flaky build may repeat by luck, and a volunteer may lie.
 
 The coordinator has to:
 - give each owner one spelling, and check that they're unrelated,
@@ -127,10 +127,11 @@ that the code which a claim calls returns, and that the coordinator does its par
 
 random_runs.tests plays a coordinator whose volunteers leave, fail and answer late, and checks each
 answer against its own records. Only tests check:
-- the order of the work: follow-ups first, on the builder that's furthest along, and then the oldest
-  package,
-- that no more is ordered than is needed: one follow-up of a package at a time, only as many
-  independent builds as it lacks owners, and no two for one owner in the same `dispatch`,
+- the order of the work: an investigation keeps its builder, other follow-ups go to the builder
+  that's furthest along, and the oldest package comes next,
+- that no more is ordered than is needed: one follow-up of a package at a time and five for each
+  differing fingerprint, only as many independent builds as it lacks owners, and no two for one
+  owner in the same `dispatch`,
 - the record of failures, and that `retry` clears it,
 - that an investigation does come to an end, and blames what really caused the mismatch.
 

@@ -6,7 +6,7 @@
 must only panic explicitly
 
 import ./builds { Assignment, Build, Builder, Fingerprint, Name }
-import ./investigation { ends_with_evidence, has_goal, open_mismatch }
+import ./investigation { ends_with_evidence, has_goal, next_step, open_mismatch }
 import ./packages { Package, Report }
 import ./queue { Queue, are_allowed, have_started, leave_nothing, nothing_waits, uses_builder }
 import ./roster { Roster }
@@ -42,6 +42,8 @@ pub type Dispatcher {
   // Every assignment that was ever made, at its id.
   assignments: List<Assignment>,
   queue: Queue,
+  // The follow-ups that were finished since the last dispatch.
+  fresh_follow_ups: List<Assignment> = [],
 }
   // No call drops a package or a result, or changes how many owners are required.
   claim every method { keeps_evidence(old @packages, @packages) }
@@ -85,14 +87,22 @@ pub type Dispatcher {
     }
   }
   // Each of the calls that are left out here says just what it starts or ends.
-  claim every method except [dispatch, start, finish, fail_build, cancel, withdraw_builder] {
-    ends_only(old @roster, @roster, none)
-  }
+  claim every method except [
+    dispatch,
+    continue_investigations,
+    assign_idle_builders,
+    start,
+    finish,
+    fail_build,
+    cancel,
+    withdraw_builder,
+  ] { ends_only(old @roster, @roster, none) }
   // A builder is on offer from `offer_builder` until `withdraw_builder`.
   claim every method except [offer_builder, withdraw_builder] {
     every id: Name { @roster.offered(id) == (old @roster).offered(id) }
   }
   claim @queue.is_up_to_date(@packages)
+  claim every assignment in @fresh_follow_ups { @packages.has(assignment.package) }
   // Only the coordinator shelves a package, or puts it back.
   claim every method except [shelve, retry] {
     every name: Name {
@@ -128,6 +138,26 @@ spec fn is_due(assignment: Assignment, packages: Map<Name, Package>) -> Bool {
 
 spec fn is_running(packages: Map<Name, Package>, assignment: Assignment) -> Bool {
   packages.get(assignment.package) is some(package) and package.running.has(assignment)
+}
+
+// Whether what's running is what was, and these assignments.
+spec fn starts_only(
+  before: Map<Name, Package>,
+  after: Map<Name, Package>,
+  started: [Assignment],
+) -> Bool {
+  every assignment: Assignment {
+    is_running(after, assignment) == (is_running(before, assignment) or started.has(assignment))
+  }
+}
+
+// Whether each is for a machine on offer. Only a follow-up changes its path, locale or date.
+spec fn were_offered(assignments: [Assignment], roster: Roster) -> Bool {
+  every assignment in assignments {
+    roster.offered(assignment.builder.id) is some(offered)
+      and offered.is_same_machine(assignment.builder)
+      and (assignment.purpose != :independent or assignment.builder == offered)
+  }
 }
 
 // Whether the builder that was busy with this assignment is free, and all others are as they were.
@@ -205,25 +235,69 @@ export fn Dispatcher.withdraw_builder(edit self, builder: Str) fails Refusal {
 }
 
 // Gives work to every idle builder that has some to do, and returns the new assignments. Call it
-// after any other change, or after a batch of them. Follow-ups go first, and then the oldest
-// package.
+// after any other change, or after a batch of them. A builder that has just done a follow-up goes
+// on with that package. Other follow-ups come next, and then the oldest package.
 export fn Dispatcher.dispatch(edit self) -> List<Assignment> {
   claim @assignments == old @assignments + result
 
   // After a mismatch, each is a follow-up that varies one circumstance of a finished build.
   claim are_allowed(result, old @packages)
-  claim every assignment in result {
-    (old @roster).offered(assignment.builder.id) is some(offered)
-      and offered.is_same_machine(assignment.builder)
-      and (assignment.purpose != :independent or assignment.builder == offered)
-  }
+  claim were_offered(result, old @roster)
 
-  claim every assignment: Assignment {
-    is_running(@packages, assignment)
-      == (is_running(old @packages, assignment) or result.has(assignment))
-  }
+  claim starts_only(old @packages, @packages, result)
 
   // No work waits while a builder that could do it is idle.
+  claim every builder: Builder {
+    if @roster.is_idle(builder) {
+      every _, package in @packages { not package.wants(builder) }
+    }
+  }
+
+  continued = @continue_investigations()
+  continued + @assign_idle_builders()
+}
+
+// Gives each builder that has just done a follow-up the next one, before another package can take
+// it. Any other machine would have to start that investigation again.
+fn Dispatcher.continue_investigations(edit self) -> List<Assignment> {
+  claim @assignments == old @assignments + result
+  claim are_allowed(result, old @packages) and were_offered(result, old @roster)
+  claim have_started(old @packages, @packages, result)
+  claim starts_only(old @packages, @packages, result)
+
+  var continued = List<Assignment>()
+  for finished in replace(edit @fresh_follow_ups, []) {
+    next = @follow_up_after(finished) else continue
+    @start(next)
+    continued.push(next)
+  }
+
+  continued
+}
+
+// The package's next follow-up, if it has one and the machine that did this one can do it.
+fn Dispatcher.follow_up_after(self, finished: Assignment) -> Assignment? {
+  proved require @packages.has(finished.package)
+
+  package = @packages[finished.package]
+  :follow_up(mismatch) = package.need() else return none
+  builder = try @roster.get_idle(finished.builder.id)
+  if not builder.is_same_machine(finished.builder) or package.has_failed_on(builder) { return none }
+
+  step = try next_step(package.builds, mismatch, builder)
+  Assignment {
+    id: @assignments.size,
+    package: finished.package,
+    purpose: step.purpose,
+    builder: step.builder,
+  }
+}
+
+fn Dispatcher.assign_idle_builders(edit self) -> List<Assignment> {
+  claim @assignments == old @assignments + result
+  claim are_allowed(result, old @packages) and were_offered(result, old @roster)
+  claim have_started(old @packages, @packages, result)
+  claim starts_only(old @packages, @packages, result)
   claim every builder: Builder {
     if @roster.is_idle(builder) {
       every _, package in @packages { not package.wants(builder) }
@@ -288,6 +362,10 @@ export fn Dispatcher.finish(edit self, builder: Str, assignment: Size, fingerpri
   }
 
   given = @assignment_of(builder, assignment)
+  if given.purpose != :independent and @packages[given.package].running.has(given) {
+    @fresh_follow_ups.push(given)
+  }
+
   @packages[given.package].record(Build {
     assignment,
     purpose: given.purpose,
@@ -404,9 +482,7 @@ fn Dispatcher.start(edit self, assignment: Assignment) {
       == if id == assignment.builder.id { some(assignment.id) } else { (old @roster).job_of(id) }
   }
 
-  claim every other: Assignment {
-    is_running(@packages, other) == (is_running(old @packages, other) or other == assignment)
-  }
+  claim starts_only(old @packages, @packages, [assignment])
 
   @assignments.push(assignment)
   @roster.occupy(assignment.builder.id, assignment.id)

@@ -106,7 +106,7 @@ pub fn Queue.plan(
   spec offered = idle
   var plan = Plan { first_id }
 
-  // Follow-ups go first, so that the builder that has just done one is still free for the next.
+  // Follow-ups go first, while the builders that are furthest along with them are still free.
   for entry in @follow_ups.iter() {
     invariant is_sound(plan.assignments, packages, offered) and are_distinct(idle)
     invariant every builder: Builder {

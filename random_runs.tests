@@ -25,6 +25,8 @@ type World {
   available: Map<Text, Builder> = Map(),
   given: List<Assignment> = [],
   running: List<Assignment> = [],
+  // What was running at the last dispatch, and has been finished since.
+  just_finished: List<Assignment> = [],
 }
 
 const ids: List<Text> = ["ann-1", "ann-2", "bo-1", "bo-2", "cy", "di"]
@@ -75,6 +77,7 @@ fn World.finish(edit self, given: Assignment) {
     fingerprint,
   })
 
+  if @running.has(given) { @just_finished.push(given) }
   @running.retain(other => other.id != given.id)
   @dispatcher.finish(given.builder.id, given.id, fingerprint)
 }
@@ -206,6 +209,15 @@ fn changes(a: Builder, b: Builder) -> List<Text> {
   names
 }
 
+// Whether this machine has just done one of the package's follow-ups.
+fn World.is_investigating(self, name: Str, who: Builder) -> Bool {
+  @just_finished.any(
+    done => done.package == name
+      and done.purpose != :independent
+      and machine(done.builder) == machine(who)
+  )
+}
+
 fn World.check_assignment(self, given: Assignment) {
   package = @packages[given.package]
   offered = @available[given.builder.id]
@@ -227,9 +239,10 @@ fn World.check_assignment(self, given: Assignment) {
 
   expect package.builds.any(build => changes(build.builder, given.builder) == changed)
 
-  // It's that builder's next step, and no idle builder is further along.
+  // It's that builder's next step, and no idle builder is further along, unless it's going on.
   goal = package.goal() else panic("{package.name} has nothing to follow up")
   expect (given.purpose, given.builder) == package.steps_left(offered, goal)[0]
+  if @is_investigating(package.name, offered) { return }
   for _, who in @available {
     if @may_take(package, who) {
       expect Int(package.steps_left(who, goal)[0].0) <= Int(given.purpose)
@@ -237,13 +250,23 @@ fn World.check_assignment(self, given: Assignment) {
   }
 }
 
-// Follow-ups go first, and then packages in the order that they were added.
+// For any other builder, follow-ups go first, and then packages in the order that they were added.
 fn World.rank(self, name: Str) -> (Bool, Int) {
   (not @packages[name].has_mismatch(), @packages.position(name) else panic("it was added"))
 }
 
 fn World.dispatch(edit self) {
   assignments = @dispatcher.dispatch()
+
+  // A builder that has just done a follow-up goes on with that package, if it can.
+  for name, package in @packages {
+    for _, who in @available {
+      if @is_investigating(name, who) and @may_take(package, who) {
+        expect assignments.any(given => given.package == name and given.builder.id == who.id)
+      }
+    }
+  }
+
   for given in assignments {
     @check_assignment(given)
     @given.push(given)
@@ -254,9 +277,12 @@ fn World.dispatch(edit self) {
   for name, package in @packages {
     expect @available.all((_, who) => not @may_take(package, who))
     for given in assignments {
+      if @is_investigating(given.package, given.builder) { continue }
       if @rank(name) < @rank(given.package) { expect not @wants(package, given.builder) }
     }
   }
+
+  @just_finished.clear()
 }
 
 fn World.check_reports(self) {

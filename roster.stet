@@ -4,6 +4,8 @@ import ./builds { Builder, Name, are_distinct }
 
 type Member { builder: Builder, is_available: Bool = true, assignment: Size? = none }
 
+fn Member.is_idle(self) -> Bool { @is_available and @assignment is none }
+
 // A builder that withdraws stays a member, so that it can't come back with another owner.
 pub type Roster { members: Map<Name, Member> }
   claim every id, member in @members { member.builder.id == id }
@@ -57,6 +59,11 @@ pub fn Roster.release(edit self, id: Str, assignment: Size) {
   if member.assignment == assignment { member.assignment = none }
 }
 
+pub fn Roster.get_idle(self, id: Str) -> Builder? {
+  member = try @members.get(id)
+  if member.is_idle() { member.builder } else { none }
+}
+
 pub fn Roster.idle(self) -> List<Builder> {
   claim every builder in result { @knows(builder) and @is_idle(builder) }
   claim every builder: Builder {
@@ -65,7 +72,5 @@ pub fn Roster.idle(self) -> List<Builder> {
 
   claim are_distinct(result)
 
-  @members.filter_map((_, member) => {
-    if member.is_available and member.assignment is none { member.builder } else { none }
-  })
+  @members.filter_map((_, member) => if member.is_idle() { member.builder } else { none })
 }
