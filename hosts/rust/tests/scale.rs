@@ -1,6 +1,7 @@
 //! Runs at the size of a large distribution, and dispatches after every single result.
 use coordinator::{builder, Result};
 use std::collections::VecDeque;
+use std::time::{Duration, Instant};
 use stet_dispatcher::{Assignment, Circumstance, Dispatcher, Finding, Verdict};
 
 fn with_volunteers(builders: usize, owners: usize) -> Result<Dispatcher> {
@@ -87,5 +88,30 @@ fn a_hundred_owners_who_all_differ() -> Result<()> {
     let count = run_one_by_one(&mut dispatcher, |given| Some(&given.builder.environment.path))?;
     assert_eq!(count, 100 + 1 + 99);
     assert!(blames_the_path(&dispatcher.report("zlib")?.verdict));
+    Ok(())
+}
+
+#[test]
+fn a_locale_that_no_other_builder_has() -> Result<()> {
+    let mut dispatcher = with_volunteers(1000, 100)?;
+    dispatcher.offer_builder(&builder("builder-1", "owner-1", "/home/bo", "sv_SE", "monday"))?;
+    dispatcher.add_package("zlib", 2)?;
+    for given in dispatcher.dispatch()? {
+        let locale = &given.builder.environment.locale;
+        dispatcher.finish(&given.builder.id, given.id, locale.as_bytes())?;
+    }
+    dispatcher.withdraw_builder("builder-1")?;
+
+    // Each of the others takes the investigation over, and gets as far as the locale.
+    let deadline = Instant::now() + Duration::from_secs(120);
+    let count = run_one_by_one(&mut dispatcher, |given| {
+        assert!(Instant::now() < deadline, "two minutes got only to assignment {}", given.id);
+        (given.builder.environment.locale == "C").then_some("C")
+    })?;
+
+    assert_eq!(count, 3 + 998 * 4);
+    let report = dispatcher.report("zlib")?;
+    assert!(matches!(report.verdict, Verdict::Mismatch(Finding::Unexplained(_))));
+    assert!(!report.is_settled);
     Ok(())
 }
