@@ -139,5 +139,7 @@ Empty names, empty fingerprints and a requirement of no owners are rejected at r
 call.
 
 test/hosts.sh runs the Rust tests. The largest has 60,000 packages and 1,000 builders, and
-dispatches after each result, in about 2 s and 200 MB. A `dispatch` takes longer the more packages
-are waiting that no idle builder can take, so shelve those that fail everywhere.
+dispatches after each result, in about 3 s and 200 MB. A call about one package takes time in
+proportion to that package's results, which is a few milliseconds for 3,000. A `dispatch` takes
+longer the more packages are waiting that no idle builder can take, so shelve those that fail
+everywhere.

@@ -6,7 +6,7 @@
 must only panic explicitly
 
 import ./builds { Assignment, Build, Builder, Fingerprint, Name }
-import ./investigation { ends_with_evidence, has_goal, next_step, open_mismatch }
+import ./investigation { Tally, ends_with_evidence, has_goal, open_mismatch }
 import ./packages { Package, Report }
 import ./queue { Queue, are_allowed, have_started, leave_nothing, nothing_waits, uses_builder }
 import ./roster { Roster }
@@ -284,7 +284,7 @@ fn Dispatcher.follow_up_after(self, finished: Assignment) -> Assignment? {
   builder = try @roster.get_idle(finished.builder.id)
   if not builder.is_same_machine(finished.builder) or package.has_failed_on(builder) { return none }
 
-  step = try next_step(package.builds, mismatch, builder)
+  step = try Tally(package.builds).next_step(mismatch, builder)
   Assignment {
     id: @assignments.size,
     package: finished.package,

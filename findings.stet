@@ -1,6 +1,6 @@
 // Says what a package's builds show about why they differ.
 
-import ./builds { Build, Builder, Pair }
+import ./builds { Build, Builder, Environment, Pair }
 
 // What is recorded about a build. `machine` is the builder together with its system, since neither
 // can be changed on request.
@@ -76,32 +76,44 @@ pub fn explain(builds: [Build], take mismatch: Pair) -> Finding {
   if suspects.is_empty() { :unexplained(mismatch) } else { :suspects(suspects) }
 }
 
-// Returns the earliest differing builds whose only differing circumstance is `varied`.
+// Returns two differing builds whose only differing circumstance is `varied`: the first such pair
+// to be complete.
 pub fn find_evidence(builds: [Build], varied: Circumstance?) -> Pair? {
+  // So builds that differ, and have all the other circumstances in common, differ in this one.
+  proved require varied is none or not is_isolated(builds, none)
   claim (result is not none) == is_isolated(builds, varied)
   claim if result is some(pair) { is_evidence(pair, builds, varied) }
 
-  for first in builds {
-    for second in builds {
-      if differ_only_in(first.builder, second.builder, varied)
-          and first.fingerprint != second.fingerprint {
-        return Pair { first, second }
-      }
+  // If any two builds in a group differ, then one of them differs from the group's first.
+  var firsts = Map<Circumstances, Size>()
+  for at, second in builds {
+    invariant every group, first in firsts {
+      first < at and all_but(varied, builds[first].builder) == group
     }
+
+    invariant every build in builds[..at] {
+      firsts.get(all_but(varied, build.builder)) is some(first)
+        and builds[first].fingerprint == build.fingerprint
+    }
+
+    first = builds[firsts.get_or_insert(all_but(varied, second.builder), at)]
+    if first.fingerprint != second.fingerprint { return Pair { first, second } }
   }
 
   none
 }
 
-fn differ_only_in(a: Builder, b: Builder, varied: Circumstance?) -> Bool {
-  Circumstance.all.all(circumstance => differ_in(a, b, circumstance) == (varied == circumstance))
-}
+data Circumstances { builder: Text, system: Text, path: Text, locale: Text, date: Text }
 
-fn differ_in(a: Builder, b: Builder, circumstance: Circumstance) -> Bool {
-  match circumstance {
-    :machine => not a.is_same_machine(b)
-    :path => a.environment.path != b.environment.path
-    :locale => a.environment.locale != b.environment.locale
-    :date => a.environment.date != b.environment.date
+// A build's circumstances, with the one that's varied left blank.
+fn all_but(varied: Circumstance?, builder: Builder) -> Circumstances {
+  Environment { system, path, locale, date } = builder.environment
+  all = Circumstances { builder: builder.id, system, path, locale, date }
+  match varied {
+    none => all
+    some(:machine) => Circumstances { ..all, builder: "", system: "" }
+    some(:path) => Circumstances { ..all, path: "" }
+    some(:locale) => Circumstances { ..all, locale: "" }
+    some(:date) => Circumstances { ..all, date: "" }
   }
 }

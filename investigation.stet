@@ -31,6 +31,10 @@ pub fn open_mismatch(builds: [Build]) -> Pair? {
   if find_evidence(builds, none) is not none { return none }
 
   first = try builds.first()
+  tally = Tally(builds)
+
+  // Only a machine that has repeated a build can have finished a chain.
+  repeats = builds.filter(build => tally.times(build.builder) >= 2)
   var seen = Set.of([first.fingerprint])
   for at, second in builds {
     invariant every before in 0..at { not is_open(builds, before) }
@@ -42,7 +46,11 @@ pub fn open_mismatch(builds: [Build]) -> Pair? {
     if second.purpose != :independent or seen.has(second.fingerprint) { continue }
     seen.add(second.fingerprint)
     mismatch = Pair { first, second }
-    if builds.all(build => next_step(builds, mismatch, build.builder) is not none) {
+    if repeats.all(build => tally.next_step(mismatch, build.builder) is not none) {
+      prove every builder: Builder { not has_walked(builds, mismatch, builder) } by {
+        walker_has_repeated(builds, mismatch, builder)
+      }
+
       return mismatch
     }
   }
@@ -111,12 +119,36 @@ spec fn times_built(
   builds.count(build => build.builder == there)
 }
 
+// Counts a package's builds once, so that asking about each builder doesn't go through them all.
+pub type Tally { pub readonly builds: [Build], counts: Map<Builder, Size> }
+  claim every builder: Builder {
+    (@counts.get(builder) else 0) == @builds.count(build => build.builder == builder)
+  }
+
+pub fn Tally.new(builds: [Build]) -> Tally {
+  claim result.builds == builds
+
+  var counts = Map<Builder, Size>()
+  for at, done in builds {
+    invariant every builder: Builder {
+      (counts.get(builder) else 0) == builds[..at].count(build => build.builder == builder)
+    }
+
+    counts.get_or_insert(done.builder, 0) += 1
+  }
+
+  Tally { builds, counts }
+}
+
+// How many builds this builder has made in just this environment.
+fn Tally.times(self, builder: Builder) -> Size { @counts.get(builder) else 0 }
+
 // Returns what this builder would build next, or none if it has finished the chain. Builds that
 // it has already made count, whatever they were for.
-pub fn next_step(builds: [Build], mismatch: Pair, builder: Builder) -> Step? {
-  claim (result is none) == has_walked(builds, mismatch, builder)
-  claim if result is some(step) and builds.has(mismatch.first) {
-    any earlier in builds { follows(step.purpose, step.builder, earlier) }
+pub fn Tally.next_step(self, mismatch: Pair, builder: Builder) -> Step? {
+  claim (result is none) == has_walked(@builds, mismatch, builder)
+  claim if result is some(step) and @builds.has(mismatch.first) {
+    any earlier in @builds { follows(step.purpose, step.builder, earlier) }
   }
 
   claim if result is some(step) {
@@ -131,7 +163,7 @@ pub fn next_step(builds: [Build], mismatch: Pair, builder: Builder) -> Step? {
     environment: Environment { ..start, system: builder.environment.system },
   }
 
-  match builds.count(build => build.builder == reached) {
+  match @times(reached) {
     0 => return Step { purpose: :baseline, builder: reached }
     1 => return Step { purpose: :repeat, builder: reached }
     else => {}
@@ -139,14 +171,10 @@ pub fn next_step(builds: [Build], mismatch: Pair, builder: Builder) -> Step? {
 
   goal = mismatch.second.builder.environment
   reached.environment.path = goal.path
-  if is_untried(builds, reached) { return Step { purpose: :vary_path, builder: reached } }
+  if @times(reached) == 0 { return Step { purpose: :vary_path, builder: reached } }
   reached.environment.locale = goal.locale
-  if is_untried(builds, reached) { return Step { purpose: :vary_locale, builder: reached } }
+  if @times(reached) == 0 { return Step { purpose: :vary_locale, builder: reached } }
   reached.environment.date = goal.date
-  if is_untried(builds, reached) { return Step { purpose: :vary_date, builder: reached } }
+  if @times(reached) == 0 { return Step { purpose: :vary_date, builder: reached } }
   none
-}
-
-fn is_untried(builds: [Build], builder: Builder) -> Bool {
-  builds.all(build => build.builder != builder)
 }

@@ -2,7 +2,7 @@
 
 import ./builds { Assignment, Build, Builder, Name, Pair, have_distinct_builders }
 import ./investigation { follows, open_mismatch }
-import ./verdicts { Quorum, Verdict, disagree, judge, owners_of }
+import ./verdicts { Quorum, Verdict, disagree, first_mismatch, judge, owners_of }
 
 // A package's verdict, and the evidence for it.
 pub data Report {
@@ -79,19 +79,16 @@ pub fn Package.need(self) -> Need {
 
   if @is_shelved { return :nothing }
 
-  match judge(@builds, @required_owners) {
-    :pending(owners) => {
-      awaited = @running.count(assignment => not owners.has(assignment.builder.owner))
-      missing = @required_owners - owners.size - awaited
-      if missing > 0 { :owners(missing) } else { :nothing }
-    }
-    :confirmed(_, _) => :nothing
-    :mismatch(_) => {
-      // Each follow-up depends on the one before.
-      if @running.any(assignment => assignment.purpose != :independent) { return :nothing }
-      :follow_up(open_mismatch(@builds) else return :nothing)
-    }
+  if first_mismatch(@builds) is not none {
+    // Each follow-up depends on the one before.
+    if @running.any(assignment => assignment.purpose != :independent) { return :nothing }
+    return :follow_up(open_mismatch(@builds) else return :nothing)
   }
+
+  owners = owners_of(@builds)
+  awaited = @running.count(assignment => not owners.has(assignment.builder.owner))
+  missing = @required_owners - owners.size - awaited
+  if missing > 0 { :owners(missing) } else { :nothing }
 }
 
 // Whether it's the right kind of build: an independent one by a new owner until two differ, and

@@ -2,7 +2,7 @@
 
 import sorted { SortedMap }
 import ./builds { Assignment, Builder, Name, Pair, Purpose, are_distinct, have_distinct_builders }
-import ./investigation { has_walked, next_step }
+import ./investigation { Tally, has_walked }
 import ./packages { Need, Package }
 
 part proofs/queue
@@ -215,8 +215,9 @@ fn Plan.add_follow_up(
   claim every builder in idle { leave_nothing(@assignments, name, package, builder) }
 
   prove every builder in idle { not has_walked(package.builds, mismatch, builder) }
+  tally = Tally(package.builds)
   steps = idle.filter_map(builder => {
-    if package.has_failed_on(builder) { none } else { next_step(package.builds, mismatch, builder) }
+    if package.has_failed_on(builder) { none } else { tally.next_step(mismatch, builder) }
   })
 
   step = steps.max_by(each_step => Int(each_step.purpose)) else return

@@ -46,14 +46,21 @@ pub fn judge(builds: [Build], required_owners: Quorum) -> Verdict {
   claim is_right(result, builds, required_owners)
   claim (result is :mismatch(_)) == disagree(builds)
 
-  first = builds.first() else return :pending(owners: [])
-  if builds.first_where(build => build.fingerprint != first.fingerprint) is some(second) {
-    return :mismatch(explain(builds, Pair { first, second }))
-  }
+  if first_mismatch(builds) is some(pair) { return :mismatch(explain(builds, pair)) }
 
+  first = builds.first() else return :pending(owners: [])
   owners = owners_of(builds)
   if owners.size < required_owners { return :pending(owners) }
   :confirmed(fingerprint: first.fingerprint, owners)
+}
+
+// Returns the first build, and the earliest that differs from it.
+pub fn first_mismatch(builds: [Build]) -> Pair? {
+  claim (result is not none) == disagree(builds)
+
+  first = try builds.first()
+  second = try builds.first_where(build => build.fingerprint != first.fingerprint)
+  Pair { first, second }
 }
 
 pub fn owners_of(builds: [Build]) -> List<Name> {

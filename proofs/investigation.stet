@@ -1,4 +1,4 @@
-// Why an investigation can't end without a finding.
+// How to tell that an investigation has ended, and why it can't end without a finding.
 
 part of investigation
 
@@ -13,6 +13,22 @@ pub proof fn ends_with_evidence(builds: [Build]) {
     if builds.first_where(build => has_walked(builds, mismatch, build.builder)) is some(walker) {
       chain_has_evidence(builds, mismatch, walker.builder)
     }
+  }
+}
+
+// A machine that has walked the chain is found among the builds that were made twice.
+proof fn walker_has_repeated(builds: [Build], mismatch: Pair, builder: Builder) {
+  claim if has_walked(builds, mismatch, builder) {
+    any start in builds {
+      builds.count(build => build.builder == start.builder) >= 2
+        and has_walked(builds, mismatch, start.builder)
+    }
+  }
+
+  from = mismatch.first.builder.environment
+  if has_walked(builds, mismatch, builder)
+      and built_at(builds, builder, from.path, from.locale, from.date) is some(start) {
+    prove builds.has(start) and has_walked(builds, mismatch, start.builder)
   }
 }
 

@@ -1,4 +1,4 @@
-//! However an investigation goes, a call's time grows no faster than the package's results do.
+//! Checks that a call's time grows no faster than a package's results, in long investigations.
 use coordinator::{builder, Result};
 use std::time::{Duration, Instant};
 use stet_dispatcher::{Assignment, Dispatcher, Purpose};
