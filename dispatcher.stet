@@ -306,6 +306,7 @@ fn Dispatcher.assign_idle_builders(edit self) -> List<Assignment> {
 
   planned = @queue.plan(@packages, @roster.idle(), first_id: @assignments.size)
   for at, assignment in planned {
+    // Starting one assignment leaves the rest able to start.
     invariant every later in planned[at..] {
       @roster.knows(later.builder)
         and @roster.job_of(later.builder.id) is none

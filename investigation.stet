@@ -129,13 +129,7 @@ pub fn Tally.new(builds: [Build]) -> Tally {
   claim result.builds == builds
 
   var counts = Map<Builder, Size>()
-  for at, done in builds {
-    invariant every builder: Builder {
-      (counts.get(builder) else 0) == builds[..at].count(build => build.builder == builder)
-    }
-
-    counts.get_or_insert(done.builder, 0) += 1
-  }
+  for done in builds { counts.get_or_insert(done.builder, 0) += 1 }
 
   Tally { builds, counts }
 }

@@ -113,6 +113,7 @@ pub fn Queue.plan(
       idle.has(builder) == is_left(builder, offered, plan.assignments)
     }
 
+    // Each package that has had its turn has nothing for the builders that are left.
     invariant every other in @follow_ups.entries() {
       _rest.entries().has(other) or is_served(plan.assignments, packages, other.key, offered)
     }

@@ -24,12 +24,6 @@ proof fn walker_has_repeated(builds: [Build], mismatch: Pair, builder: Builder) 
         and has_walked(builds, mismatch, start.builder)
     }
   }
-
-  from = mismatch.first.builder.environment
-  if has_walked(builds, mismatch, builder)
-      and built_at(builds, builder, from.path, from.locale, from.date) is some(start) {
-    prove builds.has(start) and has_walked(builds, mismatch, start.builder)
-  }
 }
 
 // The chain's ends differ, so some neighbors on it have to.

@@ -53,6 +53,7 @@ spec fn is_served(
   }
 }
 
+// More assignments never make work for a builder that's left idle.
 proof fn stays_served(
   before: [Assignment],
   after: [Assignment],
