@@ -5,6 +5,23 @@
   the machine (a builder with its system), the path, the locale and the date. So two volunteers
   whose paths differ don't make the path a suspect yet: one machine has to show the difference.
 - **Can a confirmed package become a mismatch?** Here it can, if a differing result comes in late.
+- **When should a package give up?** Here it never does. One that fails everywhere is tried on every
+  builder. If one volunteer has a path or locale that no other can set, each builder may take the
+  investigation over in turn and fail at that step: 4,000 assignments among 1,000 builders. It could
+  be shelved after some number of failures, or go first to the volunteer who has that value.
+- **Should canceled work go to someone else?** Here it often goes straight back to the same builder,
+  even with others idle. So a package that always times out on one slow machine never finishes,
+  unless the coordinator calls `fail_build`. A cancel could count as a failure.
+- **Should a stale failure count?** Here `fail_build` counts even if the assignment was finished, or
+  its failure was already reported before a `retry`. Either bars the builder from that package until
+  the next `retry`. They could be ignored.
+- **How far is one volunteer trusted?** Here one machine's word names a suspect, even if its own
+  build is the one in dispute, and a second fingerprint for an assignment replaces every suspect
+  with "unrepeatable". There's no limit on those fingerprints, and 40,000 take 20 s to record. A
+  second owner could have to bear a finding out, and an assignment could keep just two.
+- **Is a few milliseconds for a dispatch acceptable?** Here each one passes over every waiting
+  package that no idle builder can take. That's little beside a build, but it makes a restart take
+  minutes (README.md has the figures). An index for each owner would mend it, with more state.
 
 ## Rules that must always hold
 1. A package is confirmed only when the required number of distinct owners report the same

@@ -62,7 +62,8 @@ fn main() -> Result<(), Box<dyn std::error::Error>> {
 | `add_package`, `shelve`, `retry` | A package should be rebuilt, set aside, or tried again |
 | `offer_builder`, `withdraw_builder` | A builder arrives or changes its environment, or leaves |
 | `dispatch` | After any other change. It returns the new assignments |
-| `finish`, `fail_build`, `cancel` | A build gave a fingerprint, couldn't be done, or took too long |
+| `finish`, `fail_build` | A build gave a fingerprint, or that builder couldn't do it or took too long |
+| `cancel` | A build was interrupted. The same builder may be given it again |
 | `report` | At any time. It returns the verdict, with every result as evidence |
 
 A verdict is `Pending`, `Confirmed` or `Mismatch`. A mismatch's finding is provisional until the
@@ -138,8 +139,15 @@ answer against its own records. Only tests check:
 Empty names, empty fingerprints and a requirement of no owners are rejected at run time, on every
 call.
 
-test/hosts.sh runs the Rust tests. The largest has 60,000 packages and 1,000 builders, and
-dispatches after each result, in about 3 s and 200 MB. A call about one package takes time in
-proportion to that package's results, which is a few milliseconds for 3,000. A `dispatch` takes
-longer the more packages are waiting that no idle builder can take, so shelve those that fail
-everywhere.
+test/hosts.sh runs the Rust tests.
+
+## Speed
+
+The largest test has 60,000 packages and 1,000 builders, and dispatches after each result, in about
+3 s and 200 MB. A call about one package takes time in proportion to that package's results, which
+is a few milliseconds for 3,000.
+
+A `dispatch` takes longer the more packages are waiting that no idle builder can take. That's
+milliseconds for one call, but it adds up when you make all the calls again after a restart. A run
+of that size takes about 3 minutes if 60 of the packages fail everywhere, so shelve those. It takes
+about 8 if one owner runs 900 of the builders, and so gets far ahead of the others.
