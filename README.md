@@ -149,5 +149,5 @@ is a few milliseconds for 3,000.
 
 A `dispatch` takes longer the more packages are waiting that no idle builder can take. That's
 milliseconds for one call, but it adds up when you make all the calls again after a restart. A run
-of that size takes about 3 minutes if 60 of the packages fail everywhere, so shelve those. It takes
+of that size takes about 2 minutes if 60 of the packages fail everywhere, so shelve those. It takes
 about 8 if one owner runs 900 of the builders, and so gets far ahead of the others.
