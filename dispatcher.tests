@@ -135,6 +135,69 @@ test "a builder that fails isn't asked again until a retry or a change of system
   expect dispatcher.orders() == ["3 zlib ann-1"]
 }
 
+// Returns a dispatcher that has given zlib to ann's attic and bo's laptop, whose paths differ.
+fn with_attic_and_laptop() -> Dispatcher {
+  var dispatcher = with_zlib(2, [])
+  for (id, owner, path) in [("attic", "ann", "/a"), ("laptop", "bo", "/b")] {
+    dispatcher.offer_builder(Builder { id, owner, environment: Environment { ..usual, path } })
+  }
+
+  expect dispatcher.orders() == ["0 zlib attic", "1 zlib laptop"]
+  dispatcher
+}
+
+fn Dispatcher.failures(self) -> List<Size> { @report("zlib").failed.map(given => given.id) }
+
+// Dispatches, and says who got what kind of build.
+fn Dispatcher.purposes(edit self) -> List<Text> {
+  @dispatch().map(given => "{given.id} {given.builder.id} {given.purpose.name}")
+}
+
+test "a failure that's reported after the result doesn't count" {
+  var dispatcher = with_attic_and_laptop()
+  dispatcher.finish("attic", 0, ['A'])
+  dispatcher.finish("laptop", 1, ['B'])
+  dispatcher.fail_build("attic", 0)
+  dispatcher.fail_build("laptop", 1)
+  expect dispatcher.failures() == [] and dispatcher.purposes() == ["2 attic repeat"]
+}
+
+test "a result takes back a failure that was reported before it" {
+  var dispatcher = with_attic_and_laptop()
+  dispatcher.fail_build("attic", 0)
+  dispatcher.fail_build("laptop", 1)
+  dispatcher.finish("attic", 0, ['A'])
+  dispatcher.finish("laptop", 1, ['B'])
+  expect dispatcher.failures() == [] and dispatcher.purposes() == ["2 attic repeat"]
+}
+
+test "a failure that's reported again doesn't undo a retry, but a new failure counts" {
+  var dispatcher = with_attic_and_laptop()
+  dispatcher.finish("attic", 0, ['A'])
+  dispatcher.fail_build("laptop", 1)
+  dispatcher.retry("zlib")
+  dispatcher.fail_build("laptop", 1)
+  expect dispatcher.failures() == [] and dispatcher.orders() == ["2 zlib laptop"]
+
+  dispatcher.fail_build("laptop", 2)
+  expect dispatcher.failures() == [2] and dispatcher.orders() == []
+}
+
+test "a result takes back only its own failure, and a canceled assignment can fail" {
+  var dispatcher = with_attic_and_laptop()
+  dispatcher.finish("attic", 0, ['A'])
+  dispatcher.withdraw_builder("attic")
+  dispatcher.cancel("laptop", 1)
+  expect dispatcher.orders() == ["2 zlib laptop"]
+  for id in 1..=2 { dispatcher.fail_build("laptop", id) }
+  expect dispatcher.failures() == [1, 2]
+
+  dispatcher.finish("laptop", 1, ['B'])
+  expect dispatcher.failures() == [2] and dispatcher.orders() == []
+  dispatcher.finish("laptop", 2, ['B'])
+  expect dispatcher.failures() == [] and dispatcher.purposes() == ["3 laptop baseline"]
+}
+
 const elsewhere = Environment { ..usual, path: "/srv", locale: "sv_SE", date: "2028-01-01" }
 
 // Returns a dispatcher in which ann and bo have built zlib differently, and cy is idle.
