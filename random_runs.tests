@@ -14,7 +14,9 @@ type Model {
   required: Int,
   flaws: List<Flaw>,
   builds: List<Build> = [],
-  failed: List<Assignment> = [],
+  // Every report of a failure, and how many of those came before the last retry.
+  failure_reports: List<Assignment> = [],
+  reports_before_retry: Size = 0,
   is_shelved: Bool = false,
 }
 
@@ -85,7 +87,7 @@ fn World.finish(edit self, given: Assignment) {
 fn World.give_up(edit self, given: Assignment, has_failed: Bool) {
   @running.retain(other => other.id != given.id)
   if has_failed {
-    @packages[given.package].failed.push_unique(given)
+    @packages[given.package].failure_reports.push(given)
     @dispatcher.fail_build(given.builder.id, given.id)
   } else {
     @dispatcher.cancel(given.builder.id, given.id)
@@ -100,7 +102,7 @@ fn World.withdraw(edit self, id: Str) {
 
 fn World.retry(edit self, name: Str) {
   @packages[name].is_shelved = false
-  @packages[name].failed.clear()
+  @packages[name].reports_before_retry = @packages[name].failure_reports.size
   @dispatcher.retry(name)
 }
 
@@ -129,6 +131,12 @@ fn World.act(edit self) {
 fn machine(who: Builder) -> (Text, Text) { (who.id, who.environment.system) }
 
 fn Model.has_mismatch(self) -> Bool { Set.of(@builds.map(build => build.fingerprint)).size > 1 }
+
+// Whether an assignment has no result, and its failure was first reported since the last retry.
+fn Model.is_failure(self, given: Assignment) -> Bool {
+  first_report = @failure_reports.find(given) else return false
+  first_report >= @reports_before_retry and @builds.all(build => build.assignment != given.id)
+}
 
 fn Model.is_unrepeatable(self) -> Bool {
   @builds.any(a => @builds.any(b => a.builder == b.builder and a.fingerprint != b.fingerprint))
@@ -191,7 +199,9 @@ fn World.has_work(self, package: Model) -> Bool {
 // Whether the package has work that this builder could do, if it were idle.
 fn World.wants(self, package: Model, who: Builder) -> Bool {
   @has_work(package)
-    and package.failed.all(given => machine(given.builder) != machine(who))
+    and not package.failure_reports.any(
+      given => package.is_failure(given) and machine(given.builder) == machine(who)
+    )
     and (package.has_mismatch() or not @owners_of(package).has(who.owner))
 }
 
@@ -290,7 +300,7 @@ fn World.check_reports(self) {
     report = @dispatcher.report(name)
     expect report.builds == package.builds
     expect report.running == @running_for(package)
-    expect report.failed == package.failed.sorted_by(given => given.id)
+    expect report.failed == @given.filter(given => package.is_failure(given))
     expect report.is_shelved == package.is_shelved
     expect report.is_settled == (@running_for(package).is_empty() and not @has_work(package))
 
