@@ -12,9 +12,6 @@
 - **Should canceled work go to someone else?** Here it often goes straight back to the same builder,
   even with others idle. So a package that always times out on one slow machine never finishes,
   unless the coordinator calls `fail_build`. A cancel could count as a failure.
-- **Should a stale failure count?** Here `fail_build` counts even if the assignment was finished, or
-  its failure was already reported before a `retry`. Either bars the builder from that package until
-  the next `retry`. They could be ignored.
 - **How far is one volunteer trusted?** Here one machine's word names a suspect, even if its own
   build is the one in dispute, and a second fingerprint for an assignment replaces every suspect
   with "unrepeatable". There's no limit on those fingerprints, and 40,000 take 20 s to record. A
@@ -33,17 +30,24 @@
 5. No result is lost, or credited to anyone but the builder that was given the work.
 6. A builder has one assignment at a time, and no work waits while a builder that could do it is
    idle.
+7. A builder is barred from a package only by an assignment that has no result, and whose failure
+   was first reported since that package's last `retry`.
 
 ## Other rules
 - Every builder is taken to be able to set its path, locale and date. One that can't reports a
   failure, and another takes over the investigation from its start.
 - A builder that fails at a package isn't given that package again until its system changes or the
   package is retried. A failure never counts as a mismatch.
+- An assignment that has a result isn't a failure, whichever was reported first. Any other failure of
+  that builder at that package still bars it.
+- An assignment's failure counts once, even if it was canceled. A report that's repeated, or that
+  follows the result, is accepted and changes nothing, even after a `retry`.
 - A builder keeps its first owner for good, even after it's withdrawn.
 - A result counts even if its assignment was canceled or failed, or its package was shelved. The same
   report twice counts once. Two fingerprints for one assignment make the package unrepeatable.
-- A builder that finishes a follow-up is given that package's next one, ahead of any other work.
-  Other follow-ups come next, and then packages in the order they were added.
+- A builder that finishes a follow-up is given that package's next one, ahead of any other work,
+  unless the follow-up had already been canceled or reported as failed. Other follow-ups come next,
+  and then packages in the order they were added.
 - A package has one follow-up running at a time. If no builder is going on with it, it goes to the
   idle builder that's furthest along, whoever owns it.
 - After a mismatch, no more independent builds are ordered. Each fingerprint that those give is

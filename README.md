@@ -66,6 +66,9 @@ fn main() -> Result<(), Box<dyn std::error::Error>> {
 | `cancel` | A build was interrupted. The same builder may be given it again |
 | `report` | At any time. It returns the verdict, with every result as evidence |
 
+A timeout may cross with its result. An assignment that has a result isn't a failure, whichever you
+report first, and a failure that you report twice counts once, even after a `retry`.
+
 A verdict is `Pending`, `Confirmed` or `Mismatch`. A mismatch's finding is provisional until the
 report `is_settled`, and may stay so if the package was shelved.
 

@@ -338,7 +338,7 @@ fn Dispatcher.assign_idle_builders(edit self) -> List<Assignment> {
 // from the connection and not from the message, so that nobody can answer for someone else.
 //
 // Repeating a report changes nothing. Another fingerprint for the same assignment is a mismatch.
-// A result counts however late it is, even if its assignment was canceled.
+// A result counts however late it is, even if its assignment was canceled or reported as failed.
 export fn Dispatcher.finish(edit self, builder: Str, assignment: Size, fingerprint: Fingerprint)
     fails Refusal {
   claim succeeds == ((old @assignments).get(assignment)?.builder.id == builder)
@@ -379,6 +379,9 @@ export fn Dispatcher.finish(edit self, builder: Str, assignment: Size, fingerpri
 
 // Records that a builder couldn't do its assignment, and frees it. It isn't given that package
 // again until its system changes, or you call `retry`. A failure is no evidence of a mismatch.
+//
+// It counts only while the assignment has no result. Repeating a report changes nothing, even after
+// a `retry`.
 export fn Dispatcher.fail_build(edit self, builder: Str, assignment: Size) fails Refusal {
   claim succeeds == ((old @assignments).get(assignment)?.builder.id == builder)
   claim if fails { identical(self, old self) } else { ends_only(old @roster, @roster, assignment) }

@@ -13,7 +13,7 @@ pub data Report {
   // Every result, in the order that they came in.
   builds: List<Build>,
   running: List<Assignment>,
-  // The assignments that builders couldn't do, since the last `retry`.
+  // The assignments that have no result, and were first reported as failed since the last `retry`.
   failed: List<Assignment>,
 }
 
@@ -26,6 +26,8 @@ pub type Package {
   pub readonly running: List<Assignment> = [],
   // By builder, since a broken package may fail on all of them, and each dispatch asks about each.
   failed: Map<Name, List<Assignment>> = Map(),
+  // The ids of the assignments that were ever reported as failed, so that each counts only once.
+  pub readonly ever_failed: Set<Size> = Set(),
   pub readonly is_shelved: Bool = false,
 }
   claim have_distinct_builders(@running)
@@ -129,10 +131,20 @@ pub fn Package.start(edit self, take assignment: Assignment) {
 
 pub fn Package.stop(edit self, id: Size) { @running.retain(assignment => assignment.id != id) }
 
-pub fn Package.record(edit self, take build: Build) { @builds.push_unique(build) }
+// An assignment that has a result isn't a failure, whichever was reported first.
+pub fn Package.record(edit self, take build: Build) {
+  if edit @failed.get(build.builder.id) is some(assignments) {
+    assignments.retain(assignment => assignment.id != build.assignment)
+  }
+
+  @builds.push_unique(build)
+}
 
 pub fn Package.record_failure(edit self, take assignment: Assignment) {
-  @failed.get_or_insert(assignment.builder.id, []).push_unique(assignment)
+  is_first_report = @ever_failed.add(assignment.id)
+  if is_first_report and not @builds.any(build => build.assignment == assignment.id) {
+    @failed.get_or_insert(assignment.builder.id, []).push(assignment)
+  }
 }
 
 pub fn Package.shelve(edit self) { @is_shelved = true }
