@@ -112,8 +112,10 @@ These hold for every call that returns.
 - A builder has one assignment at a time, and gets none while it's withdrawn. It's freed exactly
   when that assignment is finished, failed or canceled, or the builder is withdrawn.
 - After `dispatch`, no package has work that an idle builder could do. A follow-up is held back by
-  another follow-up, and never by a slow independent build. A builder can't do a package that it's
-  on record as having failed, and keeping that record is only tested.
+  another follow-up, and never by a slow independent build.
+- A builder is barred from a package exactly when it has a failure there on its present system, and
+  the report lists every failure. An assignment becomes one when it's first reported as failed, if
+  it has no result. It stays one until it has a result or the package is retried.
 - A report `is_settled` exactly when nothing is running, and the package is shelved, confirmed or
   has no mismatch left to investigate. Unless it's shelved, it's then never pending or unexplained.
   A late result can unsettle it again.
@@ -123,9 +125,9 @@ These hold for every call that returns.
   run time, both in queue.stet: that a package still exists, and that an id fits. Running out of
   memory isn't covered.
 
-The claims are in dispatcher.stet. Read `is_same_machine`, `owner_of`, `involves` and
-`has_failed_on` as part of them, since the code uses those short functions too. The proofs suppose
-that the code which a claim calls returns, and that the coordinator does its part, as listed above.
+The claims are in dispatcher.stet. Read `is_same_machine`, `owner_of` and `involves` as part of
+them, since the code uses those short functions too. The proofs suppose that the code which a claim
+calls returns, and that the coordinator does its part, as listed above.
 
 ## What's only tested
 
@@ -136,7 +138,6 @@ answer against its own records. Only tests check:
 - that no more is ordered than is needed: one follow-up of a package at a time and five for each
   differing fingerprint, only as many independent builds as it lacks owners, and no two for one
   owner in the same `dispatch`,
-- the record of failures, and that `retry` clears it,
 - that an investigation does come to an end, and blames what really caused the mismatch.
 
 Empty names, empty fingerprints and a requirement of no owners are rejected at run time, on every

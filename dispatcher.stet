@@ -109,6 +109,28 @@ pub type Dispatcher {
       is_shelved(@packages, name) == is_shelved(old @packages, name)
     }
   }
+  // A failure is one of its package's assignments, that was reported as failed and has no result.
+  claim every name, package in @packages {
+    every assignment: Assignment {
+      if package.has_failure(assignment) {
+        assignment.package == name
+          and @assignments.get(assignment.id) == assignment
+          and package.ever_failed.has(assignment.id)
+          and not has_result(@packages, assignment)
+      }
+    }
+  }
+  // Each of the calls that are left out here says just which failures it adds or removes.
+  claim every method except [fail_build, finish, retry] {
+    every assignment: Assignment {
+      is_failure(@packages, assignment) == is_failure(old @packages, assignment)
+    }
+  }
+  claim every method except [fail_build] {
+    every assignment: Assignment {
+      has_ever_failed(@packages, assignment) == has_ever_failed(old @packages, assignment)
+    }
+  }
 
 spec fn keeps_evidence(before: Map<Name, Package>, after: Map<Name, Package>) -> Bool {
   every name, was in before {
@@ -169,6 +191,19 @@ spec fn ends_only(before: Roster, after: Roster, assignment: Size?) -> Bool {
 
 spec fn is_shelved(packages: Map<Name, Package>, name: Str) -> Bool {
   packages.get(name) is some(package) and package.is_shelved
+}
+
+spec fn has_result(packages: Map<Name, Package>, assignment: Assignment) -> Bool {
+  packages.get(assignment.package) is some(package)
+    and any build in package.builds { build.assignment == assignment.id }
+}
+
+spec fn is_failure(packages: Map<Name, Package>, assignment: Assignment) -> Bool {
+  packages.get(assignment.package) is some(package) and package.has_failure(assignment)
+}
+
+spec fn has_ever_failed(packages: Map<Name, Package>, assignment: Assignment) -> Bool {
+  packages.get(assignment.package) is some(package) and package.ever_failed.has(assignment.id)
 }
 
 // With the first claim on Dispatcher and the one on `report`, this says that a mismatch is final.
@@ -362,6 +397,12 @@ export fn Dispatcher.finish(edit self, builder: Str, assignment: Size, fingerpri
       }
   }
 
+  // It takes back this assignment's failure, and no other.
+  claim every other: Assignment {
+    is_failure(@packages, other)
+      == (is_failure(old @packages, other) and (fails or other.id != assignment))
+  }
+
   given = @assignment_of(builder, assignment)
   if given.purpose != :independent and @packages[given.package].running.has(given) {
     @fresh_follow_ups.push(given)
@@ -385,6 +426,20 @@ export fn Dispatcher.finish(edit self, builder: Str, assignment: Size, fingerpri
 export fn Dispatcher.fail_build(edit self, builder: Str, assignment: Size) fails Refusal {
   claim succeeds == ((old @assignments).get(assignment)?.builder.id == builder)
   claim if fails { identical(self, old self) } else { ends_only(old @roster, @roster, assignment) }
+
+  // Only an assignment's first report counts, and only if it has no result.
+  claim if succeeds and (old @assignments).get(assignment) is some(order) {
+    spec counts = not has_ever_failed(old @packages, order) and not has_result(old @packages, order)
+    every other: Assignment {
+      is_failure(@packages, other)
+        == (is_failure(old @packages, other) or other == order and counts)
+    }
+  }
+
+  claim every order in @assignments {
+    has_ever_failed(@packages, order)
+      == (has_ever_failed(old @packages, order) or succeeds and order.id == assignment)
+  }
 
   given = @assignment_of(builder, assignment)
   @packages[given.package].record_failure(given)
@@ -421,6 +476,11 @@ export fn Dispatcher.retry(edit self, package: Str) fails Refusal {
     is_shelved(@packages, name) == (is_shelved(old @packages, name) and name != package)
   }
 
+  claim every assignment: Assignment {
+    is_failure(@packages, assignment)
+      == (is_failure(old @packages, assignment) and assignment.package != package)
+  }
+
   (@packages.get(package) else fail :unknown_package(package)).retry()
   @queue.update(@packages, package)
 }
@@ -442,6 +502,12 @@ export fn Dispatcher.report(self, package: Str) -> Report fails Refusal {
 
   claim if succeeds and @packages.get(package) is some(found) {
     result.running == found.running and result.is_shelved == found.is_shelved
+  }
+
+  claim if succeeds and @packages.get(package) is some(found) {
+    every assignment: Assignment {
+      result.failed.has(assignment) == found.has_failure(assignment)
+    }
   }
 
   // One machine never counts as two owners.
@@ -503,6 +569,22 @@ fn end(
   edit queue: Queue,
 ) {
   proved require packages.has(assignment.package) and roster.knows(assignment.builder)
+  proved require queue.is_up_to_date_except(packages, assignment.package)
+  claim queue.is_up_to_date(packages)
+
+  // These two save each caller's proof a long search.
+  claim every name, now in packages {
+    every other in now.running {
+      (old packages).get(name) is some(was)
+        and was.running.has(other)
+        and (name != assignment.package or other.id != assignment.id)
+    }
+  }
+
+  claim every id: Name {
+    roster.job_of(id) == (old roster).job_of(id)
+      or id == assignment.builder.id and (old roster).job_of(id) == assignment.id
+  }
 
   packages[assignment.package].stop(assignment.id)
   roster.release(assignment.builder.id, assignment.id)

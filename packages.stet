@@ -31,10 +31,15 @@ pub type Package {
   pub readonly is_shelved: Bool = false,
 }
   claim have_distinct_builders(@running)
+  claim every id, assignments in @failed {
+    every assignment in assignments { assignment.builder.id == id }
+  }
 
 pub fn Package.new(required_owners: Quorum) -> Package { Package { required_owners } }
 
 pub fn Package.report(self) -> Report {
+  claim every assignment: Assignment { result.failed.has(assignment) == @has_failure(assignment) }
+
   Report {
     verdict: judge(@builds, @required_owners),
     is_settled: @running.is_empty() and @need() is :nothing,
@@ -112,8 +117,17 @@ pub fn Package.involves(self, owner: Str) -> Bool {
     or @running.any(assignment => assignment.builder.owner == owner)
 }
 
+// Whether the assignment stands as a failure.
+pub spec fn Package.has_failure(self, assignment: Assignment) -> Bool {
+  @failed.get(assignment.builder.id) is some(assignments) and assignments.has(assignment)
+}
+
 // A builder that failed would most likely fail again, until its system changes.
 pub fn Package.has_failed_on(self, builder: Builder) -> Bool {
+  claim result == any assignment: Assignment {
+    @has_failure(assignment) and assignment.builder.is_same_machine(builder)
+  }
+
   assignments = @failed.get(builder.id) else return false
   assignments.any(assignment => assignment.builder.is_same_machine(builder))
 }

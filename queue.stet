@@ -31,9 +31,18 @@ pub spec fn Queue.is_up_to_date(self, packages: Map<Name, Package>) -> Bool {
     and (every entry in @missing_owners.entries() { entry.key < packages.size })
 }
 
+pub spec fn Queue.is_up_to_date_except(self, packages: Map<Name, Package>, name: Str) -> Bool {
+  (every position in 0..packages.size {
+    packages.key_at(position) == name or @lists(position, packages.value_at(position).need())
+  })
+    and (every entry in @follow_ups.entries() { entry.key < packages.size })
+    and (every entry in @missing_owners.entries() { entry.key < packages.size })
+}
+
 // Brings the queue up to date after a change to a package.
 pub fn Queue.update(edit self, packages: Map<Name, Package>, name: Str) {
-  proved require packages.has(name)
+  proved require packages.has(name) and @is_up_to_date_except(packages, name)
+  claim @is_up_to_date(packages)
 
   position = packages.position(name) else panic("no package is ever removed")
   _ = @follow_ups.remove(position)
