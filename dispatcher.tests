@@ -198,6 +198,21 @@ test "a result takes back only its own failure, and a canceled assignment can fa
   expect dispatcher.failures() == [] and dispatcher.purposes() == ["3 laptop baseline"]
 }
 
+test "an assignment keeps its first two fingerprints, and a third is refused" {
+  var dispatcher = with_attic_and_laptop()
+  dispatcher.finish("attic", 0, ['A'])
+  dispatcher.finish("attic", 0, ['B'])
+  before = dispatcher.report("zlib")
+  expect dispatcher.finish("attic", 0, ['C']) fails _
+  dispatcher.finish("attic", 0, ['A'])
+  dispatcher.finish("attic", 0, ['B'])
+  expect dispatcher.report("zlib") == before
+  expect before.builds.size == 2 and before.verdict is :mismatch(:unrepeatable(_))
+
+  dispatcher.finish("laptop", 1, ['C'])
+  expect dispatcher.report("zlib").builds.size == 3
+}
+
 const elsewhere = Environment { ..usual, path: "/srv", locale: "sv_SE", date: "2028-01-01" }
 
 // Returns a dispatcher in which ann and bo have built zlib differently, and cy is idle.
