@@ -31,6 +31,8 @@ pub type Package {
   pub readonly is_shelved: Bool = false,
 }
   claim have_distinct_builders(@running)
+  // No volunteer can make a package grow by more than two results for each assignment.
+  claim every id: Size { @builds.count(build => build.assignment == id) <= 2 }
   claim every id, assignments in @failed {
     every assignment in assignments { assignment.builder.id == id }
   }
