@@ -13,9 +13,7 @@
   even with others idle. So a package that always times out on one slow machine never finishes,
   unless the coordinator calls `fail_build`. A cancel could count as a failure.
 - **How far is one volunteer trusted?** Here one machine's word names a suspect, even if its own
-  build is the one in dispute, and a second fingerprint for an assignment replaces every suspect
-  with "unrepeatable". There's no limit on those fingerprints, and 40,000 take 20 s to record. A
-  second owner could have to bear a finding out, and an assignment could keep just two.
+  build is the one in dispute. A second owner could have to bear a finding out.
 - **Is a few milliseconds for a dispatch acceptable?** Here each one passes over every waiting
   package that no idle builder can take. That's little beside a build, but it makes a restart take
   minutes (README.md has the figures). An index for each owner would mend it, with more state.
@@ -27,11 +25,12 @@
 3. A circumstance is named as a suspect only when two differing builds had all their other recorded
    circumstances in common.
 4. A follow-up build varies one circumstance at a time.
-5. No result is lost, or credited to anyone but the builder that was given the work.
+5. No accepted result is lost, or credited to anyone but the builder that was given the work.
 6. A builder has one assignment at a time, and no work waits while a builder that could do it is
    idle.
 7. A builder is barred from a package only by an assignment that has no result, and whose failure
    was first reported since that package's last `retry`.
+8. No assignment has more than two results.
 
 ## Other rules
 - Every builder is taken to be able to set its path, locale and date. One that can't reports a
@@ -45,6 +44,8 @@
 - A builder keeps its first owner for good, even after it's withdrawn.
 - A result counts even if its assignment was canceled or failed, or its package was shelved. The same
   report twice counts once. Two fingerprints for one assignment make the package unrepeatable.
+- An assignment keeps its first two different fingerprints. A third is refused as
+  `too_many_fingerprints`, changes nothing and isn't a result. Either of the two may be repeated.
 - A builder that finishes a follow-up is given that package's next one, ahead of any other work,
   unless the follow-up had already been canceled or reported as failed. Other follow-ups come next,
   and then packages in the order they were added.

@@ -67,7 +67,8 @@ fn main() -> Result<(), Box<dyn std::error::Error>> {
 | `report` | At any time. It returns the verdict, with every result as evidence |
 
 A timeout may cross with its result. An assignment that has a result isn't a failure, whichever you
-report first, and a failure that you report twice counts once, even after a `retry`.
+report first, and a failure that you report twice counts once, even after a `retry`. An assignment
+keeps two different fingerprints at most, and `finish` refuses a third with `TooManyFingerprints`.
 
 A verdict is `Pending`, `Confirmed` or `Mismatch`. A mismatch's finding is provisional until the
 report `is_settled`, and may stay so if the package was shelved.
@@ -97,8 +98,10 @@ These hold for every call that returns.
 - A package is reported as confirmed exactly when the required number of distinct owners have
   reported, and all its results have one fingerprint. If any two differ, it's a mismatch.
 - No call removes or changes a result, or the number of owners required, so a mismatch is final.
-- `finish` accepts a result exactly when that builder was given that assignment, and records it with
-  the owner and environment that were assigned. No other call adds a result.
+- `finish` accepts a result exactly when that builder was given that assignment, and hasn't already
+  reported two other fingerprints for it. It records it with the owner and environment that were
+  assigned, and changes nothing if it refuses. No other call adds a result, and no assignment has
+  more than two.
 - Each suspect comes with two of the package's builds that differ, and had all their other
   circumstances in common. Every circumstance with such a pair is named, unless the package is
   unrepeatable.

@@ -21,6 +21,8 @@ pub type Refusal =
   | owner_changed(builder: Text, owner: Text)
   // That builder was never given that assignment.
   | not_assigned(builder: Text, assignment: Size)
+  // The builder has already reported two other fingerprints for that assignment.
+  | too_many_fingerprints(builder: Text, assignment: Size)
 
 Refusal is Shown {
   fn text(self) -> Text {
@@ -30,6 +32,8 @@ Refusal is Shown {
       :unknown_builder(id) => "there's no builder {id}"
       :owner_changed(builder, owner) => "builder {builder} belongs to {owner}"
       :not_assigned(builder, assignment) => "builder {builder} wasn't given assignment {assignment}"
+      :too_many_fingerprints(builder, assignment) =>
+        "builder {builder} already reported two other fingerprints for assignment {assignment}"
     }
   }
 }
@@ -196,6 +200,19 @@ spec fn is_shelved(packages: Map<Name, Package>, name: Str) -> Bool {
 spec fn has_result(packages: Map<Name, Package>, assignment: Assignment) -> Bool {
   packages.get(assignment.package) is some(package)
     and any build in package.builds { build.assignment == assignment.id }
+}
+
+// Whether the assignment has two results already, and this fingerprint is neither of theirs.
+spec fn is_third_fingerprint(
+  packages: Map<Name, Package>,
+  assignment: Assignment,
+  fingerprint: Fingerprint,
+) -> Bool {
+  packages.get(assignment.package) is some(package)
+    and package.builds.count(build => build.assignment == assignment.id) == 2
+    and every build in package.builds {
+      build.assignment != assignment.id or build.fingerprint != fingerprint
+    }
 }
 
 spec fn is_failure(packages: Map<Name, Package>, assignment: Assignment) -> Bool {
@@ -372,11 +389,15 @@ fn Dispatcher.assign_idle_builders(edit self) -> List<Assignment> {
 // Records the fingerprint that a builder reported, and frees the builder. `builder` should come
 // from the connection and not from the message, so that nobody can answer for someone else.
 //
-// Repeating a report changes nothing. Another fingerprint for the same assignment is a mismatch.
-// A result counts however late it is, even if its assignment was canceled or reported as failed.
+// Repeating a report changes nothing. A second fingerprint for the same assignment is a mismatch,
+// and a third is refused. A result counts however late it is, even if its assignment was canceled
+// or reported as failed.
 export fn Dispatcher.finish(edit self, builder: Str, assignment: Size, fingerprint: Fingerprint)
     fails Refusal {
-  claim succeeds == ((old @assignments).get(assignment)?.builder.id == builder)
+  claim succeeds
+    == ((old @assignments).get(assignment) is some(order)
+      and order.builder.id == builder
+      and not is_third_fingerprint(old @packages, order, fingerprint))
   claim if fails { identical(self, old self) } else { ends_only(old @roster, @roster, assignment) }
 
   // The result is recorded, for the builder and the environment that were assigned, and no other
@@ -404,17 +425,16 @@ export fn Dispatcher.finish(edit self, builder: Str, assignment: Size, fingerpri
   }
 
   given = @assignment_of(builder, assignment)
+  build = Build { assignment, purpose: given.purpose, builder: given.builder, fingerprint }
+  if not @packages[given.package].has_room_for(build) {
+    fail :too_many_fingerprints(builder, assignment)
+  }
+
   if given.purpose != :independent and @packages[given.package].running.has(given) {
     @fresh_follow_ups.push(given)
   }
 
-  @packages[given.package].record(Build {
-    assignment,
-    purpose: given.purpose,
-    builder: given.builder,
-    fingerprint,
-  })
-
+  @packages[given.package].record(build)
   end(given, edit @packages, edit @roster, edit @queue)
 }
 

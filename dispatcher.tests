@@ -203,7 +203,7 @@ test "an assignment keeps its first two fingerprints, and a third is refused" {
   dispatcher.finish("attic", 0, ['A'])
   dispatcher.finish("attic", 0, ['B'])
   before = dispatcher.report("zlib")
-  expect dispatcher.finish("attic", 0, ['C']) fails _
+  expect dispatcher.finish("attic", 0, ['C']) fails :too_many_fingerprints("attic", 0)
   dispatcher.finish("attic", 0, ['A'])
   dispatcher.finish("attic", 0, ['B'])
   expect dispatcher.report("zlib") == before

@@ -33,6 +33,10 @@ pub type Package {
   claim have_distinct_builders(@running)
   // No volunteer can make a package grow by more than two results for each assignment.
   claim every id: Size { @builds.count(build => build.assignment == id) <= 2 }
+  // A report that's repeated doesn't use up one of those two.
+  claim every i in 0..@builds.size {
+    every j in 0..i { @builds[i] != @builds[j] }
+  }
   claim every id, assignments in @failed {
     every assignment in assignments { assignment.builder.id == id }
   }
@@ -147,8 +151,15 @@ pub fn Package.start(edit self, take assignment: Assignment) {
 
 pub fn Package.stop(edit self, id: Size) { @running.retain(assignment => assignment.id != id) }
 
+// Two fingerprints for one assignment already show that the package is unrepeatable.
+pub fn Package.has_room_for(self, build: Build) -> Bool {
+  @builds.has(build) or @builds.count(other => other.assignment == build.assignment) < 2
+}
+
 // An assignment that has a result isn't a failure, whichever was reported first.
 pub fn Package.record(edit self, take build: Build) {
+  proved require @has_room_for(build)
+
   if edit @failed.get(build.builder.id) is some(assignments) {
     assignments.retain(assignment => assignment.id != build.assignment)
   }

@@ -32,6 +32,22 @@ fn a_refusal_arrives_as_its_own_type() -> Result<()> {
 }
 
 #[test]
+fn a_flood_of_fingerprints_is_refused() -> Result<()> {
+    let mut dispatcher = with_zlib(2)?;
+    dispatcher.dispatch()?;
+    for number in 0..40_000_u32 {
+        match dispatcher.finish("laptop", 1, &number.to_be_bytes()) {
+            Err(stet::Error::Failed(Refusal::TooManyFingerprints { builder, assignment })) => {
+                assert!(number >= 2 && builder == "laptop" && assignment == 1)
+            }
+            result => assert!(number < 2 && result.is_ok()),
+        }
+    }
+    assert_eq!(dispatcher.report("zlib")?.builds.len(), 2);
+    Ok(())
+}
+
+#[test]
 fn bad_arguments_are_rejected_and_lose_nothing() -> Result<()> {
     let mut dispatcher = with_zlib(2)?;
     dispatcher.dispatch()?;
