@@ -2,16 +2,23 @@
 use coordinator::{builder, Result};
 use std::collections::VecDeque;
 use std::time::{Duration, Instant};
-use stet_dispatcher::{Assignment, Dispatcher, Verdict};
+use stet_dispatcher::{Assignment, Dispatcher, Purpose, Verdict};
+
+/// Gives the number of a builder's owner.
+type Owners = fn(usize) -> usize;
+
+/// Gives the fingerprint for a package's number, or none for a failure.
+type Volunteer = fn(usize, &Assignment) -> Option<&str>;
 
 #[derive(Clone, Copy)]
 struct Network {
     builders: usize,
     packages: usize,
-    /// Gives the number of a builder's owner.
-    owner_of: fn(usize) -> usize,
-    /// Gives the fingerprint for a package's number, or none for a failure.
-    build: fn(usize, &Assignment) -> Option<&str>,
+    required_owners: fn(usize) -> i64,
+    owner_of: Owners,
+    build: Volunteer,
+    /// Whether a failure comes back ahead of all that's running, so a broken builder races on.
+    fails_at_once: bool,
 }
 
 struct Run {
@@ -31,7 +38,7 @@ impl Network {
             dispatcher.offer_builder(&builder(&id, &owner, &id, "C", "monday"))?;
         }
         for number in 0..self.packages {
-            dispatcher.add_package(&number.to_string(), 3)?;
+            dispatcher.add_package(&number.to_string(), (self.required_owners)(number))?;
         }
 
         let mut running = VecDeque::from(dispatcher.dispatch()?);
@@ -43,7 +50,13 @@ impl Network {
                 }
                 None => dispatcher.fail_build(&given.builder.id, given.id)?,
             }
-            running.extend(dispatcher.dispatch()?);
+            for next in dispatcher.dispatch()? {
+                if self.fails_at_once && (self.build)(next.package.parse()?, &next).is_none() {
+                    running.push_front(next);
+                } else {
+                    running.push_back(next);
+                }
+            }
             assignments += 1;
             if start.elapsed() > limit {
                 return Err(format!("only {assignments} assignments in {limit:.1?}").into());
@@ -63,8 +76,10 @@ impl Network {
 const EVEN: Network = Network {
     builders: 1000,
     packages: 60_000,
+    required_owners: |_| 3,
     owner_of: |builder| builder % 100,
     build: |_, _| Some("same"),
+    fails_at_once: false,
 };
 
 fn run_within_ten_even_runs(network: Network) -> Result<Run> {
@@ -88,5 +103,49 @@ fn one_owner_runs_most_of_the_builders() -> Result<()> {
         ..EVEN
     })?;
     assert_eq!((run.assignments, run.confirmed), (180_000, 60_000));
+    Ok(())
+}
+
+const OWNERS: [(&str, Owners); 4] = [
+    ("equal owners", |builder| builder % 10),
+    ("one owner", |_| 0),
+    ("a large owner", |builder| if builder < 45 { 0 } else { builder }),
+    ("two large owners", |builder| if builder < 45 { builder % 2 } else { builder }),
+];
+
+const VOLUNTEERS: [(&str, Volunteer); 4] = [
+    ("no trouble", |_, _| Some("same")),
+    ("broken packages", |package, _| (package % 50 != 2).then_some("same")),
+    ("a broken builder", |_, given| (given.builder.id != "builder-0").then_some("same")),
+    ("stuck investigations", |package, given| match (package % 100, given.purpose) {
+        (2, Purpose::Independent) => Some(&given.builder.id),
+        (2, _) => None,
+        _ => Some("same"),
+    }),
+];
+
+/// Each mix leaves work waiting that the idle builders can't do, for its own reasons. None has more
+/// than twice the even run's assignments.
+#[test]
+fn work_that_nobody_idle_can_do_costs_little() -> Result<()> {
+    let even = Network {
+        builders: 50,
+        packages: 20_000,
+        required_owners: |package| 1 + package as i64 % 3,
+        owner_of: OWNERS[0].1,
+        ..EVEN
+    };
+
+    let limit = 10 * even.run(Duration::MAX)?.time;
+    let mut too_slow = Vec::new();
+    for (owners, owner_of) in OWNERS {
+        for (trouble, build) in VOLUNTEERS {
+            let network = Network { owner_of, build, fails_at_once: true, ..even };
+            if let Err(error) = network.run(limit) {
+                too_slow.push(format!("{owners} and {trouble}: {error}"));
+            }
+        }
+    }
+    assert!(too_slow.is_empty(), "{too_slow:#?}");
     Ok(())
 }
