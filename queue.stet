@@ -99,7 +99,7 @@ spec fn has_owner(assignments: [Assignment], name: Str, owner: Str) -> Bool {
 pub fn Queue.plan(
   self,
   packages: Map<Name, Package>,
-  take idle: List<Builder>,
+  take idle: List<read Builder>,
   first_id: Size,
 ) -> List<Assignment> {
   proved require @is_up_to_date(packages) and are_distinct(idle)
@@ -148,7 +148,7 @@ pub fn Queue.plan(
   }
 
   // Grouping them lets a package pass over all of an owner's builders at once.
-  var owners = idle.group_by(builder => builder.owner)
+  var owners = idle.group_by(builder => builder.owner[..])
   for entry in @missing_owners.iter() {
     invariant is_sound(plan.assignments, packages, offered) and is_by_owner(owners)
     invariant every builder: Builder {
@@ -205,7 +205,7 @@ fn Plan.add_follow_up(
   name: Name,
   package: Package,
   mismatch: Pair,
-  edit idle: List<Builder>,
+  edit idle: List<read Builder>,
 ) {
   proved require package.need() == :follow_up(mismatch)
   claim (old @assignments).is_prefix_of(@assignments)
@@ -241,7 +241,7 @@ fn Plan.add_independent(
   name: Name,
   package: Package,
   count: Int,
-  edit idle: Map<Name, List<Builder>>,
+  edit idle: Map<Str, List<read Builder>>,
 ) {
   proved require package.need() == :owners(count) and is_by_owner(idle)
   claim (old @assignments).is_prefix_of(@assignments)

@@ -64,7 +64,8 @@ pub fn Roster.get_idle(self, id: Str) -> Builder? {
   if member.is_idle() { member.builder } else { none }
 }
 
-pub fn Roster.idle(self) -> List<Builder> {
+// These are borrowed, since most of the builders may be idle at every dispatch.
+pub fn Roster.idle(self) -> List<read Builder> {
   claim every builder in result { @knows(builder) and @is_idle(builder) }
   claim every builder: Builder {
     if @is_idle(builder) { result.has(builder) }

@@ -66,13 +66,13 @@ proof fn stays_served(
   }
 }
 
-spec fn is_by_owner(idle: Map<Name, List<Builder>>) -> Bool {
+spec fn is_by_owner(idle: Map<Str, List<read Builder>>) -> Bool {
   every owner, builders in idle {
     are_distinct(builders) and every builder in builders { builder.owner == owner }
   }
 }
 
-spec fn holds(idle: Map<Name, List<Builder>>, builder: Builder) -> Bool {
+spec fn holds(idle: Map<Str, List<read Builder>>, builder: Builder) -> Bool {
   idle.get(builder.owner) is some(builders) and builders.has(builder)
 }
 
