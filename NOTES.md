@@ -14,9 +14,6 @@
   unless the coordinator calls `fail_build`. A cancel could count as a failure.
 - **How far is one volunteer trusted?** Here one machine's word names a suspect, even if its own
   build is the one in dispute. A second owner could have to bear a finding out.
-- **Is a few milliseconds for a dispatch acceptable?** Here each one passes over every waiting
-  package that no idle builder can take. That's little beside a build, but it makes a restart take
-  minutes (README.md has the figures). An index for each owner would mend it, with more state.
 
 ## Rules that must always hold
 1. A package is confirmed only when the required number of distinct owners report the same
@@ -55,4 +52,6 @@
   investigated against the package's first, until a build proves unrepeatable.
 - A package is settled when nothing is running and nothing is left to assign. One that's waiting for
   a builder isn't, even if every builder has failed at it. A late result can unsettle it.
+- With 1,000 builders, 60,000 packages and a dispatch after each result, a run takes at most ten times
+  as long as an even one if 60 packages fail everywhere, or if one owner runs 900 of the builders.
 - A package's name can't be added twice. A fixed package needs a new name.

@@ -141,7 +141,8 @@ answer against its own records. Only tests check:
 - that no more is ordered than is needed: one follow-up of a package at a time and five for each
   differing fingerprint, only as many independent builds as it lacks owners, and no two for one
   owner in the same `dispatch`,
-- that an investigation does come to an end, and blames what really caused the mismatch.
+- that an investigation does come to an end, and blames what really caused the mismatch,
+- the speed, including that an uneven network takes at most ten times as long as an even one.
 
 Empty names, empty fingerprints and a requirement of no owners are rejected at run time, on every
 call.
@@ -150,11 +151,20 @@ test/hosts.sh runs the Rust tests.
 
 ## Speed
 
-The largest test has 60,000 packages and 1,000 builders, and dispatches after each result, in about
-3 s and 200 MB. A call about one package takes time in proportion to that package's results, which
-is a few milliseconds for 3,000.
+With 60,000 packages that need three owners, 1,000 builders and a dispatch after each result, making
+all the calls takes about this long, as it does again after a restart:
 
-A `dispatch` takes longer the more packages are waiting that no idle builder can take. That's
-milliseconds for one call, but it adds up when you make all the calls again after a restart. A run
-of that size takes about 2 minutes if 60 of the packages fail everywhere, so shelve those. It takes
-about 8 if one owner runs 900 of the builders, and so gets far ahead of the others.
+| The network | Assignments | Time |
+|-|-:|-:|
+| 100 equal owners | 180,000 | 1 s |
+| One owner runs 900 of the builders | 180,000 | 2 to 3 s |
+| 60 packages fail everywhere | 239,820 | 3 to 5 s |
+| Both of those | 239,820 | 6 to 8 s |
+
+A `dispatch` looks only at the packages that have changed since the last one, and those that a newly
+free builder could take. It skips the rest 64 at a time. It also takes time for each idle builder,
+which is most of what's left in those runs. That's greater when an investigation needs a new builder,
+so a run takes about 15 s if every builder fails at the follow-ups of 60 packages.
+
+A call about one package takes time in proportion to that package's results, which is a few
+milliseconds for 3,000.

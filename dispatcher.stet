@@ -106,6 +106,13 @@ pub type Dispatcher {
     every id: Name { @roster.offered(id) == (old @roster).offered(id) }
   }
   claim @queue.is_up_to_date(@packages)
+  claim @queue.exclusions.are_true(@packages)
+  // A builder that the last dispatch left idle has nothing to do, but for what has changed since.
+  claim every builder: Builder {
+    if @roster.is_idle(builder) and not @roster.arrivals.has(builder.id) {
+      @queue.has_passed_over(@packages, builder)
+    }
+  }
   claim every assignment in @fresh_follow_ups { @packages.has(assignment.package) }
   // Only the coordinator shelves a package, or puts it back.
   claim every method except [shelve, retry] {
@@ -356,7 +363,8 @@ fn Dispatcher.assign_idle_builders(edit self) -> List<Assignment> {
     }
   }
 
-  planned = @queue.plan(@packages, @roster.idle(), first_id: @assignments.size)
+  planned =
+    @queue.plan(@packages, @roster.idle(), @roster.idle_arrivals(), first_id: @assignments.size)
   for at, assignment in planned {
     // Starting one assignment leaves the rest able to start.
     invariant every later in planned[at..] {
@@ -383,6 +391,8 @@ fn Dispatcher.assign_idle_builders(edit self) -> List<Assignment> {
     nothing_waits(old @packages, @packages, planned, builder)
   }
 
+  @queue.forget_changes()
+  @roster.forget_arrivals()
   planned
 }
 
@@ -434,7 +444,14 @@ export fn Dispatcher.finish(edit self, builder: Str, assignment: Size, fingerpri
     @fresh_follow_ups.push(given)
   }
 
+  spec was = @packages[given.package]
   @packages[given.package].record(build)
+  prove every who: Builder {
+    if was.has_failed_on(who) and not who.is_same_machine(given.builder) {
+      @packages[given.package].has_failed_on(who)
+    }
+  }
+
   end(given, edit @packages, edit @roster, edit @queue)
 }
 
@@ -502,7 +519,7 @@ export fn Dispatcher.retry(edit self, package: Str) fails Refusal {
   }
 
   (@packages.get(package) else fail :unknown_package(package)).retry()
-  @queue.update(@packages, package)
+  @queue.update_retried(@packages, package)
 }
 
 spec fn is_concluded(report: Report) -> Bool {
@@ -577,7 +594,7 @@ fn Dispatcher.start(edit self, assignment: Assignment) {
   @assignments.push(assignment)
   @roster.occupy(assignment.builder.id, assignment.id)
   @packages[assignment.package].start(assignment)
-  @queue.update(@packages, assignment.package)
+  @queue.update_for(@packages, assignment)
 }
 
 // Stops counting an assignment as running. It's harmless to do that twice. This isn't a method,
@@ -590,9 +607,35 @@ fn end(
 ) {
   proved require packages.has(assignment.package) and roster.knows(assignment.builder)
   proved require queue.is_up_to_date_except(packages, assignment.package)
-  claim queue.is_up_to_date(packages)
+  proved require queue.exclusions.are_true_except(packages, assignment)
+  proved require every other in packages[assignment.package].running {
+    other.id != assignment.id or other == assignment
+  }
 
-  // These two save each caller's proof a long search.
+  claim queue.is_up_to_date(packages) and queue.exclusions.are_true(packages)
+
+  // These save each caller's proof a long search.
+  claim every name, now in packages {
+    (old packages).get(name) is some(was) and now.differs_only_in_running(was)
+  }
+
+  claim every other: Assignment {
+    if is_running(old packages, other) and other.id != assignment.id { is_running(packages, other) }
+  }
+
+  claim every builder: Builder {
+    if roster.is_idle(builder) and not roster.arrivals.has(builder.id) {
+      (old roster).is_idle(builder) and not (old roster).arrivals.has(builder.id)
+    }
+  }
+
+  claim every builder: Builder {
+    if (old queue).has_passed_over_except(old packages, builder, assignment.package) {
+      queue.has_passed_over(packages, builder)
+    }
+  }
+
+  claim roster.job_of(assignment.builder.id) != assignment.id
   claim every name, now in packages {
     every other in now.running {
       (old packages).get(name) is some(was)
@@ -608,5 +651,5 @@ fn end(
 
   packages[assignment.package].stop(assignment.id)
   roster.release(assignment.builder.id, assignment.id)
-  queue.update(packages, assignment.package)
+  queue.update_for(packages, assignment)
 }

@@ -68,6 +68,7 @@ pub spec fn Package.missing_owners(self) -> Int {
 
 // Whether it has work that this builder could do.
 pub spec fn Package.wants(self, builder: Builder) -> Bool {
+  opaque
   not @is_shelved
     and not @has_failed_on(builder)
     and if disagree(@builds) {
@@ -138,9 +139,13 @@ pub fn Package.has_failed_on(self, builder: Builder) -> Bool {
   assignments.any(assignment => assignment.builder.is_same_machine(builder))
 }
 
+pub spec fn Package.differs_only_in_running(self, was: Package) -> Bool {
+  identical(self, Package { ..was, running: @running })
+}
+
 // Whether it's as it was, except that these assignments are running too.
 pub spec fn Package.is_running_too(self, was: Package, assignments: [Assignment]) -> Bool {
-  @running == was.running + assignments and identical(self, Package { ..was, running: @running })
+  @running == was.running + assignments and @differs_only_in_running(was)
 }
 
 pub fn Package.start(edit self, take assignment: Assignment) {
@@ -159,6 +164,11 @@ pub fn Package.has_room_for(self, build: Build) -> Bool {
 // An assignment that has a result isn't a failure, whichever was reported first.
 pub fn Package.record(edit self, take build: Build) {
   proved require @has_room_for(build)
+  claim every assignment: Assignment {
+    @has_failure(assignment)
+      == ((old self).has_failure(assignment)
+        and (assignment.id != build.assignment or assignment.builder.id != build.builder.id))
+  }
 
   if edit @failed.get(build.builder.id) is some(assignments) {
     assignments.retain(assignment => assignment.id != build.assignment)
@@ -168,6 +178,10 @@ pub fn Package.record(edit self, take build: Build) {
 }
 
 pub fn Package.record_failure(edit self, take assignment: Assignment) {
+  claim every other: Assignment {
+    if other != assignment { @has_failure(other) == (old self).has_failure(other) }
+  }
+
   is_first_report = @ever_failed.add(assignment.id)
   if is_first_report and not @builds.any(build => build.assignment == assignment.id) {
     @failed.get_or_insert(assignment.builder.id, []).push(assignment)

@@ -1,57 +1,102 @@
 // Matches idle builders with the packages that need them.
 
-import sorted { SortedMap }
+import bitset { BitSet }
 import ./builds { Assignment, Builder, Name, Pair, Purpose, are_distinct, have_distinct_builders }
+import ./exclusions { Exclusions }
 import ./investigation { Tally, has_walked }
+import ./line { Line, Walk }
 import ./packages { Need, Package }
 
 part proofs/queue
 
 // The packages that need a builder, by their positions, so that planning can skip the rest.
-pub type Queue { follow_ups: SortedMap<Size, Pair>, missing_owners: SortedMap<Size, Int> }
-  claim @follow_ups.is_valid() and @missing_owners.is_valid()
-
-pub fn Queue.new() -> Queue {
-  Queue { follow_ups: SortedMap(), missing_owners: SortedMap() }
+pub type Queue {
+  follow_ups: Line = Line(),
+  missing_owners: Line = Line(),
+  pub readonly exclusions: Exclusions = Exclusions(),
+  // The packages that have changed since the last dispatch.
+  pub readonly changed: Set<Size> = Set(),
 }
+
+pub fn Queue.new() -> Queue { Queue {} }
 
 // Whether it lists just what the package at this position needs.
 pub spec fn Queue.lists(self, position: Size, need: Need) -> Bool {
-  match need {
-    :nothing => not @follow_ups.has(position) and not @missing_owners.has(position)
-    :owners(count) => @missing_owners.get(position) == count and not @follow_ups.has(position)
-    :follow_up(mismatch) =>
-      @follow_ups.get(position) == mismatch and not @missing_owners.has(position)
-  }
+  @follow_ups.has(position) == (need is :follow_up(_))
+    and @missing_owners.has(position) == (need is :owners(_))
 }
 
 pub spec fn Queue.is_up_to_date(self, packages: Map<Name, Package>) -> Bool {
   (every position in 0..packages.size { @lists(position, packages.value_at(position).need()) })
-    and (every entry in @follow_ups.entries() { entry.key < packages.size })
-    and (every entry in @missing_owners.entries() { entry.key < packages.size })
+    and every position: Size { position < packages.size or @lists(position, :nothing) }
 }
 
 pub spec fn Queue.is_up_to_date_except(self, packages: Map<Name, Package>, name: Str) -> Bool {
   (every position in 0..packages.size {
     packages.key_at(position) == name or @lists(position, packages.value_at(position).need())
-  })
-    and (every entry in @follow_ups.entries() { entry.key < packages.size })
-    and (every entry in @missing_owners.entries() { entry.key < packages.size })
+  }) and every position: Size { position < packages.size or @lists(position, :nothing) }
+}
+
+// Whether only a package that has changed since the last dispatch could want this builder.
+pub spec fn Queue.has_passed_over(self, packages: Map<Name, Package>, builder: Builder) -> Bool {
+  every position in 0..packages.size {
+    @changed.has(position) or not packages.value_at(position).wants(builder)
+  }
+}
+
+pub spec fn Queue.has_passed_over_except(
+  self,
+  packages: Map<Name, Package>,
+  builder: Builder,
+  name: Str,
+) -> Bool {
+  every position in 0..packages.size {
+    packages.key_at(position) == name
+      or @changed.has(position)
+      or not packages.value_at(position).wants(builder)
+  }
 }
 
 // Brings the queue up to date after a change to a package.
 pub fn Queue.update(edit self, packages: Map<Name, Package>, name: Str) {
   proved require packages.has(name) and @is_up_to_date_except(packages, name)
   claim @is_up_to_date(packages)
-
-  position = packages.position(name) else panic("no package is ever removed")
-  _ = @follow_ups.remove(position)
-  _ = @missing_owners.remove(position)
-  match packages.value_at(position).need() {
-    :nothing => {}
-    :owners(count) => _ = @missing_owners.put(position, count)
-    :follow_up(mismatch) => _ = @follow_ups.put(position, mismatch)
+  claim every position in 0..packages.size {
+    @changed.has(position) == ((old @changed).has(position) or packages.key_at(position) == name)
   }
+
+  position = position_of(packages, name)
+  need = packages.value_at(position).need()
+  @follow_ups.set(position, is_waiting: need is :follow_up(_))
+  @missing_owners.set(position, is_waiting: need is :owners(_))
+  @changed.add(position)
+}
+
+// The same, for an assignment that has started or ended, or has a new result or failure.
+pub fn Queue.update_for(edit self, packages: Map<Name, Package>, assignment: Assignment) {
+  proved require packages.has(assignment.package)
+  proved require @is_up_to_date_except(packages, assignment.package)
+  proved require @exclusions.are_true_except(packages, assignment)
+  claim @is_up_to_date(packages) and @exclusions.are_true(packages)
+
+  position = position_of(packages, assignment.package)
+  @exclusions.update(position, packages.value_at(position), assignment.builder)
+  @update(packages, assignment.package)
+}
+
+// The same, for a package whose failures were cleared.
+pub fn Queue.update_retried(edit self, packages: Map<Name, Package>, name: Str) {
+  proved require packages.has(name) and @is_up_to_date_except(packages, name)
+  claim @is_up_to_date(packages)
+
+  @exclusions.lift_bars(position_of(packages, name))
+  @update(packages, name)
+}
+
+pub fn Queue.forget_changes(edit self) { @changed = Set() }
+
+fn position_of(packages: Map<Name, Package>, name: Str) -> Size {
+  packages.position(name) else panic("no package is ever removed")
 }
 
 // Whether it's for one of these builders. Only a follow-up changes the path, locale or date.
@@ -96,13 +141,19 @@ spec fn has_owner(assignments: [Assignment], name: Str, owner: Str) -> Bool {
 }
 
 // Returns assignments for as many of the idle builders as have work, numbered from `first_id`.
+// `arrivals` has those of them that were offered or freed since the last dispatch.
 pub fn Queue.plan(
   self,
   packages: Map<Name, Package>,
   take idle: List<read Builder>,
+  take arrivals: Map<Str, read Builder>,
   first_id: Size,
 ) -> List<Assignment> {
-  proved require @is_up_to_date(packages) and are_distinct(idle)
+  proved require @is_up_to_date(packages) and @exclusions.are_true(packages) and are_distinct(idle)
+  proved require every builder in idle {
+    arrivals.get(builder.id) == builder or @has_passed_over(packages, builder)
+  }
+
   claim every at, assignment in result { assignment.id == first_id + at }
   claim are_allowed(result, packages)
   claim every assignment in result { is_for_one_of(assignment, old idle) }
@@ -113,74 +164,93 @@ pub fn Queue.plan(
   }
 
   spec offered = idle
-  var plan = Plan { first_id }
+  var plan = Plan { first_id, arrivals }
+  proof skipping_is_safe(self, packages, plan, offered)
 
   // Follow-ups go first, while the builders that are furthest along with them are still free.
-  for entry in @follow_ups.iter() {
+  var follow_ups = @follow_ups.walk()
+  while not idle.is_empty() and @next_turn(edit follow_ups, plan.arrivals) is some(position) {
     invariant is_sound(plan.assignments, packages, offered) and are_distinct(idle)
     invariant every builder: Builder {
       idle.has(builder) == is_left(builder, offered, plan.assignments)
     }
 
-    // Each package that has had its turn has nothing for the builders that are left.
-    invariant every other in @follow_ups.entries() {
-      _rest.entries().has(other) or is_served(plan.assignments, packages, other.key, offered)
+    invariant knows_arrivals(self, packages, plan, offered)
+    invariant is_safe_to_skip(self, packages, plan, offered)
+    invariant every other: Size {
+      if follow_ups.has(other) { @follow_ups.has(other) }
     }
 
-    if idle.is_empty() { break }
-    position = entry.key
-    proof listed(self, packages, position)
-    prove @follow_ups.get(position) == entry.value
-    spec before = plan.assignments
-    plan.add_follow_up(
-      packages.key_at(position),
-      packages.value_at(position),
-      entry.value,
-      edit idle,
-    )
-    proof stays_sound(before, plan.assignments, packages, position, offered)
-    proof stays_served(before, plan.assignments, packages, offered)
+    // Each package that has had its turn has nothing for the builders that are left.
+    invariant every other in 0..packages.size {
+      if @follow_ups.has(other) {
+        follow_ups.has(other) or is_served(plan.assignments, packages, other, offered)
+      }
+    }
+
+    spec before = plan
+    package = packages.value_at(position)
+    prove package.need() is :follow_up(_)  // So this can't panic.
+    :follow_up(mismatch) = package.need() else panic("the queue is up to date")
+    plan.add_follow_up(packages.key_at(position), package, mismatch, edit idle)
+    proof stays_sound(before.assignments, plan.assignments, packages, position, offered)
+    proof stays_served(before.assignments, plan.assignments, packages, offered)
+    proof still_knows_arrivals(self, packages, before, plan, offered)
+    proof skipping_is_safe(self, packages, plan, offered)
+    prove every builder in idle {
+      leave_nothing(plan.assignments, packages.key_at(position), package, builder)
+    }
+
+    prove every builder: Builder {
+      idle.has(builder) == is_left(builder, offered, plan.assignments)
+    }
+
     prove is_served(plan.assignments, packages, position, offered)
   }
 
-  prove every other in @follow_ups.entries() {
-    is_served(plan.assignments, packages, other.key, offered)
+  prove every other in 0..packages.size {
+    if @follow_ups.has(other) { is_served(plan.assignments, packages, other, offered) }
   }
 
   // Grouping them lets a package pass over all of an owner's builders at once.
   var owners = idle.group_by(builder => builder.owner[..])
-  for entry in @missing_owners.iter() {
+  var missing_owners = @missing_owners.walk()
+  while not owners.is_empty() and @next_turn(edit missing_owners, plan.arrivals) is some(position) {
     invariant is_sound(plan.assignments, packages, offered) and is_by_owner(owners)
     invariant every builder: Builder {
       holds(owners, builder) == is_left(builder, offered, plan.assignments)
     }
 
-    invariant every other in @follow_ups.entries() {
-      is_served(plan.assignments, packages, other.key, offered)
+    invariant knows_arrivals(self, packages, plan, offered)
+    invariant is_safe_to_skip(self, packages, plan, offered)
+    invariant every other: Size {
+      if missing_owners.has(other) { @missing_owners.has(other) }
     }
 
-    invariant every other in @missing_owners.entries() {
-      _rest.entries().has(other) or is_served(plan.assignments, packages, other.key, offered)
+    invariant every other in 0..packages.size {
+      missing_owners.has(other) or is_served(plan.assignments, packages, other, offered)
     }
 
-    if owners.is_empty() { break }
-    position = entry.key
-    proof listed(self, packages, position)
-    prove @missing_owners.get(position) == entry.value
-    spec before = plan.assignments
-    plan.add_independent(
-      packages.key_at(position),
-      packages.value_at(position),
-      entry.value,
-      edit owners,
-    )
-    proof stays_sound(before, plan.assignments, packages, position, offered)
-    proof stays_served(before, plan.assignments, packages, offered)
+    spec before = plan
+    package = packages.value_at(position)
+    prove package.need() is :owners(_)  // So this can't panic.
+    :owners(count) = package.need() else panic("the queue is up to date")
+    plan.add_independent(packages.key_at(position), package, count, edit owners)
+    proof stays_sound(before.assignments, plan.assignments, packages, position, offered)
+    proof stays_served(before.assignments, plan.assignments, packages, offered)
+    proof still_knows_arrivals(self, packages, before, plan, offered)
+    proof skipping_is_safe(self, packages, plan, offered)
+    prove every builder: Builder {
+      if holds(owners, builder) {
+        leave_nothing(plan.assignments, packages.key_at(position), package, builder)
+      }
+    }
+
+    prove every builder: Builder {
+      holds(owners, builder) == is_left(builder, offered, plan.assignments)
+    }
+
     prove is_served(plan.assignments, packages, position, offered)
-  }
-
-  prove every other in @missing_owners.entries() {
-    is_served(plan.assignments, packages, other.key, offered)
   }
 
   prove every position in 0..packages.size {
@@ -190,12 +260,65 @@ pub fn Queue.plan(
   plan.assignments
 }
 
-type Plan { first_id: Size, assignments: List<Assignment> = [] }
+// Returns the next package that may have work for an idle builder. The last dispatch left none, so
+// either the package has changed since then, or it's open to a builder that has arrived.
+fn Queue.next_turn(self, edit walk: Walk, arrivals: Map<Str, read Builder>) -> Size? {
+  claim if result is some(position) { (old walk).has(position) }
+  claim every position: Size {
+    if walk.has(position) { (old walk).has(position) and result is not none }
+  }
+
+  claim every position: Size {
+    if (old walk).has(position) {
+      walk.has(position) or result == position or @may_skip(position, arrivals)
+    }
+  }
+
+  // Narrowing takes time for each arrival, and isn't needed while they're all finding work.
+  position = try walk.peek()
+  if not @changed.has(position) and not arrivals.any((_, builder) => @is_open(position, builder)) {
+    walk.narrow(@shortlist(arrivals))
+  }
+
+  walk.next()
+}
+
+// Whether a waiting package is one that this builder could take.
+fn Queue.is_open(self, position: Size, builder: Builder) -> Bool {
+  not @exclusions.is_barred(builder, position)
+    and (@follow_ups.has(position)
+      or @missing_owners.has(position) and not @exclusions.is_involved(builder.owner, position))
+}
+
+// The packages that have changed, or are open to one of these builders.
+fn Queue.shortlist(self, arrivals: Map<Str, read Builder>) -> BitSet {
+  claim every position: Size { result.has(position) or @may_skip(position, arrivals) }
+
+  var shortlist = BitSet.of(@changed.keys())
+  for _, builder in arrivals {
+    var open = copy @missing_owners.positions
+    @exclusions.remove_involved(builder.owner, edit open)
+    open.add_all(@follow_ups.positions)
+    @exclusions.remove_barred(builder, edit open)
+    shortlist.add_all(open)
+  }
+
+  shortlist
+}
+
+type Plan {
+  first_id: Size,
+  // The arrivals that haven't been given anything yet.
+  arrivals: Map<Str, read Builder>,
+  assignments: List<Assignment> = [],
+}
   claim every at, assignment in @assignments { assignment.id == @first_id + at }
   claim every method { @first_id == old @first_id }
+  claim every method { keeps_arrivals(old self, self) }
 
 fn Plan.add(edit self, package: Name, purpose: Purpose, take builder: Builder) {
   id = Size.of(@first_id + @assignments.size) else panic("memory runs out long before the ids do")
+  _ = @arrivals.swap_remove(builder.id)
   @assignments.push(Assignment { id, package, purpose, builder })
 }
 
@@ -268,6 +391,7 @@ fn Plan.add_independent(
   var added = 0
   for owner, edit builders in idle {
     invariant (old @assignments).is_prefix_of(@assignments) and is_by_owner(idle)
+    invariant keeps_arrivals(old self, self)
     invariant have_distinct_owners(@assignments[first..])
     invariant every assignment in @assignments[first..] { not _rest.has(assignment.builder.owner) }
     invariant every builder: Builder {

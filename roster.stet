@@ -7,7 +7,11 @@ type Member { builder: Builder, is_available: Bool = true, assignment: Size? = n
 fn Member.is_idle(self) -> Bool { @is_available and @assignment is none }
 
 // A builder that withdraws stays a member, so that it can't come back with another owner.
-pub type Roster { members: Map<Name, Member> }
+pub type Roster {
+  members: Map<Name, Member>,
+  // The builders that were offered or freed since the last dispatch.
+  pub readonly arrivals: Set<Name> = Set(),
+}
   claim every id, member in @members { member.builder.id == id }
 
 pub fn Roster.new() -> Roster { Roster { members: Map() } }
@@ -34,6 +38,7 @@ pub fn Roster.offer(edit self, builder: Builder) {
   edit member = @members.get_or_insert(builder.id, Member { builder })
   member.builder = builder
   member.is_available = true
+  @arrivals.add(builder.id)
 }
 
 // Returns the assignment that the builder has, if any.
@@ -56,10 +61,15 @@ pub fn Roster.release(edit self, id: Str, assignment: Size) {
   proved require @owner_of(id) is not none
 
   edit member = @members[id]
-  if member.assignment == assignment { member.assignment = none }
+  if member.assignment == assignment {
+    member.assignment = none
+    @arrivals.add(id)
+  }
 }
 
-pub fn Roster.get_idle(self, id: Str) -> Builder? {
+pub fn Roster.forget_arrivals(edit self) { @arrivals = Set() }
+
+pub fn Roster.get_idle(self, id: Str) -> read Builder? {
   member = try @members.get(id)
   if member.is_idle() { member.builder } else { none }
 }
@@ -74,4 +84,23 @@ pub fn Roster.idle(self) -> List<read Builder> {
   claim are_distinct(result)
 
   @members.filter_map((_, member) => if member.is_idle() { member.builder } else { none })
+}
+
+pub fn Roster.idle_arrivals(self) -> Map<Str, read Builder> {
+  claim every builder: Builder {
+    if @is_idle(builder) and @arrivals.has(builder.id) { result.get(builder.id) == builder }
+  }
+
+  var idle = Map<Str, read Builder>()
+  for id in @arrivals {
+    invariant every builder: Builder {
+      if @is_idle(builder) and @arrivals.has(builder.id) and not _rest.has(builder.id) {
+        idle.get(builder.id) == builder
+      }
+    }
+
+    if @get_idle(id) is some(builder) { idle[id] = builder }
+  }
+
+  idle
 }

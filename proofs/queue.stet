@@ -2,13 +2,6 @@
 
 part of queue
 
-// An entry in the queue is what its package needs.
-proof fn listed(queue: Queue, packages: Map<Name, Package>, position: Size) {
-  require queue.is_up_to_date(packages),
-    queue.follow_ups.has(position) or queue.missing_owners.has(position)
-  claim position < packages.size and queue.lists(position, packages.value_at(position).need())
-}
-
 // Whether each is work that its package allows, for a different one of the idle builders.
 spec fn is_sound(assignments: [Assignment], packages: Map<Name, Package>, idle: [Builder]) -> Bool {
   are_allowed(assignments, packages)
@@ -64,6 +57,66 @@ proof fn stays_served(
   claim every position in 0..packages.size {
     if is_served(before, packages, position, idle) { is_served(after, packages, position, idle) }
   }
+}
+
+spec fn Queue.may_skip(self, position: Size, arrivals: Map<Str, read Builder>) -> Bool {
+  opaque
+  not @changed.has(position) and every _, builder in arrivals { not @is_open(position, builder) }
+}
+
+// Whether each builder that's left idle is among the plan's arrivals, or was passed over before.
+spec fn knows_arrivals(
+  queue: Queue,
+  packages: Map<Name, Package>,
+  plan: Plan,
+  idle: [Builder],
+) -> Bool {
+  opaque
+  every builder in idle {
+    uses_builder(plan.assignments, builder.id)
+      or plan.arrivals.get(builder.id) == builder
+      or queue.has_passed_over(packages, builder)
+  }
+}
+
+// Whether a plan has lost only the arrivals that it has given work.
+spec fn keeps_arrivals(before: Plan, after: Plan) -> Bool {
+  opaque
+  every id, builder in before.arrivals {
+    after.arrivals.get(id) == builder or uses_builder(after.assignments, id)
+  }
+}
+
+proof fn still_knows_arrivals(
+  queue: Queue,
+  packages: Map<Name, Package>,
+  before: Plan,
+  after: Plan,
+  idle: [Builder],
+) {
+  require before.assignments.is_prefix_of(after.assignments), keeps_arrivals(before, after)
+  require knows_arrivals(queue, packages, before, idle)
+  claim knows_arrivals(queue, packages, after, idle)
+}
+
+spec fn is_safe_to_skip(
+  queue: Queue,
+  packages: Map<Name, Package>,
+  plan: Plan,
+  idle: [Builder],
+) -> Bool {
+  every position in 0..packages.size {
+    if queue.may_skip(position, plan.arrivals) {
+      is_served(plan.assignments, packages, position, idle)
+    }
+  }
+}
+
+// A package that hasn't changed, and isn't open to any arrival, has nothing for any idle builder.
+proof fn skipping_is_safe(queue: Queue, packages: Map<Name, Package>, plan: Plan, idle: [Builder]) {
+  require queue.is_up_to_date(packages), queue.exclusions.are_true(packages)
+  require knows_arrivals(queue, packages, plan, idle)
+  claim is_safe_to_skip(queue, packages, plan, idle)
 }
 
 spec fn is_by_owner(idle: Map<Str, List<read Builder>>) -> Bool {
@@ -124,4 +177,16 @@ proof fn is_not_wanted(
 
   require leave_nothing(assignments, name, was, builder)
   claim not now.wants(builder)
+
+  prove now.has_failed_on(builder) == was.has_failed_on(builder)
+
+  match was.need() {
+    :nothing => prove not now.wants(builder)
+    :follow_up(_) => prove not now.wants(builder)
+    :owners(_) => {
+      prove now.missing_owners()
+        == was.missing_owners() - assignments.count(assignment => assignment.package == name)
+      prove not now.wants(builder)
+    }
+  }
 }

@@ -1,0 +1,110 @@
+// Which packages a builder can't take, so that planning can skip them all at once.
+//
+// It only repeats what the packages say. It takes a bit per package for each owner, and for each
+// machine that has failed.
+
+import bitset { BitSet }
+import ./builds { Assignment, Builder, Name }
+import ./packages { Package }
+
+// The sets hold the packages' positions.
+pub type Exclusions {
+  // What each owner has built or is building.
+  involved: Map<Name, BitSet> = Map(),
+  // What each builder has failed at, by its id and system.
+  barred: Map<(Name, Text), BitSet> = Map(),
+}
+
+pub fn Exclusions.new() -> Exclusions { Exclusions {} }
+
+pub fn Exclusions.is_involved(self, owner: Str, position: Size) -> Bool {
+  @involved.get(owner) is some(positions) and positions.has(position)
+}
+
+pub fn Exclusions.is_barred(self, builder: Builder, position: Size) -> Bool {
+  @bars_on(builder) is some(positions) and positions.has(position)
+}
+
+// Whether the packages bear out every exclusion.
+pub spec fn Exclusions.are_true(self, packages: Map<Name, Package>) -> Bool {
+  opaque
+  (every owner: Name, position: Size {
+    if @is_involved(owner, position) {
+      position < packages.size and packages.value_at(position).involves(owner)
+    }
+  })
+    and every builder: Builder, position: Size {
+      if @is_barred(builder, position) {
+        position < packages.size and packages.value_at(position).has_failed_on(builder)
+      }
+    }
+}
+
+// The same, apart from those of this assignment's owner and machine, at its package.
+pub spec fn Exclusions.are_true_except(
+  self,
+  packages: Map<Name, Package>,
+  assignment: Assignment,
+) -> Bool {
+  (every owner: Name, position: Size {
+    if @is_involved(owner, position) {
+      position < packages.size
+        and (packages.value_at(position).involves(owner)
+          or packages.key_at(position) == assignment.package and owner == assignment.builder.owner)
+    }
+  })
+    and every builder: Builder, position: Size {
+      if @is_barred(builder, position) {
+        position < packages.size
+          and (packages.value_at(position).has_failed_on(builder)
+            or packages.key_at(position) == assignment.package
+              and builder.is_same_machine(assignment.builder))
+      }
+    }
+}
+
+pub fn Exclusions.remove_involved(self, owner: Str, edit positions: BitSet) {
+  if @involved.get(owner) is some(involved) { positions.remove_all(involved) }
+}
+
+pub fn Exclusions.remove_barred(self, builder: Builder, edit positions: BitSet) {
+  if @bars_on(builder) is some(barred) { positions.remove_all(barred) }
+}
+
+// Notes what the package at this position now says of a builder and its owner.
+pub fn Exclusions.update(edit self, position: Size, package: Package, builder: Builder) {
+  claim every owner: Name, other: Size {
+    @is_involved(owner, other)
+      == if owner == builder.owner and other == position {
+        package.involves(owner)
+      } else {
+        (old self).is_involved(owner, other)
+      }
+  }
+
+  claim every who: Builder, other: Size {
+    @is_barred(who, other)
+      == if who.is_same_machine(builder) and other == position {
+        package.has_failed_on(who)
+      } else {
+        (old self).is_barred(who, other)
+      }
+  }
+
+  edit involved = @involved.get_or_insert(builder.owner, BitSet())
+  if package.involves(builder.owner) { involved.add(position) } else { involved.remove(position) }
+  edit barred = @barred.get_or_insert((builder.id, builder.environment.system), BitSet())
+  if package.has_failed_on(builder) { barred.add(position) } else { barred.remove(position) }
+}
+
+pub fn Exclusions.lift_bars(edit self, position: Size) {
+  claim every builder: Builder, other: Size {
+    @is_barred(builder, other) == ((old self).is_barred(builder, other) and other != position)
+  }
+
+  for _, edit positions in @barred { positions.remove(position) }
+}
+
+fn Exclusions.bars_on(self, builder: Builder) -> read BitSet? {
+  @barred.get((builder.id, builder.environment.system))
+}
