@@ -212,8 +212,7 @@ pub fn Queue.plan(
     if @follow_ups.has(other) { is_served(plan.assignments, packages, other, offered) }
   }
 
-  // Grouping them lets a package pass over all of an owner's builders at once.
-  var owners = idle.group_by(builder => builder.owner[..])
+  var owners = by_owner(idle)
   var missing_owners = @missing_owners.walk()
   while not owners.is_empty() and @next_turn(edit missing_owners, plan.arrivals) is some(position) {
     invariant is_sound(plan.assignments, packages, offered) and is_by_owner(owners)
@@ -258,6 +257,15 @@ pub fn Queue.plan(
   }
 
   plan.assignments
+}
+
+// Grouping the builders lets a package pass over all of an owner's at once.
+fn by_owner(idle: [read Builder]) -> Map<Str, List<read Builder>> {
+  proved require are_distinct(idle)
+  claim is_by_owner(result)
+  claim every builder: Builder { holds(result, builder) == idle.has(builder) }
+
+  idle.group_by(builder => builder.owner[..])
 }
 
 // Returns the next package that may have work for an idle builder. The last dispatch left none, so
@@ -347,6 +355,7 @@ fn Plan.add_follow_up(
   )
   claim every builder in idle { leave_nothing(@assignments, name, package, builder) }
 
+  // So every builder that hasn't failed has a next step.
   prove every builder in idle { not has_walked(package.builds, mismatch, builder) }
   tally = Tally(package.builds)
   steps = idle.filter_map(builder => {
