@@ -1,19 +1,7 @@
 # Notes
 
 ## Open questions
-- **Is the builder a recorded circumstance?** The spec doesn't list the circumstances. Here they are
-  the machine (a builder with its system), the path, the locale and the date. So two volunteers
-  whose paths differ don't make the path a suspect yet: one machine has to show the difference.
-- **Can a confirmed package become a mismatch?** Here it can, if a differing result comes in late.
-- **When should a package give up?** Here it never does. One that fails everywhere is tried on every
-  builder. If one volunteer has a path or locale that no other can set, each builder may take the
-  investigation over in turn and fail at that step: 4,000 assignments among 1,000 builders. It could
-  be shelved after some number of failures, or go first to the volunteer who has that value.
-- **Should canceled work go to someone else?** Here it often goes straight back to the same builder,
-  even with others idle. So a package that always times out on one slow machine never finishes,
-  unless the coordinator calls `fail_build`. A cancel could count as a failure.
-- **How far is one volunteer trusted?** Here one machine's word names a suspect, even if its own
-  build is the one in dispute. A second owner could have to bear a finding out.
+None.
 
 ## Rules that must always hold
 1. A package is confirmed only when the required number of distinct owners report the same
@@ -30,6 +18,13 @@
 8. No assignment has more than two results.
 
 ## Other rules
+- The recorded circumstances are the machine (a builder with its system), the path, the locale and
+  the date. So two volunteers whose paths differ don't make the path a suspect yet.
+- One machine's builds are enough to name a suspect, since the evidence shows whose they are.
+- A late result that differs turns a confirmed package into a mismatch.
+- A package doesn't give up by itself, even if every builder fails at it or at its investigation. The
+  coordinator sees its failures, and may shelve it.
+- Canceled work may go back to the same builder. A timeout is reported as a failure.
 - Every builder is taken to be able to set its path, locale and date. One that can't reports a
   failure, and another takes over the investigation from its start.
 - A builder that fails at a package isn't given that package again until its system changes or the
