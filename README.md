@@ -117,8 +117,8 @@ These hold for every call that returns.
 - After `dispatch`, no package has work that an idle builder could do. A follow-up is held back by
   another follow-up, and never by a slow independent build.
 - A builder is barred from a package exactly when it has a failure there on its present system, and
-  the report lists every failure. An assignment becomes one when it's first reported as failed, if
-  it has no result. It stays one until it has a result or the package is retried.
+  a report lists just the package's failures. An assignment becomes one when it's first reported as
+  failed, if it has no result. It stays one until it has a result or the package is retried.
 - A report `is_settled` exactly when nothing is running, and the package is shelved, confirmed or
   has no mismatch left to investigate. Unless it's shelved, it's then never pending or unexplained.
   A late result can unsettle it again.
@@ -128,9 +128,9 @@ These hold for every call that returns.
   run time, both in queue.stet: that a package still exists, and that an id fits. Running out of
   memory isn't covered.
 
-The claims are in dispatcher.stet. Read `is_same_machine`, `owner_of` and `involves` as part of
-them, since the code uses those short functions too. The proofs suppose that the code which a claim
-calls returns, and that the coordinator does its part, as listed above.
+The claims are in dispatcher.stet and packages.stet. Read `is_same_machine`, `owner_of` and
+`involves` as part of them, since the code uses those short functions too. The proofs suppose that
+the code which a claim calls returns, and that the coordinator does its part, as listed above.
 
 ## What's only tested
 
@@ -142,7 +142,7 @@ answer against its own records. Only tests check:
   differing fingerprint, only as many independent builds as it lacks owners, and no two for one
   owner in the same `dispatch`,
 - that an investigation does come to an end, and blames what really caused the mismatch,
-- the speed, including that an uneven network takes at most ten times as long as an even one.
+- the speed, on the networks in hosts/rust/tests.
 
 Empty names, empty fingerprints and a requirement of no owners are rejected at run time, on every
 call.
@@ -154,17 +154,17 @@ test/hosts.sh runs the Rust tests.
 With 60,000 packages that need three owners, 1,000 builders and a dispatch after each result, making
 all the calls takes about this long, as it does again after a restart:
 
-| The network | Assignments | Time |
-|-|-:|-:|
-| 100 equal owners | 180,000 | 1 s |
-| One owner runs 900 of the builders | 180,000 | 2 to 3 s |
-| 60 packages fail everywhere | 239,820 | 3 to 5 s |
-| Both of those | 239,820 | 6 to 8 s |
+| The network | Assignments | Time | Memory |
+|-|-:|-:|-:|
+| 100 equal owners | 180,000 | 1 s | 180 MB |
+| One owner runs 900 of the builders | 180,000 | 2 s | 180 MB |
+| 60 packages fail everywhere | 239,820 | 4 s | 270 MB |
+| Both of those | 239,820 | 6 s | 270 MB |
+| The follow-ups of 60 packages fail everywhere | 240,000 | 10 s | 270 MB |
 
 A `dispatch` looks only at the packages that have changed since the last one, and those that a newly
 free builder could take. It skips the rest 64 at a time. It also takes time for each idle builder,
-which is most of what's left in those runs. That's greater when an investigation needs a new builder,
-so a run takes about 15 s if every builder fails at the follow-ups of 60 packages.
+most of all when an investigation needs a new one, and that's what sets those runs apart.
 
 A call about one package takes time in proportion to that package's results, which is a few
 milliseconds for 3,000.
