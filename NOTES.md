@@ -1,7 +1,10 @@
 # Notes
 
 ## Open questions
-None.
+- Does a series count if its builder is offered again just as it ends? For now it does, both ways.
+  If the last build was already running when a fixed value changed, its result finishes the old
+  series. If a builder fixes a circumstance and has already built all that's left, the offer
+  finishes its series. A finished series stays finished, whatever is offered later.
 
 ## Rules that must always hold
 1. A package is confirmed only when the required number of distinct owners report the same
@@ -9,13 +12,16 @@ None.
 2. A mismatch is never erased, by a majority or by anything else.
 3. A circumstance is named as a suspect only when two differing builds had all their other recorded
    circumstances in common.
-4. A follow-up build varies one circumstance at a time.
+4. Each follow-up differs from a finished build on the same machine in one circumstance at most,
+   except a baseline, which has the first build's path, locale and date wherever its builder can set
+   them.
 5. No accepted result is lost, or credited to anyone but the builder that was given the work.
-6. A builder has one assignment at a time, and no work waits while a builder that could do it is
-   idle.
+6. A builder has one assignment at a time, and after a dispatch no work waits while a builder that
+   may be given it is idle.
 7. A builder is barred from a package only by an assignment that has no result, and whose failure
    was first reported since that package's last `retry`.
 8. No assignment has more than two results.
+9. No builder is given a package for another system, or a value that it can't set.
 
 ## Other rules
 - The recorded circumstances are the machine (a builder with its system), the path, the locale and
@@ -25,8 +31,20 @@ None.
 - A package doesn't give up by itself, even if every builder fails at it or at its investigation. The
   coordinator sees its failures, and may shelve it.
 - Canceled work may go back to the same builder. A timeout is reported as a failure.
-- Every builder is taken to be able to set its path, locale and date. One that can't reports a
-  failure, and another takes over the investigation from its start.
+- A package's systems are compared exactly with a builder's present one, for follow-ups too. It waits
+  if no builder has one. An empty list is rejected, and with no list any system will do.
+- A builder is taken to be able to set its path, locale and date, but for those that its last offer
+  fixed. A new offer affects only later assignments. Changing what's fixed doesn't make it another
+  machine, or lift a bar.
+- A series is what one machine builds for an investigation: a baseline, a repeat, and then the path,
+  locale and date in turn. It keeps its own value for a fixed circumstance, and skips that step.
+  Builds that it has already made count. If a fixed value changes, it starts again with the new one.
+- A fixed circumstance is a gap in a series, unless both of the compared builds had that value.
+- A finished series ends its investigation if it has no gaps, or if its baseline gave the first
+  build's fingerprint and its last point gave the differing one. Otherwise the investigation is never
+  given to a builder that has all those gaps, even after a `retry`.
+- A report's gaps are those that were in every finished series of some open investigation, once each,
+  in the order path, locale, date. An investigation with no finished series adds none.
 - A builder that fails at a package isn't given that package again until its system changes or the
   package is retried. A failure never counts as a mismatch.
 - An assignment that has a result isn't a failure, whichever was reported first. Any other failure of
@@ -38,15 +56,17 @@ None.
   report twice counts once. Two fingerprints for one assignment make the package unrepeatable.
 - An assignment keeps its first two different fingerprints. A third is refused as
   `too_many_fingerprints`, changes nothing and isn't a result. Either of the two may be repeated.
-- A builder that finishes a follow-up is given that package's next one, ahead of any other work,
-  unless the follow-up had already been canceled or reported as failed. Other follow-ups come next,
-  and then packages in the order they were added.
-- A package has one follow-up running at a time. If no builder is going on with it, it goes to the
-  idle builder that's furthest along, whoever owns it.
+- A builder that finishes a follow-up goes on with that package, in the earliest investigation that
+  it may be given, ahead of any other work, unless the follow-up had already been canceled or
+  reported as failed. Other follow-ups come next, and then packages in the order they were added.
+- A package has one follow-up running at a time. If no builder is going on with it, it's for the
+  earliest investigation that some idle builder may be given. It goes to the one with the fewest
+  gaps, and among those to the one that's furthest along, whoever owns it.
 - After a mismatch, no more independent builds are ordered. Each fingerprint that those give is
   investigated against the package's first, until a build proves unrepeatable.
 - A package is settled when nothing is running and nothing is left to assign. One that's waiting for
   a builder isn't, even if every builder has failed at it. A late result can unsettle it.
 - With 1,000 builders, 60,000 packages and a dispatch after each result, a run takes at most ten times
-  as long as an even one if 60 packages fail everywhere, or if one owner runs 900 of the builders.
+  as long as an even one if 60 packages fail everywhere, if one owner runs 900 of the builders, or if
+  the systems are mixed.
 - A package's name can't be added twice. A fixed package needs a new name.
