@@ -7,6 +7,10 @@ pub type Name = Text where not it.is_empty(), "a name can't be empty"
 // produced nothing would otherwise confirm each other.
 pub type Fingerprint = List<u8> where not it.is_empty(), "a fingerprint can't be empty"
 
+// The systems that a package can be built on, which are compared byte for byte. An empty list is
+// refused, since nobody could ever build that package.
+pub type Systems = List<Text> where not it.is_empty(), "a list of systems can't be empty"
+
 // What a build runs in. The values are only compared and handed back, so any format will do.
 pub data Environment {
   // All that a builder can't change on request, such as its OS, processor and toolchain.

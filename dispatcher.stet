@@ -5,7 +5,7 @@
 // A panic would cost the coordinator its handle, and every result with it.
 must only panic explicitly
 
-import ./builds { Assignment, Build, Builder, Fingerprint, Name }
+import ./builds { Assignment, Build, Builder, Fingerprint, Name, Systems }
 import ./investigation { Tally, ends_with_evidence, has_goal, open_mismatch }
 import ./packages { Package, Report }
 import ./queue { Queue, are_allowed, have_started, leave_nothing, nothing_waits, uses_builder }
@@ -49,7 +49,7 @@ pub type Dispatcher {
   // The follow-ups that were finished since the last dispatch.
   fresh_follow_ups: List<Assignment> = [],
 }
-  // No call drops a package or a result, or changes how many owners are required.
+  // No call drops a package or a result, or changes its systems or how many owners it requires.
   claim every method { keeps_evidence(old @packages, @packages) }
   // Results only come from `finish`.
   claim every method except [finish] { adds_no_result(old @packages, @packages) }
@@ -147,6 +147,7 @@ spec fn keeps_evidence(before: Map<Name, Package>, after: Map<Name, Package>) ->
   every name, was in before {
     after.get(name) is some(now)
       and now.required_owners == was.required_owners
+      and now.systems == was.systems
       and was.builds.is_prefix_of(now.builds)
   }
 }
@@ -155,6 +156,17 @@ spec fn adds_no_result(before: Map<Name, Package>, after: Map<Name, Package>) ->
   every name, now in after {
     if before.get(name) is some(was) { now.builds == was.builds } else { now.builds.is_empty() }
   }
+}
+
+spec fn was_added(
+  packages: Map<Name, Package>,
+  name: Str,
+  required_owners: Quorum,
+  systems: Systems?,
+) -> Bool {
+  packages.get(name) is some(package)
+    and package.required_owners == required_owners
+    and package.systems == systems
 }
 
 spec fn was_ordered(build: Build, package: Str, assignments: [Assignment]) -> Bool {
@@ -250,10 +262,31 @@ export fn Dispatcher.new() -> Dispatcher {
 // differ. The name should identify the exact source, version and target.
 export fn Dispatcher.add_package(edit self, name: Name, required_owners: Quorum) fails Refusal {
   claim fails == (old @packages).has(name)
-  claim if succeeds { @packages.get(name)?.required_owners == required_owners }
+  claim if succeeds { was_added(@packages, name, required_owners, none) }
+
+  @add(name, required_owners, none)
+}
+
+// The same, for a package whose work should only go to builders with one of these systems. It waits
+// while there's none.
+export fn Dispatcher.add_package_for(
+  edit self,
+  name: Name,
+  required_owners: Quorum,
+  systems: Systems,
+) fails Refusal {
+  claim fails == (old @packages).has(name)
+  claim if succeeds { was_added(@packages, name, required_owners, systems) }
+
+  @add(name, required_owners, systems)
+}
+
+fn Dispatcher.add(edit self, name: Name, required_owners: Quorum, systems: Systems?) fails Refusal {
+  claim fails == (old @packages).has(name)
+  claim if succeeds { was_added(@packages, name, required_owners, systems) }
 
   if @packages.has(name) { fail :package_exists(name) }
-  @packages[name] = Package(required_owners)
+  @packages[name] = Package(required_owners, systems)
   @queue.update(@packages, name)
 }
 
@@ -303,6 +336,13 @@ export fn Dispatcher.dispatch(edit self) -> List<Assignment> {
   claim are_allowed(result, old @packages)
   claim were_offered(result, old @roster)
 
+  // No builder is given a package for another system.
+  claim every assignment in result {
+    if @packages.get(assignment.package) is some(package) and package.systems is some(systems) {
+      systems.has(assignment.builder.environment.system)
+    }
+  }
+
   claim starts_only(old @packages, @packages, result)
 
   // No work waits while a builder that could do it is idle.
@@ -341,7 +381,7 @@ fn Dispatcher.follow_up_after(self, finished: Assignment) -> Assignment? {
   package = @packages[finished.package]
   :follow_up(mismatch) = package.need() else return none
   builder = try @roster.get_idle(finished.builder.id)
-  if not builder.is_same_machine(finished.builder) or package.has_failed_on(builder) { return none }
+  if not builder.is_same_machine(finished.builder) or not package.suits(builder) { return none }
 
   step = try Tally(package.builds).next_step(mismatch, builder)
   Assignment {
@@ -538,7 +578,9 @@ export fn Dispatcher.report(self, package: Str) -> Report fails Refusal {
   }
 
   claim if succeeds and @packages.get(package) is some(found) {
-    result.running == found.running and result.is_shelved == found.is_shelved
+    result.running == found.running
+      and result.is_shelved == found.is_shelved
+      and result.systems == found.systems
   }
 
   claim if succeeds and @packages.get(package) is some(found) {

@@ -371,11 +371,59 @@ test "a shelved package keeps its mismatch, and gets no builds until a retry" {
   expect dispatcher.orders() == ["2 zlib ann"]
 }
 
+const attic = volunteer("attic", "ann", "/a", "mon")
+const laptop = volunteer("laptop", "bo", "/b", "tue")
+const desk = volunteer("desk", "cy", "/c", "wed")
+
+fn volunteer(id: Name, owner: Name, path: Text, date: Text) -> Builder {
+  Builder { id, owner, environment: Environment { system: "amd64", path, locale: "C", date } }
+}
+
+fn Builder.on(self, system: Text) -> Builder {
+  Builder { ..self, environment: Environment { ..@environment, system } }
+}
+
+test "a package goes only to its systems, and waits while too few owners have one" {
+  var dispatcher = Dispatcher()
+  for who in [attic, laptop, desk.on("arm64")] { dispatcher.offer_builder(who) }
+  dispatcher.add_package_for("boot", 2, ["arm64"])
+  dispatcher.add_package_for("zlib", 2, ["amd64", "riscv"])
+  expect dispatcher.orders() == ["0 boot desk", "1 zlib attic", "2 zlib laptop"]
+  for id, who in [desk, attic, laptop] { dispatcher.finish(who.id, id, ['A']) }
+
+  zlib = dispatcher.report("zlib")
+  expect zlib.verdict is :confirmed(_, _) and zlib.systems == ["amd64", "riscv"]
+  boot = dispatcher.report("boot")
+  expect boot.verdict == :pending(["cy"]) and boot.failed == [] and not boot.is_settled
+  expect dispatcher.orders() == []
+
+  dispatcher.offer_builder(laptop.on("arm64"))
+  expect dispatcher.orders() == ["3 boot laptop"]
+}
+
+test "follow-ups go only to a package's systems, which are compared exactly" {
+  var dispatcher = Dispatcher()
+  for who in [attic, laptop] { dispatcher.offer_builder(who) }
+  dispatcher.add_package_for("zlib", 2, ["amd64"])
+  _ = dispatcher.dispatch()
+  dispatcher.finish("attic", 0, ['A'])
+  dispatcher.finish("laptop", 1, ['B'])
+  expect dispatcher.purposes() == ["2 attic repeat"]
+
+  other = each("arm64", "AMD64", "amd64 ", "amd", "")
+  for who in [attic, laptop] { dispatcher.offer_builder(who.on(other)) }
+  dispatcher.finish("attic", 2, ['A'])
+  expect dispatcher.purposes() == [] and not dispatcher.report("zlib").is_settled
+  dispatcher.offer_builder(desk)
+  expect dispatcher.purposes() == ["3 desk baseline"]
+}
+
 test "refused calls change nothing" {
   var dispatcher = with_zlib(2, ["ann", "bo"])
   _ = dispatcher.dispatch()
   before = dispatcher.report("zlib")
   expect dispatcher.add_package("zlib", 1) fails :package_exists("zlib")
+  expect dispatcher.add_package_for("zlib", 1, ["bsd"]) fails :package_exists("zlib")
   expect dispatcher.report("curl") fails :unknown_package("curl")
   expect dispatcher.shelve("curl") fails :unknown_package("curl")
   expect dispatcher.retry("curl") fails :unknown_package("curl")

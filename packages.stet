@@ -1,6 +1,6 @@
 // One package's builds, and the work that it still needs.
 
-import ./builds { Assignment, Build, Builder, Name, Pair, have_distinct_builders }
+import ./builds { Assignment, Build, Builder, Name, Pair, Systems, have_distinct_builders }
 import ./investigation { follows, open_mismatch }
 import ./verdicts { Quorum, Verdict, disagree, first_mismatch, judge, owners_of }
 
@@ -10,6 +10,8 @@ pub data Report {
   // Whether nothing is running, and there's nothing left to assign.
   is_settled: Bool,
   is_shelved: Bool,
+  // The list that it was added with, or none if any system will do.
+  systems: Systems?,
   // Every result, in the order that they came in.
   builds: List<Build>,
   running: List<Assignment>,
@@ -22,6 +24,7 @@ pub type Need = nothing | owners(Int) | follow_up(Pair)
 
 pub type Package {
   pub readonly required_owners: Quorum,
+  pub readonly systems: Systems?,
   pub readonly builds: List<Build> = [],
   pub readonly running: List<Assignment> = [],
   // By builder, since a broken package may fail on all of them, and each dispatch asks about each.
@@ -41,7 +44,9 @@ pub type Package {
     every assignment in assignments { assignment.builder.id == id }
   }
 
-pub fn Package.new(required_owners: Quorum) -> Package { Package { required_owners } }
+pub fn Package.new(required_owners: Quorum, take systems: Systems?) -> Package {
+  Package { required_owners, systems }
+}
 
 pub fn Package.report(self) -> Report {
   claim every assignment: Assignment { result.failed.has(assignment) == @has_failure(assignment) }
@@ -50,6 +55,7 @@ pub fn Package.report(self) -> Report {
     verdict: judge(@builds, @required_owners),
     is_settled: @running.is_empty() and @need() is :nothing,
     is_shelved: @is_shelved,
+    systems: @systems,
     builds: @builds,
     running: @running,
     failed: @failed.values()
@@ -70,7 +76,7 @@ pub spec fn Package.missing_owners(self) -> Int {
 pub spec fn Package.wants(self, builder: Builder) -> Bool {
   opaque
   not @is_shelved
-    and not @has_failed_on(builder)
+    and @suits(builder)
     and if disagree(@builds) {
       open_mismatch(@builds) is not none
         and every assignment in @running { assignment.purpose == :independent }
@@ -110,7 +116,7 @@ pub fn Package.need(self) -> Need {
 pub spec fn Package.allows(self, assignment: Assignment) -> Bool {
   Assignment { purpose, builder, .. } = assignment
   not @is_shelved
-    and not @has_failed_on(builder)
+    and @suits(builder)
     and if disagree(@builds) {
       any earlier in @builds { follows(purpose, builder, earlier) }
     } else {
@@ -122,6 +128,15 @@ pub spec fn Package.allows(self, assignment: Assignment) -> Bool {
 pub fn Package.involves(self, owner: Str) -> Bool {
   @builds.any(build => build.builder.owner == owner)
     or @running.any(assignment => assignment.builder.owner == owner)
+}
+
+// Whether it's for this builder's system, and the builder isn't barred from it.
+pub fn Package.suits(self, builder: Builder) -> Bool {
+  @is_for(builder.environment.system) and not @has_failed_on(builder)
+}
+
+pub fn Package.is_for(self, system: Text) -> Bool {
+  if @systems is some(systems) { systems.has(system) } else { true }
 }
 
 // Whether the assignment stands as a failure.

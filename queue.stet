@@ -125,7 +125,7 @@ pub spec fn leave_nothing(
   package: Package,
   builder: Builder,
 ) -> Bool {
-  package.has_failed_on(builder) or match package.need() {
+  not package.suits(builder) or match package.need() {
     :nothing => true
     :follow_up(_) => any assignment in assignments { assignment.package == name }
     :owners(count) => assignments.count(assignment => assignment.package == name) >= count
@@ -355,11 +355,11 @@ fn Plan.add_follow_up(
   )
   claim every builder in idle { leave_nothing(@assignments, name, package, builder) }
 
-  // So every builder that hasn't failed has a next step.
+  // So every builder that it suits has a next step.
   prove every builder in idle { not has_walked(package.builds, mismatch, builder) }
   tally = Tally(package.builds)
   steps = idle.filter_map(builder => {
-    if package.has_failed_on(builder) { none } else { tally.next_step(mismatch, builder) }
+    if package.suits(builder) { tally.next_step(mismatch, builder) } else { none }
   })
 
   step = steps.max_by(each_step => Int(each_step.purpose)) else return
@@ -412,7 +412,7 @@ fn Plan.add_independent(
     invariant @assignments.count(assignment => assignment.package == name) >= added
     invariant every builder: Builder {
       if holds(idle, builder) and not _rest.has(builder.owner) {
-        package.has_failed_on(builder)
+        not package.suits(builder)
           or package.involves(builder.owner)
           or has_owner(@assignments, name, builder.owner)
       }
@@ -420,7 +420,7 @@ fn Plan.add_independent(
 
     if added == count { break }
     if package.involves(owner) { continue }
-    chosen = builders.find_where(builder => not package.has_failed_on(builder)) else continue
+    chosen = builders.find_where(builder => package.suits(builder)) else continue
     @add(name, :independent, builders.remove(chosen))
     added += 1
   }

@@ -2,7 +2,7 @@
 // plain records, and checks each of the dispatcher's answers against those.
 
 import random
-import ./builds { Assignment, Build, Builder, Environment, Purpose }
+import ./builds { Assignment, Build, Builder, Environment, Purpose, Systems }
 import ./dispatcher { Dispatcher }
 import ./samples { builder }
 
@@ -12,6 +12,7 @@ type Flaw = path | locale | date | path_with_date | system | builder | chance
 type Model {
   name: Text,
   required: Int,
+  systems: Systems?,
   flaws: List<Flaw>,
   builds: List<Build> = [],
   // Every report of a failure, and how many of those came before the last retry.
@@ -23,6 +24,8 @@ type Model {
 type World {
   dispatcher: Dispatcher,
   rng: random.Rng,
+  // Whether packages may have lists of systems.
+  is_mixed: Bool = false,
   packages: Map<Text, Model> = Map(),
   available: Map<Text, Builder> = Map(),
   given: List<Assignment> = [],
@@ -32,12 +35,15 @@ type World {
 }
 
 const ids: List<Text> = ["ann-1", "ann-2", "bo-1", "bo-2", "cy", "di"]
+const system_lists: List<Systems?> = [none, none, ["linux"], ["bsd", "hurd"], ["bsd", "linux"]]
 
 fn World.pick(edit self, choices: [Text]) -> Text { choices[@rng.below(choices.size)] }
 
-fn World.offer(edit self, id: Str) {
+fn World.offer(edit self, id: Str) { @offer_on(id, @pick(["linux", "linux", "bsd"])) }
+
+fn World.offer_on(edit self, id: Str, system: Text) {
   environment = Environment {
-    system: @pick(["linux", "linux", "bsd"]),
+    system,
     path: @pick(["/a", "/b", "/c"]),
     locale: @pick(["C", "sv_SE"]),
     date: @pick(["monday", "friday"]),
@@ -52,8 +58,12 @@ fn World.add_package(edit self) {
   required = 1 + @rng.below(4)
   var flaws = List<Flaw>()
   for _ in 0..@rng.below(3) { flaws.push(Flaw.all[@rng.below(Flaw.all.size)]) }
-  @packages[name] = Model { name, required, flaws }
-  @dispatcher.add_package(name, required)
+  systems = if @is_mixed { system_lists[@rng.below(system_lists.size)] } else { none }
+  @packages[name] = Model { name, required, systems, flaws }
+  match systems {
+    none => @dispatcher.add_package(name, required)
+    some(listed) => @dispatcher.add_package_for(name, required, listed)
+  }
 }
 
 fn leak(flaw: Flaw, given: Assignment) -> Text {
@@ -199,6 +209,7 @@ fn World.has_work(self, package: Model) -> Bool {
 // Whether the package has work that this builder could do, if it were idle.
 fn World.wants(self, package: Model, who: Builder) -> Bool {
   @has_work(package)
+    and (package.systems.map(listed => listed.has(who.environment.system)) else true)
     and not package.failure_reports.any(
       given => package.is_failure(given) and machine(given.builder) == machine(who)
     )
@@ -295,13 +306,21 @@ fn World.dispatch(edit self) {
   @just_finished.clear()
 }
 
+fn World.finish_all(edit self) {
+  loop {
+    @dispatch()
+    given = @running.first() else return
+    @finish(given)
+  }
+}
+
 fn World.check_reports(self) {
   for name, package in @packages {
     report = @dispatcher.report(name)
     expect report.builds == package.builds
     expect report.running == @running_for(package)
     expect report.failed == @given.filter(given => package.is_failure(given))
-    expect report.is_shelved == package.is_shelved
+    expect report.is_shelved == package.is_shelved and report.systems == package.systems
     expect report.is_settled == (@running_for(package).is_empty() and not @has_work(package))
 
     owners = Set.of(package.builds.map(build => build.builder.owner))
@@ -340,7 +359,7 @@ fn World.check_conclusion(self, package: Model) {
 }
 
 test "every answer is right, and every package comes to a true conclusion" (seed: u64) {
-  var world = World { dispatcher: Dispatcher(), rng: random.new(seed) }
+  var world = World { dispatcher: Dispatcher(), rng: random.new(seed), is_mixed: each(false, true) }
   world.add_package()
   for _ in 0..150 {
     world.act()
@@ -350,10 +369,12 @@ test "every answer is right, and every package comes to a true conclusion" (seed
   // Then everyone turns up, and does as they're asked.
   for id in ids { world.offer(id) }
   for name in world.packages.keys() { world.retry(name) }
-  loop {
-    world.dispatch()
-    given = world.running.first() else break
-    world.finish(given)
+  world.finish_all()
+  if world.is_mixed {
+    for system in ["linux", "bsd"] {
+      for id in ids { world.offer_on(id, system) }
+      world.finish_all()
+    }
   }
 
   world.check_reports()

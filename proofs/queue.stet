@@ -178,7 +178,7 @@ proof fn is_not_wanted(
   require leave_nothing(assignments, name, was, builder)
   claim not now.wants(builder)
 
-  prove now.has_failed_on(builder) == was.has_failed_on(builder)
+  prove now.suits(builder) == was.suits(builder)
 
   match was.need() {
     :nothing => prove not now.wants(builder)

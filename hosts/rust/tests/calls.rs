@@ -66,6 +66,16 @@ fn bad_arguments_are_rejected_and_lose_nothing() -> Result<()> {
 }
 
 #[test]
+fn an_empty_list_of_systems_is_rejected_and_leaves_the_name_free() -> Result<()> {
+    let mut dispatcher = with_zlib(2)?;
+    assert!(matches!(dispatcher.add_package_for("boot", 2, &[]), Err(stet::Error::Call(_))));
+    dispatcher.add_package_for("boot", 2, &["arm64".into()])?;
+    assert_eq!(dispatcher.report("boot")?.systems, Some(vec!["arm64".into()]));
+    assert_eq!(dispatcher.report("zlib")?.systems, None);
+    Ok(())
+}
+
+#[test]
 fn threads_can_share_a_dispatcher() -> Result<()> {
     let mut dispatcher = Dispatcher::new()?;
     for number in 0..8 {
