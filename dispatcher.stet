@@ -287,7 +287,7 @@ fn Dispatcher.add(edit self, name: Name, required_owners: Quorum, systems: Syste
 
   if @packages.has(name) { fail :package_exists(name) }
   @packages[name] = Package(required_owners, systems)
-  @queue.update(@packages, name)
+  @queue.update_added(@packages, name)
 }
 
 // Says that a builder is available, or that its environment has changed. It's then given one

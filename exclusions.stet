@@ -1,7 +1,7 @@
 // Which packages a builder can't take, so that planning can skip them all at once.
 //
-// It only repeats what the packages say. It takes a bit per package for each owner, and for each
-// machine that has failed.
+// It only repeats what the packages say. It takes a bit per package for each owner, for each
+// system that's listed, and for each machine that has failed.
 
 import bitset { BitSet }
 import ./builds { Assignment, Builder, Name }
@@ -13,6 +13,9 @@ pub type Exclusions {
   involved: Map<Name, BitSet> = Map(),
   // What each builder has failed at, by its id and system.
   barred: Map<(Name, Text), BitSet> = Map(),
+  // The packages that have a list of systems, and those that list each system.
+  restricted: BitSet = BitSet(),
+  listing: Map<Text, BitSet> = Map(),
 }
 
 pub fn Exclusions.new() -> Exclusions { Exclusions {} }
@@ -23,6 +26,11 @@ pub fn Exclusions.is_involved(self, owner: Str, position: Size) -> Bool {
 
 pub fn Exclusions.is_barred(self, builder: Builder, position: Size) -> Bool {
   @bars_on(builder) is some(positions) and positions.has(position)
+}
+
+pub fn Exclusions.is_unlisted(self, system: Str, position: Size) -> Bool {
+  @restricted.has(position)
+    and not (@listing.get(system) is some(positions) and positions.has(position))
 }
 
 // Whether the packages bear out every exclusion.
@@ -38,6 +46,7 @@ pub spec fn Exclusions.are_true(self, packages: Map<Name, Package>) -> Bool {
         position < packages.size and packages.value_at(position).has_failed_on(builder)
       }
     }
+    and @has_true_systems(packages)
 }
 
 // The same, apart from those of this assignment's owner and machine, at its package.
@@ -61,6 +70,15 @@ pub spec fn Exclusions.are_true_except(
               and builder.is_same_machine(assignment.builder))
       }
     }
+    and @has_true_systems(packages)
+}
+
+spec fn Exclusions.has_true_systems(self, packages: Map<Name, Package>) -> Bool {
+  every system: Text, position: Size {
+    if @is_unlisted(system, position) {
+      position < packages.size and not packages.value_at(position).is_for(system)
+    }
+  }
 }
 
 pub fn Exclusions.remove_involved(self, owner: Str, edit positions: BitSet) {
@@ -69,6 +87,28 @@ pub fn Exclusions.remove_involved(self, owner: Str, edit positions: BitSet) {
 
 pub fn Exclusions.remove_barred(self, builder: Builder, edit positions: BitSet) {
   if @bars_on(builder) is some(barred) { positions.remove_all(barred) }
+}
+
+pub fn Exclusions.remove_unlisted(self, system: Str, edit positions: BitSet) {
+  var unlisted = copy @restricted
+  if @listing.get(system) is some(listing) { unlisted.remove_all(listing) }
+  positions.remove_all(unlisted)
+}
+
+// Notes the systems of a new package.
+pub fn Exclusions.restrict(edit self, position: Size, systems: [Text]) {
+  claim every system: Text, other: Size {
+    if @is_unlisted(system, other) {
+      if other == position {
+        not systems.has(system)
+      } else {
+        (old self).is_unlisted(system, other)
+      }
+    }
+  }
+
+  @restricted.add(position)
+  for system in systems { @listing.get_or_insert(system, BitSet()).add(position) }
 }
 
 // Notes what the package at this position now says of a builder and its owner.

@@ -72,6 +72,20 @@ pub fn Queue.update(edit self, packages: Map<Name, Package>, name: Str) {
   @changed.add(position)
 }
 
+// The same, for a package that has just been added.
+pub fn Queue.update_added(edit self, packages: Map<Name, Package>, name: Str) {
+  proved require packages.has(name) and @is_up_to_date_except(packages, name)
+  proved require @exclusions.are_true(packages)
+  claim @is_up_to_date(packages) and @exclusions.are_true(packages)
+
+  position = position_of(packages, name)
+  if packages.value_at(position).systems is some(systems) {
+    @exclusions.restrict(position, systems)
+  }
+
+  @update(packages, name)
+}
+
 // The same, for an assignment that has started or ended, or has a new result or failure.
 pub fn Queue.update_for(edit self, packages: Map<Name, Package>, assignment: Assignment) {
   proved require packages.has(assignment.package)
@@ -293,7 +307,8 @@ fn Queue.next_turn(self, edit walk: Walk, arrivals: Map<Str, read Builder>) -> S
 
 // Whether a waiting package is one that this builder could take.
 fn Queue.is_open(self, position: Size, builder: Builder) -> Bool {
-  not @exclusions.is_barred(builder, position)
+  not @exclusions.is_unlisted(builder.environment.system, position)
+    and not @exclusions.is_barred(builder, position)
     and (@follow_ups.has(position)
       or @missing_owners.has(position) and not @exclusions.is_involved(builder.owner, position))
 }
@@ -307,6 +322,7 @@ fn Queue.shortlist(self, arrivals: Map<Str, read Builder>) -> BitSet {
     var open = copy @missing_owners.positions
     @exclusions.remove_involved(builder.owner, edit open)
     open.add_all(@follow_ups.positions)
+    @exclusions.remove_unlisted(builder.environment.system, edit open)
     @exclusions.remove_barred(builder, edit open)
     shortlist.add_all(open)
   }

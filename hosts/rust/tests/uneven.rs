@@ -16,6 +16,10 @@ struct Network {
     packages: usize,
     required_owners: fn(usize) -> i64,
     owner_of: Owners,
+    /// Gives a builder's system.
+    system_of: fn(usize) -> &'static str,
+    /// Gives the only system that a package is for, or none if any will do.
+    target_of: fn(usize) -> Option<&'static str>,
     build: Volunteer,
     /// Whether a failure comes back ahead of all that's running, so a broken builder races on.
     fails_at_once: bool,
@@ -25,6 +29,7 @@ struct Run {
     time: Duration,
     assignments: u32,
     confirmed: usize,
+    pending: usize,
 }
 
 impl Network {
@@ -35,10 +40,16 @@ impl Network {
         for number in 0..self.builders {
             let id = format!("builder-{number}");
             let owner = format!("owner-{}", (self.owner_of)(number));
-            dispatcher.offer_builder(&builder(&id, &owner, &id, "C", "monday"))?;
+            let mut builder = builder(&id, &owner, &id, "C", "monday");
+            builder.environment.system = (self.system_of)(number).into();
+            dispatcher.offer_builder(&builder)?;
         }
         for number in 0..self.packages {
-            dispatcher.add_package(&number.to_string(), (self.required_owners)(number))?;
+            let (name, owners) = (number.to_string(), (self.required_owners)(number));
+            match (self.target_of)(number) {
+                Some(system) => dispatcher.add_package_for(&name, owners, &[system.into()])?,
+                None => dispatcher.add_package(&name, owners)?,
+            }
         }
 
         let mut running = VecDeque::from(dispatcher.dispatch()?);
@@ -64,12 +75,13 @@ impl Network {
         }
 
         let time = start.elapsed();
-        let mut confirmed = 0;
+        let (mut confirmed, mut pending) = (0, 0);
         for number in 0..self.packages {
             let verdict = dispatcher.report(&number.to_string())?.verdict;
             confirmed += usize::from(matches!(verdict, Verdict::Confirmed { .. }));
+            pending += usize::from(matches!(verdict, Verdict::Pending { .. }));
         }
-        Ok(Run { time, assignments, confirmed })
+        Ok(Run { time, assignments, confirmed, pending })
     }
 }
 
@@ -78,6 +90,8 @@ const EVEN: Network = Network {
     packages: 60_000,
     required_owners: |_| 3,
     owner_of: |builder| builder % 100,
+    system_of: |_| "amd64",
+    target_of: |_| None,
     build: |_, _| Some("same"),
     fails_at_once: false,
 };
@@ -103,6 +117,33 @@ fn one_owner_runs_most_of_the_builders() -> Result<()> {
         ..EVEN
     })?;
     assert_eq!((run.assignments, run.confirmed), (180_000, 60_000));
+    Ok(())
+}
+
+#[test]
+fn the_systems_are_mixed() -> Result<()> {
+    let unlisted =
+        Network { system_of: |builder| if builder < 200 { "arm64" } else { "amd64" }, ..EVEN };
+    let mixed = Network {
+        target_of: |package| match package % 1000 {
+            999 => Some("riscv"),
+            _ => Some(["amd64", "arm64"][package % 2]),
+        },
+        ..unlisted
+    };
+
+    let run = mixed.run(10 * unlisted.run(Duration::MAX)?.time)?;
+    assert_eq!((run.assignments, run.confirmed, run.pending), (179_820, 59_940, 60));
+    Ok(())
+}
+
+#[test]
+fn half_the_packages_wait_for_a_system_that_nobody_has() -> Result<()> {
+    let run = run_within_ten_even_runs(Network {
+        target_of: |package| Some(["riscv", "amd64"][package % 2]),
+        ..EVEN
+    })?;
+    assert_eq!((run.assignments, run.confirmed, run.pending), (90_000, 30_000, 30_000));
     Ok(())
 }
 
