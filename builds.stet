@@ -30,9 +30,54 @@ pub fn Builder.is_same_machine(self, other: Builder) -> Bool {
   @id == other.id and @environment.system == other.environment.system
 }
 
-pub spec fn are_distinct(builders: [Builder]) -> Bool {
-  every i in 0..builders.size {
-    every j in 0..i { builders[i].id != builders[j].id }
+// Which of a builder's path, locale and date it can't set on request.
+pub data Fixed { path: Bool = false, locale: Bool = false, date: Bool = false }
+
+pub fn Fixed.count(self) -> Int { [@path, @locale, @date].count(is_fixed => is_fixed) }
+
+// The builder with these values for its path, locale and date, wherever it can set them.
+pub fn Builder.nearest(self, wanted: Environment, fixed: Fixed) -> Builder {
+  environment = Environment {
+    system: @environment.system,
+    path: if fixed.path { @environment.path } else { wanted.path },
+    locale: if fixed.locale { @environment.locale } else { wanted.locale },
+    date: if fixed.date { @environment.date } else { wanted.date },
+  }
+
+  Builder { id: @id, owner: @owner, environment }
+}
+
+// A builder as the coordinator offered it.
+pub data Offer { builder: Builder, fixed: Fixed }
+
+// The fixed circumstances that keep its series from reaching both builds of a mismatch.
+pub fn Offer.gaps(self, mismatch: Pair) -> Fixed {
+  own = @builder.environment
+  first = mismatch.first.builder.environment
+  second = mismatch.second.builder.environment
+  Fixed {
+    path: @fixed.path and not (own.path == first.path and own.path == second.path),
+    locale: @fixed.locale and not (own.locale == first.locale and own.locale == second.locale),
+    date: @fixed.date and not (own.date == first.date and own.date == second.date),
+  }
+}
+
+// Whether it's for this machine, and asks for no value that the builder can't set. Only a follow-up
+// changes the path, locale or date at all.
+pub spec fn Offer.can_do(self, assignment: Assignment) -> Bool {
+  (own, asked) = (@builder.environment, assignment.builder.environment)
+  @builder.is_same_machine(assignment.builder)
+    and assignment.builder.owner == @builder.owner
+    and assignment.fixed == @fixed
+    and (not @fixed.path or asked.path == own.path)
+    and (not @fixed.locale or asked.locale == own.locale)
+    and (not @fixed.date or asked.date == own.date)
+    and (assignment.purpose != :independent or assignment.builder == @builder)
+}
+
+pub spec fn are_distinct(offers: [Offer]) -> Bool {
+  every i in 0..offers.size {
+    every j in 0..i { offers[i].builder.id != offers[j].builder.id }
   }
 }
 
@@ -40,7 +85,8 @@ pub spec fn are_distinct(builders: [Builder]) -> Bool {
 pub type Purpose =
   // It's in the builder's own environment, to see whether another owner agrees.
   | independent
-  // It has the path, locale and date of the package's first build, on another machine.
+  // It has the path, locale and date of the package's first build, wherever its builder can set
+  // them.
   | baseline
   // It has every circumstance of an earlier build, to see whether the result changes by itself.
   | repeat
@@ -53,7 +99,17 @@ pub type Purpose =
 
 // An order to build a package once. The builder has to use exactly `builder.environment`, since
 // that's what is recorded with the result.
-pub data Assignment { id: Size, package: Name, purpose: Purpose, builder: Builder }
+pub data Assignment {
+  id: Size,
+  package: Name,
+  purpose: Purpose,
+  builder: Builder,
+  // What the builder had fixed when it was given this.
+  fixed: Fixed,
+}
+
+// The offer that it was given under, but with the assignment's values for whatever isn't fixed.
+pub fn Assignment.offer(self) -> Offer { Offer { builder: @builder, fixed: @fixed } }
 
 pub spec fn have_distinct_builders(assignments: [Assignment]) -> Bool {
   every i in 0..assignments.size {

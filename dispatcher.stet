@@ -5,7 +5,7 @@
 // A panic would cost the coordinator its handle, and every result with it.
 must only panic explicitly
 
-import ./builds { Assignment, Build, Builder, Fingerprint, Name, Systems }
+import ./builds { Assignment, Build, Builder, Fingerprint, Fixed, Name, Offer, Systems }
 import ./investigation { Tally, ends_with_evidence, has_goal, open_mismatch }
 import ./packages { Package, Report }
 import ./queue { Queue, are_allowed, have_started, leave_nothing, nothing_waits, uses_builder }
@@ -62,7 +62,7 @@ pub type Dispatcher {
       if (old @roster).owner_of(id) is some(owner) { @roster.owner_of(id) == owner }
     }
   }
-  claim every method except [offer_builder] {
+  claim every method except [offer_builder, offer_fixed_builder] {
     every id: Name { @roster.owner_of(id) == (old @roster).owner_of(id) }
   }
   claim every assignment in @assignments { @roster.knows(assignment.builder) }
@@ -101,16 +101,16 @@ pub type Dispatcher {
     cancel,
     withdraw_builder,
   ] { ends_only(old @roster, @roster, none) }
-  // A builder is on offer from `offer_builder` until `withdraw_builder`.
-  claim every method except [offer_builder, withdraw_builder] {
+  // A builder is on offer from when it's offered until `withdraw_builder`.
+  claim every method except [offer_builder, offer_fixed_builder, withdraw_builder] {
     every id: Name { @roster.offered(id) == (old @roster).offered(id) }
   }
   claim @queue.is_up_to_date(@packages)
   claim @queue.exclusions.are_true(@packages)
   // A builder that the last dispatch left idle has nothing to do, but for what has changed since.
-  claim every builder: Builder {
-    if @roster.is_idle(builder) and not @roster.arrivals.has(builder.id) {
-      @queue.has_passed_over(@packages, builder)
+  claim every offer: Offer {
+    if @roster.is_idle(offer) and not @roster.arrivals.has(offer.builder.id) {
+      @queue.has_passed_over(@packages, offer)
     }
   }
   claim every assignment in @fresh_follow_ups { @packages.has(assignment.package) }
@@ -196,13 +196,23 @@ spec fn starts_only(
   }
 }
 
-// Whether each is for a machine on offer. Only a follow-up changes its path, locale or date.
+// Whether each is for a machine on offer, and asks for no value that it can't set.
 spec fn were_offered(assignments: [Assignment], roster: Roster) -> Bool {
   every assignment in assignments {
-    roster.offered(assignment.builder.id) is some(offered)
-      and offered.is_same_machine(assignment.builder)
-      and (assignment.purpose != :independent or assignment.builder == offered)
+    roster.offered(assignment.builder.id) is some(offer) and offer.can_do(assignment)
   }
+}
+
+// Whether this offer now stands if it was accepted, and all others are as they were.
+spec fn offers_only(before: Roster, after: Roster, offer: Offer, is_accepted: Bool) -> Bool {
+  (not is_accepted or after.knows(offer.builder))
+    and (every id: Name {
+      id == offer.builder.id or after.owner_of(id) == before.owner_of(id)
+    })
+    and every id: Name {
+      after.offered(id)
+        == if is_accepted and id == offer.builder.id { some(offer) } else { before.offered(id) }
+    }
 }
 
 // Whether the builder that was busy with this assignment is free, and all others are as they were.
@@ -290,26 +300,27 @@ fn Dispatcher.add(edit self, name: Name, required_owners: Quorum, systems: Syste
   @queue.update_added(@packages, name)
 }
 
-// Says that a builder is available, or that its environment has changed. It's then given one
-// assignment at a time, until it's withdrawn.
+// Says that a builder is available, or that its environment has changed, and that it can set its
+// path, locale and date. It's then given one assignment at a time, until it's withdrawn.
 export fn Dispatcher.offer_builder(edit self, builder: Builder) fails Refusal {
   claim fails == ((old @roster).owner_of(builder.id) is some(owner) and owner != builder.owner)
-  claim if succeeds { @roster.knows(builder) }
-  claim every id: Name {
-    id == builder.id or @roster.owner_of(id) == (old @roster).owner_of(id)
-  }
+  claim offers_only(old @roster, @roster, Offer { builder, fixed: Fixed {} }, succeeds)
 
-  claim every id: Name {
-    @roster.offered(id)
-      == if succeeds and id == builder.id { some(builder) } else { (old @roster).offered(id) }
-  }
+  @offer_fixed_builder(builder, Fixed {})
+}
+
+// The same, for a builder that can't set some of those. Its later assignments keep the values that
+// it has here for them.
+export fn Dispatcher.offer_fixed_builder(edit self, builder: Builder, fixed: Fixed) fails Refusal {
+  claim fails == ((old @roster).owner_of(builder.id) is some(owner) and owner != builder.owner)
+  claim offers_only(old @roster, @roster, Offer { builder, fixed }, succeeds)
 
   // Otherwise one machine could confirm a package by itself.
   if @roster.owner_of(builder.id) is some(owner) and owner != builder.owner {
     fail :owner_changed(builder.id, owner)
   }
 
-  @roster.offer(builder)
+  @roster.offer(Offer { builder, fixed })
 }
 
 // Says that a builder has gone, and cancels its assignment. Its finished builds still count.
@@ -332,7 +343,7 @@ export fn Dispatcher.withdraw_builder(edit self, builder: Str) fails Refusal {
 export fn Dispatcher.dispatch(edit self) -> List<Assignment> {
   claim @assignments == old @assignments + result
 
-  // After a mismatch, each is a follow-up that varies one circumstance of a finished build.
+  // After a mismatch, each is a baseline, or varies one circumstance of a finished build.
   claim are_allowed(result, old @packages)
   claim were_offered(result, old @roster)
 
@@ -346,9 +357,9 @@ export fn Dispatcher.dispatch(edit self) -> List<Assignment> {
   claim starts_only(old @packages, @packages, result)
 
   // No work waits while a builder that could do it is idle.
-  claim every builder: Builder {
-    if @roster.is_idle(builder) {
-      every _, package in @packages { not package.wants(builder) }
+  claim every offer: Offer {
+    if @roster.is_idle(offer) {
+      every _, package in @packages { not package.wants(offer) }
     }
   }
 
@@ -380,15 +391,16 @@ fn Dispatcher.follow_up_after(self, finished: Assignment) -> Assignment? {
 
   package = @packages[finished.package]
   :follow_up(mismatch) = package.need() else return none
-  builder = try @roster.get_idle(finished.builder.id)
+  Offer { builder, fixed } = try @roster.get_idle(finished.builder.id)
   if not builder.is_same_machine(finished.builder) or not package.suits(builder) { return none }
 
-  step = try Tally(package.builds).next_step(mismatch, builder)
+  step = try Tally(package.builds).next_step(mismatch, builder, fixed)
   Assignment {
     id: @assignments.size,
     package: finished.package,
     purpose: step.purpose,
     builder: step.builder,
+    fixed,
   }
 }
 
@@ -397,9 +409,9 @@ fn Dispatcher.assign_idle_builders(edit self) -> List<Assignment> {
   claim are_allowed(result, old @packages) and were_offered(result, old @roster)
   claim have_started(old @packages, @packages, result)
   claim starts_only(old @packages, @packages, result)
-  claim every builder: Builder {
-    if @roster.is_idle(builder) {
-      every _, package in @packages { not package.wants(builder) }
+  claim every offer: Offer {
+    if @roster.is_idle(offer) {
+      every _, package in @packages { not package.wants(offer) }
     }
   }
 
@@ -414,21 +426,21 @@ fn Dispatcher.assign_idle_builders(edit self) -> List<Assignment> {
     }
 
     invariant have_started(old @packages, @packages, planned[..at])
-    invariant every builder: Builder {
-      if @roster.is_idle(builder) {
-        (old @roster).is_idle(builder) and not uses_builder(planned[..at], builder.id)
+    invariant every offer: Offer {
+      if @roster.is_idle(offer) {
+        (old @roster).is_idle(offer) and not uses_builder(planned[..at], offer.builder.id)
       }
     }
 
     @start(assignment)
   }
 
-  prove every builder: Builder {
-    if @roster.is_idle(builder) {
-      every _, package in @packages { not package.wants(builder) }
+  prove every offer: Offer {
+    if @roster.is_idle(offer) {
+      every _, package in @packages { not package.wants(offer) }
     }
   } by {
-    nothing_waits(old @packages, @packages, planned, builder)
+    nothing_waits(old @packages, @packages, planned, offer)
   }
 
   @queue.forget_changes()
@@ -665,15 +677,15 @@ fn end(
     if is_running(old packages, other) and other.id != assignment.id { is_running(packages, other) }
   }
 
-  claim every builder: Builder {
-    if roster.is_idle(builder) and not roster.arrivals.has(builder.id) {
-      (old roster).is_idle(builder) and not (old roster).arrivals.has(builder.id)
+  claim every offer: Offer {
+    if roster.is_idle(offer) and not roster.arrivals.has(offer.builder.id) {
+      (old roster).is_idle(offer) and not (old roster).arrivals.has(offer.builder.id)
     }
   }
 
-  claim every builder: Builder {
-    if (old queue).has_passed_over_except(old packages, builder, assignment.package) {
-      queue.has_passed_over(packages, builder)
+  claim every offer: Offer {
+    if (old queue).has_passed_over_except(old packages, offer, assignment.package) {
+      queue.has_passed_over(packages, offer)
     }
   }
 

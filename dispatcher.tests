@@ -418,6 +418,85 @@ test "follow-ups go only to a package's systems, which are compared exactly" {
   expect dispatcher.purposes() == ["3 desk baseline"]
 }
 
+const fixed_date = Fixed { date: true }
+
+fn Builder.at(self, date: Text) -> Builder {
+  Builder { ..self, environment: Environment { ..@environment, date } }
+}
+
+// Returns a dispatcher in which attic has built zlib as A, and laptop as B. attic's date is fixed.
+fn with_fixed_mismatch(on_laptop: Fixed = fixed_date) -> Dispatcher {
+  var dispatcher = with_zlib(2, [])
+  dispatcher.offer_fixed_builder(attic, fixed_date)
+  dispatcher.offer_fixed_builder(laptop, on_laptop)
+  expect dispatcher.orders() == ["0 zlib attic", "1 zlib laptop"]
+  dispatcher.finish("attic", 0, ['A'])
+  dispatcher.finish("laptop", 1, ['B'])
+  dispatcher
+}
+
+// Dispatches, and says who got what kind of build, with which path and date.
+fn Dispatcher.steps(edit self) -> List<Text> {
+  @dispatch().map(given => {
+    Environment { path, date, .. } = given.builder.environment
+    "{given.builder.id} {given.purpose.name} {path} {date}"
+  })
+}
+
+// Finishes the one assignment that zlib has running.
+fn Dispatcher.answer(edit self, fingerprint: u8) {
+  [given] = @report("zlib").running else panic("one assignment should be running")
+  @finish(given.builder.id, given.id, [fingerprint])
+}
+
+// Expects each of these steps from a dispatch of its own, and answers it.
+fn Dispatcher.play(edit self, steps: [(Str, u8)]) {
+  for (step, fingerprint) in steps {
+    expect @steps() == ["{step}"]
+    @answer(fingerprint)
+  }
+}
+
+test "the builder with the fewest gaps goes first, and a fixed date stays through a series" {
+  var dispatcher = with_fixed_mismatch()
+  dispatcher.offer_builder(desk)
+  expect dispatcher.steps() == ["desk baseline /a mon"]
+  for id in ["desk", "attic"] { dispatcher.withdraw_builder(id) }
+  dispatcher.play([("laptop baseline /a tue", 'A'), ("laptop repeat /a tue", 'A')])
+  expect dispatcher.steps() == [] and dispatcher.suspects() == ["path"]
+}
+
+test "a series starts again when a fixed value changes, but what's running keeps the old one" {
+  var dispatcher = with_fixed_mismatch()
+  expect dispatcher.steps() == ["attic repeat /a mon"]
+  dispatcher.offer_fixed_builder(attic.at("wed"), fixed_date)
+  dispatcher.answer('A')
+  expect dispatcher.report("zlib").builds[2].builder == attic
+  dispatcher.play([
+    ("attic baseline /a wed", 'C'),
+    ("attic repeat /a wed", 'C'),
+    ("attic vary_path /b wed", 'C'),
+  ])
+  expect dispatcher.suspects() == ["date"] and not dispatcher.report("zlib").is_settled
+}
+
+test "a fixed value that both builds had is no gap" {
+  var dispatcher = with_fixed_mismatch()
+  dispatcher.offer_fixed_builder(attic, Fixed { locale: true })
+  dispatcher.offer_builder(desk)
+  expect dispatcher.run(_ => "A") == ["attic repeat", "attic vary_path", "attic vary_date"]
+  expect dispatcher.suspects() == ["machine"] and dispatcher.report("zlib").is_settled
+}
+
+test "changing what's fixed doesn't lift a bar" {
+  var dispatcher = with_fixed_mismatch()
+  dispatcher.withdraw_builder("laptop")
+  expect dispatcher.orders() == ["2 zlib attic"]
+  dispatcher.fail_build("attic", 2)
+  dispatcher.offer_fixed_builder(attic, each(Fixed {}, Fixed { path: true }))
+  expect dispatcher.orders() == [] and dispatcher.failures() == [2]
+}
+
 test "refused calls change nothing" {
   var dispatcher = with_zlib(2, ["ann", "bo"])
   _ = dispatcher.dispatch()

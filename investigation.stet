@@ -5,14 +5,23 @@
 // That leaves a chain of builds between the two, in which neighbors differ in at most one
 // circumstance. The ends of the chain differ, so some neighbors have to, even if the cause takes
 // two changes together. Changing each value from the baseline alone would miss such a cause.
+//
+// Those builds are the machine's series. It keeps its own value for a circumstance that it has
+// fixed, which can leave a gap between its chain and the two builds.
 
-import ./builds { Build, Builder, Environment, Fingerprint, Pair, Purpose }
+import ./builds { Build, Builder, Environment, Fingerprint, Fixed, Offer, Pair, Purpose }
 import ./findings { Circumstance, find_evidence, is_isolated, isolates }
 
 part proofs/investigation
 
 // A follow-up build. `builder` has the environment to use.
-pub data Step { purpose: Purpose, builder: Builder }
+pub data Step { purpose: Purpose, builder: Builder, fixed: Fixed }
+
+// The step with the fewest gaps ranks highest, and among those the one that's furthest along.
+pub fn Step.rank(self, mismatch: Pair) -> (Int, Int) {
+  gaps = Offer { builder: @builder, fixed: @fixed }.gaps(mismatch)
+  (-gaps.count(), Int(@purpose))
+}
 
 // Returns the earliest mismatch that no machine has finished investigating. Each fingerprint that
 // an independent build reported is set against the package's first.
@@ -22,9 +31,9 @@ pub fn open_mismatch(builds: [Build]) -> Pair? {
   claim (result is none)
     == (is_isolated(builds, none) or every at in 0..builds.size { not is_open(builds, at) })
 
-  // Any builder can take it on.
+  // Any builder with nothing fixed can take it on.
   claim if result is some(pair) {
-    every builder: Builder { not has_walked(builds, pair, builder) }
+    every builder: Builder { not has_walked(builds, pair, builder, Fixed {}) }
   }
 
   // Varying a circumstance shows nothing if the result changes by itself.
@@ -46,8 +55,8 @@ pub fn open_mismatch(builds: [Build]) -> Pair? {
     if second.purpose != :independent or seen.has(second.fingerprint) { continue }
     seen.add(second.fingerprint)
     mismatch = Pair { first, second }
-    if repeats.all(build => tally.next_step(mismatch, build.builder) is not none) {
-      prove every builder: Builder { not has_walked(builds, mismatch, builder) } by {
+    if repeats.all(build => tally.next_step(mismatch, build.builder, Fixed {}) is not none) {
+      prove every builder: Builder { not has_walked(builds, mismatch, builder, Fixed {}) } by {
         walker_has_repeated(builds, mismatch, builder)
       }
 
@@ -66,7 +75,7 @@ pub spec fn is_open(builds: [Build], at: Int) -> Bool {
     and builds[at].fingerprint != builds[0].fingerprint
     and not is_reported(builds[..at], builds[at].fingerprint)
     and every build in builds {
-      not has_walked(builds, Pair { first: builds[0], second: builds[at] }, build.builder)
+      not has_walked(builds, Pair { first: builds[0], second: builds[at] }, build.builder, Fixed {})
     }
 }
 
@@ -85,19 +94,31 @@ spec fn is_goal(build: Build, first: Build) -> Bool {
   build.purpose == :independent and build.fingerprint != first.fingerprint
 }
 
-// Whether a follow-up differs from an earlier build in just what its purpose says.
+// Whether it has the first build's path, locale and date, wherever they aren't fixed.
+pub spec fn is_baseline(purpose: Purpose, builder: Builder, fixed: Fixed, first: Build) -> Bool {
+  (x, y) = (builder.environment, first.builder.environment)
+  purpose == :baseline
+    and (fixed.path or x.path == y.path)
+    and (fixed.locale or x.locale == y.locale)
+    and (fixed.date or x.date == y.date)
+}
+
+// Whether a follow-up differs from an earlier build on that machine in just what its purpose says.
 pub spec fn follows(purpose: Purpose, builder: Builder, earlier: Build) -> Bool {
   (x, y) = (builder.environment, earlier.builder.environment)
   purpose != :independent
-    and (purpose == :baseline or builder.id == earlier.builder.id and x.system == y.system)
+    and purpose != :baseline
+    and builder.id == earlier.builder.id
+    and x.system == y.system
     and (x.path != y.path) == (purpose == :vary_path)
     and (x.locale != y.locale) == (purpose == :vary_locale)
     and (x.date != y.date) == (purpose == :vary_date)
 }
 
 // Whether the builder has built at the start of the chain twice, and at each later point once.
-pub spec fn has_walked(builds: [Build], mismatch: Pair, builder: Builder) -> Bool {
-  (from, to) = (mismatch.first.builder.environment, mismatch.second.builder.environment)
+pub spec fn has_walked(builds: [Build], mismatch: Pair, builder: Builder, fixed: Fixed) -> Bool {
+  from = builder.nearest(mismatch.first.builder.environment, fixed).environment
+  to = builder.nearest(mismatch.second.builder.environment, fixed).environment
   times_built(builds, builder, from.path, from.locale, from.date) >= 2
     and times_built(builds, builder, to.path, from.locale, from.date) >= 1
     and times_built(builds, builder, to.path, to.locale, from.date) >= 1
@@ -139,36 +160,33 @@ fn Tally.times(self, builder: Builder) -> Size { @counts.get(builder) else 0 }
 
 // Returns what this builder would build next, or none if it has finished the chain. Builds that
 // it has already made count, whatever they were for.
-pub fn Tally.next_step(self, mismatch: Pair, builder: Builder) -> Step? {
-  claim (result is none) == has_walked(@builds, mismatch, builder)
-  claim if result is some(step) and @builds.has(mismatch.first) {
-    any earlier in @builds { follows(step.purpose, step.builder, earlier) }
+pub fn Tally.next_step(self, mismatch: Pair, builder: Builder, fixed: Fixed) -> Step? {
+  claim (result is none) == has_walked(@builds, mismatch, builder, fixed)
+  claim if result is some(step) {
+    is_baseline(step.purpose, step.builder, fixed, mismatch.first)
+      or any earlier in @builds { follows(step.purpose, step.builder, earlier) }
   }
 
   claim if result is some(step) {
-    step.builder.id == builder.id
-      and step.builder.owner == builder.owner
-      and step.builder.environment.system == builder.environment.system
+    step.fixed == fixed and step.builder == builder.nearest(step.builder.environment, fixed)
   }
 
-  start = mismatch.first.builder.environment
-  var reached = Builder {
-    ..builder,
-    environment: Environment { ..start, system: builder.environment.system },
-  }
-
+  var reached = builder.nearest(mismatch.first.builder.environment, fixed)
   match @times(reached) {
-    0 => return Step { purpose: :baseline, builder: reached }
-    1 => return Step { purpose: :repeat, builder: reached }
+    0 => return Step { purpose: :baseline, builder: reached, fixed }
+    1 => return Step { purpose: :repeat, builder: reached, fixed }
     else => {}
   }
 
   goal = mismatch.second.builder.environment
-  reached.environment.path = goal.path
-  if @times(reached) == 0 { return Step { purpose: :vary_path, builder: reached } }
-  reached.environment.locale = goal.locale
-  if @times(reached) == 0 { return Step { purpose: :vary_locale, builder: reached } }
-  reached.environment.date = goal.date
-  if @times(reached) == 0 { return Step { purpose: :vary_date, builder: reached } }
+  if not fixed.path { reached.environment.path = goal.path }
+  if @times(reached) == 0 { return Step { purpose: :vary_path, builder: reached, fixed } }
+  if not fixed.locale { reached.environment.locale = goal.locale }
+  if @times(reached) == 0 {
+    return Step { purpose: :vary_locale, builder: reached, fixed }
+  }
+
+  if not fixed.date { reached.environment.date = goal.date }
+  if @times(reached) == 0 { return Step { purpose: :vary_date, builder: reached, fixed } }
   none
 }

@@ -6,7 +6,7 @@ const elsewhere = Environment { ..usual, path: "/srv", locale: "sv_SE", date: "2
 fn walk(edit builds: List<Build>, walker: Builder) -> List<Step> {
   mismatch = open_mismatch(builds) else panic("there's a mismatch")
   var steps = List<Step>()
-  while Tally(builds).next_step(mismatch, walker) is some(step) {
+  while Tally(builds).next_step(mismatch, walker, Fixed {}) is some(step) {
     builds.push(Build {
       assignment: builds.size,
       purpose: step.purpose,

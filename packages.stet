@@ -1,7 +1,7 @@
 // One package's builds, and the work that it still needs.
 
-import ./builds { Assignment, Build, Builder, Name, Pair, Systems, have_distinct_builders }
-import ./investigation { follows, open_mismatch }
+import ./builds { Assignment, Build, Builder, Name, Offer, Pair, Systems, have_distinct_builders }
+import ./investigation { follows, has_walked, is_baseline, open_mismatch }
 import ./verdicts { Quorum, Verdict, disagree, first_mismatch, judge, owners_of }
 
 // A package's verdict, and the evidence for it.
@@ -73,15 +73,16 @@ pub spec fn Package.missing_owners(self) -> Int {
 }
 
 // Whether it has work that this builder could do.
-pub spec fn Package.wants(self, builder: Builder) -> Bool {
+pub spec fn Package.wants(self, offer: Offer) -> Bool {
   opaque
   not @is_shelved
-    and @suits(builder)
+    and @suits(offer.builder)
     and if disagree(@builds) {
-      open_mismatch(@builds) is not none
+      open_mismatch(@builds) is some(mismatch)
+        and not has_walked(@builds, mismatch, offer.builder, offer.fixed)
         and every assignment in @running { assignment.purpose == :independent }
     } else {
-      @missing_owners() > 0 and not @involves(builder.owner)
+      @missing_owners() > 0 and not @involves(offer.builder.owner)
     }
 }
 
@@ -112,13 +113,14 @@ pub fn Package.need(self) -> Need {
 }
 
 // Whether it's the right kind of build: an independent one by a new owner until two differ, and
-// after that a follow-up that varies one circumstance of a finished build.
+// after that a baseline, or a follow-up that varies one circumstance of a finished build.
 pub spec fn Package.allows(self, assignment: Assignment) -> Bool {
-  Assignment { purpose, builder, .. } = assignment
+  Assignment { purpose, builder, fixed, .. } = assignment
   not @is_shelved
     and @suits(builder)
     and if disagree(@builds) {
-      any earlier in @builds { follows(purpose, builder, earlier) }
+      is_baseline(purpose, builder, fixed, @builds[0])
+        or any earlier in @builds { follows(purpose, builder, earlier) }
     } else {
       purpose == :independent and not @involves(builder.owner)
     }

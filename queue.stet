@@ -1,7 +1,9 @@
 // Matches idle builders with the packages that need them.
 
 import bitset { BitSet }
-import ./builds { Assignment, Builder, Name, Pair, Purpose, are_distinct, have_distinct_builders }
+import ./builds {
+  Assignment, Builder, Fixed, Name, Offer, Pair, Purpose, are_distinct, have_distinct_builders,
+}
 import ./exclusions { Exclusions }
 import ./investigation { Tally, has_walked }
 import ./line { Line, Walk }
@@ -38,22 +40,22 @@ pub spec fn Queue.is_up_to_date_except(self, packages: Map<Name, Package>, name:
 }
 
 // Whether only a package that has changed since the last dispatch could want this builder.
-pub spec fn Queue.has_passed_over(self, packages: Map<Name, Package>, builder: Builder) -> Bool {
+pub spec fn Queue.has_passed_over(self, packages: Map<Name, Package>, offer: Offer) -> Bool {
   every position in 0..packages.size {
-    @changed.has(position) or not packages.value_at(position).wants(builder)
+    @changed.has(position) or not packages.value_at(position).wants(offer)
   }
 }
 
 pub spec fn Queue.has_passed_over_except(
   self,
   packages: Map<Name, Package>,
-  builder: Builder,
+  offer: Offer,
   name: Str,
 ) -> Bool {
   every position in 0..packages.size {
     packages.key_at(position) == name
       or @changed.has(position)
-      or not packages.value_at(position).wants(builder)
+      or not packages.value_at(position).wants(offer)
   }
 }
 
@@ -113,13 +115,8 @@ fn position_of(packages: Map<Name, Package>, name: Str) -> Size {
   packages.position(name) else panic("no package is ever removed")
 }
 
-// Whether it's for one of these builders. Only a follow-up changes the path, locale or date.
-pub spec fn is_for_one_of(assignment: Assignment, builders: [Builder]) -> Bool {
-  any builder in builders {
-    builder.is_same_machine(assignment.builder)
-      and builder.owner == assignment.builder.owner
-      and (assignment.purpose != :independent or assignment.builder == builder)
-  }
+pub spec fn is_for_one_of(assignment: Assignment, offers: [Offer]) -> Bool {
+  any offer in offers { offer.can_do(assignment) }
 }
 
 pub spec fn are_allowed(assignments: [Assignment], packages: Map<Name, Package>) -> Bool {
@@ -137,14 +134,15 @@ pub spec fn leave_nothing(
   assignments: [Assignment],
   name: Str,
   package: Package,
-  builder: Builder,
+  offer: Offer,
 ) -> Bool {
-  not package.suits(builder) or match package.need() {
+  not package.suits(offer.builder) or match package.need() {
     :nothing => true
-    :follow_up(_) => any assignment in assignments { assignment.package == name }
+    :follow_up(mismatch) => has_walked(package.builds, mismatch, offer.builder, offer.fixed)
+      or any assignment in assignments { assignment.package == name }
     :owners(count) => assignments.count(assignment => assignment.package == name) >= count
-      or package.involves(builder.owner)
-      or has_owner(assignments, name, builder.owner)
+      or package.involves(offer.builder.owner)
+      or has_owner(assignments, name, offer.builder.owner)
   }
 }
 
@@ -159,22 +157,22 @@ spec fn has_owner(assignments: [Assignment], name: Str, owner: Str) -> Bool {
 pub fn Queue.plan(
   self,
   packages: Map<Name, Package>,
-  take idle: List<read Builder>,
-  take arrivals: Map<Str, read Builder>,
+  take idle: List<read Offer>,
+  take arrivals: Map<Str, read Offer>,
   first_id: Size,
 ) -> List<Assignment> {
   proved require @is_up_to_date(packages) and @exclusions.are_true(packages) and are_distinct(idle)
-  proved require every builder in idle {
-    arrivals.get(builder.id) == builder or @has_passed_over(packages, builder)
+  proved require every offer in idle {
+    arrivals.get(offer.builder.id) == offer or @has_passed_over(packages, offer)
   }
 
   claim every at, assignment in result { assignment.id == first_id + at }
   claim are_allowed(result, packages)
   claim every assignment in result { is_for_one_of(assignment, old idle) }
   claim have_distinct_builders(result)
-  claim every builder in old idle {
-    uses_builder(result, builder.id)
-      or every name, package in packages { leave_nothing(result, name, package, builder) }
+  claim every offer in old idle {
+    uses_builder(result, offer.builder.id)
+      or every name, package in packages { leave_nothing(result, name, package, offer) }
   }
 
   spec offered = idle
@@ -185,9 +183,7 @@ pub fn Queue.plan(
   var follow_ups = @follow_ups.walk()
   while not idle.is_empty() and @next_turn(edit follow_ups, plan.arrivals) is some(position) {
     invariant is_sound(plan.assignments, packages, offered) and are_distinct(idle)
-    invariant every builder: Builder {
-      idle.has(builder) == is_left(builder, offered, plan.assignments)
-    }
+    invariant every offer: Offer { idle.has(offer) == is_left(offer, offered, plan.assignments) }
 
     invariant knows_arrivals(self, packages, plan, offered)
     invariant is_safe_to_skip(self, packages, plan, offered)
@@ -211,13 +207,11 @@ pub fn Queue.plan(
     proof stays_served(before.assignments, plan.assignments, packages, offered)
     proof still_knows_arrivals(self, packages, before, plan, offered)
     proof skipping_is_safe(self, packages, plan, offered)
-    prove every builder in idle {
-      leave_nothing(plan.assignments, packages.key_at(position), package, builder)
+    prove every offer in idle {
+      leave_nothing(plan.assignments, packages.key_at(position), package, offer)
     }
 
-    prove every builder: Builder {
-      idle.has(builder) == is_left(builder, offered, plan.assignments)
-    }
+    prove every offer: Offer { idle.has(offer) == is_left(offer, offered, plan.assignments) }
 
     prove is_served(plan.assignments, packages, position, offered)
   }
@@ -230,8 +224,8 @@ pub fn Queue.plan(
   var missing_owners = @missing_owners.walk()
   while not owners.is_empty() and @next_turn(edit missing_owners, plan.arrivals) is some(position) {
     invariant is_sound(plan.assignments, packages, offered) and is_by_owner(owners)
-    invariant every builder: Builder {
-      holds(owners, builder) == is_left(builder, offered, plan.assignments)
+    invariant every offer: Offer {
+      holds(owners, offer) == is_left(offer, offered, plan.assignments)
     }
 
     invariant knows_arrivals(self, packages, plan, offered)
@@ -253,14 +247,14 @@ pub fn Queue.plan(
     proof stays_served(before.assignments, plan.assignments, packages, offered)
     proof still_knows_arrivals(self, packages, before, plan, offered)
     proof skipping_is_safe(self, packages, plan, offered)
-    prove every builder: Builder {
-      if holds(owners, builder) {
-        leave_nothing(plan.assignments, packages.key_at(position), package, builder)
+    prove every offer: Offer {
+      if holds(owners, offer) {
+        leave_nothing(plan.assignments, packages.key_at(position), package, offer)
       }
     }
 
-    prove every builder: Builder {
-      holds(owners, builder) == is_left(builder, offered, plan.assignments)
+    prove every offer: Offer {
+      holds(owners, offer) == is_left(offer, offered, plan.assignments)
     }
 
     prove is_served(plan.assignments, packages, position, offered)
@@ -274,17 +268,17 @@ pub fn Queue.plan(
 }
 
 // Grouping the builders lets a package pass over all of an owner's at once.
-fn by_owner(idle: [read Builder]) -> Map<Str, List<read Builder>> {
+fn by_owner(idle: [read Offer]) -> Map<Str, List<read Offer>> {
   proved require are_distinct(idle)
   claim is_by_owner(result)
-  claim every builder: Builder { holds(result, builder) == idle.has(builder) }
+  claim every offer: Offer { holds(result, offer) == idle.has(offer) }
 
-  idle.group_by(builder => builder.owner[..])
+  idle.group_by(offer => offer.builder.owner[..])
 }
 
 // Returns the next package that may have work for an idle builder. The last dispatch left none, so
 // either the package has changed since then, or it's open to a builder that has arrived.
-fn Queue.next_turn(self, edit walk: Walk, arrivals: Map<Str, read Builder>) -> Size? {
+fn Queue.next_turn(self, edit walk: Walk, arrivals: Map<Str, read Offer>) -> Size? {
   claim if result is some(position) { (old walk).has(position) }
   claim every position: Size {
     if walk.has(position) { (old walk).has(position) and result is not none }
@@ -298,7 +292,7 @@ fn Queue.next_turn(self, edit walk: Walk, arrivals: Map<Str, read Builder>) -> S
 
   // Narrowing takes time for each arrival, and isn't needed while they're all finding work.
   position = try walk.peek()
-  if not @changed.has(position) and not arrivals.any((_, builder) => @is_open(position, builder)) {
+  if not @changed.has(position) and not arrivals.any((_, offer) => @is_open(position, offer)) {
     walk.narrow(@shortlist(arrivals))
   }
 
@@ -306,24 +300,25 @@ fn Queue.next_turn(self, edit walk: Walk, arrivals: Map<Str, read Builder>) -> S
 }
 
 // Whether a waiting package is one that this builder could take.
-fn Queue.is_open(self, position: Size, builder: Builder) -> Bool {
-  not @exclusions.is_unlisted(builder.environment.system, position)
-    and not @exclusions.is_barred(builder, position)
+fn Queue.is_open(self, position: Size, offer: Offer) -> Bool {
+  not @exclusions.is_unlisted(offer.builder.environment.system, position)
+    and not @exclusions.is_barred(offer.builder, position)
     and (@follow_ups.has(position)
-      or @missing_owners.has(position) and not @exclusions.is_involved(builder.owner, position))
+      or @missing_owners.has(position)
+        and not @exclusions.is_involved(offer.builder.owner, position))
 }
 
 // The packages that have changed, or are open to one of these builders.
-fn Queue.shortlist(self, arrivals: Map<Str, read Builder>) -> BitSet {
+fn Queue.shortlist(self, arrivals: Map<Str, read Offer>) -> BitSet {
   claim every position: Size { result.has(position) or @may_skip(position, arrivals) }
 
   var shortlist = BitSet.of(@changed.keys())
-  for _, builder in arrivals {
+  for _, offer in arrivals {
     var open = copy @missing_owners.positions
-    @exclusions.remove_involved(builder.owner, edit open)
+    @exclusions.remove_involved(offer.builder.owner, edit open)
     open.add_all(@follow_ups.positions)
-    @exclusions.remove_unlisted(builder.environment.system, edit open)
-    @exclusions.remove_barred(builder, edit open)
+    @exclusions.remove_unlisted(offer.builder.environment.system, edit open)
+    @exclusions.remove_barred(offer.builder, edit open)
     shortlist.add_all(open)
   }
 
@@ -333,26 +328,26 @@ fn Queue.shortlist(self, arrivals: Map<Str, read Builder>) -> BitSet {
 type Plan {
   first_id: Size,
   // The arrivals that haven't been given anything yet.
-  arrivals: Map<Str, read Builder>,
+  arrivals: Map<Str, read Offer>,
   assignments: List<Assignment> = [],
 }
   claim every at, assignment in @assignments { assignment.id == @first_id + at }
   claim every method { @first_id == old @first_id }
   claim every method { keeps_arrivals(old self, self) }
 
-fn Plan.add(edit self, package: Name, purpose: Purpose, take builder: Builder) {
+fn Plan.add(edit self, package: Name, purpose: Purpose, take builder: Builder, fixed: Fixed) {
   id = Size.of(@first_id + @assignments.size) else panic("memory runs out long before the ids do")
   _ = @arrivals.swap_remove(builder.id)
-  @assignments.push(Assignment { id, package, purpose, builder })
+  @assignments.push(Assignment { id, package, purpose, builder, fixed })
 }
 
-// Gives the next follow-up to the idle builder that's furthest along the chain.
+// Gives the next follow-up to the idle builder with the fewest gaps, and then the furthest along.
 fn Plan.add_follow_up(
   edit self,
   name: Name,
   package: Package,
   mismatch: Pair,
-  edit idle: List<read Builder>,
+  edit idle: List<read Offer>,
 ) {
   proved require package.need() == :follow_up(mismatch)
   claim (old @assignments).is_prefix_of(@assignments)
@@ -366,21 +361,23 @@ fn Plan.add_follow_up(
   claim identical(
     idle,
     (old idle).filter(
-      builder => not uses_builder(@assignments[old @assignments.size..], builder.id)
+      offer => not uses_builder(@assignments[old @assignments.size..], offer.builder.id)
     ),
   )
-  claim every builder in idle { leave_nothing(@assignments, name, package, builder) }
+  claim every offer in idle { leave_nothing(@assignments, name, package, offer) }
 
-  // So every builder that it suits has a next step.
-  prove every builder in idle { not has_walked(package.builds, mismatch, builder) }
   tally = Tally(package.builds)
-  steps = idle.filter_map(builder => {
-    if package.suits(builder) { tally.next_step(mismatch, builder) } else { none }
+  steps = idle.filter_map(offer => {
+    if package.suits(offer.builder) {
+      tally.next_step(mismatch, offer.builder, offer.fixed)
+    } else {
+      none
+    }
   })
 
-  step = steps.max_by(each_step => Int(each_step.purpose)) else return
-  idle.retain(builder => builder.id != step.builder.id)
-  @add(name, step.purpose, step.builder)
+  step = steps.max_by(each_step => each_step.rank(mismatch)) else return
+  idle.retain(offer => offer.builder.id != step.builder.id)
+  @add(name, step.purpose, step.builder, step.fixed)
 }
 
 // Gives a package to at most `count` owners who have had nothing to do with it.
@@ -389,57 +386,59 @@ fn Plan.add_independent(
   name: Name,
   package: Package,
   count: Int,
-  edit idle: Map<Str, List<read Builder>>,
+  edit idle: Map<Str, List<read Offer>>,
 ) {
   proved require package.need() == :owners(count) and is_by_owner(idle)
   claim (old @assignments).is_prefix_of(@assignments)
   claim every assignment in @assignments[old @assignments.size..] {
     assignment.package == name
       and package.allows(assignment)
-      and holds(old idle, assignment.builder)
+      and assignment.purpose == :independent
+      and holds(old idle, assignment.offer())
   }
 
   claim is_by_owner(idle)
-  claim every builder: Builder {
-    holds(idle, builder)
-      == (holds(old idle, builder) and every assignment in @assignments[old @assignments.size..] {
-        assignment.builder != builder
+  claim every offer: Offer {
+    holds(idle, offer)
+      == (holds(old idle, offer) and every assignment in @assignments[old @assignments.size..] {
+        assignment.offer() != offer
       })
   }
 
   claim have_distinct_owners(@assignments[old @assignments.size..])
-  claim every builder: Builder {
-    if holds(idle, builder) { leave_nothing(@assignments, name, package, builder) }
+  claim every offer: Offer {
+    if holds(idle, offer) { leave_nothing(@assignments, name, package, offer) }
   }
 
   spec first = @assignments.size
   var added = 0
-  for owner, edit builders in idle {
+  for owner, edit offers in idle {
     invariant (old @assignments).is_prefix_of(@assignments) and is_by_owner(idle)
     invariant keeps_arrivals(old self, self)
     invariant have_distinct_owners(@assignments[first..])
     invariant every assignment in @assignments[first..] { not _rest.has(assignment.builder.owner) }
-    invariant every builder: Builder {
-      holds(idle, builder)
-        == (holds(old idle, builder)
-          and every assignment in @assignments[first..] { assignment.builder != builder })
+    invariant every offer: Offer {
+      holds(idle, offer)
+        == (holds(old idle, offer)
+          and every assignment in @assignments[first..] { assignment.offer() != offer })
     }
 
     invariant @assignments.count(assignment => assignment.package == name) >= added
-    invariant every builder: Builder {
-      if holds(idle, builder) and not _rest.has(builder.owner) {
-        not package.suits(builder)
-          or package.involves(builder.owner)
-          or has_owner(@assignments, name, builder.owner)
+    invariant every offer: Offer {
+      if holds(idle, offer) and not _rest.has(offer.builder.owner) {
+        not package.suits(offer.builder)
+          or package.involves(offer.builder.owner)
+          or has_owner(@assignments, name, offer.builder.owner)
       }
     }
 
     if added == count { break }
     if package.involves(owner) { continue }
-    chosen = builders.find_where(builder => package.suits(builder)) else continue
-    @add(name, :independent, builders.remove(chosen))
+    chosen = offers.find_where(offer => package.suits(offer.builder)) else continue
+    offer = offers.remove(chosen)
+    @add(name, :independent, offer.builder, offer.fixed)
     added += 1
   }
 
-  if added > 0 { idle.retain((_, builders) => not builders.is_empty()) }
+  if added > 0 { idle.retain((_, offers) => not offers.is_empty()) }
 }

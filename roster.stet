@@ -1,8 +1,8 @@
 // Who the builders are, and which of them are free.
 
-import ./builds { Builder, Name, are_distinct }
+import ./builds { Builder, Name, Offer, are_distinct }
 
-type Member { builder: Builder, is_available: Bool = true, assignment: Size? = none }
+type Member { offer: Offer, is_available: Bool = true, assignment: Size? = none }
 
 fn Member.is_idle(self) -> Bool { @is_available and @assignment is none }
 
@@ -12,33 +12,33 @@ pub type Roster {
   // The builders that were offered or freed since the last dispatch.
   pub readonly arrivals: Set<Name> = Set(),
 }
-  claim every id, member in @members { member.builder.id == id }
+  claim every id, member in @members { member.offer.builder.id == id }
 
 pub fn Roster.new() -> Roster { Roster { members: Map() } }
 
-pub fn Roster.owner_of(self, id: Str) -> Str? { (try @members.get(id)).builder.owner }
+pub fn Roster.owner_of(self, id: Str) -> Str? { (try @members.get(id)).offer.builder.owner }
 
 // Whether this builder is a member, and has the owner that it's registered with.
 pub spec fn Roster.knows(self, builder: Builder) -> Bool { @owner_of(builder.id) == builder.owner }
 
 // The builder as it was last offered, unless it has been withdrawn since.
-pub spec fn Roster.offered(self, id: Str) -> Builder? {
-  if @members.get(id) is some(member) and member.is_available { member.builder } else { none }
+pub spec fn Roster.offered(self, id: Str) -> Offer? {
+  if @members.get(id) is some(member) and member.is_available { member.offer } else { none }
 }
 
 // The id of the assignment that the builder is busy with.
 pub spec fn Roster.job_of(self, id: Str) -> Size? { (try @members.get(id)).assignment }
 
-pub spec fn Roster.is_idle(self, builder: Builder) -> Bool {
-  @offered(builder.id) == builder and @job_of(builder.id) is none
+pub spec fn Roster.is_idle(self, offer: Offer) -> Bool {
+  @offered(offer.builder.id) == offer and @job_of(offer.builder.id) is none
 }
 
 // Adds a builder or updates it. It keeps any assignment that it has.
-pub fn Roster.offer(edit self, builder: Builder) {
-  edit member = @members.get_or_insert(builder.id, Member { builder })
-  member.builder = builder
+pub fn Roster.offer(edit self, offer: Offer) {
+  edit member = @members.get_or_insert(offer.builder.id, Member { offer })
+  member.offer = offer
   member.is_available = true
-  @arrivals.add(builder.id)
+  @arrivals.add(offer.builder.id)
 }
 
 // Returns the assignment that the builder has, if any.
@@ -69,37 +69,37 @@ pub fn Roster.release(edit self, id: Str, assignment: Size) {
 
 pub fn Roster.forget_arrivals(edit self) { @arrivals = Set() }
 
-pub fn Roster.get_idle(self, id: Str) -> read Builder? {
+pub fn Roster.get_idle(self, id: Str) -> read Offer? {
   member = try @members.get(id)
-  if member.is_idle() { member.builder } else { none }
+  if member.is_idle() { member.offer } else { none }
 }
 
 // These are borrowed, since most of the builders may be idle at every dispatch.
-pub fn Roster.idle(self) -> List<read Builder> {
-  claim every builder in result { @knows(builder) and @is_idle(builder) }
-  claim every builder: Builder {
-    if @is_idle(builder) { result.has(builder) }
+pub fn Roster.idle(self) -> List<read Offer> {
+  claim every offer in result { @knows(offer.builder) and @is_idle(offer) }
+  claim every offer: Offer {
+    if @is_idle(offer) { result.has(offer) }
   }
 
   claim are_distinct(result)
 
-  @members.filter_map((_, member) => if member.is_idle() { member.builder } else { none })
+  @members.filter_map((_, member) => if member.is_idle() { member.offer } else { none })
 }
 
-pub fn Roster.idle_arrivals(self) -> Map<Str, read Builder> {
-  claim every builder: Builder {
-    if @is_idle(builder) and @arrivals.has(builder.id) { result.get(builder.id) == builder }
+pub fn Roster.idle_arrivals(self) -> Map<Str, read Offer> {
+  claim every offer: Offer {
+    if @is_idle(offer) and @arrivals.has(offer.builder.id) { result.get(offer.builder.id) == offer }
   }
 
-  var idle = Map<Str, read Builder>()
+  var idle = Map<Str, read Offer>()
   for id in @arrivals {
-    invariant every builder: Builder {
-      if @is_idle(builder) and @arrivals.has(builder.id) and not _rest.has(builder.id) {
-        idle.get(builder.id) == builder
+    invariant every offer: Offer {
+      if @is_idle(offer) and @arrivals.has(offer.builder.id) and not _rest.has(offer.builder.id) {
+        idle.get(offer.builder.id) == offer
       }
     }
 
-    if @get_idle(id) is some(builder) { idle[id] = builder }
+    if @get_idle(id) is some(offer) { idle[id] = offer }
   }
 
   idle

@@ -10,7 +10,8 @@ pub proof fn ends_with_evidence(builds: [Build]) {
 
   if builds.find_where(build => is_goal(build, builds[0])) is some(at) and not is_open(builds, at) {
     mismatch = Pair { first: builds[0], second: builds[at] }
-    if builds.first_where(build => has_walked(builds, mismatch, build.builder)) is some(walker) {
+    if builds.first_where(build => has_walked(builds, mismatch, build.builder, Fixed {}))
+        is some(walker) {
       chain_has_evidence(builds, mismatch, walker.builder)
     }
   }
@@ -18,10 +19,10 @@ pub proof fn ends_with_evidence(builds: [Build]) {
 
 // A machine that has walked the chain is found among the builds that were made twice.
 proof fn walker_has_repeated(builds: [Build], mismatch: Pair, builder: Builder) {
-  claim if has_walked(builds, mismatch, builder) {
+  claim if has_walked(builds, mismatch, builder, Fixed {}) {
     any start in builds {
       builds.count(build => build.builder == start.builder) >= 2
-        and has_walked(builds, mismatch, start.builder)
+        and has_walked(builds, mismatch, start.builder, Fixed {})
     }
   }
 }
@@ -30,7 +31,7 @@ proof fn walker_has_repeated(builds: [Build], mismatch: Pair, builder: Builder) 
 proof fn chain_has_evidence(builds: [Build], mismatch: Pair, builder: Builder) {
   require builds.has(mismatch.first), builds.has(mismatch.second)
   require mismatch.first.fingerprint != mismatch.second.fingerprint,
-    has_walked(builds, mismatch, builder)
+    has_walked(builds, mismatch, builder, Fixed {})
   claim any varied: Circumstance? { is_isolated(builds, varied) }
 
   (from, to) = (mismatch.first.builder.environment, mismatch.second.builder.environment)

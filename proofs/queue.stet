@@ -3,7 +3,7 @@
 part of queue
 
 // Whether each is work that its package allows, for a different one of the idle builders.
-spec fn is_sound(assignments: [Assignment], packages: Map<Name, Package>, idle: [Builder]) -> Bool {
+spec fn is_sound(assignments: [Assignment], packages: Map<Name, Package>, idle: [Offer]) -> Bool {
   are_allowed(assignments, packages)
     and have_distinct_builders(assignments)
     and every assignment in assignments { is_for_one_of(assignment, idle) }
@@ -14,7 +14,7 @@ proof fn stays_sound(
   after: [Assignment],
   packages: Map<Name, Package>,
   position: Size,
-  idle: [Builder],
+  idle: [Offer],
 ) {
   require position < packages.size, before.is_prefix_of(after), is_sound(before, packages, idle)
   require have_distinct_builders(after[before.size..])
@@ -29,8 +29,8 @@ proof fn stays_sound(
   claim is_sound(after, packages, idle)
 }
 
-spec fn is_left(builder: Builder, idle: [Builder], assignments: [Assignment]) -> Bool {
-  idle.has(builder) and not uses_builder(assignments, builder.id)
+spec fn is_left(offer: Offer, idle: [Offer], assignments: [Assignment]) -> Bool {
+  idle.has(offer) and not uses_builder(assignments, offer.builder.id)
 }
 
 // Whether the package at this position has nothing for any builder that's left idle.
@@ -38,11 +38,11 @@ spec fn is_served(
   assignments: [Assignment],
   packages: Map<Name, Package>,
   position: Int,
-  idle: [Builder],
+  idle: [Offer],
 ) -> Bool {
-  0 <= position < packages.size and every builder in idle {
-    uses_builder(assignments, builder.id)
-      or leave_nothing(assignments, packages.key_at(position), packages.value_at(position), builder)
+  0 <= position < packages.size and every offer in idle {
+    uses_builder(assignments, offer.builder.id)
+      or leave_nothing(assignments, packages.key_at(position), packages.value_at(position), offer)
   }
 }
 
@@ -51,7 +51,7 @@ proof fn stays_served(
   before: [Assignment],
   after: [Assignment],
   packages: Map<Name, Package>,
-  idle: [Builder],
+  idle: [Offer],
 ) {
   require before.is_prefix_of(after)
   claim every position in 0..packages.size {
@@ -59,9 +59,9 @@ proof fn stays_served(
   }
 }
 
-spec fn Queue.may_skip(self, position: Size, arrivals: Map<Str, read Builder>) -> Bool {
+spec fn Queue.may_skip(self, position: Size, arrivals: Map<Str, read Offer>) -> Bool {
   opaque
-  not @changed.has(position) and every _, builder in arrivals { not @is_open(position, builder) }
+  not @changed.has(position) and every _, offer in arrivals { not @is_open(position, offer) }
 }
 
 // Whether each builder that's left idle is among the plan's arrivals, or was passed over before.
@@ -69,21 +69,21 @@ spec fn knows_arrivals(
   queue: Queue,
   packages: Map<Name, Package>,
   plan: Plan,
-  idle: [Builder],
+  idle: [Offer],
 ) -> Bool {
   opaque
-  every builder in idle {
-    uses_builder(plan.assignments, builder.id)
-      or plan.arrivals.get(builder.id) == builder
-      or queue.has_passed_over(packages, builder)
+  every offer in idle {
+    uses_builder(plan.assignments, offer.builder.id)
+      or plan.arrivals.get(offer.builder.id) == offer
+      or queue.has_passed_over(packages, offer)
   }
 }
 
 // Whether a plan has lost only the arrivals that it has given work.
 spec fn keeps_arrivals(before: Plan, after: Plan) -> Bool {
   opaque
-  every id, builder in before.arrivals {
-    after.arrivals.get(id) == builder or uses_builder(after.assignments, id)
+  every id, offer in before.arrivals {
+    after.arrivals.get(id) == offer or uses_builder(after.assignments, id)
   }
 }
 
@@ -92,7 +92,7 @@ proof fn still_knows_arrivals(
   packages: Map<Name, Package>,
   before: Plan,
   after: Plan,
-  idle: [Builder],
+  idle: [Offer],
 ) {
   require before.assignments.is_prefix_of(after.assignments), keeps_arrivals(before, after)
   require knows_arrivals(queue, packages, before, idle)
@@ -103,7 +103,7 @@ spec fn is_safe_to_skip(
   queue: Queue,
   packages: Map<Name, Package>,
   plan: Plan,
-  idle: [Builder],
+  idle: [Offer],
 ) -> Bool {
   every position in 0..packages.size {
     if queue.may_skip(position, plan.arrivals) {
@@ -113,20 +113,20 @@ spec fn is_safe_to_skip(
 }
 
 // A package that hasn't changed, and isn't open to any arrival, has nothing for any idle builder.
-proof fn skipping_is_safe(queue: Queue, packages: Map<Name, Package>, plan: Plan, idle: [Builder]) {
+proof fn skipping_is_safe(queue: Queue, packages: Map<Name, Package>, plan: Plan, idle: [Offer]) {
   require queue.is_up_to_date(packages), queue.exclusions.are_true(packages)
   require knows_arrivals(queue, packages, plan, idle)
   claim is_safe_to_skip(queue, packages, plan, idle)
 }
 
-spec fn is_by_owner(idle: Map<Str, List<read Builder>>) -> Bool {
-  every owner, builders in idle {
-    are_distinct(builders) and every builder in builders { builder.owner == owner }
+spec fn is_by_owner(idle: Map<Str, List<read Offer>>) -> Bool {
+  every owner, offers in idle {
+    are_distinct(offers) and every offer in offers { offer.builder.owner == owner }
   }
 }
 
-spec fn holds(idle: Map<Str, List<read Builder>>, builder: Builder) -> Bool {
-  idle.get(builder.owner) is some(builders) and builders.has(builder)
+spec fn holds(idle: Map<Str, List<read Offer>>, offer: Offer) -> Bool {
+  idle.get(offer.builder.owner) is some(offers) and offers.has(offer)
 }
 
 spec fn have_distinct_owners(assignments: [Assignment]) -> Bool {
@@ -152,14 +152,14 @@ pub proof fn nothing_waits(
   before: Map<Name, Package>,
   after: Map<Name, Package>,
   assignments: [Assignment],
-  builder: Builder,
+  offer: Offer,
 ) {
   require have_started(before, after, assignments), are_allowed(assignments, before)
-  require every name, package in before { leave_nothing(assignments, name, package, builder) }
-  claim every _, package in after { not package.wants(builder) }
+  require every name, package in before { leave_nothing(assignments, name, package, offer) }
+  claim every _, package in after { not package.wants(offer) }
 
-  prove every name, now in after { not now.wants(builder) } by {
-    is_not_wanted(name, before[name], now, assignments, builder)
+  prove every name, now in after { not now.wants(offer) } by {
+    is_not_wanted(name, before[name], now, assignments, offer)
   }
 }
 
@@ -168,25 +168,25 @@ proof fn is_not_wanted(
   was: Package,
   now: Package,
   assignments: [Assignment],
-  builder: Builder,
+  offer: Offer,
 ) {
   require now.is_running_too(was, assignments.filter(assignment => assignment.package == name))
   require every assignment in assignments {
     if assignment.package == name { was.allows(assignment) }
   }
 
-  require leave_nothing(assignments, name, was, builder)
-  claim not now.wants(builder)
+  require leave_nothing(assignments, name, was, offer)
+  claim not now.wants(offer)
 
-  prove now.suits(builder) == was.suits(builder)
+  prove now.suits(offer.builder) == was.suits(offer.builder)
 
   match was.need() {
-    :nothing => prove not now.wants(builder)
-    :follow_up(_) => prove not now.wants(builder)
+    :nothing => prove not now.wants(offer)
+    :follow_up(_) => prove not now.wants(offer)
     :owners(_) => {
       prove now.missing_owners()
         == was.missing_owners() - assignments.count(assignment => assignment.package == name)
-      prove not now.wants(builder)
+      prove not now.wants(offer)
     }
   }
 }
