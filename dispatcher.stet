@@ -6,7 +6,7 @@
 must only panic explicitly
 
 import ./builds { Assignment, Build, Builder, Fingerprint, Fixed, Name, Offer, Systems }
-import ./investigation { Tally, ends_with_evidence, has_goal, open_mismatch }
+import ./investigation { ends_with_evidence, has_goal, has_open }
 import ./packages { Package, Report }
 import ./queue { Queue, are_allowed, have_started, leave_nothing, nothing_waits, uses_builder }
 import ./roster { Roster }
@@ -390,17 +390,17 @@ fn Dispatcher.follow_up_after(self, finished: Assignment) -> Assignment? {
   proved require @packages.has(finished.package)
 
   package = @packages[finished.package]
-  :follow_up(mismatch) = package.need() else return none
-  Offer { builder, fixed } = try @roster.get_idle(finished.builder.id)
-  if not builder.is_same_machine(finished.builder) or not package.suits(builder) { return none }
+  if package.need() is not :follow_up { return none }
+  offer = try @roster.get_idle(finished.builder.id)
+  if not offer.builder.is_same_machine(finished.builder) { return none }
 
-  step = try Tally(package.builds).next_step(mismatch, builder, fixed)
+  step = try package.follow_up_for([offer])
   Assignment {
     id: @assignments.size,
     package: finished.package,
     purpose: step.purpose,
     builder: step.builder,
-    fixed,
+    fixed: step.fixed,
   }
 }
 
@@ -578,7 +578,7 @@ spec fn is_concluded(report: Report) -> Bool {
   match report.verdict {
     :pending(_) => false
     :confirmed(_, _) => true
-    :mismatch(_) => open_mismatch(report.builds) is none
+    :mismatch(_) => not has_open(report.builds)
   }
 }
 

@@ -488,6 +488,27 @@ test "a fixed value that both builds had is no gap" {
   expect dispatcher.suspects() == ["machine"] and dispatcher.report("zlib").is_settled
 }
 
+// Returns a dispatcher in which attic, laptop and desk have built zlib as A, B and C. All their
+// dates are fixed, and desk's is the same as attic's.
+fn with_two_mismatches() -> Dispatcher {
+  var dispatcher = with_zlib(3, [])
+  volunteers = [attic, laptop, desk.at("mon")]
+  for who in volunteers { dispatcher.offer_fixed_builder(who, fixed_date) }
+  _ = dispatcher.dispatch()
+  for id, who in volunteers { dispatcher.finish(who.id, id, ["ABC"[id]]) }
+  dispatcher
+}
+
+test "a builder goes on to the next investigation when it has done all it can for one" {
+  var dispatcher = with_two_mismatches()
+  dispatcher.play([
+    ("attic repeat /a mon", 'A'),
+    ("attic vary_path /b mon", 'A'),
+    ("attic vary_path /c mon", 'C'),
+  ])
+  expect dispatcher.suspects() == ["path"] and not dispatcher.report("zlib").is_settled
+}
+
 test "changing what's fixed doesn't lift a bar" {
   var dispatcher = with_fixed_mismatch()
   dispatcher.withdraw_builder("laptop")

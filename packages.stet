@@ -1,7 +1,9 @@
 // One package's builds, and the work that it still needs.
 
-import ./builds { Assignment, Build, Builder, Name, Offer, Pair, Systems, have_distinct_builders }
-import ./investigation { follows, has_walked, is_baseline, open_mismatch }
+import ./builds { Assignment, Build, Builder, Name, Offer, Systems, have_distinct_builders }
+import ./investigation {
+  Step, has_follow_up_for, has_open, is_follow_up, is_investigating, next_follow_up,
+}
 import ./verdicts { Quorum, Verdict, disagree, first_mismatch, judge, owners_of }
 
 // A package's verdict, and the evidence for it.
@@ -20,7 +22,7 @@ pub data Report {
 }
 
 // The work that could be assigned now.
-pub type Need = nothing | owners(Int) | follow_up(Pair)
+pub type Need = nothing | owners(Int) | follow_up
 
 pub type Package {
   pub readonly required_owners: Quorum,
@@ -78,8 +80,7 @@ pub spec fn Package.wants(self, offer: Offer) -> Bool {
   not @is_shelved
     and @suits(offer.builder)
     and if disagree(@builds) {
-      open_mismatch(@builds) is some(mismatch)
-        and not has_walked(@builds, mismatch, offer.builder, offer.fixed)
+      has_follow_up_for(@builds, offer)
         and every assignment in @running { assignment.purpose == :independent }
     } else {
       @missing_owners() > 0 and not @involves(offer.builder.owner)
@@ -88,12 +89,11 @@ pub spec fn Package.wants(self, offer: Offer) -> Bool {
 
 pub fn Package.need(self) -> Need {
   // Only another follow-up holds one back. A slow independent build doesn't.
-  claim (result is :follow_up(_))
+  claim (result is :follow_up)
     == (not @is_shelved
       and disagree(@builds)
-      and open_mismatch(@builds) is not none
+      and has_open(@builds)
       and every assignment in @running { assignment.purpose == :independent })
-  claim if result is :follow_up(mismatch) { open_mismatch(@builds) == mismatch }
   claim (result is :owners(_))
     == (not @is_shelved and not disagree(@builds) and @missing_owners() > 0)
   claim if result is :owners(count) { count == @missing_owners() }
@@ -103,13 +103,26 @@ pub fn Package.need(self) -> Need {
   if first_mismatch(@builds) is not none {
     // Each follow-up depends on the one before.
     if @running.any(assignment => assignment.purpose != :independent) { return :nothing }
-    return :follow_up(open_mismatch(@builds) else return :nothing)
+    return if is_investigating(@builds) { :follow_up } else { :nothing }
   }
 
   owners = owners_of(@builds)
   awaited = @running.count(assignment => not owners.has(assignment.builder.owner))
   missing = @required_owners - owners.size - awaited
   if missing > 0 { :owners(missing) } else { :nothing }
+}
+
+// Returns its next follow-up, unless none of these builders may be given one.
+pub fn Package.follow_up_for(self, offers: [read Offer]) -> Step? {
+  proved require @need() is :follow_up
+  claim (result is none) == every offer in offers { not @wants(offer) }
+  claim if result is some(step) {
+    @suits(step.builder)
+      and is_follow_up(step.purpose, step.builder, step.fixed, @builds)
+      and any offer in offers { step.is_for(offer) }
+  }
+
+  next_follow_up(@builds, offers.filter(offer => @suits(offer.builder)))
 }
 
 // Whether it's the right kind of build: an independent one by a new owner until two differ, and
@@ -119,8 +132,7 @@ pub spec fn Package.allows(self, assignment: Assignment) -> Bool {
   not @is_shelved
     and @suits(builder)
     and if disagree(@builds) {
-      is_baseline(purpose, builder, fixed, @builds[0])
-        or any earlier in @builds { follows(purpose, builder, earlier) }
+      is_follow_up(purpose, builder, fixed, @builds)
     } else {
       purpose == :independent and not @involves(builder.owner)
     }

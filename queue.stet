@@ -5,7 +5,6 @@ import ./builds {
   Assignment, Builder, Fixed, Name, Offer, Pair, Purpose, are_distinct, have_distinct_builders,
 }
 import ./exclusions { Exclusions }
-import ./investigation { Tally, has_walked }
 import ./line { Line, Walk }
 import ./packages { Need, Package }
 
@@ -24,7 +23,7 @@ pub fn Queue.new() -> Queue { Queue {} }
 
 // Whether it lists just what the package at this position needs.
 pub spec fn Queue.lists(self, position: Size, need: Need) -> Bool {
-  @follow_ups.has(position) == (need is :follow_up(_))
+  @follow_ups.has(position) == (need is :follow_up)
     and @missing_owners.has(position) == (need is :owners(_))
 }
 
@@ -69,7 +68,7 @@ pub fn Queue.update(edit self, packages: Map<Name, Package>, name: Str) {
 
   position = position_of(packages, name)
   need = packages.value_at(position).need()
-  @follow_ups.set(position, is_waiting: need is :follow_up(_))
+  @follow_ups.set(position, is_waiting: need is :follow_up)
   @missing_owners.set(position, is_waiting: need is :owners(_))
   @changed.add(position)
 }
@@ -138,7 +137,7 @@ pub spec fn leave_nothing(
 ) -> Bool {
   not package.suits(offer.builder) or match package.need() {
     :nothing => true
-    :follow_up(mismatch) => has_walked(package.builds, mismatch, offer.builder, offer.fixed)
+    :follow_up => not package.wants(offer)
       or any assignment in assignments { assignment.package == name }
     :owners(count) => assignments.count(assignment => assignment.package == name) >= count
       or package.involves(offer.builder.owner)
@@ -200,9 +199,7 @@ pub fn Queue.plan(
 
     spec before = plan
     package = packages.value_at(position)
-    prove package.need() is :follow_up(_)  // So this can't panic.
-    :follow_up(mismatch) = package.need() else panic("the queue is up to date")
-    plan.add_follow_up(packages.key_at(position), package, mismatch, edit idle)
+    plan.add_follow_up(packages.key_at(position), package, edit idle)
     proof stays_sound(before.assignments, plan.assignments, packages, position, offered)
     proof stays_served(before.assignments, plan.assignments, packages, offered)
     proof still_knows_arrivals(self, packages, before, plan, offered)
@@ -341,15 +338,9 @@ fn Plan.add(edit self, package: Name, purpose: Purpose, take builder: Builder, f
   @assignments.push(Assignment { id, package, purpose, builder, fixed })
 }
 
-// Gives the next follow-up to the idle builder with the fewest gaps, and then the furthest along.
-fn Plan.add_follow_up(
-  edit self,
-  name: Name,
-  package: Package,
-  mismatch: Pair,
-  edit idle: List<read Offer>,
-) {
-  proved require package.need() == :follow_up(mismatch)
+// Gives a package's next follow-up to one of the idle builders, if any may be given it.
+fn Plan.add_follow_up(edit self, name: Name, package: Package, edit idle: List<read Offer>) {
+  proved require package.need() is :follow_up
   claim (old @assignments).is_prefix_of(@assignments)
   claim every assignment in @assignments[old @assignments.size..] {
     assignment.package == name
@@ -366,16 +357,7 @@ fn Plan.add_follow_up(
   )
   claim every offer in idle { leave_nothing(@assignments, name, package, offer) }
 
-  tally = Tally(package.builds)
-  steps = idle.filter_map(offer => {
-    if package.suits(offer.builder) {
-      tally.next_step(mismatch, offer.builder, offer.fixed)
-    } else {
-      none
-    }
-  })
-
-  step = steps.max_by(each_step => each_step.rank(mismatch)) else return
+  step = package.follow_up_for(idle) else return
   idle.retain(offer => offer.builder.id != step.builder.id)
   @add(name, step.purpose, step.builder, step.fixed)
 }

@@ -18,11 +18,13 @@ pub proof fn ends_with_evidence(builds: [Build]) {
 }
 
 // A machine that has walked the chain is found among the builds that were made twice.
-proof fn walker_has_repeated(builds: [Build], mismatch: Pair, builder: Builder) {
-  claim if has_walked(builds, mismatch, builder, Fixed {}) {
-    any start in builds {
-      builds.count(build => build.builder == start.builder) >= 2
-        and has_walked(builds, mismatch, start.builder, Fixed {})
+proof fn walker_has_repeated(builds: [Build], mismatch: Pair) {
+  claim every builder: Builder {
+    if has_walked(builds, mismatch, builder, Fixed {}) {
+      any start in builds {
+        builds.count(build => build.builder == start.builder) >= 2
+          and has_walked(builds, mismatch, start.builder, Fixed {})
+      }
     }
   }
 }

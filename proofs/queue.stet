@@ -182,7 +182,7 @@ proof fn is_not_wanted(
 
   match was.need() {
     :nothing => prove not now.wants(offer)
-    :follow_up(_) => prove not now.wants(offer)
+    :follow_up => prove not now.wants(offer)
     :owners(_) => {
       prove now.missing_owners()
         == was.missing_owners() - assignments.count(assignment => assignment.package == name)
