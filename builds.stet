@@ -35,6 +35,10 @@ pub data Fixed { path: Bool = false, locale: Bool = false, date: Bool = false }
 
 pub fn Fixed.count(self) -> Int { [@path, @locale, @date].count(is_fixed => is_fixed) }
 
+pub fn Fixed.has_all(self, other: Fixed) -> Bool {
+  (@path or not other.path) and (@locale or not other.locale) and (@date or not other.date)
+}
+
 // The builder with these values for its path, locale and date, wherever it can set them.
 pub fn Builder.nearest(self, wanted: Environment, fixed: Fixed) -> Builder {
   environment = Environment {

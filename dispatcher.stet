@@ -6,7 +6,8 @@
 must only panic explicitly
 
 import ./builds { Assignment, Build, Builder, Fingerprint, Fixed, Name, Offer, Systems }
-import ./investigation { ends_with_evidence, has_goal, has_open }
+import ./findings { Circumstance }
+import ./investigation { Stints, ends_with_evidence, has_goal, has_open, is_remaining_gap }
 import ./packages { Package, Report }
 import ./queue { Queue, are_allowed, have_started, leave_nothing, nothing_waits, uses_builder }
 import ./roster { Roster }
@@ -497,7 +498,7 @@ export fn Dispatcher.finish(edit self, builder: Str, assignment: Size, fingerpri
   }
 
   spec was = @packages[given.package]
-  @packages[given.package].record(build)
+  @packages[given.package].record(build, given.fixed)
   prove every who: Builder {
     if was.has_failed_on(who) and not who.is_same_machine(given.builder) {
       @packages[given.package].has_failed_on(who)
@@ -574,11 +575,11 @@ export fn Dispatcher.retry(edit self, package: Str) fails Refusal {
   @queue.update_retried(@packages, package)
 }
 
-spec fn is_concluded(report: Report) -> Bool {
+spec fn is_concluded(report: Report, stints: Stints) -> Bool {
   match report.verdict {
     :pending(_) => false
     :confirmed(_, _) => true
-    :mismatch(_) => not has_open(report.builds)
+    :mismatch(_) => not has_open(report.builds, stints)
   }
 }
 
@@ -614,8 +615,15 @@ export fn Dispatcher.report(self, package: Str) -> Report fails Refusal {
     }
   }
 
-  claim if succeeds {
-    result.is_settled == (result.running.is_empty() and (result.is_shelved or is_concluded(result)))
+  claim if succeeds and @packages.get(package) is some(found) {
+    result.is_settled
+      == (result.running.is_empty() and (result.is_shelved or is_concluded(result, found.stints)))
+  }
+
+  claim if succeeds and @packages.get(package) is some(found) {
+    every circumstance: Circumstance {
+      result.gaps.has(circumstance) == is_remaining_gap(found.builds, found.stints, circumstance)
+    }
   }
 
   // An investigation that runs to its end always finds something.
@@ -624,7 +632,7 @@ export fn Dispatcher.report(self, package: Str) -> Report fails Refusal {
   }
 
   found = @packages.get(package) else fail :unknown_package(package)
-  proof ends_with_evidence(found.builds)
+  proof ends_with_evidence(found.builds, found.stints)
   found.report()
 }
 

@@ -457,13 +457,78 @@ fn Dispatcher.play(edit self, steps: [(Str, u8)]) {
   }
 }
 
+// Checks that nothing more is assigned, and what zlib's report then says.
+fn Dispatcher.expect_end(edit self, suspects: [Text], gaps: [Circumstance], is_settled: Bool) {
+  expect @steps() == [] and @suspects() == suspects
+  expect @report("zlib").gaps == gaps and @report("zlib").is_settled == is_settled
+}
+
+test "a series with a gap ends the investigation if it gives both fingerprints" {
+  var dispatcher = with_fixed_mismatch()
+  expect dispatcher.report("zlib").gaps == []
+  dispatcher.play([("attic repeat /a mon", 'A'), ("attic vary_path /b mon", 'B')])
+  dispatcher.expect_end(["path"], gaps: [], is_settled: true)
+}
+
+test "otherwise the investigation waits for a builder without that gap, even after a retry" {
+  var dispatcher = with_fixed_mismatch()
+  dispatcher.play([("attic repeat /a mon", 'A'), ("attic vary_path /b mon", 'A')])
+  expect dispatcher.steps() == []
+  dispatcher.retry("zlib")
+  dispatcher.expect_end([], gaps: [:date], is_settled: false)
+  expect dispatcher.report("zlib").verdict is :mismatch(:unexplained(_))
+
+  dispatcher.offer_builder(desk)
+  dispatcher.play([
+    ("desk baseline /a mon", 'A'),
+    ("desk repeat /a mon", 'A'),
+    ("desk vary_path /b mon", 'A'),
+    ("desk vary_date /b tue", 'B'),
+  ])
+  dispatcher.expect_end(["date"], gaps: [], is_settled: true)
+}
+
+test "a builder with another gap may be given it" {
+  var dispatcher = with_fixed_mismatch(on_laptop: Fixed { path: true })
+  dispatcher.play([
+    ("attic repeat /a mon", 'A'),
+    ("attic vary_path /b mon", 'A'),
+    ("laptop baseline /b mon", 'A'),
+    ("laptop repeat /b mon", 'A'),
+  ])
+  dispatcher.expect_end(["date"], gaps: [], is_settled: true)
+}
+
+test "a gap remains only if every finished series had it" {
+  var dispatcher = with_fixed_mismatch(on_laptop: Fixed { path: true, date: true })
+  dispatcher.withdraw_builder("attic")
+  dispatcher.play([("laptop repeat /b tue", 'B')])
+  dispatcher.expect_end([], gaps: [:path, :date], is_settled: false)
+
+  dispatcher.offer_fixed_builder(attic, fixed_date)
+  expect dispatcher.run(_ => "A") == ["attic repeat", "attic vary_path"]
+  dispatcher.expect_end([], gaps: [:date], is_settled: false)
+
+  dispatcher.offer_fixed_builder(desk, Fixed { path: true })
+  expect dispatcher.run(_ => "A") == ["desk baseline", "desk repeat", "desk vary_date"]
+  dispatcher.expect_end([], gaps: [], is_settled: false)
+}
+
+test "a build that doesn't repeat leaves no gaps" {
+  var dispatcher = with_fixed_mismatch(on_laptop: Fixed { path: true, date: true })
+  dispatcher.withdraw_builder("attic")
+  expect dispatcher.run(_ => "C") == ["laptop repeat"]
+  expect dispatcher.report("zlib").verdict is :mismatch(:unrepeatable(_))
+  dispatcher.expect_end([], gaps: [], is_settled: true)
+}
+
 test "the builder with the fewest gaps goes first, and a fixed date stays through a series" {
   var dispatcher = with_fixed_mismatch()
   dispatcher.offer_builder(desk)
   expect dispatcher.steps() == ["desk baseline /a mon"]
   for id in ["desk", "attic"] { dispatcher.withdraw_builder(id) }
   dispatcher.play([("laptop baseline /a tue", 'A'), ("laptop repeat /a tue", 'A')])
-  expect dispatcher.steps() == [] and dispatcher.suspects() == ["path"]
+  dispatcher.expect_end(["path"], gaps: [], is_settled: true)
 }
 
 test "a series starts again when a fixed value changes, but what's running keeps the old one" {
@@ -477,7 +542,7 @@ test "a series starts again when a fixed value changes, but what's running keeps
     ("attic repeat /a wed", 'C'),
     ("attic vary_path /b wed", 'C'),
   ])
-  expect dispatcher.suspects() == ["date"] and not dispatcher.report("zlib").is_settled
+  dispatcher.expect_end(["date"], gaps: [:date], is_settled: false)
 }
 
 test "a fixed value that both builds had is no gap" {
@@ -506,7 +571,7 @@ test "a builder goes on to the next investigation when it has done all it can fo
     ("attic vary_path /b mon", 'A'),
     ("attic vary_path /c mon", 'C'),
   ])
-  expect dispatcher.suspects() == ["path"] and not dispatcher.report("zlib").is_settled
+  dispatcher.expect_end(["path"], gaps: [:date], is_settled: false)
 }
 
 test "changing what's fixed doesn't lift a bar" {

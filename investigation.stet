@@ -14,6 +14,18 @@ import ./findings { Circumstance, find_evidence, is_isolated, isolates }
 
 part proofs/investigation
 
+// A stint is a machine's time with one set of fixed values. Its key has those, and the first
+// build's for the rest. Its number says how many of the package's builds had come in when it was
+// last in force. Only those count for its series, so the builds of a machine that no longer has
+// anything fixed don't finish a series with gaps along the way.
+pub type Stints = Map<Offer, Size>
+
+// An investigation that's open, with the gaps of each series that has been finished for it.
+data Investigation { mismatch: Pair, finished: List<Fixed> }
+
+// A builder with all the gaps of a finished series could show no more than that did.
+fn Investigation.admits(self, gaps: Fixed) -> Bool { not @finished.any(past => gaps.has_all(past)) }
+
 // A follow-up build. `builder` has the environment to use.
 pub data Step { purpose: Purpose, builder: Builder, fixed: Fixed }
 
@@ -29,17 +41,17 @@ fn Step.rank(self, mismatch: Pair) -> (Int, Int) {
 }
 
 // Whether a package has an investigation that isn't over.
-pub fn is_investigating(builds: [Build]) -> Bool {
-  claim result == has_open(builds)
+pub fn is_investigating(builds: [Build], stints: Stints) -> Bool {
+  claim result == has_open(builds, stints)
 
   tally = Tally(builds)
-  goals(builds).any(at => tally.open_mismatch(at) is not none)
+  goals(builds).any(at => tally.investigation(stints, at) is not none)
 }
 
 // Returns the next build of the earliest investigation that one of these builders may be given, for
 // the one that ranks highest.
-pub fn next_follow_up(builds: [Build], offers: [read Offer]) -> Step? {
-  claim (result is none) == every offer in offers { not has_follow_up_for(builds, offer) }
+pub fn next_follow_up(builds: [Build], stints: Stints, offers: [read Offer]) -> Step? {
+  claim (result is none) == every offer in offers { not has_follow_up_for(builds, stints, offer) }
   claim if result is some(step) {
     is_follow_up(step.purpose, step.builder, step.fixed, builds)
       and any offer in offers { step.is_for(offer) }
@@ -49,12 +61,45 @@ pub fn next_follow_up(builds: [Build], offers: [read Offer]) -> Step? {
 
   tally = Tally(builds)
   for at in goals(builds) {
-    mismatch = tally.open_mismatch(at) else continue
-    steps = offers.filter_map(offer => tally.next_step(mismatch, offer.builder, offer.fixed))
+    investigation = tally.investigation(stints, at) else continue
+    mismatch = investigation.mismatch
+    steps = offers
+      .filter(offer => investigation.admits(offer.gaps(mismatch)))
+      .filter_map(offer => tally.next_step(mismatch, offer.builder, offer.fixed, builds.size))
     if steps.max_by(step => step.rank(mismatch)) is some(best) { return best }
   }
 
   none
+}
+
+// Returns the circumstances that were a gap in every finished series of some open investigation.
+pub fn remaining_gaps(builds: [Build], stints: Stints) -> List<Circumstance> {
+  claim every circumstance: Circumstance {
+    result.has(circumstance) == is_remaining_gap(builds, stints, circumstance)
+  }
+
+  if stints.is_empty() { return [] }
+
+  open = open_investigations(builds, stints)
+  Circumstance.all.filter(circumstance => open.any(one => one.lacks(circumstance)))
+}
+
+fn Investigation.lacks(self, circumstance: Circumstance) -> Bool {
+  not @finished.is_empty() and @finished.all(gaps => is_among(circumstance, gaps))
+}
+
+fn is_among(circumstance: Circumstance, gaps: Fixed) -> Bool {
+  match circumstance {
+    :machine => false
+    :path => gaps.path
+    :locale => gaps.locale
+    :date => gaps.date
+  }
+}
+
+fn open_investigations(builds: [Build], stints: Stints) -> List<Investigation> {
+  tally = Tally(builds)
+  goals(builds).filter_map(at => tally.investigation(stints, at))
 }
 
 // Returns where the builds are that get an investigation, earliest first. Each fingerprint that an
@@ -87,38 +132,100 @@ fn goals(builds: [Build]) -> List<Size> {
   found
 }
 
-// Returns the first build and the one at this goal, unless their investigation is over.
-fn Tally.open_mismatch(self, at: Size) -> Pair? {
+// Returns the investigation of the build at this goal, unless it's over.
+fn Tally.investigation(self, stints: Stints, at: Size) -> Investigation? {
   proved require is_new(@builds, at)
-  claim result == if is_open(@builds, at) { some(mismatch_at(@builds, at)) } else { none }
+  claim (result is not none) == is_open(@builds, stints, at)
+  claim if result is some(open) { open.describes(@builds, stints, at) }
 
   mismatch = Pair { first: @builds[0], second: @builds[at] }
 
-  // Only a machine that has repeated a build can have finished a chain.
-  if @seconds.any((builder, _) => @next_step(mismatch, builder, Fixed {}) is none) { return none }
-  proof walker_has_repeated(@builds, mismatch)
-  mismatch
-}
-
-pub spec fn has_open(builds: [Build]) -> Bool {
-  not is_isolated(builds, none) and any at in 0..builds.size { is_open(builds, at) }
-}
-
-pub spec fn has_follow_up_for(builds: [Build], offer: Offer) -> Bool {
-  not is_isolated(builds, none) and any at in 0..builds.size { may_be_given(builds, at, offer) }
-}
-
-// Whether this investigation is open, and the builder's series for it isn't finished.
-spec fn may_be_given(builds: [Build], at: Int, offer: Offer) -> Bool {
-  is_open(builds, at)
-    and not has_walked(builds, mismatch_at(builds, at), offer.builder, offer.fixed)
-}
-
-// Whether there's an investigation of this build, and no machine has walked its whole chain.
-pub spec fn is_open(builds: [Build], at: Int) -> Bool {
-  is_new(builds, at) and every build in builds {
-    not has_walked(builds, mismatch_at(builds, at), build.builder, Fixed {})
+  // A series with no gaps is the same as if nothing were fixed. Only a machine that has repeated a
+  // build can have finished one.
+  if @seconds.any((builder, _) => @next_step(mismatch, builder, Fixed {}, @builds.size) is none) {
+    return none
   }
+
+  proof walker_has_repeated(@builds, mismatch)
+  var finished = List<Fixed>()
+  for stint, counted in stints {
+    if @next_step(mismatch, stint.builder, stint.fixed, counted) is not none { continue }
+    if @reproduces(stint, mismatch.first) and @reproduces(stint, mismatch.second) { return none }
+    finished.push_unique(stint.gaps(mismatch))
+  }
+
+  Investigation { mismatch, finished }
+}
+
+spec fn Investigation.describes(self, builds: [Build], stints: Stints, at: Int) -> Bool {
+  0 <= at < builds.size and @mismatch == mismatch_at(builds, at) and every gaps: Fixed {
+    @finished.has(gaps) == was_finished(builds, stints, @mismatch, gaps)
+  }
+}
+
+pub spec fn has_open(builds: [Build], stints: Stints) -> Bool {
+  not is_isolated(builds, none) and any at in 0..builds.size { is_open(builds, stints, at) }
+}
+
+pub spec fn has_follow_up_for(builds: [Build], stints: Stints, offer: Offer) -> Bool {
+  not is_isolated(builds, none)
+    and any at in 0..builds.size { may_be_given(builds, stints, at, offer) }
+}
+
+// Whether this investigation is open, and the builder doesn't have all the gaps of one of its
+// finished series, such as the builder's own.
+spec fn may_be_given(builds: [Build], stints: Stints, at: Int, offer: Offer) -> Bool {
+  is_open(builds, stints, at)
+    and not has_walked(builds, mismatch_at(builds, at), offer.builder, offer.fixed)
+    and every gaps: Fixed {
+      not (was_finished(builds, stints, mismatch_at(builds, at), gaps)
+        and offer.gaps(mismatch_at(builds, at)).has_all(gaps))
+    }
+}
+
+pub spec fn is_remaining_gap(builds: [Build], stints: Stints, circumstance: Circumstance) -> Bool {
+  not is_isolated(builds, none) and any at in 0..builds.size {
+    is_open(builds, stints, at)
+      and (any gaps: Fixed { was_finished(builds, stints, mismatch_at(builds, at), gaps) })
+      and every gaps: Fixed {
+        if was_finished(builds, stints, mismatch_at(builds, at), gaps) {
+          is_among(circumstance, gaps)
+        }
+      }
+  }
+}
+
+// Whether there's an investigation of this build, and no series has ended it.
+pub spec fn is_open(builds: [Build], stints: Stints, at: Int) -> Bool {
+  is_new(builds, at)
+    and (every build in builds {
+      not has_walked(builds, mismatch_at(builds, at), build.builder, Fixed {})
+    })
+    and every stint, counted in stints {
+      not explains(builds, mismatch_at(builds, at), stint, counted)
+    }
+}
+
+// Whether a series with just these gaps was finished in some stint.
+spec fn was_finished(builds: [Build], stints: Stints, mismatch: Pair, gaps: Fixed) -> Bool {
+  any stint, counted in stints {
+    has_walked(builds.first_items(counted), mismatch, stint.builder, stint.fixed)
+      and stint.gaps(mismatch) == gaps
+  }
+}
+
+// Whether a stint's series is finished, its baseline gave the first build's fingerprint, and its
+// last point gave the differing one.
+spec fn explains(builds: [Build], mismatch: Pair, stint: Offer, counted: Size) -> Bool {
+  has_walked(builds.first_items(counted), mismatch, stint.builder, stint.fixed)
+    and has_reproduced(builds, stint, mismatch.first)
+    and has_reproduced(builds, stint, mismatch.second)
+}
+
+spec fn has_reproduced(builds: [Build], stint: Offer, original: Build) -> Bool {
+  there = stint.builder.nearest(original.builder.environment, stint.fixed)
+  builds.first_where(build => build.builder == there) is some(build)
+    and build.fingerprint == original.fingerprint
 }
 
 // Whether this is the first independent build with its fingerprint, that isn't the package's first
@@ -212,9 +319,20 @@ spec fn times_built(
 // all. It has where each builder's first and second builds in each environment are.
 type Tally { builds: [Build], firsts: Map<Builder, Size>, seconds: Map<Builder, Size> }
   claim every builder: Builder {
-    @firsts.has(builder) == (@builds.count(build => build.builder == builder) >= 1)
-      and @seconds.has(builder) == (@builds.count(build => build.builder == builder) >= 2)
+    is_place(@firsts.get(builder), @builds, builder, 0)
+      and is_place(@seconds.get(builder), @builds, builder, 1)
   }
+
+// Whether this is where the builder's next build is, after it has made `earlier` in that
+// environment.
+spec fn is_place(place: Size?, builds: [Build], builder: Builder, earlier: Int) -> Bool {
+  match place {
+    none => builds.count(build => build.builder == builder) <= earlier
+    some(at) => at < builds.size
+      and builds[at].builder == builder
+      and builds[..at].count(build => build.builder == builder) == earlier
+  }
+}
 
 fn Tally.new(builds: [Build]) -> Tally {
   claim result.builds == builds
@@ -227,10 +345,31 @@ fn Tally.new(builds: [Build]) -> Tally {
   Tally { builds, firsts, seconds }
 }
 
-// Returns what this builder would build next, or none if it has finished the chain. Builds that
-// it has already made count, whatever they were for.
-fn Tally.next_step(self, mismatch: Pair, builder: Builder, fixed: Fixed) -> Step? {
-  claim (result is none) == has_walked(@builds, mismatch, builder, fixed)
+// Whether one of the first `counted` builds is this builder's, in just this environment.
+fn Tally.has_built(self, builder: Builder, counted: Size) -> Bool {
+  claim result == (@builds.first_items(counted).count(build => build.builder == builder) >= 1)
+
+  @firsts.get(builder) is some(at) and at < counted
+}
+
+fn Tally.has_repeated(self, builder: Builder, counted: Size) -> Bool {
+  claim result == (@builds.first_items(counted).count(build => build.builder == builder) >= 2)
+
+  @seconds.get(builder) is some(at) and at < counted
+}
+
+// Whether a machine got a build's fingerprint, as near to its environment as it could come.
+fn Tally.reproduces(self, stint: Offer, original: Build) -> Bool {
+  claim result == has_reproduced(@builds, stint, original)
+
+  there = stint.builder.nearest(original.builder.environment, stint.fixed)
+  @firsts.get(there) is some(at) and @builds[at].fingerprint == original.fingerprint
+}
+
+// Returns what this builder would build next, or none if it has finished the chain. Any of its
+// builds among the first `counted` count, whatever they were for.
+fn Tally.next_step(self, mismatch: Pair, builder: Builder, fixed: Fixed, counted: Size) -> Step? {
+  claim (result is none) == has_walked(@builds.first_items(counted), mismatch, builder, fixed)
   claim if result is some(step) {
     is_baseline(step.purpose, step.builder, fixed, mismatch.first)
       or any earlier in @builds { follows(step.purpose, step.builder, earlier) }
@@ -239,18 +378,29 @@ fn Tally.next_step(self, mismatch: Pair, builder: Builder, fixed: Fixed) -> Step
   claim if result is some(step) { step.is_for(Offer { builder, fixed }) }
 
   var reached = builder.nearest(mismatch.first.builder.environment, fixed)
-  if not @firsts.has(reached) { return Step { purpose: :baseline, builder: reached, fixed } }
-  if not @seconds.has(reached) { return Step { purpose: :repeat, builder: reached, fixed } }
+  if not @has_built(reached, counted) {
+    return Step { purpose: :baseline, builder: reached, fixed }
+  }
+
+  if not @has_repeated(reached, counted) {
+    return Step { purpose: :repeat, builder: reached, fixed }
+  }
 
   goal = mismatch.second.builder.environment
   if not fixed.path { reached.environment.path = goal.path }
-  if not @firsts.has(reached) { return Step { purpose: :vary_path, builder: reached, fixed } }
+  if not @has_built(reached, counted) {
+    return Step { purpose: :vary_path, builder: reached, fixed }
+  }
+
   if not fixed.locale { reached.environment.locale = goal.locale }
-  if not @firsts.has(reached) {
+  if not @has_built(reached, counted) {
     return Step { purpose: :vary_locale, builder: reached, fixed }
   }
 
   if not fixed.date { reached.environment.date = goal.date }
-  if not @firsts.has(reached) { return Step { purpose: :vary_date, builder: reached, fixed } }
+  if not @has_built(reached, counted) {
+    return Step { purpose: :vary_date, builder: reached, fixed }
+  }
+
   none
 }

@@ -1,8 +1,10 @@
 // One package's builds, and the work that it still needs.
 
-import ./builds { Assignment, Build, Builder, Name, Offer, Systems, have_distinct_builders }
+import ./builds { Assignment, Build, Builder, Fixed, Name, Offer, Systems, have_distinct_builders }
+import ./findings { Circumstance }
 import ./investigation {
-  Step, has_follow_up_for, has_open, is_follow_up, is_investigating, next_follow_up,
+  Step, Stints, has_follow_up_for, has_open, is_follow_up, is_investigating, next_follow_up,
+  remaining_gaps,
 }
 import ./verdicts { Quorum, Verdict, disagree, first_mismatch, judge, owners_of }
 
@@ -14,6 +16,9 @@ pub data Report {
   is_shelved: Bool,
   // The list that it was added with, or none if any system will do.
   systems: Systems?,
+  // What was a gap in every finished series of some open investigation, in the order path, locale,
+  // date. It says what a volunteer has to be able to set.
+  gaps: List<Circumstance>,
   // Every result, in the order that they came in.
   builds: List<Build>,
   running: List<Assignment>,
@@ -28,6 +33,7 @@ pub type Package {
   pub readonly required_owners: Quorum,
   pub readonly systems: Systems?,
   pub readonly builds: List<Build> = [],
+  pub readonly stints: Stints = Map(),
   pub readonly running: List<Assignment> = [],
   // By builder, since a broken package may fail on all of them, and each dispatch asks about each.
   failed: Map<Name, List<Assignment>> = Map(),
@@ -58,6 +64,7 @@ pub fn Package.report(self) -> Report {
     is_settled: @running.is_empty() and @need() is :nothing,
     is_shelved: @is_shelved,
     systems: @systems,
+    gaps: remaining_gaps(@builds, @stints),
     builds: @builds,
     running: @running,
     failed: @failed.values()
@@ -80,7 +87,7 @@ pub spec fn Package.wants(self, offer: Offer) -> Bool {
   not @is_shelved
     and @suits(offer.builder)
     and if disagree(@builds) {
-      has_follow_up_for(@builds, offer)
+      has_follow_up_for(@builds, @stints, offer)
         and every assignment in @running { assignment.purpose == :independent }
     } else {
       @missing_owners() > 0 and not @involves(offer.builder.owner)
@@ -92,7 +99,7 @@ pub fn Package.need(self) -> Need {
   claim (result is :follow_up)
     == (not @is_shelved
       and disagree(@builds)
-      and has_open(@builds)
+      and has_open(@builds, @stints)
       and every assignment in @running { assignment.purpose == :independent })
   claim (result is :owners(_))
     == (not @is_shelved and not disagree(@builds) and @missing_owners() > 0)
@@ -103,7 +110,7 @@ pub fn Package.need(self) -> Need {
   if first_mismatch(@builds) is not none {
     // Each follow-up depends on the one before.
     if @running.any(assignment => assignment.purpose != :independent) { return :nothing }
-    return if is_investigating(@builds) { :follow_up } else { :nothing }
+    return if is_investigating(@builds, @stints) { :follow_up } else { :nothing }
   }
 
   owners = owners_of(@builds)
@@ -122,7 +129,7 @@ pub fn Package.follow_up_for(self, offers: [read Offer]) -> Step? {
       and any offer in offers { step.is_for(offer) }
   }
 
-  next_follow_up(@builds, offers.filter(offer => @suits(offer.builder)))
+  next_follow_up(@builds, @stints, offers.filter(offer => @suits(offer.builder)))
 }
 
 // Whether it's the right kind of build: an independent one by a new owner until two differ, and
@@ -190,8 +197,9 @@ pub fn Package.has_room_for(self, build: Build) -> Bool {
   @builds.has(build) or @builds.count(other => other.assignment == build.assignment) < 2
 }
 
-// An assignment that has a result isn't a failure, whichever was reported first.
-pub fn Package.record(edit self, take build: Build) {
+// `fixed` is what its builder had fixed when it was assigned. An assignment that has a result isn't
+// a failure, whichever was reported first.
+pub fn Package.record(edit self, build: Build, fixed: Fixed) {
   proved require @has_room_for(build)
   claim every assignment: Assignment {
     @has_failure(assignment)
@@ -203,7 +211,20 @@ pub fn Package.record(edit self, take build: Build) {
     assignments.retain(assignment => assignment.id != build.assignment)
   }
 
-  @builds.push_unique(build)
+  if @builds.has(build) { return }
+  @builds.push(build)
+  @extend_stint(build.builder, fixed)
+}
+
+// Lets all the builds so far count for this builder's series, with what it has fixed.
+fn Package.extend_stint(edit self, builder: Builder, fixed: Fixed) {
+  if fixed.count() == 0 { return }
+
+  // No series can be finished before its baseline is repeated.
+  first = @builds.first() else return
+  start = builder.nearest(first.builder.environment, fixed)
+  if @builds.count(build => build.builder == start) < 2 { return }
+  @stints[Offer { builder: start, fixed }] = @builds.size
 }
 
 pub fn Package.record_failure(edit self, take assignment: Assignment) {

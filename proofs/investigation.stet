@@ -3,12 +3,13 @@
 part of investigation
 
 // Once there's nothing left to investigate, some two builds differ in at most one circumstance.
-pub proof fn ends_with_evidence(builds: [Build]) {
-  claim if has_goal(builds) and every at in 0..builds.size { not is_open(builds, at) } {
+pub proof fn ends_with_evidence(builds: [Build], stints: Stints) {
+  claim if has_goal(builds) and every at in 0..builds.size { not is_open(builds, stints, at) } {
     any varied: Circumstance? { is_isolated(builds, varied) }
   }
 
-  if builds.find_where(build => is_goal(build, builds[0])) is some(at) and not is_open(builds, at) {
+  if builds.find_where(build => is_goal(build, builds[0])) is some(at)
+      and not is_open(builds, stints, at) {
     mismatch = Pair { first: builds[0], second: builds[at] }
     if builds.first_where(build => has_walked(builds, mismatch, build.builder, Fixed {}))
         is some(walker) {
