@@ -49,6 +49,8 @@ pub type Dispatcher {
   queue: Queue,
   // The follow-ups that were finished since the last dispatch.
   fresh_follow_ups: List<Assignment> = [],
+  // The packages that each builder has built more than once, where it may have begun a series.
+  rebuilt: Map<Name, Set<Name>> = Map(),
 }
   // No call drops a package or a result, or changes its systems or how many owners it requires.
   claim every method { keeps_evidence(old @packages, @packages) }
@@ -115,6 +117,9 @@ pub type Dispatcher {
     }
   }
   claim every assignment in @fresh_follow_ups { @packages.has(assignment.package) }
+  claim every _, names in @rebuilt {
+    every name in names { @packages.has(name) }
+  }
   // Only the coordinator shelves a package, or puts it back.
   claim every method except [shelve, retry] {
     every name: Name {
@@ -321,7 +326,21 @@ export fn Dispatcher.offer_fixed_builder(edit self, builder: Builder, fixed: Fix
     fail :owner_changed(builder.id, owner)
   }
 
-  @roster.offer(Offer { builder, fixed })
+  offer = Offer { builder, fixed }
+  is_changed = @roster.last_offer(builder.id) != offer
+  @roster.offer(offer)
+
+  // What it has already built may be a whole series, now that it skips a step.
+  if is_changed and fixed.count() > 0 and @rebuilt.get(builder.id) is some(names) {
+    for name in names.keys() { @extend_stint(name, offer) }
+  }
+}
+
+fn Dispatcher.extend_stint(edit self, package: Name, offer: Offer) {
+  proved require @packages.has(package)
+
+  @packages[package].extend_stint(offer.builder, offer.fixed)
+  @queue.update(@packages, package)
 }
 
 // Says that a builder has gone, and cancels its assignment. Its finished builds still count.
@@ -498,7 +517,12 @@ export fn Dispatcher.finish(edit self, builder: Str, assignment: Size, fingerpri
   }
 
   spec was = @packages[given.package]
-  @packages[given.package].record(build, given.fixed)
+  latest = @roster.last_offer(builder) else panic("no builder is ever removed")
+  @packages[given.package].record(build, given.fixed, latest)
+  if @packages[given.package].was_built_twice_by(builder) {
+    @rebuilt.get_or_insert(given.builder.id, Set()).add(given.package)
+  }
+
   prove every who: Builder {
     if was.has_failed_on(who) and not who.is_same_machine(given.builder) {
       @packages[given.package].has_failed_on(who)

@@ -574,6 +574,50 @@ test "a builder goes on to the next investigation when it has done all it can fo
   dispatcher.expect_end(["path"], gaps: [:date], is_settled: false)
 }
 
+test "fixing a circumstance finishes a series whose other steps are built" {
+  var dispatcher = with_fixed_mismatch()
+  dispatcher.offer_builder(attic)
+  dispatcher.play([("attic repeat /a mon", 'A')])
+  expect dispatcher.steps() == ["attic vary_path /b mon"]
+
+  fingerprint: u8 = each('A', 'B')
+  is_offered_first = each(true, false)
+  if is_offered_first { dispatcher.offer_fixed_builder(attic, fixed_date) }
+  dispatcher.answer(fingerprint)
+  if not is_offered_first { dispatcher.offer_fixed_builder(attic, fixed_date) }
+
+  if fingerprint == 'A' {
+    dispatcher.expect_end([], gaps: [:date], is_settled: false)
+  } else {
+    dispatcher.expect_end(["path"], gaps: [], is_settled: true)
+  }
+}
+
+test "a builder that no longer has anything fixed makes every step" {
+  var dispatcher = with_fixed_mismatch()
+  dispatcher.play([("attic repeat /a mon", 'A')])
+  dispatcher.offer_builder(attic)
+  dispatcher.play([("attic vary_path /b mon", 'B')])
+  dispatcher.finish("attic", 2, ['A'])  // This was assigned with a fixed date, and is a repeat.
+  dispatcher.play([("attic vary_date /b tue", 'B')])
+  dispatcher.expect_end(["path"], gaps: [], is_settled: true)
+}
+
+test "a series that's finished, or on its last build, counts whatever its builder does next" {
+  var dispatcher = with_fixed_mismatch()
+  dispatcher.play([("attic repeat /a mon", 'A')])
+  expect dispatcher.steps() == ["attic vary_path /b mon"]
+  if each(true, false) { dispatcher.answer('A') }
+  if each(true, false) {
+    dispatcher.offer_fixed_builder(attic.at("wed"), fixed_date)
+  } else {
+    dispatcher.withdraw_builder("attic")
+  }
+
+  dispatcher.finish("attic", 3, ['A'])
+  dispatcher.expect_end([], gaps: [:date], is_settled: false)
+}
+
 test "changing what's fixed doesn't lift a bar" {
   var dispatcher = with_fixed_mismatch()
   dispatcher.withdraw_builder("laptop")

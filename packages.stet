@@ -145,6 +145,10 @@ pub spec fn Package.allows(self, assignment: Assignment) -> Bool {
     }
 }
 
+pub fn Package.was_built_twice_by(self, id: Str) -> Bool {
+  @builds.count(build => build.builder.id == id) >= 2
+}
+
 // Whether an owner has built it, or is building it.
 pub fn Package.involves(self, owner: Str) -> Bool {
   @builds.any(build => build.builder.owner == owner)
@@ -197,9 +201,9 @@ pub fn Package.has_room_for(self, build: Build) -> Bool {
   @builds.has(build) or @builds.count(other => other.assignment == build.assignment) < 2
 }
 
-// `fixed` is what its builder had fixed when it was assigned. An assignment that has a result isn't
-// a failure, whichever was reported first.
-pub fn Package.record(edit self, build: Build, fixed: Fixed) {
+// `fixed` is what its builder had fixed when it was assigned, and `latest` is its last offer. An
+// assignment that has a result isn't a failure, whichever was reported first.
+pub fn Package.record(edit self, build: Build, fixed: Fixed, latest: Offer) {
   proved require @has_room_for(build)
   claim every assignment: Assignment {
     @has_failure(assignment)
@@ -214,10 +218,11 @@ pub fn Package.record(edit self, build: Build, fixed: Fixed) {
   if @builds.has(build) { return }
   @builds.push(build)
   @extend_stint(build.builder, fixed)
+  @extend_stint(latest.builder, latest.fixed)
 }
 
 // Lets all the builds so far count for this builder's series, with what it has fixed.
-fn Package.extend_stint(edit self, builder: Builder, fixed: Fixed) {
+pub fn Package.extend_stint(edit self, builder: Builder, fixed: Fixed) {
   if fixed.count() == 0 { return }
 
   // No series can be finished before its baseline is repeated.

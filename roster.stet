@@ -26,6 +26,9 @@ pub spec fn Roster.offered(self, id: Str) -> Offer? {
   if @members.get(id) is some(member) and member.is_available { member.offer } else { none }
 }
 
+// The same, even if it has been withdrawn.
+pub fn Roster.last_offer(self, id: Str) -> read Offer? { (try @members.get(id)).offer }
+
 // The id of the assignment that the builder is busy with.
 pub spec fn Roster.job_of(self, id: Str) -> Size? { (try @members.get(id)).assignment }
 
