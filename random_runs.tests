@@ -2,7 +2,7 @@
 // plain records, and checks each of the dispatcher's answers against those.
 
 import random
-import ./builds { Assignment, Build, Builder, Environment, Purpose, Systems }
+import ./builds { Assignment, Build, Builder, Environment, Fixed, Offer, Purpose, Systems }
 import ./dispatcher { Dispatcher }
 import ./samples { builder }
 
@@ -19,15 +19,21 @@ type Model {
   failure_reports: List<Assignment> = [],
   reports_before_retry: Size = 0,
   is_shelved: Bool = false,
+  // The builds as they stood each time that a series with something fixed may have been finished.
+  moments: List<(Offer, List<Build>)> = [],
 }
+
+// A finished series, and whether it ends its investigation.
+data Series { gaps: List<Text>, is_conclusive: Bool }
 
 type World {
   dispatcher: Dispatcher,
   rng: random.Rng,
-  // Whether packages may have lists of systems.
+  // Whether packages may have lists of systems, and builders may have circumstances fixed.
   is_mixed: Bool = false,
   packages: Map<Text, Model> = Map(),
-  available: Map<Text, Builder> = Map(),
+  available: Map<Text, Offer> = Map(),
+  last_offers: Map<Text, Offer> = Map(),
   given: List<Assignment> = [],
   running: List<Assignment> = [],
   // What was running at the last dispatch, and has been finished since.
@@ -39,9 +45,18 @@ const system_lists: List<Systems?> = [none, none, ["linux"], ["bsd", "hurd"], ["
 
 fn World.pick(edit self, choices: [Text]) -> Text { choices[@rng.below(choices.size)] }
 
-fn World.offer(edit self, id: Str) { @offer_on(id, @pick(["linux", "linux", "bsd"])) }
+fn World.pick_fixed(edit self) -> Fixed {
+  if not @is_mixed { return Fixed {} }
+  Fixed { path: @rng.below(3) == 0, locale: @rng.below(3) == 0, date: @rng.below(3) > 0 }
+}
 
-fn World.offer_on(edit self, id: Str, system: Text) {
+fn World.offer(edit self, id: Str) {
+  system = @pick(["linux", "linux", "bsd"])
+  fixed = @pick_fixed()
+  @offer_on(id, system, fixed)
+}
+
+fn World.offer_on(edit self, id: Str, system: Text, fixed: Fixed) {
   environment = Environment {
     system,
     path: @pick(["/a", "/b", "/c"]),
@@ -49,8 +64,29 @@ fn World.offer_on(edit self, id: Str, system: Text) {
     date: @pick(["monday", "friday"]),
   }
 
-  @available[id] = builder(id, environment)
-  @dispatcher.offer_builder(@available[id])
+  @make_offer(Offer { builder: builder(id, environment), fixed })
+}
+
+// Offers a builder again as it is, but for what's fixed.
+fn World.change_fixed(edit self, id: Str) {
+  fixed = @pick_fixed()
+  @make_offer(Offer { builder: @last_offers[id].builder, fixed })
+}
+
+fn World.make_offer(edit self, offer: Offer) {
+  @available[offer.builder.id] = offer
+  @last_offers[offer.builder.id] = offer
+  for _, edit package in @packages { package.note_moment(offer) }
+  if offer.fixed == Fixed {} {
+    @dispatcher.offer_builder(offer.builder)
+  } else {
+    @dispatcher.offer_fixed_builder(offer.builder, offer.fixed)
+  }
+}
+
+fn Model.note_moment(edit self, offer: Offer) {
+  own = @builds.filter(build => build.builder.id == offer.builder.id)
+  if offer.fixed != Fixed {} and own.size >= 2 { @moments.push_unique((offer, own)) }
 }
 
 fn World.add_package(edit self) {
@@ -82,12 +118,18 @@ fn leak(flaw: Flaw, given: Assignment) -> Text {
 fn World.finish(edit self, given: Assignment) {
   edit package = @packages[given.package]
   fingerprint = concat(["out ", package.flaws.map(flaw => leak(flaw, given)).join(" ")])
-  package.builds.push_unique(Build {
+  build = Build {
     assignment: given.id,
     purpose: given.purpose,
     builder: given.builder,
     fingerprint,
-  })
+  }
+
+  if not package.builds.has(build) {
+    package.builds.push(build)
+    package.note_moment(Offer { builder: given.builder, fixed: given.fixed })
+    package.note_moment(@last_offers[given.builder.id])
+  }
 
   if @running.has(given) { @just_finished.push(given) }
   @running.retain(other => other.id != given.id)
@@ -121,7 +163,7 @@ fn World.act(edit self) {
   name = @pick(@packages.keys())
   current = copy @rng.choice(@running)
   past = copy @rng.choice(@given)
-  match @rng.below(30) {
+  match @rng.below(if @is_mixed { 32 } else { 30 }) {
     0..=3 => @offer(id)
     4 => @withdraw(id)
     5 => @add_package()
@@ -134,6 +176,7 @@ fn World.act(edit self) {
     9 | 10 => if current is some(given) { @give_up(given, @rng.below(2) == 0) }
     11 | 12 => if past is some(given) { @finish(given) }
     13..=21 => if current is some(given) { @finish(given) }
+    30 | 31 => if current is some(given) { @change_fixed(given.builder.id) }
     else => @dispatch()
   }
 }
@@ -152,40 +195,101 @@ fn Model.is_unrepeatable(self) -> Bool {
   @builds.any(a => @builds.any(b => a.builder == b.builder and a.fingerprint != b.fingerprint))
 }
 
-// The builds that a builder has yet to make, in order, to get from the first build to `goal`.
-fn Model.steps_left(self, who: Builder, goal: Environment) -> List<(Purpose, Builder)> {
-  start = @builds[0].builder.environment
-  chain: List<(Purpose, Text, Text, Text)> = [
-    (:baseline, start.path, start.locale, start.date),
-    (:repeat, start.path, start.locale, start.date),
-    (:vary_path, goal.path, start.locale, start.date),
-    (:vary_locale, goal.path, goal.locale, start.date),
-    (:vary_date, goal.path, goal.locale, goal.date),
-  ]
+// The builds of a builder's series, from the first build toward `goal`.
+fn Model.chain(self, offer: Offer, goal: Build) -> List<(Purpose, Builder)> {
+  Offer { builder: who, fixed } = offer
+  (from, to) = (@builds[0].builder.environment, goal.builder.environment)
+  var at = who
+  if not fixed.path { at.environment.path = from.path }
+  if not fixed.locale { at.environment.locale = from.locale }
+  if not fixed.date { at.environment.date = from.date }
 
-  var left = List<(Purpose, Builder)>()
-  for (purpose, path, locale, date) in chain {
-    step = Builder { ..who, environment: Environment { ..who.environment, path, locale, date } }
-    wanted = if purpose == :repeat { 2 } else { 1 }
-    if @builds.count(build => build.builder == step) < wanted { left.push((purpose, step)) }
+  var chain: List<(Purpose, Builder)> = [(:baseline, at), (:repeat, at)]
+  if not fixed.path {
+    at.environment.path = to.path
+    chain.push((:vary_path, at))
   }
 
-  left
+  if not fixed.locale {
+    at.environment.locale = to.locale
+    chain.push((:vary_locale, at))
+  }
+
+  if not fixed.date {
+    at.environment.date = to.date
+    chain.push((:vary_date, at))
+  }
+
+  chain
 }
 
-// Where the investigation is heading, or none if it's over. Each fingerprint that an independent
-// build gave is a goal, until some machine has made every step to it.
-fn Model.goal(self) -> Environment? {
-  if not @has_mismatch() or @is_unrepeatable() { return none }
+// Those that aren't among `done`, in order.
+fn Model.steps_left(self, offer: Offer, goal: Build, done: [Build]) -> List<(Purpose, Builder)> {
+  @chain(offer, goal).filter(((purpose, step)) => {
+    done.count(build => build.builder == step) < if purpose == :repeat { 2 } else { 1 }
+  })
+}
 
-  independent = @builds.filter(build => build.purpose == :independent)
-  for fingerprint, builds in independent.group_by(build => build.fingerprint) {
-    goal = builds[0].builder.environment
-    is_reached = @builds.any(build => @steps_left(build.builder, goal).is_empty())
-    if fingerprint != @builds[0].fingerprint and not is_reached { return goal }
+fn Model.gaps(self, offer: Offer, goal: Build) -> List<Text> {
+  differing = changes(offer.builder, @builds[0].builder) + changes(offer.builder, goal.builder)
+  var fixed = List<Text>()
+  if offer.fixed.path { fixed.push("path") }
+  if offer.fixed.locale { fixed.push("locale") }
+  if offer.fixed.date { fixed.push("date") }
+  fixed.filter(name => differing.has(name))
+}
+
+// The series that were finished with something fixed.
+fn Model.finished(self, goal: Build) -> List<Series> {
+  var finished = List<Series>()
+  for (offer, done) in @moments {
+    if not @steps_left(offer, goal, done).is_empty() { continue }
+    chain = @chain(offer, goal)
+    gaps = @gaps(offer, goal)
+    is_conclusive = gaps.is_empty()
+      or gave(done, chain[0].1, @builds[0]) and gave(done, chain[chain.size - 1].1, goal)
+    finished.push(Series { gaps, is_conclusive })
   }
 
-  none
+  finished
+}
+
+fn gave(done: [Build], step: Builder, original: Build) -> Bool {
+  done.any(build => build.builder == step and build.fingerprint == original.fingerprint)
+}
+
+// The differing builds whose investigations are open. Each fingerprint that an independent build
+// gave is a goal, until some machine has made every step to it, or a series is conclusive.
+fn Model.open_goals(self) -> List<Build> {
+  if not @has_mismatch() or @is_unrepeatable() { return [] }
+
+  var open = List<Build>()
+  independent = @builds.filter(build => build.purpose == :independent)
+  for fingerprint, builds in independent.group_by(build => build.fingerprint) {
+    goal = builds[0]
+    if fingerprint == @builds[0].fingerprint { continue }
+    is_reached = @builds.any(
+      build => @steps_left(Offer { builder: build.builder, fixed: Fixed {} }, goal, @builds)
+        .is_empty()
+    )
+    if not is_reached and not @finished(goal).any(series => series.is_conclusive) {
+      open.push(goal)
+    }
+  }
+
+  open
+}
+
+// Whether the builder lacks some gap of each finished series.
+fn Model.admits(self, offer: Offer, goal: Build) -> Bool {
+  own = @gaps(offer, goal)
+  @finished(goal).all(series => series.gaps.any(gap => not own.has(gap)))
+}
+
+fn Model.remaining_gaps(self) -> List<Text> {
+  begun = @open_goals().map(goal => @finished(goal)).filter(finished => not finished.is_empty())
+  names: List<Text> = ["path", "locale", "date"]
+  names.filter(name => begun.any(finished => finished.all(series => series.gaps.has(name))))
 }
 
 fn World.running_for(self, package: Model) -> List<Assignment> {
@@ -203,22 +307,28 @@ fn World.owners_of(self, package: Model) -> Set<Text> {
 fn World.has_work(self, package: Model) -> Bool {
   if package.is_shelved { return false }
   if not package.has_mismatch() { return @owners_of(package).size < package.required }
-  package.goal() is not none and @running_for(package).all(given => given.purpose == :independent)
+  not package.open_goals().is_empty()
+    and @running_for(package).all(given => given.purpose == :independent)
 }
 
 // Whether the package has work that this builder could do, if it were idle.
-fn World.wants(self, package: Model, who: Builder) -> Bool {
+fn World.wants(self, package: Model, offer: Offer) -> Bool {
+  who = offer.builder
   @has_work(package)
     and (package.systems.map(listed => listed.has(who.environment.system)) else true)
     and not package.failure_reports.any(
       given => package.is_failure(given) and machine(given.builder) == machine(who)
     )
-    and (package.has_mismatch() or not @owners_of(package).has(who.owner))
+    and if package.has_mismatch() {
+      package.open_goals().any(goal => package.admits(offer, goal))
+    } else {
+      not @owners_of(package).has(who.owner)
+    }
 }
 
 // Whether the builder should be given the package, if `running` is all that's under way.
-fn World.may_take(self, package: Model, who: Builder) -> Bool {
-  @running.all(given => given.builder.id != who.id) and @wants(package, who)
+fn World.may_take(self, package: Model, offer: Offer) -> Bool {
+  @running.all(given => given.builder.id != offer.builder.id) and @wants(package, offer)
 }
 
 fn changes(a: Builder, b: Builder) -> List<Text> {
@@ -241,10 +351,17 @@ fn World.is_investigating(self, name: Str, who: Builder) -> Bool {
 
 fn World.check_assignment(self, given: Assignment) {
   package = @packages[given.package]
-  offered = @available[given.builder.id]
-  expect given.id == @given.size and @may_take(package, offered)
+  offer = @available[given.builder.id]
+  Offer { builder: offered, fixed } = offer
+  expect given.id == @given.size and @may_take(package, offer) and given.fixed == fixed
   expect given.builder.owner == offered.owner and machine(given.builder) == machine(offered)
   expect (given.purpose != :independent) == package.has_mismatch()
+
+  // It's never asked for a value that it can't set.
+  asked = changes(offered, given.builder)
+  expect not (fixed.path and asked.has("path"))
+  expect not (fixed.locale and asked.has("locale"))
+  expect not (fixed.date and asked.has("date"))
 
   changed: List<Text> = match given.purpose {
     :independent => {
@@ -258,16 +375,29 @@ fn World.check_assignment(self, given: Assignment) {
     :vary_date => ["date"]
   }
 
-  expect package.builds.any(build => changes(build.builder, given.builder) == changed)
+  if given.purpose != :baseline or fixed == Fixed {} {
+    expect package.builds.any(build => changes(build.builder, given.builder) == changed)
+  }
 
-  // It's that builder's next step, and no idle builder is further along, unless it's going on.
-  goal = package.goal() else panic("{package.name} has nothing to follow up")
-  expect (given.purpose, given.builder) == package.steps_left(offered, goal)[0]
-  if @is_investigating(package.name, offered) { return }
-  for _, who in @available {
-    if @may_take(package, who) {
-      expect Int(package.steps_left(who, goal)[0].0) <= Int(given.purpose)
-    }
+  // It's that builder's next step, in the earliest investigation that a candidate may be given.
+  // One that's going on with the package is the only candidate.
+  candidates = if @is_investigating(package.name, offered) {
+    [offer]
+  } else {
+    @available.values().filter(other => @may_take(package, other))
+  }
+
+  goal =
+    package.open_goals().filter(goal => candidates.any(other => package.admits(other, goal)))[0]
+  expect package.admits(offer, goal)
+  expect (given.purpose, given.builder) == package.steps_left(offer, goal, package.builds)[0]
+
+  // No candidate has fewer gaps, or has as many and is further along.
+  gap_count = package.gaps(offer, goal).size
+  for other in candidates {
+    if not package.admits(other, goal) or package.gaps(other, goal).size > gap_count { continue }
+    expect package.gaps(other, goal).size == gap_count
+    expect Int(package.steps_left(other, goal, package.builds)[0].0) <= Int(given.purpose)
   }
 }
 
@@ -281,8 +411,9 @@ fn World.dispatch(edit self) {
 
   // A builder that has just done a follow-up goes on with that package, if it can.
   for name, package in @packages {
-    for _, who in @available {
-      if @is_investigating(name, who) and @may_take(package, who) {
+    for _, offer in @available {
+      who = offer.builder
+      if @is_investigating(name, who) and @may_take(package, offer) {
         expect assignments.any(given => given.package == name and given.builder.id == who.id)
       }
     }
@@ -296,10 +427,12 @@ fn World.dispatch(edit self) {
 
   // No work is left that an idle builder could do, or that a builder passed over for later work.
   for name, package in @packages {
-    expect @available.all((_, who) => not @may_take(package, who))
+    expect @available.all((_, offer) => not @may_take(package, offer))
     for given in assignments {
       if @is_investigating(given.package, given.builder) { continue }
-      if @rank(name) < @rank(given.package) { expect not @wants(package, given.builder) }
+      if @rank(name) < @rank(given.package) {
+        expect not @wants(package, @available[given.builder.id])
+      }
     }
   }
 
@@ -321,6 +454,7 @@ fn World.check_reports(self) {
     expect report.running == @running_for(package)
     expect report.failed == @given.filter(given => package.is_failure(given))
     expect report.is_shelved == package.is_shelved and report.systems == package.systems
+    expect report.gaps.map(gap => "{gap.name}") == package.remaining_gaps()
     expect report.is_settled == (@running_for(package).is_empty() and not @has_work(package))
 
     owners = Set.of(package.builds.map(build => build.builder.owner))
@@ -371,14 +505,29 @@ test "every answer is right, and every package comes to a true conclusion" (seed
   for name in world.packages.keys() { world.retry(name) }
   world.finish_all()
   if world.is_mixed {
+    world.check_reports()
     for system in ["linux", "bsd"] {
-      for id in ids { world.offer_on(id, system) }
+      for id in ids { world.offer_on(id, system, Fixed {}) }
       world.finish_all()
     }
   }
 
   world.check_reports()
   for _, package in world.packages { world.check_conclusion(package) }
+}
+
+test "volunteers who keep changing what's fixed are given the right series" (seed: u64) {
+  var world = World { dispatcher: Dispatcher(), rng: random.new(seed), is_mixed: true }
+  for id in ids { world.offer(id) }
+  for _ in 0..8 { world.add_package() }
+  for _ in 0..100 {
+    world.dispatch()
+    id = world.pick(ids)
+    if world.rng.below(4) == 0 { world.change_fixed(id) }
+    current = copy world.rng.choice(world.running)
+    if current is some(given) { world.finish(given) } else { world.offer(id) }
+    world.check_reports()
+  }
 }
 
 test "reliable volunteers make at most five follow-ups for each differing fingerprint" (seed: u64) {
