@@ -97,6 +97,49 @@ fn is_among(circumstance: Circumstance, gaps: Fixed) -> Bool {
   }
 }
 
+// All that a builder's gaps in one package depend on: what it has fixed, and which of those values
+// differ from the first build's.
+pub data Kind { fixed: Fixed, differing: Fixed }
+
+const kinds: List<Kind> = every_kind()
+
+fn every_kind() -> List<Kind> {
+  all = List.filled_by(8, n => Fixed { path: n % 2 == 1, locale: n % 4 >= 2, date: n >= 4 })
+  all.flat_map(fixed => {
+    all.filter(differing => fixed.has_all(differing)).map(differing => Kind { fixed, differing })
+  })
+}
+
+// Whether the builder has this much fixed, and differs from the first build in this much or more.
+pub spec fn Kind.includes(self, offer: Offer, first: Build) -> Bool {
+  @fixed == offer.fixed and offer.gaps(Pair { first, second: first }).has_all(@differing)
+}
+
+fn Kind.gaps(self, mismatch: Pair) -> Fixed {
+  first = mismatch.first.builder.environment
+  second = mismatch.second.builder.environment
+  Fixed {
+    path: @differing.path or @fixed.path and first.path != second.path,
+    locale: @differing.locale or @fixed.locale and first.locale != second.locale,
+    date: @differing.date or @fixed.date and first.date != second.date,
+  }
+}
+
+// Returns the kinds of builder that finished series keep from all of a package's investigations.
+pub fn kinds_shut_out(builds: [Build], stints: Stints) -> List<Kind> {
+  proved require builds.size > 0
+  claim every kind in result {
+    every offer: Offer {
+      not (kind.includes(offer, builds[0]) and has_follow_up_for(builds, stints, offer))
+    }
+  }
+
+  if stints.is_empty() { return [] }
+
+  open = open_investigations(builds, stints)
+  kinds.filter(kind => not open.any(one => one.admits(kind.gaps(one.mismatch))))
+}
+
 fn open_investigations(builds: [Build], stints: Stints) -> List<Investigation> {
   tally = Tally(builds)
   goals(builds).filter_map(at => tally.investigation(stints, at))

@@ -7,6 +7,7 @@ import ./builds {
 import ./exclusions { Exclusions }
 import ./line { Line, Walk }
 import ./packages { Need, Package }
+import ./shutouts { Shutouts }
 
 part proofs/queue
 
@@ -15,6 +16,7 @@ pub type Queue {
   follow_ups: Line = Line(),
   missing_owners: Line = Line(),
   pub readonly exclusions: Exclusions = Exclusions(),
+  shutouts: Shutouts = Shutouts(),
   // The packages that have changed since the last dispatch.
   pub readonly changed: Set<Size> = Set(),
 }
@@ -27,14 +29,18 @@ pub spec fn Queue.lists(self, position: Size, need: Need) -> Bool {
     and @missing_owners.has(position) == (need is :owners(_))
 }
 
+pub spec fn Queue.describes(self, position: Size, package: Package) -> Bool {
+  @lists(position, package.need()) and @shutouts.are_true_of(position, package)
+}
+
 pub spec fn Queue.is_up_to_date(self, packages: Map<Name, Package>) -> Bool {
-  (every position in 0..packages.size { @lists(position, packages.value_at(position).need()) })
+  (every position in 0..packages.size { @describes(position, packages.value_at(position)) })
     and every position: Size { position < packages.size or @lists(position, :nothing) }
 }
 
 pub spec fn Queue.is_up_to_date_except(self, packages: Map<Name, Package>, name: Str) -> Bool {
   (every position in 0..packages.size {
-    packages.key_at(position) == name or @lists(position, packages.value_at(position).need())
+    packages.key_at(position) == name or @describes(position, packages.value_at(position))
   }) and every position: Size { position < packages.size or @lists(position, :nothing) }
 }
 
@@ -70,6 +76,7 @@ pub fn Queue.update(edit self, packages: Map<Name, Package>, name: Str) {
   need = packages.value_at(position).need()
   @follow_ups.set(position, is_waiting: need is :follow_up)
   @missing_owners.set(position, is_waiting: need is :owners(_))
+  @shutouts.update(position, packages.value_at(position), is_waiting: need is :follow_up)
   @changed.add(position)
 }
 
@@ -300,6 +307,7 @@ fn Queue.next_turn(self, edit walk: Walk, arrivals: Map<Str, read Offer>) -> Siz
 fn Queue.is_open(self, position: Size, offer: Offer) -> Bool {
   not @exclusions.is_unlisted(offer.builder.environment.system, position)
     and not @exclusions.is_barred(offer.builder, position)
+    and not @shutouts.has(offer, position)
     and (@follow_ups.has(position)
       or @missing_owners.has(position)
         and not @exclusions.is_involved(offer.builder.owner, position))
@@ -316,6 +324,7 @@ fn Queue.shortlist(self, arrivals: Map<Str, read Offer>) -> BitSet {
     open.add_all(@follow_ups.positions)
     @exclusions.remove_unlisted(offer.builder.environment.system, edit open)
     @exclusions.remove_barred(offer.builder, edit open)
+    @shutouts.remove_closed(offer, edit open)
     shortlist.add_all(open)
   }
 

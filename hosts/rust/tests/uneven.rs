@@ -2,7 +2,7 @@
 use coordinator::{builder, Result};
 use std::collections::VecDeque;
 use std::time::{Duration, Instant};
-use stet_dispatcher::{Assignment, Dispatcher, Purpose, Verdict};
+use stet_dispatcher::{Assignment, Dispatcher, Fixed, Purpose, Report, Verdict};
 
 /// Gives the number of a builder's owner.
 type Owners = fn(usize) -> usize;
@@ -16,8 +16,10 @@ struct Network {
     packages: usize,
     required_owners: fn(usize) -> i64,
     owner_of: Owners,
-    /// Gives a builder's system.
+    /// These give a builder's system, its date and what it has fixed.
     system_of: fn(usize) -> &'static str,
+    date_of: fn(usize) -> &'static str,
+    fixed_of: fn(usize) -> Fixed,
     /// Gives the only system that a package is for, or none if any will do.
     target_of: fn(usize) -> Option<&'static str>,
     build: Volunteer,
@@ -30,6 +32,7 @@ struct Run {
     assignments: u32,
     confirmed: usize,
     pending: usize,
+    with_gaps: usize,
 }
 
 impl Network {
@@ -40,9 +43,9 @@ impl Network {
         for number in 0..self.builders {
             let id = format!("builder-{number}");
             let owner = format!("owner-{}", (self.owner_of)(number));
-            let mut builder = builder(&id, &owner, &id, "C", "monday");
+            let mut builder = builder(&id, &owner, &id, "C", (self.date_of)(number));
             builder.environment.system = (self.system_of)(number).into();
-            dispatcher.offer_builder(&builder)?;
+            dispatcher.offer_fixed_builder(&builder, &(self.fixed_of)(number))?;
         }
         for number in 0..self.packages {
             let (name, owners) = (number.to_string(), (self.required_owners)(number));
@@ -75,13 +78,14 @@ impl Network {
         }
 
         let time = start.elapsed();
-        let (mut confirmed, mut pending) = (0, 0);
+        let (mut confirmed, mut pending, mut with_gaps) = (0, 0, 0);
         for number in 0..self.packages {
-            let verdict = dispatcher.report(&number.to_string())?.verdict;
+            let Report { verdict, gaps, .. } = dispatcher.report(&number.to_string())?;
+            with_gaps += usize::from(!gaps.is_empty());
             confirmed += usize::from(matches!(verdict, Verdict::Confirmed { .. }));
             pending += usize::from(matches!(verdict, Verdict::Pending { .. }));
         }
-        Ok(Run { time, assignments, confirmed, pending })
+        Ok(Run { time, assignments, confirmed, pending, with_gaps })
     }
 }
 
@@ -91,6 +95,8 @@ const EVEN: Network = Network {
     required_owners: |_| 3,
     owner_of: |builder| builder % 100,
     system_of: |_| "amd64",
+    date_of: |_| "monday",
+    fixed_of: |_| Fixed::with_defaults(),
     target_of: |_| None,
     build: |_, _| Some("same"),
     fails_at_once: false,
@@ -144,6 +150,34 @@ fn half_the_packages_wait_for_a_system_that_nobody_has() -> Result<()> {
         ..EVEN
     })?;
     assert_eq!((run.assignments, run.confirmed, run.pending), (90_000, 30_000, 30_000));
+    Ok(())
+}
+
+const FIXED: [fn(usize) -> Fixed; 3] = [
+    |_| Fixed { path: false, locale: false, date: true },
+    |_| Fixed { path: true, locale: true, date: true },
+    |builder| Fixed { path: builder % 3 == 0, locale: builder % 5 == 0, date: true },
+];
+
+/// A tenth of the packages leak the date or the builder, and nobody can close their gaps.
+#[test]
+fn investigations_that_wait_for_a_volunteer_cost_little() -> Result<()> {
+    let even = Network { builders: 200, packages: 20_000, ..EVEN };
+    let limit = 10 * even.run(Duration::MAX)?.time;
+    for fixed_of in FIXED {
+        let network = Network {
+            date_of: |builder| ["mon", "mon", "mon", "tue", "wed"][builder % 5],
+            fixed_of,
+            build: |package, given| match package % 20 {
+                3 => Some(&given.builder.environment.date),
+                7 => Some(&given.builder.id),
+                _ => Some("same"),
+            },
+            ..even
+        };
+        let run = network.run(limit)?;
+        assert!(run.with_gaps > 1000 && run.pending == 0, "{} have gaps", run.with_gaps);
+    }
     Ok(())
 }
 

@@ -1,0 +1,88 @@
+// Which packages wait for a volunteer without certain gaps, so that planning can skip them all at
+// once for a builder that has those.
+//
+// It only repeats what the packages say. It takes a bit per package for each kind of builder, and
+// for each path, locale and date that such a package was first built with.
+
+import bitset { BitSet }
+import ./builds { Offer }
+import ./findings { Circumstance }
+import ./investigation { Kind, kinds_shut_out }
+import ./packages { Package }
+
+// The sets hold the packages' positions.
+pub type Shutouts {
+  // The packages that have no follow-up for each kind of builder.
+  closed: Map<Kind, BitSet> = Map(),
+  // The packages whose first build had each value. Any that was never closed may be left out.
+  first_built: Map<(Circumstance, Text), BitSet> = Map(),
+}
+
+pub fn Shutouts.new() -> Shutouts { Shutouts {} }
+
+pub fn Shutouts.has(self, offer: Offer, position: Size) -> Bool {
+  own = offer.builder.environment
+  @closed.any((kind, positions) => {
+    kind.fixed == offer.fixed
+      and positions.has(position)
+      and not (kind.differing.path and @began_with(:path, own.path, position))
+      and not (kind.differing.locale and @began_with(:locale, own.locale, position))
+      and not (kind.differing.date and @began_with(:date, own.date, position))
+  })
+}
+
+// Whether the package at this position bears out all that's said of it.
+pub spec fn Shutouts.are_true_of(self, position: Size, package: Package) -> Bool {
+  opaque
+  every offer: Offer { not (@has(offer, position) and package.wants(offer)) }
+}
+
+pub fn Shutouts.remove_closed(self, offer: Offer, edit positions: BitSet) {
+  claim every position: Size {
+    positions.has(position) == ((old positions).has(position) and not @has(offer, position))
+  }
+
+  own = offer.builder.environment
+  for kind, all in @closed {
+    if kind.fixed != offer.fixed { continue }
+    var closed = copy all
+    if kind.differing.path { @remove_begun_with(:path, own.path, edit closed) }
+    if kind.differing.locale { @remove_begun_with(:locale, own.locale, edit closed) }
+    if kind.differing.date { @remove_begun_with(:date, own.date, edit closed) }
+    positions.remove_all(closed)
+  }
+}
+
+// Notes whom the package at this position now has no follow-up for, if it's waiting to give one.
+pub fn Shutouts.update(edit self, position: Size, package: Package, is_waiting: Bool) {
+  proved require is_waiting == (package.need() is :follow_up)
+  claim @are_true_of(position, package)
+  claim every offer: Offer, other: Size {
+    other == position or @has(offer, other) == (old self).has(offer, other)
+  }
+
+  for _, edit positions in @closed { positions.remove(position) }
+  if not is_waiting { return }
+
+  kinds = kinds_shut_out(package.builds, package.stints)
+  if kinds.is_empty() { return }
+
+  first = package.builds[0].builder.environment
+  @first_built.get_or_insert((:path, first.path), BitSet()).add(position)
+  @first_built.get_or_insert((:locale, first.locale), BitSet()).add(position)
+  @first_built.get_or_insert((:date, first.date), BitSet()).add(position)
+  for kind in kinds { @closed.get_or_insert(kind, BitSet()).add(position) }
+}
+
+fn Shutouts.began_with(self, circumstance: Circumstance, value: Text, position: Size) -> Bool {
+  @first_built.get((circumstance, value)) is some(positions) and positions.has(position)
+}
+
+fn Shutouts.remove_begun_with(
+  self,
+  circumstance: Circumstance,
+  value: Text,
+  edit positions: BitSet,
+) {
+  if @first_built.get((circumstance, value)) is some(begun) { positions.remove_all(begun) }
+}
