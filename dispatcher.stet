@@ -55,7 +55,7 @@ pub type Dispatcher {
   // No call drops a package or a result, or changes its systems or how many owners it requires.
   claim every method { keeps_evidence(old @packages, @packages) }
   // Results only come from `finish`.
-  claim every method except [finish] { adds_no_result(old @packages, @packages) }
+  claim every method except [finish, record_result] { adds_no_result(old @packages, @packages) }
   // An id always stands for the assignment that was given out with it.
   claim every id, assignment in @assignments { assignment.id == id }
   claim every method { (old @assignments).is_prefix_of(@assignments) }
@@ -100,6 +100,7 @@ pub type Dispatcher {
     assign_idle_builders,
     start,
     finish,
+    record_result,
     fail_build,
     cancel,
     withdraw_builder,
@@ -138,7 +139,7 @@ pub type Dispatcher {
     }
   }
   // Each of the calls that are left out here says just which failures it adds or removes.
-  claim every method except [fail_build, finish, retry] {
+  claim every method except [fail_build, finish, record_result, retry] {
     every assignment: Assignment {
       is_failure(@packages, assignment) == is_failure(old @packages, assignment)
     }
@@ -161,6 +162,19 @@ spec fn keeps_evidence(before: Map<Name, Package>, after: Map<Name, Package>) ->
 spec fn adds_no_result(before: Map<Name, Package>, after: Map<Name, Package>) -> Bool {
   every name, now in after {
     if before.get(name) is some(was) { now.builds == was.builds } else { now.builds.is_empty() }
+  }
+}
+
+// Whether this package has this result, and no other result was added.
+spec fn adds_only(
+  before: Map<Name, Package>,
+  after: Map<Name, Package>,
+  to: Str,
+  build: Build,
+) -> Bool {
+  (after.get(to) is some(package) and package.builds.has(build)) and every name, now in after {
+    before.get(name) is some(was)
+      and (now.builds == was.builds or name == to and now.builds == was.builds + [build])
   }
 }
 
@@ -492,12 +506,7 @@ export fn Dispatcher.finish(edit self, builder: Str, assignment: Size, fingerpri
       fingerprint,
     }
 
-    (@packages.get(order.package) is some(package) and package.builds.has(reported))
-      and every name, now in @packages {
-        (old @packages).get(name) is some(was)
-          and (now.builds == was.builds
-            or name == order.package and now.builds == was.builds + [reported])
-      }
+    adds_only(old @packages, @packages, order.package, reported)
   }
 
   // It takes back this assignment's failure, and no other.
@@ -512,17 +521,26 @@ export fn Dispatcher.finish(edit self, builder: Str, assignment: Size, fingerpri
     fail :too_many_fingerprints(builder, assignment)
   }
 
+  @record_result(given, build)
+  @note_rebuild(given.package, given.builder.id)
+}
+
+fn Dispatcher.record_result(edit self, given: Assignment, build: Build) {
+  proved require @assignments.get(given.id) == given and @packages.has(given.package)
+  proved require build.assignment == given.id and was_ordered(build, given.package, @assignments)
+  proved require @packages[given.package].has_room_for(build)
+  claim ends_only(old @roster, @roster, given.id)
+  claim adds_only(old @packages, @packages, given.package, build)
+  claim every other: Assignment {
+    is_failure(@packages, other) == (is_failure(old @packages, other) and other.id != given.id)
+  }
+
   if given.purpose != :independent and @packages[given.package].running.has(given) {
     @fresh_follow_ups.push(given)
   }
 
   spec was = @packages[given.package]
-  latest = @roster.last_offer(builder) else panic("no builder is ever removed")
-  @packages[given.package].record(build, given.fixed, latest)
-  if @packages[given.package].was_built_twice_by(builder) {
-    @rebuilt.get_or_insert(given.builder.id, Set()).add(given.package)
-  }
-
+  @packages[given.package].record(build, given.fixed)
   prove every who: Builder {
     if was.has_failed_on(who) and not who.is_same_machine(given.builder) {
       @packages[given.package].has_failed_on(who)
@@ -530,6 +548,17 @@ export fn Dispatcher.finish(edit self, builder: Str, assignment: Size, fingerpri
   }
 
   end(given, edit @packages, edit @roster, edit @queue)
+}
+
+// A result counts for the series of its builder's last offer too, which may be newer than its
+// assignment. And a later offer has to find the package again.
+fn Dispatcher.note_rebuild(edit self, package: Name, builder: Name) {
+  proved require @packages.has(package) and @roster.owner_of(builder) is not none
+
+  if not @packages[package].was_built_twice_by(builder) { return }
+  @rebuilt.get_or_insert(builder, Set()).add(package)
+  latest = @roster.last_offer(builder) else panic("no builder is ever removed")
+  if latest.fixed.count() > 0 { @extend_stint(package, latest) }
 }
 
 // Records that a builder couldn't do its assignment, and frees it. It isn't given that package

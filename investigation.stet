@@ -60,13 +60,19 @@ pub fn next_follow_up(builds: [Build], stints: Stints, offers: [read Offer]) -> 
   if offers.is_empty() { return none }
 
   tally = Tally(builds)
-  for at in goals(builds) {
+  positions = goals(builds)
+  for turn, at in positions {
+    invariant every earlier in positions[..turn] {
+      every offer in offers { not may_be_given(builds, stints, earlier, offer) }
+    }
+
     investigation = tally.investigation(stints, at) else continue
     mismatch = investigation.mismatch
     steps = offers
       .filter(offer => investigation.admits(offer.gaps(mismatch)))
       .filter_map(offer => tally.next_step(mismatch, offer.builder, offer.fixed, builds.size))
     if steps.max_by(step => step.rank(mismatch)) is some(best) { return best }
+    prove every offer in offers { not may_be_given(builds, stints, at, offer) }
   }
 
   none
@@ -112,16 +118,20 @@ fn every_kind() -> List<Kind> {
 
 // Whether the builder has this much fixed, and differs from the first build in this much or more.
 pub spec fn Kind.includes(self, offer: Offer, first: Build) -> Bool {
-  @fixed == offer.fixed and offer.gaps(Pair { first, second: first }).has_all(@differing)
+  (x, y) = (offer.builder.environment, first.builder.environment)
+  @fixed == offer.fixed
+    and not (@differing.path and x.path == y.path)
+    and not (@differing.locale and x.locale == y.locale)
+    and not (@differing.date and x.date == y.date)
 }
 
 fn Kind.gaps(self, mismatch: Pair) -> Fixed {
   first = mismatch.first.builder.environment
   second = mismatch.second.builder.environment
   Fixed {
-    path: @differing.path or @fixed.path and first.path != second.path,
-    locale: @differing.locale or @fixed.locale and first.locale != second.locale,
-    date: @differing.date or @fixed.date and first.date != second.date,
+    path: @fixed.path and (@differing.path or first.path != second.path),
+    locale: @fixed.locale and (@differing.locale or first.locale != second.locale),
+    date: @fixed.date and (@differing.date or first.date != second.date),
   }
 }
 
@@ -137,10 +147,36 @@ pub fn kinds_shut_out(builds: [Build], stints: Stints) -> List<Kind> {
   if stints.is_empty() { return [] }
 
   open = open_investigations(builds, stints)
+  prove every kind: Kind, offer: Offer, at: Int {
+    if kind.includes(offer, builds[0])
+        and may_be_given(builds, stints, at, offer)
+        and not is_isolated(builds, none) {
+      open.any(one => one.admits(kind.gaps(one.mismatch)))
+    }
+  } by {
+    if open.first_where(one => one.describes(builds, stints, at)) is some(one) {
+      prove one.admits(offer.gaps(one.mismatch))
+      prove offer.gaps(one.mismatch).has_all(kind.gaps(one.mismatch))
+      prove one.admits(kind.gaps(one.mismatch))
+    }
+  }
+
   kinds.filter(kind => not open.any(one => one.admits(kind.gaps(one.mismatch))))
 }
 
 fn open_investigations(builds: [Build], stints: Stints) -> List<Investigation> {
+  claim every one in result {
+    not is_isolated(builds, none) and any at in 0..builds.size {
+      is_open(builds, stints, at) and one.describes(builds, stints, at)
+    }
+  }
+
+  claim every at in 0..builds.size {
+    if is_open(builds, stints, at) and not is_isolated(builds, none) {
+      any one in result { one.describes(builds, stints, at) }
+    }
+  }
+
   tally = Tally(builds)
   goals(builds).filter_map(at => tally.investigation(stints, at))
 }
@@ -197,20 +233,19 @@ fn Tally.investigation(self, stints: Stints, at: Size) -> Investigation? {
     finished.push_unique(stint.gaps(mismatch))
   }
 
-  Investigation { mismatch, finished }
-}
-
-spec fn Investigation.describes(self, builds: [Build], stints: Stints, at: Int) -> Bool {
-  0 <= at < builds.size and @mismatch == mismatch_at(builds, at) and every gaps: Fixed {
-    @finished.has(gaps) == was_finished(builds, stints, @mismatch, gaps)
-  }
+  investigation = Investigation { mismatch, finished }
+  proof describes_by_gaps(investigation, @builds, stints, at)
+  investigation
 }
 
 pub spec fn has_open(builds: [Build], stints: Stints) -> Bool {
+  opaque
   not is_isolated(builds, none) and any at in 0..builds.size { is_open(builds, stints, at) }
 }
 
 pub spec fn has_follow_up_for(builds: [Build], stints: Stints, offer: Offer) -> Bool {
+  opaque
+
   not is_isolated(builds, none)
     and any at in 0..builds.size { may_be_given(builds, stints, at, offer) }
 }
@@ -219,27 +254,37 @@ pub spec fn has_follow_up_for(builds: [Build], stints: Stints, offer: Offer) -> 
 // finished series, such as the builder's own.
 spec fn may_be_given(builds: [Build], stints: Stints, at: Int, offer: Offer) -> Bool {
   is_open(builds, stints, at)
+    and 0 <= at < builds.size
     and not has_walked(builds, mismatch_at(builds, at), offer.builder, offer.fixed)
-    and every gaps: Fixed {
-      not (was_finished(builds, stints, mismatch_at(builds, at), gaps)
-        and offer.gaps(mismatch_at(builds, at)).has_all(gaps))
-    }
+    and is_admitted(builds, stints, mismatch_at(builds, at), offer.gaps(mismatch_at(builds, at)))
+}
+
+spec fn is_admitted(builds: [Build], stints: Stints, mismatch: Pair, own: Fixed) -> Bool {
+  opaque
+  every gaps: Fixed {
+    not (was_finished(builds, stints, mismatch, gaps) and own.has_all(gaps))
+  }
 }
 
 pub spec fn is_remaining_gap(builds: [Build], stints: Stints, circumstance: Circumstance) -> Bool {
+  opaque
   not is_isolated(builds, none) and any at in 0..builds.size {
     is_open(builds, stints, at)
-      and (any gaps: Fixed { was_finished(builds, stints, mismatch_at(builds, at), gaps) })
-      and every gaps: Fixed {
-        if was_finished(builds, stints, mismatch_at(builds, at), gaps) {
-          is_among(circumstance, gaps)
-        }
-      }
+      and is_lacking(builds, stints, mismatch_at(builds, at), circumstance)
+  }
+}
+
+// Whether some series is finished, and this was a gap in all that are.
+spec fn is_lacking(builds: [Build], stints: Stints, mismatch: Pair, gap: Circumstance) -> Bool {
+  opaque
+  (any gaps: Fixed { was_finished(builds, stints, mismatch, gaps) }) and every gaps: Fixed {
+    if was_finished(builds, stints, mismatch, gaps) { is_among(gap, gaps) }
   }
 }
 
 // Whether there's an investigation of this build, and no series has ended it.
 pub spec fn is_open(builds: [Build], stints: Stints, at: Int) -> Bool {
+  opaque
   is_new(builds, at)
     and (every build in builds {
       not has_walked(builds, mismatch_at(builds, at), build.builder, Fixed {})
@@ -251,6 +296,7 @@ pub spec fn is_open(builds: [Build], stints: Stints, at: Int) -> Bool {
 
 // Whether a series with just these gaps was finished in some stint.
 spec fn was_finished(builds: [Build], stints: Stints, mismatch: Pair, gaps: Fixed) -> Bool {
+  opaque
   any stint, counted in stints {
     has_walked(builds.first_items(counted), mismatch, stint.builder, stint.fixed)
       and stint.gaps(mismatch) == gaps
@@ -307,6 +353,7 @@ pub spec fn is_follow_up(
   fixed: Fixed,
   builds: [Build],
 ) -> Bool {
+  opaque
   builds.size > 0
     and (is_baseline(purpose, builder, fixed, builds[0])
       or any earlier in builds { follows(purpose, builder, earlier) })
@@ -335,6 +382,7 @@ spec fn follows(purpose: Purpose, builder: Builder, earlier: Build) -> Bool {
 
 // Whether the builder has built at the start of the chain twice, and at each later point once.
 spec fn has_walked(builds: [Build], mismatch: Pair, builder: Builder, fixed: Fixed) -> Bool {
+  opaque
   from = builder.nearest(mismatch.first.builder.environment, fixed).environment
   to = builder.nearest(mismatch.second.builder.environment, fixed).environment
   times_built(builds, builder, from.path, from.locale, from.date) >= 2

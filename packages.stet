@@ -87,7 +87,8 @@ pub spec fn Package.wants(self, offer: Offer) -> Bool {
   not @is_shelved
     and @suits(offer.builder)
     and if disagree(@builds) {
-      has_follow_up_for(@builds, @stints, offer)
+      is_investigating(@builds, @stints)
+        and has_follow_up_for(@builds, @stints, offer)
         and every assignment in @running { assignment.purpose == :independent }
     } else {
       @missing_owners() > 0 and not @involves(offer.builder.owner)
@@ -201,10 +202,12 @@ pub fn Package.has_room_for(self, build: Build) -> Bool {
   @builds.has(build) or @builds.count(other => other.assignment == build.assignment) < 2
 }
 
-// `fixed` is what its builder had fixed when it was assigned, and `latest` is its last offer. An
-// assignment that has a result isn't a failure, whichever was reported first.
-pub fn Package.record(edit self, build: Build, fixed: Fixed, latest: Offer) {
+// `fixed` is what its builder had fixed when it was assigned. An assignment that has a result isn't
+// a failure, whichever was reported first.
+pub fn Package.record(edit self, build: Build, fixed: Fixed) {
   proved require @has_room_for(build)
+  claim @builds == if (old @builds).has(build) { old @builds } else { old @builds + [build] }
+  claim identical(self, Package { ..old self, builds: @builds, stints: @stints, failed: @failed })
   claim every assignment: Assignment {
     @has_failure(assignment)
       == ((old self).has_failure(assignment)
@@ -218,11 +221,12 @@ pub fn Package.record(edit self, build: Build, fixed: Fixed, latest: Offer) {
   if @builds.has(build) { return }
   @builds.push(build)
   @extend_stint(build.builder, fixed)
-  @extend_stint(latest.builder, latest.fixed)
 }
 
 // Lets all the builds so far count for this builder's series, with what it has fixed.
 pub fn Package.extend_stint(edit self, builder: Builder, fixed: Fixed) {
+  claim identical(self, Package { ..old self, stints: @stints })
+
   if fixed.count() == 0 { return }
 
   // No series can be finished before its baseline is repeated.

@@ -318,17 +318,21 @@ fn Queue.shortlist(self, arrivals: Map<Str, read Offer>) -> BitSet {
   claim every position: Size { result.has(position) or @may_skip(position, arrivals) }
 
   var shortlist = BitSet.of(@changed.keys())
-  for _, offer in arrivals {
-    var open = copy @missing_owners.positions
-    @exclusions.remove_involved(offer.builder.owner, edit open)
-    open.add_all(@follow_ups.positions)
-    @exclusions.remove_unlisted(offer.builder.environment.system, edit open)
-    @exclusions.remove_barred(offer.builder, edit open)
-    @shutouts.remove_closed(offer, edit open)
-    shortlist.add_all(open)
-  }
+  for _, offer in arrivals { shortlist.add_all(@open_to(offer)) }
 
   shortlist
+}
+
+fn Queue.open_to(self, offer: Offer) -> BitSet {
+  claim every position: Size { result.has(position) == @is_open(position, offer) }
+
+  var open = copy @missing_owners.positions
+  @exclusions.remove_involved(offer.builder.owner, edit open)
+  open.add_all(@follow_ups.positions)
+  @exclusions.remove_unlisted(offer.builder.environment.system, edit open)
+  @exclusions.remove_barred(offer.builder, edit open)
+  @shutouts.remove_closed(offer, edit open)
+  open
 }
 
 type Plan {

@@ -21,34 +21,58 @@ pub type Shutouts {
 pub fn Shutouts.new() -> Shutouts { Shutouts {} }
 
 pub fn Shutouts.has(self, offer: Offer, position: Size) -> Bool {
+  claim result == @shuts_out(offer, position)
+
+  @closed.any((kind, positions) => positions.has(position) and @is_of(kind, offer, position))
+}
+
+pub spec fn Shutouts.shuts_out(self, offer: Offer, position: Size) -> Bool {
+  opaque
+  any kind: Kind { @is_closed(kind, position) and @is_of(kind, offer, position) }
+}
+
+spec fn Shutouts.is_closed(self, kind: Kind, position: Size) -> Bool {
+  @closed.get(kind) is some(positions) and positions.has(position)
+}
+
+// Whether the builder is of this kind, for the package at this position.
+fn Shutouts.is_of(self, kind: Kind, offer: Offer, position: Size) -> Bool {
   own = offer.builder.environment
-  @closed.any((kind, positions) => {
-    kind.fixed == offer.fixed
-      and positions.has(position)
-      and not (kind.differing.path and @began_with(:path, own.path, position))
-      and not (kind.differing.locale and @began_with(:locale, own.locale, position))
-      and not (kind.differing.date and @began_with(:date, own.date, position))
-  })
+  kind.fixed == offer.fixed
+    and not (kind.differing.path and @began_with(:path, own.path, position))
+    and not (kind.differing.locale and @began_with(:locale, own.locale, position))
+    and not (kind.differing.date and @began_with(:date, own.date, position))
 }
 
 // Whether the package at this position bears out all that's said of it.
 pub spec fn Shutouts.are_true_of(self, position: Size, package: Package) -> Bool {
   opaque
-  every offer: Offer { not (@has(offer, position) and package.wants(offer)) }
+  every offer: Offer { not (@shuts_out(offer, position) and package.wants(offer)) }
 }
 
 pub fn Shutouts.remove_closed(self, offer: Offer, edit positions: BitSet) {
   claim every position: Size {
-    positions.has(position) == ((old positions).has(position) and not @has(offer, position))
+    positions.has(position) == ((old positions).has(position) and not @shuts_out(offer, position))
   }
 
   own = offer.builder.environment
   for kind, all in @closed {
+    invariant every position: Size {
+      positions.has(position)
+        == ((old positions).has(position) and every done: Kind {
+          _rest.has(done) or not (@is_closed(done, position) and @is_of(done, offer, position))
+        })
+    }
+
     if kind.fixed != offer.fixed { continue }
     var closed = copy all
     if kind.differing.path { @remove_begun_with(:path, own.path, edit closed) }
     if kind.differing.locale { @remove_begun_with(:locale, own.locale, edit closed) }
     if kind.differing.date { @remove_begun_with(:date, own.date, edit closed) }
+    prove every position: Size {
+      closed.has(position) == (@is_closed(kind, position) and @is_of(kind, offer, position))
+    }
+
     positions.remove_all(closed)
   }
 }
@@ -58,20 +82,37 @@ pub fn Shutouts.update(edit self, position: Size, package: Package, is_waiting: 
   proved require is_waiting == (package.need() is :follow_up)
   claim @are_true_of(position, package)
   claim every offer: Offer, other: Size {
-    other == position or @has(offer, other) == (old self).has(offer, other)
+    other == position or @shuts_out(offer, other) == (old self).shuts_out(offer, other)
   }
 
-  for _, edit positions in @closed { positions.remove(position) }
-  if not is_waiting { return }
-
-  kinds = kinds_shut_out(package.builds, package.stints)
+  kinds = if is_waiting { kinds_shut_out(package.builds, package.stints) } else { [] }
+  @close(position, kinds)
   if kinds.is_empty() { return }
 
   first = package.builds[0].builder.environment
-  @first_built.get_or_insert((:path, first.path), BitSet()).add(position)
-  @first_built.get_or_insert((:locale, first.locale), BitSet()).add(position)
-  @first_built.get_or_insert((:date, first.date), BitSet()).add(position)
+  @begin_with(:path, first.path, position)
+  @begin_with(:locale, first.locale, position)
+  @begin_with(:date, first.date, position)
+  prove every kind in kinds {
+    every offer: Offer {
+      if @is_of(kind, offer, position) { kind.includes(offer, package.builds[0]) }
+    }
+  }
+}
+
+// Closes a package to these kinds, and opens it to all others.
+fn Shutouts.close(edit self, position: Size, kinds: [Kind]) {
+  claim every kind: Kind, other: Size {
+    @is_closed(kind, other)
+      == if other == position { kinds.has(kind) } else { (old self).is_closed(kind, other) }
+  }
+
+  for _, edit positions in @closed { positions.remove(position) }
   for kind in kinds { @closed.get_or_insert(kind, BitSet()).add(position) }
+}
+
+fn Shutouts.begin_with(edit self, circumstance: Circumstance, value: Text, position: Size) {
+  @first_built.get_or_insert((circumstance, value), BitSet()).add(position)
 }
 
 fn Shutouts.began_with(self, circumstance: Circumstance, value: Text, position: Size) -> Bool {

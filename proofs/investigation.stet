@@ -2,6 +2,25 @@
 
 part of investigation
 
+// Whether it gives the right answers for the investigation of this build.
+spec fn Investigation.describes(self, builds: [Build], stints: Stints, at: Int) -> Bool {
+  0 <= at < builds.size
+    and @mismatch == mismatch_at(builds, at)
+    and (every gaps: Fixed {
+      @admits(gaps) == is_admitted(builds, stints, @mismatch, gaps)
+    })
+    and every gap: Circumstance { @lacks(gap) == is_lacking(builds, stints, @mismatch, gap) }
+}
+
+proof fn describes_by_gaps(one: Investigation, builds: [Build], stints: Stints, at: Int) {
+  require 0 <= at < builds.size, one.mismatch == mismatch_at(builds, at)
+  require every gaps: Fixed {
+    one.finished.has(gaps) == was_finished(builds, stints, one.mismatch, gaps)
+  }
+
+  claim one.describes(builds, stints, at)
+}
+
 // Once there's nothing left to investigate, some two builds differ in at most one circumstance.
 pub proof fn ends_with_evidence(builds: [Build], stints: Stints) {
   claim if has_goal(builds) and every at in 0..builds.size { not is_open(builds, stints, at) } {
@@ -14,6 +33,14 @@ pub proof fn ends_with_evidence(builds: [Build], stints: Stints) {
     if builds.first_where(build => has_walked(builds, mismatch, build.builder, Fixed {}))
         is some(walker) {
       chain_has_evidence(builds, mismatch, walker.builder)
+    }
+
+    prove every stint, counted in stints {
+      if explains(builds, mismatch, stint, counted) {
+        any varied: Circumstance? { is_isolated(builds, varied) }
+      }
+    } by {
+      gapped_chain_has_evidence(builds, mismatch, stint, counted)
     }
   }
 }
@@ -47,6 +74,27 @@ proof fn chain_has_evidence(builds: [Build], mismatch: Pair, builder: Builder) {
     prove are_neighbors(builds, path, locale, :locale)
     prove are_neighbors(builds, locale, date, :date)
     prove are_neighbors(builds, date, mismatch.second, :machine)
+  }
+}
+
+// A chain with gaps may not reach the two builds, so it's its own ends that differ.
+proof fn gapped_chain_has_evidence(builds: [Build], mismatch: Pair, stint: Offer, counted: Size) {
+  require mismatch.first.fingerprint != mismatch.second.fingerprint
+  require explains(builds, mismatch, stint, counted)
+  claim any varied: Circumstance? { is_isolated(builds, varied) }
+
+  Offer { builder, fixed } = stint
+  from = builder.nearest(mismatch.first.builder.environment, fixed).environment
+  to = builder.nearest(mismatch.second.builder.environment, fixed).environment
+  prove has_walked(builds, mismatch, builder, fixed)
+  if built_at(builds, builder, from.path, from.locale, from.date) is some(start)
+      and built_at(builds, builder, to.path, from.locale, from.date) is some(path)
+      and built_at(builds, builder, to.path, to.locale, from.date) is some(locale)
+      and built_at(builds, builder, to.path, to.locale, to.date) is some(date) {
+    prove start.fingerprint != date.fingerprint
+    prove are_neighbors(builds, start, path, :path)
+    prove are_neighbors(builds, path, locale, :locale)
+    prove are_neighbors(builds, locale, date, :date)
   }
 }
 
