@@ -1,7 +1,7 @@
 //! Checks that a call's time grows no faster than a package's results, in long investigations.
 use coordinator::{builder, Result};
 use std::time::{Duration, Instant};
-use stet_dispatcher::{Assignment, Dispatcher, Purpose};
+use stet_dispatcher::{Assignment, Dispatcher, Fixed, Purpose};
 
 /// Returns a fingerprint, or none for a failure.
 type Volunteer = fn(&Assignment) -> Option<String>;
@@ -25,11 +25,11 @@ fn stuck_at(step: Purpose, given: &Assignment) -> Option<String> {
 
 /// Has all the owners build one package and investigate it. Then returns the best of several times
 /// for a result, a dispatch and a report, so that a busy machine doesn't matter.
-fn time_calls(owners: i64, volunteer: Volunteer) -> Result<Duration> {
+fn time_calls(owners: i64, volunteer: Volunteer, fixed: &Fixed) -> Result<Duration> {
     let mut dispatcher = Dispatcher::new()?;
     for number in 0..owners {
         let name = format!("{number:04}");
-        dispatcher.offer_builder(&builder(&name, &name, &name, &name, &name))?;
+        dispatcher.offer_fixed_builder(&builder(&name, &name, &name, &name, &name), fixed)?;
     }
     dispatcher.add_package("zlib", owners)?;
 
@@ -64,11 +64,15 @@ fn time_calls(owners: i64, volunteer: Volunteer) -> Result<Duration> {
 fn sixteen_times_the_results_take_about_sixteen_times_as_long() -> Result<()> {
     let mut too_slow = Vec::new();
     for (name, volunteer) in VOLUNTEERS {
-        let ratio = time_calls(192, volunteer)?.div_duration_f64(time_calls(12, volunteer)?);
+        for date in [false, true] {
+            let fixed = Fixed { date, ..Fixed::with_defaults() };
+            let time = |owners| time_calls(owners, volunteer, &fixed);
+            let ratio = time(192)?.div_duration_f64(time(12)?);
 
-        // Comparing every result with every other would make it nearer 256.
-        if ratio > 64.0 {
-            too_slow.push(format!("{name}: {ratio:.0} times"));
+            // Comparing every result with every other would make it nearer 256.
+            if ratio > 64.0 {
+                too_slow.push(format!("{name}, with {fixed:?}: {ratio:.0} times"));
+            }
         }
     }
     assert!(too_slow.is_empty(), "{too_slow:?}");

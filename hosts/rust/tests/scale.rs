@@ -2,7 +2,7 @@
 use coordinator::{builder, Result};
 use std::collections::VecDeque;
 use std::time::{Duration, Instant};
-use stet_dispatcher::{Assignment, Circumstance, Dispatcher, Finding, Verdict};
+use stet_dispatcher::{Assignment, Circumstance, Dispatcher, Finding, Fixed, Verdict};
 
 fn with_volunteers(builders: usize, owners: usize) -> Result<Dispatcher> {
     let mut dispatcher = Dispatcher::new()?;
@@ -88,6 +88,31 @@ fn a_hundred_owners_who_all_differ() -> Result<()> {
     let count = run_one_by_one(&mut dispatcher, |given| Some(&given.builder.environment.path))?;
     assert_eq!(count, 100 + 1 + 99);
     assert!(blames_the_path(&dispatcher.report("zlib")?.verdict));
+    Ok(())
+}
+
+#[test]
+fn a_leaked_path_is_found_when_nobody_can_fake_a_date() -> Result<()> {
+    let mut dispatcher = Dispatcher::new()?;
+    for number in 0..100 {
+        let name = number.to_string();
+        let volunteer = builder(&name, &name, &format!("/home/{name}"), "C", &name);
+        dispatcher
+            .offer_fixed_builder(&volunteer, &Fixed { date: true, ..Fixed::with_defaults() })?;
+        dispatcher.add_package(&name, 2)?;
+    }
+
+    let count = run_one_by_one(&mut dispatcher, |given| {
+        assert_eq!(given.builder.environment.date, given.builder.id);
+        Some(&given.builder.environment.path)
+    })?;
+
+    // Each has two independent builds, and at most a baseline, a repeat and the other path.
+    assert!(count <= 100 * (2 + 3), "{count} builds");
+    for number in 0..100 {
+        let report = dispatcher.report(&number.to_string())?;
+        assert!(report.is_settled && report.gaps.is_empty() && blames_the_path(&report.verdict));
+    }
     Ok(())
 }
 
