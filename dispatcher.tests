@@ -618,6 +618,25 @@ test "a series that's finished, or on its last build, counts whatever its builde
   dispatcher.expect_end([], gaps: [:date], is_settled: false)
 }
 
+test "a builder whose fixed date is the right one closes a gap, behind a package that it can't" {
+  var dispatcher = with_fixed_mismatch()
+  expect dispatcher.run(_ => "A") == ["attic repeat", "attic vary_path"]
+  dispatcher.withdraw_builder("laptop")
+  dispatcher.offer_fixed_builder(desk.at("mon"), fixed_date)
+  dispatcher.add_package("curl", 2)
+  expect dispatcher.orders() == ["4 curl attic", "5 curl desk"]
+  dispatcher.finish("attic", 4, ['A'])
+  dispatcher.finish("desk", 5, ['B'])
+
+  for id in ["attic", "desk"] { dispatcher.withdraw_builder(id) }
+  dispatcher.offer_fixed_builder(laptop, fixed_date)
+  expect dispatcher.run(_ => "C") == ["laptop baseline", "laptop repeat", "laptop vary_path"]
+  expect dispatcher.report("curl").gaps == [:date]
+
+  dispatcher.offer_fixed_builder(attic, fixed_date)
+  expect dispatcher.orders() == ["9 curl attic"]
+}
+
 test "changing what's fixed doesn't lift a bar" {
   var dispatcher = with_fixed_mismatch()
   dispatcher.withdraw_builder("laptop")
