@@ -28,11 +28,11 @@
   the date. So two volunteers whose paths differ don't make the path a suspect yet.
 - One machine's builds are enough to name a suspect, since the evidence shows whose they are.
 - A late result that differs turns a confirmed package into a mismatch.
-- A package doesn't give up by itself, even if every builder fails at it or at its investigation. The
-  coordinator sees its failures, and may shelve it.
+- A package doesn't give up by itself, even if every builder fails at it or at its investigation.
+  The coordinator sees its failures, and may shelve it.
 - Canceled work may go back to the same builder. A timeout is reported as a failure.
-- A package's systems are compared exactly with a builder's present one, for follow-ups too. It waits
-  if no builder has one. An empty list is rejected, and with no list any system will do.
+- A package's systems are compared exactly with a builder's present one, for follow-ups too. It
+  waits if no builder has one. An empty list is rejected, and with no list any system will do.
 - A builder is taken to be able to set its path, locale and date, but for those that its last offer
   fixed. A new offer affects only later assignments. Changing what's fixed doesn't make it another
   machine, or lift a bar.
@@ -41,19 +41,19 @@
   Builds that it has already made count. If a fixed value changes, it starts again with the new one.
 - A fixed circumstance is a gap in a series, unless both of the compared builds had that value.
 - A finished series ends its investigation if it has no gaps, or if its baseline gave the first
-  build's fingerprint and its last point gave the differing one. Otherwise the investigation is never
-  given to a builder that has all those gaps, even after a `retry`.
-- A report's gaps are those that were in every finished series of some open investigation, once each,
-  in the order path, locale, date. An investigation with no finished series adds none.
+  build's fingerprint and its last point gave the differing one. Otherwise the investigation is
+  never given to a builder that has all those gaps, even after a `retry`.
+- A report's gaps are those that were in every finished series of some open investigation, once
+  each, in the order path, locale, date. An investigation with no finished series adds none.
 - A builder that fails at a package isn't given that package again until its system changes or the
   package is retried. A failure never counts as a mismatch.
-- An assignment that has a result isn't a failure, whichever was reported first. Any other failure of
-  that builder at that package still bars it.
+- An assignment that has a result isn't a failure, whichever was reported first. Any other failure
+  of that builder at that package still bars it.
 - An assignment's failure counts once, even if it was canceled. A report that's repeated, or that
   follows the result, is accepted and changes nothing, even after a `retry`.
 - A builder keeps its first owner for good, even after it's withdrawn.
-- A result counts even if its assignment was canceled or failed, or its package was shelved. The same
-  report twice counts once. Two fingerprints for one assignment make the package unrepeatable.
+- A result counts even if its assignment was canceled or failed, or its package was shelved. The
+  same report twice counts once. Two fingerprints for one assignment make the package unrepeatable.
 - An assignment keeps its first two different fingerprints. A third is refused as
   `too_many_fingerprints`, changes nothing and isn't a result. Either of the two may be repeated.
 - A builder that finishes a follow-up goes on with that package, in the earliest investigation that
@@ -66,7 +66,7 @@
   investigated against the package's first, until a build proves unrepeatable.
 - A package is settled when nothing is running and nothing is left to assign. One that's waiting for
   a builder isn't, even if every builder has failed at it. A late result can unsettle it.
-- With 1,000 builders, 60,000 packages and a dispatch after each result, a run takes at most ten times
-  as long as an even one if 60 packages fail everywhere, if one owner runs 900 of the builders, or if
-  the systems are mixed.
+- With 1,000 builders, 60,000 packages and a dispatch after each result, a run takes at most ten
+  times as long as an even one if 60 packages fail everywhere, if one owner runs 900 of the
+  builders, or if the systems are mixed.
 - A package's name can't be added twice. A fixed package needs a new name.

@@ -60,7 +60,9 @@ fn main() -> Result<(), Box<dyn std::error::Error>> {
 | Call | When |
 |-|-|
 | `add_package`, `shelve`, `retry` | A package should be rebuilt, set aside, or tried again |
+| `add_package_for` | A package should be rebuilt only on certain systems |
 | `offer_builder`, `withdraw_builder` | A builder arrives or changes its environment, or leaves |
+| `offer_fixed_builder` | It arrives or changes, and can't set its path, locale or date |
 | `dispatch` | After any other change. It returns the new assignments |
 | `finish`, `fail_build` | A build gave a fingerprint, or that builder couldn't do it or took too long |
 | `cancel` | A build was interrupted. The same builder may be given it again |
@@ -82,8 +84,9 @@ report `is_settled`, and may stay so if the package was shelved.
 To investigate, one machine repeats the first of two differing builds. It then takes on the other's
 path, locale and date one at a time, keeping each change, so a cause that needs two changes is found
 too. That takes at most five builds for each differing fingerprint. Another machine may have to
-start again if that one leaves, fails or changes its system, or if you cancel or shelve the work. A
-suspect is a lead and not a proof: a flaky build may repeat by luck, and a volunteer may lie.
+start again if that one leaves, fails, changes its system or has a gap (below), or if you cancel or
+shelve the work. A suspect is a lead and not a proof: a flaky build may repeat by luck, and a
+volunteer may lie.
 
 The coordinator has to:
 - give each owner one spelling, and check that they're unrelated,
@@ -92,12 +95,79 @@ The coordinator has to:
 - save its calls if it has to survive a restart. The state is in memory, and making the same calls
   again, including `dispatch`, restores it in the same version of the library.
 
+## Builders that can't do everything
+
+A package can have a list of systems. All its work then goes only to builders whose present system
+is listed, spelled exactly so, and it waits if there's none. A builder can have any of its path,
+locale and date fixed, and is then always assigned the values that it was last offered with.
+
+```rust
+use stet_dispatcher::{Builder, Circumstance, Dispatcher, Environment, Fixed};
+
+fn main() -> Result<(), Box<dyn std::error::Error>> {
+    let mut dispatcher = Dispatcher::new()?;
+    for (id, owner, system, date) in [
+        ("pi", "cy", "arm64", "2027-01-07"),
+        ("attic", "ann", "amd64", "2027-01-07"),
+        ("laptop", "bo", "amd64", "2027-01-08"),
+    ] {
+        let environment = Environment {
+            system: system.into(),
+            path: format!("/home/{owner}"),
+            locale: "C".into(),
+            date: date.into(),
+        };
+        let builder = Builder { id: id.into(), owner: owner.into(), environment };
+
+        // None of them can fake a date.
+        let fixed = Fixed { path: false, locale: false, date: true };
+        dispatcher.offer_fixed_builder(&builder, &fixed)?;
+    }
+    dispatcher.add_package_for("zlib", 2, &["amd64".into(), "riscv".into()])?; // So not for pi.
+
+    loop {
+        let assignments = dispatcher.dispatch()?;
+        if assignments.is_empty() {
+            break;
+        }
+        for given in assignments {
+            // This build leaks its date.
+            let fingerprint = given.builder.environment.date.as_bytes();
+            dispatcher.finish(&given.builder.id, given.id, fingerprint)?;
+        }
+    }
+
+    // The path made no difference, so look for a volunteer who can set the date.
+    let report = dispatcher.report("zlib")?;
+    assert_eq!(report.systems, Some(vec!["amd64".into(), "riscv".into()]));
+    assert_eq!(report.gaps, [Circumstance::Date]);
+    assert!(!report.is_settled);
+    Ok(())
+}
+```
+
+What one machine builds for an investigation is its *series*. It keeps its own value for a fixed
+circumstance throughout, and skips that step. That's a *gap*, unless both of the compared builds had
+the same value. A series with gaps ends the investigation only if its baseline gave the first
+build's fingerprint, and its last point gave the differing one. Otherwise the investigation waits
+for a builder that doesn't have all those gaps, even after a `retry`, and the package isn't settled.
+
+A report's `gaps` are what was a gap in every finished series of some open investigation. If two
+series had different gaps, that list may be empty while the investigation still waits.
+
+**A builder with a fixed date has to finish its series before that date changes.** When you offer it
+with a new date, its series starts again, so one that's too slow to finish in a day never will.
+Each offer replaces the last, so after `offer_builder` nothing is fixed.
+
 ## What's proved
 
 These hold for every call that returns.
 - A package is reported as confirmed exactly when the required number of distinct owners have
   reported, and all its results have one fingerprint. If any two differ, it's a mismatch.
 - No call removes or changes a result, or the number of owners required, so a mismatch is final.
+- A package keeps the systems that it was added with, and its report shows them. If it has a list,
+  each of its assignments is for a builder whose present system is on it.
+- Each assignment has the values that its builder was last offered with, for whatever is fixed.
 - `finish` accepts a result exactly when that builder was given that assignment, and hasn't already
   reported two other fingerprints for it. It records it with the owner and environment that were
   assigned, and changes nothing if it refuses. No other call adds a result, and no assignment has
@@ -109,13 +179,18 @@ These hold for every call that returns.
   carry that owner. So one builder never counts as two owners.
 - After a mismatch, each assignment that `dispatch` returns is a follow-up. It differs from one of
   the package's finished builds on the same machine in just the path, locale or date that it names,
-  or in nothing if it's a repeat. A baseline keeps a finished build's path, locale and date.
+  or in nothing if it's a repeat. Or else it's a baseline, which has the first build's path, locale
+  and date wherever its builder can set them.
 - Before a mismatch, each assignment is in the environment that its builder was last offered with,
   for an owner who hadn't built the package and wasn't building it.
 - A builder has one assignment at a time, and gets none while it's withdrawn. It's freed exactly
   when that assignment is finished, failed or canceled, or the builder is withdrawn.
-- After `dispatch`, no package has work that an idle builder could do. A follow-up is held back by
-  another follow-up, and never by a slow independent build.
+- After `dispatch`, no package has work that an idle builder may be given. A follow-up is held back
+  by another follow-up, and never by a slow independent build or an investigation that waits.
+- An investigation is over exactly when a build is unrepeatable, a machine has made a whole series
+  with no gaps, or a finished series gave both fingerprints. A report's `gaps` are just those of
+  every finished series of some open one. Which builds count toward a series with gaps is only
+  tested, here and for who may be given the work.
 - A builder is barred from a package exactly when it has a failure there on its present system, and
   a report lists just the package's failures. An assignment becomes one when it's first reported as
   failed, if it has no result. It stays one until it has a result or the package is retried.
@@ -124,28 +199,34 @@ These hold for every call that returns.
   A late result can unsettle it again.
 - A package is shelved from `shelve` until `retry`, and at no other time. It gets no assignments
   then.
-- No lookup or sum can panic, which would lose the dispatcher and its results. Two checks remain at
-  run time, both in queue.stet: that a package still exists, and that an id fits. Running out of
+- No lookup or sum can panic, which would lose the dispatcher and its results. Three checks remain
+  at run time: that a package still exists, that a builder does, and that an id fits. Running out of
   memory isn't covered.
 
-The claims are in dispatcher.stet and packages.stet. Read `is_same_machine`, `owner_of` and
-`involves` as part of them, since the code uses those short functions too. The proofs suppose that
-the code which a claim calls returns, and that the coordinator does its part, as listed above.
+The claims are in dispatcher.stet, packages.stet and investigation.stet. Read `is_same_machine`,
+`owner_of`, `involves`, `suits`, `is_for`, `nearest`, `gaps`, `has_all` and `is_among` as part of
+them, since the code uses those short functions too. The proofs suppose that the code which a claim
+calls returns, and that the coordinator does its part, as listed above.
 
 ## What's only tested
 
 random_runs.tests plays a coordinator whose volunteers leave, fail and answer late, and checks each
 answer against its own records. Only tests check:
-- the order of the work: an investigation keeps its builder, other follow-ups go to the builder
-  that's furthest along, and the oldest package comes next,
+- the order of the work: an investigation keeps its builder, other follow-ups are for the earliest
+  investigation that can go on and go to the builder with the fewest gaps and then the furthest
+  along, and the oldest package comes next,
+- that a series with gaps counts as finished at the right moment, and stays so whatever is offered
+  or retried later,
+- that no builder is given an investigation if it has all the gaps of a finished series,
+- the order of a report's `gaps`, and that none is listed twice,
 - that no more is ordered than is needed: one follow-up of a package at a time and five for each
-  differing fingerprint, only as many independent builds as it lacks owners, and no two for one
-  owner in the same `dispatch`,
+  differing fingerprint if nothing is fixed, only as many independent builds as it lacks owners, and
+  no two for one owner in the same `dispatch`,
 - that an investigation does come to an end, and blames what really caused the mismatch,
 - the speed, on the networks in hosts/rust/tests.
 
-Empty names, empty fingerprints and a requirement of no owners are rejected at run time, on every
-call.
+Empty names, fingerprints and lists of systems, and a requirement of no owners, are rejected at run
+time, on every call.
 
 test/hosts.sh runs the Rust tests.
 
@@ -156,15 +237,19 @@ all the calls takes about this long, as it does again after a restart:
 
 | The network | Assignments | Time | Memory |
 |-|-:|-:|-:|
-| 100 equal owners | 180,000 | 1 s | 180 MB |
-| One owner runs 900 of the builders | 180,000 | 2 s | 180 MB |
-| 60 packages fail everywhere | 239,820 | 4 s | 270 MB |
-| Both of those | 239,820 | 6 s | 270 MB |
-| The follow-ups of 60 packages fail everywhere | 240,000 | 10 s | 270 MB |
+| 100 equal owners | 180,000 | 1 s | 190 MB |
+| One owner runs 900 of the builders | 180,000 | 2 s | 190 MB |
+| 60 packages fail everywhere | 239,820 | 4 s | 280 MB |
+| Both of those | 239,820 | 7 s | 280 MB |
+| The follow-ups of 60 packages fail everywhere | 240,000 | 13 s | 280 MB |
+| A fifth of the builders and half the packages are for arm64 | 179,820 | 3 s | 190 MB |
+| Every date is fixed, and a tenth of the packages leak it | 194,919 | 2 s | 215 MB |
 
 A `dispatch` looks only at the packages that have changed since the last one, and those that a newly
 free builder could take. It skips the rest 64 at a time. It also takes time for each idle builder,
 most of all when an investigation needs a new one, and that's what sets those runs apart.
 
 A call about one package takes time in proportion to that package's results, which is a few
-milliseconds for 3,000.
+milliseconds for 3,000. While investigations wait on gaps, it also grows with how many of them the
+package has, times the builders that have tried them or are idle. An offer that changes a builder
+with something fixed looks at each package that the builder has built more than once.

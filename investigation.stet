@@ -245,7 +245,6 @@ pub spec fn has_open(builds: [Build], stints: Stints) -> Bool {
 
 pub spec fn has_follow_up_for(builds: [Build], stints: Stints, offer: Offer) -> Bool {
   opaque
-
   not is_isolated(builds, none)
     and any at in 0..builds.size { may_be_given(builds, stints, at, offer) }
 }

@@ -81,7 +81,7 @@ pub spec fn Package.missing_owners(self) -> Int {
     - @running.count(assignment => not owners.has(assignment.builder.owner))
 }
 
-// Whether it has work that this builder could do.
+// Whether it has work that this builder may be given.
 pub spec fn Package.wants(self, offer: Offer) -> Bool {
   opaque
   not @is_shelved
