@@ -411,7 +411,12 @@ fn Dispatcher.continue_investigations(edit self) -> List<Assignment> {
 
   var continued = List<Assignment>()
   for finished in replace(edit @fresh_follow_ups, []) {
+    invariant are_allowed(continued, old @packages)  // Stating it saves a long search.
+
     next = @follow_up_after(finished) else continue
+
+    // What has been started since doesn't change which follow-ups a package allows.
+    prove (old @packages).get(next.package) is some(was) and was.allows(next)
     @start(next)
     continued.push(next)
   }
@@ -422,6 +427,15 @@ fn Dispatcher.continue_investigations(edit self) -> List<Assignment> {
 // The package's next follow-up, if it has one and the machine that did this one can do it.
 fn Dispatcher.follow_up_after(self, finished: Assignment) -> Assignment? {
   proved require @packages.has(finished.package)
+  claim if result is some(next) {
+    next.id == @assignments.size
+      and next.package == finished.package
+      and next.purpose != :independent
+      and @packages[finished.package].allows(next)
+      and @roster.offered(next.builder.id) is some(offer)
+      and offer.can_do(next)
+      and @roster.job_of(next.builder.id) is none
+  }
 
   package = @packages[finished.package]
   if package.need() is not :follow_up { return none }

@@ -147,17 +147,13 @@ pub fn kinds_shut_out(builds: [Build], stints: Stints) -> List<Kind> {
   if stints.is_empty() { return [] }
 
   open = open_investigations(builds, stints)
+
+  // A builder has all the gaps of its kind, so what admits the builder admits the kind.
   prove every kind: Kind, offer: Offer, at: Int {
     if kind.includes(offer, builds[0])
         and may_be_given(builds, stints, at, offer)
         and not is_isolated(builds, none) {
       open.any(one => one.admits(kind.gaps(one.mismatch)))
-    }
-  } by {
-    if open.first_where(one => one.describes(builds, stints, at)) is some(one) {
-      prove one.admits(offer.gaps(one.mismatch))
-      prove offer.gaps(one.mismatch).has_all(kind.gaps(one.mismatch))
-      prove one.admits(kind.gaps(one.mismatch))
     }
   }
 

@@ -248,6 +248,8 @@ pub fn Queue.plan(
     :owners(count) = package.need() else panic("the queue is up to date")
     plan.add_independent(packages.key_at(position), package, count, edit owners)
     proof stays_sound(before.assignments, plan.assignments, packages, position, offered)
+
+    // As in the loop above, each invariant outlasts this package's turn.
     proof stays_served(before.assignments, plan.assignments, packages, offered)
     proof still_knows_arrivals(self, packages, before, plan, offered)
     proof skipping_is_safe(self, packages, plan, offered)
@@ -410,6 +412,15 @@ fn Plan.add_independent(
   for owner, edit offers in idle {
     invariant (old @assignments).is_prefix_of(@assignments) and is_by_owner(idle)
     invariant keeps_arrivals(old self, self)
+
+    // Without this, only the longer search finds the proof.
+    invariant every assignment in @assignments[first..] {
+      assignment.package == name
+        and package.allows(assignment)
+        and assignment.purpose == :independent
+        and holds(old idle, assignment.offer())
+    }
+
     invariant have_distinct_owners(@assignments[first..])
     invariant every assignment in @assignments[first..] { not _rest.has(assignment.builder.owner) }
     invariant every offer: Offer {

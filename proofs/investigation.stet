@@ -86,12 +86,11 @@ proof fn gapped_chain_has_evidence(builds: [Build], mismatch: Pair, stint: Offer
   Offer { builder, fixed } = stint
   from = builder.nearest(mismatch.first.builder.environment, fixed).environment
   to = builder.nearest(mismatch.second.builder.environment, fixed).environment
-  prove has_walked(builds, mismatch, builder, fixed)
   if built_at(builds, builder, from.path, from.locale, from.date) is some(start)
       and built_at(builds, builder, to.path, from.locale, from.date) is some(path)
       and built_at(builds, builder, to.path, to.locale, from.date) is some(locale)
       and built_at(builds, builder, to.path, to.locale, to.date) is some(date) {
-    prove start.fingerprint != date.fingerprint
+    prove start.fingerprint != date.fingerprint  // They gave the two builds' fingerprints.
     prove are_neighbors(builds, start, path, :path)
     prove are_neighbors(builds, path, locale, :locale)
     prove are_neighbors(builds, locale, date, :date)
