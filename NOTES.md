@@ -1,10 +1,10 @@
 # Notes
 
 ## Open questions
-- Does a series count if its builder is offered again just as it ends? For now it does, both ways.
-  If the last build was already running when a fixed value changed, its result finishes the old
-  series. If a builder fixes a circumstance and has already built all that's left, the offer
-  finishes its series. A finished series stays finished, whatever is offered later.
+- Should a distrusted owner's builds still be evidence of a mismatch? For now they are, by rules 2
+  and 5, and they count for suspects and series too. So whoever holds a stolen key can still report
+  a differing fingerprint for any assignment that its builder was ever given, and that package is a
+  mismatch for good. The coordinator can prevent that by not passing such reports on.
 
 ## Rules that must always hold
 1. A package is confirmed only when the required number of distinct owners report the same
@@ -22,6 +22,7 @@
    was first reported since that package's last `retry`.
 8. No assignment has more than two results.
 9. No builder is given a package for another system, or a value that it can't set.
+10. A distrusted owner never counts toward a confirmation, and is never given work.
 
 ## Other rules
 - The recorded circumstances are the machine (a builder with its system), the path, the locale and
@@ -39,6 +40,10 @@
 - A series is what one machine builds for an investigation: a baseline, a repeat, and then the path,
   locale and date in turn. It keeps its own value for a fixed circumstance, and skips that step.
   Builds that it has already made count. If a fixed value changes, it starts again with the new one.
+- A series counts both ways when its builder is offered again just as it ends. If the last build was
+  already running when a fixed value changed, its result finishes the old series. If a builder fixes
+  a circumstance and has already built all that's left, the offer finishes its series. A finished
+  series stays finished, whatever is offered later.
 - A fixed circumstance is a gap in a series, unless both of the compared builds had that value.
 - A finished series ends its investigation if it has no gaps, or if its baseline gave the first
   build's fingerprint and its last point gave the differing one. Otherwise the investigation is
@@ -52,6 +57,15 @@
 - An assignment's failure counts once, even if it was canceled. A report that's repeated, or that
   follows the result, is accepted and changes nothing, even after a `retry`.
 - A builder keeps its first owner for good, even after it's withdrawn.
+- An owner is distrusted for good. None of their builds count toward the owners that a package
+  requires, whenever they came in, and a pending or confirmed verdict doesn't list them.
+- A confirmed package that a distrust leaves with too few owners is pending again, from its old
+  place in line, and stays shelved if it was. The call returns just those packages' names, in the
+  order that they were added.
+- A distrust withdraws all that owner's builders. Any later offer with that owner is refused as
+  `distrusted_owner`, even if the builder is someone else's.
+- Distrusting an owner is refused as `unknown_owner` unless a builder of theirs was ever offered,
+  and a refused offer doesn't count. Distrusting one again changes nothing, and returns no names.
 - A result counts even if its assignment was canceled or failed, or its package was shelved. The
   same report twice counts once. Two fingerprints for one assignment make the package unrepeatable.
 - An assignment keeps its first two different fingerprints. A third is refused as
@@ -65,7 +79,8 @@
 - After a mismatch, no more independent builds are ordered. Each fingerprint that those give is
   investigated against the package's first, until a build proves unrepeatable.
 - A package is settled when nothing is running and nothing is left to assign. One that's waiting for
-  a builder isn't, even if every builder has failed at it. A late result can unsettle it.
+  a builder isn't, even if every builder has failed at it. A late result or a distrust can unsettle
+  it.
 - With 1,000 builders, 60,000 packages and a dispatch after each result, a run takes at most ten
   times as long as an even one if 60 packages fail everywhere, if one owner runs 900 of the
   builders, or if the systems are mixed.
