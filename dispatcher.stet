@@ -24,6 +24,9 @@ pub type Refusal =
   | not_assigned(builder: Text, assignment: Size)
   // The builder has already reported two other fingerprints for that assignment.
   | too_many_fingerprints(builder: Text, assignment: Size)
+  // No builder was ever offered with that owner.
+  | unknown_owner(Text)
+  | distrusted_owner(Text)
 
 Refusal is Shown {
   fn text(self) -> Text {
@@ -35,6 +38,8 @@ Refusal is Shown {
       :not_assigned(builder, assignment) => "builder {builder} wasn't given assignment {assignment}"
       :too_many_fingerprints(builder, assignment) =>
         "builder {builder} already reported two other fingerprints for assignment {assignment}"
+      :unknown_owner(owner) => "no builder was ever offered for owner {owner}"
+      :distrusted_owner(owner) => "owner {owner} is distrusted"
     }
   }
 }
@@ -51,6 +56,7 @@ pub type Dispatcher {
   fresh_follow_ups: List<Assignment> = [],
   // The packages that each builder has built more than once, where it may have begun a series.
   rebuilt: Map<Name, Set<Name>> = Map(),
+  distrusted: Set<Name> = Set(),
 }
   // No call drops a package or a result, or changes its systems or how many owners it requires.
   claim every method { keeps_evidence(old @packages, @packages) }
@@ -104,10 +110,18 @@ pub type Dispatcher {
     fail_build,
     cancel,
     withdraw_builder,
+    distrust_owner,
   ] { ends_only(old @roster, @roster, none) }
-  // A builder is on offer from when it's offered until `withdraw_builder`.
-  claim every method except [offer_builder, offer_fixed_builder, withdraw_builder] {
+  // A builder is on offer from when it's offered until `withdraw_builder` or `distrust_owner`.
+  claim every method except [offer_builder, offer_fixed_builder, withdraw_builder, distrust_owner] {
     every id: Name { @roster.offered(id) == (old @roster).offered(id) }
+  }
+  // Only the coordinator distrusts an owner, whose builders are then never on offer or at work.
+  claim every method except [distrust_owner] { identical(@distrusted, old @distrusted) }
+  claim every id: Name {
+    if @roster.owner_of(id) is some(owner) and @distrusted.has(owner) {
+      @roster.offered(id) is none and @roster.job_of(id) is none
+    }
   }
   claim @queue.is_up_to_date(@packages)
   claim @queue.exclusions.are_true(@packages)
@@ -223,6 +237,12 @@ spec fn were_offered(assignments: [Assignment], roster: Roster) -> Bool {
   }
 }
 
+// Whether its owner is distrusted, or it was first offered with another.
+spec fn is_unwelcome(builder: Builder, roster: Roster, distrusted: Set<Name>) -> Bool {
+  distrusted.has(builder.owner)
+    or roster.owner_of(builder.id) is some(owner) and owner != builder.owner
+}
+
 // Whether this offer now stands if it was accepted, and all others are as they were.
 spec fn offers_only(before: Roster, after: Roster, offer: Offer, is_accepted: Bool) -> Bool {
   (not is_accepted or after.knows(offer.builder))
@@ -323,7 +343,7 @@ fn Dispatcher.add(edit self, name: Name, required_owners: Quorum, systems: Syste
 // Says that a builder is available, or that its environment has changed, and that it can set its
 // path, locale and date. It's then given one assignment at a time, until it's withdrawn.
 export fn Dispatcher.offer_builder(edit self, builder: Builder) fails Refusal {
-  claim fails == ((old @roster).owner_of(builder.id) is some(owner) and owner != builder.owner)
+  claim fails == is_unwelcome(builder, old @roster, @distrusted)
   claim offers_only(old @roster, @roster, Offer { builder, fixed: Fixed {} }, succeeds)
 
   @offer_fixed_builder(builder, Fixed {})
@@ -332,8 +352,10 @@ export fn Dispatcher.offer_builder(edit self, builder: Builder) fails Refusal {
 // The same, for a builder that can't set some of those. Its later assignments keep the values that
 // it has here for them.
 export fn Dispatcher.offer_fixed_builder(edit self, builder: Builder, fixed: Fixed) fails Refusal {
-  claim fails == ((old @roster).owner_of(builder.id) is some(owner) and owner != builder.owner)
+  claim fails == is_unwelcome(builder, old @roster, @distrusted)
   claim offers_only(old @roster, @roster, Offer { builder, fixed }, succeeds)
+
+  if @distrusted.has(builder.owner) { fail :distrusted_owner(builder.owner) }
 
   // Otherwise one machine could confirm a package by itself.
   if @roster.owner_of(builder.id) is some(owner) and owner != builder.owner {
@@ -371,6 +393,30 @@ export fn Dispatcher.withdraw_builder(edit self, builder: Str) fails Refusal {
   }
 }
 
+// Distrusts an owner for good. Their builders are withdrawn, and any later offer of one is refused.
+export fn Dispatcher.distrust_owner(edit self, owner: Str) fails Refusal {
+  claim succeeds == any id: Name { (old @roster).owner_of(id) == owner }
+  claim if fails or (old @distrusted).has(owner) { identical(self, old self) }
+  claim every other: Name {
+    @distrusted.has(other) == ((old @distrusted).has(other) or succeeds and other == owner)
+  }
+
+  // Nobody else's builders are disturbed.
+  claim every id: Name {
+    if @roster.owner_of(id) != owner {
+      @roster.offered(id) == (old @roster).offered(id)
+        and @roster.job_of(id) == (old @roster).job_of(id)
+    }
+  }
+
+  builders = @roster.builders_of(owner)
+  if builders.is_empty() { fail :unknown_owner(owner) }
+  if @distrusted.has(owner) { return }
+
+  for id in builders { @withdraw_builder(id) }
+  @distrusted.add(owner)
+}
+
 // Gives work to every idle builder that has some to do, and returns the new assignments. Call it
 // after any other change, or after a batch of them. A builder that has just done a follow-up goes
 // on with that package. Other follow-ups come next, and then the oldest package.
@@ -380,6 +426,7 @@ export fn Dispatcher.dispatch(edit self) -> List<Assignment> {
   // After a mismatch, each is a baseline, or varies one circumstance of a finished build.
   claim are_allowed(result, old @packages)
   claim were_offered(result, old @roster)
+  claim every assignment in result { not @distrusted.has(assignment.builder.owner) }
 
   // No builder is given a package for another system.
   claim every assignment in result {
@@ -711,6 +758,7 @@ fn Dispatcher.assignment_of(self, builder: Str, id: Size) -> Assignment fails Re
 fn Dispatcher.start(edit self, assignment: Assignment) {
   proved require assignment.id == @assignments.size and @roster.knows(assignment.builder)
   proved require @roster.job_of(assignment.builder.id) is none and is_due(assignment, @packages)
+  proved require not @distrusted.has(assignment.builder.owner)
   claim @assignments == old @assignments + [assignment]
   claim have_started(old @packages, @packages, [assignment])
   claim every id: Name {

@@ -646,6 +646,34 @@ test "changing what's fixed doesn't lift a bar" {
   expect dispatcher.orders() == [] and dispatcher.failures() == [2]
 }
 
+test "all of a distrusted owner's builders are withdrawn, and their work goes to others" {
+  var dispatcher = with_zlib(1, ["bo-1", "bo-2", "bo-3"])
+  dispatcher.add_package("curl", 1)
+  expect dispatcher.orders() == ["0 zlib bo-1", "1 curl bo-2"]
+  dispatcher.distrust_owner("bo")
+  for name in ["zlib", "curl"] {
+    report = dispatcher.report(name)
+    expect report.running == [] and report.failed == []
+  }
+
+  expect dispatcher.orders() == []
+  for id in ["ann", "cy"] { dispatcher.offer_builder(builder(id)) }
+  expect dispatcher.orders() == ["2 zlib ann", "3 curl cy"]
+}
+
+test "no builder can be offered with a distrusted owner, nor theirs with another" {
+  var dispatcher = with_zlib(1, ["ann", "bo"])
+  dispatcher.distrust_owner("bo")
+  theirs = Builder { ..builder(each("bo", "new", "ann")), owner: "bo" }
+  expect dispatcher.offer_builder(theirs) fails :distrusted_owner("bo")
+  expect dispatcher.offer_fixed_builder(theirs, fixed_date) fails :distrusted_owner("bo")
+
+  renamed = Builder { ..builder("bo"), owner: "cy" }
+  expect dispatcher.offer_builder(renamed) fails :owner_changed("bo", "bo")
+  expect dispatcher.distrust_owner("cy") fails :unknown_owner("cy")
+  expect dispatcher.orders() == ["0 zlib ann"]
+}
+
 test "refused calls change nothing" {
   var dispatcher = with_zlib(2, ["ann", "bo"])
   _ = dispatcher.dispatch()
@@ -656,6 +684,10 @@ test "refused calls change nothing" {
   expect dispatcher.shelve("curl") fails :unknown_package("curl")
   expect dispatcher.retry("curl") fails :unknown_package("curl")
   expect dispatcher.withdraw_builder("cy") fails :unknown_builder("cy")
+  for owner in ["cy", "Ann", ""] {
+    expect dispatcher.distrust_owner(owner) fails :unknown_owner(owner)
+  }
+
   expect dispatcher.cancel("ann", 1) fails :not_assigned("ann", 1)
   expect dispatcher.fail_build("ann", 1) fails :not_assigned("ann", 1)
   expect dispatcher.finish("ann", 1, ['x']) fails :not_assigned("ann", 1)

@@ -18,6 +18,13 @@ pub fn Roster.new() -> Roster { Roster { members: Map() } }
 
 pub fn Roster.owner_of(self, id: Str) -> Str? { (try @members.get(id)).offer.builder.owner }
 
+// The ids of an owner's builders, including those that have been withdrawn.
+pub fn Roster.builders_of(self, owner: Str) -> List<Name> {
+  claim every id: Name { result.has(id) == (@owner_of(id) == owner) }
+
+  @members.filter_map((id, member) => if member.offer.builder.owner == owner { id } else { none })
+}
+
 // Whether this builder is a member, and has the owner that it's registered with.
 pub spec fn Roster.knows(self, builder: Builder) -> Bool { @owner_of(builder.id) == builder.owner }
 
