@@ -123,6 +123,13 @@ pub type Dispatcher {
       @roster.offered(id) is none and @roster.job_of(id) is none
     }
   }
+  // Each package knows which of its builds don't count, whenever they came in.
+  claim every _, package in @packages {
+    (every owner in package.distrusted { @distrusted.has(owner) })
+      and every build in package.builds {
+        if @distrusted.has(build.builder.owner) { package.distrusted.has(build.builder.owner) }
+      }
+  }
   claim @queue.is_up_to_date(@packages)
   claim @queue.exclusions.are_true(@packages)
   // A builder that the last dispatch left idle has nothing to do, but for what has changed since.
@@ -262,6 +269,14 @@ spec fn ends_only(before: Roster, after: Roster, assignment: Size?) -> Bool {
   }
 }
 
+spec fn no_longer_confirmed(before: Map<Name, Package>, after: Map<Name, Package>) -> [Name] {
+  before.keys().filter(name => is_confirmed(before, name) and not is_confirmed(after, name))
+}
+
+spec fn is_confirmed(packages: Map<Name, Package>, name: Str) -> Bool {
+  packages.get(name) is some(package) and package.is_confirmed()
+}
+
 spec fn is_shelved(packages: Map<Name, Package>, name: Str) -> Bool {
   packages.get(name) is some(package) and package.is_shelved
 }
@@ -394,12 +409,17 @@ export fn Dispatcher.withdraw_builder(edit self, builder: Str) fails Refusal {
 }
 
 // Distrusts an owner for good. Their builders are withdrawn, and any later offer of one is refused.
-export fn Dispatcher.distrust_owner(edit self, owner: Str) fails Refusal {
+// Their builds stay as evidence, but no longer count toward the owners that a package requires.
+//
+// Returns the packages that were confirmed and no longer are, in the order that they were added.
+export fn Dispatcher.distrust_owner(edit self, owner: Str) -> List<Name> fails Refusal {
   claim succeeds == any id: Name { (old @roster).owner_of(id) == owner }
   claim if fails or (old @distrusted).has(owner) { identical(self, old self) }
   claim every other: Name {
     @distrusted.has(other) == ((old @distrusted).has(other) or succeeds and other == owner)
   }
+
+  claim if succeeds { result == no_longer_confirmed(old @packages, @packages) }
 
   // Nobody else's builders are disturbed.
   claim every id: Name {
@@ -411,10 +431,30 @@ export fn Dispatcher.distrust_owner(edit self, owner: Str) fails Refusal {
 
   builders = @roster.builders_of(owner)
   if builders.is_empty() { fail :unknown_owner(owner) }
-  if @distrusted.has(owner) { return }
+  if @distrusted.has(owner) { return [] }
 
   for id in builders { @withdraw_builder(id) }
   @distrusted.add(owner)
+  discount(owner, edit @packages, edit @queue)
+}
+
+// Stops counting an owner's builds, and returns the packages that lose their confirmation by that.
+// Like `end`, it finishes a change, and so isn't a method.
+fn discount(owner: Name, edit packages: Map<Name, Package>, edit queue: Queue) -> List<Name> {
+  proved require queue.is_up_to_date(packages)
+
+  var reopened = List<Name>()
+  for name in packages.keys() {
+    edit package = packages[name]
+    if not package.involves(owner) { continue }
+
+    was_confirmed = package.is_confirmed()
+    package.distrust(owner)
+    if was_confirmed and not package.is_confirmed() { reopened.push(name) }
+    queue.update(packages, name)
+  }
+
+  reopened
 }
 
 // Gives work to every idle builder that has some to do, and returns the new assignments. Call it
@@ -600,6 +640,8 @@ fn Dispatcher.record_result(edit self, given: Assignment, build: Build) {
     @fresh_follow_ups.push(given)
   }
 
+  if @distrusted.has(given.builder.owner) { @packages[given.package].distrust(given.builder.owner) }
+
   spec was = @packages[given.package]
   @packages[given.package].record(build, given.fixed)
   prove every who: Builder {
@@ -701,7 +743,17 @@ spec fn is_concluded(report: Report, stints: Stints) -> Bool {
 export fn Dispatcher.report(self, package: Str) -> Report fails Refusal {
   claim succeeds == @packages.has(package)
   claim if succeeds and @packages.get(package) is some(found) {
-    result.builds == found.builds and is_right(result.verdict, found.builds, found.required_owners)
+    result.builds == found.builds
+      and is_right(result.verdict, found.builds, found.required_owners, @distrusted)
+  }
+
+  claim if succeeds {
+    (result.verdict is :confirmed(_, _)) == is_confirmed(@packages, package)
+  }
+
+  // No distrusted owner vouches for a package.
+  claim if succeeds and result.verdict is :pending(owners) | :confirmed(_, owners) {
+    every owner in owners { not @distrusted.has(owner) }
   }
 
   claim if succeeds and @packages.get(package) is some(found) {

@@ -1,5 +1,6 @@
 import ./builds { Environment }
 import ./samples { builder, usual }
+import ./verdicts { Verdict }
 
 // Returns a dispatcher with these builders, and one package, "zlib".
 fn with_zlib(required_owners: Quorum, ids: [Str]) -> Dispatcher {
@@ -650,7 +651,7 @@ test "all of a distrusted owner's builders are withdrawn, and their work goes to
   var dispatcher = with_zlib(1, ["bo-1", "bo-2", "bo-3"])
   dispatcher.add_package("curl", 1)
   expect dispatcher.orders() == ["0 zlib bo-1", "1 curl bo-2"]
-  dispatcher.distrust_owner("bo")
+  expect dispatcher.distrust_owner("bo") == []
   for name in ["zlib", "curl"] {
     report = dispatcher.report(name)
     expect report.running == [] and report.failed == []
@@ -663,7 +664,7 @@ test "all of a distrusted owner's builders are withdrawn, and their work goes to
 
 test "no builder can be offered with a distrusted owner, nor theirs with another" {
   var dispatcher = with_zlib(1, ["ann", "bo"])
-  dispatcher.distrust_owner("bo")
+  expect dispatcher.distrust_owner("bo") == []
   theirs = Builder { ..builder(each("bo", "new", "ann")), owner: "bo" }
   expect dispatcher.offer_builder(theirs) fails :distrusted_owner("bo")
   expect dispatcher.offer_fixed_builder(theirs, fixed_date) fails :distrusted_owner("bo")
@@ -672,6 +673,125 @@ test "no builder can be offered with a distrusted owner, nor theirs with another
   expect dispatcher.offer_builder(renamed) fails :owner_changed("bo", "bo")
   expect dispatcher.distrust_owner("cy") fails :unknown_owner("cy")
   expect dispatcher.orders() == ["0 zlib ann"]
+}
+
+// Checks zlib's verdict, and whether it's settled.
+fn Dispatcher.expect_verdict(self, verdict: Verdict, is_settled: Bool) {
+  expect @report("zlib").verdict == verdict and @report("zlib").is_settled == is_settled
+}
+
+test "a package that a distrusted owner helped to confirm is built again by another" {
+  var dispatcher = with_attic_and_laptop()
+  for id, who in [attic, laptop] { dispatcher.finish(who.id, id, ['A']) }
+  expect dispatcher.orders() == []
+  expect dispatcher.distrust_owner("bo") == ["zlib"]
+  dispatcher.expect_verdict(:pending(["ann"]), is_settled: false)
+  expect dispatcher.orders() == []
+
+  dispatcher.offer_builder(desk)
+  expect dispatcher.orders() == ["2 zlib desk"]
+  dispatcher.answer('A')
+  dispatcher.expect_verdict(:confirmed(['A'], ["ann", "cy"]), is_settled: true)
+}
+
+test "a package stays confirmed while it has enough trusted owners" {
+  var dispatcher = with_attic_and_laptop()
+  dispatcher.withdraw_builder("laptop")
+  dispatcher.offer_builder(desk)
+  expect dispatcher.orders() == ["2 zlib desk"]
+  for (who, id) in [("attic", 0), ("desk", 2), ("laptop", 1)] { dispatcher.finish(who, id, ['A']) }
+  dispatcher.expect_verdict(:confirmed(['A'], ["ann", "cy", "bo"]), is_settled: true)
+
+  expect dispatcher.distrust_owner("cy") == []
+  dispatcher.expect_verdict(:confirmed(['A'], ["ann", "bo"]), is_settled: true)
+  expect dispatcher.distrust_owner("bo") == ["zlib"]
+}
+
+test "a distrusted owner's late result is accepted, and confirms nothing" {
+  var dispatcher = with_attic_and_laptop()
+  dispatcher.finish("attic", 0, ['A'])
+  dispatcher.offer_builder(desk)
+  expect dispatcher.orders() == []
+  expect dispatcher.distrust_owner("bo") == []
+  expect dispatcher.report("zlib").running == [] and dispatcher.failures() == []
+  expect dispatcher.orders() == ["2 zlib desk"]
+
+  dispatcher.finish("laptop", 1, ['A'])
+  dispatcher.expect_verdict(:pending(["ann"]), is_settled: false)
+  dispatcher.answer('A')
+  dispatcher.expect_verdict(:confirmed(['A'], ["ann", "cy"]), is_settled: true)
+}
+
+test "the packages that are pending again keep their places in line, and their shelves" {
+  var dispatcher = with_zlib(2, [])
+  for name in ["curl", "xz"] { dispatcher.add_package(name, 2) }
+  for who in [attic, laptop] { dispatcher.offer_builder(who) }
+  _ = dispatcher.run(_ => "A")
+  dispatcher.shelve("curl")
+  dispatcher.withdraw_builder("attic")
+  dispatcher.add_package("sed", 2)
+  expect dispatcher.distrust_owner("bo") == ["zlib", "curl", "xz"]
+
+  dispatcher.offer_builder(desk)
+  for at, name in ["zlib", "xz", "sed"] {
+    expect dispatcher.orders() == ["{6 + at} {name} desk"]
+    dispatcher.finish("desk", 6 + at, ['A'])
+  }
+
+  curl = dispatcher.report("curl")
+  expect dispatcher.orders() == [] and curl.verdict == :pending(["ann"]) and curl.is_shelved
+  dispatcher.retry("curl")
+  expect dispatcher.orders() == ["9 curl desk"]
+}
+
+test "a package can be left with no owners, and distrusting one again changes nothing" {
+  var dispatcher = with_zlib(1, [])
+  dispatcher.offer_builder(laptop)
+  _ = dispatcher.run(_ => "A")
+  expect dispatcher.distrust_owner("bo") == ["zlib"]
+  dispatcher.expect_verdict(:pending([]), is_settled: false)
+  expect dispatcher.distrust_owner("bo") == []
+
+  expect dispatcher.offer_builder(laptop) fails :distrusted_owner("bo")
+  expect dispatcher.offer_fixed_builder(laptop, fixed_date) fails :distrusted_owner("bo")
+  expect dispatcher.offer_builder(builder("bo-2")) fails :distrusted_owner("bo")
+  expect dispatcher.orders() == []
+
+  dispatcher.offer_builder(attic)
+  expect dispatcher.orders() == ["1 zlib attic"]
+  dispatcher.answer('A')
+  dispatcher.expect_verdict(:confirmed(['A'], ["ann"]), is_settled: true)
+}
+
+test "an owner can be distrusted once a builder of theirs was offered, even if it has left" {
+  var dispatcher = with_zlib(2, [])
+  dispatcher.offer_builder(attic)
+  expect dispatcher.distrust_owner("cy") fails :unknown_owner("cy")
+  dispatcher.offer_builder(desk)
+  _ = dispatcher.run(_ => "A")
+  dispatcher.expect_verdict(:confirmed(['A'], ["ann", "cy"]), is_settled: true)
+  dispatcher.withdraw_builder("desk")
+  expect dispatcher.distrust_owner("cy") == ["zlib"]
+}
+
+test "a mismatch outlasts a distrust, and another builder takes over its investigation" {
+  var dispatcher = with_mismatch()
+  expect dispatcher.orders() == ["2 zlib ann"]
+  verdict = dispatcher.report("zlib").verdict
+  for owner in ["ann", "bo"] { expect dispatcher.distrust_owner(owner) == [] }
+  dispatcher.expect_verdict(verdict, is_settled: false)
+  expect dispatcher.run(by_locale)
+    == ["cy baseline", "cy repeat", "cy vary_path", "cy vary_locale", "cy vary_date"]
+  expect dispatcher.suspects() == ["locale"]
+}
+
+test "a distrusted owner's late result that differs still overturns a confirmation" {
+  var dispatcher = with_zlib(1, ["bo", "ann"])
+  expect dispatcher.orders() == ["0 zlib bo"]
+  expect dispatcher.distrust_owner("bo") == []
+  expect dispatcher.run(_ => "A") == ["ann independent"]
+  dispatcher.finish("bo", 0, ['B'])
+  expect dispatcher.report("zlib").verdict is :mismatch(_)
 }
 
 test "refused calls change nothing" {

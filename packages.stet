@@ -6,7 +6,7 @@ import ./investigation {
   Step, Stints, has_follow_up_for, has_open, is_follow_up, is_investigating, next_follow_up,
   remaining_gaps,
 }
-import ./verdicts { Quorum, Verdict, disagree, first_mismatch, judge, owners_of }
+import ./verdicts { Quorum, Verdict, disagree, first_mismatch, judge, trusted_owners }
 
 // A package's verdict, and the evidence for it.
 pub data Report {
@@ -33,6 +33,8 @@ pub type Package {
   pub readonly required_owners: Quorum,
   pub readonly systems: Systems?,
   pub readonly builds: List<Build> = [],
+  // The owners of its builds who are distrusted.
+  pub readonly distrusted: Set<Name> = Set(),
   pub readonly stints: Stints = Map(),
   pub readonly running: List<Assignment> = [],
   // By builder, since a broken package may fail on all of them, and each dispatch asks about each.
@@ -60,7 +62,7 @@ pub fn Package.report(self) -> Report {
   claim every assignment: Assignment { result.failed.has(assignment) == @has_failure(assignment) }
 
   Report {
-    verdict: judge(@builds, @required_owners),
+    verdict: judge(@builds, @required_owners, @distrusted),
     is_settled: @running.is_empty() and @need() is :nothing,
     is_shelved: @is_shelved,
     systems: @systems,
@@ -73,9 +75,13 @@ pub fn Package.report(self) -> Report {
   }
 }
 
-// How many more owners are required than have built it or are building it.
+pub fn Package.is_confirmed(self) -> Bool {
+  first_mismatch(@builds) is none and trusted_owners(@builds, @distrusted).size >= @required_owners
+}
+
+// How many more owners are required than the trusted ones who have built it or are building it.
 pub spec fn Package.missing_owners(self) -> Int {
-  owners = owners_of(@builds)
+  owners = trusted_owners(@builds, @distrusted)
   @required_owners
     - owners.size
     - @running.count(assignment => not owners.has(assignment.builder.owner))
@@ -114,7 +120,7 @@ pub fn Package.need(self) -> Need {
     return if is_investigating(@builds, @stints) { :follow_up } else { :nothing }
   }
 
-  owners = owners_of(@builds)
+  owners = trusted_owners(@builds, @distrusted)
   awaited = @running.count(assignment => not owners.has(assignment.builder.owner))
   missing = @required_owners - owners.size - awaited
   if missing > 0 { :owners(missing) } else { :nothing }
@@ -246,6 +252,8 @@ pub fn Package.record_failure(edit self, take assignment: Assignment) {
     @failed.get_or_insert(assignment.builder.id, []).push(assignment)
   }
 }
+
+pub fn Package.distrust(edit self, owner: Name) { @distrusted.add(owner) }
 
 pub fn Package.shelve(edit self) { @is_shelved = true }
 
