@@ -34,6 +34,7 @@ type World {
   packages: Map<Text, Model> = Map(),
   available: Map<Text, Offer> = Map(),
   last_offers: Map<Text, Offer> = Map(),
+  distrusted: Set<Text> = Set(),
   given: List<Assignment> = [],
   running: List<Assignment> = [],
   // What was running at the last dispatch, and has been finished since.
@@ -74,6 +75,11 @@ fn World.change_fixed(edit self, id: Str) {
 }
 
 fn World.make_offer(edit self, offer: Offer) {
+  if @distrusted.has(offer.builder.owner) {
+    expect @dispatcher.offer_fixed_builder(offer.builder, offer.fixed) fails :distrusted_owner(_)
+    return
+  }
+
   @available[offer.builder.id] = offer
   @last_offers[offer.builder.id] = offer
   for _, edit package in @packages { package.note_moment(offer) }
@@ -150,6 +156,20 @@ fn World.withdraw(edit self, id: Str) {
   if @available.swap_remove(id) is none { return }
   @running.retain(given => given.builder.id != id)
   @dispatcher.withdraw_builder(id)
+}
+
+fn World.distrust(edit self, owner: Text) {
+  if @last_offers.all((_, offer) => offer.builder.owner != owner) {
+    expect @dispatcher.distrust_owner(owner) fails :unknown_owner(_)
+    return
+  }
+
+  confirmed = @packages.keys().filter(name => @is_confirmed(@packages[name]))
+  @distrusted.add(owner)
+  @available.retain((_, offer) => offer.builder.owner != owner)
+  @running.retain(given => given.builder.owner != owner)
+  reopened = confirmed.filter(name => not @is_confirmed(@packages[name]))
+  expect @dispatcher.distrust_owner(owner) == reopened
 }
 
 fn World.retry(edit self, name: Str) {
@@ -296,12 +316,19 @@ fn World.running_for(self, package: Model) -> List<Assignment> {
   @running.filter(given => given.package == package.name)
 }
 
-// The owners who have built a package, or are building it.
+// The trusted owners who have built a package, in the order that they first reported.
+fn World.witnesses(self, package: Model) -> List<Text> {
+  owners = Set<Text>.of(package.builds.map(build => build.builder.owner))
+  owners.keys().filter(owner => not @distrusted.has(owner))
+}
+
+fn World.is_confirmed(self, package: Model) -> Bool {
+  not package.has_mismatch() and @witnesses(package).size >= package.required
+}
+
+// The trusted owners who have built a package, or are building it.
 fn World.owners_of(self, package: Model) -> Set<Text> {
-  Set.of(
-    package.builds.map(build => build.builder.owner)
-      + @running_for(package).map(given => given.builder.owner)
-  )
+  Set.of(@witnesses(package) + @running_for(package).map(given => given.builder.owner))
 }
 
 fn World.has_work(self, package: Model) -> Bool {
@@ -457,10 +484,11 @@ fn World.check_reports(self) {
     expect report.gaps.map(gap => "{gap.name}") == package.remaining_gaps()
     expect report.is_settled == (@running_for(package).is_empty() and not @has_work(package))
 
-    owners = Set.of(package.builds.map(build => build.builder.owner))
     expect (report.verdict is :mismatch(_)) == package.has_mismatch()
-    expect (report.verdict is :confirmed(_, _))
-      == (not package.has_mismatch() and owners.size >= package.required)
+    expect (report.verdict is :confirmed(_, _)) == @is_confirmed(package)
+    if report.verdict is :pending(owners) | :confirmed(_, owners) {
+      expect owners == @witnesses(package)
+    }
   }
 }
 
@@ -510,6 +538,30 @@ test "every answer is right, and every package comes to a true conclusion" (seed
       for id in ids { world.offer_on(id, system, Fixed {}) }
       world.finish_all()
     }
+  }
+
+  world.check_reports()
+  for _, package in world.packages { world.check_conclusion(package) }
+}
+
+test "distrusted owners count for nothing, and others make up for them" (seed: u64) {
+  var world = World { dispatcher: Dispatcher(), rng: random.new(seed), is_mixed: each(false, true) }
+  for _ in 0..4 { world.add_package() }
+  for _ in 0..4 {
+    for _ in 0..world.rng.below(80) { world.act() }
+
+    // Some of these come while builds are running, and some once all is quiet.
+    if world.rng.below(2) == 0 { world.finish_all() }
+    owner = world.pick(["ann", "bo", "cy", "di"])
+    world.distrust(owner)
+    world.check_reports()
+  }
+
+  // Then enough new owners turn up.
+  for name in world.packages.keys() { world.retry(name) }
+  for system in ["linux", "bsd"] {
+    for id in ["ed", "fay", "gus", "hal"] { world.offer_on(id, system, Fixed {}) }
+    world.finish_all()
   }
 
   world.check_reports()
