@@ -32,6 +32,17 @@ fn a_refusal_arrives_as_its_own_type() -> Result<()> {
 }
 
 #[test]
+fn a_distrusted_owner_is_told_why_their_offer_is_refused() -> Result<()> {
+    let mut dispatcher = with_zlib(2)?;
+    dispatcher.distrust_owner("bo")?;
+    let result = dispatcher.offer_builder(&builder("rack", "bo", "/c", "C", "monday"));
+    let Err(stet::Error::Failed(refusal)) = result else { panic!("{result:?}") };
+    assert_eq!(refusal, Refusal::DistrustedOwner("bo".into()));
+    assert_eq!(refusal.to_string(), "owner bo is distrusted");
+    Ok(())
+}
+
+#[test]
 fn a_flood_of_fingerprints_is_refused() -> Result<()> {
     let mut dispatcher = with_zlib(2)?;
     dispatcher.dispatch()?;

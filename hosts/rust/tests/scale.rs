@@ -1,6 +1,6 @@
 //! Runs at the size of a large distribution, and dispatches after every single result.
 use coordinator::{builder, Result};
-use std::collections::VecDeque;
+use std::collections::{HashSet, VecDeque};
 use std::time::{Duration, Instant};
 use stet_dispatcher::{Assignment, Circumstance, Dispatcher, Finding, Fixed, Verdict};
 
@@ -68,6 +68,44 @@ fn packages_that_wait_for_a_second_owner() -> Result<()> {
         dispatcher.add_package(&format!("p{number}"), 2)?;
     }
     assert_eq!(run_one_by_one(&mut dispatcher, |_| Some("same"))?, 10_000);
+    Ok(())
+}
+
+#[test]
+fn a_third_of_the_owners_are_distrusted() -> Result<()> {
+    let mut dispatcher = with_volunteers(1000, 12)?;
+    let names: Vec<_> = (0..60_000).map(|number| format!("p{number}")).collect();
+    for name in &names {
+        dispatcher.add_package(name, 3)?;
+    }
+    run_one_by_one(&mut dispatcher, |_| Some("same"))?;
+
+    let (mut published, mut lost_builds) = (names.clone(), 0);
+    let distrusted = ["owner-0", "owner-1", "owner-5", "owner-11"];
+    for owner in distrusted {
+        let mut helped = HashSet::new();
+        for name in &names {
+            if dispatcher.report(name)?.builds.iter().any(|build| build.builder.owner == owner) {
+                helped.insert(name);
+            }
+        }
+
+        let reopened: Vec<_>;
+        (reopened, published) = published.into_iter().partition(|name| helped.contains(name));
+        assert!(!reopened.is_empty() && dispatcher.distrust_owner(owner)? == reopened);
+        lost_builds += helped.len();
+    }
+
+    // Each build that no longer counts is made up for, once.
+    let count = run_one_by_one(&mut dispatcher, |given| {
+        assert!(!distrusted.contains(&given.builder.owner.as_str()));
+        Some("same")
+    })?;
+    assert_eq!(count, lost_builds);
+    for name in &names {
+        let verdict = dispatcher.report(name)?.verdict;
+        assert!(matches!(verdict, Verdict::Confirmed { owners, .. } if owners.len() == 3));
+    }
     Ok(())
 }
 
