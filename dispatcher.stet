@@ -11,7 +11,7 @@ import ./investigation { Stints, ends_with_evidence, has_goal, has_open, is_rema
 import ./packages { Package, Report }
 import ./queue { Queue, are_allowed, have_started, leave_nothing, nothing_waits, uses_builder }
 import ./roster { Roster }
-import ./verdicts { Quorum, disagree, is_right }
+import ./verdicts { Quorum, covers, disagree, is_right }
 
 // Why a call was refused. A refused call changes nothing.
 pub type Refusal =
@@ -111,25 +111,23 @@ pub type Dispatcher {
     cancel,
     withdraw_builder,
     distrust_owner,
+    withdraw_all,
   ] { ends_only(old @roster, @roster, none) }
   // A builder is on offer from when it's offered until `withdraw_builder` or `distrust_owner`.
-  claim every method except [offer_builder, offer_fixed_builder, withdraw_builder, distrust_owner] {
+  claim every method except [
+    offer_builder,
+    offer_fixed_builder,
+    withdraw_builder,
+    distrust_owner,
+    withdraw_all,
+  ] {
     every id: Name { @roster.offered(id) == (old @roster).offered(id) }
   }
   // Only the coordinator distrusts an owner, whose builders are then never on offer or at work.
-  claim every method except [distrust_owner] { identical(@distrusted, old @distrusted) }
-  claim every id: Name {
-    if @roster.owner_of(id) is some(owner) and @distrusted.has(owner) {
-      @roster.offered(id) is none and @roster.job_of(id) is none
-    }
-  }
+  claim every method except [distrust_owner, discount] { identical(@distrusted, old @distrusted) }
+  claim @roster.has_withdrawn(@distrusted)
   // Each package knows which of its builds don't count, whenever they came in.
-  claim every _, package in @packages {
-    (every owner in package.distrusted { @distrusted.has(owner) })
-      and every build in package.builds {
-        if @distrusted.has(build.builder.owner) { package.distrusted.has(build.builder.owner) }
-      }
-  }
+  claim every _, package in @packages { covers(package.distrusted, @distrusted, package.builds) }
   claim @queue.is_up_to_date(@packages)
   claim @queue.exclusions.are_true(@packages)
   // A builder that the last dispatch left idle has nothing to do, but for what has changed since.
@@ -269,8 +267,23 @@ spec fn ends_only(before: Roster, after: Roster, assignment: Size?) -> Bool {
   }
 }
 
-spec fn no_longer_confirmed(before: Map<Name, Package>, after: Map<Name, Package>) -> [Name] {
-  before.keys().filter(name => is_confirmed(before, name) and not is_confirmed(after, name))
+// Whether all but this owner's builders are as they were.
+spec fn withdraws_only(before: Roster, after: Roster, owner: Str) -> Bool {
+  every id: Name {
+    before.owner_of(id) == owner
+      or after.offered(id) == before.offered(id) and after.job_of(id) == before.job_of(id)
+  }
+}
+
+// Whether these are just the packages that were confirmed, and no longer are.
+spec fn were_reopened(
+  names: [Name],
+  before: Map<Name, Package>,
+  after: Map<Name, Package>,
+) -> Bool {
+  every name: Name {
+    names.has(name) == (is_confirmed(before, name) and not is_confirmed(after, name))
+  }
 }
 
 spec fn is_confirmed(packages: Map<Name, Package>, name: Str) -> Bool {
@@ -419,32 +432,89 @@ export fn Dispatcher.distrust_owner(edit self, owner: Str) -> List<Name> fails R
     @distrusted.has(other) == ((old @distrusted).has(other) or succeeds and other == owner)
   }
 
-  claim if succeeds { result == no_longer_confirmed(old @packages, @packages) }
+  claim if succeeds { were_reopened(result, old @packages, @packages) }
 
   // Nobody else's builders are disturbed.
-  claim every id: Name {
-    if @roster.owner_of(id) != owner {
-      @roster.offered(id) == (old @roster).offered(id)
-        and @roster.job_of(id) == (old @roster).job_of(id)
-    }
-  }
+  claim withdraws_only(old @roster, @roster, owner)
 
   builders = @roster.builders_of(owner)
   if builders.is_empty() { fail :unknown_owner(owner) }
   if @distrusted.has(owner) { return [] }
 
+  prove @roster.owner_of(builders[0]) == owner
+  @withdraw_all(builders)
+  @discount(owner)
+}
+
+fn Dispatcher.withdraw_all(edit self, builders: [Name]) fails Refusal {
+  proved require every id in builders { @roster.owner_of(id) is not none }
+  claim succeeds
+  claim every id: Name {
+    if builders.has(id) {
+      @roster.offered(id) is none and @roster.job_of(id) is none
+    } else {
+      @roster.offered(id) == (old @roster).offered(id)
+        and @roster.job_of(id) == (old @roster).job_of(id)
+    }
+  }
+
+  claim every name: Name {
+    is_confirmed(@packages, name) == is_confirmed(old @packages, name)
+  }
+
   for id in builders { @withdraw_builder(id) }
+}
+
+// Adds an owner to the distrusted, once their builders are withdrawn.
+fn Dispatcher.discount(edit self, owner: Name) -> List<Name> {
+  proved require every id: Name {
+    if @roster.owner_of(id) == owner { @roster.offered(id) is none and @roster.job_of(id) is none }
+  }
+
+  claim every other: Name {
+    @distrusted.has(other) == ((old @distrusted).has(other) or other == owner)
+  }
+
+  claim were_reopened(result, old @packages, @packages)
+
   @distrusted.add(owner)
-  discount(owner, edit @packages, edit @queue)
+  discount_builds(owner, edit @packages, edit @queue)
 }
 
 // Stops counting an owner's builds, and returns the packages that lose their confirmation by that.
 // Like `end`, it finishes a change, and so isn't a method.
-fn discount(owner: Name, edit packages: Map<Name, Package>, edit queue: Queue) -> List<Name> {
-  proved require queue.is_up_to_date(packages)
+fn discount_builds(
+  owner: Name,
+  edit packages: Map<Name, Package>,
+  edit queue: Queue,
+) -> List<Name> {
+  proved require queue.is_up_to_date(packages) and queue.exclusions.are_true(packages)
+  claim queue.is_up_to_date(packages) and queue.exclusions.are_true(packages)
+  claim every name: Name { packages.has(name) == (old packages).has(name) }
+  claim every name, now in packages {
+    (old packages).get(name) is some(was)
+      and now.differs_only_in_distrusted(was)
+      and now.has_distrusted(was, owner)
+  }
+
+  claim every offer: Offer {
+    if (old queue).has_passed_over(old packages, offer) { queue.has_passed_over(packages, offer) }
+  }
+
+  claim were_reopened(result, old packages, packages)
 
   var reopened = List<Name>()
-  for name in packages.keys() {
+  for at, name in packages.keys() {
+    invariant every later in at..packages.size {
+      identical(packages.value_at(later), (old packages).value_at(later))
+    }
+
+    invariant every done in 0..at {
+      packages.value_at(done).has_distrusted((old packages).value_at(done), owner)
+    }
+
+    invariant were_reopened(reopened, old packages, packages)
+
     edit package = packages[name]
     if not package.involves(owner) { continue }
 
@@ -640,10 +710,8 @@ fn Dispatcher.record_result(edit self, given: Assignment, build: Build) {
     @fresh_follow_ups.push(given)
   }
 
-  if @distrusted.has(given.builder.owner) { @packages[given.package].distrust(given.builder.owner) }
-
   spec was = @packages[given.package]
-  @packages[given.package].record(build, given.fixed)
+  @packages[given.package].record(build, given.fixed, @distrusted)
   prove every who: Builder {
     if was.has_failed_on(who) and not who.is_same_machine(given.builder) {
       @packages[given.package].has_failed_on(who)

@@ -6,7 +6,7 @@ import ./investigation {
   Step, Stints, has_follow_up_for, has_open, is_follow_up, is_investigating, next_follow_up,
   remaining_gaps,
 }
-import ./verdicts { Quorum, Verdict, disagree, first_mismatch, judge, trusted_owners }
+import ./verdicts { Quorum, Verdict, covers, disagree, first_mismatch, judge, trusted_owners }
 
 // A package's verdict, and the evidence for it.
 pub data Report {
@@ -190,6 +190,17 @@ pub spec fn Package.differs_only_in_running(self, was: Package) -> Bool {
   identical(self, Package { ..was, running: @running })
 }
 
+pub spec fn Package.differs_only_in_distrusted(self, was: Package) -> Bool {
+  identical(self, Package { ..was, distrusted: @distrusted })
+}
+
+// Whether this owner is now among the distrusted if they're involved, and nobody else was added.
+pub spec fn Package.has_distrusted(self, was: Package, owner: Str) -> Bool {
+  every other: Name {
+    @distrusted.has(other) == (was.distrusted.has(other) or other == owner and was.involves(owner))
+  }
+}
+
 // Whether it's as it was, except that these assignments are running too.
 pub spec fn Package.is_running_too(self, was: Package, assignments: [Assignment]) -> Bool {
   @running == was.running + assignments and @differs_only_in_running(was)
@@ -208,12 +219,20 @@ pub fn Package.has_room_for(self, build: Build) -> Bool {
   @builds.has(build) or @builds.count(other => other.assignment == build.assignment) < 2
 }
 
-// `fixed` is what its builder had fixed when it was assigned. An assignment that has a result isn't
-// a failure, whichever was reported first.
-pub fn Package.record(edit self, build: Build, fixed: Fixed) {
-  proved require @has_room_for(build)
+// `fixed` is what its builder had fixed when it was assigned, and `distrusted` is every owner who's
+// distrusted by now. An assignment that has a result isn't a failure, whichever was reported first.
+pub fn Package.record(edit self, build: Build, fixed: Fixed, distrusted: Set<Name>) {
+  proved require @has_room_for(build) and covers(@distrusted, distrusted, @builds)
+  claim covers(@distrusted, distrusted, @builds)
   claim @builds == if (old @builds).has(build) { old @builds } else { old @builds + [build] }
-  claim identical(self, Package { ..old self, builds: @builds, stints: @stints, failed: @failed })
+  claim identical(self, Package {
+    ..old self,
+    builds: @builds,
+    distrusted: @distrusted,
+    stints: @stints,
+    failed: @failed,
+  })
+
   claim every assignment: Assignment {
     @has_failure(assignment)
       == ((old self).has_failure(assignment)
@@ -226,6 +245,7 @@ pub fn Package.record(edit self, build: Build, fixed: Fixed) {
 
   if @builds.has(build) { return }
   @builds.push(build)
+  if distrusted.has(build.builder.owner) { @distrust(build.builder.owner) }
   @extend_stint(build.builder, fixed)
 }
 

@@ -39,6 +39,16 @@ pub fn Roster.last_offer(self, id: Str) -> read Offer? { (try @members.get(id)).
 // The id of the assignment that the builder is busy with.
 pub spec fn Roster.job_of(self, id: Str) -> Size? { (try @members.get(id)).assignment }
 
+// Whether no builder of these owners is on offer or at work.
+pub spec fn Roster.has_withdrawn(self, owners: Set<Name>) -> Bool {
+  opaque
+  every id: Name {
+    if @owner_of(id) is some(owner) and owners.has(owner) {
+      @offered(id) is none and @job_of(id) is none
+    }
+  }
+}
+
 pub spec fn Roster.is_idle(self, offer: Offer) -> Bool {
   @offered(offer.builder.id) == offer and @job_of(offer.builder.id) is none
 }
