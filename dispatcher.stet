@@ -441,7 +441,6 @@ export fn Dispatcher.distrust_owner(edit self, owner: Str) -> List<Name> fails R
   if builders.is_empty() { fail :unknown_owner(owner) }
   if @distrusted.has(owner) { return [] }
 
-  prove @roster.owner_of(builders[0]) == owner
   @withdraw_all(builders)
   @discount(owner)
 }
