@@ -63,6 +63,7 @@ fn main() -> Result<(), Box<dyn std::error::Error>> {
 | `add_package_for` | A package should be rebuilt only on certain systems |
 | `offer_builder`, `withdraw_builder` | A builder arrives or changes its environment, or leaves |
 | `offer_fixed_builder` | It arrives or changes, and can't set its path, locale or date |
+| `distrust_owner` | An owner's key was stolen, or they cheated. It returns what's no longer confirmed |
 | `dispatch` | After any other change. It returns the new assignments |
 | `finish`, `fail_build` | A build gave a fingerprint, or that builder couldn't do it or took too long |
 | `cancel` | A build was interrupted. The same builder may be given it again |
@@ -159,11 +160,58 @@ series had different gaps, that list may be empty while the investigation still 
 with a new date, its series starts again, so one that's too slow to finish in a day never will.
 Each offer replaces the last, so after `offer_builder` nothing is fixed.
 
+## Distrusting an owner
+
+`distrust_owner` is for good. It withdraws all that owner's builders, and any later offer with that
+owner is refused with `DistrustedOwner`. Their builds no longer count toward the owners that a
+package requires, whenever they came in. It returns the packages that were confirmed and no longer
+are, in the order that they were added. Those go back to their old places in line, unless shelved.
+
+```rust
+use stet_dispatcher::{Builder, Dispatcher, Environment, Verdict};
+
+fn main() -> Result<(), Box<dyn std::error::Error>> {
+    let mut dispatcher = Dispatcher::new()?;
+    for (id, owner) in [("attic", "ann"), ("laptop", "bo"), ("desk", "cy")] {
+        let environment = Environment {
+            system: "amd64".into(),
+            path: "/build".into(),
+            locale: "C".into(),
+            date: "2027-01-07".into(),
+        };
+        dispatcher.offer_builder(&Builder { id: id.into(), owner: owner.into(), environment })?;
+    }
+    dispatcher.add_package("zlib", 2)?;
+    for given in dispatcher.dispatch()? {
+        dispatcher.finish(&given.builder.id, given.id, b"A")?; // ann and bo confirm it.
+    }
+
+    // bo's key was stolen. Take down what's returned, until it's confirmed again.
+    assert_eq!(dispatcher.distrust_owner("bo")?, ["zlib"]);
+    assert_eq!(dispatcher.report("zlib")?.verdict, Verdict::Pending { owners: vec!["ann".into()] });
+    assert_eq!(dispatcher.dispatch()?[0].builder.owner, "cy");
+    Ok(())
+}
+```
+
+An owner for whom no builder was ever offered is refused with `UnknownOwner`. Distrusting one again
+changes nothing, and returns no names.
+
+**A distrusted owner's builds are still evidence.** They stay in the report, a mismatch that they're
+part of stays, and so does what they showed in an investigation. `finish` still accepts their
+reports, and one that differs makes the package a mismatch for good. So stop passing on what comes
+with a stolen key.
+
 ## What's proved
 
 These hold for every call that returns.
-- A package is reported as confirmed exactly when the required number of distinct owners have
-  reported, and all its results have one fingerprint. If any two differ, it's a mismatch.
+- A package is reported as confirmed exactly when the required number of distinct owners who aren't
+  distrusted have reported, and all its results have one fingerprint. If any two differ, it's a
+  mismatch. A pending or confirmed verdict lists just those owners.
+- An owner is distrusted from `distrust_owner` on, and at no other time. That call is refused
+  exactly when no builder of theirs was ever accepted, and changes nothing then or if it's repeated.
+  It withdraws their builders and no others, and returns just the packages that were confirmed and
+  no longer are. No offer with that owner is accepted again, and they're given no work.
 - No call removes or changes a result, or the number of owners required, so a mismatch is final.
 - A package keeps the systems that it was added with, and its report shows them. If it has a list,
   each of its assignments is for a builder whose present system is on it.
@@ -196,7 +244,7 @@ These hold for every call that returns.
   failed, if it has no result. It stays one until it has a result or the package is retried.
 - A report `is_settled` exactly when nothing is running, and the package is shelved, confirmed or
   has no mismatch left to investigate. Unless it's shelved, it's then never pending or unexplained.
-  A late result can unsettle it again.
+  A late result or a distrust can unsettle it again.
 - A package is shelved from `shelve` until `retry`, and at no other time. It gets no assignments
   then.
 - No lookup or sum can panic, which would lose the dispatcher and its results. Three checks remain
@@ -210,15 +258,17 @@ calls returns, and that the coordinator does its part, as listed above.
 
 ## What's only tested
 
-random_runs.tests plays a coordinator whose volunteers leave, fail and answer late, and checks each
-answer against its own records. Only tests check:
+random_runs.tests plays a coordinator whose volunteers leave, fail, answer late and are
+distrusted, and checks each answer against its own records. Only tests check:
 - the order of the work: an investigation keeps its builder, other follow-ups are for the earliest
   investigation that can go on and go to the builder with the fewest gaps and then the furthest
   along, and the oldest package comes next,
 - that a series with gaps counts as finished at the right moment, and stays so whatever is offered
   or retried later,
 - that no builder is given an investigation if it has all the gaps of a finished series,
-- the order of a report's `gaps`, and that none is listed twice,
+- the order of a report's `gaps` and of the names from `distrust_owner`, and that none is listed
+  twice,
+- which reason is given for refusing an offer or a distrust,
 - that no more is ordered than is needed: one follow-up of a package at a time and five for each
   differing fingerprint if nothing is fixed, only as many independent builds as it lacks owners, and
   no two for one owner in the same `dispatch`,
@@ -248,6 +298,9 @@ all the calls takes about this long, as it does again after a restart:
 A `dispatch` looks only at the packages that have changed since the last one, and those that a newly
 free builder could take. It skips the rest 64 at a time. It also takes time for each idle builder,
 most of all when an investigation needs a new one, and that's what sets those runs apart.
+
+`distrust_owner` looks at every package's results. On the first two networks, it takes about 20 ms
+to reopen 1,800 packages, and 70 ms to reopen all 60,000.
 
 A call about one package takes time in proportion to that package's results, which is a few
 milliseconds for 3,000. While investigations wait on gaps, it also grows with how many of them the
