@@ -204,57 +204,72 @@ with a stolen key.
 
 ## What's proved
 
-These hold for every call that returns.
-- A package is reported as confirmed exactly when the required number of distinct owners who aren't
-  distrusted have reported, and all its results have one fingerprint. If any two differ, it's a
-  mismatch. A pending or confirmed verdict lists just those owners.
-- An owner is distrusted from `distrust_owner` on, and at no other time. That call is refused
-  exactly when no builder of theirs was ever accepted, and changes nothing then or if it's repeated.
-  It withdraws their builders and no others, and returns just the packages that were confirmed and
-  no longer are. No offer with that owner is accepted again, and they're given no work.
-- No call removes or changes a result, or the number of owners required, so a mismatch is final.
-- A package keeps the systems that it was added with, and its report shows them. If it has a list,
-  each of its assignments is for a builder whose present system is on it.
-- Each assignment has the values that its builder was last offered with, for whatever is fixed.
-- `finish` accepts a result exactly when that builder was given that assignment, and hasn't already
-  reported two other fingerprints for it. It records it with the owner and environment that were
-  assigned, and changes nothing if it refuses. No other call adds a result, and no assignment has
-  more than two.
+These hold for every call that returns, if the coordinator does its part, as listed above.
+
+**Verdicts**
+- A package is confirmed exactly when the required number of distinct owners have reported, and all
+  its results have one fingerprint. Distrusted owners don't count toward that number. A pending or
+  confirmed verdict lists just the owners who have reported and aren't distrusted.
+- If any two results differ, it's a mismatch, even if one is a distrusted owner's. No call removes
+  or changes a result, or the number of owners required, so a mismatch is final.
 - Each suspect comes with two of the package's builds that differ, and had all their other
   circumstances in common. Every circumstance with such a pair is named, unless the package is
   unrepeatable.
+
+**Results and owners**
+- `finish` accepts a result exactly when that builder was given that assignment, and hasn't already
+  reported two other fingerprints for it. The result is recorded with the owner and environment that
+  were assigned. A refused result changes nothing, and no other call adds one.
 - A builder keeps the owner that it was first offered with, and all its assignments and results
   carry that owner. So one builder never counts as two owners.
-- After a mismatch, each assignment that `dispatch` returns is a follow-up. It differs from one of
-  the package's finished builds on the same machine in just the path, locale or date that it names,
-  or in nothing if it's a repeat. Or else it's a baseline, which has the first build's path, locale
-  and date wherever its builder can set them.
-- Before a mismatch, each assignment is in the environment that its builder was last offered with,
-  for an owner who hadn't built the package and wasn't building it.
+- Only `distrust_owner` distrusts an owner, and nothing undoes it. It withdraws their builders and
+  no others, and returns just the packages that were confirmed and no longer are. No offer with that
+  owner is accepted again, and they're given no work.
+- A distrust is refused exactly when no builder of that owner's was ever accepted. One that's
+  refused or repeated changes nothing.
+
+**Assignments**
 - A builder has one assignment at a time, and gets none while it's withdrawn. It's freed exactly
   when that assignment is finished, failed or canceled, or the builder is withdrawn.
-- After `dispatch`, no package has work that an idle builder may be given. A follow-up is held back
-  by another follow-up, and never by a slow independent build or an investigation that waits.
-- An investigation is over exactly when a build is unrepeatable, a machine has made a whole series
-  with no gaps, or a finished series gave both fingerprints. A report's `gaps` are just those of
-  every finished series of some open one. Which builds count toward a series with gaps is only
-  tested, here and for who may be given the work.
-- A builder is barred from a package exactly when it has a failure there on its present system, and
-  a report lists just the package's failures. An assignment becomes one when it's first reported as
-  failed, if it has no result. It stays one until it has a result or the package is retried.
-- A report `is_settled` exactly when nothing is running, and the package is shelved, confirmed or
-  has no mismatch left to investigate. Unless it's shelved, it's then never pending or unexplained.
-  A late result or a distrust can unsettle it again.
+- A package keeps the systems that it was added with, and its report shows them. If it has a list,
+  its work goes only to builders whose present system is on it.
+- Whatever a builder has fixed, it's assigned the value that it was last offered with.
+- Before a mismatch, each assignment is in the environment that its builder was last offered with.
+  It's for an owner who, before that `dispatch`, hadn't built the package and wasn't building it.
+- After a mismatch, each assignment is a follow-up. A baseline has the first build's path, locale
+  and date wherever its builder can set them. A repeat is the same as one of that machine's finished
+  builds of the package. Any other follow-up differs from such a build in just the path, locale or
+  date that it names.
+- A builder is barred from a package exactly when it has a failure there on its present system. An
+  assignment becomes a failure when it's first reported as failed, if it has no result. It stays one
+  until it has a result or the package is retried. A report lists just the package's failures.
 - A package is shelved from `shelve` until `retry`, and at no other time. It gets no assignments
   then.
-- No lookup or sum can panic, which would lose the dispatcher and its results. Three checks remain
-  at run time: that a package still exists, that a builder does, and that an id fits. Running out of
-  memory isn't covered.
 
-The claims are in dispatcher.stet, packages.stet and investigation.stet. Read `is_same_machine`,
-`owner_of`, `involves`, `suits`, `is_for`, `nearest`, `gaps`, `has_all` and `is_among` as part of
-them, since the code uses those short functions too. The proofs suppose that the code which a claim
-calls returns, and that the coordinator does its part, as listed above.
+**Waiting and settling**
+
+These rules depend on which series have been finished. For a series with gaps, that's only tested,
+so they're proved of the series that the library has counted as finished.
+- After `dispatch`, no package has work that an idle builder may be given. A running follow-up holds
+  back the package's next one. A slow independent build doesn't, and nor does another investigation
+  that's waiting for a volunteer.
+- An investigation is over exactly when the package is unrepeatable, a machine has made a whole
+  series with no gaps, or a finished series gave both fingerprints.
+- A report's `gaps` list a circumstance exactly when an open investigation has finished series, and
+  it was a gap in all of them.
+- A report `is_settled` exactly when nothing is running, and the package is shelved, is confirmed,
+  or is a mismatch whose investigations are all over. So a pending or unexplained package is settled
+  only if it's shelved. A late result or a distrust can unsettle a package again.
+
+**Panics**
+
+A panic would lose the dispatcher and its results, and no lookup or sum in this library's own code
+can cause one. Three things are checked at run time instead: that a package still exists, that a
+builder does, and that an id fits. Stet's own libraries and running out of memory aren't covered.
+
+The claims are in dispatcher.stet, packages.stet and investigation.stet. They share some short
+functions with the code, so a mistake in one of those could pass the proofs: `is_same_machine`,
+`owner_of`, `involves`, `suits`, `is_for`, `nearest`, `gaps`, `has_all` and `is_among`.
 
 ## What's only tested
 
@@ -263,6 +278,8 @@ distrusted, and checks each answer against its own records. Only tests check:
 - the order of the work: an investigation keeps its builder, other follow-ups are for the earliest
   investigation that can go on and go to the builder with the fewest gaps and then the furthest
   along, and the oldest package comes next,
+- that each follow-up is the next step of its builder's series, and that none is ordered once the
+  investigations are over,
 - that a series with gaps counts as finished at the right moment, and stays so whatever is offered
   or retried later,
 - that no builder is given an investigation if it has all the gaps of a finished series,
@@ -273,7 +290,7 @@ distrusted, and checks each answer against its own records. Only tests check:
   differing fingerprint if nothing is fixed, only as many independent builds as it lacks owners, and
   no two for one owner in the same `dispatch`,
 - that an investigation does come to an end, and blames what really caused the mismatch,
-- the speed, on the networks in hosts/rust/tests.
+- that every call returns, and the speed, on the networks in hosts/rust/tests.
 
 Empty names, fingerprints and lists of systems, and a requirement of no owners, are rejected at run
 time, on every call.
