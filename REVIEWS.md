@@ -67,3 +67,81 @@ These follow the rules in NOTES.md, but could hurt. The first three are its open
 5. **A package can wait for a volunteer with no `gaps` to say which.** zlib leaks its builder. attic
    has its path fixed and laptop its date, and they differ in both. After a series on each, zlib is
    unsettled with nothing running, no failures and no gaps. README.md warns of this.
+
+## 2027-01-07, at df0adcc
+
+Three more bugs, all about time. I found no wrong verdict, lost result, leak or panic. The code is
+the same as in the review above, so all of that still stands.
+
+### What I tried
+All of it was from Rust, through the crate that `stet release --lib rust` makes.
+- 100,000 random runs of one package and two to four builders, whose fixed values kept changing,
+  against a model written from NOTES.md. It agreed on all 380,815 follow-ups (which step, and for
+  whom), on when there's none, and on `gaps` and `is_settled` after a mismatch.
+- Two million rounds of reports, refusals and rejected arguments, and making and dropping
+  dispatchers. Memory stayed flat.
+- A dispatcher handed through 20,000 threads with small stacks, six threads sharing one behind an
+  `RwLock`, eight threads with one each, and 20,000 dispatchers at once.
+- Other shapes of the networks in README.md: 1,000 owners, only ten arm64 builders, 100 systems,
+  results in random order, and every builder offered again as a heartbeat. Each took under 7 s.
+
+### Bugs
+Each run has a dispatch after each result, oldest first. Packages need three owners unless it says
+otherwise. The even run took 1.0 s here, and a restart has to make all the calls again.
+
+1. **Ten investigations that fail at a late step make a run take minutes.**
+   - Input: 1,000 builders of 100 owners, and 60,000 packages. The first ten need two owners, and
+     leak their locale. Each is built once in C, and once by the only builder that has Swedish,
+     which then leaves. Every other builder fails when it's asked for Swedish. This is the test
+     `a_locale_that_no_other_builder_has`, with ten such packages among ordinary ones.
+   - Right: seconds. There are 219,920 assignments, and README.md gives 13 s for 240,000 when the
+     follow-ups of 60 packages fail everywhere. It does say that a call may take a few milliseconds
+     with 3,000 results, but not that one missing locale leads to that many.
+   - Seen: 15 s with one such package, and 168 s with ten. With 60, I stopped it after 500 s.
+
+2. **Long lists of systems break the limit of ten even runs.**
+   - Input: 100 owners with ten builders each, two of them on arm64. A system includes its
+     toolchain, so each builder has one of 200 for its processor, from `linux-arm64 gcc-000` to
+     `linux-arm64 gcc-199`, or the same for amd64. The 60,000 packages are for arm64 and amd64 by
+     turns, and each lists all 200 for its processor, since systems are compared exactly.
+   - Right: NOTES.md allows ten times the even run "if the systems are mixed". The same builders
+     take 1.5 s with no lists.
+   - Seen: 22 s and 847 MB, of which adding the packages is under 1 s. With 100 systems for each
+     processor, it's 13 s and 524 MB.
+
+3. **With a few builders whose fixed dates change daily, time grows with the square of the days.**
+   - Input: 20 builders, each with its own owner and a fixed date, half of them a day ahead. A tenth
+     of the packages leak the date. After every 500 results, each is offered with its next date.
+   - Right: about as long as with dates that never change, since there are hardly more assignments
+     and the new date gives the waiting packages no work. README.md does say that such an offer
+     looks at each package that the builder has built more than once, so this is the least of them.
+   - Seen: twice the packages take nearly five times as long.
+
+     | Packages | Days | The same dates | New dates |
+     |-:|-:|-:|-:|
+     | 60,000 | 385 | 1.6 s | 16 s |
+     | 120,000 | 771 | 4.1 s | 76 s |
+
+### For the owner to decide
+These follow the rules in NOTES.md, but could hurt. The first three stop the whole network, and not
+just one package. Each of those has 100 builders with their own owners and 3,000 packages, and I
+stopped it at 30,000 assignments.
+1. **A fixed path that's new for each build makes investigations endless.** Each builder can't set
+   its path, and is offered with a new temporary folder after each result. A tenth of the packages
+   leak the path. Every follow-up is then a baseline, and follow-ups come first. In the end they had
+   99 of the builders, 876 packages were confirmed, and 1,834 were never started. One package had
+   302 builds and no gaps, and its follow-ups went on though the path was already its suspect. With
+   paths that stay, the run ends after 9,300 assignments. README.md warns only of a changing date.
+2. **So do machines that last for one build.** Nothing is fixed, but after each result the builder
+   is withdrawn, and comes back with a new id. A tenth of the packages leak the path. No machine
+   ever repeats its baseline, and again 1,834 packages were never started. With the same ids, all
+   are settled after 9,900 assignments.
+3. **A broken package never bars such machines.** It's the same network, and every fiftieth package
+   fails everywhere. The oldest broken ones take every new builder. The first had 900 failures from
+   100 owners, and 1,346 packages were never started. With the same ids, all the others are
+   confirmed after 14,820 assignments.
+4. **On a quiet network, the first three owners confirm everything.** 1,000 builders of 100 owners
+   are on offer, and 10,000 packages are added, each after the last is confirmed. The three builders
+   that were offered first made all 30,000 builds. So three early volunteers who collude decide
+   every verdict, and a leak that only another's environment would show is never seen. No rule says
+   which idle owner is chosen.
