@@ -647,6 +647,70 @@ test "changing what's fixed doesn't lift a bar" {
   expect dispatcher.orders() == [] and dispatcher.failures() == [2]
 }
 
+fn by_path(given: Assignment) -> Str { given.builder.environment.path }
+
+fn Builder.in_folder(self, path: Text) -> Builder {
+  Builder { ..self, environment: Environment { ..@environment, path } }
+}
+
+// Finishes a build that leaks its path, and offers its builder with a new path, which is fixed.
+fn Dispatcher.finish_and_move(edit self, given: Assignment) {
+  @finish(given.builder.id, given.id, copy by_path(given).bytes)
+  @offer_fixed_builder(given.builder.in_folder("/tmp/{given.id}"), Fixed { path: true })
+}
+
+// Returns a dispatcher in which zlib has had two independent builds and nine baselines, whose ids
+// end at 10.
+fn with_nine_baselines() -> Dispatcher {
+  var dispatcher = with_zlib(2, [])
+  for who in [attic, laptop.at("mon")] { dispatcher.offer_fixed_builder(who, Fixed { path: true }) }
+  for given in dispatcher.dispatch() { dispatcher.finish_and_move(given) }
+  for _ in 0..9 { dispatcher.finish_and_move(dispatcher.next_baseline()) }
+  dispatcher
+}
+
+fn Dispatcher.next_baseline(edit self) -> Assignment {
+  [given] = @dispatch() else panic("there should be one assignment")
+  expect given.purpose == :baseline
+  given
+}
+
+test "a package is shelved when its tenth baseline has a result, until a retry" {
+  var dispatcher = with_nine_baselines()
+  ninth = dispatcher.report("zlib").builds[10]
+  dispatcher.finish(ninth.builder.id, ninth.assignment, ninth.fingerprint)
+  expect not dispatcher.report("zlib").is_shelved
+
+  dispatcher.finish_and_move(dispatcher.next_baseline())
+  expect dispatcher.report("zlib").is_shelved and dispatcher.report("zlib").builds.size == 12
+  dispatcher.offer_builder(desk.at("mon"))
+  dispatcher.expect_end(["path"], gaps: [], is_settled: true)
+
+  dispatcher.retry("zlib")
+  expect dispatcher.run(by_path) == ["desk baseline", "desk repeat", "desk vary_path"]
+  expect dispatcher.report("zlib").is_settled and not dispatcher.report("zlib").is_shelved
+}
+
+test "a baseline counts once, when its first result comes, however late" {
+  var dispatcher = with_nine_baselines()
+  tenth = dispatcher.next_baseline()
+  dispatcher.fail_build(tenth.builder.id, tenth.id)
+  ninth = dispatcher.report("zlib").builds[10]
+  dispatcher.finish(ninth.builder.id, ninth.assignment, ['?'])
+  expect not dispatcher.report("zlib").is_shelved
+  dispatcher.finish_and_move(tenth)
+  expect dispatcher.report("zlib").is_shelved
+}
+
+test "a retry starts the count of baselines again, and one that's running counts afterward" {
+  var dispatcher = with_nine_baselines()
+  running = dispatcher.next_baseline()
+  dispatcher.retry("zlib")
+  dispatcher.finish_and_move(running)
+  for _ in 0..9 { dispatcher.finish_and_move(dispatcher.next_baseline()) }
+  expect dispatcher.orders() == [] and dispatcher.report("zlib").is_shelved
+}
+
 test "all of a distrusted owner's builders are withdrawn, and their work goes to others" {
   var dispatcher = with_zlib(1, ["bo-1", "bo-2", "bo-3"])
   dispatcher.add_package("curl", 1)

@@ -1,0 +1,100 @@
+//! Runs networks whose builders come back changed after each result, as cloud machines do.
+use coordinator::{builder, Result};
+use std::collections::VecDeque;
+use stet_dispatcher::{Assignment, Dispatcher, Fixed, Purpose, Report, Verdict};
+
+/// What becomes of a builder after each result or failure.
+#[derive(Clone, Copy, Debug, PartialEq)]
+enum Turnover {
+    /// Its path is fixed, and it's offered with a new one.
+    NewPath,
+    /// It's withdrawn, and its owner offers one with a new id.
+    NewId,
+}
+
+#[derive(Clone, Copy)]
+struct Network {
+    builders: usize,
+    packages: usize,
+    turnover: Turnover,
+    /// Gives the fingerprint for a package's number, or none for a failure.
+    build: fn(usize, &Assignment) -> Option<&str>,
+}
+
+struct Run {
+    assignments: usize,
+    reports: Vec<Report>,
+}
+
+impl Network {
+    /// Ends the assignments oldest first, with a dispatch after each. There are 100 owners.
+    fn run(&self) -> Result<Run> {
+        let mut dispatcher = Dispatcher::new()?;
+        let fixed = Fixed { path: self.turnover == Turnover::NewPath, ..Fixed::with_defaults() };
+        for number in 0..self.builders {
+            let (id, owner) = (format!("builder-{number}"), format!("owner-{}", number % 100));
+            dispatcher.offer_fixed_builder(&builder(&id, &owner, &id, "C", "monday"), &fixed)?;
+        }
+        for number in 0..self.packages {
+            dispatcher.add_package(&number.to_string(), 3)?;
+        }
+
+        let mut running = VecDeque::from(dispatcher.dispatch()?);
+        let mut assignments = 0;
+        while let Some(given) = running.pop_front() {
+            let (id, owner) = (&given.builder.id, &given.builder.owner);
+            match (self.build)(given.package.parse()?, &given) {
+                Some(output) => dispatcher.finish(id, given.id, output.as_bytes())?,
+                None => dispatcher.fail_build(id, given.id)?,
+            }
+
+            let new = format!("new-{}", given.id);
+            match self.turnover {
+                Turnover::NewPath => dispatcher
+                    .offer_fixed_builder(&builder(id, owner, &new, "C", "monday"), &fixed)?,
+                Turnover::NewId => {
+                    dispatcher.withdraw_builder(id)?;
+                    dispatcher.offer_builder(&builder(&new, owner, &new, "C", "monday"))?;
+                }
+            }
+
+            running.extend(dispatcher.dispatch()?);
+            assignments += 1;
+            assert!(assignments < 10 * self.packages, "no end after {assignments} assignments");
+        }
+
+        let reports = (0..self.packages).map(|number| Ok(dispatcher.report(&number.to_string())?));
+        Ok(Run { assignments, reports: reports.collect::<Result<_>>()? })
+    }
+}
+
+fn is_confirmed(report: &Report) -> bool {
+    matches!(report.verdict, Verdict::Confirmed { .. })
+}
+
+#[test]
+fn investigations_that_cannot_finish_are_shelved() -> Result<()> {
+    for turnover in [Turnover::NewPath, Turnover::NewId] {
+        let network = Network {
+            builders: 100,
+            packages: 3000,
+            turnover,
+            build: |package, given| {
+                Some(if package % 10 == 0 { &given.builder.environment.path } else { "same" })
+            },
+        };
+
+        let run = network.run()?;
+        assert!(run.assignments <= 12_000, "{turnover:?}: {} assignments", run.assignments);
+        for (number, report) in run.reports.iter().enumerate() {
+            if number % 10 == 0 {
+                let baselines = report.builds.iter().filter(|b| b.purpose == Purpose::Baseline);
+                assert!(matches!(report.verdict, Verdict::Mismatch(_)) && report.is_shelved);
+                assert_eq!(baselines.count(), 10);
+            } else {
+                assert!(is_confirmed(report));
+            }
+        }
+    }
+    Ok(())
+}
