@@ -18,6 +18,7 @@ type Model {
   // Every report of a failure, and how many of those came before the last retry.
   failure_reports: List<Assignment> = [],
   reports_before_retry: Size = 0,
+  builds_before_retry: Size = 0,
   is_shelved: Bool = false,
   // The builds as they stood each time that a series with something fixed may have been finished.
   moments: List<(Offer, List<Build>)> = [],
@@ -31,6 +32,8 @@ type World {
   rng: random.Rng,
   // Whether packages may have lists of systems, and builders may have circumstances fixed.
   is_mixed: Bool = false,
+  // The builders that may be offered. Some may be replaced along the way.
+  ids: List<Text> = ["ann-1", "ann-2", "bo-1", "bo-2", "cy", "di"],
   packages: Map<Text, Model> = Map(),
   available: Map<Text, Offer> = Map(),
   last_offers: Map<Text, Offer> = Map(),
@@ -41,7 +44,6 @@ type World {
   just_finished: List<Assignment> = [],
 }
 
-const ids: List<Text> = ["ann-1", "ann-2", "bo-1", "bo-2", "cy", "di"]
 const system_lists: List<Systems?> = [none, none, ["linux"], ["bsd", "hurd"], ["bsd", "linux"]]
 
 fn World.pick(edit self, choices: [Text]) -> Text { choices[@rng.below(choices.size)] }
@@ -72,6 +74,39 @@ fn World.offer_on(edit self, id: Str, system: Text, fixed: Fixed) {
 fn World.change_fixed(edit self, id: Str) {
   fixed = @pick_fixed()
   @make_offer(Offer { builder: @last_offers[id].builder, fixed })
+}
+
+// Withdraws a builder for good, and offers one like it with a new id.
+fn World.replace(edit self, id: Str) {
+  Offer { builder: was, fixed } = @last_offers[id]
+  successor = Builder { ..was, id: "{was.owner}-{@last_offers.size + 3}" }
+  @ids[@ids.find(was.id) else return] = successor.id
+  @withdraw(id)
+  @make_offer(Offer { builder: successor, fixed })
+}
+
+// Changes a builder in some way that makes it start a series again.
+fn World.renew(edit self, id: Str) {
+  var offer = copy @last_offers[id]
+  unused = "new {@given.size}"
+  match @rng.below(5) {
+    0 => return @replace(id)
+    1 => offer.builder.environment.system = unused
+    2 => {
+      offer.fixed.path = true
+      offer.builder.environment.path = unused
+    }
+    3 => {
+      offer.fixed.locale = true
+      offer.builder.environment.locale = unused
+    }
+    else => {
+      offer.fixed.date = true
+      offer.builder.environment.date = unused
+    }
+  }
+
+  @make_offer(offer)
 }
 
 fn World.make_offer(edit self, offer: Offer) {
@@ -135,6 +170,7 @@ fn World.finish(edit self, given: Assignment) {
     package.builds.push(build)
     package.note_moment(Offer { builder: given.builder, fixed: given.fixed })
     package.note_moment(@last_offers[given.builder.id])
+    if package.baselines_since_retry() >= 10 { package.is_shelved = true }
   }
 
   if @running.has(given) { @just_finished.push(given) }
@@ -175,11 +211,12 @@ fn World.distrust(edit self, owner: Text) {
 fn World.retry(edit self, name: Str) {
   @packages[name].is_shelved = false
   @packages[name].reports_before_retry = @packages[name].failure_reports.size
+  @packages[name].builds_before_retry = @packages[name].builds.size
   @dispatcher.retry(name)
 }
 
 fn World.act(edit self) {
-  id = @pick(ids)
+  id = @pick(@ids)
   name = @pick(@packages.keys())
   current = copy @rng.choice(@running)
   past = copy @rng.choice(@given)
@@ -209,6 +246,15 @@ fn Model.has_mismatch(self) -> Bool { Set.of(@builds.map(build => build.fingerpr
 fn Model.is_failure(self, given: Assignment) -> Bool {
   first_report = @failure_reports.find(given) else return false
   first_report >= @reports_before_retry and @builds.all(build => build.assignment != given.id)
+}
+
+// How many of its baselines have results, and had none at the last retry.
+fn Model.baselines_since_retry(self) -> Int {
+  baselines_in(@builds) - baselines_in(@builds[..@builds_before_retry])
+}
+
+fn baselines_in(builds: [Build]) -> Int {
+  Set.of(builds.filter(build => build.purpose == :baseline).map(build => build.assignment)).size
 }
 
 fn Model.is_unrepeatable(self) -> Bool {
@@ -529,13 +575,13 @@ test "every answer is right, and every package comes to a true conclusion" (seed
   }
 
   // Then everyone turns up, and does as they're asked.
-  for id in ids { world.offer(id) }
+  for id in copy world.ids { world.offer(id) }
   for name in world.packages.keys() { world.retry(name) }
   world.finish_all()
   if world.is_mixed {
     world.check_reports()
     for system in ["linux", "bsd"] {
-      for id in ids { world.offer_on(id, system, Fixed {}) }
+      for id in copy world.ids { world.offer_on(id, system, Fixed {}) }
       world.finish_all()
     }
   }
@@ -570,11 +616,11 @@ test "distrusted owners count for nothing, and others make up for them" (seed: u
 
 test "volunteers who keep changing what's fixed are given the right series" (seed: u64) {
   var world = World { dispatcher: Dispatcher(), rng: random.new(seed), is_mixed: true }
-  for id in ids { world.offer(id) }
+  for id in copy world.ids { world.offer(id) }
   for _ in 0..8 { world.add_package() }
   for _ in 0..100 {
     world.dispatch()
-    id = world.pick(ids)
+    id = world.pick(world.ids)
     if world.rng.below(4) == 0 { world.change_fixed(id) }
     current = copy world.rng.choice(world.running)
     if current is some(given) { world.finish(given) } else { world.offer(id) }
@@ -584,7 +630,7 @@ test "volunteers who keep changing what's fixed are given the right series" (see
 
 test "reliable volunteers make at most five follow-ups for each differing fingerprint" (seed: u64) {
   var world = World { dispatcher: Dispatcher(), rng: random.new(seed) }
-  for id in ids { world.offer(id) }
+  for id in copy world.ids { world.offer(id) }
   for _ in 0..20 { world.add_package() }
 
   // The results come in any order, and any number of them come between two dispatches.
@@ -602,5 +648,26 @@ test "reliable volunteers make at most five follow-ups for each differing finger
     independent = package.builds.filter(build => build.purpose == :independent)
     differing = Set.of(independent.map(build => build.fingerprint)).size - 1
     expect package.builds.size - independent.size <= 5 * differing
+  }
+}
+
+test "the work comes to an end, however the builders change after their results" (seed: u64) {
+  var world = World { dispatcher: Dispatcher(), rng: random.new(seed) }
+  for id in copy world.ids { world.offer(id) }
+  for _ in 0..2 { world.add_package() }
+
+  for _ in 0..2 {
+    // A package takes four owners and ten series at most, and may finish one that it had begun.
+    limit = world.given.size + world.packages.size * (4 + 11 * 5)
+    loop {
+      world.dispatch()
+      expect world.given.size <= limit
+      given = copy world.rng.choice(world.running) else break
+      world.finish(given)
+      if world.rng.below(8) > 0 { world.renew(given.builder.id) }
+    }
+
+    world.check_reports()
+    for name in world.packages.keys() { world.retry(name) }
   }
 }
