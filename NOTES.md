@@ -23,14 +23,18 @@
 8. No assignment has more than two results.
 9. No builder is given a package for another system, or a value that it can't set.
 10. A distrusted owner never counts toward a confirmation, and is never given work.
+11. Between retries, a package is given no more work once ten of its baselines have results.
 
 ## Other rules
 - The recorded circumstances are the machine (a builder with its system), the path, the locale and
   the date. So two volunteers whose paths differ don't make the path a suspect yet.
 - One machine's builds are enough to name a suspect, since the evidence shows whose they are.
 - A late result that differs turns a confirmed package into a mismatch.
-- A package doesn't give up by itself, even if every builder fails at it or at its investigation.
-  The coordinator sees its failures, and may shelve it.
+- A package is shelved when the tenth of its baselines gets its first result, counting from when it
+  was added or last retried. A baseline counts when that result comes, whenever it was assigned and
+  whoever made it. Any `retry` starts the count again, even if the package wasn't shelved.
+- Failures never shelve a package, even if every builder fails at it or at its investigation. The
+  coordinator sees them, and may shelve it.
 - Canceled work may go back to the same builder. A timeout is reported as a failure.
 - A package's systems are compared exactly with a builder's present one, for follow-ups too. It
   waits if no builder has one. An empty list is rejected, and with no list any system will do.

@@ -89,6 +89,12 @@ start again if that one leaves, fails, changes its system or has a gap (below), 
 shelve the work. A suspect is a lead and not a proof: a flaky build may repeat by luck, and a
 volunteer may lie.
 
+**An investigation needs a machine that lasts for a whole series** of those builds, with the same
+id, system and fixed values. Each machine that starts again makes a *baseline*, and when the tenth
+of a package's baselines gets its first result, the package is shelved, just as if you had called
+`shelve`. That counts from when it was added or last retried, so `retry` it when such a machine is
+on offer.
+
 The coordinator has to:
 - give each owner one spelling, and check that they're unrelated,
 - see that a build runs in its assignment's environment, or else call `fail_build`,
@@ -243,8 +249,8 @@ These hold for every call that returns, if the coordinator does its part, as lis
 - A builder is barred from a package exactly when it has a failure there on its present system. An
   assignment becomes a failure when it's first reported as failed, if it has no result. It stays one
   until it has a result or the package is retried. A report lists just the package's failures.
-- A package is shelved from `shelve` until `retry`, and at no other time. It gets no assignments
-  then.
+- A package is shelved by `shelve`, or when ten of its baselines have got their first results since
+  it was added or last retried, and by nothing else. It gets no assignments from then until `retry`.
 
 **Waiting and settling**
 

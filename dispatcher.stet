@@ -140,10 +140,15 @@ pub type Dispatcher {
   claim every _, names in @rebuilt {
     every name in names { @packages.has(name) }
   }
-  // Only the coordinator shelves a package, or puts it back.
-  claim every method except [shelve, retry] {
+  // Only the coordinator or a tenth baseline shelves a package, and only a retry puts it back.
+  claim every method except [shelve, retry, finish, record_result] {
     every name: Name {
       is_shelved(@packages, name) == is_shelved(old @packages, name)
+    }
+  }
+  claim every method except [retry, finish, record_result] {
+    every name: Name {
+      baselines_of(@packages, name) == baselines_of(old @packages, name)
     }
   }
   // A failure is one of its package's assignments, that was reported as failed and has no result.
@@ -292,6 +297,25 @@ spec fn is_confirmed(packages: Map<Name, Package>, name: Str) -> Bool {
 
 spec fn is_shelved(packages: Map<Name, Package>, name: Str) -> Bool {
   packages.get(name) is some(package) and package.is_shelved
+}
+
+// How many of a package's baselines got their first results since it was added or last retried.
+spec fn baselines_of(packages: Map<Name, Package>, name: Str) -> Int {
+  if packages.get(name) is some(package) { package.baselines } else { 0 }
+}
+
+// Whether this result counts if it's a baseline's first, and shelves its package if it's the tenth.
+spec fn counts_baseline(
+  before: Map<Name, Package>,
+  after: Map<Name, Package>,
+  order: Assignment,
+) -> Bool {
+  counts = order.purpose == :baseline and not has_result(before, order)
+  every name: Name {
+    baselines_of(after, name)
+        == baselines_of(before, name) + (if counts and name == order.package { 1 } else { 0 })
+      and is_shelved(after, name) == (is_shelved(before, name) or baselines_of(after, name) >= 10)
+  }
 }
 
 spec fn has_result(packages: Map<Name, Package>, assignment: Assignment) -> Bool {
@@ -544,6 +568,9 @@ export fn Dispatcher.dispatch(edit self) -> List<Assignment> {
     }
   }
 
+  // No investigation goes on forever.
+  claim every assignment in result { baselines_of(old @packages, assignment.package) < 10 }
+
   claim starts_only(old @packages, @packages, result)
 
   // No work waits while a builder that could do it is idle.
@@ -658,6 +685,9 @@ fn Dispatcher.assign_idle_builders(edit self) -> List<Assignment> {
 // Repeating a report changes nothing. A second fingerprint for the same assignment is a mismatch,
 // and a third is refused. A result counts however late it is, even if its assignment was canceled
 // or reported as failed.
+//
+// A package is shelved once ten of its baselines have got their first results since it was added or
+// last retried.
 export fn Dispatcher.finish(edit self, builder: Str, assignment: Size, fingerprint: Fingerprint)
     fails Refusal {
   claim succeeds
@@ -677,6 +707,7 @@ export fn Dispatcher.finish(edit self, builder: Str, assignment: Size, fingerpri
     }
 
     adds_only(old @packages, @packages, order.package, reported)
+      and counts_baseline(old @packages, @packages, order)
   }
 
   // It takes back this assignment's failure, and no other.
@@ -701,6 +732,7 @@ fn Dispatcher.record_result(edit self, given: Assignment, build: Build) {
   proved require @packages[given.package].has_room_for(build)
   claim ends_only(old @roster, @roster, given.id)
   claim adds_only(old @packages, @packages, given.package, build)
+  claim counts_baseline(old @packages, @packages, given)
   claim every other: Assignment {
     is_failure(@packages, other) == (is_failure(old @packages, other) and other.id != given.id)
   }
@@ -782,11 +814,16 @@ export fn Dispatcher.shelve(edit self, package: Str) fails Refusal {
 }
 
 // Puts a shelved package back in line, and lets the builders that failed to build it try again. Its
-// results stay as they are.
+// results stay as they are, and it may have ten more baselines.
 export fn Dispatcher.retry(edit self, package: Str) fails Refusal {
   claim succeeds == (old @packages).has(package)
   claim every name: Name {
     is_shelved(@packages, name) == (is_shelved(old @packages, name) and name != package)
+  }
+
+  claim every name: Name {
+    baselines_of(@packages, name)
+      == if name == package { 0 } else { baselines_of(old @packages, name) }
   }
 
   claim every assignment: Assignment {

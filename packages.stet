@@ -26,6 +26,10 @@ pub data Report {
   failed: List<Assignment>,
 }
 
+// Each machine that starts an investigation again makes a baseline. If none lasts for a whole
+// series, that would go on forever, ahead of every other package.
+const max_baselines = 10
+
 // The work that could be assigned now.
 pub type Need = nothing | owners(Int) | follow_up
 
@@ -41,8 +45,11 @@ pub type Package {
   failed: Map<Name, List<Assignment>> = Map(),
   // The ids of the assignments that were ever reported as failed, so that each counts only once.
   pub readonly ever_failed: Set<Size> = Set(),
+  // How many of its baselines got their first results since the last retry.
+  pub readonly baselines: Size = 0,
   pub readonly is_shelved: Bool = false,
 }
+  claim @baselines <= @builds.size and (@is_shelved or @baselines < max_baselines)
   claim have_distinct_builders(@running)
   // No volunteer can make a package grow by more than two results for each assignment.
   claim every id: Size { @builds.count(build => build.assignment == id) <= 2 }
@@ -214,6 +221,8 @@ pub fn Package.start(edit self, take assignment: Assignment) {
 
 pub fn Package.stop(edit self, id: Size) { @running.retain(assignment => assignment.id != id) }
 
+fn Package.has_result(self, id: Size) -> Bool { @builds.any(build => build.assignment == id) }
+
 // Two fingerprints for one assignment already show that the package is unrepeatable.
 pub fn Package.has_room_for(self, build: Build) -> Bool {
   @builds.has(build) or @builds.count(other => other.assignment == build.assignment) < 2
@@ -231,6 +240,8 @@ pub fn Package.record(edit self, build: Build, fixed: Fixed, distrusted: Set<Nam
     distrusted: @distrusted,
     stints: @stints,
     failed: @failed,
+    baselines: @baselines,
+    is_shelved: @is_shelved,
   })
 
   claim every assignment: Assignment {
@@ -244,6 +255,11 @@ pub fn Package.record(edit self, build: Build, fixed: Fixed, distrusted: Set<Nam
   }
 
   if @builds.has(build) { return }
+  if build.purpose == :baseline and not @has_result(build.assignment) {
+    @baselines += 1
+    if @baselines >= max_baselines { @is_shelved = true }
+  }
+
   @builds.push(build)
   if distrusted.has(build.builder.owner) { @distrust(build.builder.owner) }
   @extend_stint(build.builder, fixed)
@@ -268,7 +284,7 @@ pub fn Package.record_failure(edit self, take assignment: Assignment) {
   }
 
   is_first_report = @ever_failed.add(assignment.id)
-  if is_first_report and not @builds.any(build => build.assignment == assignment.id) {
+  if is_first_report and not @has_result(assignment.id) {
     @failed.get_or_insert(assignment.builder.id, []).push(assignment)
   }
 }
@@ -279,5 +295,6 @@ pub fn Package.shelve(edit self) { @is_shelved = true }
 
 pub fn Package.retry(edit self) {
   @is_shelved = false
+  @baselines = 0
   @failed.clear()
 }

@@ -36,7 +36,10 @@ fn time_calls(owners: i64, volunteer: Volunteer, fixed: &Fixed) -> Result<Durati
     loop {
         let assignments = dispatcher.dispatch()?;
         if assignments.is_empty() {
-            break;
+            if !dispatcher.report("zlib")?.is_shelved {
+                break;
+            }
+            dispatcher.retry("zlib")?; // Every builder should get its turn.
         }
         for given in assignments {
             match volunteer(&given) {

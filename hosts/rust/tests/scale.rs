@@ -167,10 +167,25 @@ fn a_locale_that_no_other_builder_has() -> Result<()> {
 
     // Each of the others takes the investigation over, and gets as far as the locale.
     let deadline = Instant::now() + Duration::from_secs(120);
-    let count = run_one_by_one(&mut dispatcher, |given| {
-        assert!(Instant::now() < deadline, "two minutes got only to assignment {}", given.id);
-        (given.builder.environment.locale == "C").then_some("C")
-    })?;
+    let run = |dispatcher: &mut Dispatcher| {
+        run_one_by_one(dispatcher, |given| {
+            assert!(Instant::now() < deadline, "two minutes got only to assignment {}", given.id);
+            (given.builder.environment.locale == "C").then_some("C")
+        })
+    };
+
+    // The first build's machine needs no baseline, and the tenth baseline is the last build.
+    let mut count = run(&mut dispatcher)?;
+    assert_eq!(count, 3 + 9 * 4 + 1);
+
+    // A coordinator that keeps retrying, without those that failed, gets through them all.
+    while dispatcher.report("zlib")?.is_shelved {
+        for failed in dispatcher.report("zlib")?.failed {
+            dispatcher.withdraw_builder(&failed.builder.id)?;
+        }
+        dispatcher.retry("zlib")?;
+        count += run(&mut dispatcher)?;
+    }
 
     assert_eq!(count, 3 + 998 * 4);
     let report = dispatcher.report("zlib")?;
