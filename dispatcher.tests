@@ -711,6 +711,65 @@ test "a retry starts the count of baselines again, and one that's running counts
   expect dispatcher.orders() == [] and dispatcher.report("zlib").is_shelved
 }
 
+const shed = Builder { ..attic, id: "shed" }
+const loft = Builder { ..attic, id: "loft" }
+const barn = Builder { ..attic, id: "barn" }
+
+test "a failure bars its owner's new builders on that system, until a retry" {
+  var dispatcher = with_zlib(1, [])
+  dispatcher.offer_builder(attic)
+  expect dispatcher.orders() == ["0 zlib attic"]
+  dispatcher.offer_builder(shed)
+  dispatcher.fail_build("attic", 0)
+  dispatcher.offer_builder(loft)
+  expect dispatcher.orders() == ["1 zlib shed"]
+  dispatcher.fail_build("shed", 1)
+  expect dispatcher.orders() == []
+
+  dispatcher.offer_builder(barn.on("arm64"))
+  expect dispatcher.orders() == ["2 zlib barn"]
+  dispatcher.fail_build("barn", 2)
+  for id in ["attic", "shed", "barn"] { dispatcher.withdraw_builder(id) }
+  dispatcher.retry("zlib")
+  expect dispatcher.orders() == ["3 zlib loft"]
+}
+
+test "a new builder shares a bar whenever it has that system, and another owner's doesn't" {
+  var dispatcher = with_zlib(1, [])
+  dispatcher.offer_builder(attic)
+  _ = dispatcher.dispatch()
+  dispatcher.fail_build("attic", 0)
+  dispatcher.offer_builder(loft.on("arm64"))
+  dispatcher.offer_builder(loft)
+  dispatcher.fail_build("attic", 0)  // Only the first report says who's new.
+  expect dispatcher.orders() == []
+  dispatcher.offer_builder(laptop)
+  expect dispatcher.orders() == ["1 zlib laptop"]
+}
+
+test "a result ends only the bar of its own failure" {
+  var dispatcher = with_attic_and_laptop()
+  dispatcher.finish("laptop", 1, ['B'])
+  dispatcher.withdraw_builder("laptop")
+  dispatcher.offer_builder(shed)
+  dispatcher.fail_build("attic", 0)
+  dispatcher.offer_builder(loft)
+  expect dispatcher.orders() == ["2 zlib shed"]
+  dispatcher.fail_build("shed", 2)
+  dispatcher.offer_builder(barn)
+  expect dispatcher.orders() == []
+
+  // barn is new since both failures, and loft only since attic's.
+  dispatcher.withdraw_builder("attic")
+  dispatcher.finish("attic", 0, ['A'])
+  expect dispatcher.purposes() == ["3 loft baseline"]
+  dispatcher.withdraw_builder("loft")
+  expect dispatcher.orders() == []
+  dispatcher.withdraw_builder("shed")
+  dispatcher.finish("shed", 2, ['A'])
+  expect dispatcher.purposes() == ["4 barn baseline"]
+}
+
 test "all of a distrusted owner's builders are withdrawn, and their work goes to others" {
   var dispatcher = with_zlib(1, ["bo-1", "bo-2", "bo-3"])
   dispatcher.add_package("curl", 1)

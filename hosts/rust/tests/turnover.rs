@@ -98,3 +98,25 @@ fn investigations_that_cannot_finish_are_shelved() -> Result<()> {
     }
     Ok(())
 }
+
+#[test]
+fn a_broken_package_is_tried_once_by_each_owner() -> Result<()> {
+    let network = Network {
+        builders: 100,
+        packages: 3000,
+        turnover: Turnover::NewId,
+        build: |package, _| (package % 50 != 0).then_some("same"),
+    };
+
+    let run = network.run()?;
+    assert_eq!(run.assignments, 14_820);
+    for (number, report) in run.reports.iter().enumerate() {
+        if number % 50 == 0 {
+            assert!(matches!(report.verdict, Verdict::Pending { .. }) && !report.is_shelved);
+            assert_eq!(report.failed.len(), 100);
+        } else {
+            assert!(is_confirmed(report));
+        }
+    }
+    Ok(())
+}
