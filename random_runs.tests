@@ -18,6 +18,9 @@ type Model {
   // Every report of a failure, and how many of those came before the last retry.
   failure_reports: List<Assignment> = [],
   reports_before_retry: Size = 0,
+  // The ids of the builders that had been offered when each assignment's failure was first
+  // reported.
+  earlier_builders: Map<Size, List<Text>> = Map(),
   builds_before_retry: Size = 0,
   is_shelved: Bool = false,
   // The builds as they stood each time that a series with something fixed may have been finished.
@@ -80,7 +83,8 @@ fn World.change_fixed(edit self, id: Str) {
 fn World.replace(edit self, id: Str) {
   Offer { builder: was, fixed } = @last_offers[id]
   successor = Builder { ..was, id: "{was.owner}-{@last_offers.size + 3}" }
-  @ids[@ids.find(was.id) else return] = successor.id
+  at = @ids.find(was.id) else panic("a builder is replaced only once")
+  @ids[at] = successor.id
   @withdraw(id)
   @make_offer(Offer { builder: successor, fixed })
 }
@@ -181,7 +185,9 @@ fn World.finish(edit self, given: Assignment) {
 fn World.give_up(edit self, given: Assignment, has_failed: Bool) {
   @running.retain(other => other.id != given.id)
   if has_failed {
-    @packages[given.package].failure_reports.push(given)
+    edit package = @packages[given.package]
+    package.failure_reports.push(given)
+    _ = package.earlier_builders.get_or_insert(given.id, @last_offers.keys())
     @dispatcher.fail_build(given.builder.id, given.id)
   } else {
     @dispatcher.cancel(given.builder.id, given.id)
@@ -246,6 +252,16 @@ fn Model.has_mismatch(self) -> Bool { Set.of(@builds.map(build => build.fingerpr
 fn Model.is_failure(self, given: Assignment) -> Bool {
   first_report = @failure_reports.find(given) else return false
   first_report >= @reports_before_retry and @builds.all(build => build.assignment != given.id)
+}
+
+// Whether this machine has a failure, or is new since one of its owner's on the same system.
+fn Model.bars(self, who: Builder) -> Bool {
+  @failure_reports.any(given => {
+    @is_failure(given)
+      and given.builder.owner == who.owner
+      and given.builder.environment.system == who.environment.system
+      and (given.builder.id == who.id or not @earlier_builders[given.id].has(who.id))
+  })
 }
 
 // How many of its baselines have results, and had none at the last retry.
@@ -389,9 +405,7 @@ fn World.wants(self, package: Model, offer: Offer) -> Bool {
   who = offer.builder
   @has_work(package)
     and (package.systems.map(listed => listed.has(who.environment.system)) else true)
-    and not package.failure_reports.any(
-      given => package.is_failure(given) and machine(given.builder) == machine(who)
-    )
+    and not package.bars(who)
     and if package.has_mismatch() {
       package.open_goals().any(goal => package.admits(offer, goal))
     } else {
@@ -669,5 +683,32 @@ test "the work comes to an end, however the builders change after their results"
 
     world.check_reports()
     for name in world.packages.keys() { world.retry(name) }
+  }
+}
+
+test "new builders don't keep trying what their owners have failed at" (seed: u64) {
+  var world = World { dispatcher: Dispatcher(), rng: random.new(seed), is_mixed: each(false, true) }
+  for id in copy world.ids { world.offer(id) }
+  for _ in 0..4 { world.add_package() }
+  for _ in 0..100 {
+    world.act()
+    id = world.pick(world.ids)
+    current = copy world.rng.choice(world.running)
+    match world.rng.below(4) {
+      0 => world.replace(id)
+      1 => if current is some(given) { world.give_up(given, has_failed: true) }
+      else => world.dispatch()
+    }
+  }
+
+  // From here on everything fails. Each builder, with all that replace it, tries a package once.
+  world.check_reports()
+  limit = world.given.size + world.packages.size * world.ids.size
+  loop {
+    world.dispatch()
+    expect world.given.size <= limit
+    given = copy world.rng.choice(world.running) else break
+    world.give_up(given, has_failed: true)
+    world.replace(given.builder.id)
   }
 }
