@@ -24,6 +24,7 @@
 9. No builder is given a package for another system, or a value that it can't set.
 10. A distrusted owner never counts toward a confirmation, and is never given work.
 11. Between retries, a package is given no more work once ten of its baselines have results.
+12. A builder that's new since its owner's failure shares that failure's bar.
 
 ## Other rules
 - The recorded circumstances are the machine (a builder with its system), the path, the locale and
@@ -56,6 +57,9 @@
   each, in the order path, locale, date. An investigation with no finished series adds none.
 - A builder that fails at a package isn't given that package again until its system changes or the
   package is retried. A failure never counts as a mismatch.
+- A failure also bars any builder of that owner's that's first offered after the failure was first
+  reported, while it has the system that failed. That ends with a `retry`, or a result for the
+  failed assignment. The owner's earlier builders aren't affected, even if they leave and come back.
 - An assignment that has a result isn't a failure, whichever was reported first. Any other failure
   of that builder at that package still bars it.
 - An assignment's failure counts once, even if it was canceled. A report that's repeated, or that

@@ -73,6 +73,11 @@ A timeout may cross with its result. An assignment that has a result isn't a fai
 report first, and a failure that you report twice counts once, even after a `retry`. An assignment
 keeps two different fingerprints at most, and `finish` refuses a third with `TooManyFingerprints`.
 
+A failure bars that builder from the package while it has that system, until a `retry` or a result
+for that assignment. It also bars any builder of that owner's on that system that's first offered
+afterward. So if a machine gets a new id for each build, report its failure before you offer the new
+id.
+
 A verdict is `Pending`, `Confirmed` or `Mismatch`. A mismatch's finding is provisional until the
 report `is_settled`, and may stay so if the package was shelved.
 

@@ -30,6 +30,11 @@ pub fn Builder.is_same_machine(self, other: Builder) -> Bool {
   @id == other.id and @environment.system == other.environment.system
 }
 
+// One owner's builders on one system.
+pub data Fleet { owner: Name, system: Text }
+
+pub fn Builder.fleet(self) -> Fleet { Fleet { owner: @owner, system: @environment.system } }
+
 // Which of a builder's path, locale and date it can't set on request.
 pub data Fixed { path: Bool = false, locale: Bool = false, date: Bool = false }
 
@@ -51,20 +56,22 @@ pub fn Builder.nearest(self, wanted: Environment, fixed: Fixed) -> Builder {
   Builder { id: @id, owner: @owner, environment }
 }
 
-// A builder as the coordinator offered it.
-pub data Offer { builder: Builder, fixed: Fixed }
-
 // The fixed circumstances that keep its series from reaching both builds of a mismatch.
-pub fn Offer.gaps(self, mismatch: Pair) -> Fixed {
-  own = @builder.environment
+pub fn Builder.gaps(self, fixed: Fixed, mismatch: Pair) -> Fixed {
+  own = @environment
   first = mismatch.first.builder.environment
   second = mismatch.second.builder.environment
   Fixed {
-    path: @fixed.path and not (own.path == first.path and own.path == second.path),
-    locale: @fixed.locale and not (own.locale == first.locale and own.locale == second.locale),
-    date: @fixed.date and not (own.date == first.date and own.date == second.date),
+    path: fixed.path and not (own.path == first.path and own.path == second.path),
+    locale: fixed.locale and not (own.locale == first.locale and own.locale == second.locale),
+    date: fixed.date and not (own.date == first.date and own.date == second.date),
   }
 }
+
+// A builder as the coordinator offered it. Its number is how many were first offered before it.
+pub data Offer { builder: Builder, fixed: Fixed, number: Size }
+
+pub fn Offer.gaps(self, mismatch: Pair) -> Fixed { @builder.gaps(@fixed, mismatch) }
 
 // Whether it's for this machine, and asks for no value that the builder can't set. Only a follow-up
 // changes the path, locale or date at all.
@@ -111,9 +118,6 @@ pub data Assignment {
   // What the builder had fixed when it was given this.
   fixed: Fixed,
 }
-
-// The offer that it was given under, but with the assignment's values for whatever isn't fixed.
-pub fn Assignment.offer(self) -> Offer { Offer { builder: @builder, fixed: @fixed } }
 
 pub spec fn have_distinct_builders(assignments: [Assignment]) -> Bool {
   every i in 0..assignments.size {

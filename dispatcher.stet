@@ -240,10 +240,18 @@ spec fn starts_only(
   }
 }
 
-// Whether each is for a machine on offer, and asks for no value that it can't set.
-spec fn were_offered(assignments: [Assignment], roster: Roster) -> Bool {
+// Whether each is for a machine on offer that its package suits, and asks for no value that it
+// can't set.
+spec fn were_offered(
+  assignments: [Assignment],
+  roster: Roster,
+  packages: Map<Name, Package>,
+) -> Bool {
   every assignment in assignments {
-    roster.offered(assignment.builder.id) is some(offer) and offer.can_do(assignment)
+    roster.offered(assignment.builder.id) is some(offer)
+      and offer.can_do(assignment)
+      and packages.get(assignment.package) is some(package)
+      and package.suits(offer)
   }
 }
 
@@ -396,7 +404,7 @@ fn Dispatcher.add(edit self, name: Name, required_owners: Quorum, systems: Syste
 // path, locale and date. It's then given one assignment at a time, until it's withdrawn.
 export fn Dispatcher.offer_builder(edit self, builder: Builder) fails Refusal {
   claim fails == is_unwelcome(builder, old @roster, @distrusted)
-  claim offers_only(old @roster, @roster, Offer { builder, fixed: Fixed {} }, succeeds)
+  claim offers_only(old @roster, @roster, (old @roster).numbered(builder, Fixed {}), succeeds)
 
   @offer_fixed_builder(builder, Fixed {})
 }
@@ -405,7 +413,7 @@ export fn Dispatcher.offer_builder(edit self, builder: Builder) fails Refusal {
 // it has here for them.
 export fn Dispatcher.offer_fixed_builder(edit self, builder: Builder, fixed: Fixed) fails Refusal {
   claim fails == is_unwelcome(builder, old @roster, @distrusted)
-  claim offers_only(old @roster, @roster, Offer { builder, fixed }, succeeds)
+  claim offers_only(old @roster, @roster, (old @roster).numbered(builder, fixed), succeeds)
 
   if @distrusted.has(builder.owner) { fail :distrusted_owner(builder.owner) }
 
@@ -414,7 +422,7 @@ export fn Dispatcher.offer_fixed_builder(edit self, builder: Builder, fixed: Fix
     fail :owner_changed(builder.id, owner)
   }
 
-  offer = Offer { builder, fixed }
+  offer = @roster.numbered(builder, fixed)
   is_changed = @roster.last_offer(builder.id) != offer
   @roster.offer(offer)
 
@@ -558,7 +566,7 @@ export fn Dispatcher.dispatch(edit self) -> List<Assignment> {
 
   // After a mismatch, each is a baseline, or varies one circumstance of a finished build.
   claim are_allowed(result, old @packages)
-  claim were_offered(result, old @roster)
+  claim were_offered(result, old @roster, old @packages)
   claim every assignment in result { not @distrusted.has(assignment.builder.owner) }
 
   // No builder is given a package for another system.
@@ -588,7 +596,7 @@ export fn Dispatcher.dispatch(edit self) -> List<Assignment> {
 // it. Any other machine would have to start that investigation again.
 fn Dispatcher.continue_investigations(edit self) -> List<Assignment> {
   claim @assignments == old @assignments + result
-  claim are_allowed(result, old @packages) and were_offered(result, old @roster)
+  claim are_allowed(result, old @packages) and were_offered(result, old @roster, old @packages)
   claim have_started(old @packages, @packages, result)
   claim starts_only(old @packages, @packages, result)
 
@@ -617,6 +625,7 @@ fn Dispatcher.follow_up_after(self, finished: Assignment) -> Assignment? {
       and @packages[finished.package].allows(next)
       and @roster.offered(next.builder.id) is some(offer)
       and offer.can_do(next)
+      and @packages[finished.package].suits(offer)
       and @roster.job_of(next.builder.id) is none
   }
 
@@ -637,7 +646,7 @@ fn Dispatcher.follow_up_after(self, finished: Assignment) -> Assignment? {
 
 fn Dispatcher.assign_idle_builders(edit self) -> List<Assignment> {
   claim @assignments == old @assignments + result
-  claim are_allowed(result, old @packages) and were_offered(result, old @roster)
+  claim are_allowed(result, old @packages) and were_offered(result, old @roster, old @packages)
   claim have_started(old @packages, @packages, result)
   claim starts_only(old @packages, @packages, result)
   claim every offer: Offer {
@@ -764,7 +773,8 @@ fn Dispatcher.note_rebuild(edit self, package: Name, builder: Name) {
 }
 
 // Records that a builder couldn't do its assignment, and frees it. It isn't given that package
-// again until its system changes, or you call `retry`. A failure is no evidence of a mismatch.
+// again until its system changes, or you call `retry`. Nor is any builder of that owner's that's
+// first offered from now on, while it has that system. A failure is no evidence of a mismatch.
 //
 // It counts only while the assignment has no result. Repeating a report changes nothing, even after
 // a `retry`.
@@ -787,7 +797,7 @@ export fn Dispatcher.fail_build(edit self, builder: Str, assignment: Size) fails
   }
 
   given = @assignment_of(builder, assignment)
-  @packages[given.package].record_failure(given)
+  @packages[given.package].record_failure(given, cutoff: @roster.size())
   end(given, edit @packages, edit @roster, edit @queue)
 }
 

@@ -748,7 +748,9 @@ test "a new builder shares a bar whenever it has that system, and another owner'
 }
 
 test "a result ends only the bar of its own failure" {
-  var dispatcher = with_attic_and_laptop()
+  var dispatcher = with_zlib(2, [])
+  for who in [attic, laptop] { dispatcher.offer_builder(who) }
+  _ = dispatcher.dispatch()
   dispatcher.finish("laptop", 1, ['B'])
   dispatcher.withdraw_builder("laptop")
   dispatcher.offer_builder(shed)

@@ -1,10 +1,11 @@
 // Which packages a builder can't take, so that planning can skip them all at once.
 //
 // It only repeats what the packages say. It takes a bit per package for each owner, for each
-// system that's listed, and for each machine that has failed.
+// system that's listed, and for each machine and fleet that has failed.
 
 import bitset { BitSet }
-import ./builds { Assignment, Builder, Name }
+import ./builds { Assignment, Builder, Fleet, Name, Offer }
+import ./cutoffs { Cutoffs }
 import ./packages { Package }
 
 // The sets hold the packages' positions.
@@ -13,6 +14,8 @@ pub type Exclusions {
   involved: Map<Name, BitSet> = Map(),
   // What each builder has failed at, by its id and system.
   barred: Map<(Name, Text), BitSet> = Map(),
+  // What each fleet's newer builders are barred from.
+  inherited: Map<Fleet, Cutoffs> = Map(),
   // The packages that have a list of systems, and those that list each system.
   restricted: BitSet = BitSet(),
   listing: Map<Text, BitSet> = Map(),
@@ -26,6 +29,10 @@ pub fn Exclusions.is_involved(self, owner: Str, position: Size) -> Bool {
 
 pub fn Exclusions.is_barred(self, builder: Builder, position: Size) -> Bool {
   @bars_on(builder) is some(positions) and positions.has(position)
+}
+
+pub fn Exclusions.inherits_bar(self, offer: Offer, position: Size) -> Bool {
+  @inherited.get(offer.builder.fleet()) is some(cutoffs) and cutoffs.has(offer.number, position)
 }
 
 pub fn Exclusions.is_unlisted(self, system: Str, position: Size) -> Bool {
@@ -46,10 +53,15 @@ pub spec fn Exclusions.are_true(self, packages: Map<Name, Package>) -> Bool {
         position < packages.size and packages.value_at(position).has_failed_on(builder)
       }
     }
+    and every offer: Offer, position: Size {
+      if @inherits_bar(offer, position) {
+        position < packages.size and packages.value_at(position).has_failed_before(offer)
+      }
+    }
     and @has_true_systems(packages)
 }
 
-// The same, apart from those of this assignment's owner and machine, at its package.
+// The same, apart from those of this assignment's owner, machine and fleet, at its package.
 pub spec fn Exclusions.are_true_except(
   self,
   packages: Map<Name, Package>,
@@ -70,6 +82,14 @@ pub spec fn Exclusions.are_true_except(
               and builder.is_same_machine(assignment.builder))
       }
     }
+    and every offer: Offer, position: Size {
+      if @inherits_bar(offer, position) {
+        position < packages.size
+          and (packages.value_at(position).has_failed_before(offer)
+            or packages.key_at(position) == assignment.package
+              and offer.builder.fleet() == assignment.builder.fleet())
+      }
+    }
     and @has_true_systems(packages)
 }
 
@@ -85,8 +105,11 @@ pub fn Exclusions.remove_involved(self, owner: Str, edit positions: BitSet) {
   if @involved.get(owner) is some(involved) { positions.remove_all(involved) }
 }
 
-pub fn Exclusions.remove_barred(self, builder: Builder, edit positions: BitSet) {
-  if @bars_on(builder) is some(barred) { positions.remove_all(barred) }
+pub fn Exclusions.remove_barred(self, offer: Offer, edit positions: BitSet) {
+  if @bars_on(offer.builder) is some(barred) { positions.remove_all(barred) }
+  if @inherited.get(offer.builder.fleet()) is some(cutoffs) {
+    cutoffs.remove_barred(offer.number, edit positions)
+  }
 }
 
 pub fn Exclusions.remove_unlisted(self, system: Str, edit positions: BitSet) {
@@ -111,7 +134,7 @@ pub fn Exclusions.restrict(edit self, position: Size, systems: [Text]) {
   for system in systems { @listing.get_or_insert(system, BitSet()).add(position) }
 }
 
-// Notes what the package at this position now says of a builder and its owner.
+// Notes what the package at this position now says of a builder, its owner and its fleet.
 pub fn Exclusions.update(edit self, position: Size, package: Package, builder: Builder) {
   claim every owner: Name, other: Size {
     @is_involved(owner, other)
@@ -131,10 +154,26 @@ pub fn Exclusions.update(edit self, position: Size, package: Package, builder: B
       }
   }
 
+  claim every offer: Offer, other: Size {
+    @inherits_bar(offer, other)
+      == if offer.builder.fleet() == builder.fleet() and other == position {
+        package.has_failed_before(offer)
+      } else {
+        (old self).inherits_bar(offer, other)
+      }
+  }
+
   edit involved = @involved.get_or_insert(builder.owner, BitSet())
   if package.involves(builder.owner) { involved.add(position) } else { involved.remove(position) }
   edit barred = @barred.get_or_insert((builder.id, builder.environment.system), BitSet())
   if package.has_failed_on(builder) { barred.add(position) } else { barred.remove(position) }
+
+  fleet = builder.fleet()
+  if package.cutoffs.get(fleet) is some(cutoff) {
+    @inherited.get_or_insert(fleet, Cutoffs(cutoff)).set(position, cutoff)
+  } else if edit @inherited.get(fleet) is some(cutoffs) {
+    cutoffs.remove(position)
+  }
 }
 
 pub fn Exclusions.lift_bars(edit self, position: Size) {
@@ -142,7 +181,12 @@ pub fn Exclusions.lift_bars(edit self, position: Size) {
     @is_barred(builder, other) == ((old self).is_barred(builder, other) and other != position)
   }
 
+  claim every offer: Offer, other: Size {
+    @inherits_bar(offer, other) == ((old self).inherits_bar(offer, other) and other != position)
+  }
+
   for _, edit positions in @barred { positions.remove(position) }
+  for _, edit cutoffs in @inherited { cutoffs.remove(position) }
 }
 
 fn Exclusions.bars_on(self, builder: Builder) -> read BitSet? {

@@ -14,11 +14,15 @@ import ./findings { Circumstance, find_evidence, is_isolated, isolates }
 
 part proofs/investigation
 
-// A stint is a machine's time with one set of fixed values. Its key has those, and the first
-// build's for the rest. Its number says how many of the package's builds had come in when it was
-// last in force. Only those count for its series, so the builds of a machine that no longer has
-// anything fixed don't finish a series with gaps along the way.
-pub type Stints = Map<Offer, Size>
+// A machine's time with one set of fixed values. It has the first build's values for the rest.
+pub data Stint { builder: Builder, fixed: Fixed }
+
+fn Stint.gaps(self, mismatch: Pair) -> Fixed { @builder.gaps(@fixed, mismatch) }
+
+// How many of the package's builds had come in when each stint was last in force. Only those count
+// for its series, so the builds of a machine that no longer has anything fixed don't finish a
+// series with gaps along the way.
+pub type Stints = Map<Stint, Size>
 
 // An investigation that's open, with the gaps of each series that has been finished for it.
 data Investigation { mismatch: Pair, finished: List<Fixed> }
@@ -30,14 +34,13 @@ fn Investigation.admits(self, gaps: Fixed) -> Bool { not @finished.any(past => g
 pub data Step { purpose: Purpose, builder: Builder, fixed: Fixed }
 
 // Whether it's for that machine, and has its own values for what's fixed.
-pub spec fn Step.is_for(self, offer: Offer) -> Bool {
-  @fixed == offer.fixed and @builder == offer.builder.nearest(@builder.environment, @fixed)
+pub spec fn Step.is_for(self, builder: Builder, fixed: Fixed) -> Bool {
+  @fixed == fixed and @builder == builder.nearest(@builder.environment, @fixed)
 }
 
 // The step with the fewest gaps ranks highest, and among those the one that's furthest along.
 fn Step.rank(self, mismatch: Pair) -> (Int, Int) {
-  gaps = Offer { builder: @builder, fixed: @fixed }.gaps(mismatch)
-  (-gaps.count(), Int(@purpose))
+  (-@builder.gaps(@fixed, mismatch).count(), Int(@purpose))
 }
 
 // Whether a package has an investigation that isn't over.
@@ -54,7 +57,7 @@ pub fn next_follow_up(builds: [Build], stints: Stints, offers: [read Offer]) -> 
   claim (result is none) == every offer in offers { not has_follow_up_for(builds, stints, offer) }
   claim if result is some(step) {
     is_follow_up(step.purpose, step.builder, step.fixed, builds)
-      and any offer in offers { step.is_for(offer) }
+      and any offer in offers { step.is_for(offer.builder, offer.fixed) }
   }
 
   if offers.is_empty() { return none }
@@ -300,13 +303,13 @@ spec fn was_finished(builds: [Build], stints: Stints, mismatch: Pair, gaps: Fixe
 
 // Whether a stint's series is finished, its baseline gave the first build's fingerprint, and its
 // last point gave the differing one.
-spec fn explains(builds: [Build], mismatch: Pair, stint: Offer, counted: Size) -> Bool {
+spec fn explains(builds: [Build], mismatch: Pair, stint: Stint, counted: Size) -> Bool {
   has_walked(builds.first_items(counted), mismatch, stint.builder, stint.fixed)
     and has_reproduced(builds, stint, mismatch.first)
     and has_reproduced(builds, stint, mismatch.second)
 }
 
-spec fn has_reproduced(builds: [Build], stint: Offer, original: Build) -> Bool {
+spec fn has_reproduced(builds: [Build], stint: Stint, original: Build) -> Bool {
   there = stint.builder.nearest(original.builder.environment, stint.fixed)
   builds.first_where(build => build.builder == there) is some(build)
     and build.fingerprint == original.fingerprint
@@ -445,7 +448,7 @@ fn Tally.has_repeated(self, builder: Builder, counted: Size) -> Bool {
 }
 
 // Whether a machine got a build's fingerprint, as near to its environment as it could come.
-fn Tally.reproduces(self, stint: Offer, original: Build) -> Bool {
+fn Tally.reproduces(self, stint: Stint, original: Build) -> Bool {
   claim result == has_reproduced(@builds, stint, original)
 
   there = stint.builder.nearest(original.builder.environment, stint.fixed)
@@ -461,7 +464,7 @@ fn Tally.next_step(self, mismatch: Pair, builder: Builder, fixed: Fixed, counted
       or any earlier in @builds { follows(step.purpose, step.builder, earlier) }
   }
 
-  claim if result is some(step) { step.is_for(Offer { builder, fixed }) }
+  claim if result is some(step) { step.is_for(builder, fixed) }
 
   var reached = builder.nearest(mismatch.first.builder.environment, fixed)
   if not @has_built(reached, counted) {

@@ -1,9 +1,11 @@
 // One package's builds, and the work that it still needs.
 
-import ./builds { Assignment, Build, Builder, Fixed, Name, Offer, Systems, have_distinct_builders }
+import ./builds {
+  Assignment, Build, Builder, Fixed, Fleet, Name, Offer, Systems, have_distinct_builders,
+}
 import ./findings { Circumstance }
 import ./investigation {
-  Step, Stints, has_follow_up_for, has_open, is_follow_up, is_investigating, next_follow_up,
+  Step, Stint, Stints, has_follow_up_for, has_open, is_follow_up, is_investigating, next_follow_up,
   remaining_gaps,
 }
 import ./verdicts { Quorum, Verdict, covers, disagree, first_mismatch, judge, trusted_owners }
@@ -44,7 +46,10 @@ pub type Package {
   // By builder, since a broken package may fail on all of them, and each dispatch asks about each.
   failed: Map<Name, List<Assignment>> = Map(),
   // The ids of the assignments that were ever reported as failed, so that each counts only once.
-  pub readonly ever_failed: Set<Size> = Set(),
+  // Each has its cutoff, which is the number of the first builder that's new since that report.
+  pub readonly ever_failed: Map<Size, Size> = Map(),
+  // The lowest cutoff among each fleet's failures.
+  pub readonly cutoffs: Map<Fleet, Size> = Map(),
   // How many of its baselines got their first results since the last retry.
   pub readonly baselines: Size = 0,
   pub readonly is_shelved: Bool = false,
@@ -58,8 +63,29 @@ pub type Package {
     every j in 0..i { @builds[i] != @builds[j] }
   }
   claim every id, assignments in @failed {
-    every assignment in assignments { assignment.builder.id == id }
+    every assignment in assignments {
+      assignment.builder.id == id and @ever_failed.has(assignment.id)
+    }
   }
+  claim are_lowest(@cutoffs, @failed, @ever_failed)
+
+// Whether `cutoffs` bars just the builders that are new since a failure in their fleets.
+spec fn are_lowest(
+  cutoffs: Map<Fleet, Size>,
+  failed: Map<Name, List<Assignment>>,
+  ever_failed: Map<Size, Size>,
+) -> Bool {
+  opaque
+  every fleet: Fleet, number: Size {
+    (cutoffs.get(fleet) is some(lowest) and lowest <= number) == any failure: Assignment {
+      failed.get(failure.builder.id) is some(assignments)
+        and assignments.has(failure)
+        and failure.builder.fleet() == fleet
+        and ever_failed.get(failure.id) is some(cutoff)
+        and cutoff <= number
+    }
+  }
+}
 
 pub fn Package.new(required_owners: Quorum, take systems: Systems?) -> Package {
   Package { required_owners, systems }
@@ -76,10 +102,14 @@ pub fn Package.report(self) -> Report {
     gaps: remaining_gaps(@builds, @stints),
     builds: @builds,
     running: @running,
-    failed: @failed.values()
-      .flat_map(assignments => assignments)
-      .sorted_by(assignment => assignment.id),
+    failed: @failures().sorted_by(assignment => assignment.id),
   }
+}
+
+fn Package.failures(self) -> List<Assignment> {
+  claim every assignment: Assignment { result.has(assignment) == @has_failure(assignment) }
+
+  @failed.values().flat_map(assignments => assignments)
 }
 
 pub fn Package.is_confirmed(self) -> Bool {
@@ -98,7 +128,7 @@ pub spec fn Package.missing_owners(self) -> Int {
 pub spec fn Package.wants(self, offer: Offer) -> Bool {
   opaque
   not @is_shelved
-    and @suits(offer.builder)
+    and @suits(offer)
     and if disagree(@builds) {
       is_investigating(@builds, @stints)
         and has_follow_up_for(@builds, @stints, offer)
@@ -138,12 +168,11 @@ pub fn Package.follow_up_for(self, offers: [read Offer]) -> Step? {
   proved require @need() is :follow_up
   claim (result is none) == every offer in offers { not @wants(offer) }
   claim if result is some(step) {
-    @suits(step.builder)
-      and is_follow_up(step.purpose, step.builder, step.fixed, @builds)
-      and any offer in offers { step.is_for(offer) }
+    is_follow_up(step.purpose, step.builder, step.fixed, @builds)
+      and any offer in offers { @suits(offer) and step.is_for(offer.builder, offer.fixed) }
   }
 
-  next_follow_up(@builds, @stints, offers.filter(offer => @suits(offer.builder)))
+  next_follow_up(@builds, @stints, offers.filter(offer => @suits(offer)))
 }
 
 // Whether it's the right kind of build: an independent one by a new owner until two differ, and
@@ -151,7 +180,7 @@ pub fn Package.follow_up_for(self, offers: [read Offer]) -> Step? {
 pub spec fn Package.allows(self, assignment: Assignment) -> Bool {
   Assignment { purpose, builder, fixed, .. } = assignment
   not @is_shelved
-    and @suits(builder)
+    and @is_for(builder.environment.system)
     and if disagree(@builds) {
       is_follow_up(purpose, builder, fixed, @builds)
     } else {
@@ -170,8 +199,10 @@ pub fn Package.involves(self, owner: Str) -> Bool {
 }
 
 // Whether it's for this builder's system, and the builder isn't barred from it.
-pub fn Package.suits(self, builder: Builder) -> Bool {
-  @is_for(builder.environment.system) and not @has_failed_on(builder)
+pub fn Package.suits(self, offer: Offer) -> Bool {
+  @is_for(offer.builder.environment.system)
+    and not @has_failed_on(offer.builder)
+    and not @has_failed_before(offer)
 }
 
 pub fn Package.is_for(self, system: Text) -> Bool {
@@ -191,6 +222,11 @@ pub fn Package.has_failed_on(self, builder: Builder) -> Bool {
 
   assignments = @failed.get(builder.id) else return false
   assignments.any(assignment => assignment.builder.is_same_machine(builder))
+}
+
+// A builder that's new since a failure in its fleet may be the same machine with another id.
+pub fn Package.has_failed_before(self, offer: Offer) -> Bool {
+  @cutoffs.get(offer.builder.fleet()) is some(cutoff) and cutoff <= offer.number
 }
 
 pub spec fn Package.differs_only_in_running(self, was: Package) -> Bool {
@@ -240,6 +276,7 @@ pub fn Package.record(edit self, build: Build, fixed: Fixed, distrusted: Set<Nam
     distrusted: @distrusted,
     stints: @stints,
     failed: @failed,
+    cutoffs: @cutoffs,
     baselines: @baselines,
     is_shelved: @is_shelved,
   })
@@ -250,9 +287,7 @@ pub fn Package.record(edit self, build: Build, fixed: Fixed, distrusted: Set<Nam
         and (assignment.id != build.assignment or assignment.builder.id != build.builder.id))
   }
 
-  if edit @failed.get(build.builder.id) is some(assignments) {
-    assignments.retain(assignment => assignment.id != build.assignment)
-  }
+  if @ever_failed.has(build.assignment) { @take_back_failure(build) }
 
   if @builds.has(build) { return }
   if build.purpose == :baseline and not @has_result(build.assignment) {
@@ -265,6 +300,19 @@ pub fn Package.record(edit self, build: Build, fixed: Fixed, distrusted: Set<Nam
   @extend_stint(build.builder, fixed)
 }
 
+fn Package.take_back_failure(edit self, build: Build) {
+  edit assignments = @failed.get(build.builder.id) else return
+  assignments.retain(assignment => assignment.id != build.assignment)
+
+  fleet = build.builder.fleet()
+  left =
+    @failed.values().flat_map(failures => failures).filter(other => other.builder.fleet() == fleet)
+  match left.map(other => @ever_failed[other.id]).min() {
+    some(lowest) => @cutoffs[fleet] = lowest
+    none => _ = @cutoffs.swap_remove(fleet)
+  }
+}
+
 // Lets all the builds so far count for this builder's series, with what it has fixed.
 pub fn Package.extend_stint(edit self, builder: Builder, fixed: Fixed) {
   claim identical(self, Package { ..old self, stints: @stints })
@@ -275,18 +323,22 @@ pub fn Package.extend_stint(edit self, builder: Builder, fixed: Fixed) {
   first = @builds.first() else return
   start = builder.nearest(first.builder.environment, fixed)
   if @builds.count(build => build.builder == start) < 2 { return }
-  @stints[Offer { builder: start, fixed }] = @builds.size
+  @stints[Stint { builder: start, fixed }] = @builds.size
 }
 
-pub fn Package.record_failure(edit self, take assignment: Assignment) {
+// `cutoff` is how many builders have been offered so far.
+pub fn Package.record_failure(edit self, take assignment: Assignment, cutoff: Size) {
   claim every other: Assignment {
     if other != assignment { @has_failure(other) == (old self).has_failure(other) }
   }
 
-  is_first_report = @ever_failed.add(assignment.id)
-  if is_first_report and not @has_result(assignment.id) {
-    @failed.get_or_insert(assignment.builder.id, []).push(assignment)
-  }
+  if @ever_failed.has(assignment.id) { return }
+  @ever_failed[assignment.id] = cutoff
+  if @has_result(assignment.id) { return }
+
+  edit lowest = @cutoffs.get_or_insert(assignment.builder.fleet(), cutoff)
+  lowest = min(lowest, cutoff)
+  @failed.get_or_insert(assignment.builder.id, []).push(assignment)
 }
 
 pub fn Package.distrust(edit self, owner: Name) { @distrusted.add(owner) }
@@ -297,4 +349,5 @@ pub fn Package.retry(edit self) {
   @is_shelved = false
   @baselines = 0
   @failed.clear()
+  @cutoffs.clear()
 }

@@ -121,8 +121,19 @@ fn position_of(packages: Map<Name, Package>, name: Str) -> Size {
   packages.position(name) else panic("no package is ever removed")
 }
 
-pub spec fn is_for_one_of(assignment: Assignment, offers: [Offer]) -> Bool {
-  any offer in offers { offer.can_do(assignment) }
+pub spec fn is_for_one_of(assignment: Assignment, package: Package, offers: [Offer]) -> Bool {
+  any offer in offers { offer.can_do(assignment) and package.suits(offer) }
+}
+
+// Whether each is for one of these builders, that its package suits.
+pub spec fn are_for(
+  assignments: [Assignment],
+  packages: Map<Name, Package>,
+  offers: [Offer],
+) -> Bool {
+  every assignment in assignments {
+    packages.get(assignment.package) is some(package) and is_for_one_of(assignment, package, offers)
+  }
 }
 
 pub spec fn are_allowed(assignments: [Assignment], packages: Map<Name, Package>) -> Bool {
@@ -142,7 +153,7 @@ pub spec fn leave_nothing(
   package: Package,
   offer: Offer,
 ) -> Bool {
-  not package.suits(offer.builder) or match package.need() {
+  not package.suits(offer) or match package.need() {
     :nothing => true
     :follow_up => not package.wants(offer)
       or any assignment in assignments { assignment.package == name }
@@ -174,7 +185,7 @@ pub fn Queue.plan(
 
   claim every at, assignment in result { assignment.id == first_id + at }
   claim are_allowed(result, packages)
-  claim every assignment in result { is_for_one_of(assignment, old idle) }
+  claim are_for(result, packages, old idle)
   claim have_distinct_builders(result)
   claim every offer in old idle {
     uses_builder(result, offer.builder.id)
@@ -309,6 +320,7 @@ fn Queue.next_turn(self, edit walk: Walk, arrivals: Map<Str, read Offer>) -> Siz
 fn Queue.is_open(self, position: Size, offer: Offer) -> Bool {
   not @exclusions.is_unlisted(offer.builder.environment.system, position)
     and not @exclusions.is_barred(offer.builder, position)
+    and not @exclusions.inherits_bar(offer, position)
     and not @shutouts.has(offer, position)
     and (@follow_ups.has(position)
       or @missing_owners.has(position)
@@ -332,7 +344,7 @@ fn Queue.open_to(self, offer: Offer) -> BitSet {
   @exclusions.remove_involved(offer.builder.owner, edit open)
   open.add_all(@follow_ups.positions)
   @exclusions.remove_unlisted(offer.builder.environment.system, edit open)
-  @exclusions.remove_barred(offer.builder, edit open)
+  @exclusions.remove_barred(offer, edit open)
   @shutouts.remove_closed(offer, edit open)
   open
 }
@@ -360,7 +372,7 @@ fn Plan.add_follow_up(edit self, name: Name, package: Package, edit idle: List<r
   claim every assignment in @assignments[old @assignments.size..] {
     assignment.package == name
       and package.allows(assignment)
-      and is_for_one_of(assignment, old idle)
+      and is_for_one_of(assignment, package, old idle)
   }
 
   claim @assignments.size <= old @assignments.size + 1
@@ -391,14 +403,14 @@ fn Plan.add_independent(
     assignment.package == name
       and package.allows(assignment)
       and assignment.purpose == :independent
-      and holds(old idle, assignment.offer())
+      and is_for_one_held(assignment, package, old idle)
   }
 
   claim is_by_owner(idle)
   claim every offer: Offer {
     holds(idle, offer)
       == (holds(old idle, offer) and every assignment in @assignments[old @assignments.size..] {
-        assignment.offer() != offer
+        assignment.builder.id != offer.builder.id
       })
   }
 
@@ -418,21 +430,22 @@ fn Plan.add_independent(
       assignment.package == name
         and package.allows(assignment)
         and assignment.purpose == :independent
-        and holds(old idle, assignment.offer())
+        and is_for_one_held(assignment, package, old idle)
     }
 
     invariant have_distinct_owners(@assignments[first..])
     invariant every assignment in @assignments[first..] { not _rest.has(assignment.builder.owner) }
     invariant every offer: Offer {
       holds(idle, offer)
-        == (holds(old idle, offer)
-          and every assignment in @assignments[first..] { assignment.offer() != offer })
+        == (holds(old idle, offer) and every assignment in @assignments[first..] {
+          assignment.builder.id != offer.builder.id
+        })
     }
 
     invariant @assignments.count(assignment => assignment.package == name) >= added
     invariant every offer: Offer {
       if holds(idle, offer) and not _rest.has(offer.builder.owner) {
-        not package.suits(offer.builder)
+        not package.suits(offer)
           or package.involves(offer.builder.owner)
           or has_owner(@assignments, name, offer.builder.owner)
       }
@@ -440,7 +453,7 @@ fn Plan.add_independent(
 
     if added == count { break }
     if package.involves(owner) { continue }
-    chosen = offers.find_where(offer => package.suits(offer.builder)) else continue
+    chosen = offers.find_where(offer => package.suits(offer)) else continue
     offer = offers.remove(chosen)
     @add(name, :independent, offer.builder, offer.fixed)
     added += 1

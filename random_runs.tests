@@ -2,12 +2,14 @@
 // plain records, and checks each of the dispatcher's answers against those.
 
 import random
-import ./builds { Assignment, Build, Builder, Environment, Fixed, Offer, Purpose, Systems }
+import ./builds { Assignment, Build, Builder, Environment, Fixed, Purpose, Systems }
 import ./dispatcher { Dispatcher }
 import ./samples { builder }
 
 // What a package's output depends on.
 type Flaw = path | locale | date | path_with_date | system | builder | chance
+
+data Offer { builder: Builder, fixed: Fixed }
 
 type Model {
   name: Text,

@@ -1,6 +1,6 @@
 // Who the builders are, and which of them are free.
 
-import ./builds { Builder, Name, Offer, are_distinct }
+import ./builds { Builder, Fixed, Name, Offer, are_distinct }
 
 type Member { offer: Offer, is_available: Bool = true, assignment: Size? = none }
 
@@ -13,8 +13,19 @@ pub type Roster {
   pub readonly arrivals: Set<Name> = Set(),
 }
   claim every id, member in @members { member.offer.builder.id == id }
+  claim every at in 0..@members.size { @members.value_at(at).offer.number == at }
 
 pub fn Roster.new() -> Roster { Roster { members: Map() } }
+
+// How many builders were ever offered, which is the number that the next new one gets.
+pub fn Roster.size(self) -> Size { @members.size }
+
+pub fn Roster.number_of(self, id: Str) -> Size? { @members.position(id) }
+
+// The offer of this builder, with the number that it has or would get.
+pub fn Roster.numbered(self, take builder: Builder, fixed: Fixed) -> Offer {
+  Offer { number: @number_of(builder.id) else @size(), builder, fixed }
+}
 
 pub fn Roster.owner_of(self, id: Str) -> Str? { (try @members.get(id)).offer.builder.owner }
 
@@ -55,6 +66,8 @@ pub spec fn Roster.is_idle(self, offer: Offer) -> Bool {
 
 // Adds a builder or updates it. It keeps any assignment that it has.
 pub fn Roster.offer(edit self, offer: Offer) {
+  proved require offer == @numbered(offer.builder, offer.fixed)
+
   edit member = @members.get_or_insert(offer.builder.id, Member { offer })
   member.offer = offer
   member.is_available = true

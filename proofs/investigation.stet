@@ -78,12 +78,12 @@ proof fn chain_has_evidence(builds: [Build], mismatch: Pair, builder: Builder) {
 }
 
 // A chain with gaps may not reach the two builds, so it's its own ends that differ.
-proof fn gapped_chain_has_evidence(builds: [Build], mismatch: Pair, stint: Offer, counted: Size) {
+proof fn gapped_chain_has_evidence(builds: [Build], mismatch: Pair, stint: Stint, counted: Size) {
   require mismatch.first.fingerprint != mismatch.second.fingerprint
   require explains(builds, mismatch, stint, counted)
   claim any varied: Circumstance? { is_isolated(builds, varied) }
 
-  Offer { builder, fixed } = stint
+  Stint { builder, fixed } = stint
   from = builder.nearest(mismatch.first.builder.environment, fixed).environment
   to = builder.nearest(mismatch.second.builder.environment, fixed).environment
   if built_at(builds, builder, from.path, from.locale, from.date) is some(start)

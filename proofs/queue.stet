@@ -6,7 +6,7 @@ part of queue
 spec fn is_sound(assignments: [Assignment], packages: Map<Name, Package>, idle: [Offer]) -> Bool {
   are_allowed(assignments, packages)
     and have_distinct_builders(assignments)
-    and every assignment in assignments { is_for_one_of(assignment, idle) }
+    and are_for(assignments, packages, idle)
 }
 
 proof fn stays_sound(
@@ -23,7 +23,8 @@ proof fn stays_sound(
   }
 
   require every added in after[before.size..] {
-    is_for_one_of(added, idle) and not uses_builder(before, added.builder.id)
+    is_for_one_of(added, packages.value_at(position), idle)
+      and not uses_builder(before, added.builder.id)
   }
 
   claim is_sound(after, packages, idle)
@@ -129,6 +130,16 @@ spec fn holds(idle: Map<Str, List<read Offer>>, offer: Offer) -> Bool {
   idle.get(offer.builder.owner) is some(offers) and offers.has(offer)
 }
 
+spec fn is_for_one_held(
+  assignment: Assignment,
+  package: Package,
+  idle: Map<Str, List<read Offer>>,
+) -> Bool {
+  any offer: Offer {
+    holds(idle, offer) and offer.can_do(assignment) and package.suits(offer)
+  }
+}
+
 spec fn have_distinct_owners(assignments: [Assignment]) -> Bool {
   every i in 0..assignments.size {
     every j in 0..i { assignments[i].builder.owner != assignments[j].builder.owner }
@@ -178,7 +189,7 @@ proof fn is_not_wanted(
   require leave_nothing(assignments, name, was, offer)
   claim not now.wants(offer)
 
-  prove now.suits(offer.builder) == was.suits(offer.builder)
+  prove now.suits(offer) == was.suits(offer)
 
   match was.need() {
     :nothing => prove not now.wants(offer)
