@@ -772,6 +772,40 @@ test "a result ends only the bar of its own failure" {
   expect dispatcher.purposes() == ["4 barn baseline"]
 }
 
+// Adds a package, has it confirmed, and says whose builders it went to.
+fn Dispatcher.confirm(edit self, name: Name, required_owners: Quorum) -> List<Name> {
+  @add_package(name, required_owners)
+  _ = @run(_ => "A")
+  :confirmed(_, owners) = @report(name).verdict else panic("{name} should be confirmed")
+  owners
+}
+
+test "on a quiet network, the owners take turns" {
+  var dispatcher = Dispatcher()
+  for who in [attic, laptop, desk] { dispatcher.offer_builder(who) }
+  expect dispatcher.confirm("zlib", 2) == ["ann", "bo"]
+  expect dispatcher.confirm("curl", 2) == ["cy", "ann"]
+  expect dispatcher.confirm("sed", 2) == ["bo", "cy"]
+}
+
+test "owners who've had no turn go in the order they came, whichever builders they have now" {
+  var dispatcher = Dispatcher()
+  for id in ["ann-1", "bo", "ann-2"] { dispatcher.offer_builder(builder(id)) }
+  dispatcher.withdraw_builder("ann-1")
+  expect dispatcher.confirm("zlib", 1) == ["ann"]
+  for id in ["ann-3", "cy"] { dispatcher.offer_builder(builder(id)) }
+  expect dispatcher.confirm("curl", 3) == ["bo", "cy", "ann"]
+}
+
+test "a follow-up is a turn too, as is each assignment in the same dispatch" {
+  var dispatcher = with_attic_and_laptop()
+  dispatcher.finish("attic", 0, ['A'])
+  dispatcher.finish("laptop", 1, ['B'])
+  for id in ["ann-2", "bo-2"] { dispatcher.offer_builder(builder(id)) }
+  for name in ["curl", "sed", "xz"] { dispatcher.add_package(name, 1) }
+  expect dispatcher.orders() == ["2 zlib attic", "3 curl laptop", "4 sed ann-2", "5 xz bo-2"]
+}
+
 test "all of a distrusted owner's builders are withdrawn, and their work goes to others" {
   var dispatcher = with_zlib(1, ["bo-1", "bo-2", "bo-3"])
   dispatcher.add_package("curl", 1)

@@ -1,6 +1,6 @@
 //! Runs at the size of a large distribution, and dispatches after every single result.
 use coordinator::{builder, Result};
-use std::collections::{HashSet, VecDeque};
+use std::collections::{HashMap, HashSet, VecDeque};
 use std::time::{Duration, Instant};
 use stet_dispatcher::{Assignment, Circumstance, Dispatcher, Finding, Fixed, Verdict};
 
@@ -58,6 +58,21 @@ fn a_whole_distribution() -> Result<()> {
             );
         }
     }
+    Ok(())
+}
+
+#[test]
+fn on_a_quiet_network_every_owner_makes_as_many_builds() -> Result<()> {
+    let mut dispatcher = with_volunteers(1000, 100)?;
+    let mut builds = HashMap::new();
+    for number in 0..10_000 {
+        dispatcher.add_package(&number.to_string(), 3)?;
+        run_one_by_one(&mut dispatcher, |_| Some("same"))?;
+        for build in dispatcher.report(&number.to_string())?.builds {
+            *builds.entry(build.builder.owner).or_insert(0) += 1;
+        }
+    }
+    assert!(builds.len() == 100 && builds.values().all(|count| *count == 300), "{builds:?}");
     Ok(())
 }
 
