@@ -438,6 +438,19 @@ fn World.is_investigating(self, name: Str, who: Builder) -> Bool {
   )
 }
 
+// Of the owners with an idle builder that may be given the package, the one who has waited longest.
+fn World.next_in_turn(self, package: Model) -> Text? {
+  var line = Set<Text>.of(@last_offers.map((_, offer) => offer.builder.owner)).keys()
+  for given in @given {
+    line.retain(owner => owner != given.builder.owner)
+    line.push(given.builder.owner)
+  }
+
+  line.first_where(owner => {
+    @available.any((_, offer) => offer.builder.owner == owner and @may_take(package, offer))
+  })
+}
+
 fn World.check_assignment(self, given: Assignment) {
   package = @packages[given.package]
   offer = @available[given.builder.id]
@@ -454,7 +467,7 @@ fn World.check_assignment(self, given: Assignment) {
 
   changed: List<Text> = match given.purpose {
     :independent => {
-      expect given.builder == offered
+      expect given.builder == offered and offered.owner == @next_in_turn(package)
       return
     }
     :baseline => ["machine"]
@@ -712,5 +725,25 @@ test "new builders don't keep trying what their owners have failed at" (seed: u6
     given = copy world.rng.choice(world.running) else break
     world.give_up(given, has_failed: true)
     world.replace(given.builder.id)
+  }
+}
+
+test "on a quiet network, nobody builds more by coming early or having more builders" (seed: u64) {
+  var world = World { dispatcher: Dispatcher(), rng: random.new(seed) }
+  world.rng.shuffle(edit world.ids)
+  for id in copy world.ids { world.offer(id) }
+  for number in 0..12 {
+    name = "p{number}"
+    required = 1 + world.rng.below(3)
+    world.packages[name] = Model { name, required, systems: none, flaws: [] }
+    world.dispatcher.add_package(name, required)
+    world.finish_all()
+    id = world.pick(world.ids)
+    world.replace(id)
+
+    counts = ["ann", "bo", "cy", "di"].map(
+      owner => world.given.count(given => given.builder.owner == owner)
+    )
+    expect counts.all(a => counts.all(b => a <= b + 1))
   }
 }
