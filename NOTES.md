@@ -81,6 +81,9 @@
 - A builder that finishes a follow-up goes on with that package, in the earliest investigation that
   it may be given, ahead of any other work, unless the follow-up had already been canceled or
   reported as failed. Other follow-ups come next, and then packages in the order they were added.
+- Among the owners with an idle builder that may be given it, an independent build goes to the one
+  whose latest assignment, of any kind, is oldest, even if that was canceled or failed. Owners who've
+  had none come first, in the order that they were first offered.
 - A package has one follow-up running at a time. If no builder is going on with it, it's for the
   earliest investigation that some idle builder may be given. It goes to the one with the fewest
   gaps, and among those to the one that's furthest along, whoever owns it.

@@ -69,6 +69,9 @@ fn main() -> Result<(), Box<dyn std::error::Error>> {
 | `cancel` | A build was interrupted. The same builder may be given it again |
 | `report` | At any time. It returns the verdict, with every result as evidence |
 
+Owners take turns. An independent build goes to whoever has gone longest without an assignment of
+any kind, among those with an idle builder that may be given it. New owners come first.
+
 A timeout may cross with its result. An assignment that has a result isn't a failure, whichever you
 report first, and a failure that you report twice counts once, even after a `retry`. An assignment
 keeps two different fingerprints at most, and `finish` refuses a third with `TooManyFingerprints`.
@@ -276,7 +279,7 @@ so they're proved of the series that the library has counted as finished.
 
 A panic would lose the dispatcher and its results, and no lookup or sum in this library's own code
 can cause one. Three things are checked at run time instead: that a package still exists, that a
-builder does, and that an id fits. Stet's own libraries and running out of memory aren't covered.
+builder or an owner does, and that an id fits. Stet's own libraries and running out of memory aren't covered.
 
 The claims are in dispatcher.stet, packages.stet and investigation.stet. They share some short
 functions with the code, so a mistake in one of those could pass the proofs: `is_same_machine`,
@@ -288,7 +291,7 @@ random_runs.tests plays a coordinator whose volunteers leave, fail, answer late 
 distrusted, and checks each answer against its own records. Only tests check:
 - the order of the work: an investigation keeps its builder, other follow-ups are for the earliest
   investigation that can go on and go to the builder with the fewest gaps and then the furthest
-  along, and the oldest package comes next,
+  along, the oldest package comes next, and the owners take turns,
 - that each follow-up is the next step of its builder's series, and that none is ordered once the
   investigations are over,
 - that a series with gaps counts as finished at the right moment, and stays so whatever is offered

@@ -11,6 +11,7 @@ import ./investigation { Stints, ends_with_evidence, has_goal, has_open, is_rema
 import ./packages { Package, Report }
 import ./queue { Queue, are_allowed, have_started, leave_nothing, nothing_waits, uses_builder }
 import ./roster { Roster }
+import ./turns { Turns }
 import ./verdicts { Quorum, covers, disagree, is_right }
 
 // Why a call was refused. A refused call changes nothing.
@@ -49,6 +50,7 @@ pub type Dispatcher {
   // Nothing is removed, so a package's position is its place in line.
   packages: Map<Name, Package>,
   roster: Roster,
+  turns: Turns = Turns(),
   // Every assignment that was ever made, at its id.
   assignments: List<Assignment>,
   queue: Queue,
@@ -425,6 +427,7 @@ export fn Dispatcher.offer_fixed_builder(edit self, builder: Builder, fixed: Fix
   offer = @roster.numbered(builder, fixed)
   is_changed = @roster.last_offer(builder.id) != offer
   @roster.offer(offer)
+  @turns.add(builder.owner)
 
   // What it has already built may be a whole series, now that it skips a step.
   if is_changed and fixed.count() > 0 and @rebuilt.get(builder.id) is some(names) {
@@ -560,7 +563,8 @@ fn discount_builds(
 
 // Gives work to every idle builder that has some to do, and returns the new assignments. Call it
 // after any other change, or after a batch of them. A builder that has just done a follow-up goes
-// on with that package. Other follow-ups come next, and then the oldest package.
+// on with that package. Other follow-ups come next, and then the oldest package. An independent
+// build goes to the owner who has gone longest without an assignment.
 export fn Dispatcher.dispatch(edit self) -> List<Assignment> {
   claim @assignments == old @assignments + result
 
@@ -655,8 +659,13 @@ fn Dispatcher.assign_idle_builders(edit self) -> List<Assignment> {
     }
   }
 
-  planned =
-    @queue.plan(@packages, @roster.idle(), @roster.idle_arrivals(), first_id: @assignments.size)
+  planned = @queue.plan(
+    @packages,
+    @roster.idle(),
+    @roster.idle_arrivals(),
+    @turns,
+    first_id: @assignments.size,
+  )
   for at, assignment in planned {
     // Starting one assignment leaves the rest able to start.
     invariant every later in planned[at..] {
@@ -936,6 +945,7 @@ fn Dispatcher.start(edit self, assignment: Assignment) {
 
   @assignments.push(assignment)
   @roster.occupy(assignment.builder.id, assignment.id)
+  @turns.note(assignment)
   @packages[assignment.package].start(assignment)
   @queue.update_for(@packages, assignment)
 }

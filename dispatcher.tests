@@ -303,9 +303,9 @@ test "a new mismatch doesn't take away the builder that's investigating another"
   expect dispatcher.orders() == ["0 zlib ann", "1 zlib bo"]
   dispatcher.finish("ann", 0, ['x'])
   dispatcher.offer_builder(builder("cy", elsewhere))
-  expect dispatcher.orders() == ["2 curl ann", "3 curl cy"]
-  dispatcher.finish("ann", 2, ['x'])
-  dispatcher.finish("cy", 3, ['y'])
+  expect dispatcher.orders() == ["2 curl cy", "3 curl ann"]
+  dispatcher.finish("ann", 3, ['x'])
+  dispatcher.finish("cy", 2, ['y'])
   expect dispatcher.orders() == ["4 curl ann"]
 
   // Both of these come in before the next dispatch.
@@ -625,9 +625,9 @@ test "a builder whose fixed date is the right one closes a gap, behind a package
   dispatcher.withdraw_builder("laptop")
   dispatcher.offer_fixed_builder(desk.at("mon"), fixed_date)
   dispatcher.add_package("curl", 2)
-  expect dispatcher.orders() == ["4 curl attic", "5 curl desk"]
-  dispatcher.finish("attic", 4, ['A'])
-  dispatcher.finish("desk", 5, ['B'])
+  expect dispatcher.orders() == ["4 curl desk", "5 curl attic"]
+  dispatcher.finish("attic", 5, ['A'])
+  dispatcher.finish("desk", 4, ['B'])
 
   for id in ["attic", "desk"] { dispatcher.withdraw_builder(id) }
   dispatcher.offer_fixed_builder(laptop, fixed_date)

@@ -8,6 +8,7 @@ import ./exclusions { Exclusions }
 import ./line { Line, Walk }
 import ./packages { Need, Package }
 import ./shutouts { Shutouts }
+import ./turns { Turns }
 
 part proofs/queue
 
@@ -176,6 +177,7 @@ pub fn Queue.plan(
   packages: Map<Name, Package>,
   take idle: List<read Offer>,
   take arrivals: Map<Str, read Offer>,
+  turns: Turns,
   first_id: Size,
 ) -> List<Assignment> {
   proved require @is_up_to_date(packages) and @exclusions.are_true(packages) and are_distinct(idle)
@@ -235,8 +237,13 @@ pub fn Queue.plan(
     if @follow_ups.has(other) { is_served(plan.assignments, packages, other, offered) }
   }
 
-  var owners = by_owner(idle)
+  // Putting the owners in turn takes time for each, and most dispatches on a quiet network have no
+  // package for them.
   var missing_owners = @missing_owners.walk()
+  if not idle.is_empty() { @skip_closed(edit missing_owners, plan.arrivals) }
+  if missing_owners.peek() is none { return plan.assignments }
+
+  var owners = by_owner(idle, turns, plan.assignments)
   while not owners.is_empty() and @next_turn(edit missing_owners, plan.arrivals) is some(position) {
     invariant is_sound(plan.assignments, packages, offered) and is_by_owner(owners)
     invariant every offer: Offer {
@@ -284,13 +291,31 @@ pub fn Queue.plan(
   plan.assignments
 }
 
-// Grouping the builders lets a package pass over all of an owner's at once.
-fn by_owner(idle: [read Offer]) -> Map<Str, List<read Offer>> {
+// Grouping the builders lets a package pass over all of an owner's at once. The owners are in
+// turn, counting the assignments that are `planned` already.
+fn by_owner(idle: [read Offer], turns: Turns, planned: [Assignment]) -> Map<Str, List<read Offer>> {
+  from idle
   proved require are_distinct(idle)
   claim is_by_owner(result)
   claim every offer: Offer { holds(result, offer) == idle.has(offer) }
 
-  idle.group_by(offer => offer.builder.owner[..])
+  latest = Map.of(planned, assignment => (assignment.builder.owner[..], assignment.id))
+  groups = idle.group_by(offer => offer.builder.owner[..])
+  var ranks = groups.map((owner, _) => (latest.get(owner) else turns.rank(owner), owner))
+  ranks.sort_by_int(((rank, _)) => rank)
+  Map.of(ranks, ((_, owner)) => (owner, groups[owner]))
+}
+
+// Moves the owners who have just had a turn to the back, or drops them if they have no builders
+// left.
+fn send_back(served: Set<Str>, edit idle: Map<Str, List<read Offer>>) {
+  proved require is_by_owner(idle)
+  claim is_by_owner(idle)
+  claim every offer: Offer { holds(idle, offer) == holds(old idle, offer) }
+
+  back = idle.filter((owner, offers) => served.has(owner) and not offers.is_empty())
+  idle.retain((owner, _) => not served.has(owner))
+  for owner, offers in back { idle[owner] = offers }
 }
 
 // Returns the next package that may have work for an idle builder. The last dispatch left none, so
@@ -307,13 +332,25 @@ fn Queue.next_turn(self, edit walk: Walk, arrivals: Map<Str, read Offer>) -> Siz
     }
   }
 
+  @skip_closed(edit walk, arrivals)
+  walk.next()
+}
+
+// Brings a walk to that package, without passing it.
+fn Queue.skip_closed(self, edit walk: Walk, arrivals: Map<Str, read Offer>) {
+  claim every position: Size {
+    if walk.has(position) { (old walk).has(position) }
+  }
+
+  claim every position: Size {
+    if (old walk).has(position) { walk.has(position) or @may_skip(position, arrivals) }
+  }
+
   // Narrowing takes time for each arrival, and isn't needed while they're all finding work.
-  position = try walk.peek()
+  position = walk.peek() else return
   if not @changed.has(position) and not arrivals.any((_, offer) => @is_open(position, offer)) {
     walk.narrow(@shortlist(arrivals))
   }
-
-  walk.next()
 }
 
 // Whether a waiting package is one that this builder could take.
@@ -389,7 +426,7 @@ fn Plan.add_follow_up(edit self, name: Name, package: Package, edit idle: List<r
   @add(name, step.purpose, step.builder, step.fixed)
 }
 
-// Gives a package to at most `count` owners who have had nothing to do with it.
+// Gives a package to at most `count` owners who have had nothing to do with it, in turn.
 fn Plan.add_independent(
   edit self,
   name: Name,
@@ -420,7 +457,7 @@ fn Plan.add_independent(
   }
 
   spec first = @assignments.size
-  var added = 0
+  var served = Set<Str>()
   for owner, edit offers in idle {
     invariant (old @assignments).is_prefix_of(@assignments) and is_by_owner(idle)
     invariant keeps_arrivals(old self, self)
@@ -442,7 +479,7 @@ fn Plan.add_independent(
         })
     }
 
-    invariant @assignments.count(assignment => assignment.package == name) >= added
+    invariant @assignments.count(assignment => assignment.package == name) >= served.size
     invariant every offer: Offer {
       if holds(idle, offer) and not _rest.has(offer.builder.owner) {
         not package.suits(offer)
@@ -451,13 +488,13 @@ fn Plan.add_independent(
       }
     }
 
-    if added == count { break }
+    if served.size == count { break }
     if package.involves(owner) { continue }
     chosen = offers.find_where(offer => package.suits(offer)) else continue
     offer = offers.remove(chosen)
     @add(name, :independent, offer.builder, offer.fixed)
-    added += 1
+    served.add(owner)
   }
 
-  if added > 0 { idle.retain((_, offers) => not offers.is_empty()) }
+  if not served.is_empty() { send_back(served, edit idle) }
 }
