@@ -953,6 +953,68 @@ test "a distrusted owner's late result that differs still overturns a confirmati
   expect dispatcher.report("zlib").verdict is :mismatch(_)
 }
 
+// Returns a dispatcher in which laptop has reported zlib first, and then attic.
+fn with_cheat() -> Dispatcher {
+  var dispatcher = with_attic_and_laptop()
+  dispatcher.finish("laptop", 1, ['/', 'b'])
+  dispatcher.finish("attic", 0, ['/', 'a'])
+  dispatcher
+}
+
+test "a distrusted owner's series no longer ends an investigation" {
+  var dispatcher = with_cheat()
+  expect dispatcher.run(_ => "/b") == ["laptop repeat", "laptop vary_path"]
+  dispatcher.expect_end(["machine"], gaps: [], is_settled: true)
+
+  expect dispatcher.distrust_owner("bo") == []
+  report = dispatcher.report("zlib")
+  expect dispatcher.suspects() == ["machine"] and report.builds.size == 4 and not report.is_settled
+  expect dispatcher.run(by_path) == ["attic baseline", "attic repeat"]
+  dispatcher.expect_end(["machine", "path"], gaps: [], is_settled: true)
+}
+
+test "nor does one that a late result finishes, and a shelved package stays shelved" {
+  var dispatcher = with_cheat()
+  expect dispatcher.purposes() == ["2 laptop repeat"]
+  dispatcher.finish("laptop", 2, ['/', 'b'])
+  expect dispatcher.purposes() == ["3 laptop vary_path"]
+  dispatcher.shelve("zlib")
+  expect dispatcher.distrust_owner("bo") == []
+  dispatcher.finish("laptop", 3, ['/', 'b'])
+  expect dispatcher.orders() == [] and dispatcher.report("zlib").is_shelved
+  dispatcher.retry("zlib")
+  expect dispatcher.run(by_path) == ["attic baseline", "attic repeat"]
+}
+
+test "a distrusted owner's series no longer leaves a gap, or keeps a builder out" {
+  var dispatcher = with_zlib(3, [])
+  for who in [laptop.in_folder("/a").at("mon"), attic, desk.at("tue")] {
+    dispatcher.offer_fixed_builder(who, fixed_date)
+  }
+
+  for given in dispatcher.dispatch() {
+    dispatcher.finish(given.builder.id, given.id, copy by_path(given).bytes)
+  }
+
+  dispatcher.withdraw_builder("attic")
+  expect dispatcher.run(_ => "/a") == ["laptop repeat", "laptop vary_path"]
+  expect dispatcher.report("zlib").verdict is :mismatch(:unexplained(_))
+  dispatcher.offer_fixed_builder(attic, fixed_date)
+  dispatcher.expect_end([], gaps: [:date], is_settled: false)
+
+  expect dispatcher.distrust_owner("bo") == [] and dispatcher.report("zlib").gaps == []
+  expect dispatcher.run(by_path) == ["attic repeat", "attic vary_path"]
+  dispatcher.expect_end(["machine", "path"], gaps: [], is_settled: true)
+}
+
+test "a distrusted owner's builds still show that a package is unrepeatable" {
+  var dispatcher = with_cheat()
+  expect dispatcher.run(_ => "other") == ["laptop repeat"]
+  expect dispatcher.distrust_owner("bo") == []
+  expect dispatcher.report("zlib").verdict is :mismatch(:unrepeatable(_))
+  dispatcher.expect_end([], gaps: [], is_settled: true)
+}
+
 test "refused calls change nothing" {
   var dispatcher = with_zlib(2, ["ann", "bo"])
   _ = dispatcher.dispatch()
