@@ -7,7 +7,7 @@ must only panic explicitly
 
 import ./builds { Assignment, Build, Builder, Fingerprint, Fixed, Name, Offer, Systems }
 import ./findings { Circumstance }
-import ./investigation { Stints, ends_with_evidence, has_goal, has_open, is_remaining_gap }
+import ./investigation { Stints, ends_with_evidence, has_goal, has_open, is_remaining_gap, was_investigated }
 import ./packages { Package, Report }
 import ./queue { Queue, are_allowed, have_started, leave_nothing, nothing_waits, uses_builder }
 import ./roster { Roster }
@@ -918,6 +918,11 @@ export fn Dispatcher.report(self, package: Str) -> Report fails Refusal {
   // An investigation that runs to its end always finds something.
   claim if succeeds and result.is_settled and not result.is_shelved {
     result.verdict is :confirmed(_, _) | :mismatch(:suspects(_)) | :mismatch(:unrepeatable(_))
+  }
+
+  // Nobody can close an investigation by themselves, once they're distrusted.
+  claim if succeeds and result.is_settled and not result.is_shelved {
+    result.verdict is :mismatch(:unrepeatable(_)) or was_investigated(result.builds, @distrusted)
   }
 
   found = @packages.get(package) else fail :unknown_package(package)

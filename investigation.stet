@@ -9,7 +9,7 @@
 // Those builds are the machine's series. It keeps its own value for a circumstance that it has
 // fixed, which can leave a gap between its chain and the two builds.
 
-import ./builds { Build, Builder, Environment, Fingerprint, Fixed, Offer, Pair, Purpose }
+import ./builds { Build, Builder, Environment, Fingerprint, Fixed, Name, Offer, Pair, Purpose }
 import ./findings { Circumstance, find_evidence, is_isolated, isolates }
 
 part proofs/investigation
@@ -290,6 +290,18 @@ pub spec fn is_open(builds: [Build], stints: Stints, at: Int) -> Bool {
     and every stint, counted in stints {
       not explains(builds, mismatch_at(builds, at), stint, counted)
     }
+}
+
+// Whether each differing fingerprint has had a whole series from an owner who isn't distrusted.
+pub spec fn was_investigated(builds: [Build], distrusted: Set<Name>) -> Bool {
+  opaque
+  every at in 0..builds.size {
+    if is_new(builds, at) {
+      any builder: Builder, fixed: Fixed {
+        not distrusted.has(builder.owner) and has_walked(builds, mismatch_at(builds, at), builder, fixed)
+      }
+    }
+  }
 }
 
 // Whether a series with just these gaps was finished in some stint.

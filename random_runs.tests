@@ -27,6 +27,8 @@ type Model {
   is_shelved: Bool = false,
   // The builds as they stood each time that a series with something fixed may have been finished.
   moments: List<(Offer, List<Build>)> = [],
+  // The owners whose series don't count.
+  distrusted: Set<Text> = Set(),
 }
 
 // A finished series, and whether it ends its investigation.
@@ -142,7 +144,7 @@ fn World.add_package(edit self) {
   var flaws = List<Flaw>()
   for _ in 0..@rng.below(3) { flaws.push(Flaw.all[@rng.below(Flaw.all.size)]) }
   systems = if @is_mixed { system_lists[@rng.below(system_lists.size)] } else { none }
-  @packages[name] = Model { name, required, systems, flaws }
+  @packages[name] = Model { name, required, systems, flaws, distrusted: @distrusted }
   match systems {
     none => @dispatcher.add_package(name, required)
     some(listed) => @dispatcher.add_package_for(name, required, listed)
@@ -210,6 +212,7 @@ fn World.distrust(edit self, owner: Text) {
 
   confirmed = @packages.keys().filter(name => @is_confirmed(@packages[name]))
   @distrusted.add(owner)
+  for _, edit package in @packages { package.distrusted.add(owner) }
   @available.retain((_, offer) => offer.builder.owner != owner)
   @running.retain(given => given.builder.owner != owner)
   reopened = confirmed.filter(name => not @is_confirmed(@packages[name]))
@@ -323,10 +326,11 @@ fn Model.gaps(self, offer: Offer, goal: Build) -> List<Text> {
   fixed.filter(name => differing.has(name))
 }
 
-// The series that were finished with something fixed.
+// The series that trusted owners finished with something fixed.
 fn Model.finished(self, goal: Build) -> List<Series> {
   var finished = List<Series>()
   for (offer, done) in @moments {
+    if @distrusted.has(offer.builder.owner) { continue }
     if not @steps_left(offer, goal, done).is_empty() { continue }
     chain = @chain(offer, goal)
     gaps = @gaps(offer, goal)
@@ -343,16 +347,17 @@ fn gave(done: [Build], step: Builder, original: Build) -> Bool {
 }
 
 // The differing builds whose investigations are open. Each fingerprint that an independent build
-// gave is a goal, until some machine has made every step to it, or a series is conclusive.
+// gave is a goal, until a trusted machine has made every step to it, or a series is conclusive.
 fn Model.open_goals(self) -> List<Build> {
   if not @has_mismatch() or @is_unrepeatable() { return [] }
 
   var open = List<Build>()
+  trusted = @builds.filter(build => not @distrusted.has(build.builder.owner))
   independent = @builds.filter(build => build.purpose == :independent)
   for fingerprint, builds in independent.group_by(build => build.fingerprint) {
     goal = builds[0]
     if fingerprint == @builds[0].fingerprint { continue }
-    is_reached = @builds.any(
+    is_reached = trusted.any(
       build => @steps_left(Offer { builder: build.builder, fixed: Fixed {} }, goal, @builds)
         .is_empty()
     )
