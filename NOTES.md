@@ -1,11 +1,5 @@
 # Notes
 
-## Open questions
-- Should a distrusted owner's builds still be evidence of a mismatch? For now they are, by rules 2
-  and 5, and they count for suspects and series too. So whoever holds a stolen key can still report
-  a differing fingerprint for any assignment that its builder was ever given, and that package is a
-  mismatch for good. The coordinator can prevent that by not passing such reports on.
-
 ## Rules that must always hold
 1. A package is confirmed only when the required number of distinct owners report the same
    fingerprint. An owner counts once, however many builders they run.
@@ -25,6 +19,7 @@
 10. A distrusted owner never counts toward a confirmation, and is never given work.
 11. Between retries, a package is given no more work once ten of its baselines have results.
 12. A builder that's new since its owner's failure shares that failure's bar.
+13. A distrusted owner's series never ends an investigation or keeps a builder out.
 
 ## Other rules
 - The recorded circumstances are the machine (a builder with its system), the path, the locale and
@@ -48,7 +43,7 @@
 - A series counts both ways when its builder is offered again just as it ends. If the last build was
   already running when a fixed value changed, its result finishes the old series. If a builder fixes
   a circumstance and has already built all that's left, the offer finishes its series. A finished
-  series stays finished, whatever is offered later.
+  series stays finished, whatever is offered later, until its owner is distrusted.
 - A fixed circumstance is a gap in a series, unless both of the compared builds had that value.
 - A finished series ends its investigation if it has no gaps, or if its baseline gave the first
   build's fingerprint and its last point gave the differing one. Otherwise the investigation is
@@ -67,6 +62,10 @@
 - A builder keeps its first owner for good, even after it's withdrawn.
 - An owner is distrusted for good. None of their builds count toward the owners that a package
   requires, whenever they came in, and a pending or confirmed verdict doesn't list them.
+- A distrusted owner's builds stay evidence for mismatches, suspects and unrepeatable packages, and
+  their late reports are accepted.
+- A distrusted owner's series, whenever it was finished, doesn't end an investigation, keep a builder
+  out or count toward a report's gaps. That needs no `retry`, and a shelved package stays shelved.
 - A confirmed package that a distrust leaves with too few owners is pending again, from its old
   place in line, and stays shelved if it was. The call returns just those packages' names, in the
   order that they were added.

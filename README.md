@@ -211,10 +211,14 @@ fn main() -> Result<(), Box<dyn std::error::Error>> {
 An owner for whom no builder was ever offered is refused with `UnknownOwner`. Distrusting one again
 changes nothing, and returns no names.
 
+A distrusted owner's series no longer ends an investigation, keeps a builder out or counts toward a
+report's `gaps`, whenever it was finished. Someone else then investigates, with no `retry`, unless
+the package is shelved. Such a package was never confirmed, so the call doesn't return its name.
+
 **A distrusted owner's builds are still evidence.** They stay in the report, a mismatch that they're
-part of stays, and so does what they showed in an investigation. `finish` still accepts their
-reports, and one that differs makes the package a mismatch for good. So stop passing on what comes
-with a stolen key.
+part of stays, and they can still name a suspect or make a package unrepeatable, which ends its
+investigations. `finish` still accepts their reports, and one that differs makes the package a
+mismatch for good. So stop passing on what comes with a stolen key.
 
 ## What's proved
 

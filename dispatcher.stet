@@ -7,7 +7,9 @@ must only panic explicitly
 
 import ./builds { Assignment, Build, Builder, Fingerprint, Fixed, Name, Offer, Systems }
 import ./findings { Circumstance }
-import ./investigation { Stints, ends_with_evidence, has_goal, has_open, is_remaining_gap, was_investigated }
+import ./investigation {
+  ends_with_evidence, has_goal, has_open, is_remaining_gap, was_investigated,
+}
 import ./packages { Package, Report }
 import ./queue { Queue, are_allowed, have_started, leave_nothing, nothing_waits, uses_builder }
 import ./roster { Roster }
@@ -457,7 +459,8 @@ export fn Dispatcher.withdraw_builder(edit self, builder: Str) fails Refusal {
 }
 
 // Distrusts an owner for good. Their builders are withdrawn, and any later offer of one is refused.
-// Their builds stay as evidence, but no longer count toward the owners that a package requires.
+// Their builds stay as evidence, but no longer count toward the owners that a package requires,
+// and the investigations that they made are open to others again.
 //
 // Returns the packages that were confirmed and no longer are, in the order that they were added.
 export fn Dispatcher.distrust_owner(edit self, owner: Str) -> List<Name> fails Refusal {
@@ -854,11 +857,11 @@ export fn Dispatcher.retry(edit self, package: Str) fails Refusal {
   @queue.update_retried(@packages, package)
 }
 
-spec fn is_concluded(report: Report, stints: Stints) -> Bool {
+spec fn is_concluded(report: Report, package: Package) -> Bool {
   match report.verdict {
     :pending(_) => false
     :confirmed(_, _) => true
-    :mismatch(_) => not has_open(report.builds, stints)
+    :mismatch(_) => not has_open(report.builds, package.stints, package.distrusted)
   }
 }
 
@@ -906,12 +909,13 @@ export fn Dispatcher.report(self, package: Str) -> Report fails Refusal {
 
   claim if succeeds and @packages.get(package) is some(found) {
     result.is_settled
-      == (result.running.is_empty() and (result.is_shelved or is_concluded(result, found.stints)))
+      == (result.running.is_empty() and (result.is_shelved or is_concluded(result, found)))
   }
 
   claim if succeeds and @packages.get(package) is some(found) {
     every circumstance: Circumstance {
-      result.gaps.has(circumstance) == is_remaining_gap(found.builds, found.stints, circumstance)
+      result.gaps.has(circumstance)
+        == is_remaining_gap(found.builds, found.stints, found.distrusted, circumstance)
     }
   }
 
@@ -926,7 +930,7 @@ export fn Dispatcher.report(self, package: Str) -> Report fails Refusal {
   }
 
   found = @packages.get(package) else fail :unknown_package(package)
-  proof ends_with_evidence(found.builds, found.stints)
+  proof ends_with_evidence(found.builds, found.stints, found.distrusted)
   found.report()
 }
 

@@ -7,7 +7,8 @@
 // two changes together. Changing each value from the baseline alone would miss such a cause.
 //
 // Those builds are the machine's series. It keeps its own value for a circumstance that it has
-// fixed, which can leave a gap between its chain and the two builds.
+// fixed, which can leave a gap between its chain and the two builds. A distrusted owner's series
+// counts for nothing here, though its builds are still evidence.
 
 import ./builds { Build, Builder, Environment, Fingerprint, Fixed, Name, Offer, Pair, Purpose }
 import ./findings { Circumstance, find_evidence, is_isolated, isolates }
@@ -44,17 +45,23 @@ fn Step.rank(self, mismatch: Pair) -> (Int, Int) {
 }
 
 // Whether a package has an investigation that isn't over.
-pub fn is_investigating(builds: [Build], stints: Stints) -> Bool {
-  claim result == has_open(builds, stints)
+pub fn is_investigating(builds: [Build], stints: Stints, distrusted: Set<Name>) -> Bool {
+  claim result == has_open(builds, stints, distrusted)
 
   tally = Tally(builds)
-  goals(builds).any(at => tally.investigation(stints, at) is not none)
+  goals(builds).any(at => tally.investigation(stints, distrusted, at) is not none)
 }
 
 // Returns the next build of the earliest investigation that one of these builders may be given, for
 // the one that ranks highest.
-pub fn next_follow_up(builds: [Build], stints: Stints, offers: [read Offer]) -> Step? {
-  claim (result is none) == every offer in offers { not has_follow_up_for(builds, stints, offer) }
+pub fn next_follow_up(
+  builds: [Build],
+  stints: Stints,
+  distrusted: Set<Name>,
+  offers: [read Offer],
+) -> Step? {
+  claim (result is none)
+    == every offer in offers { not has_follow_up_for(builds, stints, distrusted, offer) }
   claim if result is some(step) {
     is_follow_up(step.purpose, step.builder, step.fixed, builds)
       and any offer in offers { step.is_for(offer.builder, offer.fixed) }
@@ -66,30 +73,34 @@ pub fn next_follow_up(builds: [Build], stints: Stints, offers: [read Offer]) -> 
   positions = goals(builds)
   for turn, at in positions {
     invariant every earlier in positions[..turn] {
-      every offer in offers { not may_be_given(builds, stints, earlier, offer) }
+      every offer in offers { not may_be_given(builds, stints, distrusted, earlier, offer) }
     }
 
-    investigation = tally.investigation(stints, at) else continue
+    investigation = tally.investigation(stints, distrusted, at) else continue
     mismatch = investigation.mismatch
     steps = offers
       .filter(offer => investigation.admits(offer.gaps(mismatch)))
       .filter_map(offer => tally.next_step(mismatch, offer.builder, offer.fixed, builds.size))
     if steps.max_by(step => step.rank(mismatch)) is some(best) { return best }
-    prove every offer in offers { not may_be_given(builds, stints, at, offer) }
+    prove every offer in offers { not may_be_given(builds, stints, distrusted, at, offer) }
   }
 
   none
 }
 
 // Returns the circumstances that were a gap in every finished series of some open investigation.
-pub fn remaining_gaps(builds: [Build], stints: Stints) -> List<Circumstance> {
+pub fn remaining_gaps(
+  builds: [Build],
+  stints: Stints,
+  distrusted: Set<Name>,
+) -> List<Circumstance> {
   claim every circumstance: Circumstance {
-    result.has(circumstance) == is_remaining_gap(builds, stints, circumstance)
+    result.has(circumstance) == is_remaining_gap(builds, stints, distrusted, circumstance)
   }
 
   if stints.is_empty() { return [] }
 
-  open = open_investigations(builds, stints)
+  open = open_investigations(builds, stints, distrusted)
   Circumstance.all.filter(circumstance => open.any(one => one.lacks(circumstance)))
 }
 
@@ -139,22 +150,22 @@ fn Kind.gaps(self, mismatch: Pair) -> Fixed {
 }
 
 // Returns the kinds of builder that finished series keep from all of a package's investigations.
-pub fn kinds_shut_out(builds: [Build], stints: Stints) -> List<Kind> {
+pub fn kinds_shut_out(builds: [Build], stints: Stints, distrusted: Set<Name>) -> List<Kind> {
   proved require builds.size > 0
   claim every kind in result {
     every offer: Offer {
-      not (kind.includes(offer, builds[0]) and has_follow_up_for(builds, stints, offer))
+      not (kind.includes(offer, builds[0]) and has_follow_up_for(builds, stints, distrusted, offer))
     }
   }
 
   if stints.is_empty() { return [] }
 
-  open = open_investigations(builds, stints)
+  open = open_investigations(builds, stints, distrusted)
 
   // A builder has all the gaps of its kind, so what admits the builder admits the kind.
   prove every kind: Kind, offer: Offer, at: Int {
     if kind.includes(offer, builds[0])
-        and may_be_given(builds, stints, at, offer)
+        and may_be_given(builds, stints, distrusted, at, offer)
         and not is_isolated(builds, none) {
       open.any(one => one.admits(kind.gaps(one.mismatch)))
     }
@@ -163,21 +174,25 @@ pub fn kinds_shut_out(builds: [Build], stints: Stints) -> List<Kind> {
   kinds.filter(kind => not open.any(one => one.admits(kind.gaps(one.mismatch))))
 }
 
-fn open_investigations(builds: [Build], stints: Stints) -> List<Investigation> {
+fn open_investigations(
+  builds: [Build],
+  stints: Stints,
+  distrusted: Set<Name>,
+) -> List<Investigation> {
   claim every one in result {
     not is_isolated(builds, none) and any at in 0..builds.size {
-      is_open(builds, stints, at) and one.describes(builds, stints, at)
+      is_open(builds, stints, distrusted, at) and one.describes(builds, stints, distrusted, at)
     }
   }
 
   claim every at in 0..builds.size {
-    if is_open(builds, stints, at) and not is_isolated(builds, none) {
-      any one in result { one.describes(builds, stints, at) }
+    if is_open(builds, stints, distrusted, at) and not is_isolated(builds, none) {
+      any one in result { one.describes(builds, stints, distrusted, at) }
     }
   }
 
   tally = Tally(builds)
-  goals(builds).filter_map(at => tally.investigation(stints, at))
+  goals(builds).filter_map(at => tally.investigation(stints, distrusted, at))
 }
 
 // Returns where the builds are that get an investigation, earliest first. Each fingerprint that an
@@ -211,84 +226,126 @@ fn goals(builds: [Build]) -> List<Size> {
 }
 
 // Returns the investigation of the build at this goal, unless it's over.
-fn Tally.investigation(self, stints: Stints, at: Size) -> Investigation? {
+fn Tally.investigation(self, stints: Stints, distrusted: Set<Name>, at: Size) -> Investigation? {
   proved require is_new(@builds, at)
-  claim (result is not none) == is_open(@builds, stints, at)
-  claim if result is some(open) { open.describes(@builds, stints, at) }
+  claim (result is not none) == is_open(@builds, stints, distrusted, at)
+  claim if result is some(open) { open.describes(@builds, stints, distrusted, at) }
 
   mismatch = Pair { first: @builds[0], second: @builds[at] }
 
   // A series with no gaps is the same as if nothing were fixed. Only a machine that has repeated a
   // build can have finished one.
-  if @seconds.any((builder, _) => @next_step(mismatch, builder, Fixed {}, @builds.size) is none) {
-    return none
-  }
+  is_walked = @seconds.any((builder, _) => {
+    not distrusted.has(builder.owner)
+      and @next_step(mismatch, builder, Fixed {}, @builds.size) is none
+  })
+
+  if is_walked { return none }
 
   proof walker_has_repeated(@builds, mismatch)
   var finished = List<Fixed>()
   for stint, counted in stints {
+    if distrusted.has(stint.builder.owner) { continue }
     if @next_step(mismatch, stint.builder, stint.fixed, counted) is not none { continue }
     if @reproduces(stint, mismatch.first) and @reproduces(stint, mismatch.second) { return none }
     finished.push_unique(stint.gaps(mismatch))
   }
 
   investigation = Investigation { mismatch, finished }
-  proof describes_by_gaps(investigation, @builds, stints, at)
+  proof describes_by_gaps(investigation, @builds, stints, distrusted, at)
   investigation
 }
 
-pub spec fn has_open(builds: [Build], stints: Stints) -> Bool {
-  opaque
-  not is_isolated(builds, none) and any at in 0..builds.size { is_open(builds, stints, at) }
-}
-
-pub spec fn has_follow_up_for(builds: [Build], stints: Stints, offer: Offer) -> Bool {
+pub spec fn has_open(builds: [Build], stints: Stints, distrusted: Set<Name>) -> Bool {
   opaque
   not is_isolated(builds, none)
-    and any at in 0..builds.size { may_be_given(builds, stints, at, offer) }
+    and any at in 0..builds.size { is_open(builds, stints, distrusted, at) }
+}
+
+pub spec fn has_follow_up_for(
+  builds: [Build],
+  stints: Stints,
+  distrusted: Set<Name>,
+  offer: Offer,
+) -> Bool {
+  opaque
+  not is_isolated(builds, none)
+    and any at in 0..builds.size { may_be_given(builds, stints, distrusted, at, offer) }
 }
 
 // Whether this investigation is open, and the builder doesn't have all the gaps of one of its
 // finished series, such as the builder's own.
-spec fn may_be_given(builds: [Build], stints: Stints, at: Int, offer: Offer) -> Bool {
-  is_open(builds, stints, at)
+spec fn may_be_given(
+  builds: [Build],
+  stints: Stints,
+  distrusted: Set<Name>,
+  at: Int,
+  offer: Offer,
+) -> Bool {
+  is_open(builds, stints, distrusted, at)
     and 0 <= at < builds.size
     and not has_walked(builds, mismatch_at(builds, at), offer.builder, offer.fixed)
-    and is_admitted(builds, stints, mismatch_at(builds, at), offer.gaps(mismatch_at(builds, at)))
+    and is_admitted(
+      builds,
+      stints,
+      distrusted,
+      mismatch_at(builds, at),
+      offer.gaps(mismatch_at(builds, at)),
+    )
 }
 
-spec fn is_admitted(builds: [Build], stints: Stints, mismatch: Pair, own: Fixed) -> Bool {
+spec fn is_admitted(
+  builds: [Build],
+  stints: Stints,
+  distrusted: Set<Name>,
+  mismatch: Pair,
+  own: Fixed,
+) -> Bool {
   opaque
   every gaps: Fixed {
-    not (was_finished(builds, stints, mismatch, gaps) and own.has_all(gaps))
+    not (was_finished(builds, stints, distrusted, mismatch, gaps) and own.has_all(gaps))
   }
 }
 
-pub spec fn is_remaining_gap(builds: [Build], stints: Stints, circumstance: Circumstance) -> Bool {
+pub spec fn is_remaining_gap(
+  builds: [Build],
+  stints: Stints,
+  distrusted: Set<Name>,
+  circumstance: Circumstance,
+) -> Bool {
   opaque
   not is_isolated(builds, none) and any at in 0..builds.size {
-    is_open(builds, stints, at)
-      and is_lacking(builds, stints, mismatch_at(builds, at), circumstance)
+    is_open(builds, stints, distrusted, at)
+      and is_lacking(builds, stints, distrusted, mismatch_at(builds, at), circumstance)
   }
 }
 
 // Whether some series is finished, and this was a gap in all that are.
-spec fn is_lacking(builds: [Build], stints: Stints, mismatch: Pair, gap: Circumstance) -> Bool {
+spec fn is_lacking(
+  builds: [Build],
+  stints: Stints,
+  distrusted: Set<Name>,
+  mismatch: Pair,
+  gap: Circumstance,
+) -> Bool {
   opaque
-  (any gaps: Fixed { was_finished(builds, stints, mismatch, gaps) }) and every gaps: Fixed {
-    if was_finished(builds, stints, mismatch, gaps) { is_among(gap, gaps) }
-  }
+  (any gaps: Fixed { was_finished(builds, stints, distrusted, mismatch, gaps) })
+    and every gaps: Fixed {
+      if was_finished(builds, stints, distrusted, mismatch, gaps) { is_among(gap, gaps) }
+    }
 }
 
-// Whether there's an investigation of this build, and no series has ended it.
-pub spec fn is_open(builds: [Build], stints: Stints, at: Int) -> Bool {
+// Whether there's an investigation of this build, and no trusted owner's series has ended it.
+pub spec fn is_open(builds: [Build], stints: Stints, distrusted: Set<Name>, at: Int) -> Bool {
   opaque
   is_new(builds, at)
     and (every build in builds {
-      not has_walked(builds, mismatch_at(builds, at), build.builder, Fixed {})
+      distrusted.has(build.builder.owner)
+        or not has_walked(builds, mismatch_at(builds, at), build.builder, Fixed {})
     })
     and every stint, counted in stints {
-      not explains(builds, mismatch_at(builds, at), stint, counted)
+      distrusted.has(stint.builder.owner)
+        or not explains(builds, mismatch_at(builds, at), stint, counted)
     }
 }
 
@@ -298,17 +355,25 @@ pub spec fn was_investigated(builds: [Build], distrusted: Set<Name>) -> Bool {
   every at in 0..builds.size {
     if is_new(builds, at) {
       any builder: Builder, fixed: Fixed {
-        not distrusted.has(builder.owner) and has_walked(builds, mismatch_at(builds, at), builder, fixed)
+        not distrusted.has(builder.owner)
+          and has_walked(builds, mismatch_at(builds, at), builder, fixed)
       }
     }
   }
 }
 
-// Whether a series with just these gaps was finished in some stint.
-spec fn was_finished(builds: [Build], stints: Stints, mismatch: Pair, gaps: Fixed) -> Bool {
+// Whether a series with just these gaps was finished in some stint of a trusted owner's.
+spec fn was_finished(
+  builds: [Build],
+  stints: Stints,
+  distrusted: Set<Name>,
+  mismatch: Pair,
+  gaps: Fixed,
+) -> Bool {
   opaque
   any stint, counted in stints {
-    has_walked(builds.first_items(counted), mismatch, stint.builder, stint.fixed)
+    not distrusted.has(stint.builder.owner)
+      and has_walked(builds.first_items(counted), mismatch, stint.builder, stint.fixed)
       and stint.gaps(mismatch) == gaps
   }
 }

@@ -4,7 +4,7 @@ const elsewhere = Environment { ..usual, path: "/srv", locale: "sv_SE", date: "2
 
 // Has a builder follow the chain to its end, with "x" as every result, and returns the steps.
 fn walk(edit builds: List<Build>, walker: Builder) -> List<Step> {
-  mismatch = open_investigations(builds, Map())[0].mismatch
+  mismatch = open_investigations(builds, Map(), Set())[0].mismatch
   var steps = List<Step>()
   while Tally(builds).next_step(mismatch, walker, Fixed {}, builds.size) is some(step) {
     builds.push(Build {
@@ -29,7 +29,7 @@ test "the first builder repeats its build, and then takes on the other's values 
       (:vary_locale, Environment { ..usual, path: "/srv", locale: "sv_SE" }),
       (:vary_date, elsewhere),
     ]
-  expect not is_investigating(builds, Map())
+  expect not is_investigating(builds, Map(), Set())
 }
 
 test "another machine starts with a baseline, and values that are already the same are skipped" {
@@ -51,7 +51,7 @@ test "each fingerprint is investigated once" {
   ]
   expect walk(edit builds, builder("ann")).map(step => step.purpose) == [:repeat, :vary_path]
   expect walk(edit builds, builder("ann")).map(step => step.purpose) == [:vary_locale]
-  expect not is_investigating(builds, Map())
+  expect not is_investigating(builds, Map(), Set())
 }
 
 test "a new fingerprint from a follow-up isn't investigated" {
@@ -61,14 +61,15 @@ test "a new fingerprint from a follow-up isn't investigated" {
   ]
   _ = walk(edit builds, builder("ann"))
   builds.push(Build { ..built("cy", "z", elsewhere), purpose: :vary_date })
-  expect not is_investigating(builds, Map())
+  expect not is_investigating(builds, Map(), Set())
 }
 
 test "there's nothing to investigate if builds agree, or don't repeat" {
-  expect not is_investigating([], Map())
-  expect not is_investigating([built("ann", "x"), built("bo", "x", elsewhere)], Map())
+  expect not is_investigating([], Map(), Set())
+  expect not is_investigating([built("ann", "x"), built("bo", "x", elsewhere)], Map(), Set())
   expect not is_investigating(
     [built("ann", "x"), built("bo", "y", elsewhere), built("ann", "z")],
     Map(),
+    Set(),
   )
 }

@@ -99,7 +99,7 @@ pub fn Package.report(self) -> Report {
     is_settled: @running.is_empty() and @need() is :nothing,
     is_shelved: @is_shelved,
     systems: @systems,
-    gaps: remaining_gaps(@builds, @stints),
+    gaps: remaining_gaps(@builds, @stints, @distrusted),
     builds: @builds,
     running: @running,
     failed: @failures().sorted_by(assignment => assignment.id),
@@ -130,8 +130,8 @@ pub spec fn Package.wants(self, offer: Offer) -> Bool {
   not @is_shelved
     and @suits(offer)
     and if disagree(@builds) {
-      is_investigating(@builds, @stints)
-        and has_follow_up_for(@builds, @stints, offer)
+      is_investigating(@builds, @stints, @distrusted)
+        and has_follow_up_for(@builds, @stints, @distrusted, offer)
         and every assignment in @running { assignment.purpose == :independent }
     } else {
       @missing_owners() > 0 and not @involves(offer.builder.owner)
@@ -143,7 +143,7 @@ pub fn Package.need(self) -> Need {
   claim (result is :follow_up)
     == (not @is_shelved
       and disagree(@builds)
-      and has_open(@builds, @stints)
+      and has_open(@builds, @stints, @distrusted)
       and every assignment in @running { assignment.purpose == :independent })
   claim (result is :owners(_))
     == (not @is_shelved and not disagree(@builds) and @missing_owners() > 0)
@@ -154,7 +154,7 @@ pub fn Package.need(self) -> Need {
   if first_mismatch(@builds) is not none {
     // Each follow-up depends on the one before.
     if @running.any(assignment => assignment.purpose != :independent) { return :nothing }
-    return if is_investigating(@builds, @stints) { :follow_up } else { :nothing }
+    return if is_investigating(@builds, @stints, @distrusted) { :follow_up } else { :nothing }
   }
 
   owners = trusted_owners(@builds, @distrusted)
@@ -172,7 +172,7 @@ pub fn Package.follow_up_for(self, offers: [read Offer]) -> Step? {
       and any offer in offers { @suits(offer) and step.is_for(offer.builder, offer.fixed) }
   }
 
-  next_follow_up(@builds, @stints, offers.filter(offer => @suits(offer)))
+  next_follow_up(@builds, @stints, @distrusted, offers.filter(offer => @suits(offer)))
 }
 
 // Whether it's the right kind of build: an independent one by a new owner until two differ, and

@@ -85,7 +85,12 @@ pub fn Shutouts.update(edit self, position: Size, package: Package, is_waiting: 
     other == position or @shuts_out(offer, other) == (old self).shuts_out(offer, other)
   }
 
-  kinds = if is_waiting { kinds_shut_out(package.builds, package.stints) } else { [] }
+  kinds = if is_waiting {
+    kinds_shut_out(package.builds, package.stints, package.distrusted)
+  } else {
+    []
+  }
+
   @close(position, kinds)
   if kinds.is_empty() { return }
 

@@ -3,32 +3,47 @@
 part of investigation
 
 // Whether it gives the right answers for the investigation of this build.
-spec fn Investigation.describes(self, builds: [Build], stints: Stints, at: Int) -> Bool {
+spec fn Investigation.describes(
+  self,
+  builds: [Build],
+  stints: Stints,
+  distrusted: Set<Name>,
+  at: Int,
+) -> Bool {
   0 <= at < builds.size
     and @mismatch == mismatch_at(builds, at)
     and (every gaps: Fixed {
-      @admits(gaps) == is_admitted(builds, stints, @mismatch, gaps)
+      @admits(gaps) == is_admitted(builds, stints, distrusted, @mismatch, gaps)
     })
-    and every gap: Circumstance { @lacks(gap) == is_lacking(builds, stints, @mismatch, gap) }
+    and every gap: Circumstance {
+      @lacks(gap) == is_lacking(builds, stints, distrusted, @mismatch, gap)
+    }
 }
 
-proof fn describes_by_gaps(one: Investigation, builds: [Build], stints: Stints, at: Int) {
+proof fn describes_by_gaps(
+  one: Investigation,
+  builds: [Build],
+  stints: Stints,
+  distrusted: Set<Name>,
+  at: Int,
+) {
   require 0 <= at < builds.size, one.mismatch == mismatch_at(builds, at)
   require every gaps: Fixed {
-    one.finished.has(gaps) == was_finished(builds, stints, one.mismatch, gaps)
+    one.finished.has(gaps) == was_finished(builds, stints, distrusted, one.mismatch, gaps)
   }
 
-  claim one.describes(builds, stints, at)
+  claim one.describes(builds, stints, distrusted, at)
 }
 
 // Once there's nothing left to investigate, some two builds differ in at most one circumstance.
-pub proof fn ends_with_evidence(builds: [Build], stints: Stints) {
-  claim if has_goal(builds) and every at in 0..builds.size { not is_open(builds, stints, at) } {
+pub proof fn ends_with_evidence(builds: [Build], stints: Stints, distrusted: Set<Name>) {
+  claim if has_goal(builds)
+      and every at in 0..builds.size { not is_open(builds, stints, distrusted, at) } {
     any varied: Circumstance? { is_isolated(builds, varied) }
   }
 
   if builds.find_where(build => is_goal(build, builds[0])) is some(at)
-      and not is_open(builds, stints, at) {
+      and not is_open(builds, stints, distrusted, at) {
     mismatch = Pair { first: builds[0], second: builds[at] }
     if builds.first_where(build => has_walked(builds, mismatch, build.builder, Fixed {}))
         is some(walker) {
