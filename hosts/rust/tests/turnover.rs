@@ -1,6 +1,6 @@
 //! Runs networks whose builders come back changed after each result, as cloud machines do.
 use coordinator::{builder, Result};
-use std::collections::VecDeque;
+use std::collections::{BTreeMap, VecDeque};
 use std::time::{Duration, Instant};
 use stet_dispatcher::{stet, Assignment, Dispatcher, Fixed, Purpose, Refusal, Report, Verdict};
 
@@ -15,13 +15,15 @@ enum Turnover {
     NewId,
 }
 
+/// Gives the fingerprint for a package's number, or none for a failure.
+type Volunteer = fn(usize, &Assignment) -> Option<&str>;
+
 #[derive(Clone, Copy)]
 struct Network {
     builders: usize,
     packages: usize,
     turnover: Turnover,
-    /// Gives the fingerprint for a package's number, or none for a failure.
-    build: fn(usize, &Assignment) -> Option<&str>,
+    build: Volunteer,
 }
 
 struct Run {
@@ -48,6 +50,7 @@ impl Network {
 
         let mut running = VecDeque::from(dispatcher.dispatch()?);
         let mut assignments = 0;
+        let most = self.packages * self.builders; // It's as if every builder tried every package.
         while let Some(given) = running.pop_front() {
             let (id, owner) = (&given.builder.id, &given.builder.owner);
             match (self.build)(given.package.parse()?, &given) {
@@ -68,7 +71,7 @@ impl Network {
 
             running.extend(dispatcher.dispatch()?);
             assignments += 1;
-            assert!(assignments < 10 * self.packages, "no end after {assignments} assignments");
+            assert!(assignments <= most, "no end after {assignments} assignments");
             if start.elapsed() > limit {
                 return Err(format!("only {assignments} assignments in {limit:.1?}").into());
             }
@@ -157,5 +160,73 @@ fn builders_that_have_left_cost_little_and_still_count() -> Result<()> {
         dispatcher.finish("builder-0", 0, b"other")?;
         assert!(matches!(dispatcher.report("0")?.verdict, Verdict::Mismatch(_)));
     }
+    Ok(())
+}
+
+/// What the builders did before they left, and how many packages that takes for 60,000 of them.
+const HISTORIES: [(&str, Volunteer, usize); 3] = [
+    ("built", |_, _| Some("same"), 20_000),
+    ("failed", |_, _| None, 600),
+    ("investigated", |_, given| Some(&given.builder.environment.path), 4600),
+];
+
+/// Takes a new builder through a new package, and returns each kind of call's best time, so that a
+/// busy machine doesn't matter.
+fn time_each_call(dispatcher: &mut Dispatcher) -> Result<BTreeMap<&'static str, Duration>> {
+    let mut best = BTreeMap::new();
+    macro_rules! timed {
+        ($call:ident($($argument:expr),*)) => {{
+            let start = Instant::now();
+            let result = dispatcher.$call($($argument),*)?;
+            let time = start.elapsed();
+            let entry = best.entry(stringify!($call)).or_insert(time);
+            *entry = time.min(*entry);
+            result
+        }};
+    }
+
+    for round in 0..100 {
+        let name = format!("probe-{round}");
+        let mut probe = builder(&name, "owner-0", "/", "C", "monday");
+        probe.environment.system = "riscv".into();
+        timed!(offer_builder(&probe));
+        timed!(add_package_for(&name, 1, &["riscv".into()]));
+        let first = timed!(dispatch()).remove(0);
+        timed!(fail_build(&name, first.id));
+        timed!(shelve(&name));
+        timed!(retry(&name));
+        let second = timed!(dispatch()).remove(0);
+        timed!(cancel(&name, second.id));
+        timed!(finish(&name, second.id, b"same"));
+        timed!(report(&name));
+        timed!(withdraw_builder(&name));
+    }
+    Ok(best)
+}
+
+#[test]
+fn no_call_is_slowed_by_builders_that_have_left_whatever_they_did() -> Result<()> {
+    let mut too_slow = Vec::new();
+    for (history, build, packages) in HISTORIES {
+        let times = |turnover| -> Result<_> {
+            let network = Network { builders: 100, packages, turnover, build };
+            let mut dispatcher = network.run(Duration::MAX)?.dispatcher;
+
+            // Otherwise the probe would be given those that are still waiting.
+            for number in 0..packages {
+                dispatcher.shelve(&number.to_string())?;
+            }
+            time_each_call(&mut dispatcher)
+        };
+
+        let steady = times(Turnover::None)?;
+        for (call, time) in times(Turnover::NewId)? {
+            if time > 5 * steady[call] {
+                too_slow
+                    .push(format!("{call} after they {history}: {time:?} to {:?}", steady[call]));
+            }
+        }
+    }
+    assert!(too_slow.is_empty(), "{too_slow:#?}");
     Ok(())
 }
