@@ -93,5 +93,7 @@
   it.
 - With 1,000 builders, 60,000 packages and a dispatch after each result, a run takes at most ten
   times as long as an even one if 60 packages fail everywhere, if one owner runs 900 of the
-  builders, or if the systems are mixed.
+  builders, or if the systems are mixed and the packages' lists of them are short.
+- If each of those builders is replaced by a new id after each result, a run of 60,000 or 120,000
+  packages takes at most five times as long as with the same ids.
 - A package's name can't be added twice. A fixed package needs a new name.

@@ -853,8 +853,10 @@ export fn Dispatcher.retry(edit self, package: Str) fails Refusal {
       == (is_failure(old @packages, assignment) and assignment.package != package)
   }
 
-  (@packages.get(package) else fail :unknown_package(package)).retry()
-  @queue.update_retried(@packages, package)
+  edit found = @packages.get(package) else fail :unknown_package(package)
+  failures = found.failures()
+  found.retry()
+  @queue.update_retried(@packages, package, failures)
 }
 
 spec fn is_concluded(report: Report, package: Package) -> Bool {

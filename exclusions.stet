@@ -165,28 +165,36 @@ pub fn Exclusions.update(edit self, position: Size, package: Package, builder: B
 
   edit involved = @involved.get_or_insert(builder.owner, BitSet())
   if package.involves(builder.owner) { involved.add(position) } else { involved.remove(position) }
-  edit barred = @barred.get_or_insert((builder.id, builder.environment.system), BitSet())
-  if package.has_failed_on(builder) { barred.add(position) } else { barred.remove(position) }
 
-  fleet = builder.fleet()
-  if package.cutoffs.get(fleet) is some(cutoff) {
-    @inherited.get_or_insert(fleet, Cutoffs(cutoff)).set(position, cutoff)
-  } else if edit @inherited.get(fleet) is some(cutoffs) {
-    cutoffs.remove(position)
+  @lift_bars(position, builder)
+  if package.has_failed_on(builder) {
+    @barred.get_or_insert((builder.id, builder.environment.system), BitSet()).add(position)
+  }
+
+  if package.cutoffs.get(builder.fleet()) is some(cutoff) {
+    @inherited.get_or_insert(builder.fleet(), Cutoffs(cutoff)).set(position, cutoff)
   }
 }
 
-pub fn Exclusions.lift_bars(edit self, position: Size) {
-  claim every builder: Builder, other: Size {
-    @is_barred(builder, other) == ((old self).is_barred(builder, other) and other != position)
+// Forgets that this machine, and its fleet's newer builders, are barred from a package.
+pub fn Exclusions.lift_bars(edit self, position: Size, builder: Builder) {
+  claim every who: Builder, other: Size {
+    @is_barred(who, other)
+      == ((old self).is_barred(who, other)
+        and not (other == position and who.is_same_machine(builder)))
   }
 
   claim every offer: Offer, other: Size {
-    @inherits_bar(offer, other) == ((old self).inherits_bar(offer, other) and other != position)
+    @inherits_bar(offer, other)
+      == ((old self).inherits_bar(offer, other)
+        and not (other == position and offer.builder.fleet() == builder.fleet()))
   }
 
-  for _, edit positions in @barred { positions.remove(position) }
-  for _, edit cutoffs in @inherited { cutoffs.remove(position) }
+  if edit @barred.get((builder.id, builder.environment.system)) is some(barred) {
+    barred.remove(position)
+  }
+
+  if edit @inherited.get(builder.fleet()) is some(cutoffs) { cutoffs.remove(position) }
 }
 
 fn Exclusions.bars_on(self, builder: Builder) -> read BitSet? {

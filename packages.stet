@@ -106,7 +106,7 @@ pub fn Package.report(self) -> Report {
   }
 }
 
-fn Package.failures(self) -> List<Assignment> {
+pub fn Package.failures(self) -> List<Assignment> {
   claim every assignment: Assignment { result.has(assignment) == @has_failure(assignment) }
 
   @failed.values().flat_map(assignments => assignments)

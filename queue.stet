@@ -107,12 +107,18 @@ pub fn Queue.update_for(edit self, packages: Map<Name, Package>, assignment: Ass
   @update(packages, assignment.package)
 }
 
-// The same, for a package whose failures were cleared.
-pub fn Queue.update_retried(edit self, packages: Map<Name, Package>, name: Str) {
+// The same, for a package whose failures were these, and have been cleared.
+pub fn Queue.update_retried(
+  edit self,
+  packages: Map<Name, Package>,
+  name: Str,
+  failures: [Assignment],
+) {
   proved require packages.has(name) and @is_up_to_date_except(packages, name)
   claim @is_up_to_date(packages)
 
-  @exclusions.lift_bars(position_of(packages, name))
+  position = position_of(packages, name)
+  for failure in failures { @exclusions.lift_bars(position, failure.builder) }
   @update(packages, name)
 }
 

@@ -1,5 +1,6 @@
 // Who the builders are, and which of them are free.
 
+import sorted { SortedMap }
 import ./builds { Builder, Fixed, Name, Offer, are_distinct }
 
 type Member { offer: Offer, is_available: Bool = true, assignment: Size? = none }
@@ -9,11 +10,17 @@ fn Member.is_idle(self) -> Bool { @is_available and @assignment is none }
 // A builder that withdraws stays a member, so that it can't come back with another owner.
 pub type Roster {
   members: Map<Name, Member>,
+  // The numbers of those that are idle, so that a dispatch needn't go through all that have left.
+  idle_numbers: SortedMap<Size, ()> = SortedMap(),
   // The builders that were offered or freed since the last dispatch.
   pub readonly arrivals: Set<Name> = Set(),
 }
   claim every id, member in @members { member.offer.builder.id == id }
   claim every at in 0..@members.size { @members.value_at(at).offer.number == at }
+  claim @idle_numbers.is_valid()
+  claim every number: Size {
+    @idle_numbers.has(number) == (number < @members.size and @members.value_at(number).is_idle())
+  }
 
 pub fn Roster.new() -> Roster { Roster { members: Map() } }
 
@@ -71,6 +78,7 @@ pub fn Roster.offer(edit self, offer: Offer) {
   edit member = @members.get_or_insert(offer.builder.id, Member { offer })
   member.offer = offer
   member.is_available = true
+  if member.is_idle() { _ = @idle_numbers.put(offer.number, ()) }
   @arrivals.add(offer.builder.id)
 }
 
@@ -80,13 +88,16 @@ pub fn Roster.withdraw(edit self, id: Str) -> Size? {
 
   edit member = @members[id]
   member.is_available = false
+  _ = @idle_numbers.remove(member.offer.number)
   member.assignment
 }
 
 pub fn Roster.occupy(edit self, id: Str, assignment: Size) {
   proved require @owner_of(id) is not none
 
-  @members[id].assignment = assignment
+  edit member = @members[id]
+  member.assignment = assignment
+  _ = @idle_numbers.remove(member.offer.number)
 }
 
 // Frees a builder, unless it has already gone on to another assignment.
@@ -96,6 +107,7 @@ pub fn Roster.release(edit self, id: Str, assignment: Size) {
   edit member = @members[id]
   if member.assignment == assignment {
     member.assignment = none
+    if member.is_idle() { _ = @idle_numbers.put(member.offer.number, ()) }
     @arrivals.add(id)
   }
 }
@@ -116,7 +128,7 @@ pub fn Roster.idle(self) -> List<read Offer> {
 
   claim are_distinct(result)
 
-  @members.filter_map((_, member) => if member.is_idle() { member.offer } else { none })
+  @idle_numbers.keys().map(number => @members.value_at(number).offer)
 }
 
 pub fn Roster.idle_arrivals(self) -> Map<Str, read Offer> {
