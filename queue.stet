@@ -306,15 +306,14 @@ fn by_owner(idle: [read Offer], turns: Turns, planned: [Assignment]) -> Map<Str,
   claim every offer: Offer { holds(result, offer) == idle.has(offer) }
 
   latest = Map.of(planned, assignment => (assignment.builder.owner[..], assignment.id))
-  groups = idle.group_by(offer => offer.builder.owner[..])
-  var ranks = groups.map((owner, _) => (latest.get(owner) else turns.rank(owner), owner))
-  ranks.sort_by_int(((rank, _)) => rank)
-  Map.of(ranks, ((_, owner)) => (owner, groups[owner]))
+  var groups = idle.group_by(offer => offer.builder.owner[..]).into_list()
+  groups.sort_by_int(((owner, _)) => latest.get(owner) else turns.rank(owner))
+  Map.of_pairs(groups)
 }
 
 // Moves the owners who have just had a turn to the back, or drops them if they have no builders
 // left.
-fn send_back(served: Set<Str>, edit idle: Map<Str, List<read Offer>>) {
+fn send_back(served: [Str], edit idle: Map<Str, List<read Offer>>) {
   proved require is_by_owner(idle)
   claim is_by_owner(idle)
   claim every offer: Offer { holds(idle, offer) == holds(old idle, offer) }
@@ -463,7 +462,7 @@ fn Plan.add_independent(
   }
 
   spec first = @assignments.size
-  var served = Set<Str>()
+  var served = List<Str>()
   for owner, edit offers in idle {
     invariant (old @assignments).is_prefix_of(@assignments) and is_by_owner(idle)
     invariant keeps_arrivals(old self, self)
@@ -499,7 +498,7 @@ fn Plan.add_independent(
     chosen = offers.find_where(offer => package.suits(offer)) else continue
     offer = offers.remove(chosen)
     @add(name, :independent, offer.builder, offer.fixed)
-    served.add(owner)
+    served.push(owner)
   }
 
   if not served.is_empty() { send_back(served, edit idle) }
