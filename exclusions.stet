@@ -1,19 +1,20 @@
 // Which packages a builder can't take, so that planning can skip them all at once.
 //
 // It only repeats what the packages say. It takes a bit per package for each owner, for each
-// system that's listed, and for each machine and fleet that has failed.
+// system that's listed, for each fleet that has failed, and for each machine that has failed often.
 
 import bitset { BitSet }
 import ./builds { Assignment, Builder, Fleet, Name, Offer }
 import ./cutoffs { Cutoffs }
 import ./packages { Package }
+import ./positions { Positions }
 
 // The sets hold the packages' positions.
 pub type Exclusions {
   // What each owner has built or is building.
   involved: Map<Name, BitSet> = Map(),
   // What each builder has failed at, by its id and system.
-  barred: Map<(Name, Text), BitSet> = Map(),
+  barred: Map<(Name, Text), Positions> = Map(),
   // What each fleet's newer builders are barred from.
   inherited: Map<Fleet, Cutoffs> = Map(),
   // The packages that have a list of systems, and those that list each system.
@@ -106,7 +107,7 @@ pub fn Exclusions.remove_involved(self, owner: Str, edit positions: BitSet) {
 }
 
 pub fn Exclusions.remove_barred(self, offer: Offer, edit positions: BitSet) {
-  if @bars_on(offer.builder) is some(barred) { positions.remove_all(barred) }
+  if @bars_on(offer.builder) is some(barred) { barred.remove_from(edit positions) }
   if @inherited.get(offer.builder.fleet()) is some(cutoffs) {
     cutoffs.remove_barred(offer.number, edit positions)
   }
@@ -168,7 +169,7 @@ pub fn Exclusions.update(edit self, position: Size, package: Package, builder: B
 
   @lift_bars(position, builder)
   if package.has_failed_on(builder) {
-    @barred.get_or_insert((builder.id, builder.environment.system), BitSet()).add(position)
+    @barred.get_or_insert((builder.id, builder.environment.system), Positions()).add(position)
   }
 
   if package.cutoffs.get(builder.fleet()) is some(cutoff) {
@@ -197,6 +198,6 @@ pub fn Exclusions.lift_bars(edit self, position: Size, builder: Builder) {
   if edit @inherited.get(builder.fleet()) is some(cutoffs) { cutoffs.remove(position) }
 }
 
-fn Exclusions.bars_on(self, builder: Builder) -> read BitSet? {
+fn Exclusions.bars_on(self, builder: Builder) -> read Positions? {
   @barred.get((builder.id, builder.environment.system))
 }
