@@ -258,9 +258,11 @@ These hold for every call that returns, if the coordinator does its part, as lis
   and date wherever its builder can set them. A repeat is the same as one of that machine's finished
   builds of the package. Any other follow-up differs from such a build in just the path, locale or
   date that it names.
-- A builder is barred from a package exactly when it has a failure there on its present system. An
-  assignment becomes a failure when it's first reported as failed, if it has no result. It stays one
-  until it has a result or the package is retried. A report lists just the package's failures.
+- A builder is barred from a package exactly when there's a failure there on its present system that
+  is its own, or is its owner's and was first reported before the builder was first offered. It
+  isn't given that package while it's barred.
+- An assignment becomes a failure when it's first reported as failed, if it has no result. It stays
+  one until it has a result or the package is retried. A report lists just the package's failures.
 - A package is shelved by `shelve`, or when ten of its baselines have got their first results since
   it was added or last retried, and by nothing else. It gets no assignments from then until `retry`.
 
@@ -271,10 +273,13 @@ so they're proved of the series that the library has counted as finished.
 - After `dispatch`, no package has work that an idle builder may be given. A running follow-up holds
   back the package's next one. A slow independent build doesn't, and nor does another investigation
   that's waiting for a volunteer.
-- An investigation is over exactly when the package is unrepeatable, a machine has made a whole
-  series with no gaps, or a finished series gave both fingerprints.
-- A report's `gaps` list a circumstance exactly when an open investigation has finished series, and
-  it was a gap in all of them.
+- An investigation is over exactly when the package is unrepeatable, or an owner who isn't
+  distrusted has finished a series that had no gaps or gave both fingerprints. So unless a settled
+  package is shelved or unrepeatable, such an owner has made a whole series for each differing
+  fingerprint that an independent build gave.
+- A distrusted owner's series keeps no builder out of an investigation.
+- A report's `gaps` list a circumstance exactly when an open investigation has finished series from
+  owners who aren't distrusted, and it was a gap in all of those.
 - A report `is_settled` exactly when nothing is running, and the package is shelved, is confirmed,
   or is a mismatch whose investigations are all over. So a pending or unexplained package is settled
   only if it's shelved. A late result or a distrust can unsettle a package again.
@@ -285,14 +290,14 @@ A panic would lose the dispatcher and its results, and no lookup or sum in this 
 can cause one. Three things are checked at run time instead: that a package still exists, that a
 builder or an owner does, and that an id fits. Stet's own libraries and running out of memory aren't covered.
 
-The claims are in dispatcher.stet, packages.stet and investigation.stet. They share some short
-functions with the code, so a mistake in one of those could pass the proofs: `is_same_machine`,
+The claims are in dispatcher.stet, packages.stet, investigation.stet and roster.stet. They share some
+short functions with the code, so a mistake in one could pass the proofs: `is_same_machine`,
 `owner_of`, `involves`, `suits`, `is_for`, `nearest`, `gaps`, `has_all` and `is_among`.
 
 ## What's only tested
 
-random_runs.tests plays a coordinator whose volunteers leave, fail, answer late and are
-distrusted, and checks each answer against its own records. Only tests check:
+random_runs.tests plays a coordinator whose volunteers leave, fail, answer late, are replaced and
+are distrusted, and checks each answer against its own records. Only tests check:
 - the order of the work: an investigation keeps its builder, other follow-ups are for the earliest
   investigation that can go on and go to the builder with the fewest gaps and then the furthest
   along, the oldest package comes next, and the owners take turns,

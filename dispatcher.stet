@@ -8,7 +8,8 @@ must only panic explicitly
 import ./builds { Assignment, Build, Builder, Fingerprint, Fixed, Name, Offer, Systems }
 import ./findings { Circumstance }
 import ./investigation {
-  ends_with_evidence, has_goal, has_open, is_remaining_gap, was_investigated,
+  ends_by_trusted_owners, ends_with_evidence, has_goal, has_open, is_remaining_gap,
+  was_investigated,
 }
 import ./packages { Package, Report }
 import ./queue { Queue, are_allowed, have_started, leave_nothing, nothing_waits, uses_builder }
@@ -174,7 +175,7 @@ pub type Dispatcher {
   }
   claim every method except [fail_build] {
     every assignment: Assignment {
-      has_ever_failed(@packages, assignment) == has_ever_failed(old @packages, assignment)
+      cutoff_of(@packages, assignment) == cutoff_of(old @packages, assignment)
     }
   }
 
@@ -322,6 +323,7 @@ spec fn counts_baseline(
   after: Map<Name, Package>,
   order: Assignment,
 ) -> Bool {
+  opaque
   counts = order.purpose == :baseline and not has_result(before, order)
   every name: Name {
     baselines_of(after, name)
@@ -352,8 +354,9 @@ spec fn is_failure(packages: Map<Name, Package>, assignment: Assignment) -> Bool
   packages.get(assignment.package) is some(package) and package.has_failure(assignment)
 }
 
-spec fn has_ever_failed(packages: Map<Name, Package>, assignment: Assignment) -> Bool {
-  packages.get(assignment.package) is some(package) and package.ever_failed.has(assignment.id)
+// How many builders had been offered when the assignment was first reported as failed, if it was.
+spec fn cutoff_of(packages: Map<Name, Package>, assignment: Assignment) -> Size? {
+  (try packages.get(assignment.package)).ever_failed.get(assignment.id)
 }
 
 // With the first claim on Dispatcher and the one on `report`, this says that a mismatch is final.
@@ -609,12 +612,14 @@ fn Dispatcher.continue_investigations(edit self) -> List<Assignment> {
 
   var continued = List<Assignment>()
   for finished in replace(edit @fresh_follow_ups, []) {
-    invariant are_allowed(continued, old @packages)  // Stating it saves a long search.
+    invariant are_allowed(continued, old @packages)  // Stating these saves a long search.
+    invariant were_offered(continued, old @roster, old @packages)
 
     next = @follow_up_after(finished) else continue
 
-    // What has been started since doesn't change which follow-ups a package allows.
+    // What has been started since doesn't change which follow-ups a package allows, or for whom.
     prove (old @packages).get(next.package) is some(was) and was.allows(next)
+    prove were_offered([next], old @roster, old @packages)
     @start(next)
     continued.push(next)
   }
@@ -758,16 +763,30 @@ fn Dispatcher.record_result(edit self, given: Assignment, build: Build) {
     is_failure(@packages, other) == (is_failure(old @packages, other) and other.id != given.id)
   }
 
+  prove every id: Name {
+    if @roster.job_of(id) == given.id { id == given.builder.id }
+  }
+
   if given.purpose != :independent and @packages[given.package].running.has(given) {
     @fresh_follow_ups.push(given)
   }
 
   spec was = @packages[given.package]
-  @packages[given.package].record(build, given.fixed, @distrusted)
+  @packages[given.package].record(build, given, @distrusted)
   prove every who: Builder {
     if was.has_failed_on(who) and not who.is_same_machine(given.builder) {
       @packages[given.package].has_failed_on(who)
     }
+  }
+
+  prove keeps_evidence(old @packages, @packages)
+  prove every other: Assignment {
+    cutoff_of(@packages, other) == cutoff_of(old @packages, other)
+  }
+
+  prove counts_baseline(old @packages, @packages, given)
+  prove every other: Assignment {
+    is_failure(@packages, other) == (is_failure(old @packages, other) and other.id != given.id)
   }
 
   end(given, edit @packages, edit @roster, edit @queue)
@@ -796,7 +815,7 @@ export fn Dispatcher.fail_build(edit self, builder: Str, assignment: Size) fails
 
   // Only an assignment's first report counts, and only if it has no result.
   claim if succeeds and (old @assignments).get(assignment) is some(order) {
-    spec counts = not has_ever_failed(old @packages, order) and not has_result(old @packages, order)
+    spec counts = cutoff_of(old @packages, order) is none and not has_result(old @packages, order)
     every other: Assignment {
       is_failure(@packages, other)
         == (is_failure(old @packages, other) or other == order and counts)
@@ -804,11 +823,20 @@ export fn Dispatcher.fail_build(edit self, builder: Str, assignment: Size) fails
   }
 
   claim every order in @assignments {
-    has_ever_failed(@packages, order)
-      == (has_ever_failed(old @packages, order) or succeeds and order.id == assignment)
+    spec was = cutoff_of(old @packages, order)
+    cutoff_of(@packages, order)
+      == if was is none and succeeds and order.id == assignment {
+        some(@roster.size())
+      } else {
+        was
+      }
   }
 
   given = @assignment_of(builder, assignment)
+  prove every id: Name {
+    if @roster.job_of(id) == given.id { id == given.builder.id }
+  }
+
   @packages[given.package].record_failure(given, cutoff: @roster.size())
   end(given, edit @packages, edit @roster, edit @queue)
 }
@@ -853,10 +881,10 @@ export fn Dispatcher.retry(edit self, package: Str) fails Refusal {
       == (is_failure(old @packages, assignment) and assignment.package != package)
   }
 
-  edit found = @packages.get(package) else fail :unknown_package(package)
-  failures = found.failures()
-  found.retry()
-  @queue.update_retried(@packages, package, failures)
+  if not @packages.has(package) { fail :unknown_package(package) }
+  @queue.lift_bars(@packages, package)
+  @packages[package].retry()
+  @queue.update(@packages, package)
 }
 
 spec fn is_concluded(report: Report, package: Package) -> Bool {
@@ -933,6 +961,7 @@ export fn Dispatcher.report(self, package: Str) -> Report fails Refusal {
 
   found = @packages.get(package) else fail :unknown_package(package)
   proof ends_with_evidence(found.builds, found.stints, found.distrusted)
+  proof ends_by_trusted_owners(found.builds, found.stints, found.distrusted, @distrusted)
   found.report()
 }
 
@@ -979,6 +1008,7 @@ fn end(
   claim queue.is_up_to_date(packages) and queue.exclusions.are_true(packages)
 
   // These save each caller's proof a long search.
+  claim keeps_evidence(old packages, packages)
   claim every name, now in packages {
     (old packages).get(name) is some(was) and now.differs_only_in_running(was)
   }
@@ -999,6 +1029,7 @@ fn end(
     }
   }
 
+  claim roster.size() == (old roster).size()
   claim roster.job_of(assignment.builder.id) != assignment.id
   claim every name, now in packages {
     every other in now.running {
@@ -1009,8 +1040,22 @@ fn end(
   }
 
   claim every id: Name {
-    roster.job_of(id) == (old roster).job_of(id)
-      or id == assignment.builder.id and (old roster).job_of(id) == assignment.id
+    roster.job_of(id)
+      == if id == assignment.builder.id and (old roster).job_of(id) == assignment.id {
+        none
+      } else {
+        (old roster).job_of(id)
+      }
+  }
+
+  claim every name: Name {
+    baselines_of(packages, name) == baselines_of(old packages, name)
+      and is_shelved(packages, name) == is_shelved(old packages, name)
+  }
+
+  claim every other: Assignment {
+    is_failure(packages, other) == is_failure(old packages, other)
+      and cutoff_of(packages, other) == cutoff_of(old packages, other)
   }
 
   packages[assignment.package].stop(assignment.id)

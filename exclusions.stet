@@ -177,8 +177,49 @@ pub fn Exclusions.update(edit self, position: Size, package: Package, builder: B
   }
 }
 
+pub spec fn Exclusions.bars_nobody(self, position: Size) -> Bool {
+  (every builder: Builder { not @is_barred(builder, position) })
+    and every offer: Offer { not @inherits_bar(offer, position) }
+}
+
+// Forgets the bars that the package at this position has, without going through every machine.
+pub fn Exclusions.lift_all_bars(edit self, position: Size, package: Package) {
+  claim every who: Builder, other: Size {
+    @is_barred(who, other)
+      == ((old self).is_barred(who, other)
+        and not (other == position and package.has_failed_on(who)))
+  }
+
+  claim every offer: Offer, other: Size {
+    if @inherits_bar(offer, other) {
+      (old self).inherits_bar(offer, other)
+        and not (other == position and package.has_failed_before(offer))
+    }
+  }
+
+  failures = package.failures()
+  for at, failure in failures {
+    invariant every who: Builder, other: Size {
+      @is_barred(who, other)
+        == ((old self).is_barred(who, other)
+          and (other != position
+            or every done in failures[..at] { not who.is_same_machine(done.builder) }))
+    }
+
+    invariant every offer: Offer, other: Size {
+      if @inherits_bar(offer, other) {
+        (old self).inherits_bar(offer, other)
+          and (other != position
+            or every done in failures[..at] { offer.builder.fleet() != done.builder.fleet() })
+      }
+    }
+
+    @lift_bars(position, failure.builder)
+  }
+}
+
 // Forgets that this machine, and its fleet's newer builders, are barred from a package.
-pub fn Exclusions.lift_bars(edit self, position: Size, builder: Builder) {
+fn Exclusions.lift_bars(edit self, position: Size, builder: Builder) {
   claim every who: Builder, other: Size {
     @is_barred(who, other)
       == ((old self).is_barred(who, other)

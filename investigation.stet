@@ -12,6 +12,7 @@
 
 import ./builds { Build, Builder, Environment, Fingerprint, Fixed, Name, Offer, Pair, Purpose }
 import ./findings { Circumstance, find_evidence, is_isolated, isolates }
+import ./verdicts { covers }
 
 part proofs/investigation
 

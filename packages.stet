@@ -77,13 +77,23 @@ spec fn are_lowest(
 ) -> Bool {
   opaque
   every fleet: Fleet, number: Size {
-    (cutoffs.get(fleet) is some(lowest) and lowest <= number) == any failure: Assignment {
-      failed.get(failure.builder.id) is some(assignments)
-        and assignments.has(failure)
-        and failure.builder.fleet() == fleet
-        and ever_failed.get(failure.id) is some(cutoff)
-        and cutoff <= number
-    }
+    (cutoffs.get(fleet) is some(lowest) and lowest <= number)
+      == is_new_since_failure(fleet, number, failed, ever_failed)
+  }
+}
+
+spec fn is_new_since_failure(
+  fleet: Fleet,
+  number: Size,
+  failed: Map<Name, List<Assignment>>,
+  ever_failed: Map<Size, Size>,
+) -> Bool {
+  any failure: Assignment {
+    failed.get(failure.builder.id) is some(assignments)
+      and assignments.has(failure)
+      and failure.builder.fleet() == fleet
+      and ever_failed.get(failure.id) is some(cutoff)
+      and cutoff <= number
   }
 }
 
@@ -226,6 +236,14 @@ pub fn Package.has_failed_on(self, builder: Builder) -> Bool {
 
 // A builder that's new since a failure in its fleet may be the same machine with another id.
 pub fn Package.has_failed_before(self, offer: Offer) -> Bool {
+  claim result == any failure: Assignment {
+    @has_failure(failure)
+      and failure.builder.owner == offer.builder.owner
+      and failure.builder.environment.system == offer.builder.environment.system
+      and @ever_failed.get(failure.id) is some(cutoff)
+      and cutoff <= offer.number
+  }
+
   @cutoffs.get(offer.builder.fleet()) is some(cutoff) and cutoff <= offer.number
 }
 
@@ -264,9 +282,9 @@ pub fn Package.has_room_for(self, build: Build) -> Bool {
   @builds.has(build) or @builds.count(other => other.assignment == build.assignment) < 2
 }
 
-// `fixed` is what its builder had fixed when it was assigned, and `distrusted` is every owner who's
-// distrusted by now. An assignment that has a result isn't a failure, whichever was reported first.
-pub fn Package.record(edit self, build: Build, fixed: Fixed, distrusted: Set<Name>) {
+// `given` is the build's assignment, and `distrusted` is every owner who's distrusted by now. An
+// assignment that has a result isn't a failure, whichever was reported first.
+pub fn Package.record(edit self, build: Build, given: Assignment, distrusted: Set<Name>) {
   proved require @has_room_for(build) and covers(@distrusted, distrusted, @builds)
   claim covers(@distrusted, distrusted, @builds)
   claim @builds == if (old @builds).has(build) { old @builds } else { old @builds + [build] }
@@ -282,12 +300,18 @@ pub fn Package.record(edit self, build: Build, fixed: Fixed, distrusted: Set<Nam
   })
 
   claim every assignment: Assignment {
-    @has_failure(assignment)
-      == ((old self).has_failure(assignment)
-        and (assignment.id != build.assignment or assignment.builder.id != build.builder.id))
+    @has_failure(assignment) == ((old self).has_failure(assignment) and assignment != given)
   }
 
-  if @ever_failed.has(build.assignment) { @take_back_failure(build) }
+  claim every fleet: Fleet {
+    fleet == given.builder.fleet() or @cutoffs.get(fleet) == (old @cutoffs).get(fleet)
+  }
+
+  spec counts = build.purpose == :baseline and not (old self).has_result(build.assignment)
+  claim @baselines == old @baselines + (if counts { 1 } else { 0 })
+  claim @is_shelved == (old @is_shelved or @baselines >= max_baselines)
+
+  if @ever_failed.has(given.id) { @take_back_failure(given) }
 
   if @builds.has(build) { return }
   if build.purpose == :baseline and not @has_result(build.assignment) {
@@ -297,20 +321,53 @@ pub fn Package.record(edit self, build: Build, fixed: Fixed, distrusted: Set<Nam
 
   @builds.push(build)
   if distrusted.has(build.builder.owner) { @distrust(build.builder.owner) }
-  @extend_stint(build.builder, fixed)
+  @extend_stint(build.builder, given.fixed)
 }
 
-fn Package.take_back_failure(edit self, build: Build) {
-  edit assignments = @failed.get(build.builder.id) else return
-  assignments.retain(assignment => assignment.id != build.assignment)
+fn Package.take_back_failure(edit self, given: Assignment) {
+  claim identical(self, Package { ..old self, failed: @failed, cutoffs: @cutoffs })
+  claim every other: Assignment {
+    @has_failure(other) == ((old self).has_failure(other) and other != given)
+  }
 
-  fleet = build.builder.fleet()
-  left =
-    @failed.values().flat_map(failures => failures).filter(other => other.builder.fleet() == fleet)
-  match left.map(other => @ever_failed[other.id]).min() {
+  claim every fleet: Fleet {
+    fleet == given.builder.fleet() or @cutoffs.get(fleet) == (old @cutoffs).get(fleet)
+  }
+
+  edit assignments = @failed.get(given.builder.id) else return
+  assignments.retain(other => other != given)
+
+  fleet = given.builder.fleet()
+  match lowest_cutoff(fleet, @failed, @ever_failed) {
     some(lowest) => @cutoffs[fleet] = lowest
     none => _ = @cutoffs.swap_remove(fleet)
   }
+}
+
+fn lowest_cutoff(
+  fleet: Fleet,
+  failed: Map<Name, List<Assignment>>,
+  ever_failed: Map<Size, Size>,
+) -> Size? {
+  proved require every id, assignments in failed {
+    every assignment in assignments {
+      assignment.builder.id == id and ever_failed.has(assignment.id)
+    }
+  }
+
+  claim every number: Size {
+    (result is some(lowest) and lowest <= number)
+      == is_new_since_failure(fleet, number, failed, ever_failed)
+  }
+
+  failures = failed.values().flat_map(assignments => assignments)
+  prove every failure: Assignment {
+    failures.has(failure)
+      == (failed.get(failure.builder.id) is some(assignments) and assignments.has(failure))
+  }
+
+  in_fleet = failures.filter(failure => failure.builder.fleet() == fleet)
+  ever_failed[(try in_fleet.min_by(failure => ever_failed[failure.id])).id]
 }
 
 // Lets all the builds so far count for this builder's series, with what it has fixed.
@@ -327,9 +384,31 @@ pub fn Package.extend_stint(edit self, builder: Builder, fixed: Fixed) {
 }
 
 // `cutoff` is how many builders have been offered so far.
-pub fn Package.record_failure(edit self, take assignment: Assignment, cutoff: Size) {
+pub fn Package.record_failure(edit self, assignment: Assignment, cutoff: Size) {
+  spec counts =
+    not (old @ever_failed).has(assignment.id) and not (old self).has_result(assignment.id)
+  claim identical(self, Package {
+    ..old self,
+    failed: @failed,
+    ever_failed: @ever_failed,
+    cutoffs: @cutoffs,
+  })
+
   claim every other: Assignment {
-    if other != assignment { @has_failure(other) == (old self).has_failure(other) }
+    @has_failure(other) == ((old self).has_failure(other) or other == assignment and counts)
+  }
+
+  claim every id: Size {
+    @ever_failed.get(id)
+      == if id == assignment.id and not (old @ever_failed).has(id) {
+        some(cutoff)
+      } else {
+        (old @ever_failed).get(id)
+      }
+  }
+
+  claim every offer: Offer {
+    if (old self).has_failed_before(offer) { @has_failed_before(offer) }
   }
 
   if @ever_failed.has(assignment.id) { return }

@@ -107,19 +107,14 @@ pub fn Queue.update_for(edit self, packages: Map<Name, Package>, assignment: Ass
   @update(packages, assignment.package)
 }
 
-// The same, for a package whose failures were these, and have been cleared.
-pub fn Queue.update_retried(
-  edit self,
-  packages: Map<Name, Package>,
-  name: Str,
-  failures: [Assignment],
-) {
-  proved require packages.has(name) and @is_up_to_date_except(packages, name)
-  claim @is_up_to_date(packages)
+// Forgets who is barred from a package, whose failures are about to be cleared.
+pub fn Queue.lift_bars(edit self, packages: Map<Name, Package>, name: Str) {
+  proved require packages.has(name) and @exclusions.are_true(packages)
+  claim @exclusions.are_true(packages)
+  claim packages.position(name) is some(position) and @exclusions.bars_nobody(position)
 
   position = position_of(packages, name)
-  for failure in failures { @exclusions.lift_bars(position, failure.builder) }
-  @update(packages, name)
+  @exclusions.lift_all_bars(position, packages.value_at(position))
 }
 
 pub fn Queue.forget_changes(edit self) { @changed = Set() }
@@ -297,16 +292,30 @@ pub fn Queue.plan(
   plan.assignments
 }
 
-// Grouping the builders lets a package pass over all of an owner's at once. The owners are in
-// turn, counting the assignments that are `planned` already.
+// Grouping the builders lets a package pass over all of an owner's at once.
 fn by_owner(idle: [read Offer], turns: Turns, planned: [Assignment]) -> Map<Str, List<read Offer>> {
   from idle
   proved require are_distinct(idle)
   claim is_by_owner(result)
   claim every offer: Offer { holds(result, offer) == idle.has(offer) }
 
+  groups = idle.group_by(offer => offer.builder.owner[..])
+  prove is_by_owner(groups) and every offer: Offer { holds(groups, offer) == idle.has(offer) }
+  in_turn(groups, turns, planned)
+}
+
+// Sorts the owners by whose turn it is, counting the assignments that are `planned` already.
+fn in_turn(
+  take idle: Map<Str, List<read Offer>>,
+  turns: Turns,
+  planned: [Assignment],
+) -> Map<Str, List<read Offer>> {
+  from idle
+  claim every owner, offers in result { (old idle).get(owner) == offers }
+  claim every owner, _ in old idle { result.has(owner) }
+
   latest = Map.of(planned, assignment => (assignment.builder.owner[..], assignment.id))
-  var groups = idle.group_by(offer => offer.builder.owner[..]).into_list()
+  var groups = idle.into_list()
   groups.sort_by_int(((owner, _)) => latest.get(owner) else turns.rank(owner))
   Map.of_pairs(groups)
 }
@@ -320,7 +329,12 @@ fn send_back(served: [Str], edit idle: Map<Str, List<read Offer>>) {
 
   back = idle.filter((owner, offers) => served.has(owner) and not offers.is_empty())
   idle.retain((owner, _) => not served.has(owner))
-  for owner, offers in back { idle[owner] = offers }
+  for owner, offers in back {
+    invariant every other, kept in idle { (old idle).get(other) == kept }
+    invariant every other, was in old idle { idle.has(other) or _rest.has(other) or was.is_empty() }
+
+    idle[owner] = offers
+  }
 }
 
 // Returns the next package that may have work for an idle builder. The last dispatch left none, so
@@ -452,7 +466,7 @@ fn Plan.add_independent(
   claim every offer: Offer {
     holds(idle, offer)
       == (holds(old idle, offer) and every assignment in @assignments[old @assignments.size..] {
-        assignment.builder.id != offer.builder.id
+        assignment.builder != offer.builder
       })
   }
 
@@ -479,9 +493,8 @@ fn Plan.add_independent(
     invariant every assignment in @assignments[first..] { not _rest.has(assignment.builder.owner) }
     invariant every offer: Offer {
       holds(idle, offer)
-        == (holds(old idle, offer) and every assignment in @assignments[first..] {
-          assignment.builder.id != offer.builder.id
-        })
+        == (holds(old idle, offer)
+          and every assignment in @assignments[first..] { assignment.builder != offer.builder })
     }
 
     invariant @assignments.count(assignment => assignment.package == name) >= served.size

@@ -16,11 +16,23 @@ pub type Roster {
   pub readonly arrivals: Set<Name> = Set(),
 }
   claim every id, member in @members { member.offer.builder.id == id }
-  claim every at in 0..@members.size { @members.value_at(at).offer.number == at }
-  claim @idle_numbers.is_valid()
-  claim every number: Size {
-    @idle_numbers.has(number) == (number < @members.size and @members.value_at(number).is_idle())
+  claim are_numbered(@members, @idle_numbers)
+  // A builder keeps its number, so one that isn't new since a failure never becomes so.
+  claim every method {
+    (old self).size() <= @size() and every id: Name {
+      if (old self).number_of(id) is some(number) { @number_of(id) == number }
+    }
   }
+
+// Whether each member's number is its position, and `idle` has just those of the idle ones.
+spec fn are_numbered(members: Map<Name, Member>, idle: SortedMap<Size, ()>) -> Bool {
+  opaque
+  idle.is_valid()
+    and (every at in 0..members.size { members.value_at(at).offer.number == at })
+    and every number: Size {
+      idle.has(number) == (number < members.size and members.value_at(number).is_idle())
+    }
+}
 
 pub fn Roster.new() -> Roster { Roster { members: Map() } }
 
@@ -30,7 +42,10 @@ pub fn Roster.size(self) -> Size { @members.size }
 pub fn Roster.number_of(self, id: Str) -> Size? { @members.position(id) }
 
 // The offer of this builder, with the number that it has or would get.
-pub fn Roster.numbered(self, take builder: Builder, fixed: Fixed) -> Offer {
+pub fn Roster.numbered(self, builder: Builder, fixed: Fixed) -> Offer {
+  claim result.builder == builder and result.fixed == fixed
+  claim (result.number >= @size()) == (@owner_of(builder.id) is none)
+
   Offer { number: @number_of(builder.id) else @size(), builder, fixed }
 }
 
@@ -85,6 +100,9 @@ pub fn Roster.offer(edit self, offer: Offer) {
 // Returns the assignment that the builder has, if any.
 pub fn Roster.withdraw(edit self, id: Str) -> Size? {
   proved require @owner_of(id) is not none
+  claim every offer: Offer {
+    if @is_idle(offer) { (old self).is_idle(offer) }
+  }
 
   edit member = @members[id]
   member.is_available = false
@@ -103,6 +121,14 @@ pub fn Roster.occupy(edit self, id: Str, assignment: Size) {
 // Frees a builder, unless it has already gone on to another assignment.
 pub fn Roster.release(edit self, id: Str, assignment: Size) {
   proved require @owner_of(id) is not none
+  claim every other: Name {
+    @job_of(other)
+      == if other == id and (old self).job_of(id) == assignment {
+        none
+      } else {
+        (old self).job_of(other)
+      }
+  }
 
   edit member = @members[id]
   if member.assignment == assignment {

@@ -60,12 +60,36 @@ pub proof fn ends_with_evidence(builds: [Build], stints: Stints, distrusted: Set
   }
 }
 
+// A package knows which of its own builds' owners are distrusted, and only those can have a series.
+pub proof fn ends_by_trusted_owners(
+  builds: [Build],
+  stints: Stints,
+  own: Set<Name>,
+  all: Set<Name>,
+) {
+  require covers(own, all, builds)
+  claim if every at in 0..builds.size { not is_open(builds, stints, own, at) } {
+    was_investigated(builds, all)
+  }
+
+  prove every at in 0..builds.size {
+    every stint, counted in stints {
+      if explains(builds, mismatch_at(builds, at), stint, counted)
+          and not own.has(stint.builder.owner) {
+        not all.has(stint.builder.owner)
+          and has_walked(builds, mismatch_at(builds, at), stint.builder, stint.fixed)
+      }
+    }
+  }
+}
+
 // A machine that has walked the chain is found among the builds that were made twice.
 proof fn walker_has_repeated(builds: [Build], mismatch: Pair) {
   claim every builder: Builder {
     if has_walked(builds, mismatch, builder, Fixed {}) {
       any start in builds {
         builds.count(build => build.builder == start.builder) >= 2
+          and start.builder.owner == builder.owner
           and has_walked(builds, mismatch, start.builder, Fixed {})
       }
     }
