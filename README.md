@@ -78,8 +78,7 @@ keeps two different fingerprints at most, and `finish` refuses a third with `Too
 
 A failure bars that builder from the package while it has that system, until a `retry` or a result
 for that assignment. It also bars any builder of that owner's on that system that's first offered
-afterward. So if a machine gets a new id for each build, report its failure before you offer the new
-id.
+afterward. So if a machine gets a new id for each build, call `fail_build` before you offer that.
 
 A verdict is `Pending`, `Confirmed` or `Mismatch`. A mismatch's finding is provisional until the
 report `is_settled`, and may stay so if the package was shelved.
@@ -171,8 +170,9 @@ A report's `gaps` are what was a gap in every finished series of some open inves
 series had different gaps, that list may be empty while the investigation still waits.
 
 **A builder with a fixed date has to finish its series before that date changes.** When you offer it
-with a new date, its series starts again, so one that's too slow to finish in a day never will.
-Each offer replaces the last, so after `offer_builder` nothing is fixed.
+with a new date, its series starts again, so one that's too slow to finish in a day never will, and
+its tenth baseline shelves the package. Each offer replaces the last, so after `offer_builder`
+nothing is fixed.
 
 ## Distrusting an owner
 
@@ -333,16 +333,34 @@ all the calls takes about this long, as it does again after a restart:
 | Both of those | 239,820 | 7 s | 280 MB |
 | The follow-ups of 60 packages fail everywhere | 240,000 | 13 s | 280 MB |
 | A fifth of the builders and half the packages are for arm64 | 179,820 | 3 s | 190 MB |
-| Every date is fixed, and a tenth of the packages leak it | 194,919 | 2 s | 215 MB |
+| Every date is fixed, and a tenth of the packages leak it | 189,420 | 2 s | 210 MB |
+| Each package is added after the last is confirmed | 180,000 | 3 s | 190 MB |
+| Each builder is replaced by a new id after each result | 180,000 | 1.5 s | 250 MB |
+| That, and 60 packages fail everywhere | 188,045 | 2 s | 270 MB |
+| New ids, and a tenth of the packages leak the path and are shelved | 240,000 | 3 s | 310 MB |
 
 A `dispatch` looks only at the packages that have changed since the last one, and those that a newly
 free builder could take. It skips the rest 64 at a time. It also takes time for each idle builder,
-most of all when an investigation needs a new one, and that's what sets those runs apart.
+most of all when an investigation needs a new one, and that's what sets those runs apart. A builder
+that has left takes about 330 bytes, and no time in a `dispatch`. One that was first offered between
+two of its owner's failures may take a moment for each package that the owner has failed at.
 
 `distrust_owner` looks at every package's results. On the first two networks, it takes about 20 ms
 to reopen 1,800 packages, and 70 ms to reopen all 60,000.
 
 A call about one package takes time in proportion to that package's results, which is a few
 milliseconds for 3,000. While investigations wait on gaps, it also grows with how many of them the
-package has, times the builders that have tried them or are idle. An offer that changes a builder
-with something fixed looks at each package that the builder has built more than once.
+package has, times the builders that have tried them or are idle.
+
+### Limits
+
+Three cases are slow:
+- **Thousands of owners for one package.** A call's time grows with the square of the owners who
+  agree. With 3,000, a `report` takes 15 ms, and confirming the package takes 14 s.
+- **Years of fixed dates that change daily.** An offer that changes a builder with something fixed
+  looks at each package that the builder has built more than once, so a run's time grows with the
+  square of the days. With 20 such builders and 120,000 packages, of which a tenth leak the date,
+  two years take 80 s, against 4 s if the dates stay.
+- **Lists of hundreds of systems.** A list is searched from its start, and each package keeps its
+  own. If each of the 60,000 lists 200 systems, a run takes 25 s and 870 MB. The table above, and
+  NOTES.md's limit of ten even runs, are for short lists.
