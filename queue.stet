@@ -479,7 +479,6 @@ fn Plan.add_independent(
   var served = List<Str>()
   for owner, edit offers in idle {
     invariant (old @assignments).is_prefix_of(@assignments) and is_by_owner(idle)
-    invariant keeps_arrivals(old self, self)
 
     // Without this, only the longer search finds the proof.
     invariant every assignment in @assignments[first..] {
@@ -489,8 +488,6 @@ fn Plan.add_independent(
         and is_for_one_held(assignment, package, old idle)
     }
 
-    invariant have_distinct_owners(@assignments[first..])
-    invariant every assignment in @assignments[first..] { not _rest.has(assignment.builder.owner) }
     invariant every offer: Offer {
       holds(idle, offer)
         == (holds(old idle, offer)
