@@ -69,8 +69,9 @@
   requires, whenever they came in, and a pending or confirmed verdict doesn't list them.
 - A distrusted owner's builds stay evidence for mismatches, suspects and unrepeatable packages, and
   their late reports are accepted.
-- A distrusted owner's series, whenever it was finished, doesn't end an investigation, keep a builder
-  out or count toward a report's gaps. That needs no `retry`, and a shelved package stays shelved.
+- A distrusted owner's series, whenever it was finished, doesn't end an investigation, keep a
+  builder out or count toward a report's gaps. That needs no `retry`, and a shelved package stays
+  shelved.
 - A confirmed package that a distrust leaves with too few owners is pending again, from its old
   place in line, and stays shelved if it was. The call returns just those packages' names, in the
   order that they were added.
@@ -86,8 +87,8 @@
   it may be given, ahead of any other work, unless the follow-up had already been canceled or
   reported as failed. Other follow-ups come next, and then packages in the order they were added.
 - Among the owners with an idle builder that may be given it, an independent build goes to the one
-  whose latest assignment, of any kind, is oldest, even if that was canceled or failed. Owners who've
-  had none come first, in the order that they were first offered.
+  whose latest assignment, of any kind, is oldest, even if that was canceled or failed. Owners
+  who've had none come first, in the order that they were first offered.
 - A package has one follow-up running at a time. If no builder is going on with it, it's for the
   earliest investigation that some idle builder may be given. It goes to the one with the fewest
   gaps, and among those to the one that's furthest along, whoever owns it.

@@ -78,7 +78,7 @@ keeps two different fingerprints at most, and `finish` refuses a third with `Too
 
 A failure bars that builder from the package while it has that system, until a `retry` or a result
 for that assignment. It also bars any builder of that owner's on that system that's first offered
-afterward. So if a machine gets a new id for each build, call `fail_build` before you offer that.
+afterward. So report a failure before you offer the new id that its machine comes back with.
 
 A verdict is `Pending`, `Confirmed` or `Mismatch`. A mismatch's finding is provisional until the
 report `is_settled`, and may stay so if the package was shelved.
@@ -213,7 +213,7 @@ changes nothing, and returns no names.
 
 A distrusted owner's series no longer ends an investigation, keeps a builder out or counts toward a
 report's `gaps`, whenever it was finished. Someone else then investigates, with no `retry`, unless
-the package is shelved. Such a package was never confirmed, so the call doesn't return its name.
+the package is shelved. Such a package is a mismatch, so the call doesn't return its name.
 
 **A distrusted owner's builds are still evidence.** They stay in the report, a mismatch that they're
 part of stays, and they can still name a suspect or make a package unrepeatable, which ends its
@@ -288,10 +288,11 @@ so they're proved of the series that the library has counted as finished.
 
 A panic would lose the dispatcher and its results, and no lookup or sum in this library's own code
 can cause one. Three things are checked at run time instead: that a package still exists, that a
-builder or an owner does, and that an id fits. Stet's own libraries and running out of memory aren't covered.
+builder or an owner does, and that an id fits. Stet's own libraries and running out of memory aren't
+covered.
 
-The claims are in dispatcher.stet, packages.stet, investigation.stet and roster.stet. They share some
-short functions with the code, so a mistake in one could pass the proofs: `is_same_machine`,
+The claims are in dispatcher.stet, packages.stet, investigation.stet and roster.stet. They share
+some short functions with the code, so a mistake in one could pass the proofs: `is_same_machine`,
 `owner_of`, `involves`, `suits`, `is_for`, `nearest`, `gaps`, `has_all` and `is_among`.
 
 ## What's only tested
