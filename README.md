@@ -288,8 +288,8 @@ so they're proved of the series that the library has counted as finished.
 
 A panic would lose the dispatcher and its results, and no lookup or sum in this library's own code
 can cause one. Three things are checked at run time instead: that a package still exists, that a
-builder or an owner does, and that an id fits. Stet's own libraries and running out of memory aren't
-covered.
+builder or an owner does, and that an id or a count fits. Stet's own libraries and running out of
+memory aren't covered.
 
 The claims are in dispatcher.stet, packages.stet, investigation.stet and roster.stet. They share
 some short functions with the code, so a mistake in one could pass the proofs: `is_same_machine`,
