@@ -1,10 +1,5 @@
 # Notes
 
-## Open questions
-- Should a failure bar a machine whose system is new for each build, as when it includes a build
-  number? For now it doesn't, since a bar is for the system that failed. So such machines can keep
-  taking a broken package, until the coordinator shelves it.
-
 ## Rules that must always hold
 1. A package is confirmed only when the required number of distinct owners report the same
    fingerprint. An owner counts once, however many builders they run.

@@ -355,6 +355,9 @@ package has, times the builders that have tried them or are idle.
 
 ### Limits
 
+A bar is for the system that failed. So a machine whose system is new for each build, as when it
+includes a build number, can keep taking a broken package until the coordinator shelves it.
+
 Three cases are slow:
 - **Thousands of owners for one package.** A call's time grows with the square of the owners who
   agree. With 3,000, a `report` takes 15 ms, and confirming the package takes 14 s.
