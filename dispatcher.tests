@@ -1039,3 +1039,87 @@ test "refused calls change nothing" {
   )
   expect dispatcher.report("zlib") == before
 }
+
+test "a canceled or failed assignment is a turn" {
+  var dispatcher = with_zlib(1, [])
+  for who in [attic, laptop, desk] { dispatcher.offer_builder(who.in_folder("/a").at("mon")) }
+  expect dispatcher.orders() == ["0 zlib attic"]
+  dispatcher.cancel("attic", 0)
+  expect dispatcher.orders() == ["1 zlib laptop"]
+  dispatcher.fail_build("laptop", 1)
+  expect dispatcher.orders() == ["2 zlib desk"]
+  dispatcher.answer('A')
+  dispatcher.add_package("curl", 2)
+  expect dispatcher.orders() == ["3 curl attic", "4 curl laptop"]
+}
+
+test "a builder that's older than a failure doesn't share its bar, even if it was away" {
+  var dispatcher = with_zlib(1, [])
+  for who in [attic, shed] { dispatcher.offer_builder(who) }
+  expect dispatcher.orders() == ["0 zlib attic"]
+  dispatcher.withdraw_builder("shed")
+  dispatcher.fail_build("attic", 0)
+  dispatcher.offer_builder(loft)
+  expect dispatcher.orders() == []
+  dispatcher.offer_builder(shed)
+  expect dispatcher.orders() == ["1 zlib shed"]
+}
+
+test "a machine with a new system for each build keeps taking a broken package" {
+  var dispatcher = with_zlib(1, [])
+  for id in 0..=12 {
+    dispatcher.offer_builder(attic.on("system {id}"))
+    expect dispatcher.orders() == ["{id} zlib attic"]
+    dispatcher.fail_build("attic", id)
+  }
+
+  dispatcher.expect_verdict(:pending([]), is_settled: false)
+  expect dispatcher.failures().size == 13 and not dispatcher.report("zlib").is_shelved
+  dispatcher.offer_builder(attic.on("system 0"))
+  expect dispatcher.orders() == []
+}
+
+test "a distrusted owner's baseline counts toward shelving" {
+  var dispatcher = with_nine_baselines()
+  tenth = dispatcher.next_baseline()
+  expect dispatcher.distrust_owner(tenth.builder.owner) == []
+  expect not dispatcher.report("zlib").is_shelved
+  dispatcher.finish(tenth.builder.id, tenth.id, copy by_path(tenth).bytes)
+  report = dispatcher.report("zlib")
+  expect report.builds.size == 12 and report.is_shelved and report.is_settled
+}
+
+test "three gaps come in order, and a builder with only some of them can end the investigation" {
+  var dispatcher = with_zlib(2, [])
+  swedish = Builder { ..laptop, environment: Environment { ..laptop.environment, locale: "sv" } }
+  for who in [attic, swedish] {
+    dispatcher.offer_fixed_builder(who, Fixed { path: true, locale: true, date: true })
+  }
+
+  expect dispatcher.run(given => given.builder.environment.locale)
+    == ["attic independent", "laptop independent", "attic repeat"]
+  expect dispatcher.report("zlib").verdict is :mismatch(:unexplained(_))
+  dispatcher.expect_end([], gaps: [:path, :locale, :date], is_settled: false)
+
+  dispatcher.offer_fixed_builder(desk.in_folder("/a").at("mon"), Fixed { path: true, date: true })
+  expect dispatcher.run(given => given.builder.environment.locale)
+    == ["desk baseline", "desk repeat", "desk vary_locale"]
+  dispatcher.expect_end(["locale"], gaps: [], is_settled: true)
+}
+
+test "a mismatch that comes while its package is shelved is investigated after a retry" {
+  var dispatcher = with_zlib(2, [])
+  for who in [attic, laptop.in_folder("/a").at("mon")] { dispatcher.offer_builder(who) }
+  expect dispatcher.orders() == ["0 zlib attic", "1 zlib laptop"]
+  dispatcher.shelve("zlib")
+  dispatcher.finish("attic", 0, ['A'])
+  dispatcher.finish("laptop", 1, ['B'])
+  dispatcher.expect_end(["machine"], gaps: [], is_settled: true)
+  expect dispatcher.report("zlib").is_shelved
+
+  dispatcher.retry("zlib")
+  expect not dispatcher.report("zlib").is_settled
+  dispatcher.play([("attic repeat /a mon", 'A')])
+  dispatcher.expect_end(["machine"], gaps: [], is_settled: true)
+  expect dispatcher.report("zlib").builds.size == 3
+}
