@@ -13,40 +13,12 @@ import ./investigation {
 }
 import ./packages { Package, Report }
 import ./queue { Queue, are_allowed, have_started, leave_nothing, nothing_waits, uses_builder }
+import ./refusals { Refusal }
 import ./roster { Roster }
 import ./turns { Turns }
 import ./verdicts { Quorum, covers, disagree, is_right }
 
-// Why a call was refused. A refused call changes nothing.
-pub type Refusal =
-  | unknown_package(Text)
-  | package_exists(Text)
-  | unknown_builder(Text)
-  // The builder was first offered with another owner.
-  | owner_changed(builder: Text, owner: Text)
-  // That builder was never given that assignment.
-  | not_assigned(builder: Text, assignment: Size)
-  // The builder has already reported two other fingerprints for that assignment.
-  | too_many_fingerprints(builder: Text, assignment: Size)
-  // No builder was ever offered with that owner.
-  | unknown_owner(Text)
-  | distrusted_owner(Text)
-
-Refusal is Shown {
-  fn text(self) -> Text {
-    match self {
-      :unknown_package(name) => "there's no package {name}"
-      :package_exists(name) => "package {name} was already added"
-      :unknown_builder(id) => "there's no builder {id}"
-      :owner_changed(builder, owner) => "builder {builder} belongs to {owner}"
-      :not_assigned(builder, assignment) => "builder {builder} wasn't given assignment {assignment}"
-      :too_many_fingerprints(builder, assignment) =>
-        "builder {builder} already reported two other fingerprints for assignment {assignment}"
-      :unknown_owner(owner) => "no builder was ever offered for owner {owner}"
-      :distrusted_owner(owner) => "owner {owner} is distrusted"
-    }
-  }
-}
+part calls/packages, calls/builders, calls/report
 
 // Holds the packages, the builders and every result.
 pub type Dispatcher {
@@ -207,17 +179,6 @@ spec fn adds_only(
   }
 }
 
-spec fn was_added(
-  packages: Map<Name, Package>,
-  name: Str,
-  required_owners: Quorum,
-  systems: Systems?,
-) -> Bool {
-  packages.get(name) is some(package)
-    and package.required_owners == required_owners
-    and package.systems == systems
-}
-
 spec fn was_ordered(build: Build, package: Str, assignments: [Assignment]) -> Bool {
   assignments.get(build.assignment) is some(order)
     and order.package == package
@@ -258,24 +219,6 @@ spec fn were_offered(
       and packages.get(assignment.package) is some(package)
       and package.suits(offer)
   }
-}
-
-// Whether its owner is distrusted, or it was first offered with another.
-spec fn is_unwelcome(builder: Builder, roster: Roster, distrusted: Set<Name>) -> Bool {
-  distrusted.has(builder.owner)
-    or roster.owner_of(builder.id) is some(owner) and owner != builder.owner
-}
-
-// Whether this offer now stands if it was accepted, and all others are as they were.
-spec fn offers_only(before: Roster, after: Roster, offer: Offer, is_accepted: Bool) -> Bool {
-  (not is_accepted or after.knows(offer.builder))
-    and (every id: Name {
-      id == offer.builder.id or after.owner_of(id) == before.owner_of(id)
-    })
-    and every id: Name {
-      after.offered(id)
-        == if is_accepted and id == offer.builder.id { some(offer) } else { before.offered(id) }
-    }
 }
 
 // Whether the builder that was busy with this assignment is free, and all others are as they were.
@@ -375,90 +318,11 @@ export fn Dispatcher.new() -> Dispatcher {
   Dispatcher { packages: Map(), roster: Roster(), assignments: [], queue: Queue() }
 }
 
-// Puts a package in line, to be built until `required_owners` distinct owners agree or two builds
-// differ. The name should identify the exact source, version and target.
-export fn Dispatcher.add_package(edit self, name: Name, required_owners: Quorum) fails Refusal {
-  claim fails == (old @packages).has(name)
-  claim if succeeds { was_added(@packages, name, required_owners, none) }
-
-  @add(name, required_owners, none)
-}
-
-// The same, for a package whose work should only go to builders with one of these systems. It waits
-// while there's none.
-export fn Dispatcher.add_package_for(
-  edit self,
-  name: Name,
-  required_owners: Quorum,
-  systems: Systems,
-) fails Refusal {
-  claim fails == (old @packages).has(name)
-  claim if succeeds { was_added(@packages, name, required_owners, systems) }
-
-  @add(name, required_owners, systems)
-}
-
-fn Dispatcher.add(edit self, name: Name, required_owners: Quorum, systems: Systems?) fails Refusal {
-  claim fails == (old @packages).has(name)
-  claim if succeeds { was_added(@packages, name, required_owners, systems) }
-
-  if @packages.has(name) { fail :package_exists(name) }
-  @packages[name] = Package(required_owners, systems)
-  @queue.update_added(@packages, name)
-}
-
-// Says that a builder is available, or that its environment has changed, and that it can set its
-// path, locale and date. It's then given one assignment at a time, until it's withdrawn.
-export fn Dispatcher.offer_builder(edit self, builder: Builder) fails Refusal {
-  claim fails == is_unwelcome(builder, old @roster, @distrusted)
-  claim offers_only(old @roster, @roster, (old @roster).numbered(builder, Fixed {}), succeeds)
-
-  @offer_fixed_builder(builder, Fixed {})
-}
-
-// The same, for a builder that can't set some of those. Its later assignments keep the values that
-// it has here for them.
-export fn Dispatcher.offer_fixed_builder(edit self, builder: Builder, fixed: Fixed) fails Refusal {
-  claim fails == is_unwelcome(builder, old @roster, @distrusted)
-  claim offers_only(old @roster, @roster, (old @roster).numbered(builder, fixed), succeeds)
-
-  if @distrusted.has(builder.owner) { fail :distrusted_owner(builder.owner) }
-
-  // Otherwise one machine could confirm a package by itself.
-  if @roster.owner_of(builder.id) is some(owner) and owner != builder.owner {
-    fail :owner_changed(builder.id, owner)
-  }
-
-  offer = @roster.numbered(builder, fixed)
-  is_changed = @roster.last_offer(builder.id) != offer
-  @roster.offer(offer)
-  @turns.add(builder.owner)
-
-  // What it has already built may be a whole series, now that it skips a step.
-  if is_changed and fixed.count() > 0 and @rebuilt.get(builder.id) is some(names) {
-    for name in names.keys() { @extend_stint(name, offer) }
-  }
-}
-
 fn Dispatcher.extend_stint(edit self, package: Name, offer: Offer) {
   proved require @packages.has(package)
 
   @packages[package].extend_stint(offer.builder, offer.fixed)
   @queue.update(@packages, package)
-}
-
-// Says that a builder has gone, and cancels its assignment. Its finished builds still count.
-export fn Dispatcher.withdraw_builder(edit self, builder: Str) fails Refusal {
-  claim fails == ((old @roster).owner_of(builder) is none)
-  claim ends_only(old @roster, @roster, (old @roster).job_of(builder))
-  claim every id: Name {
-    @roster.offered(id) == if id == builder { none } else { (old @roster).offered(id) }
-  }
-
-  if @roster.owner_of(builder) is none { fail :unknown_builder(builder) }
-  if @roster.withdraw(builder) is some(id) {
-    end(@assignments[id], edit @packages, edit @roster, edit @queue)
-  }
 }
 
 // Distrusts an owner for good. Their builders are withdrawn, and any later offer of one is refused.
@@ -849,120 +713,6 @@ export fn Dispatcher.cancel(edit self, builder: Str, assignment: Size) fails Ref
 
   given = @assignment_of(builder, assignment)
   end(given, edit @packages, edit @roster, edit @queue)
-}
-
-// Stops assigning a package, such as one that's obsolete or fails everywhere. It keeps its verdict,
-// and results that are still to come count.
-export fn Dispatcher.shelve(edit self, package: Str) fails Refusal {
-  claim succeeds == (old @packages).has(package)
-  claim every name: Name {
-    is_shelved(@packages, name) == (is_shelved(old @packages, name) or succeeds and name == package)
-  }
-
-  (@packages.get(package) else fail :unknown_package(package)).shelve()
-  @queue.update(@packages, package)
-}
-
-// Puts a shelved package back in line, and lets the builders that failed to build it try again. Its
-// results stay as they are, and it may have ten more baselines.
-export fn Dispatcher.retry(edit self, package: Str) fails Refusal {
-  claim succeeds == (old @packages).has(package)
-  claim every name: Name {
-    is_shelved(@packages, name) == (is_shelved(old @packages, name) and name != package)
-  }
-
-  claim every name: Name {
-    baselines_of(@packages, name)
-      == if name == package { 0 } else { baselines_of(old @packages, name) }
-  }
-
-  claim every assignment: Assignment {
-    is_failure(@packages, assignment)
-      == (is_failure(old @packages, assignment) and assignment.package != package)
-  }
-
-  if not @packages.has(package) { fail :unknown_package(package) }
-  @queue.lift_bars(@packages, package)
-  @packages[package].retry()
-  @queue.update(@packages, package)
-}
-
-spec fn is_concluded(report: Report, package: Package) -> Bool {
-  match report.verdict {
-    :pending(_) => false
-    :confirmed(_, _) => true
-    :mismatch(_) => not has_open(report.builds, package.stints, package.distrusted)
-  }
-}
-
-// Returns a package's verdict so far, and its evidence.
-export fn Dispatcher.report(self, package: Str) -> Report fails Refusal {
-  claim succeeds == @packages.has(package)
-  claim if succeeds and @packages.get(package) is some(found) {
-    result.builds == found.builds
-      and is_right(result.verdict, found.builds, found.required_owners, @distrusted)
-  }
-
-  claim if succeeds {
-    (result.verdict is :confirmed(_, _)) == is_confirmed(@packages, package)
-  }
-
-  // No distrusted owner vouches for a package.
-  claim if succeeds and result.verdict is :pending(owners) | :confirmed(_, owners) {
-    every owner in owners { not @distrusted.has(owner) }
-  }
-
-  claim if succeeds and @packages.get(package) is some(found) {
-    result.running == found.running
-      and result.is_shelved == found.is_shelved
-      and result.systems == found.systems
-  }
-
-  claim if succeeds and @packages.get(package) is some(found) {
-    every assignment: Assignment {
-      result.failed.has(assignment) == found.has_failure(assignment)
-    }
-  }
-
-  // One machine never counts as two owners.
-  claim if succeeds {
-    every build in result.builds { @roster.knows(build.builder) }
-  }
-
-  claim if succeeds {
-    every a in result.builds {
-      every b in result.builds {
-        if a.builder.id == b.builder.id { a.builder.owner == b.builder.owner }
-      }
-    }
-  }
-
-  claim if succeeds and @packages.get(package) is some(found) {
-    result.is_settled
-      == (result.running.is_empty() and (result.is_shelved or is_concluded(result, found)))
-  }
-
-  claim if succeeds and @packages.get(package) is some(found) {
-    every circumstance: Circumstance {
-      result.gaps.has(circumstance)
-        == is_remaining_gap(found.builds, found.stints, found.distrusted, circumstance)
-    }
-  }
-
-  // An investigation that runs to its end always finds something.
-  claim if succeeds and result.is_settled and not result.is_shelved {
-    result.verdict is :confirmed(_, _) | :mismatch(:suspects(_)) | :mismatch(:unrepeatable(_))
-  }
-
-  // Nobody can close an investigation by themselves, once they're distrusted.
-  claim if succeeds and result.is_settled and not result.is_shelved {
-    result.verdict is :mismatch(:unrepeatable(_)) or was_investigated(result.builds, @distrusted)
-  }
-
-  found = @packages.get(package) else fail :unknown_package(package)
-  proof ends_with_evidence(found.builds, found.stints, found.distrusted)
-  proof ends_by_trusted_owners(found.builds, found.stints, found.distrusted, @distrusted)
-  found.report()
 }
 
 fn Dispatcher.assignment_of(self, builder: Str, id: Size) -> Assignment fails Refusal {

@@ -1,0 +1,81 @@
+// The call that says what's known about a package.
+
+part of dispatcher
+
+// Returns a package's verdict so far, and its evidence.
+export fn Dispatcher.report(self, package: Str) -> Report fails Refusal {
+  claim succeeds == @packages.has(package)
+  claim if succeeds and @packages.get(package) is some(found) {
+    result.builds == found.builds
+      and is_right(result.verdict, found.builds, found.required_owners, @distrusted)
+  }
+
+  claim if succeeds {
+    (result.verdict is :confirmed(_, _)) == is_confirmed(@packages, package)
+  }
+
+  // No distrusted owner vouches for a package.
+  claim if succeeds and result.verdict is :pending(owners) | :confirmed(_, owners) {
+    every owner in owners { not @distrusted.has(owner) }
+  }
+
+  claim if succeeds and @packages.get(package) is some(found) {
+    result.running == found.running
+      and result.is_shelved == found.is_shelved
+      and result.systems == found.systems
+  }
+
+  claim if succeeds and @packages.get(package) is some(found) {
+    every assignment: Assignment {
+      result.failed.has(assignment) == found.has_failure(assignment)
+    }
+  }
+
+  // One machine never counts as two owners.
+  claim if succeeds {
+    every build in result.builds { @roster.knows(build.builder) }
+  }
+
+  claim if succeeds {
+    every a in result.builds {
+      every b in result.builds {
+        if a.builder.id == b.builder.id { a.builder.owner == b.builder.owner }
+      }
+    }
+  }
+
+  claim if succeeds and @packages.get(package) is some(found) {
+    result.is_settled
+      == (result.running.is_empty() and (result.is_shelved or is_concluded(result, found)))
+  }
+
+  claim if succeeds and @packages.get(package) is some(found) {
+    every circumstance: Circumstance {
+      result.gaps.has(circumstance)
+        == is_remaining_gap(found.builds, found.stints, found.distrusted, circumstance)
+    }
+  }
+
+  // An investigation that runs to its end always finds something.
+  claim if succeeds and result.is_settled and not result.is_shelved {
+    result.verdict is :confirmed(_, _) | :mismatch(:suspects(_)) | :mismatch(:unrepeatable(_))
+  }
+
+  // Nobody can close an investigation by themselves, once they're distrusted.
+  claim if succeeds and result.is_settled and not result.is_shelved {
+    result.verdict is :mismatch(:unrepeatable(_)) or was_investigated(result.builds, @distrusted)
+  }
+
+  found = @packages.get(package) else fail :unknown_package(package)
+  proof ends_with_evidence(found.builds, found.stints, found.distrusted)
+  proof ends_by_trusted_owners(found.builds, found.stints, found.distrusted, @distrusted)
+  found.report()
+}
+
+spec fn is_concluded(report: Report, package: Package) -> Bool {
+  match report.verdict {
+    :pending(_) => false
+    :confirmed(_, _) => true
+    :mismatch(_) => not has_open(report.builds, package.stints, package.distrusted)
+  }
+}
