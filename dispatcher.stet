@@ -18,7 +18,7 @@ import ./roster { Roster }
 import ./turns { Turns }
 import ./verdicts { Quorum, covers, disagree, is_right }
 
-part calls/packages, calls/builders, calls/report
+part calls/packages, calls/builders, calls/dispatch, calls/distrust, calls/report
 
 // Holds the packages, the builders and every result.
 pub type Dispatcher {
@@ -195,55 +195,10 @@ spec fn is_running(packages: Map<Name, Package>, assignment: Assignment) -> Bool
   packages.get(assignment.package) is some(package) and package.running.has(assignment)
 }
 
-// Whether what's running is what was, and these assignments.
-spec fn starts_only(
-  before: Map<Name, Package>,
-  after: Map<Name, Package>,
-  started: [Assignment],
-) -> Bool {
-  every assignment: Assignment {
-    is_running(after, assignment) == (is_running(before, assignment) or started.has(assignment))
-  }
-}
-
-// Whether each is for a machine on offer that its package suits, and asks for no value that it
-// can't set.
-spec fn were_offered(
-  assignments: [Assignment],
-  roster: Roster,
-  packages: Map<Name, Package>,
-) -> Bool {
-  every assignment in assignments {
-    roster.offered(assignment.builder.id) is some(offer)
-      and offer.can_do(assignment)
-      and packages.get(assignment.package) is some(package)
-      and package.suits(offer)
-  }
-}
-
 // Whether the builder that was busy with this assignment is free, and all others are as they were.
 spec fn ends_only(before: Roster, after: Roster, assignment: Size?) -> Bool {
   every id: Name {
     after.job_of(id) == if before.job_of(id) == assignment { none } else { before.job_of(id) }
-  }
-}
-
-// Whether all but this owner's builders are as they were.
-spec fn withdraws_only(before: Roster, after: Roster, owner: Str) -> Bool {
-  every id: Name {
-    before.owner_of(id) == owner
-      or after.offered(id) == before.offered(id) and after.job_of(id) == before.job_of(id)
-  }
-}
-
-// Whether these are just the packages that were confirmed, and no longer are.
-spec fn were_reopened(
-  names: [Name],
-  before: Map<Name, Package>,
-  after: Map<Name, Package>,
-) -> Bool {
-  every name: Name {
-    names.has(name) == (is_confirmed(before, name) and not is_confirmed(after, name))
   }
 }
 
@@ -323,250 +278,6 @@ fn Dispatcher.extend_stint(edit self, package: Name, offer: Offer) {
 
   @packages[package].extend_stint(offer.builder, offer.fixed)
   @queue.update(@packages, package)
-}
-
-// Distrusts an owner for good. Their builders are withdrawn, and any later offer of one is refused.
-// Their builds stay as evidence, but no longer count toward the owners that a package requires,
-// and the investigations that they made are open to others again.
-//
-// Returns the packages that were confirmed and no longer are, in the order that they were added.
-export fn Dispatcher.distrust_owner(edit self, owner: Str) -> List<Name> fails Refusal {
-  claim succeeds == any id: Name { (old @roster).owner_of(id) == owner }
-  claim if fails or (old @distrusted).has(owner) { identical(self, old self) }
-  claim every other: Name {
-    @distrusted.has(other) == ((old @distrusted).has(other) or succeeds and other == owner)
-  }
-
-  claim if succeeds { were_reopened(result, old @packages, @packages) }
-
-  // Nobody else's builders are disturbed.
-  claim withdraws_only(old @roster, @roster, owner)
-
-  builders = @roster.builders_of(owner)
-  if builders.is_empty() { fail :unknown_owner(owner) }
-  if @distrusted.has(owner) { return [] }
-
-  @withdraw_all(builders)
-  @discount(owner)
-}
-
-fn Dispatcher.withdraw_all(edit self, builders: [Name]) fails Refusal {
-  proved require every id in builders { @roster.owner_of(id) is not none }
-  claim succeeds
-  claim every id: Name {
-    if builders.has(id) {
-      @roster.offered(id) is none and @roster.job_of(id) is none
-    } else {
-      @roster.offered(id) == (old @roster).offered(id)
-        and @roster.job_of(id) == (old @roster).job_of(id)
-    }
-  }
-
-  claim every name: Name {
-    is_confirmed(@packages, name) == is_confirmed(old @packages, name)
-  }
-
-  for id in builders { @withdraw_builder(id) }
-}
-
-// Adds an owner to the distrusted, once their builders are withdrawn.
-fn Dispatcher.discount(edit self, owner: Name) -> List<Name> {
-  proved require every id: Name {
-    if @roster.owner_of(id) == owner { @roster.offered(id) is none and @roster.job_of(id) is none }
-  }
-
-  claim every other: Name {
-    @distrusted.has(other) == ((old @distrusted).has(other) or other == owner)
-  }
-
-  claim were_reopened(result, old @packages, @packages)
-
-  @distrusted.add(owner)
-  discount_builds(owner, edit @packages, edit @queue)
-}
-
-// Stops counting an owner's builds, and returns the packages that lose their confirmation by that.
-// Like `end`, it finishes a change, and so isn't a method.
-fn discount_builds(
-  owner: Name,
-  edit packages: Map<Name, Package>,
-  edit queue: Queue,
-) -> List<Name> {
-  proved require queue.is_up_to_date(packages) and queue.exclusions.are_true(packages)
-  claim queue.is_up_to_date(packages) and queue.exclusions.are_true(packages)
-  claim every name: Name { packages.has(name) == (old packages).has(name) }
-  claim every name, now in packages {
-    (old packages).get(name) is some(was)
-      and now.differs_only_in_distrusted(was)
-      and now.has_distrusted(was, owner)
-  }
-
-  claim every offer: Offer {
-    if (old queue).has_passed_over(old packages, offer) { queue.has_passed_over(packages, offer) }
-  }
-
-  claim were_reopened(result, old packages, packages)
-
-  var reopened = List<Name>()
-  for at, name in packages.keys() {
-    invariant every later in at..packages.size {
-      identical(packages.value_at(later), (old packages).value_at(later))
-    }
-
-    invariant every done in 0..at {
-      packages.value_at(done).has_distrusted((old packages).value_at(done), owner)
-    }
-
-    invariant were_reopened(reopened, old packages, packages)
-
-    edit package = packages[name]
-    if not package.involves(owner) { continue }
-
-    was_confirmed = package.is_confirmed()
-    package.distrust(owner)
-    if was_confirmed and not package.is_confirmed() { reopened.push(name) }
-    queue.update(packages, name)
-  }
-
-  reopened
-}
-
-// Gives work to every idle builder that has some to do, and returns the new assignments. Call it
-// after any other change, or after a batch of them. A builder that has just done a follow-up goes
-// on with that package. Other follow-ups come next, and then the oldest package. An independent
-// build goes to the owner who has gone longest without an assignment.
-export fn Dispatcher.dispatch(edit self) -> List<Assignment> {
-  claim @assignments == old @assignments + result
-
-  // After a mismatch, each is a baseline, or varies one circumstance of a finished build.
-  claim are_allowed(result, old @packages)
-  claim were_offered(result, old @roster, old @packages)
-  claim every assignment in result { not @distrusted.has(assignment.builder.owner) }
-
-  // No builder is given a package for another system.
-  claim every assignment in result {
-    if @packages.get(assignment.package) is some(package) and package.systems is some(systems) {
-      systems.has(assignment.builder.environment.system)
-    }
-  }
-
-  // No investigation goes on forever.
-  claim every assignment in result { baselines_of(old @packages, assignment.package) < 10 }
-
-  claim starts_only(old @packages, @packages, result)
-
-  // No work waits while a builder that could do it is idle.
-  claim every offer: Offer {
-    if @roster.is_idle(offer) {
-      every _, package in @packages { not package.wants(offer) }
-    }
-  }
-
-  continued = @continue_investigations()
-  continued + @assign_idle_builders()
-}
-
-// Gives each builder that has just done a follow-up the next one, before another package can take
-// it. Any other machine would have to start that investigation again.
-fn Dispatcher.continue_investigations(edit self) -> List<Assignment> {
-  claim @assignments == old @assignments + result
-  claim are_allowed(result, old @packages) and were_offered(result, old @roster, old @packages)
-  claim have_started(old @packages, @packages, result)
-  claim starts_only(old @packages, @packages, result)
-
-  var continued = List<Assignment>()
-  for finished in replace(edit @fresh_follow_ups, []) {
-    invariant are_allowed(continued, old @packages)  // Stating these saves a long search.
-    invariant were_offered(continued, old @roster, old @packages)
-
-    next = @follow_up_after(finished) else continue
-
-    // What has been started since doesn't change which follow-ups a package allows, or for whom.
-    prove (old @packages).get(next.package) is some(was) and was.allows(next)
-    prove were_offered([next], old @roster, old @packages)
-    @start(next)
-    continued.push(next)
-  }
-
-  continued
-}
-
-// The package's next follow-up, if it has one and the machine that did this one can do it.
-fn Dispatcher.follow_up_after(self, finished: Assignment) -> Assignment? {
-  proved require @packages.has(finished.package)
-  claim if result is some(next) {
-    next.id == @assignments.size
-      and next.package == finished.package
-      and next.purpose != :independent
-      and @packages[finished.package].allows(next)
-      and @roster.offered(next.builder.id) is some(offer)
-      and offer.can_do(next)
-      and @packages[finished.package].suits(offer)
-      and @roster.job_of(next.builder.id) is none
-  }
-
-  package = @packages[finished.package]
-  if package.need() is not :follow_up { return none }
-  offer = try @roster.get_idle(finished.builder.id)
-  if not offer.builder.is_same_machine(finished.builder) { return none }
-
-  step = try package.follow_up_for([offer])
-  Assignment {
-    id: @assignments.size,
-    package: finished.package,
-    purpose: step.purpose,
-    builder: step.builder,
-    fixed: step.fixed,
-  }
-}
-
-fn Dispatcher.assign_idle_builders(edit self) -> List<Assignment> {
-  claim @assignments == old @assignments + result
-  claim are_allowed(result, old @packages) and were_offered(result, old @roster, old @packages)
-  claim have_started(old @packages, @packages, result)
-  claim starts_only(old @packages, @packages, result)
-  claim every offer: Offer {
-    if @roster.is_idle(offer) {
-      every _, package in @packages { not package.wants(offer) }
-    }
-  }
-
-  planned = @queue.plan(
-    @packages,
-    @roster.idle(),
-    @roster.idle_arrivals(),
-    @turns,
-    first_id: @assignments.size,
-  )
-  for at, assignment in planned {
-    // Starting one assignment leaves the rest able to start.
-    invariant every later in planned[at..] {
-      @roster.knows(later.builder)
-        and @roster.job_of(later.builder.id) is none
-        and is_due(later, @packages)
-    }
-
-    invariant have_started(old @packages, @packages, planned[..at])
-    invariant every offer: Offer {
-      if @roster.is_idle(offer) {
-        (old @roster).is_idle(offer) and not uses_builder(planned[..at], offer.builder.id)
-      }
-    }
-
-    @start(assignment)
-  }
-
-  prove every offer: Offer {
-    if @roster.is_idle(offer) {
-      every _, package in @packages { not package.wants(offer) }
-    }
-  } by {
-    nothing_waits(old @packages, @packages, planned, offer)
-  }
-
-  @queue.forget_changes()
-  @roster.forget_arrivals()
-  planned
 }
 
 // Records the fingerprint that a builder reported, and frees the builder. `builder` should come
@@ -718,26 +429,6 @@ export fn Dispatcher.cancel(edit self, builder: Str, assignment: Size) fails Ref
 fn Dispatcher.assignment_of(self, builder: Str, id: Size) -> Assignment fails Refusal {
   if @assignments.get(id) is some(given) and given.builder.id == builder { return given }
   fail :not_assigned(builder, id)
-}
-
-fn Dispatcher.start(edit self, assignment: Assignment) {
-  proved require assignment.id == @assignments.size and @roster.knows(assignment.builder)
-  proved require @roster.job_of(assignment.builder.id) is none and is_due(assignment, @packages)
-  proved require not @distrusted.has(assignment.builder.owner)
-  claim @assignments == old @assignments + [assignment]
-  claim have_started(old @packages, @packages, [assignment])
-  claim every id: Name {
-    @roster.job_of(id)
-      == if id == assignment.builder.id { some(assignment.id) } else { (old @roster).job_of(id) }
-  }
-
-  claim starts_only(old @packages, @packages, [assignment])
-
-  @assignments.push(assignment)
-  @roster.occupy(assignment.builder.id, assignment.id)
-  @turns.note(assignment)
-  @packages[assignment.package].start(assignment)
-  @queue.update_for(@packages, assignment)
 }
 
 // Stops counting an assignment as running. It's harmless to do that twice. This isn't a method,
