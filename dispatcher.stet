@@ -18,7 +18,7 @@ import ./roster { Roster }
 import ./turns { Turns }
 import ./verdicts { Quorum, covers, disagree, is_right }
 
-part calls/packages, calls/builders, calls/dispatch, calls/distrust, calls/report
+part calls/packages, calls/builders, calls/dispatch, calls/results, calls/distrust, calls/report
 
 // Holds the packages, the builders and every result.
 pub type Dispatcher {
@@ -166,19 +166,6 @@ spec fn adds_no_result(before: Map<Name, Package>, after: Map<Name, Package>) ->
   }
 }
 
-// Whether this package has this result, and no other result was added.
-spec fn adds_only(
-  before: Map<Name, Package>,
-  after: Map<Name, Package>,
-  to: Str,
-  build: Build,
-) -> Bool {
-  (after.get(to) is some(package) and package.builds.has(build)) and every name, now in after {
-    before.get(name) is some(was)
-      and (now.builds == was.builds or name == to and now.builds == was.builds + [build])
-  }
-}
-
 spec fn was_ordered(build: Build, package: Str, assignments: [Assignment]) -> Bool {
   assignments.get(build.assignment) is some(order)
     and order.package == package
@@ -215,37 +202,9 @@ spec fn baselines_of(packages: Map<Name, Package>, name: Str) -> Int {
   if packages.get(name) is some(package) { package.baselines } else { 0 }
 }
 
-// Whether this result counts if it's a baseline's first, and shelves its package if it's the tenth.
-spec fn counts_baseline(
-  before: Map<Name, Package>,
-  after: Map<Name, Package>,
-  order: Assignment,
-) -> Bool {
-  opaque
-  counts = order.purpose == :baseline and not has_result(before, order)
-  every name: Name {
-    baselines_of(after, name)
-        == baselines_of(before, name) + (if counts and name == order.package { 1 } else { 0 })
-      and is_shelved(after, name) == (is_shelved(before, name) or baselines_of(after, name) >= 10)
-  }
-}
-
 spec fn has_result(packages: Map<Name, Package>, assignment: Assignment) -> Bool {
   packages.get(assignment.package) is some(package)
     and any build in package.builds { build.assignment == assignment.id }
-}
-
-// Whether the assignment has two results already, and this fingerprint is neither of theirs.
-spec fn is_third_fingerprint(
-  packages: Map<Name, Package>,
-  assignment: Assignment,
-  fingerprint: Fingerprint,
-) -> Bool {
-  packages.get(assignment.package) is some(package)
-    and package.builds.count(build => build.assignment == assignment.id) == 2
-    and every build in package.builds {
-      build.assignment != assignment.id or build.fingerprint != fingerprint
-    }
 }
 
 spec fn is_failure(packages: Map<Name, Package>, assignment: Assignment) -> Bool {
@@ -271,235 +230,4 @@ pub proof fn one_at_a_time(dispatcher: Dispatcher, a: Assignment, b: Assignment)
 
 export fn Dispatcher.new() -> Dispatcher {
   Dispatcher { packages: Map(), roster: Roster(), assignments: [], queue: Queue() }
-}
-
-fn Dispatcher.extend_stint(edit self, package: Name, offer: Offer) {
-  proved require @packages.has(package)
-
-  @packages[package].extend_stint(offer.builder, offer.fixed)
-  @queue.update(@packages, package)
-}
-
-// Records the fingerprint that a builder reported, and frees the builder. `builder` should come
-// from the connection and not from the message, so that nobody can answer for someone else.
-//
-// Repeating a report changes nothing. A second fingerprint for the same assignment is a mismatch,
-// and a third is refused. A result counts however late it is, even if its assignment was canceled
-// or reported as failed.
-//
-// A package is shelved once ten of its baselines have got their first results since it was added or
-// last retried.
-export fn Dispatcher.finish(edit self, builder: Str, assignment: Size, fingerprint: Fingerprint)
-    fails Refusal {
-  claim succeeds
-    == ((old @assignments).get(assignment) is some(order)
-      and order.builder.id == builder
-      and not is_third_fingerprint(old @packages, order, fingerprint))
-  claim if fails { identical(self, old self) } else { ends_only(old @roster, @roster, assignment) }
-
-  // The result is recorded, for the builder and the environment that were assigned, and no other
-  // is.
-  claim if succeeds and (old @assignments).get(assignment) is some(order) {
-    spec reported = Build {
-      assignment,
-      purpose: order.purpose,
-      builder: order.builder,
-      fingerprint,
-    }
-
-    adds_only(old @packages, @packages, order.package, reported)
-      and counts_baseline(old @packages, @packages, order)
-  }
-
-  // It takes back this assignment's failure, and no other.
-  claim every other: Assignment {
-    is_failure(@packages, other)
-      == (is_failure(old @packages, other) and (fails or other.id != assignment))
-  }
-
-  given = @assignment_of(builder, assignment)
-  build = Build { assignment, purpose: given.purpose, builder: given.builder, fingerprint }
-  if not @packages[given.package].has_room_for(build) {
-    fail :too_many_fingerprints(builder, assignment)
-  }
-
-  @record_result(given, build)
-  @note_rebuild(given.package, given.builder.id)
-}
-
-fn Dispatcher.record_result(edit self, given: Assignment, build: Build) {
-  proved require @assignments.get(given.id) == given and @packages.has(given.package)
-  proved require build.assignment == given.id and was_ordered(build, given.package, @assignments)
-  proved require @packages[given.package].has_room_for(build)
-  claim ends_only(old @roster, @roster, given.id)
-  claim adds_only(old @packages, @packages, given.package, build)
-  claim counts_baseline(old @packages, @packages, given)
-  claim every other: Assignment {
-    is_failure(@packages, other) == (is_failure(old @packages, other) and other.id != given.id)
-  }
-
-  prove every id: Name {
-    if @roster.job_of(id) == given.id { id == given.builder.id }
-  }
-
-  if given.purpose != :independent and @packages[given.package].running.has(given) {
-    @fresh_follow_ups.push(given)
-  }
-
-  spec was = @packages[given.package]
-  @packages[given.package].record(build, given, @distrusted)
-  prove every who: Builder {
-    if was.has_failed_on(who) and not who.is_same_machine(given.builder) {
-      @packages[given.package].has_failed_on(who)
-    }
-  }
-
-  prove keeps_evidence(old @packages, @packages)
-  prove every other: Assignment {
-    cutoff_of(@packages, other) == cutoff_of(old @packages, other)
-  }
-
-  prove counts_baseline(old @packages, @packages, given)
-  prove every other: Assignment {
-    is_failure(@packages, other) == (is_failure(old @packages, other) and other.id != given.id)
-  }
-
-  end(given, edit @packages, edit @roster, edit @queue)
-}
-
-// A result counts for the series of its builder's last offer too, which may be newer than its
-// assignment. And a later offer has to find the package again.
-fn Dispatcher.note_rebuild(edit self, package: Name, builder: Name) {
-  proved require @packages.has(package) and @roster.owner_of(builder) is not none
-
-  if not @packages[package].was_built_twice_by(builder) { return }
-  @rebuilt.get_or_insert(builder, Set()).add(package)
-  latest = @roster.last_offer(builder) else panic("no builder is ever removed")
-  if latest.fixed.count() > 0 { @extend_stint(package, latest) }
-}
-
-// Records that a builder couldn't do its assignment, and frees it. It isn't given that package
-// again until its system changes, or you call `retry`. Nor is any builder of that owner's that's
-// first offered from now on, while it has that system. A failure is no evidence of a mismatch.
-//
-// It counts only while the assignment has no result. Repeating a report changes nothing, even after
-// a `retry`.
-export fn Dispatcher.fail_build(edit self, builder: Str, assignment: Size) fails Refusal {
-  claim succeeds == ((old @assignments).get(assignment)?.builder.id == builder)
-  claim if fails { identical(self, old self) } else { ends_only(old @roster, @roster, assignment) }
-
-  // Only an assignment's first report counts, and only if it has no result.
-  claim if succeeds and (old @assignments).get(assignment) is some(order) {
-    spec counts = cutoff_of(old @packages, order) is none and not has_result(old @packages, order)
-    every other: Assignment {
-      is_failure(@packages, other)
-        == (is_failure(old @packages, other) or other == order and counts)
-    }
-  }
-
-  claim every order in @assignments {
-    spec was = cutoff_of(old @packages, order)
-    cutoff_of(@packages, order)
-      == if was is none and succeeds and order.id == assignment {
-        some(@roster.size())
-      } else {
-        was
-      }
-  }
-
-  given = @assignment_of(builder, assignment)
-  prove every id: Name {
-    if @roster.job_of(id) == given.id { id == given.builder.id }
-  }
-
-  @packages[given.package].record_failure(given, cutoff: @roster.size())
-  end(given, edit @packages, edit @roster, edit @queue)
-}
-
-// Stops waiting for an assignment, and frees its builder. The work goes back in line for anyone,
-// including that builder, so use `withdraw_builder` for one that has stopped answering.
-export fn Dispatcher.cancel(edit self, builder: Str, assignment: Size) fails Refusal {
-  claim succeeds == ((old @assignments).get(assignment)?.builder.id == builder)
-  claim if fails { identical(self, old self) } else { ends_only(old @roster, @roster, assignment) }
-
-  given = @assignment_of(builder, assignment)
-  end(given, edit @packages, edit @roster, edit @queue)
-}
-
-fn Dispatcher.assignment_of(self, builder: Str, id: Size) -> Assignment fails Refusal {
-  if @assignments.get(id) is some(given) and given.builder.id == builder { return given }
-  fail :not_assigned(builder, id)
-}
-
-// Stops counting an assignment as running. It's harmless to do that twice. This isn't a method,
-// since it finishes a change, and the Dispatcher's claims don't hold until it has.
-fn end(
-  assignment: Assignment,
-  edit packages: Map<Name, Package>,
-  edit roster: Roster,
-  edit queue: Queue,
-) {
-  proved require packages.has(assignment.package) and roster.knows(assignment.builder)
-  proved require queue.is_up_to_date_except(packages, assignment.package)
-  proved require queue.exclusions.are_true_except(packages, assignment)
-  proved require every other in packages[assignment.package].running {
-    other.id != assignment.id or other == assignment
-  }
-
-  claim queue.is_up_to_date(packages) and queue.exclusions.are_true(packages)
-
-  // These save each caller's proof a long search.
-  claim keeps_evidence(old packages, packages)
-  claim every name, now in packages {
-    (old packages).get(name) is some(was) and now.differs_only_in_running(was)
-  }
-
-  claim every other: Assignment {
-    if is_running(old packages, other) and other.id != assignment.id { is_running(packages, other) }
-  }
-
-  claim every offer: Offer {
-    if roster.is_idle(offer) and not roster.arrivals.has(offer.builder.id) {
-      (old roster).is_idle(offer) and not (old roster).arrivals.has(offer.builder.id)
-    }
-  }
-
-  claim every offer: Offer {
-    if (old queue).has_passed_over_except(old packages, offer, assignment.package) {
-      queue.has_passed_over(packages, offer)
-    }
-  }
-
-  claim roster.size() == (old roster).size()
-  claim roster.job_of(assignment.builder.id) != assignment.id
-  claim every name, now in packages {
-    every other in now.running {
-      (old packages).get(name) is some(was)
-        and was.running.has(other)
-        and (name != assignment.package or other.id != assignment.id)
-    }
-  }
-
-  claim every id: Name {
-    roster.job_of(id)
-      == if id == assignment.builder.id and (old roster).job_of(id) == assignment.id {
-        none
-      } else {
-        (old roster).job_of(id)
-      }
-  }
-
-  claim every name: Name {
-    baselines_of(packages, name) == baselines_of(old packages, name)
-      and is_shelved(packages, name) == is_shelved(old packages, name)
-  }
-
-  claim every other: Assignment {
-    is_failure(packages, other) == is_failure(old packages, other)
-      and cutoff_of(packages, other) == cutoff_of(old packages, other)
-  }
-
-  packages[assignment.package].stop(assignment.id)
-  roster.release(assignment.builder.id, assignment.id)
-  queue.update_for(packages, assignment)
 }
