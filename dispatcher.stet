@@ -2,6 +2,16 @@
 //
 // It does no input or output, and reads no clock, so the same calls always give the same answers.
 
+// This file has the state, and what holds of it across all the calls. The calls are in calls/. Each
+// has its promises as claims at its top, and what it does below those.
+//
+//   calls/packages.stet   add_package, add_package_for, shelve, retry
+//   calls/builders.stet   offer_builder, offer_fixed_builder, withdraw_builder
+//   calls/dispatch.stet   dispatch
+//   calls/results.stet    finish, fail_build, cancel
+//   calls/distrust.stet   distrust_owner
+//   calls/report.stet     report
+
 // A panic would cost the coordinator its handle, and every result with it.
 must only panic explicitly
 
@@ -15,6 +25,10 @@ import ./packages { Package, Report }
 import ./queue { Queue, are_allowed, have_started, leave_nothing, nothing_waits, uses_builder }
 import ./refusals { Refusal }
 import ./roster { Roster }
+import ./terms {
+  adds_no_result, baselines_of, cutoff_of, ends_only, has_result, is_confirmed, is_due, is_failure,
+  is_running, is_shelved, keeps_evidence, was_ordered,
+}
 import ./turns { Turns }
 import ./verdicts { Quorum, covers, disagree, is_right }
 
@@ -35,23 +49,11 @@ pub type Dispatcher {
   rebuilt: Map<Name, Set<Name>> = Map(),
   distrusted: Set<Name> = Set(),
 }
+  // ## Results
   // No call drops a package or a result, or changes its systems or how many owners it requires.
   claim every method { keeps_evidence(old @packages, @packages) }
   // Results only come from `finish`.
   claim every method except [finish, record_result] { adds_no_result(old @packages, @packages) }
-  // An id always stands for the assignment that was given out with it.
-  claim every id, assignment in @assignments { assignment.id == id }
-  claim every method { (old @assignments).is_prefix_of(@assignments) }
-  // A builder keeps the owner that it was first offered with, and its assignments carry that owner.
-  claim every method {
-    every id: Name {
-      if (old @roster).owner_of(id) is some(owner) { @roster.owner_of(id) == owner }
-    }
-  }
-  claim every method except [offer_builder, offer_fixed_builder] {
-    every id: Name { @roster.owner_of(id) == (old @roster).owner_of(id) }
-  }
-  claim every assignment in @assignments { @roster.knows(assignment.builder) }
   // Each result is for one of its package's assignments.
   claim every name, package in @packages {
     every build in package.builds { was_ordered(build, name, @assignments) }
@@ -61,6 +63,11 @@ pub type Dispatcher {
   claim every _, package in @packages {
     if disagree(package.builds) { has_goal(package.builds) }
   }
+
+  // ## Assignments
+  // An id always stands for the assignment that was given out with it.
+  claim every id, assignment in @assignments { assignment.id == id }
+  claim every method { (old @assignments).is_prefix_of(@assignments) }
   // The roster and the packages agree on what's running, and the roster holds one job per builder.
   claim every name, package in @packages {
     every assignment in package.running {
@@ -90,6 +97,18 @@ pub type Dispatcher {
     distrust_owner,
     withdraw_all,
   ] { ends_only(old @roster, @roster, none) }
+
+  // ## Builders and owners
+  // A builder keeps the owner that it was first offered with, and its assignments carry that owner.
+  claim every method {
+    every id: Name {
+      if (old @roster).owner_of(id) is some(owner) { @roster.owner_of(id) == owner }
+    }
+  }
+  claim every method except [offer_builder, offer_fixed_builder] {
+    every id: Name { @roster.owner_of(id) == (old @roster).owner_of(id) }
+  }
+  claim every assignment in @assignments { @roster.knows(assignment.builder) }
   // A builder is on offer from when it's offered until `withdraw_builder` or `distrust_owner`.
   claim every method except [
     offer_builder,
@@ -105,18 +124,8 @@ pub type Dispatcher {
   claim @roster.has_withdrawn(@distrusted)
   // Each package knows which of its builds don't count, whenever they came in.
   claim every _, package in @packages { covers(package.distrusted, @distrusted, package.builds) }
-  claim @queue.is_up_to_date(@packages)
-  claim @queue.exclusions.are_true(@packages)
-  // A builder that the last dispatch left idle has nothing to do, but for what has changed since.
-  claim every offer: Offer {
-    if @roster.is_idle(offer) and not @roster.arrivals.has(offer.builder.id) {
-      @queue.has_passed_over(@packages, offer)
-    }
-  }
-  claim every assignment in @fresh_follow_ups { @packages.has(assignment.package) }
-  claim every _, names in @rebuilt {
-    every name in names { @packages.has(name) }
-  }
+
+  // ## Shelving
   // Only the coordinator or a tenth baseline shelves a package, and only a retry puts it back.
   claim every method except [shelve, retry, finish, record_result] {
     every name: Name {
@@ -128,6 +137,8 @@ pub type Dispatcher {
       baselines_of(@packages, name) == baselines_of(old @packages, name)
     }
   }
+
+  // ## Failures
   // A failure is one of its package's assignments, that was reported as failed and has no result.
   claim every name, package in @packages {
     every assignment: Assignment {
@@ -151,72 +162,26 @@ pub type Dispatcher {
     }
   }
 
-spec fn keeps_evidence(before: Map<Name, Package>, after: Map<Name, Package>) -> Bool {
-  every name, was in before {
-    after.get(name) is some(now)
-      and now.required_owners == was.required_owners
-      and now.systems == was.systems
-      and was.builds.is_prefix_of(now.builds)
+  // ## What's kept for speed
+  claim @queue.is_up_to_date(@packages)
+  claim @queue.exclusions.are_true(@packages)
+  // A builder that the last dispatch left idle has nothing to do, but for what has changed since.
+  claim every offer: Offer {
+    if @roster.is_idle(offer) and not @roster.arrivals.has(offer.builder.id) {
+      @queue.has_passed_over(@packages, offer)
+    }
   }
-}
-
-spec fn adds_no_result(before: Map<Name, Package>, after: Map<Name, Package>) -> Bool {
-  every name, now in after {
-    if before.get(name) is some(was) { now.builds == was.builds } else { now.builds.is_empty() }
+  claim every assignment in @fresh_follow_ups { @packages.has(assignment.package) }
+  claim every _, names in @rebuilt {
+    every name in names { @packages.has(name) }
   }
+
+export fn Dispatcher.new() -> Dispatcher {
+  Dispatcher { packages: Map(), roster: Roster(), assignments: [], queue: Queue() }
 }
 
-spec fn was_ordered(build: Build, package: Str, assignments: [Assignment]) -> Bool {
-  assignments.get(build.assignment) is some(order)
-    and order.package == package
-    and order.purpose == build.purpose
-    and order.builder == build.builder
-}
-
-spec fn is_due(assignment: Assignment, packages: Map<Name, Package>) -> Bool {
-  packages.get(assignment.package) is some(package)
-    and (assignment.purpose == :independent or disagree(package.builds))
-}
-
-spec fn is_running(packages: Map<Name, Package>, assignment: Assignment) -> Bool {
-  packages.get(assignment.package) is some(package) and package.running.has(assignment)
-}
-
-// Whether the builder that was busy with this assignment is free, and all others are as they were.
-spec fn ends_only(before: Roster, after: Roster, assignment: Size?) -> Bool {
-  every id: Name {
-    after.job_of(id) == if before.job_of(id) == assignment { none } else { before.job_of(id) }
-  }
-}
-
-spec fn is_confirmed(packages: Map<Name, Package>, name: Str) -> Bool {
-  packages.get(name) is some(package) and package.is_confirmed()
-}
-
-spec fn is_shelved(packages: Map<Name, Package>, name: Str) -> Bool {
-  packages.get(name) is some(package) and package.is_shelved
-}
-
-// How many of a package's baselines got their first results since it was added or last retried.
-spec fn baselines_of(packages: Map<Name, Package>, name: Str) -> Int {
-  if packages.get(name) is some(package) { package.baselines } else { 0 }
-}
-
-spec fn has_result(packages: Map<Name, Package>, assignment: Assignment) -> Bool {
-  packages.get(assignment.package) is some(package)
-    and any build in package.builds { build.assignment == assignment.id }
-}
-
-spec fn is_failure(packages: Map<Name, Package>, assignment: Assignment) -> Bool {
-  packages.get(assignment.package) is some(package) and package.has_failure(assignment)
-}
-
-// How many builders had been offered when the assignment was first reported as failed, if it was.
-spec fn cutoff_of(packages: Map<Name, Package>, assignment: Assignment) -> Size? {
-  (try packages.get(assignment.package)).ever_failed.get(assignment.id)
-}
-
-// With the first claim on Dispatcher and the one on `report`, this says that a mismatch is final.
+// A mismatch is final. Every call only adds to a package's builds (`keeps_evidence`), and `report`
+// gives a mismatch exactly when they disagree (`is_right`). This is the step between the two.
 pub proof fn mismatch_stays(before: [Build], after: [Build]) {
   require before.is_prefix_of(after), disagree(before)
   claim disagree(after)
@@ -226,8 +191,4 @@ pub proof fn mismatch_stays(before: [Build], after: [Build]) {
 pub proof fn one_at_a_time(dispatcher: Dispatcher, a: Assignment, b: Assignment) {
   require is_running(dispatcher.packages, a), is_running(dispatcher.packages, b)
   claim if a.builder.id == b.builder.id { a == b }
-}
-
-export fn Dispatcher.new() -> Dispatcher {
-  Dispatcher { packages: Map(), roster: Roster(), assignments: [], queue: Queue() }
 }

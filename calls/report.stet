@@ -5,6 +5,8 @@ part of dispatcher
 // Returns a package's verdict so far, and its evidence.
 export fn Dispatcher.report(self, package: Str) -> Report fails Refusal {
   claim succeeds == @packages.has(package)
+
+  // It has every result, and the verdict that those call for.
   claim if succeeds and @packages.get(package) is some(found) {
     result.builds == found.builds
       and is_right(result.verdict, found.builds, found.required_owners, @distrusted)
@@ -19,6 +21,7 @@ export fn Dispatcher.report(self, package: Str) -> Report fails Refusal {
     every owner in owners { not @distrusted.has(owner) }
   }
 
+  // It shows the package as it stands, with just its failures.
   claim if succeeds and @packages.get(package) is some(found) {
     result.running == found.running
       and result.is_shelved == found.is_shelved
@@ -44,6 +47,7 @@ export fn Dispatcher.report(self, package: Str) -> Report fails Refusal {
     }
   }
 
+  // It says whether anything is left to do, and what a volunteer has to be able to set for that.
   claim if succeeds and @packages.get(package) is some(found) {
     result.is_settled
       == (result.running.is_empty() and (result.is_shelved or is_concluded(result, found)))
