@@ -33,6 +33,7 @@ import ./turns { Turns }
 import ./verdicts { Quorum, covers, disagree, is_right }
 
 part calls/packages, calls/builders, calls/dispatch, calls/results, calls/distrust, calls/report
+part proofs/dispatcher
 
 // Holds the packages, the builders and every result.
 pub type Dispatcher {
@@ -95,7 +96,7 @@ pub type Dispatcher {
     cancel,
     withdraw_builder,
     distrust_owner,
-    withdraw_all,
+    withdraw_builders,
   ] { ends_only(old @roster, @roster, none) }
 
   // ## Builders and owners
@@ -115,12 +116,14 @@ pub type Dispatcher {
     offer_fixed_builder,
     withdraw_builder,
     distrust_owner,
-    withdraw_all,
+    withdraw_builders,
   ] {
     every id: Name { @roster.offered(id) == (old @roster).offered(id) }
   }
   // Only the coordinator distrusts an owner, whose builders are then never on offer or at work.
-  claim every method except [distrust_owner, discount] { identical(@distrusted, old @distrusted) }
+  claim every method except [distrust_owner, mark_distrusted] {
+    identical(@distrusted, old @distrusted)
+  }
   claim @roster.has_withdrawn(@distrusted)
   // Each package knows which of its builds don't count, whenever they came in.
   claim every _, package in @packages { covers(package.distrusted, @distrusted, package.builds) }

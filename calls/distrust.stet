@@ -23,11 +23,11 @@ export fn Dispatcher.distrust_owner(edit self, owner: Str) -> List<Name> fails R
   if builders.is_empty() { fail :unknown_owner(owner) }
   if @distrusted.has(owner) { return [] }
 
-  @withdraw_all(builders)
-  @discount(owner)
+  @withdraw_builders(builders)
+  @mark_distrusted(owner)
 }
 
-fn Dispatcher.withdraw_all(edit self, builders: [Name]) fails Refusal {
+fn Dispatcher.withdraw_builders(edit self, builders: [Name]) fails Refusal {
   proved require every id in builders { @roster.owner_of(id) is not none }
   claim succeeds
   claim every id: Name {
@@ -46,8 +46,9 @@ fn Dispatcher.withdraw_all(edit self, builders: [Name]) fails Refusal {
   for id in builders { @withdraw_builder(id) }
 }
 
-// Adds an owner to the distrusted, once their builders are withdrawn.
-fn Dispatcher.discount(edit self, owner: Name) -> List<Name> {
+// Adds an owner to the distrusted, once their builders are withdrawn, and returns the packages that
+// lose their confirmation by that.
+fn Dispatcher.mark_distrusted(edit self, owner: Name) -> List<Name> {
   proved require every id: Name {
     if @roster.owner_of(id) == owner { @roster.offered(id) is none and @roster.job_of(id) is none }
   }
@@ -59,16 +60,12 @@ fn Dispatcher.discount(edit self, owner: Name) -> List<Name> {
   claim were_reopened(result, old @packages, @packages)
 
   @distrusted.add(owner)
-  discount_builds(owner, edit @packages, edit @queue)
+  tell_packages(owner, edit @packages, edit @queue)
 }
 
-// Stops counting an owner's builds, and returns the packages that lose their confirmation by that.
-// Like `end`, it finishes a change, and so isn't a method.
-fn discount_builds(
-  owner: Name,
-  edit packages: Map<Name, Package>,
-  edit queue: Queue,
-) -> List<Name> {
+// Tells each package that an owner has built that they're distrusted, and returns those that were
+// confirmed and no longer are. Like `end`, it finishes a change, and so isn't a method.
+fn tell_packages(owner: Name, edit packages: Map<Name, Package>, edit queue: Queue) -> List<Name> {
   proved require queue.is_up_to_date(packages) and queue.exclusions.are_true(packages)
   claim queue.is_up_to_date(packages) and queue.exclusions.are_true(packages)
   claim every name: Name { packages.has(name) == (old packages).has(name) }

@@ -160,7 +160,8 @@ fn Dispatcher.extend_stint(edit self, package: Name, offer: Offer) {
   @queue.update(@packages, package)
 }
 
-// Stops counting an assignment as running. It's harmless to do that twice. This isn't a method,
+// Stops counting an assignment as running, frees its builder, and brings the queue up to date with
+// whatever has just been recorded for it. It's harmless to do that twice. This isn't a method,
 // since it finishes a change, and the Dispatcher's claims don't hold until it has.
 fn end(
   assignment: Assignment,
@@ -168,65 +169,10 @@ fn end(
   edit roster: Roster,
   edit queue: Queue,
 ) {
-  proved require packages.has(assignment.package) and roster.knows(assignment.builder)
-  proved require queue.is_up_to_date_except(packages, assignment.package)
-  proved require queue.exclusions.are_true_except(packages, assignment)
-  proved require every other in packages[assignment.package].running {
-    other.id != assignment.id or other == assignment
-  }
-
-  claim queue.is_up_to_date(packages) and queue.exclusions.are_true(packages)
-
-  // These save each caller's proof a long search.
-  claim keeps_evidence(old packages, packages)
-  claim every name, now in packages {
-    (old packages).get(name) is some(was) and now.differs_only_in_running(was)
-  }
-
-  claim every other: Assignment {
-    if is_running(old packages, other) and other.id != assignment.id { is_running(packages, other) }
-  }
-
-  claim every offer: Offer {
-    if roster.is_idle(offer) and not roster.arrivals.has(offer.builder.id) {
-      (old roster).is_idle(offer) and not (old roster).arrivals.has(offer.builder.id)
-    }
-  }
-
-  claim every offer: Offer {
-    if (old queue).has_passed_over_except(old packages, offer, assignment.package) {
-      queue.has_passed_over(packages, offer)
-    }
-  }
-
-  claim roster.size() == (old roster).size()
-  claim roster.job_of(assignment.builder.id) != assignment.id
-  claim every name, now in packages {
-    every other in now.running {
-      (old packages).get(name) is some(was)
-        and was.running.has(other)
-        and (name != assignment.package or other.id != assignment.id)
-    }
-  }
-
-  claim every id: Name {
-    roster.job_of(id)
-      == if id == assignment.builder.id and (old roster).job_of(id) == assignment.id {
-        none
-      } else {
-        (old roster).job_of(id)
-      }
-  }
-
-  claim every name: Name {
-    baselines_of(packages, name) == baselines_of(old packages, name)
-      and is_shelved(packages, name) == is_shelved(old packages, name)
-  }
-
-  claim every other: Assignment {
-    is_failure(packages, other) == is_failure(old packages, other)
-      and cutoff_of(packages, other) == cutoff_of(old packages, other)
-  }
+  proved require can_end(assignment, packages, roster, queue)
+  claim stops_only(old packages, packages, assignment)
+  claim frees_only(old roster, roster, assignment)
+  claim has_caught_up(old queue, queue, old packages, packages, assignment.package)
 
   packages[assignment.package].stop(assignment.id)
   roster.release(assignment.builder.id, assignment.id)
