@@ -145,10 +145,10 @@ pub type Dispatcher {
   // A failure is one of its package's assignments, that was reported as failed and has no result.
   claim every name, package in @packages {
     every assignment: Assignment {
-      if package.has_failure(assignment) {
+      if package.failures.has(assignment) {
         assignment.package == name
           and @assignments.get(assignment.id) == assignment
-          and package.ever_failed.has(assignment.id)
+          and package.failures.cutoff_of(assignment.id) is not none
           and not has_result(@packages, assignment)
       }
     }

@@ -51,12 +51,12 @@ pub spec fn Exclusions.are_true(self, packages: Map<Name, Package>) -> Bool {
   })
     and every builder: Builder, position: Size {
       if @is_barred(builder, position) {
-        position < packages.size and packages.value_at(position).has_failed_on(builder)
+        position < packages.size and packages.value_at(position).failures.has_own_bar(builder)
       }
     }
     and every offer: Offer, position: Size {
       if @inherits_bar(offer, position) {
-        position < packages.size and packages.value_at(position).has_failed_before(offer)
+        position < packages.size and packages.value_at(position).failures.has_shared_bar(offer)
       }
     }
     and @has_true_systems(packages)
@@ -78,7 +78,7 @@ pub spec fn Exclusions.are_true_except(
     and every builder: Builder, position: Size {
       if @is_barred(builder, position) {
         position < packages.size
-          and (packages.value_at(position).has_failed_on(builder)
+          and (packages.value_at(position).failures.has_own_bar(builder)
             or packages.key_at(position) == assignment.package
               and builder.is_same_machine(assignment.builder))
       }
@@ -86,7 +86,7 @@ pub spec fn Exclusions.are_true_except(
     and every offer: Offer, position: Size {
       if @inherits_bar(offer, position) {
         position < packages.size
-          and (packages.value_at(position).has_failed_before(offer)
+          and (packages.value_at(position).failures.has_shared_bar(offer)
             or packages.key_at(position) == assignment.package
               and offer.builder.fleet() == assignment.builder.fleet())
       }
@@ -149,7 +149,7 @@ pub fn Exclusions.update(edit self, position: Size, package: Package, builder: B
   claim every who: Builder, other: Size {
     @is_barred(who, other)
       == if who.is_same_machine(builder) and other == position {
-        package.has_failed_on(who)
+        package.failures.has_own_bar(who)
       } else {
         (old self).is_barred(who, other)
       }
@@ -158,7 +158,7 @@ pub fn Exclusions.update(edit self, position: Size, package: Package, builder: B
   claim every offer: Offer, other: Size {
     @inherits_bar(offer, other)
       == if offer.builder.fleet() == builder.fleet() and other == position {
-        package.has_failed_before(offer)
+        package.failures.has_shared_bar(offer)
       } else {
         (old self).inherits_bar(offer, other)
       }
@@ -168,11 +168,11 @@ pub fn Exclusions.update(edit self, position: Size, package: Package, builder: B
   if package.involves(builder.owner) { involved.add(position) } else { involved.remove(position) }
 
   @lift_bars(position, builder)
-  if package.has_failed_on(builder) {
+  if package.failures.has_own_bar(builder) {
     @barred.get_or_insert((builder.id, builder.environment.system), Positions()).add(position)
   }
 
-  if package.cutoffs.get(builder.fleet()) is some(cutoff) {
+  if package.failures.fleet_cutoff(builder.fleet()) is some(cutoff) {
     @inherited.get_or_insert(builder.fleet(), Cutoffs(cutoff)).set(position, cutoff)
   }
 }
@@ -187,17 +187,17 @@ pub fn Exclusions.lift_all_bars(edit self, position: Size, package: Package) {
   claim every who: Builder, other: Size {
     @is_barred(who, other)
       == ((old self).is_barred(who, other)
-        and not (other == position and package.has_failed_on(who)))
+        and not (other == position and package.failures.has_own_bar(who)))
   }
 
   claim every offer: Offer, other: Size {
     if @inherits_bar(offer, other) {
       (old self).inherits_bar(offer, other)
-        and not (other == position and package.has_failed_before(offer))
+        and not (other == position and package.failures.has_shared_bar(offer))
     }
   }
 
-  failures = package.failures()
+  failures = package.failures.list()
   for at, failure in failures {
     invariant every who: Builder, other: Size {
       @is_barred(who, other)

@@ -3,6 +3,7 @@
 import ./builds {
   Assignment, Build, Builder, Fixed, Fleet, Name, Offer, Systems, have_distinct_builders,
 }
+import ./failures { Failures }
 import ./findings { Circumstance }
 import ./investigation {
   Step, Stint, Stints, has_follow_up_for, has_open, is_follow_up, is_investigating, next_follow_up,
@@ -43,13 +44,7 @@ pub type Package {
   pub readonly distrusted: Set<Name> = Set(),
   pub readonly stints: Stints = Map(),
   pub readonly running: List<Assignment> = [],
-  // By builder, since a broken package may fail on all of them, and each dispatch asks about each.
-  failed: Map<Name, List<Assignment>> = Map(),
-  // The ids of the assignments that were ever reported as failed, so that each counts only once.
-  // Each has its cutoff, which is the number of the first builder that's new since that report.
-  pub readonly ever_failed: Map<Size, Size> = Map(),
-  // The lowest cutoff among each fleet's failures.
-  pub readonly cutoffs: Map<Fleet, Size> = Map(),
+  pub readonly failures: Failures = Failures(),
   // How many of its baselines got their first results since the last retry.
   pub readonly baselines: Size = 0,
   pub readonly is_shelved: Bool = false,
@@ -62,47 +57,13 @@ pub type Package {
   claim every i in 0..@builds.size {
     every j in 0..i { @builds[i] != @builds[j] }
   }
-  claim every id, assignments in @failed {
-    every assignment in assignments {
-      assignment.builder.id == id and @ever_failed.has(assignment.id)
-    }
-  }
-  claim are_lowest(@cutoffs, @failed, @ever_failed)
-
-// Whether `cutoffs` bars just the builders that are new since a failure in their fleets.
-spec fn are_lowest(
-  cutoffs: Map<Fleet, Size>,
-  failed: Map<Name, List<Assignment>>,
-  ever_failed: Map<Size, Size>,
-) -> Bool {
-  opaque
-  every fleet: Fleet, number: Size {
-    (cutoffs.get(fleet) is some(lowest) and lowest <= number)
-      == is_new_since_failure(fleet, number, failed, ever_failed)
-  }
-}
-
-spec fn is_new_since_failure(
-  fleet: Fleet,
-  number: Size,
-  failed: Map<Name, List<Assignment>>,
-  ever_failed: Map<Size, Size>,
-) -> Bool {
-  any failure: Assignment {
-    failed.get(failure.builder.id) is some(assignments)
-      and assignments.has(failure)
-      and failure.builder.fleet() == fleet
-      and ever_failed.get(failure.id) is some(cutoff)
-      and cutoff <= number
-  }
-}
 
 pub fn Package.new(required_owners: Quorum, take systems: Systems?) -> Package {
   Package { required_owners, systems }
 }
 
 pub fn Package.report(self) -> Report {
-  claim every assignment: Assignment { result.failed.has(assignment) == @has_failure(assignment) }
+  claim every assignment: Assignment { result.failed.has(assignment) == @failures.has(assignment) }
 
   Report {
     verdict: judge(@builds, @required_owners, @distrusted),
@@ -112,14 +73,8 @@ pub fn Package.report(self) -> Report {
     gaps: remaining_gaps(@builds, @stints, @distrusted),
     builds: @builds,
     running: @running,
-    failed: @failures().sorted_by(assignment => assignment.id),
+    failed: @failures.list().sorted_by(assignment => assignment.id),
   }
-}
-
-pub fn Package.failures(self) -> List<Assignment> {
-  claim every assignment: Assignment { result.has(assignment) == @has_failure(assignment) }
-
-  @failed.values().flat_map(assignments => assignments)
 }
 
 pub fn Package.is_confirmed(self) -> Bool {
@@ -211,40 +166,12 @@ pub fn Package.involves(self, owner: Str) -> Bool {
 // Whether it's for this builder's system, and the builder isn't barred from it.
 pub fn Package.suits(self, offer: Offer) -> Bool {
   @is_for(offer.builder.environment.system)
-    and not @has_failed_on(offer.builder)
-    and not @has_failed_before(offer)
+    and not @failures.has_own_bar(offer.builder)
+    and not @failures.has_shared_bar(offer)
 }
 
 pub fn Package.is_for(self, system: Text) -> Bool {
   if @systems is some(systems) { systems.has(system) } else { true }
-}
-
-// Whether the assignment stands as a failure.
-pub spec fn Package.has_failure(self, assignment: Assignment) -> Bool {
-  @failed.get(assignment.builder.id) is some(assignments) and assignments.has(assignment)
-}
-
-// A builder that failed would most likely fail again, until its system changes.
-pub fn Package.has_failed_on(self, builder: Builder) -> Bool {
-  claim result == any assignment: Assignment {
-    @has_failure(assignment) and assignment.builder.is_same_machine(builder)
-  }
-
-  assignments = @failed.get(builder.id) else return false
-  assignments.any(assignment => assignment.builder.is_same_machine(builder))
-}
-
-// A builder that's new since a failure in its fleet may be the same machine with another id.
-pub fn Package.has_failed_before(self, offer: Offer) -> Bool {
-  claim result == any failure: Assignment {
-    @has_failure(failure)
-      and failure.builder.owner == offer.builder.owner
-      and failure.builder.environment.system == offer.builder.environment.system
-      and @ever_failed.get(failure.id) is some(cutoff)
-      and cutoff <= offer.number
-  }
-
-  @cutoffs.get(offer.builder.fleet()) is some(cutoff) and cutoff <= offer.number
 }
 
 pub spec fn Package.differs_only_in_running(self, was: Package) -> Bool {
@@ -293,81 +220,41 @@ pub fn Package.record(edit self, build: Build, given: Assignment, distrusted: Se
     builds: @builds,
     distrusted: @distrusted,
     stints: @stints,
-    failed: @failed,
-    cutoffs: @cutoffs,
+    failures: @failures,
     baselines: @baselines,
     is_shelved: @is_shelved,
   })
 
   claim every assignment: Assignment {
-    @has_failure(assignment) == ((old self).has_failure(assignment) and assignment != given)
+    @failures.has(assignment) == ((old @failures).has(assignment) and assignment != given)
   }
 
+  claim every id: Size { @failures.cutoff_of(id) == (old @failures).cutoff_of(id) }
   claim every fleet: Fleet {
-    fleet == given.builder.fleet() or @cutoffs.get(fleet) == (old @cutoffs).get(fleet)
+    fleet == given.builder.fleet()
+      or @failures.fleet_cutoff(fleet) == (old @failures).fleet_cutoff(fleet)
   }
 
   spec counts = build.purpose == :baseline and not (old self).has_result(build.assignment)
   claim @baselines == old @baselines + (if counts { 1 } else { 0 })
   claim @is_shelved == (old @is_shelved or @baselines >= max_baselines)
 
-  if @ever_failed.has(given.id) { @take_back_failure(given) }
-
+  @failures.take_back(given)
   if @builds.has(build) { return }
-  if build.purpose == :baseline and not @has_result(build.assignment) {
-    @baselines += 1
-    if @baselines >= max_baselines { @is_shelved = true }
-  }
 
+  is_new_baseline = build.purpose == :baseline and not @has_result(build.assignment)
   @builds.push(build)
   if distrusted.has(build.builder.owner) { @distrust(build.builder.owner) }
   @extend_stint(build.builder, given.fixed)
+  if is_new_baseline { @count_baseline() }
 }
 
-fn Package.take_back_failure(edit self, given: Assignment) {
-  claim identical(self, Package { ..old self, failed: @failed, cutoffs: @cutoffs })
-  claim every other: Assignment {
-    @has_failure(other) == ((old self).has_failure(other) and other != given)
-  }
+// Counts a baseline that has got its first result, and shelves the package if it's the tenth.
+fn Package.count_baseline(edit self) {
+  proved require @baselines < @builds.size
 
-  claim every fleet: Fleet {
-    fleet == given.builder.fleet() or @cutoffs.get(fleet) == (old @cutoffs).get(fleet)
-  }
-
-  edit assignments = @failed.get(given.builder.id) else return
-  assignments.retain(other => other != given)
-
-  fleet = given.builder.fleet()
-  match lowest_cutoff(fleet, @failed, @ever_failed) {
-    some(lowest) => @cutoffs[fleet] = lowest
-    none => _ = @cutoffs.swap_remove(fleet)
-  }
-}
-
-fn lowest_cutoff(
-  fleet: Fleet,
-  failed: Map<Name, List<Assignment>>,
-  ever_failed: Map<Size, Size>,
-) -> Size? {
-  proved require every id, assignments in failed {
-    every assignment in assignments {
-      assignment.builder.id == id and ever_failed.has(assignment.id)
-    }
-  }
-
-  claim every number: Size {
-    (result is some(lowest) and lowest <= number)
-      == is_new_since_failure(fleet, number, failed, ever_failed)
-  }
-
-  failures = failed.values().flat_map(assignments => assignments)
-  prove every failure: Assignment {
-    failures.has(failure)
-      == (failed.get(failure.builder.id) is some(assignments) and assignments.has(failure))
-  }
-
-  in_fleet = failures.filter(failure => failure.builder.fleet() == fleet)
-  ever_failed[(try in_fleet.min_by(failure => ever_failed[failure.id])).id]
+  @baselines += 1
+  if @baselines >= max_baselines { @is_shelved = true }
 }
 
 // Lets all the builds so far count for this builder's series, with what it has fixed.
@@ -385,39 +272,10 @@ pub fn Package.extend_stint(edit self, builder: Builder, fixed: Fixed) {
 
 // `cutoff` is how many builders have been offered so far.
 pub fn Package.record_failure(edit self, assignment: Assignment, cutoff: Size) {
-  spec counts =
-    not (old @ever_failed).has(assignment.id) and not (old self).has_result(assignment.id)
-  claim identical(self, Package {
-    ..old self,
-    failed: @failed,
-    ever_failed: @ever_failed,
-    cutoffs: @cutoffs,
-  })
+  claim identical(self, Package { ..old self, failures: @failures })
+  claim @failures.has_recorded(old @failures, assignment, cutoff, @has_result(assignment.id))
 
-  claim every other: Assignment {
-    @has_failure(other) == ((old self).has_failure(other) or other == assignment and counts)
-  }
-
-  claim every id: Size {
-    @ever_failed.get(id)
-      == if id == assignment.id and not (old @ever_failed).has(id) {
-        some(cutoff)
-      } else {
-        (old @ever_failed).get(id)
-      }
-  }
-
-  claim every offer: Offer {
-    if (old self).has_failed_before(offer) { @has_failed_before(offer) }
-  }
-
-  if @ever_failed.has(assignment.id) { return }
-  @ever_failed[assignment.id] = cutoff
-  if @has_result(assignment.id) { return }
-
-  edit lowest = @cutoffs.get_or_insert(assignment.builder.fleet(), cutoff)
-  lowest = min(lowest, cutoff)
-  @failed.get_or_insert(assignment.builder.id, []).push(assignment)
+  @failures.record(assignment, cutoff, has_result: @has_result(assignment.id))
 }
 
 pub fn Package.distrust(edit self, owner: Name) { @distrusted.add(owner) }
@@ -427,6 +285,5 @@ pub fn Package.shelve(edit self) { @is_shelved = true }
 pub fn Package.retry(edit self) {
   @is_shelved = false
   @baselines = 0
-  @failed.clear()
-  @cutoffs.clear()
+  @failures.take_back_all()
 }

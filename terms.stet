@@ -73,10 +73,10 @@ pub spec fn baselines_of(packages: Map<Name, Package>, name: Str) -> Int {
 // ## Failures
 
 pub spec fn is_failure(packages: Map<Name, Package>, assignment: Assignment) -> Bool {
-  packages.get(assignment.package) is some(package) and package.has_failure(assignment)
+  packages.get(assignment.package) is some(package) and package.failures.has(assignment)
 }
 
 // How many builders had been offered when the assignment was first reported as failed, if it was.
 pub spec fn cutoff_of(packages: Map<Name, Package>, assignment: Assignment) -> Size? {
-  (try packages.get(assignment.package)).ever_failed.get(assignment.id)
+  (try packages.get(assignment.package)).failures.cutoff_of(assignment.id)
 }

@@ -30,7 +30,7 @@ export fn Dispatcher.report(self, package: Str) -> Report fails Refusal {
 
   claim if succeeds and @packages.get(package) is some(found) {
     every assignment: Assignment {
-      result.failed.has(assignment) == found.has_failure(assignment)
+      result.failed.has(assignment) == found.failures.has(assignment)
     }
   }
 

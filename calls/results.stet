@@ -124,8 +124,8 @@ fn Dispatcher.record_result(edit self, given: Assignment, build: Build) {
   spec was = @packages[given.package]
   @packages[given.package].record(build, given, @distrusted)
   prove every who: Builder {
-    if was.has_failed_on(who) and not who.is_same_machine(given.builder) {
-      @packages[given.package].has_failed_on(who)
+    if was.failures.has_own_bar(who) and not who.is_same_machine(given.builder) {
+      @packages[given.package].failures.has_own_bar(who)
     }
   }
 
