@@ -5,7 +5,7 @@
 
 import bitset { BitSet }
 import ./builds { Assignment, Builder, Fleet, Name, Offer }
-import ./cutoffs { Cutoffs }
+import ./shared_bars { SharedBars }
 import ./packages { Package }
 import ./positions { Positions }
 
@@ -13,10 +13,10 @@ import ./positions { Positions }
 pub type Exclusions {
   // What each owner has built or is building.
   involved: Map<Name, BitSet> = Map(),
-  // What each builder has failed at, by its id and system.
-  barred: Map<(Name, Text), Positions> = Map(),
-  // What each fleet's newer builders are barred from.
-  inherited: Map<Fleet, Cutoffs> = Map(),
+  // What each machine has its own bar from, by its builder's id and its system.
+  own_bars: Map<(Name, Text), Positions> = Map(),
+  // What each fleet's newer builders have a shared bar from.
+  shared_bars: Map<Fleet, SharedBars> = Map(),
   // The packages that have a list of systems, and those that list each system.
   restricted: BitSet = BitSet(),
   listing: Map<Text, BitSet> = Map(),
@@ -28,12 +28,12 @@ pub fn Exclusions.is_involved(self, owner: Str, position: Size) -> Bool {
   @involved.get(owner) is some(positions) and positions.has(position)
 }
 
-pub fn Exclusions.is_barred(self, builder: Builder, position: Size) -> Bool {
-  @bars_on(builder) is some(positions) and positions.has(position)
+pub fn Exclusions.has_own_bar(self, builder: Builder, position: Size) -> Bool {
+  @own_bars_of(builder) is some(positions) and positions.has(position)
 }
 
-pub fn Exclusions.inherits_bar(self, offer: Offer, position: Size) -> Bool {
-  @inherited.get(offer.builder.fleet()) is some(cutoffs) and cutoffs.has(offer.number, position)
+pub fn Exclusions.has_shared_bar(self, offer: Offer, position: Size) -> Bool {
+  @shared_bars.get(offer.builder.fleet()) is some(bars) and bars.has(offer.number, position)
 }
 
 pub fn Exclusions.is_unlisted(self, system: Str, position: Size) -> Bool {
@@ -50,12 +50,12 @@ pub spec fn Exclusions.are_true(self, packages: Map<Name, Package>) -> Bool {
     }
   })
     and every builder: Builder, position: Size {
-      if @is_barred(builder, position) {
+      if @has_own_bar(builder, position) {
         position < packages.size and packages.value_at(position).failures.has_own_bar(builder)
       }
     }
     and every offer: Offer, position: Size {
-      if @inherits_bar(offer, position) {
+      if @has_shared_bar(offer, position) {
         position < packages.size and packages.value_at(position).failures.has_shared_bar(offer)
       }
     }
@@ -76,7 +76,7 @@ pub spec fn Exclusions.are_true_except(
     }
   })
     and every builder: Builder, position: Size {
-      if @is_barred(builder, position) {
+      if @has_own_bar(builder, position) {
         position < packages.size
           and (packages.value_at(position).failures.has_own_bar(builder)
             or packages.key_at(position) == assignment.package
@@ -84,7 +84,7 @@ pub spec fn Exclusions.are_true_except(
       }
     }
     and every offer: Offer, position: Size {
-      if @inherits_bar(offer, position) {
+      if @has_shared_bar(offer, position) {
         position < packages.size
           and (packages.value_at(position).failures.has_shared_bar(offer)
             or packages.key_at(position) == assignment.package
@@ -106,10 +106,11 @@ pub fn Exclusions.remove_involved(self, owner: Str, edit positions: BitSet) {
   if @involved.get(owner) is some(involved) { positions.remove_all(involved) }
 }
 
+// Removes the packages that this builder has either kind of bar from.
 pub fn Exclusions.remove_barred(self, offer: Offer, edit positions: BitSet) {
-  if @bars_on(offer.builder) is some(barred) { barred.remove_from(edit positions) }
-  if @inherited.get(offer.builder.fleet()) is some(cutoffs) {
-    cutoffs.remove_barred(offer.number, edit positions)
+  if @own_bars_of(offer.builder) is some(bars) { bars.remove_from(edit positions) }
+  if @shared_bars.get(offer.builder.fleet()) is some(bars) {
+    bars.remove_barred(offer.number, edit positions)
   }
 }
 
@@ -147,52 +148,52 @@ pub fn Exclusions.update(edit self, position: Size, package: Package, builder: B
   }
 
   claim every who: Builder, other: Size {
-    @is_barred(who, other)
+    @has_own_bar(who, other)
       == if who.is_same_machine(builder) and other == position {
         package.failures.has_own_bar(who)
       } else {
-        (old self).is_barred(who, other)
+        (old self).has_own_bar(who, other)
       }
   }
 
   claim every offer: Offer, other: Size {
-    @inherits_bar(offer, other)
+    @has_shared_bar(offer, other)
       == if offer.builder.fleet() == builder.fleet() and other == position {
         package.failures.has_shared_bar(offer)
       } else {
-        (old self).inherits_bar(offer, other)
+        (old self).has_shared_bar(offer, other)
       }
   }
 
   edit involved = @involved.get_or_insert(builder.owner, BitSet())
   if package.involves(builder.owner) { involved.add(position) } else { involved.remove(position) }
 
-  @lift_bars(position, builder)
+  @lift_bars_from(position, builder)
   if package.failures.has_own_bar(builder) {
-    @barred.get_or_insert((builder.id, builder.environment.system), Positions()).add(position)
+    @own_bars.get_or_insert((builder.id, builder.environment.system), Positions()).add(position)
   }
 
   if package.failures.fleet_cutoff(builder.fleet()) is some(cutoff) {
-    @inherited.get_or_insert(builder.fleet(), Cutoffs(cutoff)).set(position, cutoff)
+    @shared_bars.get_or_insert(builder.fleet(), SharedBars(cutoff)).set(position, cutoff)
   }
 }
 
 pub spec fn Exclusions.bars_nobody(self, position: Size) -> Bool {
-  (every builder: Builder { not @is_barred(builder, position) })
-    and every offer: Offer { not @inherits_bar(offer, position) }
+  (every builder: Builder { not @has_own_bar(builder, position) })
+    and every offer: Offer { not @has_shared_bar(offer, position) }
 }
 
-// Forgets the bars that the package at this position has, without going through every machine.
+// Forgets every bar from the package at this position, without going through every machine.
 pub fn Exclusions.lift_all_bars(edit self, position: Size, package: Package) {
   claim every who: Builder, other: Size {
-    @is_barred(who, other)
-      == ((old self).is_barred(who, other)
+    @has_own_bar(who, other)
+      == ((old self).has_own_bar(who, other)
         and not (other == position and package.failures.has_own_bar(who)))
   }
 
   claim every offer: Offer, other: Size {
-    if @inherits_bar(offer, other) {
-      (old self).inherits_bar(offer, other)
+    if @has_shared_bar(offer, other) {
+      (old self).has_shared_bar(offer, other)
         and not (other == position and package.failures.has_shared_bar(offer))
     }
   }
@@ -200,45 +201,45 @@ pub fn Exclusions.lift_all_bars(edit self, position: Size, package: Package) {
   failures = package.failures.list()
   for at, failure in failures {
     invariant every who: Builder, other: Size {
-      @is_barred(who, other)
-        == ((old self).is_barred(who, other)
+      @has_own_bar(who, other)
+        == ((old self).has_own_bar(who, other)
           and (other != position
             or every done in failures[..at] { not who.is_same_machine(done.builder) }))
     }
 
     invariant every offer: Offer, other: Size {
-      if @inherits_bar(offer, other) {
-        (old self).inherits_bar(offer, other)
+      if @has_shared_bar(offer, other) {
+        (old self).has_shared_bar(offer, other)
           and (other != position
             or every done in failures[..at] { offer.builder.fleet() != done.builder.fleet() })
       }
     }
 
-    @lift_bars(position, failure.builder)
+    @lift_bars_from(position, failure.builder)
   }
 }
 
-// Forgets that this machine, and its fleet's newer builders, are barred from a package.
-fn Exclusions.lift_bars(edit self, position: Size, builder: Builder) {
+// Forgets just this machine's own bar from a package, and the one that its fleet shares.
+fn Exclusions.lift_bars_from(edit self, position: Size, builder: Builder) {
   claim every who: Builder, other: Size {
-    @is_barred(who, other)
-      == ((old self).is_barred(who, other)
+    @has_own_bar(who, other)
+      == ((old self).has_own_bar(who, other)
         and not (other == position and who.is_same_machine(builder)))
   }
 
   claim every offer: Offer, other: Size {
-    @inherits_bar(offer, other)
-      == ((old self).inherits_bar(offer, other)
+    @has_shared_bar(offer, other)
+      == ((old self).has_shared_bar(offer, other)
         and not (other == position and offer.builder.fleet() == builder.fleet()))
   }
 
-  if edit @barred.get((builder.id, builder.environment.system)) is some(barred) {
-    barred.remove(position)
+  if edit @own_bars.get((builder.id, builder.environment.system)) is some(bars) {
+    bars.remove(position)
   }
 
-  if edit @inherited.get(builder.fleet()) is some(cutoffs) { cutoffs.remove(position) }
+  if edit @shared_bars.get(builder.fleet()) is some(bars) { bars.remove(position) }
 }
 
-fn Exclusions.bars_on(self, builder: Builder) -> read Positions? {
-  @barred.get((builder.id, builder.environment.system))
+fn Exclusions.own_bars_of(self, builder: Builder) -> read Positions? {
+  @own_bars.get((builder.id, builder.environment.system))
 }

@@ -108,7 +108,7 @@ pub fn Queue.update_for(edit self, packages: Map<Name, Package>, assignment: Ass
 }
 
 // Forgets who is barred from a package, whose failures are about to be cleared.
-pub fn Queue.lift_bars(edit self, packages: Map<Name, Package>, name: Str) {
+pub fn Queue.lift_all_bars(edit self, packages: Map<Name, Package>, name: Str) {
   proved require packages.has(name) and @exclusions.are_true(packages)
   claim @exclusions.are_true(packages)
   claim packages.position(name) is some(position) and @exclusions.bars_nobody(position)
@@ -375,8 +375,8 @@ fn Queue.skip_closed(self, edit walk: Walk, arrivals: Map<Str, read Offer>) {
 // Whether a waiting package is one that this builder could take.
 fn Queue.is_open(self, position: Size, offer: Offer) -> Bool {
   not @exclusions.is_unlisted(offer.builder.environment.system, position)
-    and not @exclusions.is_barred(offer.builder, position)
-    and not @exclusions.inherits_bar(offer, position)
+    and not @exclusions.has_own_bar(offer.builder, position)
+    and not @exclusions.has_shared_bar(offer, position)
     and not @shutouts.has(offer, position)
     and (@follow_ups.has(position)
       or @missing_owners.has(position)

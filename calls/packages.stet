@@ -56,7 +56,7 @@ export fn Dispatcher.retry(edit self, package: Str) fails Refusal {
   }
 
   if not @packages.has(package) { fail :unknown_package(package) }
-  @queue.lift_bars(@packages, package)
+  @queue.lift_all_bars(@packages, package)
   @packages[package].retry()
   @queue.update(@packages, package)
 }
