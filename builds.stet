@@ -38,11 +38,7 @@ pub fn Builder.fleet(self) -> Fleet { Fleet { owner: @owner, system: @environmen
 // Which of a builder's path, locale and date it can't set on request.
 pub data Fixed { path: Bool = false, locale: Bool = false, date: Bool = false }
 
-pub fn Fixed.count(self) -> Int { [@path, @locale, @date].count(is_fixed => is_fixed) }
-
-pub fn Fixed.has_all(self, other: Fixed) -> Bool {
-  (@path or not other.path) and (@locale or not other.locale) and (@date or not other.date)
-}
+pub fn Fixed.has_any(self) -> Bool { @path or @locale or @date }
 
 // The builder with these values for its path, locale and date, wherever it can set them.
 pub fn Builder.nearest(self, wanted: Environment, fixed: Fixed) -> Builder {
@@ -56,22 +52,8 @@ pub fn Builder.nearest(self, wanted: Environment, fixed: Fixed) -> Builder {
   Builder { id: @id, owner: @owner, environment }
 }
 
-// The fixed circumstances that keep its series from reaching both builds of a mismatch.
-pub fn Builder.gaps(self, fixed: Fixed, mismatch: Pair) -> Fixed {
-  own = @environment
-  first = mismatch.first.builder.environment
-  second = mismatch.second.builder.environment
-  Fixed {
-    path: fixed.path and not (own.path == first.path and own.path == second.path),
-    locale: fixed.locale and not (own.locale == first.locale and own.locale == second.locale),
-    date: fixed.date and not (own.date == first.date and own.date == second.date),
-  }
-}
-
 // A builder as the coordinator offered it. Its number is how many were first offered before it.
 pub data Offer { builder: Builder, fixed: Fixed, number: Size }
-
-pub fn Offer.gaps(self, mismatch: Pair) -> Fixed { @builder.gaps(@fixed, mismatch) }
 
 // Whether it's for this machine, and asks for no value that the builder can't set. Only a follow-up
 // changes the path, locale or date at all.

@@ -12,6 +12,7 @@
 
 import ./builds { Build, Builder, Environment, Fingerprint, Fixed, Name, Offer, Pair, Purpose }
 import ./findings { Circumstance, find_evidence, is_isolated, isolates }
+import ./gaps { Gaps, Kind, kinds }
 import ./verdicts { covers }
 
 part proofs/investigation
@@ -19,7 +20,7 @@ part proofs/investigation
 // A machine's time with one set of fixed values. It has the first build's values for the rest.
 pub data Stint { builder: Builder, fixed: Fixed }
 
-fn Stint.gaps(self, mismatch: Pair) -> Fixed { @builder.gaps(@fixed, mismatch) }
+fn Stint.gaps(self, mismatch: Pair) -> Gaps { Gaps(@builder, @fixed, mismatch) }
 
 // How many of the package's builds had come in when each stint was last in force. Only those count
 // for its series, so the builds of a machine that no longer has anything fixed don't finish a
@@ -27,10 +28,10 @@ fn Stint.gaps(self, mismatch: Pair) -> Fixed { @builder.gaps(@fixed, mismatch) }
 pub type Stints = Map<Stint, Size>
 
 // An investigation that's open, with the gaps of each series that has been finished for it.
-data Investigation { mismatch: Pair, finished: List<Fixed> }
+data Investigation { mismatch: Pair, finished: List<Gaps> }
 
 // A builder with all the gaps of a finished series could show no more than that did.
-fn Investigation.admits(self, gaps: Fixed) -> Bool { not @finished.any(past => gaps.has_all(past)) }
+fn Investigation.admits(self, gaps: Gaps) -> Bool { not @finished.any(past => gaps.has_all(past)) }
 
 // A follow-up build. `builder` has the environment to use.
 pub data Step { purpose: Purpose, builder: Builder, fixed: Fixed }
@@ -42,7 +43,7 @@ pub spec fn Step.is_for(self, builder: Builder, fixed: Fixed) -> Bool {
 
 // The step with the fewest gaps ranks highest, and among those the one that's furthest along.
 fn Step.rank(self, mismatch: Pair) -> (Int, Int) {
-  (-@builder.gaps(@fixed, mismatch).count(), Int(@purpose))
+  (-Gaps(@builder, @fixed, mismatch).count(), Int(@purpose))
 }
 
 // Whether a package has an investigation that isn't over.
@@ -80,7 +81,7 @@ pub fn next_follow_up(
     investigation = tally.investigation(stints, distrusted, at) else continue
     mismatch = investigation.mismatch
     steps = offers
-      .filter(offer => investigation.admits(offer.gaps(mismatch)))
+      .filter(offer => investigation.admits(Gaps(offer.builder, offer.fixed, mismatch)))
       .filter_map(offer => tally.next_step(mismatch, offer.builder, offer.fixed, builds.size))
     if steps.max_by(step => step.rank(mismatch)) is some(best) { return best }
     prove every offer in offers { not may_be_given(builds, stints, distrusted, at, offer) }
@@ -106,48 +107,7 @@ pub fn remaining_gaps(
 }
 
 fn Investigation.lacks(self, circumstance: Circumstance) -> Bool {
-  not @finished.is_empty() and @finished.all(gaps => is_among(circumstance, gaps))
-}
-
-fn is_among(circumstance: Circumstance, gaps: Fixed) -> Bool {
-  match circumstance {
-    :machine => false
-    :path => gaps.path
-    :locale => gaps.locale
-    :date => gaps.date
-  }
-}
-
-// All that a builder's gaps in one package depend on: what it has fixed, and which of those values
-// differ from the first build's.
-pub data Kind { fixed: Fixed, differing: Fixed }
-
-const kinds: List<Kind> = every_kind()
-
-fn every_kind() -> List<Kind> {
-  all = List.filled_by(8, n => Fixed { path: n % 2 == 1, locale: n % 4 >= 2, date: n >= 4 })
-  all.flat_map(fixed => {
-    all.filter(differing => fixed.has_all(differing)).map(differing => Kind { fixed, differing })
-  })
-}
-
-// Whether the builder has this much fixed, and differs from the first build in this much or more.
-pub spec fn Kind.includes(self, offer: Offer, first: Build) -> Bool {
-  (x, y) = (offer.builder.environment, first.builder.environment)
-  @fixed == offer.fixed
-    and not (@differing.path and x.path == y.path)
-    and not (@differing.locale and x.locale == y.locale)
-    and not (@differing.date and x.date == y.date)
-}
-
-fn Kind.gaps(self, mismatch: Pair) -> Fixed {
-  first = mismatch.first.builder.environment
-  second = mismatch.second.builder.environment
-  Fixed {
-    path: @fixed.path and (@differing.path or first.path != second.path),
-    locale: @fixed.locale and (@differing.locale or first.locale != second.locale),
-    date: @fixed.date and (@differing.date or first.date != second.date),
-  }
+  not @finished.is_empty() and @finished.all(gaps => gaps.has(circumstance))
 }
 
 // Returns the kinds of builder that finished series keep from all of a package's investigations.
@@ -244,7 +204,7 @@ fn Tally.investigation(self, stints: Stints, distrusted: Set<Name>, at: Size) ->
   if is_walked { return none }
 
   proof walker_has_repeated(@builds, mismatch)
-  var finished = List<Fixed>()
+  var finished = List<Gaps>()
   for stint, counted in stints {
     if distrusted.has(stint.builder.owner) { continue }
     if @next_step(mismatch, stint.builder, stint.fixed, counted) is not none { continue }
@@ -291,7 +251,7 @@ spec fn may_be_given(
       stints,
       distrusted,
       mismatch_at(builds, at),
-      offer.gaps(mismatch_at(builds, at)),
+      Gaps(offer.builder, offer.fixed, mismatch_at(builds, at)),
     )
 }
 
@@ -300,10 +260,10 @@ spec fn is_admitted(
   stints: Stints,
   distrusted: Set<Name>,
   mismatch: Pair,
-  own: Fixed,
+  own: Gaps,
 ) -> Bool {
   opaque
-  every gaps: Fixed {
+  every gaps: Gaps {
     not (was_finished(builds, stints, distrusted, mismatch, gaps) and own.has_all(gaps))
   }
 }
@@ -330,9 +290,9 @@ spec fn is_lacking(
   gap: Circumstance,
 ) -> Bool {
   opaque
-  (any gaps: Fixed { was_finished(builds, stints, distrusted, mismatch, gaps) })
-    and every gaps: Fixed {
-      if was_finished(builds, stints, distrusted, mismatch, gaps) { is_among(gap, gaps) }
+  (any gaps: Gaps { was_finished(builds, stints, distrusted, mismatch, gaps) })
+    and every gaps: Gaps {
+      if was_finished(builds, stints, distrusted, mismatch, gaps) { gaps.has(gap) }
     }
 }
 
@@ -369,7 +329,7 @@ spec fn was_finished(
   stints: Stints,
   distrusted: Set<Name>,
   mismatch: Pair,
-  gaps: Fixed,
+  gaps: Gaps,
 ) -> Bool {
   opaque
   any stint, counted in stints {

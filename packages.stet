@@ -261,7 +261,7 @@ fn Package.count_baseline(edit self) {
 pub fn Package.extend_stint(edit self, builder: Builder, fixed: Fixed) {
   claim identical(self, Package { ..old self, stints: @stints })
 
-  if fixed.count() == 0 { return }
+  if not fixed.has_any() { return }
 
   // No series can be finished before its baseline is repeated.
   first = @builds.first() else return

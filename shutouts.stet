@@ -7,7 +7,8 @@
 import bitset { BitSet }
 import ./builds { Offer }
 import ./findings { Circumstance }
-import ./investigation { Kind, kinds_shut_out }
+import ./gaps { Kind }
+import ./investigation { kinds_shut_out }
 import ./packages { Package }
 
 // The sets hold the packages' positions.

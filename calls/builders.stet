@@ -30,7 +30,7 @@ export fn Dispatcher.offer_fixed_builder(edit self, builder: Builder, fixed: Fix
   @turns.add(builder.owner)
 
   // What it has already built may be a whole series, now that it skips a step.
-  if is_changed and fixed.count() > 0 and @rebuilt.get(builder.id) is some(names) {
+  if is_changed and fixed.has_any() and @rebuilt.get(builder.id) is some(names) {
     for name in names.keys() { @extend_stint(name, offer) }
   }
 }

@@ -150,7 +150,7 @@ fn Dispatcher.note_rebuild(edit self, package: Name, builder: Name) {
   if not @packages[package].was_built_twice_by(builder) { return }
   @rebuilt.get_or_insert(builder, Set()).add(package)
   latest = @roster.last_offer(builder) else panic("no builder is ever removed")
-  if latest.fixed.count() > 0 { @extend_stint(package, latest) }
+  if latest.fixed.has_any() { @extend_stint(package, latest) }
 }
 
 fn Dispatcher.extend_stint(edit self, package: Name, offer: Offer) {

@@ -12,7 +12,7 @@ spec fn Investigation.describes(
 ) -> Bool {
   0 <= at < builds.size
     and @mismatch == mismatch_at(builds, at)
-    and (every gaps: Fixed {
+    and (every gaps: Gaps {
       @admits(gaps) == is_admitted(builds, stints, distrusted, @mismatch, gaps)
     })
     and every gap: Circumstance {
@@ -28,7 +28,7 @@ proof fn describes_by_gaps(
   at: Int,
 ) {
   require 0 <= at < builds.size, one.mismatch == mismatch_at(builds, at)
-  require every gaps: Fixed {
+  require every gaps: Gaps {
     one.finished.has(gaps) == was_finished(builds, stints, distrusted, one.mismatch, gaps)
   }
 
