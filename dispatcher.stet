@@ -30,7 +30,7 @@ import ./terms {
   is_running, is_shelved, keeps_evidence, was_ordered,
 }
 import ./turns { Turns }
-import ./verdicts { Quorum, covers, disagree, is_right }
+import ./verdicts { Quorum, disagree, is_right }
 
 part calls/packages, calls/builders, calls/dispatch, calls/results, calls/distrust, calls/report
 part proofs/dispatcher
@@ -57,12 +57,12 @@ pub type Dispatcher {
   claim every method except [finish, record_result] { adds_no_result(old @packages, @packages) }
   // Each result is for one of its package's assignments.
   claim every name, package in @packages {
-    every build in package.builds { was_ordered(build, name, @assignments) }
+    every build in package.history.builds { was_ordered(build, name, @assignments) }
   }
   // Follow-ups only come after a mismatch, so every mismatch begins with an independent build.
   claim every assignment in @assignments { is_due(assignment, @packages) }
   claim every _, package in @packages {
-    if disagree(package.builds) { has_goal(package.builds) }
+    if disagree(package.history.builds) { has_goal(package.history.builds) }
   }
 
   // ## Assignments
@@ -126,7 +126,7 @@ pub type Dispatcher {
   }
   claim @roster.has_withdrawn(@distrusted)
   // Each package knows which of its builds don't count, whenever they came in.
-  claim every _, package in @packages { covers(package.distrusted, @distrusted, package.builds) }
+  claim every _, package in @packages { package.history.agrees_with(@distrusted) }
 
   // ## Shelving
   // Only the coordinator or a tenth baseline shelves a package, and only a retry puts it back.

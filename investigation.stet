@@ -13,19 +13,9 @@
 import ./builds { Build, Builder, Environment, Fingerprint, Fixed, Name, Offer, Pair, Purpose }
 import ./findings { Circumstance, find_evidence, is_isolated, isolates }
 import ./gaps { Gaps, Kind, kinds }
-import ./verdicts { covers }
+import ./history { History, Stint }
 
 part proofs/investigation
-
-// A machine's time with one set of fixed values. It has the first build's values for the rest.
-pub data Stint { builder: Builder, fixed: Fixed }
-
-fn Stint.gaps(self, mismatch: Pair) -> Gaps { Gaps(@builder, @fixed, mismatch) }
-
-// How many of the package's builds had come in when each stint was last in force. Only those count
-// for its series, so the builds of a machine that no longer has anything fixed don't finish a
-// series with gaps along the way.
-pub type Stints = Map<Stint, Size>
 
 // An investigation that's open, with the gaps of each series that has been finished for it.
 data Investigation { mismatch: Pair, finished: List<Gaps> }
@@ -47,62 +37,53 @@ fn Step.rank(self, mismatch: Pair) -> (Int, Int) {
 }
 
 // Whether a package has an investigation that isn't over.
-pub fn is_investigating(builds: [Build], stints: Stints, distrusted: Set<Name>) -> Bool {
-  claim result == has_open(builds, stints, distrusted)
+pub fn is_investigating(history: History) -> Bool {
+  claim result == has_open(history)
 
-  tally = Tally(builds)
-  goals(builds).any(at => tally.investigation(stints, distrusted, at) is not none)
+  tally = Tally(history)
+  goals(history.builds).any(at => tally.investigation(at) is not none)
 }
 
 // Returns the next build of the earliest investigation that one of these builders may be given, for
 // the one that ranks highest.
-pub fn next_follow_up(
-  builds: [Build],
-  stints: Stints,
-  distrusted: Set<Name>,
-  offers: [read Offer],
-) -> Step? {
-  claim (result is none)
-    == every offer in offers { not has_follow_up_for(builds, stints, distrusted, offer) }
+pub fn next_follow_up(history: History, offers: [read Offer]) -> Step? {
+  claim (result is none) == every offer in offers { not has_follow_up_for(history, offer) }
   claim if result is some(step) {
-    is_follow_up(step.purpose, step.builder, step.fixed, builds)
+    is_follow_up(step.purpose, step.builder, step.fixed, history.builds)
       and any offer in offers { step.is_for(offer.builder, offer.fixed) }
   }
 
   if offers.is_empty() { return none }
 
-  tally = Tally(builds)
+  builds = history.builds
+  tally = Tally(history)
   positions = goals(builds)
   for turn, at in positions {
     invariant every earlier in positions[..turn] {
-      every offer in offers { not may_be_given(builds, stints, distrusted, earlier, offer) }
+      every offer in offers { not may_be_given(history, earlier, offer) }
     }
 
-    investigation = tally.investigation(stints, distrusted, at) else continue
+    investigation = tally.investigation(at) else continue
     mismatch = investigation.mismatch
     steps = offers
       .filter(offer => investigation.admits(Gaps(offer.builder, offer.fixed, mismatch)))
       .filter_map(offer => tally.next_step(mismatch, offer.builder, offer.fixed, builds.size))
     if steps.max_by(step => step.rank(mismatch)) is some(best) { return best }
-    prove every offer in offers { not may_be_given(builds, stints, distrusted, at, offer) }
+    prove every offer in offers { not may_be_given(history, at, offer) }
   }
 
   none
 }
 
 // Returns the circumstances that were a gap in every finished series of some open investigation.
-pub fn remaining_gaps(
-  builds: [Build],
-  stints: Stints,
-  distrusted: Set<Name>,
-) -> List<Circumstance> {
+pub fn remaining_gaps(history: History) -> List<Circumstance> {
   claim every circumstance: Circumstance {
-    result.has(circumstance) == is_remaining_gap(builds, stints, distrusted, circumstance)
+    result.has(circumstance) == is_remaining_gap(history, circumstance)
   }
 
-  if stints.is_empty() { return [] }
+  if history.stints.is_empty() { return [] }
 
-  open = open_investigations(builds, stints, distrusted)
+  open = open_investigations(history)
   Circumstance.all.filter(circumstance => open.any(one => one.lacks(circumstance)))
 }
 
@@ -111,23 +92,23 @@ fn Investigation.lacks(self, circumstance: Circumstance) -> Bool {
 }
 
 // Returns the kinds of builder that finished series keep from all of a package's investigations.
-pub fn kinds_shut_out(builds: [Build], stints: Stints, distrusted: Set<Name>) -> List<Kind> {
-  proved require builds.size > 0
+pub fn kinds_shut_out(history: History) -> List<Kind> {
+  proved require history.builds.size > 0
   claim every kind in result {
     every offer: Offer {
-      not (kind.includes(offer, builds[0]) and has_follow_up_for(builds, stints, distrusted, offer))
+      not (kind.includes(offer, history.builds[0]) and has_follow_up_for(history, offer))
     }
   }
 
-  if stints.is_empty() { return [] }
+  if history.stints.is_empty() { return [] }
 
-  open = open_investigations(builds, stints, distrusted)
+  open = open_investigations(history)
 
   // A builder has all the gaps of its kind, so what admits the builder admits the kind.
   prove every kind: Kind, offer: Offer, at: Int {
-    if kind.includes(offer, builds[0])
-        and may_be_given(builds, stints, distrusted, at, offer)
-        and not is_isolated(builds, none) {
+    if kind.includes(offer, history.builds[0])
+        and may_be_given(history, at, offer)
+        and not is_isolated(history.builds, none) {
       open.any(one => one.admits(kind.gaps(one.mismatch)))
     }
   }
@@ -135,25 +116,20 @@ pub fn kinds_shut_out(builds: [Build], stints: Stints, distrusted: Set<Name>) ->
   kinds.filter(kind => not open.any(one => one.admits(kind.gaps(one.mismatch))))
 }
 
-fn open_investigations(
-  builds: [Build],
-  stints: Stints,
-  distrusted: Set<Name>,
-) -> List<Investigation> {
+fn open_investigations(history: History) -> List<Investigation> {
   claim every one in result {
-    not is_isolated(builds, none) and any at in 0..builds.size {
-      is_open(builds, stints, distrusted, at) and one.describes(builds, stints, distrusted, at)
+    not is_isolated(history.builds, none)
+      and any at in 0..history.builds.size { is_open(history, at) and one.describes(history, at) }
+  }
+
+  claim every at in 0..history.builds.size {
+    if is_open(history, at) and not is_isolated(history.builds, none) {
+      any one in result { one.describes(history, at) }
     }
   }
 
-  claim every at in 0..builds.size {
-    if is_open(builds, stints, distrusted, at) and not is_isolated(builds, none) {
-      any one in result { one.describes(builds, stints, distrusted, at) }
-    }
-  }
-
-  tally = Tally(builds)
-  goals(builds).filter_map(at => tally.investigation(stints, distrusted, at))
+  tally = Tally(history)
+  goals(history.builds).filter_map(at => tally.investigation(at))
 }
 
 // Returns where the builds are that get an investigation, earliest first. Each fingerprint that an
@@ -187,125 +163,95 @@ fn goals(builds: [Build]) -> List<Size> {
 }
 
 // Returns the investigation of the build at this goal, unless it's over.
-fn Tally.investigation(self, stints: Stints, distrusted: Set<Name>, at: Size) -> Investigation? {
-  proved require is_new(@builds, at)
-  claim (result is not none) == is_open(@builds, stints, distrusted, at)
-  claim if result is some(open) { open.describes(@builds, stints, distrusted, at) }
+fn Tally.investigation(self, at: Size) -> Investigation? {
+  proved require is_new(@history.builds, at)
+  claim (result is not none) == is_open(@history, at)
+  claim if result is some(open) { open.describes(@history, at) }
 
-  mismatch = Pair { first: @builds[0], second: @builds[at] }
+  mismatch = Pair { first: @history.builds[0], second: @history.builds[at] }
 
   // A series with no gaps is the same as if nothing were fixed. Only a machine that has repeated a
   // build can have finished one.
   is_walked = @seconds.any((builder, _) => {
-    not distrusted.has(builder.owner)
-      and @next_step(mismatch, builder, Fixed {}, @builds.size) is none
+    not @history.distrusted_here.has(builder.owner)
+      and @next_step(mismatch, builder, Fixed {}, @history.builds.size) is none
   })
 
   if is_walked { return none }
 
-  proof walker_has_repeated(@builds, mismatch)
+  proof walker_has_repeated(@history.builds, mismatch)
   var finished = List<Gaps>()
-  for stint, counted in stints {
-    if distrusted.has(stint.builder.owner) { continue }
+  for stint, counted in @history.stints {
+    if @history.distrusted_here.has(stint.builder.owner) { continue }
     if @next_step(mismatch, stint.builder, stint.fixed, counted) is not none { continue }
     if @reproduces(stint, mismatch.first) and @reproduces(stint, mismatch.second) { return none }
     finished.push_unique(stint.gaps(mismatch))
   }
 
   investigation = Investigation { mismatch, finished }
-  proof describes_by_gaps(investigation, @builds, stints, distrusted, at)
+  proof describes_by_gaps(investigation, @history, at)
   investigation
 }
 
-pub spec fn has_open(builds: [Build], stints: Stints, distrusted: Set<Name>) -> Bool {
+pub spec fn has_open(history: History) -> Bool {
   opaque
-  not is_isolated(builds, none)
-    and any at in 0..builds.size { is_open(builds, stints, distrusted, at) }
+  not is_isolated(history.builds, none)
+    and any at in 0..history.builds.size { is_open(history, at) }
 }
 
-pub spec fn has_follow_up_for(
-  builds: [Build],
-  stints: Stints,
-  distrusted: Set<Name>,
-  offer: Offer,
-) -> Bool {
+pub spec fn has_follow_up_for(history: History, offer: Offer) -> Bool {
   opaque
-  not is_isolated(builds, none)
-    and any at in 0..builds.size { may_be_given(builds, stints, distrusted, at, offer) }
+  not is_isolated(history.builds, none)
+    and any at in 0..history.builds.size { may_be_given(history, at, offer) }
 }
 
 // Whether this investigation is open, and the builder doesn't have all the gaps of one of its
 // finished series, such as the builder's own.
-spec fn may_be_given(
-  builds: [Build],
-  stints: Stints,
-  distrusted: Set<Name>,
-  at: Int,
-  offer: Offer,
-) -> Bool {
-  is_open(builds, stints, distrusted, at)
+spec fn may_be_given(history: History, at: Int, offer: Offer) -> Bool {
+  builds = history.builds
+  is_open(history, at)
     and 0 <= at < builds.size
     and not has_walked(builds, mismatch_at(builds, at), offer.builder, offer.fixed)
     and is_admitted(
-      builds,
-      stints,
-      distrusted,
+      history,
       mismatch_at(builds, at),
       Gaps(offer.builder, offer.fixed, mismatch_at(builds, at)),
     )
 }
 
-spec fn is_admitted(
-  builds: [Build],
-  stints: Stints,
-  distrusted: Set<Name>,
-  mismatch: Pair,
-  own: Gaps,
-) -> Bool {
+spec fn is_admitted(history: History, mismatch: Pair, own: Gaps) -> Bool {
   opaque
   every gaps: Gaps {
-    not (was_finished(builds, stints, distrusted, mismatch, gaps) and own.has_all(gaps))
+    not (was_finished(history, mismatch, gaps) and own.has_all(gaps))
   }
 }
 
-pub spec fn is_remaining_gap(
-  builds: [Build],
-  stints: Stints,
-  distrusted: Set<Name>,
-  circumstance: Circumstance,
-) -> Bool {
+pub spec fn is_remaining_gap(history: History, circumstance: Circumstance) -> Bool {
   opaque
-  not is_isolated(builds, none) and any at in 0..builds.size {
-    is_open(builds, stints, distrusted, at)
-      and is_lacking(builds, stints, distrusted, mismatch_at(builds, at), circumstance)
+  not is_isolated(history.builds, none) and any at in 0..history.builds.size {
+    is_open(history, at) and is_lacking(history, mismatch_at(history.builds, at), circumstance)
   }
 }
 
 // Whether some series is finished, and this was a gap in all that are.
-spec fn is_lacking(
-  builds: [Build],
-  stints: Stints,
-  distrusted: Set<Name>,
-  mismatch: Pair,
-  gap: Circumstance,
-) -> Bool {
+spec fn is_lacking(history: History, mismatch: Pair, gap: Circumstance) -> Bool {
   opaque
-  (any gaps: Gaps { was_finished(builds, stints, distrusted, mismatch, gaps) })
-    and every gaps: Gaps {
-      if was_finished(builds, stints, distrusted, mismatch, gaps) { gaps.has(gap) }
-    }
+  (any gaps: Gaps { was_finished(history, mismatch, gaps) }) and every gaps: Gaps {
+    if was_finished(history, mismatch, gaps) { gaps.has(gap) }
+  }
 }
 
 // Whether there's an investigation of this build, and no trusted owner's series has ended it.
-pub spec fn is_open(builds: [Build], stints: Stints, distrusted: Set<Name>, at: Int) -> Bool {
+pub spec fn is_open(history: History, at: Int) -> Bool {
   opaque
+  History { builds, stints, distrusted_here } = history
   is_new(builds, at)
     and (every build in builds {
-      distrusted.has(build.builder.owner)
+      distrusted_here.has(build.builder.owner)
         or not has_walked(builds, mismatch_at(builds, at), build.builder, Fixed {})
     })
     and every stint, counted in stints {
-      distrusted.has(stint.builder.owner)
+      distrusted_here.has(stint.builder.owner)
         or not explains(builds, mismatch_at(builds, at), stint, counted)
     }
 }
@@ -324,16 +270,11 @@ pub spec fn was_investigated(builds: [Build], distrusted: Set<Name>) -> Bool {
 }
 
 // Whether a series with just these gaps was finished in some stint of a trusted owner's.
-spec fn was_finished(
-  builds: [Build],
-  stints: Stints,
-  distrusted: Set<Name>,
-  mismatch: Pair,
-  gaps: Gaps,
-) -> Bool {
+spec fn was_finished(history: History, mismatch: Pair, gaps: Gaps) -> Bool {
   opaque
+  History { builds, stints, distrusted_here } = history
   any stint, counted in stints {
-    not distrusted.has(stint.builder.owner)
+    not distrusted_here.has(stint.builder.owner)
       and has_walked(builds.first_items(counted), mismatch, stint.builder, stint.fixed)
       and stint.gaps(mismatch) == gaps
   }
@@ -444,10 +385,10 @@ spec fn times_built(
 
 // Goes through a package's builds once, so that asking about each builder doesn't go through them
 // all. It has where each builder's first and second builds in each environment are.
-type Tally { builds: [Build], firsts: Map<Builder, Size>, seconds: Map<Builder, Size> }
+type Tally { history: read History, firsts: Map<Builder, Size>, seconds: Map<Builder, Size> }
   claim every builder: Builder {
-    is_place(@firsts.get(builder), @builds, builder, 0)
-      and is_place(@seconds.get(builder), @builds, builder, 1)
+    is_place(@firsts.get(builder), @history.builds, builder, 0)
+      and is_place(@seconds.get(builder), @history.builds, builder, 1)
   }
 
 // Whether this is where the builder's next build is, after it has made `earlier` in that
@@ -461,45 +402,48 @@ spec fn is_place(place: Size?, builds: [Build], builder: Builder, earlier: Int) 
   }
 }
 
-fn Tally.new(builds: [Build]) -> Tally {
-  claim result.builds == builds
+fn Tally.new(history: History) -> Tally {
+  claim identical(result.history, history)
 
   var firsts = Map<Builder, Size>(), seconds = Map<Builder, Size>()
-  for at, done in builds {
+  for at, done in history.builds {
     if firsts.get_or_insert(done.builder, at) < at { _ = seconds.get_or_insert(done.builder, at) }
   }
 
-  Tally { builds, firsts, seconds }
+  Tally { history, firsts, seconds }
 }
 
 // Whether one of the first `counted` builds is this builder's, in just this environment.
 fn Tally.has_built(self, builder: Builder, counted: Size) -> Bool {
-  claim result == (@builds.first_items(counted).count(build => build.builder == builder) >= 1)
+  claim result
+    == (@history.builds.first_items(counted).count(build => build.builder == builder) >= 1)
 
   @firsts.get(builder) is some(at) and at < counted
 }
 
 fn Tally.has_repeated(self, builder: Builder, counted: Size) -> Bool {
-  claim result == (@builds.first_items(counted).count(build => build.builder == builder) >= 2)
+  claim result
+    == (@history.builds.first_items(counted).count(build => build.builder == builder) >= 2)
 
   @seconds.get(builder) is some(at) and at < counted
 }
 
 // Whether a machine got a build's fingerprint, as near to its environment as it could come.
 fn Tally.reproduces(self, stint: Stint, original: Build) -> Bool {
-  claim result == has_reproduced(@builds, stint, original)
+  claim result == has_reproduced(@history.builds, stint, original)
 
   there = stint.builder.nearest(original.builder.environment, stint.fixed)
-  @firsts.get(there) is some(at) and @builds[at].fingerprint == original.fingerprint
+  @firsts.get(there) is some(at) and @history.builds[at].fingerprint == original.fingerprint
 }
 
 // Returns what this builder would build next, or none if it has finished the chain. Any of its
 // builds among the first `counted` count, whatever they were for.
 fn Tally.next_step(self, mismatch: Pair, builder: Builder, fixed: Fixed, counted: Size) -> Step? {
-  claim (result is none) == has_walked(@builds.first_items(counted), mismatch, builder, fixed)
+  claim (result is none)
+    == has_walked(@history.builds.first_items(counted), mismatch, builder, fixed)
   claim if result is some(step) {
     is_baseline(step.purpose, step.builder, fixed, mismatch.first)
-      or any earlier in @builds { follows(step.purpose, step.builder, earlier) }
+      or any earlier in @history.builds { follows(step.purpose, step.builder, earlier) }
   }
 
   claim if result is some(step) { step.is_for(builder, fixed) }

@@ -5,11 +5,11 @@ import ./builds {
 }
 import ./failures { Failures }
 import ./findings { Circumstance }
+import ./history { History }
 import ./investigation {
-  Step, Stint, Stints, has_follow_up_for, has_open, is_follow_up, is_investigating, next_follow_up,
-  remaining_gaps,
+  Step, has_follow_up_for, has_open, is_follow_up, is_investigating, next_follow_up, remaining_gaps,
 }
-import ./verdicts { Quorum, Verdict, covers, disagree, first_mismatch, judge, trusted_owners }
+import ./verdicts { Quorum, Verdict, disagree, first_mismatch, judge, trusted_owners }
 
 // A package's verdict, and the evidence for it.
 pub data Report {
@@ -39,23 +39,20 @@ pub type Need = nothing | owners(Int) | follow_up
 pub type Package {
   pub readonly required_owners: Quorum,
   pub readonly systems: Systems?,
-  pub readonly builds: List<Build> = [],
-  // The owners of its builds who are distrusted.
-  pub readonly distrusted: Set<Name> = Set(),
-  pub readonly stints: Stints = Map(),
+  pub readonly history: History = History {},
   pub readonly running: List<Assignment> = [],
   pub readonly failures: Failures = Failures(),
   // How many of its baselines got their first results since the last retry.
   pub readonly baselines: Size = 0,
   pub readonly is_shelved: Bool = false,
 }
-  claim @baselines <= @builds.size and (@is_shelved or @baselines < max_baselines)
+  claim @baselines <= @history.builds.size and (@is_shelved or @baselines < max_baselines)
   claim have_distinct_builders(@running)
   // No volunteer can make a package grow by more than two results for each assignment.
-  claim every id: Size { @builds.count(build => build.assignment == id) <= 2 }
+  claim every id: Size { @history.builds.count(build => build.assignment == id) <= 2 }
   // A report that's repeated doesn't use up one of those two.
-  claim every i in 0..@builds.size {
-    every j in 0..i { @builds[i] != @builds[j] }
+  claim every i in 0..@history.builds.size {
+    every j in 0..i { @history.builds[i] != @history.builds[j] }
   }
 
 pub fn Package.new(required_owners: Quorum, take systems: Systems?) -> Package {
@@ -66,24 +63,25 @@ pub fn Package.report(self) -> Report {
   claim every assignment: Assignment { result.failed.has(assignment) == @failures.has(assignment) }
 
   Report {
-    verdict: judge(@builds, @required_owners, @distrusted),
+    verdict: judge(@history.builds, @required_owners, @history.distrusted_here),
     is_settled: @running.is_empty() and @need() is :nothing,
     is_shelved: @is_shelved,
     systems: @systems,
-    gaps: remaining_gaps(@builds, @stints, @distrusted),
-    builds: @builds,
+    gaps: remaining_gaps(@history),
+    builds: @history.builds,
     running: @running,
     failed: @failures.list().sorted_by(assignment => assignment.id),
   }
 }
 
 pub fn Package.is_confirmed(self) -> Bool {
-  first_mismatch(@builds) is none and trusted_owners(@builds, @distrusted).size >= @required_owners
+  first_mismatch(@history.builds) is none
+    and trusted_owners(@history.builds, @history.distrusted_here).size >= @required_owners
 }
 
 // How many more owners are required than the trusted ones who have built it or are building it.
 pub spec fn Package.missing_owners(self) -> Int {
-  owners = trusted_owners(@builds, @distrusted)
+  owners = trusted_owners(@history.builds, @history.distrusted_here)
   @required_owners
     - owners.size
     - @running.count(assignment => not owners.has(assignment.builder.owner))
@@ -94,9 +92,9 @@ pub spec fn Package.wants(self, offer: Offer) -> Bool {
   opaque
   not @is_shelved
     and @suits(offer)
-    and if disagree(@builds) {
-      is_investigating(@builds, @stints, @distrusted)
-        and has_follow_up_for(@builds, @stints, @distrusted, offer)
+    and if disagree(@history.builds) {
+      is_investigating(@history)
+        and has_follow_up_for(@history, offer)
         and every assignment in @running { assignment.purpose == :independent }
     } else {
       @missing_owners() > 0 and not @involves(offer.builder.owner)
@@ -107,22 +105,22 @@ pub fn Package.need(self) -> Need {
   // Only another follow-up holds one back. A slow independent build doesn't.
   claim (result is :follow_up)
     == (not @is_shelved
-      and disagree(@builds)
-      and has_open(@builds, @stints, @distrusted)
+      and disagree(@history.builds)
+      and has_open(@history)
       and every assignment in @running { assignment.purpose == :independent })
   claim (result is :owners(_))
-    == (not @is_shelved and not disagree(@builds) and @missing_owners() > 0)
+    == (not @is_shelved and not disagree(@history.builds) and @missing_owners() > 0)
   claim if result is :owners(count) { count == @missing_owners() }
 
   if @is_shelved { return :nothing }
 
-  if first_mismatch(@builds) is not none {
+  if first_mismatch(@history.builds) is not none {
     // Each follow-up depends on the one before.
     if @running.any(assignment => assignment.purpose != :independent) { return :nothing }
-    return if is_investigating(@builds, @stints, @distrusted) { :follow_up } else { :nothing }
+    return if is_investigating(@history) { :follow_up } else { :nothing }
   }
 
-  owners = trusted_owners(@builds, @distrusted)
+  owners = trusted_owners(@history.builds, @history.distrusted_here)
   awaited = @running.count(assignment => not owners.has(assignment.builder.owner))
   missing = @required_owners - owners.size - awaited
   if missing > 0 { :owners(missing) } else { :nothing }
@@ -133,11 +131,11 @@ pub fn Package.follow_up_for(self, offers: [read Offer]) -> Step? {
   proved require @need() is :follow_up
   claim (result is none) == every offer in offers { not @wants(offer) }
   claim if result is some(step) {
-    is_follow_up(step.purpose, step.builder, step.fixed, @builds)
+    is_follow_up(step.purpose, step.builder, step.fixed, @history.builds)
       and any offer in offers { @suits(offer) and step.is_for(offer.builder, offer.fixed) }
   }
 
-  next_follow_up(@builds, @stints, @distrusted, offers.filter(offer => @suits(offer)))
+  next_follow_up(@history, offers.filter(offer => @suits(offer)))
 }
 
 // Whether it's the right kind of build: an independent one by a new owner until two differ, and
@@ -146,20 +144,16 @@ pub spec fn Package.allows(self, assignment: Assignment) -> Bool {
   Assignment { purpose, builder, fixed, .. } = assignment
   not @is_shelved
     and @is_for(builder.environment.system)
-    and if disagree(@builds) {
-      is_follow_up(purpose, builder, fixed, @builds)
+    and if disagree(@history.builds) {
+      is_follow_up(purpose, builder, fixed, @history.builds)
     } else {
       purpose == :independent and not @involves(builder.owner)
     }
 }
 
-pub fn Package.was_built_twice_by(self, id: Str) -> Bool {
-  @builds.count(build => build.builder.id == id) >= 2
-}
-
 // Whether an owner has built it, or is building it.
 pub fn Package.involves(self, owner: Str) -> Bool {
-  @builds.any(build => build.builder.owner == owner)
+  @history.builds.any(build => build.builder.owner == owner)
     or @running.any(assignment => assignment.builder.owner == owner)
 }
 
@@ -179,13 +173,15 @@ pub spec fn Package.differs_only_in_running(self, was: Package) -> Bool {
 }
 
 pub spec fn Package.differs_only_in_distrusted(self, was: Package) -> Bool {
-  identical(self, Package { ..was, distrusted: @distrusted })
+  distrusted_here = @history.distrusted_here
+  identical(self, Package { ..was, history: History { ..was.history, distrusted_here } })
 }
 
 // Whether this owner is now among the distrusted if they're involved, and nobody else was added.
 pub spec fn Package.has_distrusted(self, was: Package, owner: Str) -> Bool {
   every other: Name {
-    @distrusted.has(other) == (was.distrusted.has(other) or other == owner and was.involves(owner))
+    @history.distrusted_here.has(other)
+      == (was.history.distrusted_here.has(other) or other == owner and was.involves(owner))
   }
 }
 
@@ -202,24 +198,27 @@ pub fn Package.start(edit self, take assignment: Assignment) {
 
 pub fn Package.stop(edit self, id: Size) { @running.retain(assignment => assignment.id != id) }
 
-fn Package.has_result(self, id: Size) -> Bool { @builds.any(build => build.assignment == id) }
-
 // Two fingerprints for one assignment already show that the package is unrepeatable.
 pub fn Package.has_room_for(self, build: Build) -> Bool {
-  @builds.has(build) or @builds.count(other => other.assignment == build.assignment) < 2
+  @history.builds.has(build)
+    or @history.builds.count(other => other.assignment == build.assignment) < 2
 }
 
 // `given` is the build's assignment, and `distrusted` is every owner who's distrusted by now. An
 // assignment that has a result isn't a failure, whichever was reported first.
 pub fn Package.record(edit self, build: Build, given: Assignment, distrusted: Set<Name>) {
-  proved require @has_room_for(build) and covers(@distrusted, distrusted, @builds)
-  claim covers(@distrusted, distrusted, @builds)
-  claim @builds == if (old @builds).has(build) { old @builds } else { old @builds + [build] }
+  proved require @has_room_for(build) and @history.agrees_with(distrusted)
+  claim @history.agrees_with(distrusted)
+  claim @history.builds
+    == if (old @history.builds).has(build) {
+      old @history.builds
+    } else {
+      old @history.builds + [build]
+    }
+
   claim identical(self, Package {
     ..old self,
-    builds: @builds,
-    distrusted: @distrusted,
-    stints: @stints,
+    history: @history,
     failures: @failures,
     baselines: @baselines,
     is_shelved: @is_shelved,
@@ -235,50 +234,49 @@ pub fn Package.record(edit self, build: Build, given: Assignment, distrusted: Se
       or @failures.fleet_cutoff(fleet) == (old @failures).fleet_cutoff(fleet)
   }
 
-  spec counts = build.purpose == :baseline and not (old self).has_result(build.assignment)
+  spec counts = build.purpose == :baseline and not (old @history).has_result(build.assignment)
   claim @baselines == old @baselines + (if counts { 1 } else { 0 })
   claim @is_shelved == (old @is_shelved or @baselines >= max_baselines)
 
   @failures.take_back(given)
-  if @builds.has(build) { return }
+  if @history.builds.has(build) { return }
 
-  is_new_baseline = build.purpose == :baseline and not @has_result(build.assignment)
-  @builds.push(build)
-  if distrusted.has(build.builder.owner) { @distrust(build.builder.owner) }
-  @extend_stint(build.builder, given.fixed)
+  is_new_baseline = build.purpose == :baseline and not @history.has_result(build.assignment)
+  @history.add(build, given.fixed, distrusted)
   if is_new_baseline { @count_baseline() }
 }
 
 // Counts a baseline that has got its first result, and shelves the package if it's the tenth.
 fn Package.count_baseline(edit self) {
-  proved require @baselines < @builds.size
+  proved require @baselines < @history.builds.size
 
   @baselines += 1
   if @baselines >= max_baselines { @is_shelved = true }
 }
 
-// Lets all the builds so far count for this builder's series, with what it has fixed.
-pub fn Package.extend_stint(edit self, builder: Builder, fixed: Fixed) {
-  claim identical(self, Package { ..old self, stints: @stints })
+pub fn Package.extend_stint(edit self, offer: Offer) {
+  claim identical(self, Package {
+    ..old self,
+    history: History { ..old @history, stints: @history.stints },
+  })
 
-  if not fixed.has_any() { return }
-
-  // No series can be finished before its baseline is repeated.
-  first = @builds.first() else return
-  start = builder.nearest(first.builder.environment, fixed)
-  if @builds.count(build => build.builder == start) < 2 { return }
-  @stints[Stint { builder: start, fixed }] = @builds.size
+  @history.extend_stint(offer.builder, offer.fixed)
 }
 
 // `cutoff` is how many builders have been offered so far.
 pub fn Package.record_failure(edit self, assignment: Assignment, cutoff: Size) {
   claim identical(self, Package { ..old self, failures: @failures })
-  claim @failures.has_recorded(old @failures, assignment, cutoff, @has_result(assignment.id))
+  claim @failures.has_recorded(
+    old @failures,
+    assignment,
+    cutoff,
+    @history.has_result(assignment.id),
+  )
 
-  @failures.record(assignment, cutoff, has_result: @has_result(assignment.id))
+  @failures.record(assignment, cutoff, has_result: @history.has_result(assignment.id))
 }
 
-pub fn Package.distrust(edit self, owner: Name) { @distrusted.add(owner) }
+pub fn Package.distrust(edit self, owner: Name) { @history.distrusted_here.add(owner) }
 
 pub fn Package.shelve(edit self) { @is_shelved = true }
 

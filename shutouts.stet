@@ -86,22 +86,18 @@ pub fn Shutouts.update(edit self, position: Size, package: Package, is_waiting: 
     other == position or @shuts_out(offer, other) == (old self).shuts_out(offer, other)
   }
 
-  kinds = if is_waiting {
-    kinds_shut_out(package.builds, package.stints, package.distrusted)
-  } else {
-    []
-  }
+  kinds = if is_waiting { kinds_shut_out(package.history) } else { [] }
 
   @close(position, kinds)
   if kinds.is_empty() { return }
 
-  first = package.builds[0].builder.environment
+  first = package.history.builds[0].builder.environment
   @begin_with(:path, first.path, position)
   @begin_with(:locale, first.locale, position)
   @begin_with(:date, first.date, position)
   prove every kind in kinds {
     every offer: Offer {
-      if @is_of(kind, offer, position) { kind.includes(offer, package.builds[0]) }
+      if @is_of(kind, offer, position) { kind.includes(offer, package.history.builds[0]) }
     }
   }
 }

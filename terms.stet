@@ -14,13 +14,17 @@ pub spec fn keeps_evidence(before: Map<Name, Package>, after: Map<Name, Package>
     after.get(name) is some(now)
       and now.required_owners == was.required_owners
       and now.systems == was.systems
-      and was.builds.is_prefix_of(now.builds)
+      and was.history.builds.is_prefix_of(now.history.builds)
   }
 }
 
 pub spec fn adds_no_result(before: Map<Name, Package>, after: Map<Name, Package>) -> Bool {
   every name, now in after {
-    if before.get(name) is some(was) { now.builds == was.builds } else { now.builds.is_empty() }
+    if before.get(name) is some(was) {
+      now.history.builds == was.history.builds
+    } else {
+      now.history.builds.is_empty()
+    }
   }
 }
 
@@ -33,7 +37,7 @@ pub spec fn was_ordered(build: Build, package: Str, assignments: [Assignment]) -
 
 pub spec fn has_result(packages: Map<Name, Package>, assignment: Assignment) -> Bool {
   packages.get(assignment.package) is some(package)
-    and any build in package.builds { build.assignment == assignment.id }
+    and any build in package.history.builds { build.assignment == assignment.id }
 }
 
 pub spec fn is_confirmed(packages: Map<Name, Package>, name: Str) -> Bool {
@@ -45,7 +49,7 @@ pub spec fn is_confirmed(packages: Map<Name, Package>, name: Str) -> Bool {
 // Whether its package exists, and has a mismatch if it's a follow-up.
 pub spec fn is_due(assignment: Assignment, packages: Map<Name, Package>) -> Bool {
   packages.get(assignment.package) is some(package)
-    and (assignment.purpose == :independent or disagree(package.builds))
+    and (assignment.purpose == :independent or disagree(package.history.builds))
 }
 
 pub spec fn is_running(packages: Map<Name, Package>, assignment: Assignment) -> Bool {

@@ -33,14 +33,6 @@ pub spec fn are_owners_of(owners: [Name], builds: [Build], distrusted: Set<Name>
     })
 }
 
-// Whether `subset` has only owners from `all`, and has each of those who made one of the builds.
-pub spec fn covers(subset: Set<Name>, all: Set<Name>, builds: [Build]) -> Bool {
-  opaque
-  (every owner in subset { all.has(owner) }) and every build in builds {
-    if all.has(build.builder.owner) { subset.has(build.builder.owner) }
-  }
-}
-
 pub spec fn is_right(
   verdict: Verdict,
   builds: [Build],

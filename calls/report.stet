@@ -8,8 +8,8 @@ export fn Dispatcher.report(self, package: Str) -> Report fails Refusal {
 
   // It has every result, and the verdict that those call for.
   claim if succeeds and @packages.get(package) is some(found) {
-    result.builds == found.builds
-      and is_right(result.verdict, found.builds, found.required_owners, @distrusted)
+    result.builds == found.history.builds
+      and is_right(result.verdict, found.history.builds, found.required_owners, @distrusted)
   }
 
   claim if succeeds {
@@ -55,8 +55,7 @@ export fn Dispatcher.report(self, package: Str) -> Report fails Refusal {
 
   claim if succeeds and @packages.get(package) is some(found) {
     every circumstance: Circumstance {
-      result.gaps.has(circumstance)
-        == is_remaining_gap(found.builds, found.stints, found.distrusted, circumstance)
+      result.gaps.has(circumstance) == is_remaining_gap(found.history, circumstance)
     }
   }
 
@@ -71,8 +70,8 @@ export fn Dispatcher.report(self, package: Str) -> Report fails Refusal {
   }
 
   found = @packages.get(package) else fail :unknown_package(package)
-  proof ends_with_evidence(found.builds, found.stints, found.distrusted)
-  proof ends_by_trusted_owners(found.builds, found.stints, found.distrusted, @distrusted)
+  proof ends_with_evidence(found.history)
+  proof ends_by_trusted_owners(found.history, @distrusted)
   found.report()
 }
 
@@ -80,6 +79,6 @@ spec fn is_concluded(report: Report, package: Package) -> Bool {
   match report.verdict {
     :pending(_) => false
     :confirmed(_, _) => true
-    :mismatch(_) => not has_open(report.builds, package.stints, package.distrusted)
+    :mismatch(_) => not has_open(package.history)
   }
 }

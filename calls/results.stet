@@ -147,7 +147,7 @@ fn Dispatcher.record_result(edit self, given: Assignment, build: Build) {
 fn Dispatcher.note_rebuild(edit self, package: Name, builder: Name) {
   proved require @packages.has(package) and @roster.owner_of(builder) is not none
 
-  if not @packages[package].was_built_twice_by(builder) { return }
+  if not @packages[package].history.was_built_twice_by(builder) { return }
   @rebuilt.get_or_insert(builder, Set()).add(package)
   latest = @roster.last_offer(builder) else panic("no builder is ever removed")
   if latest.fixed.has_any() { @extend_stint(package, latest) }
@@ -156,7 +156,7 @@ fn Dispatcher.note_rebuild(edit self, package: Name, builder: Name) {
 fn Dispatcher.extend_stint(edit self, package: Name, offer: Offer) {
   proved require @packages.has(package)
 
-  @packages[package].extend_stint(offer.builder, offer.fixed)
+  @packages[package].extend_stint(offer)
   @queue.update(@packages, package)
 }
 
@@ -186,10 +186,12 @@ spec fn adds_only(
   to: Str,
   build: Build,
 ) -> Bool {
-  (after.get(to) is some(package) and package.builds.has(build)) and every name, now in after {
-    before.get(name) is some(was)
-      and (now.builds == was.builds or name == to and now.builds == was.builds + [build])
-  }
+  (after.get(to) is some(package) and package.history.builds.has(build))
+    and every name, now in after {
+      before.get(name) is some(was)
+        and (now.history.builds == was.history.builds
+          or name == to and now.history.builds == was.history.builds + [build])
+    }
 }
 
 // Whether this result counts if it's a baseline's first, and shelves its package if it's the tenth.
@@ -214,8 +216,8 @@ spec fn is_third_fingerprint(
   fingerprint: Fingerprint,
 ) -> Bool {
   packages.get(assignment.package) is some(package)
-    and package.builds.count(build => build.assignment == assignment.id) == 2
-    and every build in package.builds {
+    and package.history.builds.count(build => build.assignment == assignment.id) == 2
+    and every build in package.history.builds {
       build.assignment != assignment.id or build.fingerprint != fingerprint
     }
 }

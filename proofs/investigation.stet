@@ -3,54 +3,39 @@
 part of investigation
 
 // Whether it gives the right answers for the investigation of this build.
-spec fn Investigation.describes(
-  self,
-  builds: [Build],
-  stints: Stints,
-  distrusted: Set<Name>,
-  at: Int,
-) -> Bool {
-  0 <= at < builds.size
-    and @mismatch == mismatch_at(builds, at)
-    and (every gaps: Gaps {
-      @admits(gaps) == is_admitted(builds, stints, distrusted, @mismatch, gaps)
-    })
-    and every gap: Circumstance {
-      @lacks(gap) == is_lacking(builds, stints, distrusted, @mismatch, gap)
-    }
+spec fn Investigation.describes(self, history: History, at: Int) -> Bool {
+  0 <= at < history.builds.size
+    and @mismatch == mismatch_at(history.builds, at)
+    and (every gaps: Gaps { @admits(gaps) == is_admitted(history, @mismatch, gaps) })
+    and every gap: Circumstance { @lacks(gap) == is_lacking(history, @mismatch, gap) }
 }
 
-proof fn describes_by_gaps(
-  one: Investigation,
-  builds: [Build],
-  stints: Stints,
-  distrusted: Set<Name>,
-  at: Int,
-) {
-  require 0 <= at < builds.size, one.mismatch == mismatch_at(builds, at)
+proof fn describes_by_gaps(one: Investigation, history: History, at: Int) {
+  require 0 <= at < history.builds.size, one.mismatch == mismatch_at(history.builds, at)
   require every gaps: Gaps {
-    one.finished.has(gaps) == was_finished(builds, stints, distrusted, one.mismatch, gaps)
+    one.finished.has(gaps) == was_finished(history, one.mismatch, gaps)
   }
 
-  claim one.describes(builds, stints, distrusted, at)
+  claim one.describes(history, at)
 }
 
 // Once there's nothing left to investigate, some two builds differ in at most one circumstance.
-pub proof fn ends_with_evidence(builds: [Build], stints: Stints, distrusted: Set<Name>) {
-  claim if has_goal(builds)
-      and every at in 0..builds.size { not is_open(builds, stints, distrusted, at) } {
-    any varied: Circumstance? { is_isolated(builds, varied) }
+pub proof fn ends_with_evidence(history: History) {
+  claim if has_goal(history.builds)
+      and every at in 0..history.builds.size { not is_open(history, at) } {
+    any varied: Circumstance? { is_isolated(history.builds, varied) }
   }
 
+  builds = history.builds
   if builds.find_where(build => is_goal(build, builds[0])) is some(at)
-      and not is_open(builds, stints, distrusted, at) {
+      and not is_open(history, at) {
     mismatch = Pair { first: builds[0], second: builds[at] }
     if builds.first_where(build => has_walked(builds, mismatch, build.builder, Fixed {}))
         is some(walker) {
       chain_has_evidence(builds, mismatch, walker.builder)
     }
 
-    prove every stint, counted in stints {
+    prove every stint, counted in history.stints {
       if explains(builds, mismatch, stint, counted) {
         any varied: Circumstance? { is_isolated(builds, varied) }
       }
@@ -61,22 +46,18 @@ pub proof fn ends_with_evidence(builds: [Build], stints: Stints, distrusted: Set
 }
 
 // A package knows which of its own builds' owners are distrusted, and only those can have a series.
-pub proof fn ends_by_trusted_owners(
-  builds: [Build],
-  stints: Stints,
-  own: Set<Name>,
-  all: Set<Name>,
-) {
-  require covers(own, all, builds)
-  claim if every at in 0..builds.size { not is_open(builds, stints, own, at) } {
-    was_investigated(builds, all)
+pub proof fn ends_by_trusted_owners(history: History, distrusted: Set<Name>) {
+  require history.agrees_with(distrusted)
+  claim if every at in 0..history.builds.size { not is_open(history, at) } {
+    was_investigated(history.builds, distrusted)
   }
 
+  builds = history.builds
   prove every at in 0..builds.size {
-    every stint, counted in stints {
+    every stint, counted in history.stints {
       if explains(builds, mismatch_at(builds, at), stint, counted)
-          and not own.has(stint.builder.owner) {
-        not all.has(stint.builder.owner)
+          and not history.distrusted_here.has(stint.builder.owner) {
+        not distrusted.has(stint.builder.owner)
           and has_walked(builds, mismatch_at(builds, at), stint.builder, stint.fixed)
       }
     }
