@@ -33,7 +33,7 @@ import ./turns { Turns }
 import ./verdicts { Quorum, disagree, is_right }
 
 part calls/packages, calls/builders, calls/dispatch, calls/results, calls/distrust, calls/report
-part proofs/dispatcher
+part calls/stints, proofs/dispatcher
 
 // Holds the packages, the builders and every result.
 pub type Dispatcher {
@@ -46,8 +46,10 @@ pub type Dispatcher {
   queue: Queue,
   // The follow-ups that were finished since the last dispatch.
   fresh_follow_ups: List<Assignment> = [],
-  // The packages that each builder has built more than once, where it may have begun a series.
-  rebuilt: Map<Name, Set<Name>> = Map(),
+  // The packages that each builder has built more than once, where it may have begun a series. An
+  // offer finds them here, to extend its stints (history.stet).
+  begun_series: Map<Name, Set<Name>> = Map(),
+  // Every owner who is distrusted. Each package's History repeats those who have built it.
   distrusted: Set<Name> = Set(),
 }
   // ## Results
@@ -175,7 +177,7 @@ pub type Dispatcher {
     }
   }
   claim every assignment in @fresh_follow_ups { @packages.has(assignment.package) }
-  claim every _, names in @rebuilt {
+  claim every _, names in @begun_series {
     every name in names { @packages.has(name) }
   }
 

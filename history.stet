@@ -1,5 +1,26 @@
-// One package's builds, and what decides which of them count. An investigation keeps no other
-// state.
+// One package's builds, and what decides which of them count. Investigations keep no other state.
+//
+// ## When a series counts
+//
+// A series is what one machine builds for an investigation (investigation.stet). Nothing records
+// that one is finished. That's worked out from the builds, whatever each was ordered for:
+//
+// - A whole series counts as soon as the machine has made all its builds.
+// - A machine with something fixed skips steps, so its series looks just like part of a whole one.
+//   Such a series counts only if all its builds had come in by the end of a stint, which is the
+//   machine's time with those fixed values.
+// - A distrusted owner's series never counts, though its builds are still evidence.
+//
+// A stint is extended, to take in all the builds so far, at three moments:
+//
+// 1. A result comes in for an assignment that had those values fixed, even if the builder has
+//    changed since. `History.add` does that.
+// 2. A result comes in, and the builder's last offer has them fixed. That offer may be newer than
+//    the assignment. `Dispatcher.extend_stint_after_result` does that.
+// 3. The builder is offered with them fixed, since what it has already built may be all of the
+//    shorter series. `Dispatcher.extend_stints_after_offer` does that.
+//
+// A stint is never cut short or removed, so a finished series stays so, whatever is offered later.
 
 import ./builds { Build, Builder, Fixed, Name, Pair }
 import ./gaps { Gaps }

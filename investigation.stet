@@ -7,8 +7,8 @@
 // two changes together. Changing each value from the baseline alone would miss such a cause.
 //
 // Those builds are the machine's series. It keeps its own value for a circumstance that it has
-// fixed, which can leave a gap between its chain and the two builds. A distrusted owner's series
-// counts for nothing here, though its builds are still evidence.
+// fixed, which can leave a gap between its chain and the two builds. history.stet says when a
+// series counts.
 
 import ./builds { Build, Builder, Environment, Fingerprint, Fixed, Name, Offer, Pair, Purpose }
 import ./findings { Circumstance, find_evidence, is_isolated, isolates }

@@ -28,11 +28,7 @@ export fn Dispatcher.offer_fixed_builder(edit self, builder: Builder, fixed: Fix
   is_changed = @roster.last_offer(builder.id) != offer
   @roster.offer(offer)
   @turns.add(builder.owner)
-
-  // What it has already built may be a whole series, now that it skips a step.
-  if is_changed and fixed.has_any() and @rebuilt.get(builder.id) is some(names) {
-    for name in names.keys() { @extend_stint(name, offer) }
-  }
+  if is_changed { @extend_stints_after_offer(offer) }
 }
 
 // Says that a builder has gone, and cancels its assignment. Its finished builds still count.

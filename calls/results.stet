@@ -46,7 +46,7 @@ export fn Dispatcher.finish(edit self, builder: Str, assignment: Size, fingerpri
   }
 
   @record_result(given, build)
-  @note_rebuild(given.package, given.builder.id)
+  @extend_stint_after_result(given.package, given.builder.id)
 }
 
 // Records that a builder couldn't do its assignment, and frees it. It isn't given that package
@@ -140,24 +140,6 @@ fn Dispatcher.record_result(edit self, given: Assignment, build: Build) {
   }
 
   end(given, edit @packages, edit @roster, edit @queue)
-}
-
-// A result counts for the series of its builder's last offer too, which may be newer than its
-// assignment. And a later offer has to find the package again.
-fn Dispatcher.note_rebuild(edit self, package: Name, builder: Name) {
-  proved require @packages.has(package) and @roster.owner_of(builder) is not none
-
-  if not @packages[package].history.was_built_twice_by(builder) { return }
-  @rebuilt.get_or_insert(builder, Set()).add(package)
-  latest = @roster.last_offer(builder) else panic("no builder is ever removed")
-  if latest.fixed.has_any() { @extend_stint(package, latest) }
-}
-
-fn Dispatcher.extend_stint(edit self, package: Name, offer: Offer) {
-  proved require @packages.has(package)
-
-  @packages[package].extend_stint(offer)
-  @queue.update(@packages, package)
 }
 
 // Stops counting an assignment as running, frees its builder, and brings the queue up to date with
