@@ -22,14 +22,16 @@ import ./investigation {
   was_investigated,
 }
 import ./packages { Package, Report }
-import ./queue { Queue, are_allowed, have_started, leave_nothing, nothing_waits, uses_builder }
+import ./planning/queue {
+  Queue, are_allowed, have_started, leave_nothing, nothing_waits, uses_builder,
+}
 import ./refusals { Refusal }
 import ./roster { Roster }
 import ./terms {
   adds_no_result, baselines_of, cutoff_of, ends_only, has_result, is_confirmed, is_due, is_failure,
   is_running, is_shelved, keeps_evidence, was_ordered,
 }
-import ./turns { Turns }
+import ./planning/turns { Turns }
 import ./verdicts { Quorum, disagree, is_right }
 
 part calls/packages, calls/builders, calls/dispatch, calls/results, calls/distrust, calls/report

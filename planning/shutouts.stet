@@ -5,11 +5,11 @@
 // for each path, locale and date that such a package was first built with.
 
 import bitset { BitSet }
-import ./builds { Offer }
-import ./findings { Circumstance }
-import ./gaps { Kind }
-import ./investigation { kinds_shut_out }
-import ./packages { Package }
+import ../builds { Offer }
+import ../findings { Circumstance }
+import ../gaps { Kind }
+import ../investigation { kinds_shut_out }
+import ../packages { Package }
 
 // The sets hold the packages' positions.
 pub type Shutouts {
@@ -51,7 +51,7 @@ pub spec fn Shutouts.are_true_of(self, position: Size, package: Package) -> Bool
   every offer: Offer { not (@shuts_out(offer, position) and package.wants(offer)) }
 }
 
-pub fn Shutouts.remove_closed(self, offer: Offer, edit positions: BitSet) {
+pub fn Shutouts.remove_shut_out(self, offer: Offer, edit positions: BitSet) {
   claim every position: Size {
     positions.has(position) == ((old positions).has(position) and not @shuts_out(offer, position))
   }

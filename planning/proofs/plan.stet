@@ -62,7 +62,7 @@ proof fn stays_served(
 
 spec fn Queue.may_skip(self, position: Size, arrivals: Map<Str, read Offer>) -> Bool {
   opaque
-  not @changed.has(position) and every _, offer in arrivals { not @is_open(position, offer) }
+  not @changed.has(position) and every _, offer in arrivals { not @is_candidate(position, offer) }
 }
 
 // Whether each builder that's left idle is among the plan's arrivals, or was passed over before.
@@ -113,7 +113,7 @@ spec fn is_safe_to_skip(
   }
 }
 
-// A package that hasn't changed, and isn't open to any arrival, has nothing for any idle builder.
+// A package that hasn't changed, and is no arrival's candidate, has nothing for any idle builder.
 proof fn skipping_is_safe(queue: Queue, packages: Map<Name, Package>, plan: Plan, idle: [Offer]) {
   require queue.is_up_to_date(packages), queue.exclusions.are_true(packages)
   require knows_arrivals(queue, packages, plan, idle)

@@ -1,6 +1,6 @@
 // Whose turn it is for an independent build.
 
-import ./builds { Assignment, Name }
+import ../builds { Assignment, Name }
 
 pub type Turns {
   // The id of each owner's latest assignment, in the order that they were first offered.

@@ -4,9 +4,9 @@
 // system that's listed, for each fleet that has failed, and for each machine that has failed often.
 
 import bitset { BitSet }
-import ./builds { Assignment, Builder, Fleet, Name, Offer }
+import ../builds { Assignment, Builder, Fleet, Name, Offer }
 import ./shared_bars { SharedBars }
-import ./packages { Package }
+import ../packages { Package }
 import ./positions { Positions }
 
 // The sets hold the packages' positions.

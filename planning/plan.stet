@@ -1,175 +1,6 @@
-// Matches idle builders with the packages that need them.
+// Matches the idle builders with the packages that need them, for one dispatch.
 
-import bitset { BitSet }
-import ./builds {
-  Assignment, Builder, Fixed, Name, Offer, Pair, Purpose, are_distinct, have_distinct_builders,
-}
-import ./exclusions { Exclusions }
-import ./line { Line, Walk }
-import ./packages { Need, Package }
-import ./shutouts { Shutouts }
-import ./turns { Turns }
-
-part proofs/queue
-
-// The packages that need a builder, by their positions, so that planning can skip the rest.
-pub type Queue {
-  follow_ups: Line = Line(),
-  missing_owners: Line = Line(),
-  pub readonly exclusions: Exclusions = Exclusions(),
-  shutouts: Shutouts = Shutouts(),
-  // The packages that have changed since the last dispatch.
-  pub readonly changed: Set<Size> = Set(),
-}
-
-pub fn Queue.new() -> Queue { Queue {} }
-
-// Whether it lists just what the package at this position needs.
-pub spec fn Queue.lists(self, position: Size, need: Need) -> Bool {
-  @follow_ups.has(position) == (need is :follow_up)
-    and @missing_owners.has(position) == (need is :owners(_))
-}
-
-pub spec fn Queue.describes(self, position: Size, package: Package) -> Bool {
-  @lists(position, package.need()) and @shutouts.are_true_of(position, package)
-}
-
-pub spec fn Queue.is_up_to_date(self, packages: Map<Name, Package>) -> Bool {
-  (every position in 0..packages.size { @describes(position, packages.value_at(position)) })
-    and every position: Size { position < packages.size or @lists(position, :nothing) }
-}
-
-pub spec fn Queue.is_up_to_date_except(self, packages: Map<Name, Package>, name: Str) -> Bool {
-  (every position in 0..packages.size {
-    packages.key_at(position) == name or @describes(position, packages.value_at(position))
-  }) and every position: Size { position < packages.size or @lists(position, :nothing) }
-}
-
-// Whether only a package that has changed since the last dispatch could want this builder.
-pub spec fn Queue.has_passed_over(self, packages: Map<Name, Package>, offer: Offer) -> Bool {
-  every position in 0..packages.size {
-    @changed.has(position) or not packages.value_at(position).wants(offer)
-  }
-}
-
-pub spec fn Queue.has_passed_over_except(
-  self,
-  packages: Map<Name, Package>,
-  offer: Offer,
-  name: Str,
-) -> Bool {
-  every position in 0..packages.size {
-    packages.key_at(position) == name
-      or @changed.has(position)
-      or not packages.value_at(position).wants(offer)
-  }
-}
-
-// Brings the queue up to date after a change to a package.
-pub fn Queue.update(edit self, packages: Map<Name, Package>, name: Str) {
-  proved require packages.has(name) and @is_up_to_date_except(packages, name)
-  claim @is_up_to_date(packages)
-  claim every position in 0..packages.size {
-    @changed.has(position) == ((old @changed).has(position) or packages.key_at(position) == name)
-  }
-
-  position = position_of(packages, name)
-  need = packages.value_at(position).need()
-  @follow_ups.set(position, is_waiting: need is :follow_up)
-  @missing_owners.set(position, is_waiting: need is :owners(_))
-  @shutouts.update(position, packages.value_at(position), is_waiting: need is :follow_up)
-  @changed.add(position)
-}
-
-// The same, for a package that has just been added.
-pub fn Queue.update_added(edit self, packages: Map<Name, Package>, name: Str) {
-  proved require packages.has(name) and @is_up_to_date_except(packages, name)
-  proved require @exclusions.are_true(packages)
-  claim @is_up_to_date(packages) and @exclusions.are_true(packages)
-
-  position = position_of(packages, name)
-  if packages.value_at(position).systems is some(systems) {
-    @exclusions.restrict(position, systems)
-  }
-
-  @update(packages, name)
-}
-
-// The same, for an assignment that has started or ended, or has a new result or failure.
-pub fn Queue.update_for(edit self, packages: Map<Name, Package>, assignment: Assignment) {
-  proved require packages.has(assignment.package)
-  proved require @is_up_to_date_except(packages, assignment.package)
-  proved require @exclusions.are_true_except(packages, assignment)
-  claim @is_up_to_date(packages) and @exclusions.are_true(packages)
-
-  position = position_of(packages, assignment.package)
-  @exclusions.update(position, packages.value_at(position), assignment.builder)
-  @update(packages, assignment.package)
-}
-
-// Forgets who is barred from a package, whose failures are about to be cleared.
-pub fn Queue.lift_all_bars(edit self, packages: Map<Name, Package>, name: Str) {
-  proved require packages.has(name) and @exclusions.are_true(packages)
-  claim @exclusions.are_true(packages)
-  claim packages.position(name) is some(position) and @exclusions.bars_nobody(position)
-
-  position = position_of(packages, name)
-  @exclusions.lift_all_bars(position, packages.value_at(position))
-}
-
-pub fn Queue.forget_changes(edit self) { @changed = Set() }
-
-fn position_of(packages: Map<Name, Package>, name: Str) -> Size {
-  packages.position(name) else panic("no package is ever removed")
-}
-
-pub spec fn is_for_one_of(assignment: Assignment, package: Package, offers: [Offer]) -> Bool {
-  any offer in offers { offer.can_do(assignment) and package.suits(offer) }
-}
-
-// Whether each is for one of these builders, that its package suits.
-pub spec fn are_for(
-  assignments: [Assignment],
-  packages: Map<Name, Package>,
-  offers: [Offer],
-) -> Bool {
-  every assignment in assignments {
-    packages.get(assignment.package) is some(package) and is_for_one_of(assignment, package, offers)
-  }
-}
-
-pub spec fn are_allowed(assignments: [Assignment], packages: Map<Name, Package>) -> Bool {
-  every assignment in assignments {
-    packages.get(assignment.package) is some(package) and package.allows(assignment)
-  }
-}
-
-pub spec fn uses_builder(assignments: [Assignment], id: Str) -> Bool {
-  any assignment in assignments { assignment.builder.id == id }
-}
-
-// Whether these assignments leave a package with nothing that the builder could do.
-pub spec fn leave_nothing(
-  assignments: [Assignment],
-  name: Str,
-  package: Package,
-  offer: Offer,
-) -> Bool {
-  not package.suits(offer) or match package.need() {
-    :nothing => true
-    :follow_up => not package.wants(offer)
-      or any assignment in assignments { assignment.package == name }
-    :owners(count) => assignments.count(assignment => assignment.package == name) >= count
-      or package.involves(offer.builder.owner)
-      or has_owner(assignments, name, offer.builder.owner)
-  }
-}
-
-spec fn has_owner(assignments: [Assignment], name: Str, owner: Str) -> Bool {
-  any assignment in assignments {
-    assignment.package == name and assignment.builder.owner == owner
-  }
-}
+part of queue
 
 // Returns assignments for as many of the idle builders as have work, numbered from `first_id`.
 // `arrivals` has those of them that were offered or freed since the last dispatch.
@@ -201,7 +32,7 @@ pub fn Queue.plan(
 
   // Follow-ups go first, while the builders that are furthest along with them are still free.
   var follow_ups = @follow_ups.walk()
-  while not idle.is_empty() and @next_turn(edit follow_ups, plan.arrivals) is some(position) {
+  while not idle.is_empty() and @next_package(edit follow_ups, plan.arrivals) is some(position) {
     invariant is_sound(plan.assignments, packages, offered) and are_distinct(idle)
     invariant every offer: Offer { idle.has(offer) == is_left(offer, offered, plan.assignments) }
 
@@ -241,11 +72,12 @@ pub fn Queue.plan(
   // Putting the owners in turn takes time for each, and most dispatches on a quiet network have no
   // package for them.
   var missing_owners = @missing_owners.walk()
-  if not idle.is_empty() { @skip_closed(edit missing_owners, plan.arrivals) }
+  if not idle.is_empty() { @skip_ahead(edit missing_owners, plan.arrivals) }
   if missing_owners.peek() is none { return plan.assignments }
 
   var owners = by_owner(idle, turns, plan.assignments)
-  while not owners.is_empty() and @next_turn(edit missing_owners, plan.arrivals) is some(position) {
+  while not owners.is_empty()
+      and @next_package(edit missing_owners, plan.arrivals) is some(position) {
     invariant is_sound(plan.assignments, packages, offered) and is_by_owner(owners)
     invariant every offer: Offer {
       holds(owners, offer) == is_left(offer, offered, plan.assignments)
@@ -335,74 +167,6 @@ fn send_back(served: [Str], edit idle: Map<Str, List<read Offer>>) {
 
     idle[owner] = offers
   }
-}
-
-// Returns the next package that may have work for an idle builder. The last dispatch left none, so
-// either the package has changed since then, or it's open to a builder that has arrived.
-fn Queue.next_turn(self, edit walk: Walk, arrivals: Map<Str, read Offer>) -> Size? {
-  claim if result is some(position) { (old walk).has(position) }
-  claim every position: Size {
-    if walk.has(position) { (old walk).has(position) and result is not none }
-  }
-
-  claim every position: Size {
-    if (old walk).has(position) {
-      walk.has(position) or result == position or @may_skip(position, arrivals)
-    }
-  }
-
-  @skip_closed(edit walk, arrivals)
-  walk.next()
-}
-
-// Brings a walk to that package, without passing it.
-fn Queue.skip_closed(self, edit walk: Walk, arrivals: Map<Str, read Offer>) {
-  claim every position: Size {
-    if walk.has(position) { (old walk).has(position) }
-  }
-
-  claim every position: Size {
-    if (old walk).has(position) { walk.has(position) or @may_skip(position, arrivals) }
-  }
-
-  // Narrowing takes time for each arrival, and isn't needed while they're all finding work.
-  position = walk.peek() else return
-  if not @changed.has(position) and not arrivals.any((_, offer) => @is_open(position, offer)) {
-    walk.narrow(@shortlist(arrivals))
-  }
-}
-
-// Whether a waiting package is one that this builder could take.
-fn Queue.is_open(self, position: Size, offer: Offer) -> Bool {
-  not @exclusions.is_unlisted(offer.builder.environment.system, position)
-    and not @exclusions.has_own_bar(offer.builder, position)
-    and not @exclusions.has_shared_bar(offer, position)
-    and not @shutouts.has(offer, position)
-    and (@follow_ups.has(position)
-      or @missing_owners.has(position)
-        and not @exclusions.is_involved(offer.builder.owner, position))
-}
-
-// The packages that have changed, or are open to one of these builders.
-fn Queue.shortlist(self, arrivals: Map<Str, read Offer>) -> BitSet {
-  claim every position: Size { result.has(position) or @may_skip(position, arrivals) }
-
-  var shortlist = BitSet.of(@changed.keys())
-  for _, offer in arrivals { shortlist.add_all(@open_to(offer)) }
-
-  shortlist
-}
-
-fn Queue.open_to(self, offer: Offer) -> BitSet {
-  claim every position: Size { result.has(position) == @is_open(position, offer) }
-
-  var open = copy @missing_owners.positions
-  @exclusions.remove_involved(offer.builder.owner, edit open)
-  open.add_all(@follow_ups.positions)
-  @exclusions.remove_unlisted(offer.builder.environment.system, edit open)
-  @exclusions.remove_barred(offer, edit open)
-  @shutouts.remove_closed(offer, edit open)
-  open
 }
 
 type Plan {
@@ -512,4 +276,54 @@ fn Plan.add_independent(
   }
 
   if not served.is_empty() { send_back(served, edit idle) }
+}
+
+// ## The terms of `plan`'s claims
+
+pub spec fn is_for_one_of(assignment: Assignment, package: Package, offers: [Offer]) -> Bool {
+  any offer in offers { offer.can_do(assignment) and package.suits(offer) }
+}
+
+// Whether each is for one of these builders, that its package suits.
+pub spec fn are_for(
+  assignments: [Assignment],
+  packages: Map<Name, Package>,
+  offers: [Offer],
+) -> Bool {
+  every assignment in assignments {
+    packages.get(assignment.package) is some(package) and is_for_one_of(assignment, package, offers)
+  }
+}
+
+pub spec fn are_allowed(assignments: [Assignment], packages: Map<Name, Package>) -> Bool {
+  every assignment in assignments {
+    packages.get(assignment.package) is some(package) and package.allows(assignment)
+  }
+}
+
+pub spec fn uses_builder(assignments: [Assignment], id: Str) -> Bool {
+  any assignment in assignments { assignment.builder.id == id }
+}
+
+// Whether these assignments leave a package with nothing that the builder could do.
+pub spec fn leave_nothing(
+  assignments: [Assignment],
+  name: Str,
+  package: Package,
+  offer: Offer,
+) -> Bool {
+  not package.suits(offer) or match package.need() {
+    :nothing => true
+    :follow_up => not package.wants(offer)
+      or any assignment in assignments { assignment.package == name }
+    :owners(count) => assignments.count(assignment => assignment.package == name) >= count
+      or package.involves(offer.builder.owner)
+      or has_owner(assignments, name, offer.builder.owner)
+  }
+}
+
+spec fn has_owner(assignments: [Assignment], name: Str, owner: Str) -> Bool {
+  any assignment in assignments {
+    assignment.package == name and assignment.builder.owner == owner
+  }
 }
