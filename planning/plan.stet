@@ -75,13 +75,11 @@ pub fn Queue.plan(
   if not idle.is_empty() { @skip_ahead(edit missing_owners, plan.arrivals) }
   if missing_owners.peek() is none { return plan.assignments }
 
-  var owners = by_owner(idle, turns, plan.assignments)
-  while not owners.is_empty()
+  var rota = Rota(idle, turns, plan.assignments)
+  while not rota.is_empty()
       and @next_package(edit missing_owners, plan.arrivals) is some(position) {
-    invariant is_sound(plan.assignments, packages, offered) and is_by_owner(owners)
-    invariant every offer: Offer {
-      holds(owners, offer) == is_left(offer, offered, plan.assignments)
-    }
+    invariant is_sound(plan.assignments, packages, offered)
+    invariant every offer: Offer { rota.has(offer) == is_left(offer, offered, plan.assignments) }
 
     invariant knows_arrivals(self, packages, plan, offered)
     invariant is_safe_to_skip(self, packages, plan, offered)
@@ -97,7 +95,7 @@ pub fn Queue.plan(
     package = packages.value_at(position)
     prove package.need() is :owners(_)  // So this can't panic.
     :owners(count) = package.need() else panic("the queue is up to date")
-    plan.add_independent(packages.key_at(position), package, count, edit owners)
+    plan.add_independent(packages.key_at(position), package, count, edit rota)
     proof stays_sound(before.assignments, plan.assignments, packages, position, offered)
 
     // As in the loop above, each invariant outlasts this package's turn.
@@ -105,14 +103,12 @@ pub fn Queue.plan(
     proof still_knows_arrivals(self, packages, before, plan, offered)
     proof skipping_is_safe(self, packages, plan, offered)
     prove every offer: Offer {
-      if holds(owners, offer) {
+      if rota.has(offer) {
         leave_nothing(plan.assignments, packages.key_at(position), package, offer)
       }
     }
 
-    prove every offer: Offer {
-      holds(owners, offer) == is_left(offer, offered, plan.assignments)
-    }
+    prove every offer: Offer { rota.has(offer) == is_left(offer, offered, plan.assignments) }
 
     prove is_served(plan.assignments, packages, position, offered)
   }
@@ -122,51 +118,6 @@ pub fn Queue.plan(
   }
 
   plan.assignments
-}
-
-// Grouping the builders lets a package pass over all of an owner's at once.
-fn by_owner(idle: [read Offer], turns: Turns, planned: [Assignment]) -> Map<Str, List<read Offer>> {
-  from idle
-  proved require are_distinct(idle)
-  claim is_by_owner(result)
-  claim every offer: Offer { holds(result, offer) == idle.has(offer) }
-
-  groups = idle.group_by(offer => offer.builder.owner[..])
-  prove is_by_owner(groups) and every offer: Offer { holds(groups, offer) == idle.has(offer) }
-  in_turn(groups, turns, planned)
-}
-
-// Sorts the owners by whose turn it is, counting the assignments that are `planned` already.
-fn in_turn(
-  take idle: Map<Str, List<read Offer>>,
-  turns: Turns,
-  planned: [Assignment],
-) -> Map<Str, List<read Offer>> {
-  from idle
-  claim every owner, offers in result { (old idle).get(owner) == offers }
-  claim every owner, _ in old idle { result.has(owner) }
-
-  latest = Map.of(planned, assignment => (assignment.builder.owner[..], assignment.id))
-  var groups = idle.into_list()
-  groups.sort_by_int(((owner, _)) => latest.get(owner) else turns.rank(owner))
-  Map.of_pairs(groups)
-}
-
-// Moves the owners who have just had a turn to the back, or drops them if they have no builders
-// left.
-fn send_back(served: [Str], edit idle: Map<Str, List<read Offer>>) {
-  proved require is_by_owner(idle)
-  claim is_by_owner(idle)
-  claim every offer: Offer { holds(idle, offer) == holds(old idle, offer) }
-
-  back = idle.filter((owner, offers) => served.has(owner) and not offers.is_empty())
-  idle.retain((owner, _) => not served.has(owner))
-  for owner, offers in back {
-    invariant every other, kept in idle { (old idle).get(other) == kept }
-    invariant every other, was in old idle { idle.has(other) or _rest.has(other) or was.is_empty() }
-
-    idle[owner] = offers
-  }
 }
 
 type Plan {
@@ -210,72 +161,31 @@ fn Plan.add_follow_up(edit self, name: Name, package: Package, edit idle: List<r
 }
 
 // Gives a package to at most `count` owners who have had nothing to do with it, in turn.
-fn Plan.add_independent(
-  edit self,
-  name: Name,
-  package: Package,
-  count: Int,
-  edit idle: Map<Str, List<read Offer>>,
-) {
-  proved require package.need() == :owners(count) and is_by_owner(idle)
+fn Plan.add_independent(edit self, name: Name, package: Package, count: Int, edit rota: Rota) {
+  proved require package.need() == :owners(count)
   claim (old @assignments).is_prefix_of(@assignments)
   claim every assignment in @assignments[old @assignments.size..] {
     assignment.package == name
       and package.allows(assignment)
       and assignment.purpose == :independent
-      and is_for_one_held(assignment, package, old idle)
+      and is_for_one_held(assignment, package, old rota)
   }
 
-  claim is_by_owner(idle)
   claim every offer: Offer {
-    holds(idle, offer)
-      == (holds(old idle, offer) and every assignment in @assignments[old @assignments.size..] {
+    rota.has(offer)
+      == ((old rota).has(offer) and every assignment in @assignments[old @assignments.size..] {
         assignment.builder != offer.builder
       })
   }
 
   claim have_distinct_owners(@assignments[old @assignments.size..])
   claim every offer: Offer {
-    if holds(idle, offer) { leave_nothing(@assignments, name, package, offer) }
+    if rota.has(offer) { leave_nothing(@assignments, name, package, offer) }
   }
 
-  spec first = @assignments.size
-  var served = List<Str>()
-  for owner, edit offers in idle {
-    invariant (old @assignments).is_prefix_of(@assignments) and is_by_owner(idle)
-
-    // Without this, only the longer search finds the proof.
-    invariant every assignment in @assignments[first..] {
-      assignment.package == name
-        and package.allows(assignment)
-        and assignment.purpose == :independent
-        and is_for_one_held(assignment, package, old idle)
-    }
-
-    invariant every offer: Offer {
-      holds(idle, offer)
-        == (holds(old idle, offer)
-          and every assignment in @assignments[first..] { assignment.builder != offer.builder })
-    }
-
-    invariant @assignments.count(assignment => assignment.package == name) >= served.size
-    invariant every offer: Offer {
-      if holds(idle, offer) and not _rest.has(offer.builder.owner) {
-        not package.suits(offer)
-          or package.involves(offer.builder.owner)
-          or has_owner(@assignments, name, offer.builder.owner)
-      }
-    }
-
-    if served.size == count { break }
-    if package.involves(owner) { continue }
-    chosen = offers.find_where(offer => package.suits(offer)) else continue
-    offer = offers.remove(chosen)
+  for offer in rota.take_turns(package, count) {
     @add(name, :independent, offer.builder, offer.fixed)
-    served.push(owner)
   }
-
-  if not served.is_empty() { send_back(served, edit idle) }
 }
 
 // ## The terms of `plan`'s claims

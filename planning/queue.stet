@@ -22,7 +22,7 @@ import ./exclusions { Exclusions }
 import ./line { Line, Walk }
 import ../packages { Need, Package }
 import ./shutouts { Shutouts }
-import ./turns { Turns }
+import ./turns { Rota, Turns }
 
 part plan, proofs/plan
 

@@ -120,23 +120,9 @@ proof fn skipping_is_safe(queue: Queue, packages: Map<Name, Package>, plan: Plan
   claim is_safe_to_skip(queue, packages, plan, idle)
 }
 
-spec fn is_by_owner(idle: Map<Str, List<read Offer>>) -> Bool {
-  every owner, offers in idle {
-    are_distinct(offers) and every offer in offers { offer.builder.owner == owner }
-  }
-}
-
-spec fn holds(idle: Map<Str, List<read Offer>>, offer: Offer) -> Bool {
-  idle.get(offer.builder.owner) is some(offers) and offers.has(offer)
-}
-
-spec fn is_for_one_held(
-  assignment: Assignment,
-  package: Package,
-  idle: Map<Str, List<read Offer>>,
-) -> Bool {
+spec fn is_for_one_held(assignment: Assignment, package: Package, rota: Rota) -> Bool {
   any offer: Offer {
-    holds(idle, offer) and offer.can_do(assignment) and package.suits(offer)
+    rota.has(offer) and offer.can_do(assignment) and package.suits(offer)
   }
 }
 
