@@ -26,98 +26,68 @@ pub fn Queue.plan(
       or every name, package in packages { leave_nothing(result, name, package, offer) }
   }
 
-  spec offered = idle
-  var plan = Plan { first_id, arrivals }
-  proof skipping_is_safe(self, packages, plan, offered)
+  var plan = Plan { first_id, arrivals, offered: proof_only(idle) }
+  proof skipping_is_safe(self, packages, plan)
 
   // Follow-ups go first, while the builders that are furthest along with them are still free.
-  var follow_ups = @follow_ups.walk()
-  while not idle.is_empty() and @next_package(edit follow_ups, plan.arrivals) is some(position) {
-    invariant is_sound(plan.assignments, packages, offered) and are_distinct(idle)
-    invariant every offer: Offer { idle.has(offer) == is_left(offer, offered, plan.assignments) }
+  @plan_follow_ups(packages, edit idle, edit plan)
+  @plan_independent_builds(packages, idle, turns, edit plan)
+  plan.assignments
+}
 
-    invariant knows_arrivals(self, packages, plan, offered)
-    invariant is_safe_to_skip(self, packages, plan, offered)
-    invariant every other: Size {
-      if follow_ups.has(other) { @follow_ups.has(other) }
-    }
+fn Queue.plan_follow_ups(
+  self,
+  packages: Map<Name, Package>,
+  edit idle: List<read Offer>,
+  edit plan: Plan,
+) {
+  proved require is_on_track(self, packages, plan) and plan.leaves(idle)
+  claim is_on_track(self, packages, plan) and plan.leaves(idle)
+  claim plan.has_served_line(@follow_ups, packages)
 
-    // Each package that has had its turn has nothing for the builders that are left.
-    invariant every other in 0..packages.size {
-      if @follow_ups.has(other) {
-        follow_ups.has(other) or is_served(plan.assignments, packages, other, offered)
-      }
-    }
+  var walk = @follow_ups.walk()
+  while not idle.is_empty() and @next_package(edit walk, plan.arrivals) is some(position) {
+    invariant is_on_track(self, packages, plan) and plan.leaves(idle)
+    invariant plan.has_kept_up(walk, @follow_ups, packages)
 
     spec before = plan
-    package = packages.value_at(position)
-    plan.add_follow_up(packages.key_at(position), package, edit idle)
-    proof stays_sound(before.assignments, plan.assignments, packages, position, offered)
-    proof stays_served(before.assignments, plan.assignments, packages, offered)
-    proof still_knows_arrivals(self, packages, before, plan, offered)
-    proof skipping_is_safe(self, packages, plan, offered)
-    prove every offer in idle {
-      leave_nothing(plan.assignments, packages.key_at(position), package, offer)
-    }
-
-    prove every offer: Offer { idle.has(offer) == is_left(offer, offered, plan.assignments) }
-
-    prove is_served(plan.assignments, packages, position, offered)
+    plan.add_follow_up(packages.key_at(position), packages.value_at(position), edit idle)
+    proof stays_on_track(self, packages, before, plan, position)
   }
 
-  prove every other in 0..packages.size {
-    if @follow_ups.has(other) { is_served(plan.assignments, packages, other, offered) }
+  prove every offer in plan.offered {
+    idle.has(offer) or uses_builder(plan.assignments, offer.builder.id)
   }
+}
+
+fn Queue.plan_independent_builds(
+  self,
+  packages: Map<Name, Package>,
+  idle: [read Offer],
+  turns: Turns,
+  edit plan: Plan,
+) {
+  proved require is_on_track(self, packages, plan) and plan.leaves(idle)
+  proved require plan.has_served_line(@follow_ups, packages)
+  claim is_on_track(self, packages, plan) and plan.has_served_line(@follow_ups, packages)
+  claim plan.has_served_line(@missing_owners, packages)
 
   // Putting the owners in turn takes time for each, and most dispatches on a quiet network have no
   // package for them.
-  var missing_owners = @missing_owners.walk()
-  if not idle.is_empty() { @skip_ahead(edit missing_owners, plan.arrivals) }
-  if missing_owners.peek() is none { return plan.assignments }
+  var walk = @missing_owners.walk()
+  if not idle.is_empty() { @skip_ahead(edit walk, plan.arrivals) }
+  if walk.peek() is none { return }
 
   var rota = Rota(idle, turns, plan.assignments)
-  while not rota.is_empty()
-      and @next_package(edit missing_owners, plan.arrivals) is some(position) {
-    invariant is_sound(plan.assignments, packages, offered)
-    invariant every offer: Offer { rota.has(offer) == is_left(offer, offered, plan.assignments) }
-
-    invariant knows_arrivals(self, packages, plan, offered)
-    invariant is_safe_to_skip(self, packages, plan, offered)
-    invariant every other: Size {
-      if missing_owners.has(other) { @missing_owners.has(other) }
-    }
-
-    invariant every other in 0..packages.size {
-      missing_owners.has(other) or is_served(plan.assignments, packages, other, offered)
-    }
+  while not rota.is_empty() and @next_package(edit walk, plan.arrivals) is some(position) {
+    invariant is_on_track(self, packages, plan) and plan.leaves_on(rota)
+    invariant plan.has_served_line(@follow_ups, packages)
+    invariant plan.has_kept_up(walk, @missing_owners, packages)
 
     spec before = plan
-    package = packages.value_at(position)
-    prove package.need() is :owners(_)  // So this can't panic.
-    :owners(count) = package.need() else panic("the queue is up to date")
-    plan.add_independent(packages.key_at(position), package, count, edit rota)
-    proof stays_sound(before.assignments, plan.assignments, packages, position, offered)
-
-    // As in the loop above, each invariant outlasts this package's turn.
-    proof stays_served(before.assignments, plan.assignments, packages, offered)
-    proof still_knows_arrivals(self, packages, before, plan, offered)
-    proof skipping_is_safe(self, packages, plan, offered)
-    prove every offer: Offer {
-      if rota.has(offer) {
-        leave_nothing(plan.assignments, packages.key_at(position), package, offer)
-      }
-    }
-
-    prove every offer: Offer { rota.has(offer) == is_left(offer, offered, plan.assignments) }
-
-    prove is_served(plan.assignments, packages, position, offered)
+    plan.add_independent(packages.key_at(position), packages.value_at(position), edit rota)
+    proof stays_on_track(self, packages, before, plan, position)
   }
-
-  prove every position in 0..packages.size {
-    is_served(plan.assignments, packages, position, offered)
-  }
-
-  plan.assignments
 }
 
 type Plan {
@@ -125,27 +95,19 @@ type Plan {
   // The arrivals that haven't been given anything yet.
   arrivals: Map<Str, read Offer>,
   assignments: List<Assignment> = [],
+  // The builders that were idle when it began.
+  offered: ProofOnly<List<Offer>>,
 }
   claim every at, assignment in @assignments { assignment.id == @first_id + at }
-  claim every method { @first_id == old @first_id }
+  claim are_distinct(@offered)
+  claim every method { @first_id == old @first_id and @offered == old @offered }
   claim every method { keeps_arrivals(old self, self) }
-
-fn Plan.add(edit self, package: Name, purpose: Purpose, take builder: Builder, fixed: Fixed) {
-  id = Size.of(@first_id + @assignments.size) else panic("memory runs out long before the ids do")
-  _ = @arrivals.swap_remove(builder.id)
-  @assignments.push(Assignment { id, package, purpose, builder, fixed })
-}
 
 // Gives a package's next follow-up to one of the idle builders, if any may be given it.
 fn Plan.add_follow_up(edit self, name: Name, package: Package, edit idle: List<read Offer>) {
-  proved require package.need() is :follow_up
-  claim (old @assignments).is_prefix_of(@assignments)
-  claim every assignment in @assignments[old @assignments.size..] {
-    assignment.package == name
-      and package.allows(assignment)
-      and is_for_one_of(assignment, package, old idle)
-  }
-
+  proved require package.need() is :follow_up and @leaves(idle)
+  claim @has_just_served(old self, name, package)
+  claim @leaves(idle)
   claim @assignments.size <= old @assignments.size + 1
   claim identical(
     idle,
@@ -153,39 +115,44 @@ fn Plan.add_follow_up(edit self, name: Name, package: Package, edit idle: List<r
       offer => not uses_builder(@assignments[old @assignments.size..], offer.builder.id)
     ),
   )
-  claim every offer in idle { leave_nothing(@assignments, name, package, offer) }
 
   step = package.follow_up_for(idle) else return
   idle.retain(offer => offer.builder.id != step.builder.id)
   @add(name, step.purpose, step.builder, step.fixed)
 }
 
-// Gives a package to at most `count` owners who have had nothing to do with it, in turn.
-fn Plan.add_independent(edit self, name: Name, package: Package, count: Int, edit rota: Rota) {
-  proved require package.need() == :owners(count)
-  claim (old @assignments).is_prefix_of(@assignments)
+// Gives a package to as many owners as it lacks, or as can be found, in turn.
+fn Plan.add_independent(edit self, name: Name, package: Package, edit rota: Rota) {
+  from constants
+  proved require package.need() is :owners(_) and @leaves_on(rota)
+  claim @has_just_served(old self, name, package) and @leaves_on(rota)
   claim every assignment in @assignments[old @assignments.size..] {
-    assignment.package == name
-      and package.allows(assignment)
-      and assignment.purpose == :independent
-      and is_for_one_held(assignment, package, old rota)
-  }
-
-  claim every offer: Offer {
-    rota.has(offer)
-      == ((old rota).has(offer) and every assignment in @assignments[old @assignments.size..] {
-        assignment.builder != offer.builder
-      })
+    assignment.purpose == :independent
   }
 
   claim have_distinct_owners(@assignments[old @assignments.size..])
-  claim every offer: Offer {
-    if rota.has(offer) { leave_nothing(@assignments, name, package, offer) }
-  }
 
-  for offer in rota.take_turns(package, count) {
+  :owners(count) = package.need() else panic("the queue is up to date")
+  chosen = rota.take_turns(package, count)
+  for at, offer in chosen {
+    invariant @has_added(old self, name, chosen[..at])
+
     @add(name, :independent, offer.builder, offer.fixed)
   }
+}
+
+fn Plan.add(edit self, package: Name, purpose: Purpose, take builder: Builder, fixed: Fixed) {
+  claim (old @assignments).is_prefix_of(@assignments)
+    and @assignments.size == old @assignments.size + 1
+  claim @assignments.last() is some(added)
+    and added.package == package
+    and added.purpose == purpose
+    and added.builder == old builder
+    and added.fixed == fixed
+
+  id = Size.of(@first_id + @assignments.size) else panic("memory runs out long before the ids do")
+  _ = @arrivals.swap_remove(builder.id)
+  @assignments.push(Assignment { id, package, purpose, builder, fixed })
 }
 
 // ## The terms of `plan`'s claims

@@ -2,63 +2,122 @@
 
 part of queue
 
-// Whether each is work that its package allows, for a different one of the idle builders.
-spec fn is_sound(assignments: [Assignment], packages: Map<Name, Package>, idle: [Offer]) -> Bool {
-  are_allowed(assignments, packages)
-    and have_distinct_builders(assignments)
-    and are_for(assignments, packages, idle)
+// ## What both loops keep true
+
+// Whether the plan is sound so far, and would lose nothing by skipping ahead.
+spec fn is_on_track(queue: Queue, packages: Map<Name, Package>, plan: Plan) -> Bool {
+  queue.is_up_to_date(packages)
+    and queue.exclusions.are_true(packages)
+    and plan.is_sound(packages)
+    and knows_arrivals(queue, packages, plan)
+    and is_safe_to_skip(queue, packages, plan)
 }
 
-proof fn stays_sound(
-  before: [Assignment],
-  after: [Assignment],
+// Serving one more package keeps a plan on track, and never makes work for a builder that's left.
+proof fn stays_on_track(
+  queue: Queue,
   packages: Map<Name, Package>,
+  before: Plan,
+  after: Plan,
   position: Size,
-  idle: [Offer],
 ) {
-  require position < packages.size, before.is_prefix_of(after), is_sound(before, packages, idle)
-  require have_distinct_builders(after[before.size..])
-  require every added in after[before.size..] {
-    added.package == packages.key_at(position) and packages.value_at(position).allows(added)
+  require position < packages.size, is_on_track(queue, packages, before)
+  require after.offered == before.offered, keeps_arrivals(before, after)
+  require after.has_just_served(before, packages.key_at(position), packages.value_at(position))
+  claim is_on_track(queue, packages, after) and after.has_served(position, packages)
+  claim every other in 0..packages.size {
+    if before.has_served(other, packages) { after.has_served(other, packages) }
   }
 
-  require every added in after[before.size..] {
-    is_for_one_of(added, packages.value_at(position), idle)
-      and not uses_builder(before, added.builder.id)
-  }
+  prove knows_arrivals(queue, packages, after)
 
-  claim is_sound(after, packages, idle)
+  skipping_is_safe(queue, packages, after)
 }
 
-spec fn is_left(offer: Offer, idle: [Offer], assignments: [Assignment]) -> Bool {
-  idle.has(offer) and not uses_builder(assignments, offer.builder.id)
+// Whether each assignment is work that its package allows, for a different one of the builders.
+spec fn Plan.is_sound(self, packages: Map<Name, Package>) -> Bool {
+  are_allowed(@assignments, packages)
+    and have_distinct_builders(@assignments)
+    and are_for(@assignments, packages, @offered)
 }
 
-// Whether the package at this position has nothing for any builder that's left idle.
-spec fn is_served(
-  assignments: [Assignment],
-  packages: Map<Name, Package>,
-  position: Int,
-  idle: [Offer],
-) -> Bool {
-  0 <= position < packages.size and every offer in idle {
-    uses_builder(assignments, offer.builder.id)
-      or leave_nothing(assignments, packages.key_at(position), packages.value_at(position), offer)
-  }
+// ## The builders that are left idle
+
+spec fn Plan.is_left(self, offer: Offer) -> Bool {
+  @offered.has(offer) and not uses_builder(@assignments, offer.builder.id)
 }
 
-// More assignments never make work for a builder that's left idle.
-proof fn stays_served(
-  before: [Assignment],
-  after: [Assignment],
-  packages: Map<Name, Package>,
-  idle: [Offer],
-) {
-  require before.is_prefix_of(after)
-  claim every position in 0..packages.size {
-    if is_served(before, packages, position, idle) { is_served(after, packages, position, idle) }
+spec fn Plan.leaves(self, idle: [Offer]) -> Bool {
+  are_distinct(idle) and every offer: Offer { idle.has(offer) == @is_left(offer) }
+}
+
+spec fn Plan.leaves_on(self, rota: Rota) -> Bool {
+  every offer: Offer { rota.has(offer) == @is_left(offer) }
+}
+
+// ## The packages that have nothing for them
+
+spec fn Plan.has_served(self, position: Int, packages: Map<Name, Package>) -> Bool {
+  0 <= position < packages.size and every offer in @offered {
+    uses_builder(@assignments, offer.builder.id)
+      or leave_nothing(@assignments, packages.key_at(position), packages.value_at(position), offer)
   }
 }
+
+spec fn Plan.has_served_line(self, line: Line, packages: Map<Name, Package>) -> Bool {
+  every position in 0..packages.size {
+    if line.has(position) { @has_served(position, packages) }
+  }
+}
+
+// Whether it has served each package in the line that the walk has passed.
+spec fn Plan.has_kept_up(self, walk: Walk, line: Line, packages: Map<Name, Package>) -> Bool {
+  (every position: Size {
+    if walk.has(position) { line.has(position) }
+  })
+    and every position in 0..packages.size {
+      if line.has(position) { walk.has(position) or @has_served(position, packages) }
+    }
+}
+
+// Whether all that it has added is this package's work, for builders that were left, and the
+// package has nothing for those that still are.
+spec fn Plan.has_just_served(self, before: Plan, name: Str, package: Package) -> Bool {
+  before.assignments.is_prefix_of(@assignments)
+    and have_distinct_builders(@assignments[before.assignments.size..])
+    and (every added in @assignments[before.assignments.size..] {
+      added.package == name
+        and package.allows(added)
+        and is_for_one_of(added, package, @offered)
+        and not uses_builder(before.assignments, added.builder.id)
+    })
+    and every offer in @offered {
+      uses_builder(@assignments, offer.builder.id)
+        or leave_nothing(@assignments, name, package, offer)
+    }
+}
+
+// Whether it has added just an independent build of this package for each of these builders.
+spec fn Plan.has_added(self, before: Plan, name: Str, offers: [Offer]) -> Bool {
+  before.assignments.is_prefix_of(@assignments)
+    and @assignments.size == before.assignments.size + offers.size
+    and @assignments.count(assignment => assignment.package == name) >= offers.size
+    and every at, offer in offers {
+      added = @assignments[before.assignments.size + at]
+      added.package == name
+        and added.purpose == :independent
+        and added.builder == offer.builder
+        and added.fixed == offer.fixed
+    }
+}
+
+spec fn have_distinct_owners(assignments: [Assignment]) -> Bool {
+  every i in 0..assignments.size {
+    every j in 0..i { assignments[i].builder.owner != assignments[j].builder.owner }
+  }
+}
+
+// ## Skipping ahead
 
 spec fn Queue.may_skip(self, position: Size, arrivals: Map<Str, read Offer>) -> Bool {
   opaque
@@ -66,14 +125,9 @@ spec fn Queue.may_skip(self, position: Size, arrivals: Map<Str, read Offer>) -> 
 }
 
 // Whether each builder that's left idle is among the plan's arrivals, or was passed over before.
-spec fn knows_arrivals(
-  queue: Queue,
-  packages: Map<Name, Package>,
-  plan: Plan,
-  idle: [Offer],
-) -> Bool {
+spec fn knows_arrivals(queue: Queue, packages: Map<Name, Package>, plan: Plan) -> Bool {
   opaque
-  every offer in idle {
+  every offer in plan.offered {
     uses_builder(plan.assignments, offer.builder.id)
       or plan.arrivals.get(offer.builder.id) == offer
       or queue.has_passed_over(packages, offer)
@@ -88,49 +142,20 @@ spec fn keeps_arrivals(before: Plan, after: Plan) -> Bool {
   }
 }
 
-proof fn still_knows_arrivals(
-  queue: Queue,
-  packages: Map<Name, Package>,
-  before: Plan,
-  after: Plan,
-  idle: [Offer],
-) {
-  require before.assignments.is_prefix_of(after.assignments), keeps_arrivals(before, after)
-  require knows_arrivals(queue, packages, before, idle)
-  claim knows_arrivals(queue, packages, after, idle)
-}
-
-spec fn is_safe_to_skip(
-  queue: Queue,
-  packages: Map<Name, Package>,
-  plan: Plan,
-  idle: [Offer],
-) -> Bool {
+spec fn is_safe_to_skip(queue: Queue, packages: Map<Name, Package>, plan: Plan) -> Bool {
   every position in 0..packages.size {
-    if queue.may_skip(position, plan.arrivals) {
-      is_served(plan.assignments, packages, position, idle)
-    }
+    if queue.may_skip(position, plan.arrivals) { plan.has_served(position, packages) }
   }
 }
 
 // A package that hasn't changed, and is no arrival's candidate, has nothing for any idle builder.
-proof fn skipping_is_safe(queue: Queue, packages: Map<Name, Package>, plan: Plan, idle: [Offer]) {
+proof fn skipping_is_safe(queue: Queue, packages: Map<Name, Package>, plan: Plan) {
   require queue.is_up_to_date(packages), queue.exclusions.are_true(packages)
-  require knows_arrivals(queue, packages, plan, idle)
-  claim is_safe_to_skip(queue, packages, plan, idle)
+  require knows_arrivals(queue, packages, plan)
+  claim is_safe_to_skip(queue, packages, plan)
 }
 
-spec fn is_for_one_held(assignment: Assignment, package: Package, rota: Rota) -> Bool {
-  any offer: Offer {
-    rota.has(offer) and offer.can_do(assignment) and package.suits(offer)
-  }
-}
-
-spec fn have_distinct_owners(assignments: [Assignment]) -> Bool {
-  every i in 0..assignments.size {
-    every j in 0..i { assignments[i].builder.owner != assignments[j].builder.owner }
-  }
-}
+// ## Once a plan has started
 
 // Whether the packages are as they were, except that these assignments are running too.
 pub spec fn have_started(
