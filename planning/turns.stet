@@ -111,7 +111,7 @@ fn Rota.send_back(edit self, chosen: [read Offer]) {
   }
 }
 
-fn has_one_of(owner: Str, offers: [read Offer]) -> Bool {
+inline fn has_one_of(owner: Str, offers: [read Offer]) -> Bool {
   offers.any(offer => offer.builder.owner == owner)
 }
 
