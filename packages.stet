@@ -172,6 +172,10 @@ pub spec fn Package.differs_only_in_running(self, was: Package) -> Bool {
   identical(self, Package { ..was, running: @running })
 }
 
+pub spec fn Package.differs_only_in_failures(self, was: Package) -> Bool {
+  identical(self, Package { ..was, failures: @failures })
+}
+
 pub spec fn Package.differs_only_in_distrusted(self, was: Package) -> Bool {
   distrusted_here = @history.distrusted_here
   identical(self, Package { ..was, history: History { ..was.history, distrusted_here } })
@@ -265,7 +269,7 @@ pub fn Package.extend_stint(edit self, offer: Offer) {
 
 // `cutoff` is how many builders have been offered so far.
 pub fn Package.record_failure(edit self, assignment: Assignment, cutoff: Size) {
-  claim identical(self, Package { ..old self, failures: @failures })
+  claim @differs_only_in_failures(old self)
   claim @failures.has_recorded(
     old @failures,
     assignment,

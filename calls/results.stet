@@ -84,7 +84,22 @@ export fn Dispatcher.fail_build(edit self, builder: Str, assignment: Size) fails
   }
 
   @packages[given.package].record_failure(given, cutoff: @roster.size())
+  prove every name, now in @packages {
+    (old @packages).get(name) is some(before) and now.differs_only_in_failures(before)
+  }
+
   end(given, edit @packages, edit @roster, edit @queue)
+  prove keeps_evidence(old @packages, @packages)
+  prove adds_no_result(old @packages, @packages)
+  prove every id: Name { @roster.owner_of(id) == (old @roster).owner_of(id) }
+  prove every id: Name { @roster.offered(id) == (old @roster).offered(id) }
+  prove every name: Name {
+    is_shelved(@packages, name) == is_shelved(old @packages, name)
+  }
+
+  prove every name: Name {
+    baselines_of(@packages, name) == baselines_of(old @packages, name)
+  }
 }
 
 // Stops waiting for an assignment, and frees its builder. The work goes back in line for anyone,
@@ -127,6 +142,10 @@ fn Dispatcher.record_result(edit self, given: Assignment, build: Build) {
     if was.failures.has_own_bar(who) and not who.is_same_machine(given.builder) {
       @packages[given.package].failures.has_own_bar(who)
     }
+  }
+
+  prove every name, now in @packages {
+    (old @packages).get(name) is some(before) and now.running == before.running
   }
 
   prove keeps_evidence(old @packages, @packages)
