@@ -146,6 +146,7 @@ fn goals(builds: [Build]) -> List<Size> {
   first = builds.first() else return []
   var found = List<Size>(), seen = Set.of([first.fingerprint])
   for at, second in builds {
+    // `found` has just the goals so far.
     invariant every goal in found { is_new(builds, goal) }
     invariant every before in 0..at {
       if is_new(builds, before) { found.has(before) }

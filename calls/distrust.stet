@@ -91,6 +91,7 @@ fn tell_packages(owner: Name, edit packages: Map<Name, Package>, edit queue: Que
       packages.value_at(done).has_distrusted((old packages).value_at(done), owner)
     }
 
+    // The packages that are still to come are as they were, so this holds of them too.
     invariant were_reopened(reopened, old packages, packages)
 
     edit package = packages[name]

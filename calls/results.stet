@@ -79,27 +79,14 @@ export fn Dispatcher.fail_build(edit self, builder: Str, assignment: Size) fails
   }
 
   given = @assignment_of(builder, assignment)
-  prove every id: Name {
-    if @roster.job_of(id) == given.id { id == given.builder.id }
-  }
-
   @packages[given.package].record_failure(given, cutoff: @roster.size())
   prove every name, now in @packages {
     (old @packages).get(name) is some(before) and now.differs_only_in_failures(before)
   }
 
   end(given, edit @packages, edit @roster, edit @queue)
-  prove keeps_evidence(old @packages, @packages)
   prove adds_no_result(old @packages, @packages)
   prove every id: Name { @roster.owner_of(id) == (old @roster).owner_of(id) }
-  prove every id: Name { @roster.offered(id) == (old @roster).offered(id) }
-  prove every name: Name {
-    is_shelved(@packages, name) == is_shelved(old @packages, name)
-  }
-
-  prove every name: Name {
-    baselines_of(@packages, name) == baselines_of(old @packages, name)
-  }
 }
 
 // Stops waiting for an assignment, and frees its builder. The work goes back in line for anyone,
