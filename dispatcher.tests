@@ -1,12 +1,42 @@
 import ./builds { Environment }
-import ./samples { builder, usual }
+import ./samples { elsewhere, usual }
 import ./verdicts { Verdict }
 
+// All the builders have the usual environment, unless a test says otherwise.
+const attic = Builder { id: "attic", owner: "ann", environment: usual }
+const shed = Builder { ..attic, id: "shed" }
+const loft = Builder { ..attic, id: "loft" }
+const barn = Builder { ..attic, id: "barn" }
+const laptop = Builder { id: "laptop", owner: "bo", environment: usual }
+const tablet = Builder { ..laptop, id: "tablet" }
+const phone = Builder { ..laptop, id: "phone" }
+const desk = Builder { id: "desk", owner: "cy", environment: usual }
+
+const fixed_date = Fixed { date: true }
+
+// The same builder, with these values in its environment.
+fn Builder.but(
+  self,
+  system: Text? = none,
+  path: Text? = none,
+  locale: Text? = none,
+  date: Text? = none,
+) -> Builder {
+  environment = Environment {
+    system: system else @environment.system,
+    path: path else @environment.path,
+    locale: locale else @environment.locale,
+    date: date else @environment.date,
+  }
+
+  Builder { ..self, environment }
+}
+
 // Returns a dispatcher with these builders, and one package, "zlib".
-fn with_zlib(required_owners: Quorum, ids: [Str]) -> Dispatcher {
+fn with_zlib(required_owners: Quorum, builders: [Builder]) -> Dispatcher {
   var dispatcher = Dispatcher()
   dispatcher.add_package("zlib", required_owners)
-  for id in ids { dispatcher.offer_builder(builder(id)) }
+  for who in builders { dispatcher.offer_builder(who) }
   dispatcher
 }
 
@@ -16,133 +46,129 @@ fn Dispatcher.orders(edit self) -> List<Text> {
 }
 
 test "a package goes to as many distinct owners as it needs, and their agreement confirms it" {
-  var dispatcher = with_zlib(2, ["ann-1", "ann-2", "bo", "cy"])
-  expect dispatcher.orders() == ["0 zlib ann-1", "1 zlib bo"]
-  dispatcher.finish("bo", 1, ['x'])
+  var dispatcher = with_zlib(2, [attic, shed, laptop, desk])
+  expect dispatcher.orders() == ["0 zlib attic", "1 zlib laptop"]
+  dispatcher.finish("laptop", 1, ['x'])
   expect dispatcher.orders() == []
   expect dispatcher.report("zlib").verdict == :pending(["bo"])
 
-  dispatcher.finish("ann-1", 0, ['x'])
+  dispatcher.finish("attic", 0, ['x'])
   report = dispatcher.report("zlib")
   expect report.verdict == :confirmed(['x'], ["bo", "ann"]) and report.is_settled
 }
 
 test "a package waits for another owner, without holding up the next" {
-  var dispatcher = with_zlib(2, ["ann-1", "ann-2"])
+  var dispatcher = with_zlib(2, [attic, shed])
   dispatcher.add_package("curl", 2)
-  expect dispatcher.orders() == ["0 zlib ann-1", "1 curl ann-2"]
-  dispatcher.finish("ann-1", 0, ['x'])
+  expect dispatcher.orders() == ["0 zlib attic", "1 curl shed"]
+  dispatcher.finish("attic", 0, ['x'])
   expect dispatcher.orders() == [] and not dispatcher.report("zlib").is_settled
 
-  dispatcher.offer_builder(builder("bo"))
-  expect dispatcher.orders() == ["2 zlib bo"]
+  dispatcher.offer_builder(laptop)
+  expect dispatcher.orders() == ["2 zlib laptop"]
 }
 
 test "offering a busy builder again changes only its later assignments" {
-  var dispatcher = with_zlib(1, ["ann"])
+  var dispatcher = with_zlib(1, [attic])
   dispatcher.add_package("curl", 1)
-  expect dispatcher.orders() == ["0 zlib ann"]
-  moved = Environment { ..usual, path: "/srv" }
-  dispatcher.offer_builder(builder("ann", moved))
+  expect dispatcher.orders() == ["0 zlib attic"]
+  moved = attic.but(path: "/b")
+  dispatcher.offer_builder(moved)
   expect dispatcher.orders() == []
 
-  dispatcher.finish("ann", 0, ['x'])
-  expect dispatcher.report("zlib").builds[0].builder.environment == usual
-  expect dispatcher.dispatch()[0].builder.environment == moved
+  dispatcher.finish("attic", 0, ['x'])
+  expect dispatcher.report("zlib").builds[0].builder == attic
+  expect dispatcher.dispatch()[0].builder == moved
 }
 
 test "a repeated report counts once, and doesn't free the builder from its next assignment" {
-  var dispatcher = with_zlib(1, ["ann"])
+  var dispatcher = with_zlib(1, [attic])
   for name in ["curl", "sed"] { dispatcher.add_package(name, 1) }
   _ = dispatcher.dispatch()
-  dispatcher.finish("ann", 0, ['x'])
-  expect dispatcher.orders() == ["1 curl ann"]
-  dispatcher.finish("ann", 0, ['x'])
+  dispatcher.finish("attic", 0, ['x'])
+  expect dispatcher.orders() == ["1 curl attic"]
+  dispatcher.finish("attic", 0, ['x'])
   expect dispatcher.orders() == [] and dispatcher.report("zlib").builds.size == 1
 }
 
 test "a second fingerprint for one assignment is a mismatch" {
-  var dispatcher = with_zlib(1, ["ann"])
+  var dispatcher = with_zlib(1, [attic])
   _ = dispatcher.dispatch()
-  dispatcher.finish("ann", 0, ['x'])
-  dispatcher.finish("ann", 0, ['y'])
+  dispatcher.finish("attic", 0, ['x'])
+  dispatcher.finish("attic", 0, ['y'])
   expect dispatcher.report("zlib").verdict is :mismatch(_)
 }
 
 test "a withdrawn builder's work goes to another, and it gets no more until it's back" {
-  var dispatcher = with_zlib(1, ["ann", "bo"])
-  expect dispatcher.orders() == ["0 zlib ann"]
-  dispatcher.withdraw_builder("ann")
+  var dispatcher = with_zlib(1, [attic, laptop])
+  expect dispatcher.orders() == ["0 zlib attic"]
+  dispatcher.withdraw_builder("attic")
   dispatcher.add_package("curl", 1)
-  expect dispatcher.orders() == ["1 zlib bo"]
-  dispatcher.offer_builder(builder("ann"))
-  expect dispatcher.orders() == ["2 curl ann"]
+  expect dispatcher.orders() == ["1 zlib laptop"]
+  dispatcher.offer_builder(attic)
+  expect dispatcher.orders() == ["2 curl attic"]
 }
 
 test "a builder can't come back with another owner" {
-  var dispatcher = with_zlib(2, ["ann"])
-  dispatcher.withdraw_builder("ann")
-  expect dispatcher.offer_builder(Builder { ..builder("ann"), owner: "cy" }) fails :owner_changed(
-    "ann",
+  var dispatcher = with_zlib(2, [attic])
+  dispatcher.withdraw_builder("attic")
+  expect dispatcher.offer_builder(Builder { ..attic, owner: "cy" }) fails :owner_changed(
+    "attic",
     "ann",
   )
 }
 
 test "a late result that differs overturns a confirmation" {
-  var dispatcher = with_zlib(2, ["ann", "bo", "cy"])
+  var dispatcher = with_zlib(2, [attic, laptop, desk])
   _ = dispatcher.dispatch()
-  dispatcher.withdraw_builder("ann")
-  expect dispatcher.orders() == ["2 zlib cy"]
-  dispatcher.finish("bo", 1, ['x'])
-  dispatcher.finish("cy", 2, ['x'])
+  dispatcher.withdraw_builder("attic")
+  expect dispatcher.orders() == ["2 zlib desk"]
+  dispatcher.finish("laptop", 1, ['x'])
+  dispatcher.finish("desk", 2, ['x'])
   expect dispatcher.report("zlib").verdict is :confirmed(_, _)
-  dispatcher.finish("ann", 0, ['y'])
+  dispatcher.finish("attic", 0, ['y'])
   expect dispatcher.report("zlib").verdict is :mismatch(_)
 }
 
 test "an owner who finishes a canceled assignment and its replacement counts once" {
-  var dispatcher = with_zlib(2, ["ann"])
+  var dispatcher = with_zlib(2, [attic])
   _ = dispatcher.dispatch()
-  dispatcher.cancel("ann", 0)
-  expect dispatcher.orders() == ["1 zlib ann"]
-  for id in 0..2 { dispatcher.finish("ann", id, ['x']) }
+  dispatcher.cancel("attic", 0)
+  expect dispatcher.orders() == ["1 zlib attic"]
+  for id in 0..2 { dispatcher.finish("attic", id, ['x']) }
   expect dispatcher.report("zlib").verdict == :pending(["ann"])
 }
 
 test "an owner who has reported and is still building doesn't take another owner's place" {
-  var dispatcher = with_zlib(2, ["ann"])
+  var dispatcher = with_zlib(2, [attic])
   _ = dispatcher.dispatch()
-  dispatcher.cancel("ann", 0)
-  expect dispatcher.orders() == ["1 zlib ann"]
-  dispatcher.finish("ann", 0, ['x'])
-  dispatcher.offer_builder(builder("bo"))
-  expect dispatcher.orders() == ["2 zlib bo"]
+  dispatcher.cancel("attic", 0)
+  expect dispatcher.orders() == ["1 zlib attic"]
+  dispatcher.finish("attic", 0, ['x'])
+  dispatcher.offer_builder(laptop)
+  expect dispatcher.orders() == ["2 zlib laptop"]
 }
 
 test "a builder that fails isn't asked again until a retry or a change of system" {
-  var dispatcher = with_zlib(1, ["ann-1", "ann-2"])
+  var dispatcher = with_zlib(1, [attic, shed])
   _ = dispatcher.dispatch()
-  dispatcher.fail_build("ann-1", 0)
-  expect dispatcher.orders() == ["1 zlib ann-2"]
-  dispatcher.fail_build("ann-2", 1)
-  dispatcher.offer_builder(builder("ann-1", Environment { ..usual, date: "tomorrow" }))
+  dispatcher.fail_build("attic", 0)
+  expect dispatcher.orders() == ["1 zlib shed"]
+  dispatcher.fail_build("shed", 1)
+  dispatcher.offer_builder(attic.but(date: "tue"))
   expect dispatcher.orders() == []
   expect dispatcher.report("zlib").failed.map(given => given.id) == [0, 1]
 
-  dispatcher.offer_builder(builder("ann-2", Environment { ..usual, system: "upgraded" }))
-  expect dispatcher.orders() == ["2 zlib ann-2"]
-  dispatcher.fail_build("ann-2", 2)
+  dispatcher.offer_builder(shed.but(system: "upgraded"))
+  expect dispatcher.orders() == ["2 zlib shed"]
+  dispatcher.fail_build("shed", 2)
   dispatcher.retry("zlib")
-  expect dispatcher.orders() == ["3 zlib ann-1"]
+  expect dispatcher.orders() == ["3 zlib attic"]
 }
 
-// Returns a dispatcher that has given zlib to ann's attic and bo's laptop, whose paths differ.
-fn with_attic_and_laptop() -> Dispatcher {
-  var dispatcher = with_zlib(2, [])
-  for (id, owner, path) in [("attic", "ann", "/a"), ("laptop", "bo", "/b")] {
-    dispatcher.offer_builder(Builder { id, owner, environment: Environment { ..usual, path } })
-  }
-
+// Returns a dispatcher that has given zlib to attic at /a, and to laptop at /b.
+fn with_zlib_running() -> Dispatcher {
+  var dispatcher = with_zlib(2, [attic, laptop.but(path: "/b")])
   expect dispatcher.orders() == ["0 zlib attic", "1 zlib laptop"]
   dispatcher
 }
@@ -155,7 +181,7 @@ fn Dispatcher.purposes(edit self) -> List<Text> {
 }
 
 test "a failure that's reported after the result doesn't count" {
-  var dispatcher = with_attic_and_laptop()
+  var dispatcher = with_zlib_running()
   dispatcher.finish("attic", 0, ['A'])
   dispatcher.finish("laptop", 1, ['B'])
   dispatcher.fail_build("attic", 0)
@@ -164,7 +190,7 @@ test "a failure that's reported after the result doesn't count" {
 }
 
 test "a result takes back a failure that was reported before it" {
-  var dispatcher = with_attic_and_laptop()
+  var dispatcher = with_zlib_running()
   dispatcher.fail_build("attic", 0)
   dispatcher.fail_build("laptop", 1)
   dispatcher.finish("attic", 0, ['A'])
@@ -173,7 +199,7 @@ test "a result takes back a failure that was reported before it" {
 }
 
 test "a failure that's reported again doesn't undo a retry, but a new failure counts" {
-  var dispatcher = with_attic_and_laptop()
+  var dispatcher = with_zlib_running()
   dispatcher.finish("attic", 0, ['A'])
   dispatcher.fail_build("laptop", 1)
   dispatcher.retry("zlib")
@@ -185,7 +211,7 @@ test "a failure that's reported again doesn't undo a retry, but a new failure co
 }
 
 test "a result takes back only its own failure, and a canceled assignment can fail" {
-  var dispatcher = with_attic_and_laptop()
+  var dispatcher = with_zlib_running()
   dispatcher.finish("attic", 0, ['A'])
   dispatcher.withdraw_builder("attic")
   dispatcher.cancel("laptop", 1)
@@ -200,7 +226,7 @@ test "a result takes back only its own failure, and a canceled assignment can fa
 }
 
 test "an assignment keeps its first two fingerprints, and a third is refused" {
-  var dispatcher = with_attic_and_laptop()
+  var dispatcher = with_zlib_running()
   dispatcher.finish("attic", 0, ['A'])
   dispatcher.finish("attic", 0, ['B'])
   before = dispatcher.report("zlib")
@@ -214,17 +240,15 @@ test "an assignment keeps its first two fingerprints, and a third is refused" {
   expect dispatcher.report("zlib").builds.size == 3
 }
 
-const elsewhere = Environment { ..usual, path: "/srv", locale: "sv_SE", date: "2028-01-01" }
-
-// Returns a dispatcher in which ann and bo have built zlib differently, and cy is idle.
+// Returns a dispatcher in which attic and laptop have built zlib differently, and desk is idle.
 fn with_mismatch() -> Dispatcher {
-  var dispatcher = with_zlib(2, ["cy", "bo", "ann"])
-  dispatcher.withdraw_builder("cy")
-  dispatcher.offer_builder(builder("bo", elsewhere))
-  expect dispatcher.orders() == ["0 zlib bo", "1 zlib ann"]
-  dispatcher.finish("ann", 1, ['x'])
-  dispatcher.finish("bo", 0, ['y'])
-  dispatcher.offer_builder(builder("cy"))
+  var dispatcher = with_zlib(2, [desk, laptop, attic])
+  dispatcher.withdraw_builder("desk")
+  dispatcher.offer_builder(Builder { ..laptop, environment: elsewhere })
+  expect dispatcher.orders() == ["0 zlib laptop", "1 zlib attic"]
+  dispatcher.finish("attic", 1, ['x'])
+  dispatcher.finish("laptop", 0, ['y'])
+  dispatcher.offer_builder(desk)
   dispatcher
 }
 
@@ -254,7 +278,7 @@ test "a mismatch is followed up on the builder that needs the fewest builds" {
   var dispatcher = with_mismatch()
   expect dispatcher.suspects() == [] and not dispatcher.report("zlib").is_settled
   expect dispatcher.run(by_locale)
-    == ["ann repeat", "ann vary_path", "ann vary_locale", "ann vary_date"]
+    == ["attic repeat", "attic vary_path", "attic vary_locale", "attic vary_date"]
   expect dispatcher.suspects() == ["locale"] and dispatcher.report("zlib").is_settled
 }
 
@@ -276,90 +300,90 @@ test "if no change brings the mismatch back, the machine is the suspect" {
 
 test "a build that doesn't repeat ends the investigation" {
   var dispatcher = with_mismatch()
-  expect dispatcher.run(_ => "z") == ["ann repeat"]
+  expect dispatcher.run(_ => "z") == ["attic repeat"]
   report = dispatcher.report("zlib")
   expect report.verdict is :mismatch(:unrepeatable(_)) and report.is_settled
 }
 
 test "another builder takes over an investigation from one that leaves or fails" {
   var dispatcher = with_mismatch()
-  expect dispatcher.orders() == ["2 zlib ann"]
+  expect dispatcher.orders() == ["2 zlib attic"]
   expect dispatcher.orders() == []
   if each(true, false) {
-    dispatcher.withdraw_builder("ann")
+    dispatcher.withdraw_builder("attic")
   } else {
-    dispatcher.fail_build("ann", 2)
+    dispatcher.fail_build("attic", 2)
   }
 
   expect dispatcher.run(by_locale)
-    == ["cy baseline", "cy repeat", "cy vary_path", "cy vary_locale", "cy vary_date"]
+    == ["desk baseline", "desk repeat", "desk vary_path", "desk vary_locale", "desk vary_date"]
   expect dispatcher.suspects() == ["locale"]
 }
 
 test "a new mismatch doesn't take away the builder that's investigating another" {
-  var dispatcher = with_zlib(2, ["ann", "bo"])
-  dispatcher.offer_builder(builder("bo", elsewhere))
+  var dispatcher = with_zlib(2, [attic, laptop])
+  dispatcher.offer_builder(Builder { ..laptop, environment: elsewhere })
   dispatcher.add_package("curl", 2)
-  expect dispatcher.orders() == ["0 zlib ann", "1 zlib bo"]
-  dispatcher.finish("ann", 0, ['x'])
-  dispatcher.offer_builder(builder("cy", elsewhere))
-  expect dispatcher.orders() == ["2 curl cy", "3 curl ann"]
-  dispatcher.finish("ann", 3, ['x'])
-  dispatcher.finish("cy", 2, ['y'])
-  expect dispatcher.orders() == ["4 curl ann"]
+  expect dispatcher.orders() == ["0 zlib attic", "1 zlib laptop"]
+  dispatcher.finish("attic", 0, ['x'])
+  dispatcher.offer_builder(Builder { ..desk, environment: elsewhere })
+  expect dispatcher.orders() == ["2 curl desk", "3 curl attic"]
+  dispatcher.finish("attic", 3, ['x'])
+  dispatcher.finish("desk", 2, ['y'])
+  expect dispatcher.orders() == ["4 curl attic"]
 
   // Both of these come in before the next dispatch.
-  dispatcher.finish("ann", 4, ['x'])
-  dispatcher.finish("bo", 1, ['y'])
+  dispatcher.finish("attic", 4, ['x'])
+  dispatcher.finish("laptop", 1, ['y'])
   _ = dispatcher.dispatch()
   expect dispatcher.report("curl").running.map(given => (given.builder.id, given.purpose))
-    == [("ann", :vary_path)]
+    == [("attic", :vary_path)]
   expect dispatcher.report("zlib").running.size == 1
 }
 
 test "a slow third owner doesn't hold up the follow-ups, but does keep the package unsettled" {
-  var dispatcher = with_zlib(3, ["ann", "bo", "cy"])
-  dispatcher.offer_builder(builder("bo", elsewhere))
-  expect dispatcher.orders() == ["0 zlib ann", "1 zlib bo", "2 zlib cy"]
-  dispatcher.finish("ann", 0, ['x'])
-  dispatcher.finish("bo", 1, ['y'])
+  var dispatcher = with_zlib(3, [attic, laptop, desk])
+  dispatcher.offer_builder(Builder { ..laptop, environment: elsewhere })
+  expect dispatcher.orders() == ["0 zlib attic", "1 zlib laptop", "2 zlib desk"]
+  dispatcher.finish("attic", 0, ['x'])
+  dispatcher.finish("laptop", 1, ['y'])
   expect dispatcher.run(by_locale)
-    == ["ann repeat", "ann vary_path", "ann vary_locale", "ann vary_date"]
+    == ["attic repeat", "attic vary_path", "attic vary_locale", "attic vary_date"]
   expect dispatcher.suspects() == ["locale"] and not dispatcher.report("zlib").is_settled
 
-  dispatcher.finish("cy", 2, ['x'])
+  dispatcher.finish("desk", 2, ['x'])
   expect dispatcher.report("zlib").is_settled
 }
 
 test "a package isn't settled while its last build is running, even if it's shelved" {
-  var dispatcher = with_zlib(1, ["ann"])
+  var dispatcher = with_zlib(1, [attic])
   _ = dispatcher.dispatch()
   if each(true, false) { dispatcher.shelve("zlib") }
   expect not dispatcher.report("zlib").is_settled
-  dispatcher.finish("ann", 0, ['x'])
+  dispatcher.finish("attic", 0, ['x'])
   expect dispatcher.report("zlib").is_settled
 }
 
 test "a package that has failed everywhere is neither shelved nor settled" {
-  var dispatcher = with_zlib(1, ["ann"])
+  var dispatcher = with_zlib(1, [attic])
   _ = dispatcher.dispatch()
-  dispatcher.fail_build("ann", 0)
+  dispatcher.fail_build("attic", 0)
   report = dispatcher.report("zlib")
   expect dispatcher.orders() == [] and not report.is_shelved and not report.is_settled
 }
 
 test "a follow-up goes ahead of an older package" {
-  var dispatcher = with_zlib(3, ["ann", "bo"])
+  var dispatcher = with_zlib(3, [attic, laptop])
   dispatcher.add_package("curl", 2)
   for round in 0..2 {
     _ = dispatcher.dispatch()
-    dispatcher.finish("ann", 2 * round, ['x'])
-    dispatcher.finish("bo", 2 * round + 1, if round == 0 { ['x'] } else { ['y'] })
+    dispatcher.finish("attic", 2 * round, ['x'])
+    dispatcher.finish("laptop", 2 * round + 1, if round == 0 { ['x'] } else { ['y'] })
   }
 
-  for id in ["ann", "bo"] { dispatcher.withdraw_builder(id) }
-  dispatcher.offer_builder(builder("cy"))
-  expect dispatcher.orders() == ["4 curl cy"]
+  for id in ["attic", "laptop"] { dispatcher.withdraw_builder(id) }
+  dispatcher.offer_builder(desk)
+  expect dispatcher.orders() == ["4 curl desk"]
 }
 
 test "a shelved package keeps its mismatch, and gets no builds until a retry" {
@@ -369,67 +393,50 @@ test "a shelved package keeps its mismatch, and gets no builds until a retry" {
   expect report.verdict is :mismatch(_) and report.is_shelved and report.is_settled
   expect dispatcher.orders() == []
   dispatcher.retry("zlib")
-  expect dispatcher.orders() == ["2 zlib ann"]
-}
-
-const attic = volunteer("attic", "ann", "/a", "mon")
-const laptop = volunteer("laptop", "bo", "/b", "tue")
-const desk = volunteer("desk", "cy", "/c", "wed")
-
-fn volunteer(id: Name, owner: Name, path: Text, date: Text) -> Builder {
-  Builder { id, owner, environment: Environment { system: "amd64", path, locale: "C", date } }
-}
-
-fn Builder.on(self, system: Text) -> Builder {
-  Builder { ..self, environment: Environment { ..@environment, system } }
+  expect dispatcher.orders() == ["2 zlib attic"]
 }
 
 test "a package goes only to its systems, and waits while too few owners have one" {
   var dispatcher = Dispatcher()
-  for who in [attic, laptop, desk.on("arm64")] { dispatcher.offer_builder(who) }
-  dispatcher.add_package_for("boot", 2, ["arm64"])
-  dispatcher.add_package_for("zlib", 2, ["amd64", "riscv"])
+  for who in [attic, laptop, desk.but(system: "bsd")] { dispatcher.offer_builder(who) }
+  dispatcher.add_package_for("boot", 2, ["bsd"])
+  dispatcher.add_package_for("zlib", 2, ["linux", "hurd"])
   expect dispatcher.orders() == ["0 boot desk", "1 zlib attic", "2 zlib laptop"]
   for id, who in [desk, attic, laptop] { dispatcher.finish(who.id, id, ['A']) }
 
   zlib = dispatcher.report("zlib")
-  expect zlib.verdict is :confirmed(_, _) and zlib.systems == ["amd64", "riscv"]
+  expect zlib.verdict is :confirmed(_, _) and zlib.systems == ["linux", "hurd"]
   boot = dispatcher.report("boot")
   expect boot.verdict == :pending(["cy"]) and boot.failed == [] and not boot.is_settled
   expect dispatcher.orders() == []
 
-  dispatcher.offer_builder(laptop.on("arm64"))
+  dispatcher.offer_builder(laptop.but(system: "bsd"))
   expect dispatcher.orders() == ["3 boot laptop"]
 }
 
 test "follow-ups go only to a package's systems, which are compared exactly" {
   var dispatcher = Dispatcher()
-  for who in [attic, laptop] { dispatcher.offer_builder(who) }
-  dispatcher.add_package_for("zlib", 2, ["amd64"])
+  for who in [attic, laptop.but(path: "/b", date: "tue")] { dispatcher.offer_builder(who) }
+  dispatcher.add_package_for("zlib", 2, ["linux"])
   _ = dispatcher.dispatch()
   dispatcher.finish("attic", 0, ['A'])
   dispatcher.finish("laptop", 1, ['B'])
   expect dispatcher.purposes() == ["2 attic repeat"]
 
-  other = each("arm64", "AMD64", "amd64 ", "amd", "")
-  for who in [attic, laptop] { dispatcher.offer_builder(who.on(other)) }
+  other = each("bsd", "LINUX", "linux ", "lin", "")
+  for who in [attic, laptop] { dispatcher.offer_builder(who.but(system: other)) }
   dispatcher.finish("attic", 2, ['A'])
   expect dispatcher.purposes() == [] and not dispatcher.report("zlib").is_settled
   dispatcher.offer_builder(desk)
   expect dispatcher.purposes() == ["3 desk baseline"]
 }
 
-const fixed_date = Fixed { date: true }
-
-fn Builder.at(self, date: Text) -> Builder {
-  Builder { ..self, environment: Environment { ..@environment, date } }
-}
-
-// Returns a dispatcher in which attic has built zlib as A, and laptop as B. attic's date is fixed.
+// Returns a dispatcher in which attic has built zlib as A, and laptop as B, at /b on Tuesday.
+// attic's date is fixed.
 fn with_fixed_mismatch(on_laptop: Fixed = fixed_date) -> Dispatcher {
   var dispatcher = with_zlib(2, [])
   dispatcher.offer_fixed_builder(attic, fixed_date)
-  dispatcher.offer_fixed_builder(laptop, on_laptop)
+  dispatcher.offer_fixed_builder(laptop.but(path: "/b", date: "tue"), on_laptop)
   expect dispatcher.orders() == ["0 zlib attic", "1 zlib laptop"]
   dispatcher.finish("attic", 0, ['A'])
   dispatcher.finish("laptop", 1, ['B'])
@@ -479,7 +486,7 @@ test "otherwise the investigation waits for a builder without that gap, even aft
   dispatcher.expect_end([], gaps: [:date], is_settled: false)
   expect dispatcher.report("zlib").verdict is :mismatch(:unexplained(_))
 
-  dispatcher.offer_builder(desk)
+  dispatcher.offer_builder(desk.but(path: "/c", date: "wed"))
   dispatcher.play([
     ("desk baseline /a mon", 'A'),
     ("desk repeat /a mon", 'A'),
@@ -510,7 +517,7 @@ test "a gap remains only if every finished series had it" {
   expect dispatcher.run(_ => "A") == ["attic repeat", "attic vary_path"]
   dispatcher.expect_end([], gaps: [:date], is_settled: false)
 
-  dispatcher.offer_fixed_builder(desk, Fixed { path: true })
+  dispatcher.offer_fixed_builder(desk.but(path: "/c", date: "wed"), Fixed { path: true })
   expect dispatcher.run(_ => "A") == ["desk baseline", "desk repeat", "desk vary_date"]
   dispatcher.expect_end([], gaps: [], is_settled: false)
 }
@@ -525,7 +532,7 @@ test "a build that doesn't repeat leaves no gaps" {
 
 test "the builder with the fewest gaps goes first, and a fixed date stays through a series" {
   var dispatcher = with_fixed_mismatch()
-  dispatcher.offer_builder(desk)
+  dispatcher.offer_builder(desk.but(path: "/c", date: "wed"))
   expect dispatcher.steps() == ["desk baseline /a mon"]
   for id in ["desk", "attic"] { dispatcher.withdraw_builder(id) }
   dispatcher.play([("laptop baseline /a tue", 'A'), ("laptop repeat /a tue", 'A')])
@@ -535,7 +542,7 @@ test "the builder with the fewest gaps goes first, and a fixed date stays throug
 test "a series starts again when a fixed value changes, but what's running keeps the old one" {
   var dispatcher = with_fixed_mismatch()
   expect dispatcher.steps() == ["attic repeat /a mon"]
-  dispatcher.offer_fixed_builder(attic.at("wed"), fixed_date)
+  dispatcher.offer_fixed_builder(attic.but(date: "wed"), fixed_date)
   dispatcher.answer('A')
   expect dispatcher.report("zlib").builds[2].builder == attic
   dispatcher.play([
@@ -549,7 +556,7 @@ test "a series starts again when a fixed value changes, but what's running keeps
 test "a fixed value that both builds had is no gap" {
   var dispatcher = with_fixed_mismatch()
   dispatcher.offer_fixed_builder(attic, Fixed { locale: true })
-  dispatcher.offer_builder(desk)
+  dispatcher.offer_builder(desk.but(path: "/c", date: "wed"))
   expect dispatcher.run(_ => "A") == ["attic repeat", "attic vary_path", "attic vary_date"]
   expect dispatcher.suspects() == ["machine"] and dispatcher.report("zlib").is_settled
 }
@@ -558,7 +565,7 @@ test "a fixed value that both builds had is no gap" {
 // dates are fixed, and desk's is the same as attic's.
 fn with_two_mismatches() -> Dispatcher {
   var dispatcher = with_zlib(3, [])
-  volunteers = [attic, laptop, desk.at("mon")]
+  volunteers = [attic, laptop.but(path: "/b", date: "tue"), desk.but(path: "/c")]
   for who in volunteers { dispatcher.offer_fixed_builder(who, fixed_date) }
   _ = dispatcher.dispatch()
   for id, who in volunteers { dispatcher.finish(who.id, id, ["ABC"[id]]) }
@@ -610,7 +617,7 @@ test "a series that's finished, or on its last build, counts whatever its builde
   expect dispatcher.steps() == ["attic vary_path /b mon"]
   if each(true, false) { dispatcher.answer('A') }
   if each(true, false) {
-    dispatcher.offer_fixed_builder(attic.at("wed"), fixed_date)
+    dispatcher.offer_fixed_builder(attic.but(date: "wed"), fixed_date)
   } else {
     dispatcher.withdraw_builder("attic")
   }
@@ -623,14 +630,14 @@ test "a builder whose fixed date is the right one closes a gap, behind a package
   var dispatcher = with_fixed_mismatch()
   expect dispatcher.run(_ => "A") == ["attic repeat", "attic vary_path"]
   dispatcher.withdraw_builder("laptop")
-  dispatcher.offer_fixed_builder(desk.at("mon"), fixed_date)
+  dispatcher.offer_fixed_builder(desk.but(path: "/c"), fixed_date)
   dispatcher.add_package("curl", 2)
   expect dispatcher.orders() == ["4 curl desk", "5 curl attic"]
   dispatcher.finish("attic", 5, ['A'])
   dispatcher.finish("desk", 4, ['B'])
 
   for id in ["attic", "desk"] { dispatcher.withdraw_builder(id) }
-  dispatcher.offer_fixed_builder(laptop, fixed_date)
+  dispatcher.offer_fixed_builder(laptop.but(path: "/b", date: "tue"), fixed_date)
   expect dispatcher.run(_ => "C") == ["laptop baseline", "laptop repeat", "laptop vary_path"]
   expect dispatcher.report("curl").gaps == [:date]
 
@@ -649,21 +656,20 @@ test "changing what's fixed doesn't lift a bar" {
 
 fn by_path(given: Assignment) -> Str { given.builder.environment.path }
 
-fn Builder.in_folder(self, path: Text) -> Builder {
-  Builder { ..self, environment: Environment { ..@environment, path } }
-}
-
 // Finishes a build that leaks its path, and offers its builder with a new path, which is fixed.
 fn Dispatcher.finish_and_move(edit self, given: Assignment) {
   @finish(given.builder.id, given.id, copy by_path(given).bytes)
-  @offer_fixed_builder(given.builder.in_folder("/tmp/{given.id}"), Fixed { path: true })
+  @offer_fixed_builder(given.builder.but(path: "/tmp/{given.id}"), Fixed { path: true })
 }
 
 // Returns a dispatcher in which zlib has had two independent builds and nine baselines, whose ids
 // end at 10.
 fn with_nine_baselines() -> Dispatcher {
   var dispatcher = with_zlib(2, [])
-  for who in [attic, laptop.at("mon")] { dispatcher.offer_fixed_builder(who, Fixed { path: true }) }
+  for who in [attic, laptop.but(path: "/b")] {
+    dispatcher.offer_fixed_builder(who, Fixed { path: true })
+  }
+
   for given in dispatcher.dispatch() { dispatcher.finish_and_move(given) }
   for _ in 0..9 { dispatcher.finish_and_move(dispatcher.next_baseline()) }
   dispatcher
@@ -683,7 +689,7 @@ test "a package is shelved when its tenth baseline has a result, until a retry" 
 
   dispatcher.finish_and_move(dispatcher.next_baseline())
   expect dispatcher.report("zlib").is_shelved and dispatcher.report("zlib").builds.size == 12
-  dispatcher.offer_builder(desk.at("mon"))
+  dispatcher.offer_builder(desk.but(path: "/c"))
   dispatcher.expect_end(["path"], gaps: [], is_settled: true)
 
   dispatcher.retry("zlib")
@@ -711,13 +717,8 @@ test "a retry starts the count of baselines again, and one that's running counts
   expect dispatcher.orders() == [] and dispatcher.report("zlib").is_shelved
 }
 
-const shed = Builder { ..attic, id: "shed" }
-const loft = Builder { ..attic, id: "loft" }
-const barn = Builder { ..attic, id: "barn" }
-
 test "a failure bars its owner's new builders on that system, until a retry" {
-  var dispatcher = with_zlib(1, [])
-  dispatcher.offer_builder(attic)
+  var dispatcher = with_zlib(1, [attic])
   expect dispatcher.orders() == ["0 zlib attic"]
   dispatcher.offer_builder(shed)
   dispatcher.fail_build("attic", 0)
@@ -726,7 +727,7 @@ test "a failure bars its owner's new builders on that system, until a retry" {
   dispatcher.fail_build("shed", 1)
   expect dispatcher.orders() == []
 
-  dispatcher.offer_builder(barn.on("arm64"))
+  dispatcher.offer_builder(barn.but(system: "bsd"))
   expect dispatcher.orders() == ["2 zlib barn"]
   dispatcher.fail_build("barn", 2)
   for id in ["attic", "shed", "barn"] { dispatcher.withdraw_builder(id) }
@@ -735,11 +736,10 @@ test "a failure bars its owner's new builders on that system, until a retry" {
 }
 
 test "a new builder shares a bar whenever it has that system, and another owner's doesn't" {
-  var dispatcher = with_zlib(1, [])
-  dispatcher.offer_builder(attic)
+  var dispatcher = with_zlib(1, [attic])
   _ = dispatcher.dispatch()
   dispatcher.fail_build("attic", 0)
-  dispatcher.offer_builder(loft.on("arm64"))
+  dispatcher.offer_builder(loft.but(system: "bsd"))
   dispatcher.offer_builder(loft)
   dispatcher.fail_build("attic", 0)  // Only the first report says who's new.
   expect dispatcher.orders() == []
@@ -748,8 +748,7 @@ test "a new builder shares a bar whenever it has that system, and another owner'
 }
 
 test "a result ends only the bar of its own failure" {
-  var dispatcher = with_zlib(2, [])
-  for who in [attic, laptop] { dispatcher.offer_builder(who) }
+  var dispatcher = with_zlib(2, [attic, laptop.but(path: "/b", date: "tue")])
   _ = dispatcher.dispatch()
   dispatcher.finish("laptop", 1, ['B'])
   dispatcher.withdraw_builder("laptop")
@@ -790,26 +789,26 @@ test "on a quiet network, the owners take turns" {
 
 test "owners who've had no turn go in the order they came, whichever builders they have now" {
   var dispatcher = Dispatcher()
-  for id in ["ann-1", "bo", "ann-2"] { dispatcher.offer_builder(builder(id)) }
-  dispatcher.withdraw_builder("ann-1")
+  for who in [attic, laptop, shed] { dispatcher.offer_builder(who) }
+  dispatcher.withdraw_builder("attic")
   expect dispatcher.confirm("zlib", 1) == ["ann"]
-  for id in ["ann-3", "cy"] { dispatcher.offer_builder(builder(id)) }
+  for who in [loft, desk] { dispatcher.offer_builder(who) }
   expect dispatcher.confirm("curl", 3) == ["bo", "cy", "ann"]
 }
 
 test "a follow-up is a turn too, as is each assignment in the same dispatch" {
-  var dispatcher = with_attic_and_laptop()
+  var dispatcher = with_zlib_running()
   dispatcher.finish("attic", 0, ['A'])
   dispatcher.finish("laptop", 1, ['B'])
-  for id in ["ann-2", "bo-2"] { dispatcher.offer_builder(builder(id)) }
+  for who in [shed, tablet] { dispatcher.offer_builder(who) }
   for name in ["curl", "sed", "xz"] { dispatcher.add_package(name, 1) }
-  expect dispatcher.orders() == ["2 zlib attic", "3 curl laptop", "4 sed ann-2", "5 xz bo-2"]
+  expect dispatcher.orders() == ["2 zlib attic", "3 curl laptop", "4 sed shed", "5 xz tablet"]
 }
 
 test "all of a distrusted owner's builders are withdrawn, and their work goes to others" {
-  var dispatcher = with_zlib(1, ["bo-1", "bo-2", "bo-3"])
+  var dispatcher = with_zlib(1, [laptop, tablet, phone])
   dispatcher.add_package("curl", 1)
-  expect dispatcher.orders() == ["0 zlib bo-1", "1 curl bo-2"]
+  expect dispatcher.orders() == ["0 zlib laptop", "1 curl tablet"]
   expect dispatcher.distrust_owner("bo") == []
   for name in ["zlib", "curl"] {
     report = dispatcher.report(name)
@@ -817,21 +816,21 @@ test "all of a distrusted owner's builders are withdrawn, and their work goes to
   }
 
   expect dispatcher.orders() == []
-  for id in ["ann", "cy"] { dispatcher.offer_builder(builder(id)) }
-  expect dispatcher.orders() == ["2 zlib ann", "3 curl cy"]
+  for who in [attic, desk] { dispatcher.offer_builder(who) }
+  expect dispatcher.orders() == ["2 zlib attic", "3 curl desk"]
 }
 
 test "no builder can be offered with a distrusted owner, nor theirs with another" {
-  var dispatcher = with_zlib(1, ["ann", "bo"])
+  var dispatcher = with_zlib(1, [attic, laptop])
   expect dispatcher.distrust_owner("bo") == []
-  theirs = Builder { ..builder(each("bo", "new", "ann")), owner: "bo" }
+  theirs = Builder { ..each(laptop, tablet, attic), owner: "bo" }
   expect dispatcher.offer_builder(theirs) fails :distrusted_owner("bo")
   expect dispatcher.offer_fixed_builder(theirs, fixed_date) fails :distrusted_owner("bo")
 
-  renamed = Builder { ..builder("bo"), owner: "cy" }
-  expect dispatcher.offer_builder(renamed) fails :owner_changed("bo", "bo")
+  renamed = Builder { ..laptop, owner: "cy" }
+  expect dispatcher.offer_builder(renamed) fails :owner_changed("laptop", "bo")
   expect dispatcher.distrust_owner("cy") fails :unknown_owner("cy")
-  expect dispatcher.orders() == ["0 zlib ann"]
+  expect dispatcher.orders() == ["0 zlib attic"]
 }
 
 // Checks zlib's verdict, and whether it's settled.
@@ -840,7 +839,7 @@ fn Dispatcher.expect_verdict(self, verdict: Verdict, is_settled: Bool) {
 }
 
 test "a package that a distrusted owner helped to confirm is built again by another" {
-  var dispatcher = with_attic_and_laptop()
+  var dispatcher = with_zlib_running()
   for id, who in [attic, laptop] { dispatcher.finish(who.id, id, ['A']) }
   expect dispatcher.orders() == []
   expect dispatcher.distrust_owner("bo") == ["zlib"]
@@ -854,7 +853,7 @@ test "a package that a distrusted owner helped to confirm is built again by anot
 }
 
 test "a package stays confirmed while it has enough trusted owners" {
-  var dispatcher = with_attic_and_laptop()
+  var dispatcher = with_zlib_running()
   dispatcher.withdraw_builder("laptop")
   dispatcher.offer_builder(desk)
   expect dispatcher.orders() == ["2 zlib desk"]
@@ -867,7 +866,7 @@ test "a package stays confirmed while it has enough trusted owners" {
 }
 
 test "a distrusted owner's late result is accepted, and confirms nothing" {
-  var dispatcher = with_attic_and_laptop()
+  var dispatcher = with_zlib_running()
   dispatcher.finish("attic", 0, ['A'])
   dispatcher.offer_builder(desk)
   expect dispatcher.orders() == []
@@ -904,8 +903,7 @@ test "the packages that are pending again keep their places in line, and their s
 }
 
 test "a package can be left with no owners, and distrusting one again changes nothing" {
-  var dispatcher = with_zlib(1, [])
-  dispatcher.offer_builder(laptop)
+  var dispatcher = with_zlib(1, [laptop])
   _ = dispatcher.run(_ => "A")
   expect dispatcher.distrust_owner("bo") == ["zlib"]
   dispatcher.expect_verdict(:pending([]), is_settled: false)
@@ -913,7 +911,7 @@ test "a package can be left with no owners, and distrusting one again changes no
 
   expect dispatcher.offer_builder(laptop) fails :distrusted_owner("bo")
   expect dispatcher.offer_fixed_builder(laptop, fixed_date) fails :distrusted_owner("bo")
-  expect dispatcher.offer_builder(builder("bo-2")) fails :distrusted_owner("bo")
+  expect dispatcher.offer_builder(tablet) fails :distrusted_owner("bo")
   expect dispatcher.orders() == []
 
   dispatcher.offer_builder(attic)
@@ -923,8 +921,7 @@ test "a package can be left with no owners, and distrusting one again changes no
 }
 
 test "an owner can be distrusted once a builder of theirs was offered, even if it has left" {
-  var dispatcher = with_zlib(2, [])
-  dispatcher.offer_builder(attic)
+  var dispatcher = with_zlib(2, [attic])
   expect dispatcher.distrust_owner("cy") fails :unknown_owner("cy")
   dispatcher.offer_builder(desk)
   _ = dispatcher.run(_ => "A")
@@ -935,27 +932,27 @@ test "an owner can be distrusted once a builder of theirs was offered, even if i
 
 test "a mismatch outlasts a distrust, and another builder takes over its investigation" {
   var dispatcher = with_mismatch()
-  expect dispatcher.orders() == ["2 zlib ann"]
+  expect dispatcher.orders() == ["2 zlib attic"]
   verdict = dispatcher.report("zlib").verdict
   for owner in ["ann", "bo"] { expect dispatcher.distrust_owner(owner) == [] }
   dispatcher.expect_verdict(verdict, is_settled: false)
   expect dispatcher.run(by_locale)
-    == ["cy baseline", "cy repeat", "cy vary_path", "cy vary_locale", "cy vary_date"]
+    == ["desk baseline", "desk repeat", "desk vary_path", "desk vary_locale", "desk vary_date"]
   expect dispatcher.suspects() == ["locale"]
 }
 
 test "a distrusted owner's late result that differs still overturns a confirmation" {
-  var dispatcher = with_zlib(1, ["bo", "ann"])
-  expect dispatcher.orders() == ["0 zlib bo"]
+  var dispatcher = with_zlib(1, [laptop, attic])
+  expect dispatcher.orders() == ["0 zlib laptop"]
   expect dispatcher.distrust_owner("bo") == []
-  expect dispatcher.run(_ => "A") == ["ann independent"]
-  dispatcher.finish("bo", 0, ['B'])
+  expect dispatcher.run(_ => "A") == ["attic independent"]
+  dispatcher.finish("laptop", 0, ['B'])
   expect dispatcher.report("zlib").verdict is :mismatch(_)
 }
 
 // Returns a dispatcher in which laptop has reported zlib first, and then attic.
 fn with_cheat() -> Dispatcher {
-  var dispatcher = with_attic_and_laptop()
+  var dispatcher = with_zlib_running()
   dispatcher.finish("laptop", 1, ['/', 'b'])
   dispatcher.finish("attic", 0, ['/', 'a'])
   dispatcher
@@ -988,7 +985,7 @@ test "nor does one that a late result finishes, and a shelved package stays shel
 
 test "a distrusted owner's series no longer leaves a gap, or keeps a builder out" {
   var dispatcher = with_zlib(3, [])
-  for who in [laptop.in_folder("/a").at("mon"), attic, desk.at("tue")] {
+  for who in [laptop, attic, desk.but(path: "/c", date: "tue")] {
     dispatcher.offer_fixed_builder(who, fixed_date)
   }
 
@@ -1016,7 +1013,7 @@ test "a distrusted owner's builds still show that a package is unrepeatable" {
 }
 
 test "refused calls change nothing" {
-  var dispatcher = with_zlib(2, ["ann", "bo"])
+  var dispatcher = with_zlib(2, [attic, laptop])
   _ = dispatcher.dispatch()
   before = dispatcher.report("zlib")
   expect dispatcher.add_package("zlib", 1) fails :package_exists("zlib")
@@ -1024,25 +1021,24 @@ test "refused calls change nothing" {
   expect dispatcher.report("curl") fails :unknown_package("curl")
   expect dispatcher.shelve("curl") fails :unknown_package("curl")
   expect dispatcher.retry("curl") fails :unknown_package("curl")
-  expect dispatcher.withdraw_builder("cy") fails :unknown_builder("cy")
+  expect dispatcher.withdraw_builder("desk") fails :unknown_builder("desk")
   for owner in ["cy", "Ann", ""] {
     expect dispatcher.distrust_owner(owner) fails :unknown_owner(owner)
   }
 
-  expect dispatcher.cancel("ann", 1) fails :not_assigned("ann", 1)
-  expect dispatcher.fail_build("ann", 1) fails :not_assigned("ann", 1)
-  expect dispatcher.finish("ann", 1, ['x']) fails :not_assigned("ann", 1)
-  expect dispatcher.finish("ann", 2, ['x']) fails :not_assigned("ann", 2)
-  expect dispatcher.offer_builder(Builder { ..builder("ann"), owner: "cy" }) fails :owner_changed(
-    "ann",
+  expect dispatcher.cancel("attic", 1) fails :not_assigned("attic", 1)
+  expect dispatcher.fail_build("attic", 1) fails :not_assigned("attic", 1)
+  expect dispatcher.finish("attic", 1, ['x']) fails :not_assigned("attic", 1)
+  expect dispatcher.finish("attic", 2, ['x']) fails :not_assigned("attic", 2)
+  expect dispatcher.offer_builder(Builder { ..attic, owner: "cy" }) fails :owner_changed(
+    "attic",
     "ann",
   )
   expect dispatcher.report("zlib") == before
 }
 
 test "a canceled or failed assignment is a turn" {
-  var dispatcher = with_zlib(1, [])
-  for who in [attic, laptop, desk] { dispatcher.offer_builder(who.in_folder("/a").at("mon")) }
+  var dispatcher = with_zlib(1, [attic, laptop, desk])
   expect dispatcher.orders() == ["0 zlib attic"]
   dispatcher.cancel("attic", 0)
   expect dispatcher.orders() == ["1 zlib laptop"]
@@ -1054,8 +1050,7 @@ test "a canceled or failed assignment is a turn" {
 }
 
 test "a builder that's older than a failure doesn't share its bar, even if it was away" {
-  var dispatcher = with_zlib(1, [])
-  for who in [attic, shed] { dispatcher.offer_builder(who) }
+  var dispatcher = with_zlib(1, [attic, shed])
   expect dispatcher.orders() == ["0 zlib attic"]
   dispatcher.withdraw_builder("shed")
   dispatcher.fail_build("attic", 0)
@@ -1068,14 +1063,14 @@ test "a builder that's older than a failure doesn't share its bar, even if it wa
 test "a machine with a new system for each build keeps taking a broken package" {
   var dispatcher = with_zlib(1, [])
   for id in 0..=12 {
-    dispatcher.offer_builder(attic.on("system {id}"))
+    dispatcher.offer_builder(attic.but(system: "system {id}"))
     expect dispatcher.orders() == ["{id} zlib attic"]
     dispatcher.fail_build("attic", id)
   }
 
   dispatcher.expect_verdict(:pending([]), is_settled: false)
   expect dispatcher.failures().size == 13 and not dispatcher.report("zlib").is_shelved
-  dispatcher.offer_builder(attic.on("system 0"))
+  dispatcher.offer_builder(attic.but(system: "system 0"))
   expect dispatcher.orders() == []
 }
 
@@ -1091,8 +1086,7 @@ test "a distrusted owner's baseline counts toward shelving" {
 
 test "three gaps come in order, and a builder with only some of them can end the investigation" {
   var dispatcher = with_zlib(2, [])
-  swedish = Builder { ..laptop, environment: Environment { ..laptop.environment, locale: "sv" } }
-  for who in [attic, swedish] {
+  for who in [attic, laptop.but(path: "/b", locale: "sv", date: "tue")] {
     dispatcher.offer_fixed_builder(who, Fixed { path: true, locale: true, date: true })
   }
 
@@ -1101,15 +1095,14 @@ test "three gaps come in order, and a builder with only some of them can end the
   expect dispatcher.report("zlib").verdict is :mismatch(:unexplained(_))
   dispatcher.expect_end([], gaps: [:path, :locale, :date], is_settled: false)
 
-  dispatcher.offer_fixed_builder(desk.in_folder("/a").at("mon"), Fixed { path: true, date: true })
+  dispatcher.offer_fixed_builder(desk, Fixed { path: true, date: true })
   expect dispatcher.run(given => given.builder.environment.locale)
     == ["desk baseline", "desk repeat", "desk vary_locale"]
   dispatcher.expect_end(["locale"], gaps: [], is_settled: true)
 }
 
 test "a mismatch that comes while its package is shelved is investigated after a retry" {
-  var dispatcher = with_zlib(2, [])
-  for who in [attic, laptop.in_folder("/a").at("mon")] { dispatcher.offer_builder(who) }
+  var dispatcher = with_zlib(2, [attic, laptop])
   expect dispatcher.orders() == ["0 zlib attic", "1 zlib laptop"]
   dispatcher.shelve("zlib")
   dispatcher.finish("attic", 0, ['A'])

@@ -1,6 +1,4 @@
-import ./samples { builder, built, usual }
-
-const elsewhere = Environment { ..usual, path: "/srv", locale: "sv_SE", date: "2028-01-01" }
+import ./samples { builder, built, elsewhere, usual }
 
 // Has a builder follow the chain to its end, with "x" as every result, and returns the steps.
 fn walk(edit history: History, walker: Builder) -> List<Step> {
@@ -25,8 +23,8 @@ test "the first builder repeats its build, and then takes on the other's values 
   expect walk(edit history, builder("ann")).map(step => (step.purpose, step.builder.environment))
     == [
       (:repeat, usual),
-      (:vary_path, Environment { ..usual, path: "/srv" }),
-      (:vary_locale, Environment { ..usual, path: "/srv", locale: "sv_SE" }),
+      (:vary_path, Environment { ..usual, path: "/b" }),
+      (:vary_locale, Environment { ..usual, path: "/b", locale: "sv_SE" }),
       (:vary_date, elsewhere),
     ]
   expect not is_investigating(history)

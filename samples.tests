@@ -2,7 +2,8 @@
 
 import ./builds { Build, Builder, Environment }
 
-pub const usual = Environment { system: "linux", path: "/build", locale: "C", date: "2027-01-01" }
+pub const usual = Environment { system: "linux", path: "/a", locale: "C", date: "mon" }
+pub const elsewhere = Environment { ..usual, path: "/b", locale: "sv_SE", date: "tue" }
 
 // A builder's owner is its id without the number, so "ann-1" and "ann-2" are both Ann's.
 pub fn builder(id: Str, environment: Environment = usual) -> Builder {
