@@ -40,10 +40,17 @@ fn with_zlib(required_owners: Quorum, builders: [Builder]) -> Dispatcher {
   dispatcher
 }
 
-// Dispatches, and says who got what.
-fn Dispatcher.orders(edit self) -> List<Text> {
-  @dispatch().map(given => "{given.id} {given.package} {given.builder.id}")
+// An assignment's id, package and builder, as in "0 zlib attic". A follow-up also has its purpose,
+// path, locale and date, as in "2 zlib attic repeat /a C mon".
+fn describe(given: Assignment) -> Text {
+  order = "{given.id} {given.package} {given.builder.id}"
+  Environment { path, locale, date, .. } = given.builder.environment
+  if given.purpose == :independent { return order }
+  "{order} {given.purpose.name} {path} {locale} {date}"
 }
+
+// Dispatches, and describes the new assignments.
+fn Dispatcher.orders(edit self) -> List<Text> { @dispatch().map(describe) }
 
 test "a package goes to as many distinct owners as it needs, and their agreement confirms it" {
   var dispatcher = with_zlib(2, [attic, shed, laptop, desk])
@@ -175,18 +182,13 @@ fn with_zlib_running() -> Dispatcher {
 
 fn Dispatcher.failures(self) -> List<Size> { @report("zlib").failed.map(given => given.id) }
 
-// Dispatches, and says who got what kind of build.
-fn Dispatcher.purposes(edit self) -> List<Text> {
-  @dispatch().map(given => "{given.id} {given.builder.id} {given.purpose.name}")
-}
-
 test "a failure that's reported after the result doesn't count" {
   var dispatcher = with_zlib_running()
   dispatcher.finish("attic", 0, ['A'])
   dispatcher.finish("laptop", 1, ['B'])
   dispatcher.fail_build("attic", 0)
   dispatcher.fail_build("laptop", 1)
-  expect dispatcher.failures() == [] and dispatcher.purposes() == ["2 attic repeat"]
+  expect dispatcher.failures() == [] and dispatcher.orders() == ["2 zlib attic repeat /a C mon"]
 }
 
 test "a result takes back a failure that was reported before it" {
@@ -195,7 +197,7 @@ test "a result takes back a failure that was reported before it" {
   dispatcher.fail_build("laptop", 1)
   dispatcher.finish("attic", 0, ['A'])
   dispatcher.finish("laptop", 1, ['B'])
-  expect dispatcher.failures() == [] and dispatcher.purposes() == ["2 attic repeat"]
+  expect dispatcher.failures() == [] and dispatcher.orders() == ["2 zlib attic repeat /a C mon"]
 }
 
 test "a failure that's reported again doesn't undo a retry, but a new failure counts" {
@@ -222,7 +224,7 @@ test "a result takes back only its own failure, and a canceled assignment can fa
   dispatcher.finish("laptop", 1, ['B'])
   expect dispatcher.failures() == [2] and dispatcher.orders() == []
   dispatcher.finish("laptop", 2, ['B'])
-  expect dispatcher.failures() == [] and dispatcher.purposes() == ["3 laptop baseline"]
+  expect dispatcher.failures() == [] and dispatcher.orders() == ["3 zlib laptop baseline /a C mon"]
 }
 
 test "an assignment keeps its first two fingerprints, and a third is refused" {
@@ -252,14 +254,14 @@ fn with_mismatch() -> Dispatcher {
   dispatcher
 }
 
-// Finishes every assignment with the fingerprint from `build`, and says who did what.
+// Finishes every assignment with the fingerprint from `build`, and describes them all.
 fn Dispatcher.run(edit self, build: fn(Assignment) -> Str) -> List<Text> {
   var log = List<Text>()
   loop {
     assignments = @dispatch()
     if assignments.is_empty() { return log }
     for given in assignments {
-      log.push("{given.builder.id} {given.purpose.name}")
+      log.push(describe(given))
       @finish(given.builder.id, given.id, copy build(given).bytes)
     }
   }
@@ -277,8 +279,12 @@ fn by_locale(given: Assignment) -> Str {
 test "a mismatch is followed up on the builder that needs the fewest builds" {
   var dispatcher = with_mismatch()
   expect dispatcher.suspects() == [] and not dispatcher.report("zlib").is_settled
-  expect dispatcher.run(by_locale)
-    == ["attic repeat", "attic vary_path", "attic vary_locale", "attic vary_date"]
+  expect dispatcher.run(by_locale) == [
+    "2 zlib attic repeat /a C mon",
+    "3 zlib attic vary_path /b C mon",
+    "4 zlib attic vary_locale /b sv_SE mon",
+    "5 zlib attic vary_date /b sv_SE tue",
+  ]
   expect dispatcher.suspects() == ["locale"] and dispatcher.report("zlib").is_settled
 }
 
@@ -300,14 +306,14 @@ test "if no change brings the mismatch back, the machine is the suspect" {
 
 test "a build that doesn't repeat ends the investigation" {
   var dispatcher = with_mismatch()
-  expect dispatcher.run(_ => "z") == ["attic repeat"]
+  expect dispatcher.run(_ => "z") == ["2 zlib attic repeat /a C mon"]
   report = dispatcher.report("zlib")
   expect report.verdict is :mismatch(:unrepeatable(_)) and report.is_settled
 }
 
 test "another builder takes over an investigation from one that leaves or fails" {
   var dispatcher = with_mismatch()
-  expect dispatcher.orders() == ["2 zlib attic"]
+  expect dispatcher.orders() == ["2 zlib attic repeat /a C mon"]
   expect dispatcher.orders() == []
   if each(true, false) {
     dispatcher.withdraw_builder("attic")
@@ -315,8 +321,13 @@ test "another builder takes over an investigation from one that leaves or fails"
     dispatcher.fail_build("attic", 2)
   }
 
-  expect dispatcher.run(by_locale)
-    == ["desk baseline", "desk repeat", "desk vary_path", "desk vary_locale", "desk vary_date"]
+  expect dispatcher.run(by_locale) == [
+    "3 zlib desk baseline /a C mon",
+    "4 zlib desk repeat /a C mon",
+    "5 zlib desk vary_path /b C mon",
+    "6 zlib desk vary_locale /b sv_SE mon",
+    "7 zlib desk vary_date /b sv_SE tue",
+  ]
   expect dispatcher.suspects() == ["locale"]
 }
 
@@ -330,14 +341,13 @@ test "a new mismatch doesn't take away the builder that's investigating another"
   expect dispatcher.orders() == ["2 curl desk", "3 curl attic"]
   dispatcher.finish("attic", 3, ['x'])
   dispatcher.finish("desk", 2, ['y'])
-  expect dispatcher.orders() == ["4 curl attic"]
+  expect dispatcher.orders() == ["4 curl attic repeat /a C mon"]
 
   // Both of these come in before the next dispatch.
   dispatcher.finish("attic", 4, ['x'])
   dispatcher.finish("laptop", 1, ['y'])
   _ = dispatcher.dispatch()
-  expect dispatcher.report("curl").running.map(given => (given.builder.id, given.purpose))
-    == [("attic", :vary_path)]
+  expect dispatcher.report("curl").running.map(describe) == ["5 curl attic vary_path /b C mon"]
   expect dispatcher.report("zlib").running.size == 1
 }
 
@@ -347,8 +357,12 @@ test "a slow third owner doesn't hold up the follow-ups, but does keep the packa
   expect dispatcher.orders() == ["0 zlib attic", "1 zlib laptop", "2 zlib desk"]
   dispatcher.finish("attic", 0, ['x'])
   dispatcher.finish("laptop", 1, ['y'])
-  expect dispatcher.run(by_locale)
-    == ["attic repeat", "attic vary_path", "attic vary_locale", "attic vary_date"]
+  expect dispatcher.run(by_locale) == [
+    "3 zlib attic repeat /a C mon",
+    "4 zlib attic vary_path /b C mon",
+    "5 zlib attic vary_locale /b sv_SE mon",
+    "6 zlib attic vary_date /b sv_SE tue",
+  ]
   expect dispatcher.suspects() == ["locale"] and not dispatcher.report("zlib").is_settled
 
   dispatcher.finish("desk", 2, ['x'])
@@ -383,7 +397,7 @@ test "a follow-up goes ahead of an older package" {
 
   for id in ["attic", "laptop"] { dispatcher.withdraw_builder(id) }
   dispatcher.offer_builder(desk)
-  expect dispatcher.orders() == ["4 curl desk"]
+  expect dispatcher.orders() == ["4 curl desk baseline /a C mon"]
 }
 
 test "a shelved package keeps its mismatch, and gets no builds until a retry" {
@@ -393,7 +407,7 @@ test "a shelved package keeps its mismatch, and gets no builds until a retry" {
   expect report.verdict is :mismatch(_) and report.is_shelved and report.is_settled
   expect dispatcher.orders() == []
   dispatcher.retry("zlib")
-  expect dispatcher.orders() == ["2 zlib attic"]
+  expect dispatcher.orders() == ["2 zlib attic repeat /a C mon"]
 }
 
 test "a package goes only to its systems, and waits while too few owners have one" {
@@ -421,14 +435,14 @@ test "follow-ups go only to a package's systems, which are compared exactly" {
   _ = dispatcher.dispatch()
   dispatcher.finish("attic", 0, ['A'])
   dispatcher.finish("laptop", 1, ['B'])
-  expect dispatcher.purposes() == ["2 attic repeat"]
+  expect dispatcher.orders() == ["2 zlib attic repeat /a C mon"]
 
   other = each("bsd", "LINUX", "linux ", "lin", "")
   for who in [attic, laptop] { dispatcher.offer_builder(who.but(system: other)) }
   dispatcher.finish("attic", 2, ['A'])
-  expect dispatcher.purposes() == [] and not dispatcher.report("zlib").is_settled
-  dispatcher.offer_builder(desk)
-  expect dispatcher.purposes() == ["3 desk baseline"]
+  expect dispatcher.orders() == [] and not dispatcher.report("zlib").is_settled
+  dispatcher.offer_builder(desk.but(path: "/c", date: "wed"))
+  expect dispatcher.orders() == ["3 zlib desk baseline /a C mon"]
 }
 
 // Returns a dispatcher in which attic has built zlib as A, and laptop as B, at /b on Tuesday.
@@ -443,14 +457,6 @@ fn with_fixed_mismatch(on_laptop: Fixed = fixed_date) -> Dispatcher {
   dispatcher
 }
 
-// Dispatches, and says who got what kind of build, with which path and date.
-fn Dispatcher.steps(edit self) -> List<Text> {
-  @dispatch().map(given => {
-    Environment { path, date, .. } = given.builder.environment
-    "{given.builder.id} {given.purpose.name} {path} {date}"
-  })
-}
-
 // Finishes the one assignment that zlib has running.
 fn Dispatcher.answer(edit self, fingerprint: u8) {
   [given] = @report("zlib").running else panic("one assignment should be running")
@@ -460,38 +466,38 @@ fn Dispatcher.answer(edit self, fingerprint: u8) {
 // Expects each of these steps from a dispatch of its own, and answers it.
 fn Dispatcher.play(edit self, steps: [(Str, u8)]) {
   for (step, fingerprint) in steps {
-    expect @steps() == ["{step}"]
+    expect @orders() == ["{step}"]
     @answer(fingerprint)
   }
 }
 
 // Checks that nothing more is assigned, and what zlib's report then says.
 fn Dispatcher.expect_end(edit self, suspects: [Text], gaps: [Circumstance], is_settled: Bool) {
-  expect @steps() == [] and @suspects() == suspects
+  expect @orders() == [] and @suspects() == suspects
   expect @report("zlib").gaps == gaps and @report("zlib").is_settled == is_settled
 }
 
 test "a series with a gap ends the investigation if it gives both fingerprints" {
   var dispatcher = with_fixed_mismatch()
   expect dispatcher.report("zlib").gaps == []
-  dispatcher.play([("attic repeat /a mon", 'A'), ("attic vary_path /b mon", 'B')])
+  dispatcher.play([("2 zlib attic repeat /a C mon", 'A'), ("3 zlib attic vary_path /b C mon", 'B')])
   dispatcher.expect_end(["path"], gaps: [], is_settled: true)
 }
 
 test "otherwise the investigation waits for a builder without that gap, even after a retry" {
   var dispatcher = with_fixed_mismatch()
-  dispatcher.play([("attic repeat /a mon", 'A'), ("attic vary_path /b mon", 'A')])
-  expect dispatcher.steps() == []
+  dispatcher.play([("2 zlib attic repeat /a C mon", 'A'), ("3 zlib attic vary_path /b C mon", 'A')])
+  expect dispatcher.orders() == []
   dispatcher.retry("zlib")
   dispatcher.expect_end([], gaps: [:date], is_settled: false)
   expect dispatcher.report("zlib").verdict is :mismatch(:unexplained(_))
 
   dispatcher.offer_builder(desk.but(path: "/c", date: "wed"))
   dispatcher.play([
-    ("desk baseline /a mon", 'A'),
-    ("desk repeat /a mon", 'A'),
-    ("desk vary_path /b mon", 'A'),
-    ("desk vary_date /b tue", 'B'),
+    ("4 zlib desk baseline /a C mon", 'A'),
+    ("5 zlib desk repeat /a C mon", 'A'),
+    ("6 zlib desk vary_path /b C mon", 'A'),
+    ("7 zlib desk vary_date /b C tue", 'B'),
   ])
   dispatcher.expect_end(["date"], gaps: [], is_settled: true)
 }
@@ -499,10 +505,10 @@ test "otherwise the investigation waits for a builder without that gap, even aft
 test "a builder with another gap may be given it" {
   var dispatcher = with_fixed_mismatch(on_laptop: Fixed { path: true })
   dispatcher.play([
-    ("attic repeat /a mon", 'A'),
-    ("attic vary_path /b mon", 'A'),
-    ("laptop baseline /b mon", 'A'),
-    ("laptop repeat /b mon", 'A'),
+    ("2 zlib attic repeat /a C mon", 'A'),
+    ("3 zlib attic vary_path /b C mon", 'A'),
+    ("4 zlib laptop baseline /b C mon", 'A'),
+    ("5 zlib laptop repeat /b C mon", 'A'),
   ])
   dispatcher.expect_end(["date"], gaps: [], is_settled: true)
 }
@@ -510,22 +516,27 @@ test "a builder with another gap may be given it" {
 test "a gap remains only if every finished series had it" {
   var dispatcher = with_fixed_mismatch(on_laptop: Fixed { path: true, date: true })
   dispatcher.withdraw_builder("attic")
-  dispatcher.play([("laptop repeat /b tue", 'B')])
+  dispatcher.play([("2 zlib laptop repeat /b C tue", 'B')])
   dispatcher.expect_end([], gaps: [:path, :date], is_settled: false)
 
   dispatcher.offer_fixed_builder(attic, fixed_date)
-  expect dispatcher.run(_ => "A") == ["attic repeat", "attic vary_path"]
+  expect dispatcher.run(_ => "A")
+    == ["3 zlib attic repeat /a C mon", "4 zlib attic vary_path /b C mon"]
   dispatcher.expect_end([], gaps: [:date], is_settled: false)
 
   dispatcher.offer_fixed_builder(desk.but(path: "/c", date: "wed"), Fixed { path: true })
-  expect dispatcher.run(_ => "A") == ["desk baseline", "desk repeat", "desk vary_date"]
+  expect dispatcher.run(_ => "A") == [
+    "5 zlib desk baseline /c C mon",
+    "6 zlib desk repeat /c C mon",
+    "7 zlib desk vary_date /c C tue",
+  ]
   dispatcher.expect_end([], gaps: [], is_settled: false)
 }
 
 test "a build that doesn't repeat leaves no gaps" {
   var dispatcher = with_fixed_mismatch(on_laptop: Fixed { path: true, date: true })
   dispatcher.withdraw_builder("attic")
-  expect dispatcher.run(_ => "C") == ["laptop repeat"]
+  expect dispatcher.run(_ => "C") == ["2 zlib laptop repeat /b C tue"]
   expect dispatcher.report("zlib").verdict is :mismatch(:unrepeatable(_))
   dispatcher.expect_end([], gaps: [], is_settled: true)
 }
@@ -533,22 +544,25 @@ test "a build that doesn't repeat leaves no gaps" {
 test "the builder with the fewest gaps goes first, and a fixed date stays through a series" {
   var dispatcher = with_fixed_mismatch()
   dispatcher.offer_builder(desk.but(path: "/c", date: "wed"))
-  expect dispatcher.steps() == ["desk baseline /a mon"]
+  expect dispatcher.orders() == ["2 zlib desk baseline /a C mon"]
   for id in ["desk", "attic"] { dispatcher.withdraw_builder(id) }
-  dispatcher.play([("laptop baseline /a tue", 'A'), ("laptop repeat /a tue", 'A')])
+  dispatcher.play([
+    ("3 zlib laptop baseline /a C tue", 'A'),
+    ("4 zlib laptop repeat /a C tue", 'A'),
+  ])
   dispatcher.expect_end(["path"], gaps: [], is_settled: true)
 }
 
 test "a series starts again when a fixed value changes, but what's running keeps the old one" {
   var dispatcher = with_fixed_mismatch()
-  expect dispatcher.steps() == ["attic repeat /a mon"]
+  expect dispatcher.orders() == ["2 zlib attic repeat /a C mon"]
   dispatcher.offer_fixed_builder(attic.but(date: "wed"), fixed_date)
   dispatcher.answer('A')
   expect dispatcher.report("zlib").builds[2].builder == attic
   dispatcher.play([
-    ("attic baseline /a wed", 'C'),
-    ("attic repeat /a wed", 'C'),
-    ("attic vary_path /b wed", 'C'),
+    ("3 zlib attic baseline /a C wed", 'C'),
+    ("4 zlib attic repeat /a C wed", 'C'),
+    ("5 zlib attic vary_path /b C wed", 'C'),
   ])
   dispatcher.expect_end(["date"], gaps: [:date], is_settled: false)
 }
@@ -557,7 +571,11 @@ test "a fixed value that both builds had is no gap" {
   var dispatcher = with_fixed_mismatch()
   dispatcher.offer_fixed_builder(attic, Fixed { locale: true })
   dispatcher.offer_builder(desk.but(path: "/c", date: "wed"))
-  expect dispatcher.run(_ => "A") == ["attic repeat", "attic vary_path", "attic vary_date"]
+  expect dispatcher.run(_ => "A") == [
+    "2 zlib attic repeat /a C mon",
+    "3 zlib attic vary_path /b C mon",
+    "4 zlib attic vary_date /b C tue",
+  ]
   expect dispatcher.suspects() == ["machine"] and dispatcher.report("zlib").is_settled
 }
 
@@ -575,9 +593,9 @@ fn with_two_mismatches() -> Dispatcher {
 test "a builder goes on to the next investigation when it has done all it can for one" {
   var dispatcher = with_two_mismatches()
   dispatcher.play([
-    ("attic repeat /a mon", 'A'),
-    ("attic vary_path /b mon", 'A'),
-    ("attic vary_path /c mon", 'C'),
+    ("3 zlib attic repeat /a C mon", 'A'),
+    ("4 zlib attic vary_path /b C mon", 'A'),
+    ("5 zlib attic vary_path /c C mon", 'C'),
   ])
   dispatcher.expect_end(["path"], gaps: [:date], is_settled: false)
 }
@@ -585,8 +603,8 @@ test "a builder goes on to the next investigation when it has done all it can fo
 test "fixing a circumstance finishes a series whose other steps are built" {
   var dispatcher = with_fixed_mismatch()
   dispatcher.offer_builder(attic)
-  dispatcher.play([("attic repeat /a mon", 'A')])
-  expect dispatcher.steps() == ["attic vary_path /b mon"]
+  dispatcher.play([("2 zlib attic repeat /a C mon", 'A')])
+  expect dispatcher.orders() == ["3 zlib attic vary_path /b C mon"]
 
   fingerprint: u8 = each('A', 'B')
   is_offered_first = each(true, false)
@@ -603,18 +621,18 @@ test "fixing a circumstance finishes a series whose other steps are built" {
 
 test "a builder that no longer has anything fixed makes every step" {
   var dispatcher = with_fixed_mismatch()
-  dispatcher.play([("attic repeat /a mon", 'A')])
+  dispatcher.play([("2 zlib attic repeat /a C mon", 'A')])
   dispatcher.offer_builder(attic)
-  dispatcher.play([("attic vary_path /b mon", 'B')])
+  dispatcher.play([("3 zlib attic vary_path /b C mon", 'B')])
   dispatcher.finish("attic", 2, ['A'])  // This was assigned with a fixed date, and is a repeat.
-  dispatcher.play([("attic vary_date /b tue", 'B')])
+  dispatcher.play([("4 zlib attic vary_date /b C tue", 'B')])
   dispatcher.expect_end(["path"], gaps: [], is_settled: true)
 }
 
 test "a series that's finished, or on its last build, counts whatever its builder does next" {
   var dispatcher = with_fixed_mismatch()
-  dispatcher.play([("attic repeat /a mon", 'A')])
-  expect dispatcher.steps() == ["attic vary_path /b mon"]
+  dispatcher.play([("2 zlib attic repeat /a C mon", 'A')])
+  expect dispatcher.orders() == ["3 zlib attic vary_path /b C mon"]
   if each(true, false) { dispatcher.answer('A') }
   if each(true, false) {
     dispatcher.offer_fixed_builder(attic.but(date: "wed"), fixed_date)
@@ -628,7 +646,8 @@ test "a series that's finished, or on its last build, counts whatever its builde
 
 test "a builder whose fixed date is the right one closes a gap, behind a package that it can't" {
   var dispatcher = with_fixed_mismatch()
-  expect dispatcher.run(_ => "A") == ["attic repeat", "attic vary_path"]
+  expect dispatcher.run(_ => "A")
+    == ["2 zlib attic repeat /a C mon", "3 zlib attic vary_path /b C mon"]
   dispatcher.withdraw_builder("laptop")
   dispatcher.offer_fixed_builder(desk.but(path: "/c"), fixed_date)
   dispatcher.add_package("curl", 2)
@@ -638,17 +657,21 @@ test "a builder whose fixed date is the right one closes a gap, behind a package
 
   for id in ["attic", "desk"] { dispatcher.withdraw_builder(id) }
   dispatcher.offer_fixed_builder(laptop.but(path: "/b", date: "tue"), fixed_date)
-  expect dispatcher.run(_ => "C") == ["laptop baseline", "laptop repeat", "laptop vary_path"]
+  expect dispatcher.run(_ => "C") == [
+    "6 curl laptop baseline /a C tue",
+    "7 curl laptop repeat /a C tue",
+    "8 curl laptop vary_path /c C tue",
+  ]
   expect dispatcher.report("curl").gaps == [:date]
 
   dispatcher.offer_fixed_builder(attic, fixed_date)
-  expect dispatcher.orders() == ["9 curl attic"]
+  expect dispatcher.orders() == ["9 curl attic repeat /a C mon"]
 }
 
 test "changing what's fixed doesn't lift a bar" {
   var dispatcher = with_fixed_mismatch()
   dispatcher.withdraw_builder("laptop")
-  expect dispatcher.orders() == ["2 zlib attic"]
+  expect dispatcher.orders() == ["2 zlib attic repeat /a C mon"]
   dispatcher.fail_build("attic", 2)
   dispatcher.offer_fixed_builder(attic, each(Fixed {}, Fixed { path: true }))
   expect dispatcher.orders() == [] and dispatcher.failures() == [2]
@@ -693,7 +716,11 @@ test "a package is shelved when its tenth baseline has a result, until a retry" 
   dispatcher.expect_end(["path"], gaps: [], is_settled: true)
 
   dispatcher.retry("zlib")
-  expect dispatcher.run(by_path) == ["desk baseline", "desk repeat", "desk vary_path"]
+  expect dispatcher.run(by_path) == [
+    "12 zlib desk baseline /a C mon",
+    "13 zlib desk repeat /a C mon",
+    "14 zlib desk vary_path /b C mon",
+  ]
   expect dispatcher.report("zlib").is_settled and not dispatcher.report("zlib").is_shelved
 }
 
@@ -763,12 +790,12 @@ test "a result ends only the bar of its own failure" {
   // barn is new since both failures, and loft only since attic's.
   dispatcher.withdraw_builder("attic")
   dispatcher.finish("attic", 0, ['A'])
-  expect dispatcher.purposes() == ["3 loft baseline"]
+  expect dispatcher.orders() == ["3 zlib loft baseline /b C tue"]
   dispatcher.withdraw_builder("loft")
   expect dispatcher.orders() == []
   dispatcher.withdraw_builder("shed")
   dispatcher.finish("shed", 2, ['A'])
-  expect dispatcher.purposes() == ["4 barn baseline"]
+  expect dispatcher.orders() == ["4 zlib barn baseline /b C tue"]
 }
 
 // Adds a package, has it confirmed, and says whose builders it went to.
@@ -802,7 +829,8 @@ test "a follow-up is a turn too, as is each assignment in the same dispatch" {
   dispatcher.finish("laptop", 1, ['B'])
   for who in [shed, tablet] { dispatcher.offer_builder(who) }
   for name in ["curl", "sed", "xz"] { dispatcher.add_package(name, 1) }
-  expect dispatcher.orders() == ["2 zlib attic", "3 curl laptop", "4 sed shed", "5 xz tablet"]
+  expect dispatcher.orders()
+    == ["2 zlib attic repeat /a C mon", "3 curl laptop", "4 sed shed", "5 xz tablet"]
 }
 
 test "all of a distrusted owner's builders are withdrawn, and their work goes to others" {
@@ -932,12 +960,17 @@ test "an owner can be distrusted once a builder of theirs was offered, even if i
 
 test "a mismatch outlasts a distrust, and another builder takes over its investigation" {
   var dispatcher = with_mismatch()
-  expect dispatcher.orders() == ["2 zlib attic"]
+  expect dispatcher.orders() == ["2 zlib attic repeat /a C mon"]
   verdict = dispatcher.report("zlib").verdict
   for owner in ["ann", "bo"] { expect dispatcher.distrust_owner(owner) == [] }
   dispatcher.expect_verdict(verdict, is_settled: false)
-  expect dispatcher.run(by_locale)
-    == ["desk baseline", "desk repeat", "desk vary_path", "desk vary_locale", "desk vary_date"]
+  expect dispatcher.run(by_locale) == [
+    "3 zlib desk baseline /a C mon",
+    "4 zlib desk repeat /a C mon",
+    "5 zlib desk vary_path /b C mon",
+    "6 zlib desk vary_locale /b sv_SE mon",
+    "7 zlib desk vary_date /b sv_SE tue",
+  ]
   expect dispatcher.suspects() == ["locale"]
 }
 
@@ -945,7 +978,7 @@ test "a distrusted owner's late result that differs still overturns a confirmati
   var dispatcher = with_zlib(1, [laptop, attic])
   expect dispatcher.orders() == ["0 zlib laptop"]
   expect dispatcher.distrust_owner("bo") == []
-  expect dispatcher.run(_ => "A") == ["attic independent"]
+  expect dispatcher.run(_ => "A") == ["1 zlib attic"]
   dispatcher.finish("laptop", 0, ['B'])
   expect dispatcher.report("zlib").verdict is :mismatch(_)
 }
@@ -960,27 +993,30 @@ fn with_cheat() -> Dispatcher {
 
 test "a distrusted owner's series no longer ends an investigation" {
   var dispatcher = with_cheat()
-  expect dispatcher.run(_ => "/b") == ["laptop repeat", "laptop vary_path"]
+  expect dispatcher.run(_ => "/b")
+    == ["2 zlib laptop repeat /b C mon", "3 zlib laptop vary_path /a C mon"]
   dispatcher.expect_end(["machine"], gaps: [], is_settled: true)
 
   expect dispatcher.distrust_owner("bo") == []
   report = dispatcher.report("zlib")
   expect dispatcher.suspects() == ["machine"] and report.builds.size == 4 and not report.is_settled
-  expect dispatcher.run(by_path) == ["attic baseline", "attic repeat"]
+  expect dispatcher.run(by_path)
+    == ["4 zlib attic baseline /b C mon", "5 zlib attic repeat /b C mon"]
   dispatcher.expect_end(["machine", "path"], gaps: [], is_settled: true)
 }
 
 test "nor does one that a late result finishes, and a shelved package stays shelved" {
   var dispatcher = with_cheat()
-  expect dispatcher.purposes() == ["2 laptop repeat"]
+  expect dispatcher.orders() == ["2 zlib laptop repeat /b C mon"]
   dispatcher.finish("laptop", 2, ['/', 'b'])
-  expect dispatcher.purposes() == ["3 laptop vary_path"]
+  expect dispatcher.orders() == ["3 zlib laptop vary_path /a C mon"]
   dispatcher.shelve("zlib")
   expect dispatcher.distrust_owner("bo") == []
   dispatcher.finish("laptop", 3, ['/', 'b'])
   expect dispatcher.orders() == [] and dispatcher.report("zlib").is_shelved
   dispatcher.retry("zlib")
-  expect dispatcher.run(by_path) == ["attic baseline", "attic repeat"]
+  expect dispatcher.run(by_path)
+    == ["4 zlib attic baseline /b C mon", "5 zlib attic repeat /b C mon"]
 }
 
 test "a distrusted owner's series no longer leaves a gap, or keeps a builder out" {
@@ -994,19 +1030,21 @@ test "a distrusted owner's series no longer leaves a gap, or keeps a builder out
   }
 
   dispatcher.withdraw_builder("attic")
-  expect dispatcher.run(_ => "/a") == ["laptop repeat", "laptop vary_path"]
+  expect dispatcher.run(_ => "/a")
+    == ["3 zlib laptop repeat /a C mon", "4 zlib laptop vary_path /c C mon"]
   expect dispatcher.report("zlib").verdict is :mismatch(:unexplained(_))
   dispatcher.offer_fixed_builder(attic, fixed_date)
   dispatcher.expect_end([], gaps: [:date], is_settled: false)
 
   expect dispatcher.distrust_owner("bo") == [] and dispatcher.report("zlib").gaps == []
-  expect dispatcher.run(by_path) == ["attic repeat", "attic vary_path"]
+  expect dispatcher.run(by_path)
+    == ["5 zlib attic repeat /a C mon", "6 zlib attic vary_path /c C mon"]
   dispatcher.expect_end(["machine", "path"], gaps: [], is_settled: true)
 }
 
 test "a distrusted owner's builds still show that a package is unrepeatable" {
   var dispatcher = with_cheat()
-  expect dispatcher.run(_ => "other") == ["laptop repeat"]
+  expect dispatcher.run(_ => "other") == ["2 zlib laptop repeat /b C mon"]
   expect dispatcher.distrust_owner("bo") == []
   expect dispatcher.report("zlib").verdict is :mismatch(:unrepeatable(_))
   dispatcher.expect_end([], gaps: [], is_settled: true)
@@ -1091,13 +1129,16 @@ test "three gaps come in order, and a builder with only some of them can end the
   }
 
   expect dispatcher.run(given => given.builder.environment.locale)
-    == ["attic independent", "laptop independent", "attic repeat"]
+    == ["0 zlib attic", "1 zlib laptop", "2 zlib attic repeat /a C mon"]
   expect dispatcher.report("zlib").verdict is :mismatch(:unexplained(_))
   dispatcher.expect_end([], gaps: [:path, :locale, :date], is_settled: false)
 
   dispatcher.offer_fixed_builder(desk, Fixed { path: true, date: true })
-  expect dispatcher.run(given => given.builder.environment.locale)
-    == ["desk baseline", "desk repeat", "desk vary_locale"]
+  expect dispatcher.run(given => given.builder.environment.locale) == [
+    "3 zlib desk baseline /a C mon",
+    "4 zlib desk repeat /a C mon",
+    "5 zlib desk vary_locale /a sv mon",
+  ]
   dispatcher.expect_end(["locale"], gaps: [], is_settled: true)
 }
 
@@ -1112,7 +1153,7 @@ test "a mismatch that comes while its package is shelved is investigated after a
 
   dispatcher.retry("zlib")
   expect not dispatcher.report("zlib").is_settled
-  dispatcher.play([("attic repeat /a mon", 'A')])
+  dispatcher.play([("2 zlib attic repeat /a C mon", 'A')])
   dispatcher.expect_end(["machine"], gaps: [], is_settled: true)
   expect dispatcher.report("zlib").builds.size == 3
 }
