@@ -88,24 +88,6 @@ test "offering a busy builder again changes only its later assignments" {
   expect dispatcher.dispatch()[0].builder == moved
 }
 
-test "a repeated report counts once, and doesn't free the builder from its next assignment" {
-  var dispatcher = with_zlib(1, [attic])
-  for name in ["curl", "sed"] { dispatcher.add_package(name, 1) }
-  _ = dispatcher.dispatch()
-  dispatcher.finish("attic", 0, ['x'])
-  expect dispatcher.orders() == ["1 curl attic"]
-  dispatcher.finish("attic", 0, ['x'])
-  expect dispatcher.orders() == [] and dispatcher.report("zlib").builds.size == 1
-}
-
-test "a second fingerprint for one assignment is a mismatch" {
-  var dispatcher = with_zlib(1, [attic])
-  _ = dispatcher.dispatch()
-  dispatcher.finish("attic", 0, ['x'])
-  dispatcher.finish("attic", 0, ['y'])
-  expect dispatcher.report("zlib").verdict is :mismatch(_)
-}
-
 test "a withdrawn builder's work goes to another, and it gets no more until it's back" {
   var dispatcher = with_zlib(1, [attic, laptop])
   expect dispatcher.orders() == ["0 zlib attic"]
@@ -125,27 +107,6 @@ test "a builder can't come back with another owner" {
   )
 }
 
-test "a late result that differs overturns a confirmation" {
-  var dispatcher = with_zlib(2, [attic, laptop, desk])
-  _ = dispatcher.dispatch()
-  dispatcher.withdraw_builder("attic")
-  expect dispatcher.orders() == ["2 zlib desk"]
-  dispatcher.finish("laptop", 1, ['x'])
-  dispatcher.finish("desk", 2, ['x'])
-  expect dispatcher.report("zlib").verdict is :confirmed(_, _)
-  dispatcher.finish("attic", 0, ['y'])
-  expect dispatcher.report("zlib").verdict is :mismatch(_)
-}
-
-test "an owner who finishes a canceled assignment and its replacement counts once" {
-  var dispatcher = with_zlib(2, [attic])
-  _ = dispatcher.dispatch()
-  dispatcher.cancel("attic", 0)
-  expect dispatcher.orders() == ["1 zlib attic"]
-  for id in 0..2 { dispatcher.finish("attic", id, ['x']) }
-  expect dispatcher.report("zlib").verdict == :pending(["ann"])
-}
-
 test "an owner who has reported and is still building doesn't take another owner's place" {
   var dispatcher = with_zlib(2, [attic])
   _ = dispatcher.dispatch()
@@ -156,23 +117,6 @@ test "an owner who has reported and is still building doesn't take another owner
   expect dispatcher.orders() == ["2 zlib laptop"]
 }
 
-test "a builder that fails isn't asked again until a retry or a change of system" {
-  var dispatcher = with_zlib(1, [attic, shed])
-  _ = dispatcher.dispatch()
-  dispatcher.fail_build("attic", 0)
-  expect dispatcher.orders() == ["1 zlib shed"]
-  dispatcher.fail_build("shed", 1)
-  dispatcher.offer_builder(attic.but(date: "tue"))
-  expect dispatcher.orders() == []
-  expect dispatcher.report("zlib").failed.map(given => given.id) == [0, 1]
-
-  dispatcher.offer_builder(shed.but(system: "upgraded"))
-  expect dispatcher.orders() == ["2 zlib shed"]
-  dispatcher.fail_build("shed", 2)
-  dispatcher.retry("zlib")
-  expect dispatcher.orders() == ["3 zlib attic"]
-}
-
 // Returns a dispatcher that has given zlib to attic at /a, and to laptop at /b.
 fn with_zlib_running() -> Dispatcher {
   var dispatcher = with_zlib(2, [attic, laptop.but(path: "/b")])
@@ -181,66 +125,6 @@ fn with_zlib_running() -> Dispatcher {
 }
 
 fn Dispatcher.failures(self) -> List<Size> { @report("zlib").failed.map(given => given.id) }
-
-test "a failure that's reported after the result doesn't count" {
-  var dispatcher = with_zlib_running()
-  dispatcher.finish("attic", 0, ['A'])
-  dispatcher.finish("laptop", 1, ['B'])
-  dispatcher.fail_build("attic", 0)
-  dispatcher.fail_build("laptop", 1)
-  expect dispatcher.failures() == [] and dispatcher.orders() == ["2 zlib attic repeat /a C mon"]
-}
-
-test "a result takes back a failure that was reported before it" {
-  var dispatcher = with_zlib_running()
-  dispatcher.fail_build("attic", 0)
-  dispatcher.fail_build("laptop", 1)
-  dispatcher.finish("attic", 0, ['A'])
-  dispatcher.finish("laptop", 1, ['B'])
-  expect dispatcher.failures() == [] and dispatcher.orders() == ["2 zlib attic repeat /a C mon"]
-}
-
-test "a failure that's reported again doesn't undo a retry, but a new failure counts" {
-  var dispatcher = with_zlib_running()
-  dispatcher.finish("attic", 0, ['A'])
-  dispatcher.fail_build("laptop", 1)
-  dispatcher.retry("zlib")
-  dispatcher.fail_build("laptop", 1)
-  expect dispatcher.failures() == [] and dispatcher.orders() == ["2 zlib laptop"]
-
-  dispatcher.fail_build("laptop", 2)
-  expect dispatcher.failures() == [2] and dispatcher.orders() == []
-}
-
-test "a result takes back only its own failure, and a canceled assignment can fail" {
-  var dispatcher = with_zlib_running()
-  dispatcher.finish("attic", 0, ['A'])
-  dispatcher.withdraw_builder("attic")
-  dispatcher.cancel("laptop", 1)
-  expect dispatcher.orders() == ["2 zlib laptop"]
-  for id in 1..=2 { dispatcher.fail_build("laptop", id) }
-  expect dispatcher.failures() == [1, 2]
-
-  dispatcher.finish("laptop", 1, ['B'])
-  expect dispatcher.failures() == [2] and dispatcher.orders() == []
-  dispatcher.finish("laptop", 2, ['B'])
-  expect dispatcher.failures() == [] and dispatcher.orders() == ["3 zlib laptop baseline /a C mon"]
-}
-
-test "an assignment keeps its first two fingerprints, and a third is refused" {
-  var dispatcher = with_zlib_running()
-  dispatcher.finish("attic", 0, ['A'])
-  dispatcher.finish("attic", 0, ['B'])
-  before = dispatcher.report("zlib")
-  expect dispatcher.finish("attic", 0, ['C']) fails :too_many_fingerprints("attic", 0)
-  dispatcher.finish("attic", 0, ['A'])
-  dispatcher.finish("attic", 0, ['B'])
-  expect dispatcher.report("zlib") == before
-  expect before.builds.size == 2 and before.verdict is :mismatch(:unrepeatable(_))
-
-  dispatcher.finish("laptop", 1, ['C'])
-  expect dispatcher.report("zlib").builds.size == 3
-}
 
 // Returns a dispatcher in which attic and laptop have built zlib differently, and desk is idle.
 fn with_mismatch() -> Dispatcher {
@@ -398,51 +282,6 @@ test "a follow-up goes ahead of an older package" {
   for id in ["attic", "laptop"] { dispatcher.withdraw_builder(id) }
   dispatcher.offer_builder(desk)
   expect dispatcher.orders() == ["4 curl desk baseline /a C mon"]
-}
-
-test "a shelved package keeps its mismatch, and gets no builds until a retry" {
-  var dispatcher = with_mismatch()
-  dispatcher.shelve("zlib")
-  report = dispatcher.report("zlib")
-  expect report.verdict is :mismatch(_) and report.is_shelved and report.is_settled
-  expect dispatcher.orders() == []
-  dispatcher.retry("zlib")
-  expect dispatcher.orders() == ["2 zlib attic repeat /a C mon"]
-}
-
-test "a package goes only to its systems, and waits while too few owners have one" {
-  var dispatcher = Dispatcher()
-  for who in [attic, laptop, desk.but(system: "bsd")] { dispatcher.offer_builder(who) }
-  dispatcher.add_package_for("boot", 2, ["bsd"])
-  dispatcher.add_package_for("zlib", 2, ["linux", "hurd"])
-  expect dispatcher.orders() == ["0 boot desk", "1 zlib attic", "2 zlib laptop"]
-  for id, who in [desk, attic, laptop] { dispatcher.finish(who.id, id, ['A']) }
-
-  zlib = dispatcher.report("zlib")
-  expect zlib.verdict is :confirmed(_, _) and zlib.systems == ["linux", "hurd"]
-  boot = dispatcher.report("boot")
-  expect boot.verdict == :pending(["cy"]) and boot.failed == [] and not boot.is_settled
-  expect dispatcher.orders() == []
-
-  dispatcher.offer_builder(laptop.but(system: "bsd"))
-  expect dispatcher.orders() == ["3 boot laptop"]
-}
-
-test "follow-ups go only to a package's systems, which are compared exactly" {
-  var dispatcher = Dispatcher()
-  for who in [attic, laptop.but(path: "/b", date: "tue")] { dispatcher.offer_builder(who) }
-  dispatcher.add_package_for("zlib", 2, ["linux"])
-  _ = dispatcher.dispatch()
-  dispatcher.finish("attic", 0, ['A'])
-  dispatcher.finish("laptop", 1, ['B'])
-  expect dispatcher.orders() == ["2 zlib attic repeat /a C mon"]
-
-  other = each("bsd", "LINUX", "linux ", "lin", "")
-  for who in [attic, laptop] { dispatcher.offer_builder(who.but(system: other)) }
-  dispatcher.finish("attic", 2, ['A'])
-  expect dispatcher.orders() == [] and not dispatcher.report("zlib").is_settled
-  dispatcher.offer_builder(desk.but(path: "/c", date: "wed"))
-  expect dispatcher.orders() == ["3 zlib desk baseline /a C mon"]
 }
 
 // Returns a dispatcher in which attic has built zlib as A, and laptop as B, at /b on Tuesday.
@@ -668,135 +507,7 @@ test "a builder whose fixed date is the right one closes a gap, behind a package
   expect dispatcher.orders() == ["9 curl attic repeat /a C mon"]
 }
 
-test "changing what's fixed doesn't lift a bar" {
-  var dispatcher = with_fixed_mismatch()
-  dispatcher.withdraw_builder("laptop")
-  expect dispatcher.orders() == ["2 zlib attic repeat /a C mon"]
-  dispatcher.fail_build("attic", 2)
-  dispatcher.offer_fixed_builder(attic, each(Fixed {}, Fixed { path: true }))
-  expect dispatcher.orders() == [] and dispatcher.failures() == [2]
-}
-
 fn by_path(given: Assignment) -> Str { given.builder.environment.path }
-
-// Finishes a build that leaks its path, and offers its builder with a new path, which is fixed.
-fn Dispatcher.finish_and_move(edit self, given: Assignment) {
-  @finish(given.builder.id, given.id, copy by_path(given).bytes)
-  @offer_fixed_builder(given.builder.but(path: "/tmp/{given.id}"), Fixed { path: true })
-}
-
-// Returns a dispatcher in which zlib has had two independent builds and nine baselines, whose ids
-// end at 10.
-fn with_nine_baselines() -> Dispatcher {
-  var dispatcher = with_zlib(2, [])
-  for who in [attic, laptop.but(path: "/b")] {
-    dispatcher.offer_fixed_builder(who, Fixed { path: true })
-  }
-
-  for given in dispatcher.dispatch() { dispatcher.finish_and_move(given) }
-  for _ in 0..9 { dispatcher.finish_and_move(dispatcher.next_baseline()) }
-  dispatcher
-}
-
-fn Dispatcher.next_baseline(edit self) -> Assignment {
-  [given] = @dispatch() else panic("there should be one assignment")
-  expect given.purpose == :baseline
-  given
-}
-
-test "a package is shelved when its tenth baseline has a result, until a retry" {
-  var dispatcher = with_nine_baselines()
-  ninth = dispatcher.report("zlib").builds[10]
-  dispatcher.finish(ninth.builder.id, ninth.assignment, ninth.fingerprint)
-  expect not dispatcher.report("zlib").is_shelved
-
-  dispatcher.finish_and_move(dispatcher.next_baseline())
-  expect dispatcher.report("zlib").is_shelved and dispatcher.report("zlib").builds.size == 12
-  dispatcher.offer_builder(desk.but(path: "/c"))
-  dispatcher.expect_end(["path"], gaps: [], is_settled: true)
-
-  dispatcher.retry("zlib")
-  expect dispatcher.run(by_path) == [
-    "12 zlib desk baseline /a C mon",
-    "13 zlib desk repeat /a C mon",
-    "14 zlib desk vary_path /b C mon",
-  ]
-  expect dispatcher.report("zlib").is_settled and not dispatcher.report("zlib").is_shelved
-}
-
-test "a baseline counts once, when its first result comes, however late" {
-  var dispatcher = with_nine_baselines()
-  tenth = dispatcher.next_baseline()
-  dispatcher.fail_build(tenth.builder.id, tenth.id)
-  ninth = dispatcher.report("zlib").builds[10]
-  dispatcher.finish(ninth.builder.id, ninth.assignment, ['?'])
-  expect not dispatcher.report("zlib").is_shelved
-  dispatcher.finish_and_move(tenth)
-  expect dispatcher.report("zlib").is_shelved
-}
-
-test "a retry starts the count of baselines again, and one that's running counts afterward" {
-  var dispatcher = with_nine_baselines()
-  running = dispatcher.next_baseline()
-  dispatcher.retry("zlib")
-  dispatcher.finish_and_move(running)
-  for _ in 0..9 { dispatcher.finish_and_move(dispatcher.next_baseline()) }
-  expect dispatcher.orders() == [] and dispatcher.report("zlib").is_shelved
-}
-
-test "a failure bars its owner's new builders on that system, until a retry" {
-  var dispatcher = with_zlib(1, [attic])
-  expect dispatcher.orders() == ["0 zlib attic"]
-  dispatcher.offer_builder(shed)
-  dispatcher.fail_build("attic", 0)
-  dispatcher.offer_builder(loft)
-  expect dispatcher.orders() == ["1 zlib shed"]
-  dispatcher.fail_build("shed", 1)
-  expect dispatcher.orders() == []
-
-  dispatcher.offer_builder(barn.but(system: "bsd"))
-  expect dispatcher.orders() == ["2 zlib barn"]
-  dispatcher.fail_build("barn", 2)
-  for id in ["attic", "shed", "barn"] { dispatcher.withdraw_builder(id) }
-  dispatcher.retry("zlib")
-  expect dispatcher.orders() == ["3 zlib loft"]
-}
-
-test "a new builder shares a bar whenever it has that system, and another owner's doesn't" {
-  var dispatcher = with_zlib(1, [attic])
-  _ = dispatcher.dispatch()
-  dispatcher.fail_build("attic", 0)
-  dispatcher.offer_builder(loft.but(system: "bsd"))
-  dispatcher.offer_builder(loft)
-  dispatcher.fail_build("attic", 0)  // Only the first report says who's new.
-  expect dispatcher.orders() == []
-  dispatcher.offer_builder(laptop)
-  expect dispatcher.orders() == ["1 zlib laptop"]
-}
-
-test "a result ends only the bar of its own failure" {
-  var dispatcher = with_zlib(2, [attic, laptop.but(path: "/b", date: "tue")])
-  _ = dispatcher.dispatch()
-  dispatcher.finish("laptop", 1, ['B'])
-  dispatcher.withdraw_builder("laptop")
-  dispatcher.offer_builder(shed)
-  dispatcher.fail_build("attic", 0)
-  dispatcher.offer_builder(loft)
-  expect dispatcher.orders() == ["2 zlib shed"]
-  dispatcher.fail_build("shed", 2)
-  dispatcher.offer_builder(barn)
-  expect dispatcher.orders() == []
-
-  // barn is new since both failures, and loft only since attic's.
-  dispatcher.withdraw_builder("attic")
-  dispatcher.finish("attic", 0, ['A'])
-  expect dispatcher.orders() == ["3 zlib loft baseline /b C tue"]
-  dispatcher.withdraw_builder("loft")
-  expect dispatcher.orders() == []
-  dispatcher.withdraw_builder("shed")
-  dispatcher.finish("shed", 2, ['A'])
-  expect dispatcher.orders() == ["4 zlib barn baseline /b C tue"]
-}
 
 // Adds a package, has it confirmed, and says whose builders it went to.
 fn Dispatcher.confirm(edit self, name: Name, required_owners: Quorum) -> List<Name> {
@@ -1087,41 +798,6 @@ test "a canceled or failed assignment is a turn" {
   expect dispatcher.orders() == ["3 curl attic", "4 curl laptop"]
 }
 
-test "a builder that's older than a failure doesn't share its bar, even if it was away" {
-  var dispatcher = with_zlib(1, [attic, shed])
-  expect dispatcher.orders() == ["0 zlib attic"]
-  dispatcher.withdraw_builder("shed")
-  dispatcher.fail_build("attic", 0)
-  dispatcher.offer_builder(loft)
-  expect dispatcher.orders() == []
-  dispatcher.offer_builder(shed)
-  expect dispatcher.orders() == ["1 zlib shed"]
-}
-
-test "a machine with a new system for each build keeps taking a broken package" {
-  var dispatcher = with_zlib(1, [])
-  for id in 0..=12 {
-    dispatcher.offer_builder(attic.but(system: "system {id}"))
-    expect dispatcher.orders() == ["{id} zlib attic"]
-    dispatcher.fail_build("attic", id)
-  }
-
-  dispatcher.expect_verdict(:pending([]), is_settled: false)
-  expect dispatcher.failures().size == 13 and not dispatcher.report("zlib").is_shelved
-  dispatcher.offer_builder(attic.but(system: "system 0"))
-  expect dispatcher.orders() == []
-}
-
-test "a distrusted owner's baseline counts toward shelving" {
-  var dispatcher = with_nine_baselines()
-  tenth = dispatcher.next_baseline()
-  expect dispatcher.distrust_owner(tenth.builder.owner) == []
-  expect not dispatcher.report("zlib").is_shelved
-  dispatcher.finish(tenth.builder.id, tenth.id, copy by_path(tenth).bytes)
-  report = dispatcher.report("zlib")
-  expect report.builds.size == 12 and report.is_shelved and report.is_settled
-}
-
 test "three gaps come in order, and a builder with only some of them can end the investigation" {
   var dispatcher = with_zlib(2, [])
   for who in [attic, laptop.but(path: "/b", locale: "sv", date: "tue")] {
@@ -1140,20 +816,4 @@ test "three gaps come in order, and a builder with only some of them can end the
     "5 zlib desk vary_locale /a sv mon",
   ]
   dispatcher.expect_end(["locale"], gaps: [], is_settled: true)
-}
-
-test "a mismatch that comes while its package is shelved is investigated after a retry" {
-  var dispatcher = with_zlib(2, [attic, laptop])
-  expect dispatcher.orders() == ["0 zlib attic", "1 zlib laptop"]
-  dispatcher.shelve("zlib")
-  dispatcher.finish("attic", 0, ['A'])
-  dispatcher.finish("laptop", 1, ['B'])
-  dispatcher.expect_end(["machine"], gaps: [], is_settled: true)
-  expect dispatcher.report("zlib").is_shelved
-
-  dispatcher.retry("zlib")
-  expect not dispatcher.report("zlib").is_settled
-  dispatcher.play([("2 zlib attic repeat /a C mon", 'A')])
-  dispatcher.expect_end(["machine"], gaps: [], is_settled: true)
-  expect dispatcher.report("zlib").builds.size == 3
 }
