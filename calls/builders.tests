@@ -52,7 +52,7 @@ test "a series with a gap ends the investigation if it gives both fingerprints" 
   dispatcher.expect_end(["path"], gaps: [], is_settled: true)
 }
 
-test "a series with a gap that gives one fingerprint waits for another builder, even after a retry" {
+test "if a series with a gap shows nothing, another builder has to try, even after a retry" {
   var dispatcher = with_fixed_mismatch()
   dispatcher.play([("2 zlib attic repeat /a C mon", 'A'), ("3 zlib attic vary_path /b C mon", 'A')])
   expect dispatcher.orders() == []
