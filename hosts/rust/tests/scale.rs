@@ -1,35 +1,11 @@
 //! Runs at the size of a large distribution, and dispatches after every single result.
+mod common;
+
+use common::{is_confirmed, Network, Run, EVEN};
 use coordinator::{builder, Result};
-use std::collections::{HashMap, HashSet, VecDeque};
+use std::collections::{HashMap, HashSet};
 use std::time::{Duration, Instant};
-use stet_dispatcher::{Assignment, Circumstance, Dispatcher, Finding, Fixed, Verdict};
-
-fn with_volunteers(builders: usize, owners: usize) -> Result<Dispatcher> {
-    let mut dispatcher = Dispatcher::new()?;
-    for number in 0..builders {
-        let (id, owner) = (format!("builder-{number}"), format!("owner-{}", number % owners));
-        dispatcher.offer_builder(&builder(&id, &owner, &format!("/home/{id}"), "C", "monday"))?;
-    }
-    Ok(dispatcher)
-}
-
-/// Returns how many builds were ordered. `build` returns none for a failure.
-fn run_one_by_one(
-    dispatcher: &mut Dispatcher,
-    build: impl Fn(&Assignment) -> Option<&str>,
-) -> Result<usize> {
-    let mut running = VecDeque::from(dispatcher.dispatch()?);
-    let mut count = 0;
-    while let Some(given) = running.pop_front() {
-        match build(&given) {
-            Some(output) => dispatcher.finish(&given.builder.id, given.id, output.as_bytes())?,
-            None => dispatcher.fail_build(&given.builder.id, given.id)?,
-        }
-        running.extend(dispatcher.dispatch()?);
-        count += 1;
-    }
-    Ok(count)
-}
+use stet_dispatcher::{Circumstance, Finding, Fixed, Verdict};
 
 fn blames_the_path(verdict: &Verdict) -> bool {
     let Verdict::Mismatch(Finding::Suspects(suspects)) = verdict else { return false };
@@ -38,24 +14,19 @@ fn blames_the_path(verdict: &Verdict) -> bool {
 
 #[test]
 fn a_whole_distribution() -> Result<()> {
-    let mut dispatcher = with_volunteers(1000, 100)?;
-    for number in 0..60_000 {
-        dispatcher.add_package(&format!("p{number}"), 3)?;
-    }
+    let network = Network {
+        build: |package, given| {
+            Some(if package % 10 == 7 { &given.builder.environment.path } else { "same" })
+        },
+        ..EVEN
+    };
 
-    run_one_by_one(&mut dispatcher, |given| {
-        Some(if given.package.ends_with('7') { &given.builder.environment.path } else { "same" })
-    })?;
-
-    for number in 0..60_000 {
-        let report = dispatcher.report(&format!("p{number}"))?;
+    for (number, report) in network.run()?.reports.iter().enumerate() {
         assert!(report.is_settled);
         if number % 10 == 7 {
             assert!(blames_the_path(&report.verdict));
         } else {
-            assert!(
-                matches!(report.verdict, Verdict::Confirmed { .. }) && report.builds.len() == 3
-            );
+            assert!(is_confirmed(report) && report.builds.len() == 3);
         }
     }
     Ok(())
@@ -63,11 +34,12 @@ fn a_whole_distribution() -> Result<()> {
 
 #[test]
 fn on_a_quiet_network_every_owner_makes_as_many_builds() -> Result<()> {
-    let mut dispatcher = with_volunteers(1000, 100)?;
+    let network = Network { packages: 0, ..EVEN };
+    let mut dispatcher = network.set_up()?;
     let mut builds = HashMap::new();
     for number in 0..10_000 {
         dispatcher.add_package(&number.to_string(), 3)?;
-        run_one_by_one(&mut dispatcher, |_| Some("same"))?;
+        network.play(&mut dispatcher)?;
         for build in dispatcher.report(&number.to_string())?.builds {
             *builds.entry(build.builder.owner).or_insert(0) += 1;
         }
@@ -78,26 +50,21 @@ fn on_a_quiet_network_every_owner_makes_as_many_builds() -> Result<()> {
 
 #[test]
 fn packages_that_wait_for_a_second_owner() -> Result<()> {
-    let mut dispatcher = with_volunteers(1000, 1)?;
-    for number in 0..10_000 {
-        dispatcher.add_package(&format!("p{number}"), 2)?;
-    }
-    assert_eq!(run_one_by_one(&mut dispatcher, |_| Some("same"))?, 10_000);
+    let network = Network { packages: 10_000, required_owners: |_| 2, owner_of: |_| 0, ..EVEN };
+    assert_eq!(network.run()?.assignments, 10_000);
     Ok(())
 }
 
 #[test]
 fn a_third_of_the_owners_are_distrusted() -> Result<()> {
-    let mut dispatcher = with_volunteers(1000, 12)?;
-    let names: Vec<_> = (0..60_000).map(|number| format!("p{number}")).collect();
-    for name in &names {
-        dispatcher.add_package(name, 3)?;
-    }
-    run_one_by_one(&mut dispatcher, |_| Some("same"))?;
+    const DISTRUSTED: [&str; 4] = ["owner-0", "owner-1", "owner-5", "owner-11"];
+    let network = Network { owner_of: |builder| builder % 12, ..EVEN };
+    let mut dispatcher = network.set_up()?;
+    network.play(&mut dispatcher)?;
 
+    let names: Vec<_> = (0..network.packages).map(|number| number.to_string()).collect();
     let (mut published, mut lost_builds) = (names.clone(), 0);
-    let distrusted = ["owner-0", "owner-1", "owner-5", "owner-11"];
-    for owner in distrusted {
+    for owner in DISTRUSTED {
         let mut helped = HashSet::new();
         for name in &names {
             if dispatcher.report(name)?.builds.iter().any(|build| build.builder.owner == owner) {
@@ -112,11 +79,14 @@ fn a_third_of_the_owners_are_distrusted() -> Result<()> {
     }
 
     // Each build that no longer counts is made up for, once.
-    let count = run_one_by_one(&mut dispatcher, |given| {
-        assert!(!distrusted.contains(&given.builder.owner.as_str()));
-        Some("same")
-    })?;
-    assert_eq!(count, lost_builds);
+    let afterward = Network {
+        build: |_, given| {
+            assert!(!DISTRUSTED.contains(&given.builder.owner.as_str()));
+            Some("same")
+        },
+        ..network
+    };
+    assert_eq!(afterward.play(&mut dispatcher)?, lost_builds);
     for name in &names {
         let verdict = dispatcher.report(name)?.verdict;
         assert!(matches!(verdict, Verdict::Confirmed { owners, .. } if owners.len() == 3));
@@ -126,44 +96,46 @@ fn a_third_of_the_owners_are_distrusted() -> Result<()> {
 
 #[test]
 fn packages_that_fail_everywhere() -> Result<()> {
-    let mut dispatcher = with_volunteers(1000, 100)?;
-    for number in 0..20 {
-        dispatcher.add_package(&format!("p{number}"), 3)?;
-    }
-    assert_eq!(run_one_by_one(&mut dispatcher, |_| None)?, 20 * 1000);
+    let network = Network { packages: 20, build: |_, _| None, ..EVEN };
+    assert_eq!(network.run()?.assignments, 20 * 1000);
     Ok(())
 }
 
 #[test]
 fn a_hundred_owners_who_all_differ() -> Result<()> {
-    let mut dispatcher = with_volunteers(100, 100)?;
-    dispatcher.add_package("zlib", 100)?;
-    let count = run_one_by_one(&mut dispatcher, |given| Some(&given.builder.environment.path))?;
-    assert_eq!(count, 100 + 1 + 99);
-    assert!(blames_the_path(&dispatcher.report("zlib")?.verdict));
+    let network = Network {
+        builders: 100,
+        packages: 1,
+        required_owners: |_| 100,
+        build: |_, given| Some(&given.builder.environment.path),
+        ..EVEN
+    };
+
+    let Run { assignments, reports, .. } = network.run()?;
+    assert_eq!(assignments, 100 + 1 + 99);
+    assert!(blames_the_path(&reports[0].verdict));
     Ok(())
 }
 
 #[test]
 fn a_leaked_path_is_found_when_nobody_can_fake_a_date() -> Result<()> {
-    let mut dispatcher = Dispatcher::new()?;
-    for number in 0..100 {
-        let name = number.to_string();
-        let volunteer = builder(&name, &name, &format!("/home/{name}"), "C", &name);
-        dispatcher
-            .offer_fixed_builder(&volunteer, &Fixed { date: true, ..Fixed::with_defaults() })?;
-        dispatcher.add_package(&name, 2)?;
-    }
-
-    let count = run_one_by_one(&mut dispatcher, |given| {
-        assert_eq!(given.builder.environment.date, given.builder.id);
-        Some(&given.builder.environment.path)
-    })?;
+    let network = Network {
+        builders: 100,
+        packages: 100,
+        required_owners: |_| 2,
+        date_of: |builder| format!("day-{builder}"),
+        fixed_of: |_| Fixed { date: true, ..Fixed::with_defaults() },
+        build: |_, given| {
+            assert_eq!(given.builder.environment.date, given.builder.id.replace("builder", "day"));
+            Some(&given.builder.environment.path)
+        },
+        ..EVEN
+    };
 
     // Each has two independent builds, and at most a baseline, a repeat and the other path.
-    assert!(count <= 100 * (2 + 3), "{count} builds");
-    for number in 0..100 {
-        let report = dispatcher.report(&number.to_string())?;
+    let Run { assignments, reports, .. } = network.run()?;
+    assert!(assignments <= 100 * (2 + 3), "{assignments} builds");
+    for report in reports {
         assert!(report.is_settled && report.gaps.is_empty() && blames_the_path(&report.verdict));
     }
     Ok(())
@@ -171,39 +143,40 @@ fn a_leaked_path_is_found_when_nobody_can_fake_a_date() -> Result<()> {
 
 #[test]
 fn a_locale_that_no_other_builder_has() -> Result<()> {
-    let mut dispatcher = with_volunteers(1000, 100)?;
-    dispatcher.offer_builder(&builder("builder-1", "owner-1", "/home/bo", "sv_SE", "monday"))?;
-    dispatcher.add_package("zlib", 2)?;
+    let network = Network {
+        packages: 1,
+        required_owners: |_| 2,
+        build: |_, given| (given.builder.environment.locale == "C").then_some("C"),
+        ..EVEN
+    };
+
+    let mut dispatcher = network.set_up()?;
+    let mut swedish = builder("builder-1", "owner-1", "/home/bo", "sv_SE", "monday");
+    swedish.environment.system = (network.system_of)(1).into();
+    dispatcher.offer_builder(&swedish)?;
     for given in dispatcher.dispatch()? {
         let locale = &given.builder.environment.locale;
         dispatcher.finish(&given.builder.id, given.id, locale.as_bytes())?;
     }
     dispatcher.withdraw_builder("builder-1")?;
 
-    // Each of the others takes the investigation over, and gets as far as the locale.
-    let deadline = Instant::now() + Duration::from_secs(120);
-    let run = |dispatcher: &mut Dispatcher| {
-        run_one_by_one(dispatcher, |given| {
-            assert!(Instant::now() < deadline, "two minutes got only to assignment {}", given.id);
-            (given.builder.environment.locale == "C").then_some("C")
-        })
-    };
-
-    // The first build's machine needs no baseline, and the tenth baseline is the last build.
-    let mut count = run(&mut dispatcher)?;
+    // Each of the others takes the investigation over, and gets as far as the locale. The first
+    // build's machine needs no baseline, and the tenth baseline is the last build.
+    let (start, limit) = (Instant::now(), Duration::from_secs(120));
+    let mut count = network.play_within(&mut dispatcher, start, limit)?;
     assert_eq!(count, 3 + 9 * 4 + 1);
 
     // A coordinator that keeps retrying, without those that failed, gets through them all.
-    while dispatcher.report("zlib")?.is_shelved {
-        for failed in dispatcher.report("zlib")?.failed {
+    while dispatcher.report("0")?.is_shelved {
+        for failed in dispatcher.report("0")?.failed {
             dispatcher.withdraw_builder(&failed.builder.id)?;
         }
-        dispatcher.retry("zlib")?;
-        count += run(&mut dispatcher)?;
+        dispatcher.retry("0")?;
+        count += network.play_within(&mut dispatcher, start, limit)?;
     }
 
     assert_eq!(count, 3 + 998 * 4);
-    let report = dispatcher.report("zlib")?;
+    let report = dispatcher.report("0")?;
     assert!(matches!(report.verdict, Verdict::Mismatch(Finding::Unexplained(_))));
     assert!(!report.is_settled);
     Ok(())

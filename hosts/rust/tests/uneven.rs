@@ -1,109 +1,12 @@
 //! Checks that making all the calls again takes about as long on any network as on an even one.
-use coordinator::{builder, Result};
-use std::collections::VecDeque;
-use std::time::{Duration, Instant};
-use stet_dispatcher::{Assignment, Dispatcher, Fixed, Purpose, Report, Verdict};
+mod common;
 
-/// Gives the number of a builder's owner.
-type Owners = fn(usize) -> usize;
-
-/// Gives the fingerprint for a package's number, or none for a failure.
-type Volunteer = fn(usize, &Assignment) -> Option<&str>;
-
-#[derive(Clone, Copy)]
-struct Network {
-    builders: usize,
-    packages: usize,
-    required_owners: fn(usize) -> i64,
-    owner_of: Owners,
-    /// These give a builder's system, its date and what it has fixed.
-    system_of: fn(usize) -> &'static str,
-    date_of: fn(usize) -> &'static str,
-    fixed_of: fn(usize) -> Fixed,
-    /// Gives the only system that a package is for, or none if any will do.
-    target_of: fn(usize) -> Option<&'static str>,
-    build: Volunteer,
-    /// Whether a failure comes back ahead of all that's running, so a broken builder races on.
-    fails_at_once: bool,
-}
-
-struct Run {
-    time: Duration,
-    assignments: u32,
-    confirmed: usize,
-    pending: usize,
-    with_gaps: usize,
-}
-
-impl Network {
-    /// Ends the assignments oldest first, with a dispatch after each. It gives up at the limit.
-    fn run(&self, limit: Duration) -> Result<Run> {
-        let start = Instant::now();
-        let mut dispatcher = Dispatcher::new()?;
-        for number in 0..self.builders {
-            let id = format!("builder-{number}");
-            let owner = format!("owner-{}", (self.owner_of)(number));
-            let mut builder = builder(&id, &owner, &id, "C", (self.date_of)(number));
-            builder.environment.system = (self.system_of)(number).into();
-            dispatcher.offer_fixed_builder(&builder, &(self.fixed_of)(number))?;
-        }
-        for number in 0..self.packages {
-            let (name, owners) = (number.to_string(), (self.required_owners)(number));
-            match (self.target_of)(number) {
-                Some(system) => dispatcher.add_package_for(&name, owners, &[system.into()])?,
-                None => dispatcher.add_package(&name, owners)?,
-            }
-        }
-
-        let mut running = VecDeque::from(dispatcher.dispatch()?);
-        let mut assignments = 0;
-        while let Some(given) = running.pop_front() {
-            match (self.build)(given.package.parse()?, &given) {
-                Some(output) => {
-                    dispatcher.finish(&given.builder.id, given.id, output.as_bytes())?
-                }
-                None => dispatcher.fail_build(&given.builder.id, given.id)?,
-            }
-            for next in dispatcher.dispatch()? {
-                if self.fails_at_once && (self.build)(next.package.parse()?, &next).is_none() {
-                    running.push_front(next);
-                } else {
-                    running.push_back(next);
-                }
-            }
-            assignments += 1;
-            if start.elapsed() > limit {
-                return Err(format!("only {assignments} assignments in {limit:.1?}").into());
-            }
-        }
-
-        let time = start.elapsed();
-        let (mut confirmed, mut pending, mut with_gaps) = (0, 0, 0);
-        for number in 0..self.packages {
-            let Report { verdict, gaps, .. } = dispatcher.report(&number.to_string())?;
-            with_gaps += usize::from(!gaps.is_empty());
-            confirmed += usize::from(matches!(verdict, Verdict::Confirmed { .. }));
-            pending += usize::from(matches!(verdict, Verdict::Pending { .. }));
-        }
-        Ok(Run { time, assignments, confirmed, pending, with_gaps })
-    }
-}
-
-const EVEN: Network = Network {
-    builders: 1000,
-    packages: 60_000,
-    required_owners: |_| 3,
-    owner_of: |builder| builder % 100,
-    system_of: |_| "amd64",
-    date_of: |_| "monday",
-    fixed_of: |_| Fixed::with_defaults(),
-    target_of: |_| None,
-    build: |_, _| Some("same"),
-    fails_at_once: false,
-};
+use common::{is_confirmed, is_pending, Network, Owners, Run, Volunteer, EVEN};
+use coordinator::Result;
+use stet_dispatcher::{Fixed, Purpose};
 
 fn run_within_ten_even_runs(network: Network) -> Result<Run> {
-    network.run(10 * EVEN.run(Duration::MAX)?.time)
+    network.run_within(10 * EVEN.run()?.time)
 }
 
 #[test]
@@ -112,7 +15,7 @@ fn sixty_packages_fail_everywhere() -> Result<()> {
         build: |package, _| (package % 1000 != 0).then_some("same"),
         ..EVEN
     })?;
-    assert_eq!((run.assignments, run.confirmed), (239_820, 59_940));
+    assert_eq!((run.assignments, run.count(is_confirmed)), (239_820, 59_940));
     Ok(())
 }
 
@@ -122,7 +25,7 @@ fn one_owner_runs_most_of_the_builders() -> Result<()> {
         owner_of: |builder| if builder < 900 { 0 } else { builder },
         ..EVEN
     })?;
-    assert_eq!((run.assignments, run.confirmed), (180_000, 60_000));
+    assert_eq!((run.assignments, run.count(is_confirmed)), (180_000, 60_000));
     Ok(())
 }
 
@@ -138,8 +41,11 @@ fn the_systems_are_mixed() -> Result<()> {
         ..unlisted
     };
 
-    let run = mixed.run(10 * unlisted.run(Duration::MAX)?.time)?;
-    assert_eq!((run.assignments, run.confirmed, run.pending), (179_820, 59_940, 60));
+    let run = mixed.run_within(10 * unlisted.run()?.time)?;
+    assert_eq!(
+        (run.assignments, run.count(is_confirmed), run.count(is_pending)),
+        (179_820, 59_940, 60)
+    );
     Ok(())
 }
 
@@ -149,7 +55,10 @@ fn half_the_packages_wait_for_a_system_that_nobody_has() -> Result<()> {
         target_of: |package| Some(["riscv", "amd64"][package % 2]),
         ..EVEN
     })?;
-    assert_eq!((run.assignments, run.confirmed, run.pending), (90_000, 30_000, 30_000));
+    assert_eq!(
+        (run.assignments, run.count(is_confirmed), run.count(is_pending)),
+        (90_000, 30_000, 30_000)
+    );
     Ok(())
 }
 
@@ -163,10 +72,10 @@ const FIXED: [fn(usize) -> Fixed; 3] = [
 #[test]
 fn investigations_that_wait_for_a_volunteer_cost_little() -> Result<()> {
     let even = Network { builders: 200, packages: 20_000, ..EVEN };
-    let limit = 10 * even.run(Duration::MAX)?.time;
+    let limit = 10 * even.run()?.time;
     for fixed_of in FIXED {
         let network = Network {
-            date_of: |builder| ["mon", "mon", "mon", "tue", "wed"][builder % 5],
+            date_of: |builder| ["mon", "mon", "mon", "tue", "wed"][builder % 5].into(),
             fixed_of,
             build: |package, given| match package % 20 {
                 3 => Some(&given.builder.environment.date),
@@ -175,8 +84,9 @@ fn investigations_that_wait_for_a_volunteer_cost_little() -> Result<()> {
             },
             ..even
         };
-        let run = network.run(limit)?;
-        assert!(run.with_gaps > 1000 && run.pending == 0, "{} have gaps", run.with_gaps);
+        let run = network.run_within(limit)?;
+        let with_gaps = run.count(|report| !report.gaps.is_empty());
+        assert!(with_gaps > 1000 && run.count(is_pending) == 0, "{with_gaps} have gaps");
     }
     Ok(())
 }
@@ -211,12 +121,12 @@ fn work_that_nobody_idle_can_do_costs_little() -> Result<()> {
         ..EVEN
     };
 
-    let limit = 10 * even.run(Duration::MAX)?.time;
+    let limit = 10 * even.run()?.time;
     let mut too_slow = Vec::new();
     for (owners, owner_of) in OWNERS {
         for (trouble, build) in VOLUNTEERS {
             let network = Network { owner_of, build, fails_at_once: true, ..even };
-            if let Err(error) = network.run(limit) {
+            if let Err(error) = network.run_within(limit) {
                 too_slow.push(format!("{owners} and {trouble}: {error}"));
             }
         }
