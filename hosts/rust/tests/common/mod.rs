@@ -12,6 +12,17 @@ pub type Owners = fn(usize) -> usize;
 /// Gives the fingerprint for a package's number, or none for a failure.
 pub type Volunteer = fn(usize, &Assignment) -> Option<&str>;
 
+/// What becomes of a builder after each result or failure.
+#[derive(Clone, Copy, Debug, PartialEq)]
+pub enum Turnover {
+    /// It stays as it is.
+    None,
+    /// It's offered with a new path, and the same circumstances fixed.
+    NewPath,
+    /// It's withdrawn, and its owner offers one with a new id.
+    NewId,
+}
+
 /// The builders and packages are numbered from 0. A package's name is its number, and each builder
 /// has a path of its own.
 #[derive(Clone, Copy)]
@@ -29,6 +40,9 @@ pub struct Network {
     pub build: Volunteer,
     /// Whether a failure comes back ahead of all that's running, so a broken builder races on.
     pub fails_at_once: bool,
+    pub turnover: Turnover,
+    /// More than this many mean that the work has no end.
+    pub max_assignments: usize,
 }
 
 /// A large distribution, on which nothing goes wrong.
@@ -43,6 +57,8 @@ pub const EVEN: Network = Network {
     target_of: |_| None,
     build: |_, _| Some("same"),
     fails_at_once: false,
+    turnover: Turnover::None,
+    max_assignments: usize::MAX,
 };
 
 pub struct Run {
@@ -127,6 +143,7 @@ impl Network {
                 None => dispatcher.fail_build(&given.builder.id, given.id)?,
             }
 
+            self.turnover.apply(dispatcher, given)?;
             for next in dispatcher.dispatch()? {
                 if self.fails_at_once && (self.build)(next.package.parse()?, &next).is_none() {
                     running.push_front(next);
@@ -136,10 +153,28 @@ impl Network {
             }
 
             assignments += 1;
+            assert!(assignments <= self.max_assignments, "no end after {assignments} assignments");
             if start.elapsed() > limit {
                 return Err(format!("only {assignments} assignments in {limit:.1?}").into());
             }
         }
         Ok(assignments)
+    }
+}
+
+impl Turnover {
+    /// Changes the builder that has just ended this assignment.
+    fn apply(self, dispatcher: &mut Dispatcher, ended: Assignment) -> Result<()> {
+        if self == Turnover::None {
+            return Ok(());
+        }
+
+        let Assignment { id, mut builder, fixed, .. } = ended;
+        builder.environment.path = format!("new-{id}");
+        if self == Turnover::NewId {
+            dispatcher.withdraw_builder(&builder.id)?;
+            builder.id = format!("new-{id}");
+        }
+        Ok(dispatcher.offer_fixed_builder(&builder, &fixed)?)
     }
 }
