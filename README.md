@@ -1,12 +1,17 @@
 # Independent Rebuild Dispatcher
 
-A library for a coordinator in Rust. It assigns package rebuilds to unrelated volunteers and, when
-their results differ, orders follow-up builds that vary one circumstance at a time. The coordinator
-keeps the connections, the files and the clock.
+This library helps volunteers check that a package comes out identical, whoever builds it. It
+decides who builds what, and says whether they agree. When they don't, it orders more builds to find
+out why. Your Rust program, the *coordinator*, keeps the connections, the files and the clock.
 
-## Using it
+A volunteer is an *owner*, and runs one or more *builders*. Each builder has an *environment*, which
+is the path, locale and date that a build sees, and a *system*, such as its processor and toolchain.
+The library gives a builder an *assignment*, which is an order to build one package once. Its result
+is a *fingerprint*, such as a hash of the output.
 
-Build the crate, and run the small coordinator in hosts/rust:
+## Running it
+
+These commands build the library as a crate, and run the small coordinator in hosts/rust:
 
 ```sh
 stet build --lib rust dispatcher.stet -o dist/rust
@@ -19,8 +24,8 @@ sorts-and-stamps: mismatch, suspects: Locale (builds 16 and 19), Date (builds 19
 racy: mismatch, unrepeatable (builds 14 and 17)
 ```
 
-To ship, build with `stet release` in place of `stet build`. In your own program, add
-`stet_dispatcher = { path = "dist/rust" }` to the dependencies:
+To ship, use `stet release` in place of `stet build`. Add `stet_dispatcher = { path = "dist/rust" }`
+to your own program's dependencies. This is a whole coordinator, for two pretend volunteers:
 
 ```rust
 use stet_dispatcher::{Builder, Circumstance, Dispatcher, Environment, Finding, Verdict};
@@ -57,188 +62,186 @@ fn main() -> Result<(), Box<dyn std::error::Error>> {
 }
 ```
 
-| Call | When |
+## Verdicts
+
+A package's report has its *verdict*, and every result as evidence.
+
+| Verdict | What it means |
 |-|-|
-| `add_package`, `shelve`, `retry` | A package should be rebuilt, set aside, or tried again |
-| `add_package_for` | A package should be rebuilt only on certain systems |
-| `offer_builder`, `withdraw_builder` | A builder arrives or changes its environment, or leaves |
-| `offer_fixed_builder` | It arrives or changes, and can't set its path, locale or date |
-| `distrust_owner` | An owner's key was stolen, or they cheated. It returns what's no longer confirmed |
-| `dispatch` | After any other change. It returns the new assignments |
-| `finish`, `fail_build` | A build gave a fingerprint, or that builder couldn't do it or took too long |
-| `cancel` | A build was interrupted. The same builder may be given it again |
-| `report` | At any time. It returns the verdict, with every result as evidence |
+| `Pending` | No results differ, but too few owners have reported. It lists those who have. |
+| `Confirmed` | The required number of distinct owners have reported, and all results are the same. |
+| `Mismatch` | Two results differ. This is final, and no majority erases it. |
 
-Owners take turns. An independent build goes to whoever has gone longest without an assignment of
-any kind, among those with an idle builder that may be given it. New owners come first.
+A mismatch has a *finding*, which compares the builds' four *circumstances*. Those are the path, the
+locale, the date and the *machine*, which is a builder together with its system.
 
-A timeout may cross with its result. An assignment that has a result isn't a failure, whichever you
-report first, and a failure that you report twice counts once, even after a `retry`. An assignment
-keeps two different fingerprints at most, and `finish` refuses a third with `TooManyFingerprints`.
-
-A failure bars that builder from the package while it has that system, until a `retry` or a result
-for that assignment. It also bars any builder of that owner's on that system that's first offered
-afterward. So report a failure before you offer the new id that its machine comes back with.
-
-A verdict is `Pending`, `Confirmed` or `Mismatch`. A mismatch's finding is provisional until the
-report `is_settled`, and may stay so if the package was shelved.
-
-| Finding | Its evidence |
+| Finding | What it means |
 |-|-|
-| `Suspects` | For each of the machine, path, locale and date that's named, two differing builds that had the other three in common |
-| `Unrepeatable` | Two differing builds that had all four in common. No suspect is named then |
-| `Unexplained` | Two differing builds. The follow-ups haven't narrowed it down yet |
+| `Suspects` | Each circumstance that's named has two differing builds that had the other three in common. |
+| `Unrepeatable` | Two differing builds had all four in common, so no suspect is named. |
+| `Unexplained` | Two builds differ, and nothing has narrowed down why. |
 
-To investigate, one machine repeats the first of two differing builds. It then takes on the other's
-path, locale and date one at a time, keeping each change, so a cause that needs two changes is found
-too. That takes at most five builds for each differing fingerprint. Another machine may have to
-start again if that one leaves, fails, changes its system or has a gap (below), or if you cancel or
-shelve the work. A suspect is a lead and not a proof: a flaky build may repeat by luck, and a
-volunteer may lie.
+A suspect is a lead and not a proof, since a flaky build may repeat by luck, and a volunteer may
+lie.
 
-**An investigation needs a machine that lasts for a whole series** of those builds, with the same
-id, system and fixed values. Each machine that starts again makes a *baseline*, and when the tenth
-of a package's baselines gets its first result, the package is shelved, just as if you had called
-`shelve`. That counts from when it was added or last retried, so `retry` it when such a machine is
-on offer.
+A report `is_settled` when nothing is running and nothing is left to assign. Until then a finding is
+provisional, and it may stay so if the package is *shelved*, which means that it gets no more work.
+A late result can unsettle a package again, and can turn a confirmed one into a mismatch.
 
-The coordinator has to:
-- give each owner one spelling, and check that they're unrelated,
+## What the coordinator does
+
+| Call | When to make it |
+|-|-|
+| `add_package`, `add_package_for` | A package should be rebuilt. Each name can be added only once. |
+| `offer_builder`, `offer_fixed_builder` | A builder arrives, or its environment changes. |
+| `withdraw_builder` | A builder leaves. Its assignment is canceled, and its results stay. |
+| `dispatch` | Anything else has changed. It returns the new assignments. |
+| `finish` | A build gave a fingerprint. |
+| `fail_build` | A builder couldn't do its assignment, or took too long. |
+| `cancel` | A build was interrupted. The same builder may be given it again. |
+| `shelve`, `retry` | A package should be set aside, or be put back and tried afresh. |
+| `distrust_owner` | An owner's key was stolen, or they cheated. |
+| `report` | You want a package's verdict. |
+
+The library can't check these duties, so the coordinator has to:
+- give each owner one spelling, and check that the owners are unrelated,
 - see that a build runs in its assignment's environment, or else call `fail_build`,
 - pass `finish` the builder that the connection belongs to,
+- report a failure before it offers the new id that the machine comes back with,
+- stop passing on results that come with a stolen key,
 - save its calls if it has to survive a restart. The state is in memory, and making the same calls
   again, including `dispatch`, restores it in the same version of the library.
 
+## Who builds what
+
+A package begins with *independent builds*, each by a different owner and in the environment that
+its builder was last offered with. Packages are taken in the order that they were added, and the
+owners take turns. Such a build goes to whoever has gone longest without an assignment, among those
+with an idle builder that may be given it, and new owners come first.
+
+After a mismatch, a package gets only *follow-ups*, which go ahead of other work. Each differing
+fingerprint that an independent build gave has an *investigation*, which compares that build with
+the package's first. One machine makes a *series* of at most five builds for it. It builds with the
+first build's path, locale and date, which is its *baseline*, and repeats that. It then takes on the
+other build's values one at a time, keeping each change, so a cause that needs two changes is found
+too. An investigation is over when a series is finished, or the package proves unrepeatable.
+
+**An investigation needs a machine that lasts for a whole series.** Another may have to start again
+if that one leaves, fails or changes its system, or if you cancel or shelve the work. So that this
+can't go on forever, a package is shelved when the tenth of its baselines gets its first result,
+counting from when it was added or last retried. Call `retry` when a lasting machine is on offer.
+
+## Failures and late results
+
+An assignment becomes a *failure* when you first report it with `fail_build`, unless it has a
+result. It stays one until it has a result or you `retry` the package, and the report lists it until
+then. So a timeout may cross with its result, in either order. Reporting a failure again changes
+nothing, even after a `retry`. Failures never make a mismatch, and never shelve a package.
+
+A failure *bars* its builder from that package, while the builder has the system that failed. It
+also bars any builder of that owner's on that system that's first offered afterward, since that may
+be the same machine with a new id.
+
+A result counts even if its assignment was canceled or failed, or its package was shelved, and the
+same one twice counts once. A second fingerprint for one assignment makes the package unrepeatable,
+and a third is refused with `TooManyFingerprints`.
+
 ## Builders that can't do everything
 
-A package can have a list of systems. All its work then goes only to builders whose present system
-is listed, spelled exactly so, and it waits if there's none. A builder can have any of its path,
-locale and date fixed, and is then always assigned the values that it was last offered with.
+`add_package_for` gives a package a list of systems, which its report shows. All its work then goes
+only to builders whose present system is listed, spelled exactly so, and it waits if there's none.
 
-[examples.rs](hosts/rust/tests/examples.rs) has an example.
+`offer_fixed_builder` says that a builder can't set its path, locale or date. It's then always
+assigned its own value for what's *fixed*, and its series skips that step. Each offer replaces the
+last, so after `offer_builder` nothing is fixed.
 
-What one machine builds for an investigation is its *series*. It keeps its own value for a fixed
-circumstance throughout, and skips that step. That's a *gap*, unless both of the compared builds had
-the same value. A series with gaps ends the investigation only if its baseline gave the first
-build's fingerprint, and its last point gave the differing one. Otherwise the investigation waits
-for a builder that doesn't have all those gaps, even after a `retry`, and the package isn't settled.
+A fixed circumstance is a *gap* in a series, unless both of the compared builds had the builder's
+value. A series with gaps ends its investigation only if its baseline gave the first build's
+fingerprint, and its last point gave the differing one. Otherwise the investigation waits for a
+builder that doesn't have all those gaps, even after a `retry`. A report's `gaps` say what such a
+builder has to be able to set. They're what was a gap in every finished series of some open
+investigation, so if two series had different gaps, the list may be empty while it still waits.
 
-A report's `gaps` are what was a gap in every finished series of some open investigation. If two
-series had different gaps, that list may be empty while the investigation still waits.
-
-**A builder with a fixed date has to finish its series before that date changes.** When you offer it
-with a new date, its series starts again, so one that's too slow to finish in a day never will, and
-its tenth baseline shelves the package. Each offer replaces the last, so after `offer_builder`
-nothing is fixed.
+**A builder has to finish its series before a fixed value changes,** or the series starts again. So
+one with a fixed date that's too slow to finish in a day never will, and its tenth baseline shelves
+the package.
 
 ## Distrusting an owner
 
 `distrust_owner` is for good. It withdraws all that owner's builders, and any later offer with that
-owner is refused with `DistrustedOwner`. Their builds no longer count toward the owners that a
-package requires, whenever they came in. It returns the packages that were confirmed and no longer
-are, in the order that they were added. Those go back to their old places in line, unless shelved.
+owner is refused with `DistrustedOwner`. An owner for whom no builder was ever offered is refused
+with `UnknownOwner`, and distrusting one again changes nothing.
 
-[examples.rs](hosts/rust/tests/examples.rs) has an example.
+Their builds no longer count toward the owners that a package requires, whenever they came in, and
+no verdict lists them as an owner. The call returns the packages that were confirmed and no longer
+are, in the order that they were added. Their series no longer end an investigation, keep a builder
+out or count toward `gaps`. All the work that this reopens is assigned again with no `retry`, unless
+its package is shelved, and each package keeps its place in the order.
 
-An owner for whom no builder was ever offered is refused with `UnknownOwner`. Distrusting one again
-changes nothing, and returns no names.
+**A distrusted owner's builds are still evidence.** They stay in the report, and can still name a
+suspect or make a package unrepeatable. `finish` still accepts their results, and one that differs
+makes the package a mismatch for good.
 
-A distrusted owner's series no longer ends an investigation, keeps a builder out or counts toward a
-report's `gaps`, whenever it was finished. Someone else then investigates, with no `retry`, unless
-the package is shelved. Such a package is a mismatch, so the call doesn't return its name.
-
-**A distrusted owner's builds are still evidence.** They stay in the report, a mismatch that they're
-part of stays, and they can still name a suspect or make a package unrepeatable, which ends its
-investigations. `finish` still accepts their reports, and one that differs makes the package a
-mismatch for good. So stop passing on what comes with a stolen key.
+[examples.rs](hosts/rust/tests/examples.rs) has an example of a distrust, and one of builders that
+can't do everything.
 
 ## What's proved
 
-These hold for every call that returns, if the coordinator does its part, as listed above.
+These hold for every call that returns, if the coordinator does its duties.
 
-**Verdicts**
-- A package is confirmed exactly when the required number of distinct owners have reported, and all
-  its results have one fingerprint. Distrusted owners don't count toward that number. A pending or
-  confirmed verdict lists just the owners who have reported and aren't distrusted.
-- If any two results differ, it's a mismatch, even if one is a distrusted owner's. No call removes
-  or changes a result, or the number of owners required, so a mismatch is final.
-- Each suspect comes with two of the package's builds that differ, and had all their other
-  circumstances in common. Every circumstance with such a pair is named, unless the package is
-  unrepeatable.
+- **Verdicts.** Each verdict and finding is given exactly when its table says, and `Suspects` leaves
+  out no circumstance that has such a pair of builds. Distrusted owners don't count toward a
+  confirmation. No call removes or changes a result, or changes a package's systems or how many
+  owners it requires.
+- **Results.** `finish` accepts a result exactly when that builder was given that assignment, and it
+  isn't a third fingerprint. It's recorded with the owner and environment that were assigned. A
+  refused result changes nothing, and no other call adds one.
+- **Builders.** A builder keeps the owner that it was first offered with, so it never counts as two.
+  It has one assignment at a time, and gets none while it's withdrawn. It's freed exactly when that
+  assignment is finished, failed or canceled, or when it's withdrawn.
+- **Assignments.** None is for a shelved package, a system that isn't listed, a barred builder or a
+  value that its builder can't set. Before a mismatch, each is an independent build, for an owner
+  who, before that `dispatch`, hadn't built the package and wasn't building it. After one, each is a
+  baseline, repeats one of that machine's builds, or differs from one in just what it names.
+- **Failures and shelving.** An assignment is a failure, and a builder is barred, exactly when
+  "Failures and late results" says. Only `shelve` and a tenth baseline shelve a package, both always
+  do, and only `retry` undoes it.
+- **Distrust.** Only `distrust_owner` distrusts an owner, and nothing undoes it. It withdraws their
+  builders and no others, and returns just the packages that lost their confirmation. They're never
+  given work, and no offer of theirs is accepted again. A distrust is refused exactly when no
+  builder of theirs was ever accepted, and one that's refused or repeated changes nothing.
 
-**Results and owners**
-- `finish` accepts a result exactly when that builder was given that assignment, and hasn't already
-  reported two other fingerprints for it. The result is recorded with the owner and environment that
-  were assigned. A refused result changes nothing, and no other call adds one.
-- A builder keeps the owner that it was first offered with, and all its assignments and results
-  carry that owner. So one builder never counts as two owners.
-- Only `distrust_owner` distrusts an owner, and nothing undoes it. It withdraws their builders and
-  no others, and returns just the packages that were confirmed and no longer are. No offer with that
-  owner is accepted again, and they're given no work.
-- A distrust is refused exactly when no builder of that owner's was ever accepted. One that's
-  refused or repeated changes nothing.
-
-**Assignments**
-- A builder has one assignment at a time, and gets none while it's withdrawn. It's freed exactly
-  when that assignment is finished, failed or canceled, or the builder is withdrawn.
-- A package keeps the systems that it was added with, and its report shows them. If it has a list,
-  its work goes only to builders whose present system is on it.
-- Whatever a builder has fixed, it's assigned the value that it was last offered with.
-- Before a mismatch, each assignment is in the environment that its builder was last offered with.
-  It's for an owner who, before that `dispatch`, hadn't built the package and wasn't building it.
-- After a mismatch, each assignment is a follow-up. A baseline has the first build's path, locale
-  and date wherever its builder can set them. A repeat is the same as one of that machine's finished
-  builds of the package. Any other follow-up differs from such a build in just the path, locale or
-  date that it names.
-- A builder is barred from a package exactly when there's a failure there on its present system that
-  is its own, or is its owner's and was first reported before the builder was first offered. It
-  isn't given that package while it's barred.
-- An assignment becomes a failure when it's first reported as failed, if it has no result. It stays
-  one until it has a result or the package is retried. A report lists just the package's failures.
-- A package is shelved by `shelve`, or when ten of its baselines have got their first results since
-  it was added or last retried, and by nothing else. It gets no assignments from then until `retry`.
-
-**Waiting and settling**
-
-These rules depend on which series have been finished. For a series with gaps, that's only tested,
+The next three depend on which series have been finished. For a series with gaps that's only tested,
 so they're proved of the series that the library has counted as finished.
-- After `dispatch`, no package has work that an idle builder may be given. A running follow-up holds
-  back the package's next one. A slow independent build doesn't, and nor does another investigation
-  that's waiting for a volunteer.
-- An investigation is over exactly when the package is unrepeatable, or an owner who isn't
-  distrusted has finished a series that had no gaps or gave both fingerprints. So unless a settled
-  package is shelved or unrepeatable, such an owner has made a whole series for each differing
-  fingerprint that an independent build gave.
-- A distrusted owner's series keeps no builder out of an investigation.
-- A report's `gaps` list a circumstance exactly when an open investigation has finished series from
-  owners who aren't distrusted, and it was a gap in all of those.
-- A report `is_settled` exactly when nothing is running, and the package is shelved, is confirmed,
-  or is a mismatch whose investigations are all over. So a pending or unexplained package is settled
-  only if it's shelved. A late result or a distrust can unsettle a package again.
 
-**Panics**
+- **Waiting.** After `dispatch`, no package has work that an idle builder may be given. A running
+  follow-up holds back its package's next one. A slow independent build doesn't, nor does another
+  investigation that's waiting, and a distrusted owner's series keeps no builder out.
+- **Investigations.** One is over exactly when the package is unrepeatable, or a trusted owner has
+  finished a series that had no gaps or gave both fingerprints. A report's `gaps` are just as
+  described above.
+- **Settling.** A report `is_settled` exactly when nothing is running, and the package is shelved,
+  is confirmed, or has all its investigations over. So a pending or unexplained package is settled
+  only if it's shelved.
 
 A panic would lose the dispatcher and its results, and no lookup or sum in this library's own code
 can cause one. Three things are checked at run time instead: that a package still exists, that a
 builder or an owner does, and that an id or a count fits. Stet's own libraries and running out of
 memory aren't covered.
 
-The claims are in dispatcher.stet, packages.stet, investigation.stet and roster.stet. They share
-some short functions with the code, so a mistake in one could pass the proofs: `is_same_machine`,
-`owner_of`, `involves`, `suits`, `is_for`, `nearest`, `gaps`, `has_all` and `is_among`.
+The claims share some short functions with the code, so a mistake in one could pass the proofs.
+Those are `is_same_machine`, `owner_of`, `involves`, `suits`, `is_for`, `nearest`, and the ones that
+work out and compare gaps.
 
 ## What's only tested
 
 random_runs.tests plays a coordinator whose volunteers leave, fail, answer late, are replaced and
 are distrusted, and checks each answer against its own records. Only tests check:
-- the order of the work: an investigation keeps its builder, other follow-ups are for the earliest
-  investigation that can go on and go to the builder with the fewest gaps and then the furthest
-  along, the oldest package comes next, and the owners take turns,
+- the order of the work, including the owners' turns and which builder gets a follow-up,
 - that each follow-up is the next step of its builder's series, and that none is ordered once the
   investigations are over,
-- that a series with gaps counts as finished at the right moment, and stays so whatever is offered
-  or retried later,
-- that no builder is given an investigation if it has all the gaps of a finished series,
+- that a series with gaps counts as finished at the right moment, stays so, and keeps out the
+  builders that have all its gaps,
 - the order of a report's `gaps` and of the names from `distrust_owner`, and that none is listed
   twice,
 - which reason is given for refusing an offer or a distrust,
@@ -251,9 +254,10 @@ are distrusted, and checks each answer against its own records. Only tests check
 Empty names, fingerprints and lists of systems, and a requirement of no owners, are rejected at run
 time, on every call.
 
-test/hosts.sh runs the Rust tests.
+`stet prove --thorough` checks the proofs, and `stet test --thorough --scripts` runs the tests in
+both Stet and Rust. To read the code, begin at the top of dispatcher.stet.
 
-## Speed
+## Speed and limits
 
 With 60,000 packages that need three owners, 1,000 builders and a dispatch after each result, making
 all the calls takes about this long, as it does again after a restart:
@@ -272,11 +276,11 @@ all the calls takes about this long, as it does again after a restart:
 | That, and 60 packages fail everywhere | 188,045 | 2 s | 270 MB |
 | New ids, and a tenth of the packages leak the path and are shelved | 240,000 | 3 s | 310 MB |
 
-A `dispatch` looks only at the packages that have changed since the last one, and those that a newly
-free builder could take. It skips the rest 64 at a time. It also takes time for each idle builder,
-most of all when an investigation needs a new one, and that's what sets those runs apart. A builder
-that has left takes about 330 bytes, and no time in a `dispatch`. One that was first offered between
-two of its owner's failures may take a moment for each package that the owner has failed at.
+A `dispatch` looks only at the packages that have changed, and those that a newly free builder could
+take. It also takes time for each idle builder, most of all when an investigation needs a new one,
+and that's what sets those runs apart. A builder that has left takes about 330 bytes, and no time in
+a `dispatch`. One that was first offered between two of its owner's failures may take a moment for
+each package that the owner has failed at.
 
 `distrust_owner` looks at every package's results. On the first two networks, it takes about 20 ms
 to reopen 1,800 packages, and 70 ms to reopen all 60,000.
@@ -285,18 +289,16 @@ A call about one package takes time in proportion to that package's results, whi
 milliseconds for 3,000. While investigations wait on gaps, it also grows with how many of them the
 package has, times the builders that have tried them or are idle.
 
-### Limits
-
-A bar is for the system that failed. So a machine whose system is new for each build, as when it
-includes a build number, can keep taking a broken package until the coordinator shelves it.
-
-Three cases are slow:
-- **Thousands of owners for one package.** A call's time grows with the square of the owners who
-  agree. With 3,000, a `report` takes 15 ms, and confirming the package takes 14 s.
-- **Years of fixed dates that change daily.** An offer that changes a builder with something fixed
-  looks at each package that the builder has built more than once, so a run's time grows with the
-  square of the days. With 20 such builders and 120,000 packages, of which a tenth leak the date,
-  two years take 80 s, against 4 s if the dates stay.
-- **Lists of hundreds of systems.** A list is searched from its start, and each package keeps its
-  own. If each of the 60,000 lists 200 systems, a run takes 25 s and 870 MB. The table above, and
-  NOTES.md's limit of ten even runs, are for short lists.
+The library has four known limits:
+- **A machine whose system is new for each build can keep taking a broken package,** until the
+  coordinator shelves it. That's because a bar is for the system that failed, so leave such things
+  as a build number out of a system.
+- **Thousands of owners for one package are slow.** A call's time grows with the square of the
+  owners who agree. With 3,000, a `report` takes 15 ms, and confirming the package takes 14 s.
+- **Years of fixed dates that change daily are slow.** An offer that changes a builder with
+  something fixed looks at each package that the builder has built more than once, so a run's time
+  grows with the square of the days. With 20 such builders and 120,000 packages, of which a tenth
+  leak the date, two years take 80 s, against 4 s if the dates stay.
+- **Lists of hundreds of systems are slow.** A list is searched from its start, and each package
+  keeps its own. If each of the 60,000 lists 200 systems, a run takes 25 s and 870 MB. The table
+  above is for short lists.
